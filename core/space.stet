@@ -1,0 +1,70 @@
+// Positions and orientations. x runs east, y runs up and z runs south.
+
+pub const min_coordinate = -(1 << 31)
+pub const max_coordinate = (1 << 31) - 1
+
+pub type Coordinate = Int where min_coordinate <= it <= max_coordinate
+pub data Point { x: Coordinate, y: Coordinate, z: Coordinate }
+
+// A position or a size, in the form that a loop over the axes can index.
+pub type Vector = [Int; 3]
+pub type AxisIndex = Int where 0 <= it < 3
+
+pub fn Point.new(x: Coordinate, y: Coordinate, z: Coordinate) -> Point { Point { x, y, z } }
+
+pub fn vector_of(point: Point) -> Vector { [point.x, point.y, point.z] }
+
+pub fn point_of(vector: Vector) -> Point { Point(vector[0], vector[1], vector[2]) }
+
+pub type Axis = x | y | z
+
+pub table Direction | axis: Axis | sign: Int {
+  east              | :x         | 1
+  west              | :x         | -1
+  up                | :y         | 1
+  down              | :y         | -1
+  south             | :z         | 1
+  north             | :z         | -1
+}
+
+// Says which way each of a blueprint's axes points in the world.
+pub data Orientation { x: Direction, y: Direction, z: Direction }
+
+pub fn Orientation.direction_of(self, axis: Axis) -> Direction {
+  match axis {
+    :x => @x
+    :y => @y
+    :z => @z
+  }
+}
+
+// Whether this shows the blueprint's mirror image, which no rotation does.
+pub fn Orientation.is_mirrored(self) -> Bool {
+  keeps_axis_order = Int(@y.axis) == (Int(@x.axis) + 1) % 3
+  keeps_axis_order != (@x.sign * @y.sign * @z.sign == 1)
+}
+
+// Lists the 24 rotations, starting with the blueprint as it's drawn, and then their mirror images.
+pub fn all_orientations() -> List<Orientation> {
+  var found = List<Orientation>()
+  for x in Direction.all {
+    for y in Direction.all {
+      for z in Direction.all {
+        if x.axis != y.axis and y.axis != z.axis and z.axis != x.axis {
+          found.push(Orientation { x, y, z })
+        }
+      }
+    }
+  }
+
+  found.sorted_by(orientation => orientation.is_mirrored())
+}
+
+// Visits each position from `low` to `high`, both included, a layer at a time from the bottom.
+pub fn each_between(low: Vector, high: Vector, visit: fn(Vector)) {
+  for y in low[1]..=high[1] {
+    for z in low[2]..=high[2] {
+      for x in low[0]..=high[0] { visit([x, y, z]) }
+    }
+  }
+}
