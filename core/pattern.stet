@@ -1,0 +1,113 @@
+// A blueprint that's been turned to one orientation, so that its axes are the world's.
+import arrays
+import ./blueprint { Blueprint }
+import ./space { Axis, AxisIndex, Orientation, Vector }
+
+// One of the blueprint's stretches, after turning. `stretch` is its position in the blueprint's
+// list, and so in a list of repeats.
+pub data Section { first: Int, width: Int, least: Int, most: Int, stretch: Size }
+
+// The drawn slices along one axis. The sections are in order.
+pub data Track { slice_count: Int, sections: List<Section> }
+
+// How many blocks long the track is when it's built with these repeats.
+pub fn Track.length(self, repeats: [Int]) -> Int {
+  @slice_count + @sections.sum(section => section.width * (repeats[section.stretch] - 1))
+}
+
+// Returns the drawn slice that's built at `offset` blocks from the track's start.
+pub fn Track.slice_at(self, repeats: [Int], offset: Int) -> Int {
+  var slice = offset
+  for section in @sections {
+    if slice < section.first { break }
+    built = section.width * repeats[section.stretch]
+    if slice < section.first + built {
+      return section.first + (slice - section.first) % section.width
+    }
+
+    slice -= built - section.width
+  }
+
+  slice
+}
+
+pub fn Track.section_of(self, slice: Int) -> Section? {
+  @sections.first_where(section => section.first <= slice < section.first + section.width)
+}
+
+// How many times a drawn slice is built.
+pub fn Track.copies_of(self, repeats: [Int], slice: Int) -> Int {
+  if @section_of(slice) is some(section) { repeats[section.stretch] } else { 1 }
+}
+
+pub data Pattern { orientation: Orientation, tracks: [Track; 3], symbols: List<u8> }
+
+// A cell of a pattern is named by its slice on each axis.
+pub fn Pattern.symbol_at(self, cell: Vector) -> u8 {
+  @symbols[(cell[1] * @tracks[2].slice_count + cell[2]) * @tracks[0].slice_count + cell[0]]
+}
+
+pub fn Pattern.each_cell(self, visit: fn(Vector)) {
+  space.each_between([0, 0, 0], arrays.map(@tracks, track => track.slice_count - 1), visit)
+}
+
+// Turns a blueprint to each orientation that it allows. One that looks the same as an earlier one
+// is left out, since its matches would lose to the earlier one's on the very same blocks.
+pub fn patterns_of(drawing: Blueprint) -> List<Pattern> {
+  var patterns = List<Pattern>()
+  for orientation in space.all_orientations() {
+    if drawing.upright and orientation.y != :up { continue }
+    if orientation.is_mirrored() and not drawing.mirrors { continue }
+    pattern = turned(drawing, orientation)
+    if not patterns.any(earlier => look_alike(earlier, pattern)) { patterns.push(pattern) }
+  }
+
+  patterns
+}
+
+fn turned(drawing: Blueprint, orientation: Orientation) -> Pattern {
+  size = blueprint.drawn_size(drawing)
+  tracks = arrays.map([0, 1, 2], axis => track_along(drawing, orientation, axis))
+
+  var symbols = List<u8>()
+  space.each_between([0, 0, 0], arrays.map(tracks, track => track.slice_count - 1), cell => {
+    drawn = arrays.map([Axis.x, :y, :z], axis => {
+      direction = orientation.direction_of(axis)
+      slice = cell[Int(direction.axis)]
+      if direction.sign > 0 { slice } else { size[Int(axis)] - 1 - slice }
+    })
+
+    symbols.push(blueprint.symbol_at(drawing, drawn))
+  })
+
+  Pattern { orientation, tracks, symbols }
+}
+
+fn track_along(drawing: Blueprint, orientation: Orientation, world_axis: AxisIndex) -> Track {
+  axis = Axis.all.first_where(axis => Int(orientation.direction_of(axis).axis) == world_axis)
+    else panic("an orientation covers every axis")
+  slice_count = blueprint.drawn_size(drawing)[Int(axis)]
+  is_flipped = orientation.direction_of(axis).sign < 0
+
+  var sections = List<Section>()
+  for index, stretch in drawing.stretches {
+    if stretch.axis != axis { continue }
+    sections.push(Section {
+      first: if is_flipped { slice_count - stretch.at - stretch.width } else { stretch.at },
+      width: stretch.width,
+      least: stretch.least,
+      most: stretch.most,
+      stretch: index,
+    })
+  }
+
+  Track { slice_count, sections: sections.sorted_by(section => section.first) }
+}
+
+fn look_alike(a: Pattern, b: Pattern) -> Bool {
+  a.symbols == b.symbols and arrays.map(a.tracks, unnumbered) == arrays.map(b.tracks, unnumbered)
+}
+
+fn unnumbered(track: Track) -> Track {
+  Track { ..track, sections: track.sections.map(section => Section { ..section, stretch: 0 }) }
+}
