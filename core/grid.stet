@@ -26,10 +26,12 @@ pub type Plane { index: Size, allows_air: Bool }
 
 // The sets of materials that have planes.
 pub type Planes {
-  by_set: Map<List<Material>, Plane> = Map(),
+  by_set: Map<List<Material>, Plane>,
   // For each material up to the highest that's in a set, the planes whose sets have it.
-  by_material: List<List<Size>> = [],
+  by_material: List<List<Size>>,
 }
+
+pub fn Planes.new() -> Planes { Planes { by_set: Map(), by_material: [] } }
 
 // Returns the plane for a set of materials, and adds it if it's new.
 pub fn Planes.plane_for(edit self, materials: [Material]) -> Plane {

@@ -13,7 +13,7 @@ fn is_misfit(grid: Grid, plane: Plane, axis: AxisIndex, at: Vector) -> Bool {
 }
 
 test "every cut of every plane agrees with a plain map" (edits: List<(Near, Near, Near, Few)>) {
-  var planes = Planes {}
+  var planes = Planes.new()
   handles = sets.map(set => planes.plane_for(set))
   var grid = Grid.new(planes), model = Map<Vector, Material>()
   for (x, y, z, material) in edits {
@@ -35,13 +35,13 @@ test "every cut of every plane agrees with a plain map" (edits: List<(Near, Near
 }
 
 test "equal sets share a plane" {
-  var planes = Planes {}
+  var planes = Planes.new()
   expect planes.plane_for([1, 2]) == planes.plane_for([2, 1, 2])
   expect planes.plane_for([1, 2]) != planes.plane_for([1])
 }
 
 test "a chunk is freed with its last block" {
-  var grid = Grid.new(Planes {})
+  var grid = Grid.new(Planes.new())
   _ = grid.replace([0, 0, 0], 65535)
   _ = grid.replace([7, 7, 7], 1)
   _ = grid.replace([8, 0, 0], air)

@@ -1,0 +1,28 @@
+// The registered blueprints, with what's been worked out from each of them ahead of time.
+import ./blueprint { Blueprint, Flaw }
+import ./grid { Planes }
+import ./pattern { Pattern }
+
+pub type BlueprintId = index of Catalog.entries
+
+pub data Entry { drawing: Blueprint, patterns: List<Pattern>, is_block: [Bool; 256] }
+
+pub type Catalog { internal entries: List<Entry>, internal planes: Planes }
+
+pub fn Catalog.new() -> Catalog { Catalog { entries: [], planes: Planes.new() } }
+
+// Adds a blueprint. One that's refused changes nothing.
+pub fn Catalog.register(edit self, take drawing: Blueprint) -> BlueprintId fails Flaw {
+  blueprint.check(drawing)
+
+  var is_block = [false; 256]
+  for key in drawing.legend {
+    is_block[key.symbol] = blueprint.is_block(drawing, key.symbol)
+  }
+
+  patterns = pattern.patterns_of(drawing)
+  @entries.push(Entry { drawing, patterns, is_block })
+  BlueprintId.at(@entries, @entries.size - 1)
+}
+
+pub fn Catalog.blueprint(self, id: BlueprintId) -> read Blueprint { @entries[id].drawing }

@@ -1,0 +1,142 @@
+// A blueprint that's been laid over the world, and the fixed priority among such placements.
+import ./blueprint { Material }
+import ./catalog { BlueprintId, Catalog }
+import ./space { Orientation, Point, Vector, point_of, vector_of }
+
+pub type Placement {
+  pub readonly blueprint: BlueprintId,
+  pub readonly orientation: Orientation,
+  // The corners of the box that the drawing covers, both included.
+  pub readonly low: Point,
+  pub readonly high: Point,
+  // How many times each of the blueprint's stretches is built.
+  pub readonly repeats: List<Int>,
+  // How many blocks a machine here owns.
+  pub readonly block_count: Int,
+  priority: Int,
+  pattern_index: Size,
+}
+
+Placement is Equal
+
+pub fn place(
+  catalog: Catalog,
+  id: BlueprintId,
+  pattern_index: Size,
+  low: Vector,
+  take repeats: List<Int>,
+) -> Placement {
+  entry = catalog.entries[id]
+  pattern = entry.patterns[pattern_index]
+  var high = low, block_count = 0
+  for axis, track in pattern.tracks { high[axis] += track.length(repeats) - 1 }
+  pattern.each_cell(cell => {
+    if entry.is_block[pattern.symbol_at(cell)] {
+      var copies = 1
+      for axis, track in pattern.tracks { copies *= track.copies_of(repeats, cell[axis]) }
+      block_count += copies
+    }
+  })
+
+  Placement {
+    blueprint: id,
+    orientation: pattern.orientation,
+    low: point_of(low),
+    high: point_of(high),
+    repeats,
+    block_count,
+    priority: entry.drawing.priority,
+    pattern_index,
+  }
+}
+
+// The fixed priority: the blueprint's own, then more blocks, and then the blueprint that was
+// registered first. The rest only breaks ties.
+pub fn Placement.outranks(self, other: Placement) -> Bool {
+  if @priority != other.priority { return @priority > other.priority }
+  if @block_count != other.block_count { return @block_count > other.block_count }
+  if @blueprint != other.blueprint { return @blueprint < other.blueprint }
+  if @low.x != other.low.x { return @low.x < other.low.x }
+  if @low.y != other.low.y { return @low.y < other.low.y }
+  if @low.z != other.low.z { return @low.z < other.low.z }
+  if @pattern_index != other.pattern_index { return @pattern_index < other.pattern_index }
+  @repeats < other.repeats
+}
+
+internal fn Placement.box_has(self, at: Vector) -> Bool {
+  @low.x <= at[0] <= @high.x and @low.y <= at[1] <= @high.y and @low.z <= at[2] <= @high.z
+}
+
+internal fn Placement.box_meets(self, other: Placement) -> Bool {
+  (@low.x <= other.high.x and other.low.x <= @high.x)
+    and (@low.y <= other.high.y and other.low.y <= @high.y)
+    and (@low.z <= other.high.z and other.low.z <= @high.z)
+}
+
+// Returns the symbol at a position in the placement's box.
+fn Placement.symbol_at(self, catalog: Catalog, at: Vector) -> u8 {
+  pattern = catalog.entries[@blueprint].patterns[@pattern_index]
+  var cell = vector_of(@low)
+  for axis, track in pattern.tracks { cell[axis] = track.slice_at(@repeats, at[axis] - cell[axis]) }
+  pattern.symbol_at(cell)
+}
+
+// Whether the placement can match with this material at this position.
+internal fn Placement.allows(self, catalog: Catalog, at: Vector, material: Material) -> Bool {
+  if not @box_has(at) { return true }
+  drawing = catalog.blueprint(@blueprint)
+  materials = blueprint.materials_for(drawing, @symbol_at(catalog, at)) else return true
+  materials.has(material)
+}
+
+internal fn Placement.has_block_at(self, catalog: Catalog, at: Vector) -> Bool {
+  @box_has(at) and catalog.entries[@blueprint].is_block[@symbol_at(catalog, at)]
+}
+
+// Whether two placements need the same block. They may share air.
+internal fn Placement.competes_with(self, catalog: Catalog, other: Placement) -> Bool {
+  if not @box_meets(other) { return false }
+  for y in max(@low.y, other.low.y)..=min(@high.y, other.high.y) {
+    for z in max(@low.z, other.low.z)..=min(@high.z, other.high.z) {
+      for x in max(@low.x, other.low.x)..=min(@high.x, other.high.x) {
+        at = [x, y, z]
+        if @has_block_at(catalog, at) and other.has_block_at(catalog, at) { return true }
+      }
+    }
+  }
+
+  false
+}
+
+// A position that a placement asks something of. A machine owns it if `is_block` is true.
+pub data Cell { at: Point, symbol: u8, is_block: Bool }
+
+// Lists the cells from the bottom layer up.
+pub fn cells_of(catalog: Catalog, placement: Placement) -> List<Cell> {
+  is_block = catalog.entries[placement.blueprint].is_block
+  var cells = List<Cell>()
+  space.each_between(vector_of(placement.low), vector_of(placement.high), at => {
+    symbol = placement.symbol_at(catalog, at)
+    if symbol != blueprint.ignored_symbol {
+      cells.push(Cell { at: point_of(at), symbol, is_block: is_block[symbol] })
+    }
+  })
+
+  cells
+}
+
+// Of two placements that differ in blueprint, position, pattern or repeats, exactly one wins.
+pub proof fn priority_settles_every_pair(a: Placement, b: Placement) {
+  claim not (a.outranks(b) and b.outranks(a))
+  claim a.outranks(b)
+    or b.outranks(a)
+    or (a.blueprint == b.blueprint
+      and a.low == b.low
+      and a.pattern_index == b.pattern_index
+      and a.repeats == b.repeats)
+}
+
+// Three placements can't each beat the next.
+pub proof fn priority_has_no_cycle(a: Placement, b: Placement, c: Placement) {
+  claim if a.outranks(b) and b.outranks(c) { a.outranks(c) }
+}
