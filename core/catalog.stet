@@ -2,10 +2,18 @@
 import ./blueprint { Blueprint, Flaw }
 import ./grid { Planes }
 import ./pattern { Pattern }
+import ./plan { Plan }
 
 pub type BlueprintId = index of Catalog.entries
 
-pub data Entry { drawing: Blueprint, patterns: List<Pattern>, is_block: [Bool; 256] }
+pub data Entry {
+  drawing: Blueprint,
+  patterns: List<Pattern>,
+  // One for each pattern.
+  plans: List<Plan>,
+  // By symbol.
+  is_block: [Bool; 256],
+}
 
 pub type Catalog { internal entries: List<Entry>, internal planes: Planes }
 
@@ -21,7 +29,8 @@ pub fn Catalog.register(edit self, take drawing: Blueprint) -> BlueprintId fails
   }
 
   patterns = pattern.patterns_of(drawing)
-  @entries.push(Entry { drawing, patterns, is_block })
+  plans = patterns.map(pattern => plan.plan_for(drawing, pattern, edit @planes))
+  @entries.push(Entry { drawing, patterns, plans, is_block })
   BlueprintId.at(@entries, @entries.size - 1)
 }
 

@@ -1,0 +1,94 @@
+// What the search needs to know about a pattern: which slice can follow which, and what each slice
+// asks of the bit planes.
+import arrays
+import ./blueprint { Blueprint }
+import ./grid { Plane, Planes, column_axis, row_axis }
+import ./pattern { Pattern, Section, Track }
+import ./space { AxisIndex }
+
+// A rectangle of a slice's cells that all have the same symbol. The ends aren't included.
+pub data Patch { plane: Plane, first_column: Int, end_column: Int, first_row: Int, end_row: Int }
+
+pub data Slice {
+  section: Section?,
+  // The slices that can be built next to this one, on its low side and then on its high side. A
+  // number that's outside the track means that the machine can end there.
+  neighbors: [List<Int>; 2],
+  patches: List<Patch>,
+}
+
+// The slices across each axis.
+pub data Plan { slices: [List<Slice>; 3] }
+
+pub fn plan_for(drawing: Blueprint, pattern: Pattern, edit planes: Planes) -> Plan {
+  var slices = [List<Slice>(), List<Slice>(), List<Slice>()]
+  for axis, track in pattern.tracks {
+    for slice in 0..track.slice_count {
+      slices[axis].push(Slice {
+        section: track.section_of(slice),
+        neighbors: arrays.map([-1, 1], step => neighbors_of(track, slice, step)),
+        patches: patches_of(drawing, pattern, axis, slice, edit planes),
+      })
+    }
+  }
+
+  Plan { slices }
+}
+
+fn neighbors_of(track: Track, slice: Int, step: Int) -> List<Int> {
+  var next = slice + step
+  var found: List<Int> = [next]
+  if track.section_of(slice) is some(section) {
+    if track.section_of(next) == section { return found }
+    if section.most > 1 { found.push(next - step * section.width) }
+  }
+
+  while track.section_of(next) is some(section) and section.least == 0 {
+    next += step * section.width
+    found.push(next)
+  }
+
+  found
+}
+
+// Covers a slice with rectangles: each run of one symbol in a row either extends the same run in
+// the row before it, or starts a new one.
+fn patches_of(
+  drawing: Blueprint,
+  pattern: Pattern,
+  axis: AxisIndex,
+  slice: Int,
+  edit planes: Planes,
+) -> List<Patch> {
+  var patches = List<Patch>()
+  for row in 0..pattern.tracks[row_axis(axis)].slice_count {
+    var end_column = 0
+    for run in row_symbols(pattern, axis, slice, row).chunks_by(symbol => symbol) {
+      first_column = end_column
+      end_column += run.size
+      materials = blueprint.materials_for(drawing, run[0]) else continue
+      plane = planes.plane_for(materials)
+      patch = Patch { plane, first_column, end_column, first_row: row, end_row: row + 1 }
+      if edit patches.last_where(earlier => continues(earlier, patch)) is some(earlier) {
+        earlier.end_row += 1
+      } else {
+        patches.push(patch)
+      }
+    }
+  }
+
+  patches
+}
+
+fn continues(earlier: Patch, patch: Patch) -> Bool {
+  earlier == Patch { ..patch, first_row: earlier.first_row, end_row: patch.first_row }
+}
+
+fn row_symbols(pattern: Pattern, axis: AxisIndex, slice: Int, row: Int) -> List<u8> {
+  List.filled_by(pattern.tracks[column_axis(axis)].slice_count, column => {
+    var cell = [slice; 3]
+    cell[row_axis(axis)] = row
+    cell[column_axis(axis)] = column
+    pattern.symbol_at(cell)
+  })
+}
