@@ -7,6 +7,8 @@ import ./space { Axis, AxisIndex, Orientation, Vector }
 // list, and so in a list of repeats.
 pub data Section { first: Int, width: Int, least: Int, most: Int, stretch: Size }
 
+pub fn Section.has(self, slice: Int) -> Bool { @first <= slice < @first + @width }
+
 // The drawn slices along one axis. The sections are in order.
 pub data Track { slice_count: Int, sections: List<Section> }
 
@@ -32,7 +34,7 @@ pub fn Track.slice_at(self, repeats: [Int], offset: Int) -> Int {
 }
 
 pub fn Track.section_of(self, slice: Int) -> Section? {
-  @sections.first_where(section => section.first <= slice < section.first + section.width)
+  @sections.first_where(section => section.has(slice))
 }
 
 // How many times a drawn slice is built.

@@ -17,8 +17,8 @@ pub data Slice {
   patches: List<Patch>,
 }
 
-// The slices across each axis.
-pub data Plan { slices: [List<Slice>; 3] }
+// `slices` has those across each axis.
+pub data Plan { slices: [List<Slice>; 3], stretch_count: Size }
 
 pub fn plan_for(drawing: Blueprint, pattern: Pattern, edit planes: Planes) -> Plan {
   var slices = [List<Slice>(), List<Slice>(), List<Slice>()]
@@ -32,7 +32,7 @@ pub fn plan_for(drawing: Blueprint, pattern: Pattern, edit planes: Planes) -> Pl
     }
   }
 
-  Plan { slices }
+  Plan { slices, stretch_count: drawing.stretches.size }
 }
 
 fn neighbors_of(track: Track, slice: Int, step: Int) -> List<Int> {

@@ -1,0 +1,241 @@
+// Finds every placement that has a given cell of its pattern at a given block.
+//
+// It doesn't try sizes and offsets one by one. It grows a box outward from that block, a slice at a
+// time, and tests each new face against the bit planes. The pattern says which slices can come
+// next, so the sizes that a face rules out are never tried, and the others share their work.
+import ./grid { Grid, column_axis, row_axis }
+import ./plan { Plan }
+import ./space { AxisIndex, Vector, max_coordinate, min_coordinate }
+
+// A side of the box is twice its axis, plus 1 for the high side.
+type Side = Int where 0 <= it < 6
+
+// One slice that's been added to a side, or the decision to end the machine there.
+data Move {
+  side: Side,
+  // The slice that was on that side, and which of its neighbors was chosen.
+  from: Int,
+  choice: Int,
+  misfits: Int,
+}
+
+// This is scratch space, which one search leaves ready for the next.
+pub type Search {
+  start: Vector = [0; 3],
+  // For each side, its coordinate and its slice. The slice is outside the track once it has ended.
+  edges: [Int; 6] = [0; 6],
+  slices: [Int; 6] = [0; 6],
+  // For each stretch, how many of the box's slices are in it.
+  covered: List<Int> = [],
+  // For each axis and each chunk along it, there's a byte for each slice and one for the track's
+  // end. Its bits are the chunk's coordinates where the box has an earlier slice. So the difference
+  // of two bytes says where a range of slices lies, however it's stretched.
+  earlier: [List<u8>; 3] = [List<u8>(), List<u8>(), List<u8>()],
+  moves: List<Move> = [],
+  misfits: Int = 0,
+}
+
+pub fn Search.new() -> Search { Search {} }
+
+// A placement that a search has reached, and how many of its cells hold the wrong material.
+pub data Found { low: Vector, repeats: List<Int>, misfits: Int }
+
+// Calls `visit` once for each placement that has `cell` at `start`, and at most `budget` misfits.
+// `visit` returns the budget for the rest of the search.
+pub fn Search.run(
+  edit self,
+  grid: Grid,
+  plan: Plan,
+  cell: Vector,
+  start: Vector,
+  budget: Int,
+  visit: fn(take Found) -> Int,
+) {
+  @begin(plan, cell, start)
+  @misfits = @face_misfits(grid, plan, 0, budget)
+
+  var limit = budget, choice = 0
+  loop {
+    if @misfits <= limit {
+      if @next_side(plan) is some(side) {
+        if @advance(grid, plan, side, choice, limit) {
+          choice = 0
+          continue
+        }
+      } else {
+        limit = visit(@found(plan))
+      }
+    }
+
+    last = @moves.pop() else break
+    @undo(plan, last)
+    choice = last.choice + 1
+  }
+
+  for axis in 0..3 { @toggle(plan, axis * 2, -1) }
+}
+
+fn Search.begin(edit self, plan: Plan, cell: Vector, start: Vector) {
+  @start = start
+  @covered.grow_to(plan.stretch_count, 0)
+  for side in 0..6 {
+    @edges[side] = start[side / 2]
+    @slices[side] = cell[side / 2]
+  }
+
+  for axis in 0..3 { @toggle(plan, axis * 2, 1) }
+}
+
+fn Search.has_ended(self, plan: Plan, side: Side) -> Bool {
+  not 0 <= @slices[side] < plan.slices[side / 2].size
+}
+
+// Takes the sides in turn. Returns none once they've all ended.
+fn Search.next_side(self, plan: Plan) -> Side? {
+  first = if @moves.last() is some(last) { last.side + 1 } else { 0 }
+  for turn in first..first + 6 {
+    if not @has_ended(plan, turn % 6) { return turn % 6 }
+  }
+
+  none
+}
+
+// Makes the first move on a side that stays within the limit, from `first_choice` on.
+fn Search.advance(
+  edit self,
+  grid: Grid,
+  plan: Plan,
+  side: Side,
+  first_choice: Int,
+  limit: Int,
+) -> Bool {
+  from = @slices[side]
+  neighbors = plan.slices[side / 2][from].neighbors[side % 2]
+  for choice in first_choice..neighbors.size {
+    if not @may_add(plan, side, neighbors[choice]) { continue }
+    @slices[side] = neighbors[choice]
+    var misfits = 0
+    if not @has_ended(plan, side) {
+      @edges[side] += outward(side)
+      misfits = @face_misfits(grid, plan, side, limit - @misfits)
+      if misfits > limit - @misfits {
+        @edges[side] -= outward(side)
+        @slices[side] = from
+        continue
+      }
+
+      @toggle(plan, side, 1)
+    }
+
+    @misfits += misfits
+    @moves.push(Move { side, from, choice, misfits })
+    return true
+  }
+
+  false
+}
+
+fn Search.undo(edit self, plan: Plan, move: Move) {
+  if not @has_ended(plan, move.side) {
+    @toggle(plan, move.side, -1)
+    @edges[move.side] -= outward(move.side)
+  }
+
+  @slices[move.side] = move.from
+  @misfits -= move.misfits
+}
+
+fn outward(side: Side) -> Int { side % 2 * 2 - 1 }
+
+// Whether a side can go on to the slice `next`, as far as the repeats and the world's edge go.
+fn Search.may_add(self, plan: Plan, side: Side, next: Int) -> Bool {
+  slices = plan.slices[side / 2]
+
+  // While the opposite side is in the same section, it can still add what the section lacks.
+  if slices[@slices[side]].section is some(left) and not left.has(next) {
+    is_short = @covered[left.stretch] < left.least * left.width
+    if is_short and not left.has(@slices[side ^ 1]) { return false }
+  }
+
+  slice = slices.get(next) else return true
+  if slice.section is some(entered) and @covered[entered.stretch] == entered.most * entered.width {
+    return false
+  }
+
+  min_coordinate <= @edges[side] + outward(side) <= max_coordinate
+}
+
+// Enters a side's slice in `covered` and `earlier` if `change` is 1, or takes it out if it's -1.
+fn Search.toggle(edit self, plan: Plan, side: Side, change: Int) {
+  axis = side / 2
+  slices = plan.slices[axis]
+  if slices[@slices[side]].section is some(section) { @covered[section.stretch] += change }
+
+  first = @first_byte(plan, axis, @edges[side] >> 3)
+  end = first + slices.size + 1
+  @earlier[axis].grow_to(end, 0)
+  bit = u8(1) << (@edges[side] & 7)
+  for edit byte in @earlier[axis][first + @slices[side] + 1..end] { byte ^= bit }
+}
+
+// Where a chunk's bytes are in `earlier`. The chunks on the two sides of the start alternate, so
+// that the list only grows as far as the box does.
+fn Search.first_byte(self, plan: Plan, axis: AxisIndex, chunk: Int) -> Int {
+  distance = chunk - (@start[axis] >> 3)
+  place = if distance >= 0 { 2 * distance } else { -2 * distance - 1 }
+  place * (plan.slices[axis].size + 1)
+}
+
+const low_bit_of_each_byte: u64 = 0x0101_0101_0101_0101
+
+// For each byte, the word that has a full byte in place of each of its bits.
+const whole_rows: List<u64> = List.filled_by(256, bits => {
+  var word: u64 = 0
+  for row in 0..8 { word |= (u64((bits >> row) & 1) * 0xff) << (row * 8) }
+  word
+})
+
+// Counts the wrong blocks on a side of the box. It may stop once there are more than `limit`.
+fn Search.face_misfits(self, grid: Grid, plan: Plan, side: Side, limit: Int) -> Int {
+  axis = side / 2
+  across = column_axis(axis)
+  down = row_axis(axis)
+  patches = plan.slices[axis][@slices[side]].patches
+
+  var count = 0, chunk_at = [@edges[side] >> 3; 3]
+  for row_chunk in (@edges[down * 2] >> 3)..=(@edges[down * 2 + 1] >> 3) {
+    rows = @earlier[down][@first_byte(plan, down, row_chunk)..]
+    chunk_at[down] = row_chunk
+    for column_chunk in (@edges[across * 2] >> 3)..=(@edges[across * 2 + 1] >> 3) {
+      columns = @earlier[across][@first_byte(plan, across, column_chunk)..]
+      chunk_at[across] = column_chunk
+      chunk = grid.chunk((i32(chunk_at[0]), i32(chunk_at[1]), i32(chunk_at[2])))
+
+      var wrong: u64 = 0
+      for patch in patches {
+        in_columns = u64(columns[patch.end_column] ^ columns[patch.first_column])
+        in_rows = whole_rows[rows[patch.end_row] ^ rows[patch.first_row]]
+        in_patch = (in_columns * low_bit_of_each_byte) & in_rows
+        wrong |= in_patch & chunk.misfits(patch.plane, axis, @edges[side])
+      }
+
+      count += wrong.count_ones()
+      if count > limit { return count }
+    }
+  }
+
+  count
+}
+
+fn Search.found(self, plan: Plan) -> Found {
+  var repeats = List.filled(plan.stretch_count, 0)
+  for slices in plan.slices {
+    for slice in slices {
+      if slice.section is some(section) {
+        repeats[section.stretch] = @covered[section.stretch] / section.width
+      }
+    }
+  }
+
+  Found { low: [@edges[0], @edges[2], @edges[4]], repeats, misfits: @misfits }
+}
