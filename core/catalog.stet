@@ -1,6 +1,6 @@
 // The registered blueprints, with what's been worked out from each of them ahead of time.
 import ./blueprint { Blueprint, Flaw }
-import ./grid { Planes }
+import ./grid { Grid, Planes }
 import ./pattern { Pattern }
 import ./plan { Plan }
 
@@ -35,3 +35,6 @@ pub fn Catalog.register(edit self, take drawing: Blueprint) -> BlueprintId fails
 }
 
 pub fn Catalog.blueprint(self, id: BlueprintId) -> read Blueprint { @entries[id].drawing }
+
+// Returns a world of air that keeps the planes that these blueprints need.
+pub fn empty_grid(catalog: Catalog) -> Grid { Grid.new(catalog.planes) }

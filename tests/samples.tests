@@ -6,7 +6,8 @@ pub const firebrick: Material = 2
 pub const iron: Material = 3
 pub const dirt: Material = 4
 
-// A hollow box of 3 to 7 blocks each way, with a chimney of 1 to 3 blocks anywhere over its inside.
+// A hollow box of 3 to 7 blocks each way, with a chimney of 1 to 3 blocks. Up to two blocks of roof
+// lie between the chimney and each wall.
 pub fn kiln() -> Blueprint {
   Blueprint {
     name: "kiln",

@@ -1,0 +1,45 @@
+import multiblock { Blueprint, Catalog, Event, Machine, Material, Point, World }
+
+pub fn world_of(blueprints: [Blueprint]) -> World {
+  var catalog = Catalog.new()
+  for blueprint in blueprints { _ = catalog.register(blueprint) }
+  World.new(catalog)
+}
+
+// The shell of a box at the origin, and then one block on the middle of its roof.
+pub fn box_with_chimney(width: Int, height: Int, depth: Int) -> List<Point> {
+  var blocks = List<Point>()
+  for y in 0..height {
+    for z in 0..depth {
+      for x in 0..width {
+        is_inside = 0 < x < width - 1 and 0 < y < height - 1 and 0 < z < depth - 1
+        if not is_inside { blocks.push(Point(x, y, z)) }
+      }
+    }
+  }
+
+  blocks + [Point(width / 2, height, depth / 2)]
+}
+
+// Places blocks one at a time, and describes all that's reported.
+pub fn build(edit world: World, blocks: [Point], material: Material) -> List<Text> {
+  var events = List<Event>()
+  for at in blocks { events.append(world.set(at, material)) }
+  describe(world.catalog, events)
+}
+
+// Makes one edit, and describes what's reported.
+pub fn set(edit world: World, at: Point, material: Material) -> List<Text> {
+  build(edit world, [at], material)
+}
+
+pub fn describe(catalog: Catalog, events: [Event]) -> List<Text> {
+  events.map(event => match event {
+    :formed(machine) => "{name_of(catalog, machine)} formed"
+    :broken(machine, cause) => "{name_of(catalog, machine)} {cause.name}"
+  })
+}
+
+fn name_of(catalog: Catalog, machine: Machine) -> Text {
+  "{catalog.blueprint(machine.placement.blueprint).name} {machine.id}"
+}
