@@ -34,6 +34,8 @@ pub type Cause = roster.Cause
 
 pub const air: Material = blueprint.air
 
+pub data Block { at: Point, material: Material }
+
 // The blocks of a world that starts as air, and the machines that they form.
 pub type World { pub readonly catalog: Catalog, grid: Grid, roster: Roster, search: Search }
 
@@ -47,6 +49,15 @@ pub fn World.get(self, at: Point) -> Material { @grid.get(vector_of(at)) }
 // Changes one block, and reports the machines that this breaks and then those that it forms.
 pub fn World.set(edit self, at: Point, material: Material) -> List<Event> {
   @write(at, material)
+  @roster.settle(@catalog)
+}
+
+// Makes several changes as one edit, as for an explosion or for loading a saved world. It reports
+// only the difference between before and after. The last change to a position is the one that
+// counts.
+pub fn World.set_all(edit self, blocks: [Block]) -> List<Event> {
+  // Writing each position once means that a machine that matches at the end matches throughout.
+  for at, material in Map.of(blocks, block => (block.at, block.material)) { @write(at, material) }
   @roster.settle(@catalog)
 }
 

@@ -1,6 +1,6 @@
 // Machines, as a game sees them.
-import multiblock { Blueprint, Catalog, Key, Point, Stretch, World, air }
-import ./helpers { box_with_chimney, build, set, world_of }
+import multiblock { Block, Blueprint, Catalog, Key, Point, Stretch, World, air }
+import ./helpers { box_with_chimney, build, describe, set, world_of }
 import ./samples { brick, dirt, firebrick, flat, iron, kiln }
 
 test "a kiln forms with its last block, whichever that is, and breaks when it's taken out" {
@@ -73,4 +73,18 @@ test "machines form in the world's farthest corners" {
   _ = world.set(Point(edge + inward, edge, edge), brick)
   expect world.set(Point(edge, edge, edge), iron) == []
   expect set(edit world, Point(edge + 2 * inward, edge, edge), iron) == ["torch 1 formed"]
+}
+
+test "one edit of many blocks reports only its outcome" {
+  var world = world_of([kiln()])
+  blocks = box_with_chimney(3, 3, 3) + [Point(1, 4, 1)]
+  events = world.set_all(blocks.map(at => Block { at, material: brick }))
+  expect describe(world.catalog, events) == ["kiln 1 formed"]
+
+  corner = Point(0, 0, 0)
+  expect world.set_all([air, dirt, firebrick].map(material => Block { at: corner, material })) == []
+  expect world.get(corner) == firebrick and world.set_all([]) == []
+
+  blast = world.set_all(blocks.reversed().map(at => Block { at, material: air }))
+  expect describe(world.catalog, blast) == ["kiln 1 damaged"]
 }

@@ -1,6 +1,6 @@
 // Plays random edits with random blueprints, and holds the package to its rules after each one.
 import multiblock {
-  Axis, Blueprint, Catalog, Event, Key, Machine, Material, Placement, Point, Stretch, World,
+  Axis, Block, Blueprint, Catalog, Event, Key, Machine, Material, Placement, Point, Stretch, World,
 }
 import random { Rng }
 import ./helpers { world_of }
@@ -111,6 +111,21 @@ fn Game.set(edit self, at: Point, material: Material) {
   @follow(events)
 }
 
+fn Game.set_all(edit self, edits: [(Point, Material)]) {
+  for (at, material) in edits { @model.set(at, material) }
+  events = @world.set_all(edits.map(((at, material)) => Block { at, material }))
+  @follow(events)
+}
+
+fn Game.play(edit self, edit rng: Rng) {
+  edits = random_edits(edit rng, @model)
+  if rng.below(3) == 0 {
+    @set_all(edits + random_edits(edit rng, @model))
+  } else {
+    for (at, material) in edits { @set(at, material) }
+  }
+}
+
 fn Game.expect_the_models_machines(self) {
   expected = @model.machines()
   expect @standing.size == expected.size
@@ -136,7 +151,7 @@ test "the machines and the events agree with the model" (seed: u32) {
   set_time_limit(120s)
   var rng = random.new(seed), game = random_game(edit rng)
   for _ in 0..24 {
-    for (at, material) in random_edits(edit rng, game.model) { game.set(at, material) }
+    game.play(edit rng)
     game.expect_the_models_machines()
   }
 
