@@ -7,6 +7,7 @@ import ./core/blueprint
 import ./core/catalog
 import ./core/finder
 import ./core/grid { Grid }
+import ./core/near_miss
 import ./core/placement
 import ./core/roster { Roster }
 import ./core/search { Search }
@@ -31,6 +32,8 @@ pub type Cell = placement.Cell
 pub type Machine = roster.Machine
 pub type Event = roster.Event
 pub type Cause = roster.Cause
+pub type NearMiss = near_miss.NearMiss
+pub type Change = near_miss.Change
 
 pub const air: Material = blueprint.air
 
@@ -81,3 +84,21 @@ pub fn World.machines(self) -> List<Machine> { @roster.machines() }
 
 // Lists the positions that one of this world's placements asks something of, from the bottom up.
 pub fn World.cells(self, of: Placement) -> List<Cell> { placement.cells_of(@catalog, of) }
+
+// Of a blueprint's placements that ask something of `at`, finds the one that takes the fewest
+// changes to complete, from 1 to `max_changes`. The fixed priority settles a tie. It passes over
+// those that need a block of a machine that outranks them or has the same blueprint.
+//
+// It returns none if not one of that placement's blocks is there yet, or if `at` is part of a
+// machine that has this blueprint or a higher `priority`. The cost rises steeply with the number of
+// changes that it has to consider.
+pub fn World.near_miss(self, id: BlueprintId, at: Point, max_changes: Size) -> NearMiss? {
+  near_miss.find(@catalog, @grid, @roster, id, vector_of(at), max_changes)
+}
+
+// Lists the near miss of each blueprint that has one, closest first.
+pub fn World.near_misses(self, at: Point, max_changes: Size) -> List<NearMiss> {
+  var misses = @catalog.ids().filter_map(id => @near_miss(id, at, max_changes))
+  misses.sort_with((a, b) => a.is_closer_than(b))
+  misses
+}

@@ -36,5 +36,10 @@ pub fn Catalog.register(edit self, take drawing: Blueprint) -> BlueprintId fails
 
 pub fn Catalog.blueprint(self, id: BlueprintId) -> read Blueprint { @entries[id].drawing }
 
+// Lists the blueprints in the order that they were registered.
+pub fn Catalog.ids(self) -> List<BlueprintId> {
+  List.filled_by(@entries.size, index => BlueprintId.at(@entries, index))
+}
+
 // Returns a world of air that keeps the planes that these blueprints need.
 pub fn empty_grid(catalog: Catalog) -> Grid { Grid.new(catalog.planes) }

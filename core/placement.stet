@@ -89,6 +89,10 @@ internal fn Placement.allows(self, catalog: Catalog, at: Vector, material: Mater
   materials.has(material)
 }
 
+internal fn Placement.has_cell_at(self, catalog: Catalog, at: Vector) -> Bool {
+  @box_has(at) and @symbol_at(catalog, at) != blueprint.ignored_symbol
+}
+
 internal fn Placement.has_block_at(self, catalog: Catalog, at: Vector) -> Bool {
   @box_has(at) and catalog.entries[@blueprint].is_block[@symbol_at(catalog, at)]
 }

@@ -194,6 +194,20 @@ pub fn Roster.machine_at(self, catalog: Catalog, at: Vector) -> Machine? {
   )
 }
 
+// Whether a machine that passes the test asks something of a position, even just air.
+pub fn Roster.has_machine_with_cell(
+  self,
+  catalog: Catalog,
+  at: Vector,
+  counts: fn(Placement) -> Bool,
+) -> Bool {
+  region = @regions.get(chunk_key(at)) else return false
+  region.machines.any(slot => {
+    machine = @match_in(slot).placement
+    machine.has_cell_at(catalog, at) and counts(machine)
+  })
+}
+
 // Lists the machines, oldest first.
 pub fn Roster.machines(self) -> List<Machine> {
   var machines = List<Machine>()

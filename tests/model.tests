@@ -165,3 +165,43 @@ pub fn Model.machines(self) -> List<Shape> {
 
   machines
 }
+
+pub fn Model.unmet(self, shape: Shape) -> List<Need> {
+  shape.needs.filter(need => not need.any_of.has(@get(need.at)))
+}
+
+// The closest shape of each blueprint that has a need at `at`, closest first.
+pub fn Model.near_misses(self, at: Point, max_changes: Int) -> List<Shape> {
+  machines = @machines()
+  var candidates = List<((Int, Rank), Shape)>()
+  for unmoved in @shapes {
+    for need in unmoved.needs {
+      shape = unmoved.moved(minus(at, need.at))
+      changes = @unmet(shape).size
+      if 1 <= changes <= max_changes
+          and not machines.any(machine => rules_out(machine, shape, at)) {
+        candidates.push(((changes, shape.rank()), shape))
+      }
+    }
+  }
+
+  var closest = List<Shape>()
+  for (_, shape) in candidates.sorted_by(pair => pair.0) {
+    if not closest.any(other => other.blueprint == shape.blueprint) { closest.push(shape) }
+  }
+
+  closest.filter(
+    shape => shape.blocks().any(block => not @unmet(shape).any(need => need.at == block))
+  )
+}
+
+fn rules_out(machine: Shape, shape: Shape, at: Point) -> Bool {
+  is_same_kind = machine.blueprint == shape.blueprint
+  if machine.needs.any(need => need.at == at)
+      and (is_same_kind or machine.priority > shape.priority) {
+    return true
+  }
+
+  Set.of(machine.blocks()).has_any(Set.of(shape.blocks()))
+    and (is_same_kind or machine.rank() < shape.rank())
+}

@@ -4,7 +4,7 @@ import multiblock {
 }
 import random { Rng }
 import ./helpers { world_of }
-import ./model { Model, Shape }
+import ./model { Model, Need, Shape }
 
 // Material 4 is in no legend.
 const legend: List<Key> = [
@@ -158,4 +158,37 @@ test "the machines and the events agree with the model" (seed: u32) {
   // Clearing the world has to account for every machine that's left.
   for at in game.model.blocks.keys() { game.set(at, 0) }
   expect game.standing.is_empty()
+}
+
+test "near misses agree with the model, and their changes complete them" (seed: u32) {
+  set_time_limit(120s)
+  var rng = random.new(seed), game = random_game(edit rng)
+  for _ in 0..8 {
+    game.play(edit rng)
+    (at, max_changes) = (random_point(edit rng), rng.below(7))
+    misses = game.world.near_misses(at, max_changes)
+    expected = game.model.near_misses(at, max_changes)
+    expect misses.size == expected.size
+    for index, miss in misses {
+      expect is_same(miss.placement, expected[index])
+      expect Set.of(miss.changes.map(change => Need { at: change.at, any_of: change.any_of }))
+        == Set.of(game.model.unmet(expected[index]))
+      expect miss.changes.all(change => change.found == game.model.get(change.at))
+    }
+
+    miss = rng.choice(misses) else continue
+    var changes = copy miss.changes
+    rng.shuffle(edit changes)
+    for change in changes {
+      expect not game.matches(miss.placement)
+      game.set(change.at, change.any_of[rng.below(change.any_of.size)])
+    }
+
+    expect game.matches(miss.placement)
+    expect game.world.cells(miss.placement).any(
+      cell => cell.is_block
+        and game.world.machine_at(cell.at) is some(machine)
+        and (machine.placement == miss.placement or machine.placement.outranks(miss.placement))
+    )
+  }
 }

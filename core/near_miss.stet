@@ -1,0 +1,107 @@
+// Finds the placement of a blueprint that's closest to complete, and lists what it lacks.
+import ./blueprint { Material }
+import ./catalog { BlueprintId, Catalog }
+import ./grid { Grid }
+import ./placement { Placement }
+import ./roster { Roster }
+import ./search { Search }
+import ./space { Point, Vector, vector_of }
+
+// A cell that holds `found`, and needs one of the materials in `any_of`, in the legend's order.
+pub data Change { at: Point, symbol: u8, found: Material, any_of: List<Material> }
+
+// The changes are listed from the bottom layer up.
+pub data NearMiss { placement: Placement, changes: List<Change> }
+
+pub fn NearMiss.is_closer_than(self, other: NearMiss) -> Bool {
+  is_closer(@changes.size, @placement, other.changes.size, other.placement)
+}
+
+fn is_closer(misfits: Int, placement: Placement, other_misfits: Int, other: Placement) -> Bool {
+  if misfits == other_misfits { placement.outranks(other) } else { misfits < other_misfits }
+}
+
+pub fn find(
+  catalog: Catalog,
+  grid: Grid,
+  roster: Roster,
+  id: BlueprintId,
+  at: Vector,
+  max_changes: Size,
+) -> NearMiss? {
+  // A finished machine lacks nothing, and there's no use in starting a lesser one on it.
+  priority = catalog.blueprint(id).priority
+  is_taken = roster.has_machine_with_cell(catalog, at, machine => {
+    machine.blueprint == id or catalog.blueprint(machine.blueprint).priority > priority
+  })
+
+  if is_taken { return none }
+
+  // A search's cost rises steeply with its budget, so the small budgets go first.
+  var search = Search.new(), budget = 0
+  while budget < max_changes {
+    budget = min(max(budget * 2, 1), max_changes)
+    best = closest(catalog, grid, roster, edit search, id, at, budget) else continue
+    changes = changes_for(catalog, grid, best)
+    blocks_lacking = changes.count(change => catalog.entries[id].is_block[change.symbol])
+    if blocks_lacking == best.block_count { return none }
+    return NearMiss { placement: best, changes }
+  }
+
+  none
+}
+
+fn closest(
+  catalog: Catalog,
+  grid: Grid,
+  roster: Roster,
+  edit search: Search,
+  id: BlueprintId,
+  at: Vector,
+  budget: Int,
+) -> Placement? {
+  entry = catalog.entries[id]
+  var best: Placement? = none, limit = budget
+  for index, pattern in entry.patterns {
+    pattern.each_cell(cell => {
+      if pattern.symbol_at(cell) == blueprint.ignored_symbol { return }
+      search.run(grid, entry.plans[index], cell, at, copy limit, (take found) => {
+        if found.misfits == 0 { return limit }
+        candidate = placement.place(catalog, id, index, found.low, found.repeats)
+        if best is some(other) and not is_closer(found.misfits, candidate, limit, other) {
+          return limit
+        }
+
+        if not is_blocked(catalog, roster, candidate) {
+          best = candidate
+          limit = found.misfits
+        }
+
+        limit
+      })
+    })
+  }
+
+  best
+}
+
+// Whether a machine has one of these blocks, and either would keep it or is of the same kind.
+fn is_blocked(catalog: Catalog, roster: Roster, candidate: Placement) -> Bool {
+  roster.has_rival(catalog, candidate, machine => {
+    machine.blueprint == candidate.blueprint or machine.outranks(candidate)
+  })
+}
+
+fn changes_for(catalog: Catalog, grid: Grid, goal: Placement) -> List<Change> {
+  drawing = catalog.blueprint(goal.blueprint)
+  var changes = List<Change>()
+  for cell in placement.cells_of(catalog, goal) {
+    any_of = blueprint.materials_for(drawing, cell.symbol) else panic("a cell's symbol is known")
+    found = grid.get(vector_of(cell.at))
+    if not any_of.has(found) {
+      changes.push(Change { at: cell.at, symbol: cell.symbol, found, any_of })
+    }
+  }
+
+  changes
+}

@@ -1,0 +1,49 @@
+// Near misses, as a game sees them.
+import multiblock { Change, Point, World, air }
+import ./helpers { box_with_chimney, build, set, world_of }
+import ./samples { brick, dirt, firebrick, flat, iron, kiln }
+
+const corner = Point { x: 0, y: 0, z: 0 }
+
+fn world_with_kiln() -> World {
+  var world = world_of([kiln(), flat("anvil", ["BI"])])
+  _ = build(edit world, box_with_chimney(5, 4, 5), brick)
+  world
+}
+
+test "a near miss lists what's missing, what's wrong and what's in the way" {
+  var world = world_with_kiln()
+  _ = world.set(Point(1, 1, 1), dirt)
+  _ = world.set(Point(0, 2, 3), air)
+  _ = world.set(Point(4, 0, 4), dirt)
+  kiln_id = world.catalog.ids()[0]
+  expect world.near_miss(kiln_id, corner, each(0, 2)) is none
+
+  // It can be asked for at a right block, at a wrong one or at a gap.
+  at = each(corner, Point(1, 1, 1), Point(0, 2, 3))
+  miss = world.near_miss(kiln_id, at, each(3, 1 << 56)) else panic("there's a near miss")
+  expect miss.changes == [
+    Change { at: Point(4, 0, 4), symbol: 'B', found: dirt, any_of: [brick, firebrick] },
+    Change { at: Point(1, 1, 1), symbol: '.', found: dirt, any_of: [air] },
+    Change { at: Point(0, 2, 3), symbol: 'B', found: air, any_of: [brick, firebrick] },
+  ]
+
+  for change in miss.changes { _ = world.set(change.at, change.any_of[0]) }
+  expect world.machine_at(corner)?.placement == miss.placement
+}
+
+test "a finished machine lacks nothing, and isn't raided for a lesser one" {
+  expect world_with_kiln().near_misses(each(corner, Point(1, 1, 1)), 4) == []
+}
+
+test "an upgrade that would displace a machine is a near miss" {
+  var world = world_of([flat("anvil", ["BI"]), flat("forge", ["BII"])])
+  _ = world.set(corner, brick)
+  expect world.near_misses(corner, 2).map(miss => miss.changes.size) == [1, 2]
+  expect set(edit world, Point(1, 0, 0), iron) == ["anvil 1 formed"]
+  expect world.near_misses(corner, 2).map(miss => miss.changes[0].at) == [Point(2, 0, 0)]
+}
+
+test "nothing is near where nothing is built" {
+  expect world_of([kiln(), flat("anvil", ["BI"])]).near_misses(corner, 2) == []
+}
