@@ -71,7 +71,7 @@ fn World.write(edit self, point: Point, material: Material) {
   if previous == material { return }
 
   @roster.drop_spoiled(@catalog, at, material)
-  finder.each_new_match(@catalog, @grid, edit @search, at, previous, (take found) => {
+  finder.each_new_match(@catalog, @grid, edit @search, at, previous, material, (take found) => {
     @roster.add(found)
   })
 }

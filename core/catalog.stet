@@ -3,6 +3,7 @@ import ./blueprint { Blueprint, Flaw }
 import ./grid { Grid, Planes }
 import ./pattern { Pattern }
 import ./plan { Plan }
+import ./sieve { Sieve }
 
 pub type BlueprintId = index of Catalog.entries
 
@@ -11,13 +12,19 @@ pub data Entry {
   patterns: List<Pattern>,
   // One for each pattern.
   plans: List<Plan>,
+  sieve: Sieve,
   // By symbol.
   is_block: [Bool; 256],
 }
 
-pub type Catalog { internal entries: List<Entry>, internal planes: Planes }
+pub type Catalog {
+  internal entries: List<Entry>,
+  internal planes: Planes,
+  // For each material up to the highest that has any, the blueprints that it can be part of.
+  internal users: List<List<BlueprintId>>,
+}
 
-pub fn Catalog.new() -> Catalog { Catalog { entries: [], planes: Planes.new() } }
+pub fn Catalog.new() -> Catalog { Catalog { entries: [], planes: Planes.new(), users: [] } }
 
 // Adds a blueprint. One that's refused changes nothing.
 pub fn Catalog.register(edit self, take drawing: Blueprint) -> BlueprintId fails Flaw {
@@ -30,8 +37,16 @@ pub fn Catalog.register(edit self, take drawing: Blueprint) -> BlueprintId fails
 
   patterns = pattern.patterns_of(drawing)
   plans = patterns.map(pattern => plan.plan_for(drawing, pattern, edit @planes))
-  @entries.push(Entry { drawing, patterns, plans, is_block })
-  BlueprintId.at(@entries, @entries.size - 1)
+  sieve = Sieve.new(drawing, patterns, plans)
+  @entries.push(Entry { drawing, patterns, plans, sieve, is_block })
+
+  id = BlueprintId.at(@entries, @entries.size - 1)
+  for material in @entries[id].sieve.materials() {
+    @users.grow_to(Int(material) + 1, [])
+    @users[material].push(id)
+  }
+
+  id
 }
 
 pub fn Catalog.blueprint(self, id: BlueprintId) -> read Blueprint { @entries[id].drawing }

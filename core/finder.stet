@@ -1,6 +1,6 @@
 // Finds the matches that one changed block completes.
 import ./blueprint { Material }
-import ./catalog { BlueprintId, Catalog }
+import ./catalog { Catalog }
 import ./grid { Grid }
 import ./placement { Placement }
 import ./search { Search }
@@ -14,19 +14,20 @@ pub fn each_new_match(
   edit search: Search,
   at: Vector,
   previous: Material,
+  material: Material,
   visit: fn(take Placement),
 ) {
-  material = grid.get(at)
-  for id: BlueprintId, entry in catalog.entries {
-    for index, pattern in entry.patterns {
-      pattern.each_cell(cell => {
-        allowed = blueprint.materials_for(entry.drawing, pattern.symbol_at(cell)) else return
-        if not allowed.has(material) or allowed.has(previous) { return }
-        search.run(grid, entry.plans[index], cell, at, 0, (take found) => {
-          visit(placement.place(catalog, id, index, found.low, found.repeats))
-          0
-        })
+  users = catalog.users.get(material) else return
+  if users.is_empty() { return }
+
+  around = grid.around(at)
+  for id in users {
+    entry = catalog.entries[id]
+    entry.sieve.each_new_fit(around, previous, anchor => {
+      search.run(grid, entry.plans[anchor.pattern_index], anchor.cell, at, 0, (take found) => {
+        visit(placement.place(catalog, id, anchor.pattern_index, found.low, found.repeats))
+        0
       })
-    }
+    })
   }
 }

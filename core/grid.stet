@@ -3,6 +3,7 @@
 // Beside each block's material, a chunk has a bit plane for each set of materials that a blueprint
 // asks for. A plane is kept three times over, cut across each axis into tiles of 8x8 bits, so that
 // one word tests up to 64 blocks of a wall that faces any way.
+import arrays
 import ./blueprint { Material, air }
 import ./space { AxisIndex, Vector }
 
@@ -94,6 +95,28 @@ pub fn Grid.chunk(self, key: ChunkKey) -> read Chunk {
 }
 
 pub fn Grid.get(self, at: Vector) -> Material { @chunk(chunk_key(at)).material_at(at) }
+
+// The materials of a block and of the 26 that touch it.
+pub type Around = [Material; 27]
+
+pub fn around_index(offset: Vector) -> Int { 13 + offset[0] + 3 * offset[2] + 9 * offset[1] }
+
+pub fn Grid.around(self, center: Vector) -> Around {
+  var around = [air; 27]
+  low = arrays.map(center, n => n - 1)
+  high = arrays.map(center, n => n + 1)
+  space.each_between(arrays.map(low, n => n >> 3), arrays.map(high, n => n >> 3), key => {
+    chunk = @chunks.get((i32(key[0]), i32(key[1]), i32(key[2]))) else return
+    first = arrays.map([0, 1, 2], axis => max(low[axis], key[axis] * 8))
+    last = arrays.map([0, 1, 2], axis => min(high[axis], key[axis] * 8 + 7))
+    space.each_between(first, last, at => {
+      offset = [at[0] - center[0], at[1] - center[1], at[2] - center[2]]
+      around[around_index(offset)] = chunk.value.material_at(at)
+    })
+  })
+
+  around
+}
 
 // Sets a block's material, and returns the one that it had.
 pub fn Grid.replace(edit self, at: Vector, material: Material) -> Material {

@@ -22,6 +22,12 @@ test "every cut of every plane agrees with a plain map" (edits: List<(Near, Near
   }
 
   for edited, _ in model {
+    around = grid.around(edited)
+    space.each_between([-1; 3], [1; 3], offset => {
+      at = arrays.map([0, 1, 2], axis => edited[axis] + offset[axis])
+      expect around[around_index(offset)] == (model.get(at) else air)
+    })
+
     space.each_between(edited, arrays.map(edited, n => n + 1), at => {
       material = model.get(at) else air
       expect grid.get(at) == material

@@ -62,25 +62,23 @@ fn closest(
 ) -> Placement? {
   entry = catalog.entries[id]
   var best: Placement? = none, limit = budget
-  for index, pattern in entry.patterns {
-    pattern.each_cell(cell => {
-      if pattern.symbol_at(cell) == blueprint.ignored_symbol { return }
-      search.run(grid, entry.plans[index], cell, at, copy limit, (take found) => {
-        if found.misfits == 0 { return limit }
-        candidate = placement.place(catalog, id, index, found.low, found.repeats)
-        if best is some(other) and not is_closer(found.misfits, candidate, limit, other) {
-          return limit
-        }
+  entry.sieve.each_near_fit(grid.around(at), budget, anchor => {
+    index = anchor.pattern_index
+    search.run(grid, entry.plans[index], anchor.cell, at, copy limit, (take found) => {
+      if found.misfits == 0 { return limit }
+      candidate = placement.place(catalog, id, index, found.low, found.repeats)
+      if best is some(other) and not is_closer(found.misfits, candidate, limit, other) {
+        return limit
+      }
 
-        if not is_blocked(catalog, roster, candidate) {
-          best = candidate
-          limit = found.misfits
-        }
+      if not is_blocked(catalog, roster, candidate) {
+        best = candidate
+        limit = found.misfits
+      }
 
-        limit
-      })
+      limit
     })
-  }
+  })
 
   best
 }
