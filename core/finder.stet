@@ -24,7 +24,7 @@ pub fn each_new_match(
   for id in users {
     entry = catalog.entries[id]
     entry.sieve.each_new_fit(around, previous, anchor => {
-      search.run(grid, entry.plans[anchor.pattern_index], anchor.cell, at, 0, (take found) => {
+      search.run(grid, entry.plans[anchor.pattern_index], anchor, at, 0, (take found) => {
         visit(placement.place(catalog, id, anchor.pattern_index, found.low, found.repeats))
         0
       })

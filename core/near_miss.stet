@@ -64,7 +64,7 @@ fn closest(
   var best: Placement? = none, limit = budget
   entry.sieve.each_near_fit(grid.around(at), budget, anchor => {
     index = anchor.pattern_index
-    search.run(grid, entry.plans[index], anchor.cell, at, copy limit, (take found) => {
+    search.run(grid, entry.plans[index], anchor, at, copy limit, (take found) => {
       if found.misfits == 0 { return limit }
       candidate = placement.place(catalog, id, index, found.low, found.repeats)
       if best is some(other) and not is_closer(found.misfits, candidate, limit, other) {

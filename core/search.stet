@@ -5,6 +5,7 @@
 // next, so the sizes that a face rules out are never tried, and the others share their work.
 import ./grid { Grid, column_axis, row_axis }
 import ./plan { Plan }
+import ./sieve { Anchor }
 import ./space { AxisIndex, Vector, max_coordinate, min_coordinate }
 
 // A side of the box is twice its axis, plus 1 for the high side.
@@ -22,6 +23,7 @@ data Move {
 // This is scratch space, which one search leaves ready for the next.
 pub type Search {
   start: Vector = [0; 3],
+  axes: [AxisIndex; 3] = [0, 1, 2],
   // For each side, its coordinate and its slice. The slice is outside the track once it has ended.
   edges: [Int; 6] = [0; 6],
   slices: [Int; 6] = [0; 6],
@@ -46,12 +48,12 @@ pub fn Search.run(
   edit self,
   grid: Grid,
   plan: Plan,
-  cell: Vector,
+  anchor: Anchor,
   start: Vector,
   budget: Int,
   visit: fn(take Found) -> Int,
 ) {
-  @begin(plan, cell, start)
+  @begin(plan, anchor, start)
   @misfits = @face_misfits(grid, plan, 0, budget)
 
   var limit = budget, choice = 0
@@ -75,12 +77,13 @@ pub fn Search.run(
   for axis in 0..3 { @toggle(plan, axis * 2, -1) }
 }
 
-fn Search.begin(edit self, plan: Plan, cell: Vector, start: Vector) {
+fn Search.begin(edit self, plan: Plan, anchor: Anchor, start: Vector) {
   @start = start
+  @axes = anchor.axes
   @covered.grow_to(plan.stretch_count, 0)
   for side in 0..6 {
     @edges[side] = start[side / 2]
-    @slices[side] = cell[side / 2]
+    @slices[side] = anchor.cell[side / 2]
   }
 
   for axis in 0..3 { @toggle(plan, axis * 2, 1) }
@@ -90,11 +93,12 @@ fn Search.has_ended(self, plan: Plan, side: Side) -> Bool {
   not 0 <= @slices[side] < plan.slices[side / 2].size
 }
 
-// Takes the sides in turn. Returns none once they've all ended.
+// Finishes one axis at a time, taking its two sides in turn. Returns none once they've all ended.
 fn Search.next_side(self, plan: Plan) -> Side? {
-  first = if @moves.last() is some(last) { last.side + 1 } else { 0 }
-  for turn in first..first + 6 {
-    if not @has_ended(plan, turn % 6) { return turn % 6 }
+  for axis in @axes {
+    side = axis * 2 + @moves.size % 2
+    if not @has_ended(plan, side) { return side }
+    if not @has_ended(plan, side ^ 1) { return side ^ 1 }
   }
 
   none

@@ -8,10 +8,17 @@ fn run_of(take drawing: Blueprint, bricks: [Vector], cell: Vector, budget: Int) 
   id = catalog.register(drawing)
   var grid = Grid.new(catalog.planes)
   for at in bricks { _ = grid.replace(at, brick) }
-  search.run(grid, catalog.entries[id].plans[0], cell, bricks[0], budget, (take found) => {
-    all.push(found)
-    budget
-  })
+  search.run(
+    grid,
+    catalog.entries[id].plans[0],
+    Anchor { pattern_index: 0, cell, axes: [0, 1, 2] },
+    bricks[0],
+    budget,
+    (take found) => {
+      all.push(found)
+      budget
+    },
+  )
 
   expect search.covered.all(n => n == 0) and search.earlier.all(bytes => bytes.all(n => n == 0))
   all

@@ -7,9 +7,10 @@ import ./blueprint { Blueprint, Material }
 import ./grid { Around, around_index }
 import ./pattern { Pattern }
 import ./plan { Plan }
-import ./space { Vector }
+import ./space { AxisIndex, Vector }
 
-pub data Anchor { pattern_index: Size, cell: Vector }
+// `axes` is the order in which a search from this cell should take the axes.
+pub data Anchor { pattern_index: Size, cell: Vector, axes: [AxisIndex; 3] }
 
 // The offsets to test: the block itself, and then the nearest ones first, since they say the most.
 const probes: [Vector; 27] = probes_by_distance()
@@ -61,7 +62,7 @@ pub fn Sieve.new(drawing: Blueprint, patterns: [Pattern], plans: [Plan]) -> Siev
   for pattern_index, pattern in patterns {
     pattern.each_cell(cell => {
       if pattern.symbol_at(cell) != blueprint.ignored_symbol {
-        anchors.push(Anchor { pattern_index, cell })
+        anchors.push(Anchor { pattern_index, cell, axes: axes_by_variety(pattern, cell) })
       }
     })
   }
@@ -87,6 +88,24 @@ pub fn Sieve.new(drawing: Blueprint, patterns: [Pattern], plans: [Plan]) -> Siev
   }
 
   Sieve { anchors, kinds, allowed }
+}
+
+// The line through a cell that has the most different symbols is the likeliest to show a misfit, so
+// a search that starts along it fails before it has branched much.
+fn axes_by_variety(pattern: Pattern, cell: Vector) -> [AxisIndex; 3] {
+  var axes: [AxisIndex; 3] = [0, 1, 2]
+  axes.sort_by(axis => {
+    var symbols = List<u8>(), at = cell, ignored = 0
+    for slice in 0..pattern.tracks[axis].slice_count {
+      at[axis] = slice
+      symbol = pattern.symbol_at(at)
+      if symbol != blueprint.ignored_symbol { symbols.push_unique(symbol) } else { ignored += 1 }
+    }
+
+    (-symbols.size, ignored, pattern.tracks[axis].sections.size)
+  })
+
+  axes
 }
 
 // Visits each symbol that can lie at an offset from a cell, at some size. Anything may lie outside
