@@ -42,6 +42,20 @@ pub fn Track.copies_of(self, repeats: [Int], slice: Int) -> Int {
   if @section_of(slice) is some(section) { repeats[section.stretch] } else { 1 }
 }
 
+// Visits each offset from the track's start at which a drawn slice is built.
+pub fn Track.each_copy(self, repeats: [Int], slice: Int, visit: fn(Int)) {
+  var offset = slice, copies = 1, step = 0
+  for section in @sections {
+    if section.has(slice) {
+      (copies, step) = (repeats[section.stretch], section.width)
+    } else if section.first < slice {
+      offset += section.width * (repeats[section.stretch] - 1)
+    }
+  }
+
+  for n in 0..copies { visit(offset + n * step) }
+}
+
 pub data Pattern { orientation: Orientation, tracks: [Track; 3], symbols: List<u8> }
 
 // A cell of a pattern is named by its slice on each axis.
