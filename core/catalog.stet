@@ -2,7 +2,7 @@
 import ./blueprint { Blueprint, Flaw }
 import ./grid { Grid, Planes }
 import ./pattern { Pattern }
-import ./plan { Plan }
+import ./route { Route }
 import ./sieve { Sieve }
 
 pub type BlueprintId = index of Catalog.entries
@@ -10,8 +10,7 @@ pub type BlueprintId = index of Catalog.entries
 pub data Entry {
   drawing: Blueprint,
   patterns: List<Pattern>,
-  // One for each pattern.
-  plans: List<Plan>,
+  routes: List<Route>,
   sieve: Sieve,
   // By symbol.
   is_block: [Bool; 256],
@@ -36,9 +35,9 @@ pub fn Catalog.register(edit self, take drawing: Blueprint) -> BlueprintId fails
   }
 
   patterns = pattern.patterns_of(drawing)
-  plans = patterns.map(pattern => plan.plan_for(drawing, pattern, edit @planes))
-  sieve = Sieve.new(drawing, patterns, plans)
-  @entries.push(Entry { drawing, patterns, plans, sieve, is_block })
+  routes = route.routes_for(drawing, patterns, edit @planes)
+  sieve = Sieve.new(drawing, routes)
+  @entries.push(Entry { drawing, patterns, routes, sieve, is_block })
 
   id = BlueprintId.at(@entries, @entries.size - 1)
   for material in @entries[id].sieve.materials() {

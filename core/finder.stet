@@ -1,9 +1,10 @@
-// Finds the matches that one changed block completes.
+// Puts the sieve, the search and the outlines together, to find the placements around a block.
 import ./blueprint { Material }
-import ./catalog { Catalog }
+import ./catalog { BlueprintId, Catalog }
 import ./grid { Grid }
 import ./placement { Placement }
 import ./search { Search }
+import ./sieve { Anchor }
 import ./space { Vector }
 
 // Visits each placement that matches now that the block at `at` has changed, and didn't before. It
@@ -22,12 +23,39 @@ pub fn each_new_match(
 
   around = grid.around(at)
   for id in users {
-    entry = catalog.entries[id]
-    entry.sieve.each_new_fit(around, previous, anchor => {
-      search.run(grid, entry.plans[anchor.pattern_index], anchor, at, 0, (take found) => {
-        visit(placement.place(catalog, id, anchor.pattern_index, found.low, found.repeats))
+    catalog.entries[id].sieve.each_new_fit(around, previous, anchor => {
+      each_placement(catalog, grid, edit search, id, anchor, at, 0, (take found, _) => {
+        visit(found)
         0
       })
     })
   }
+}
+
+// Visits each placement that has an anchor's cell at `at` and at most `budget` misfits, and says
+// how many it has. `visit` returns the budget for the rest of the search.
+pub fn each_placement(
+  catalog: Catalog,
+  grid: Grid,
+  edit search: Search,
+  id: BlueprintId,
+  anchor: Anchor,
+  at: Vector,
+  budget: Int,
+  visit: fn(take Placement, Int) -> Int,
+) {
+  entry = catalog.entries[id]
+  route = entry.routes[anchor.route_index]
+  full = entry.patterns[route.pattern_index]
+  var limit = budget
+  search.run(grid, route.plan, anchor, at, budget, (take rough) => {
+    limit = route.outline.fill_in(entry.drawing, full, grid, rough, limit, (take found) => {
+      visit(
+        placement.place(catalog, id, route.pattern_index, found.low, found.repeats),
+        found.misfits,
+      )
+    })
+
+    limit
+  })
 }

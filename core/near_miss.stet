@@ -1,6 +1,7 @@
 // Finds the placement of a blueprint that's closest to complete, and lists what it lacks.
 import ./blueprint { Material }
 import ./catalog { BlueprintId, Catalog }
+import ./finder
 import ./grid { Grid }
 import ./placement { Placement }
 import ./roster { Roster }
@@ -60,24 +61,26 @@ fn closest(
   at: Vector,
   budget: Int,
 ) -> Placement? {
-  entry = catalog.entries[id]
   var best: Placement? = none, limit = budget
-  entry.sieve.each_near_fit(grid.around(at), budget, anchor => {
-    index = anchor.pattern_index
-    search.run(grid, entry.plans[index], anchor, at, copy limit, (take found) => {
-      if found.misfits == 0 { return limit }
-      candidate = placement.place(catalog, id, index, found.low, found.repeats)
-      if best is some(other) and not is_closer(found.misfits, candidate, limit, other) {
-        return limit
-      }
+  catalog.entries[id].sieve.each_near_fit(grid.around(at), budget, anchor => {
+    finder.each_placement(
+      catalog,
+      grid,
+      edit search,
+      id,
+      anchor,
+      at,
+      limit,
+      (take found, misfits) => {
+        is_better = if best is some(other) { is_closer(misfits, found, limit, other) } else { true }
+        if misfits > 0 and is_better and not is_blocked(catalog, roster, found) {
+          best = found
+          limit = misfits
+        }
 
-      if not is_blocked(catalog, roster, candidate) {
-        best = candidate
-        limit = found.misfits
-      }
-
-      limit
-    })
+        limit
+      },
+    )
   })
 
   best

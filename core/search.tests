@@ -1,17 +1,19 @@
 import ../tests/samples { brick, flat, kiln }
 import ./blueprint { Blueprint, Stretch }
 import ./catalog { Catalog }
+import ./grid { Planes }
+import ./pattern
 import ./placement
 
-fn run_of(take drawing: Blueprint, bricks: [Vector], cell: Vector, budget: Int) -> List<Found> {
-  var catalog = Catalog.new(), search = Search.new(), all = List<Found>()
-  id = catalog.register(drawing)
-  var grid = Grid.new(catalog.planes)
+fn run_of(drawing: Blueprint, bricks: [Vector], cell: Vector, budget: Int) -> List<Found> {
+  var planes = Planes.new(), search = Search.new(), all = List<Found>()
+  whole = plan.plan_for(drawing, pattern.patterns_of(drawing)[0], edit planes)
+  var grid = Grid.new(planes)
   for at in bricks { _ = grid.replace(at, brick) }
   search.run(
     grid,
-    catalog.entries[id].plans[0],
-    Anchor { pattern_index: 0, cell, axes: [0, 1, 2] },
+    whole,
+    Anchor { route_index: 0, cell, axes: [0, 1, 2] },
     bricks[0],
     budget,
     (take found) => {

@@ -1,16 +1,17 @@
 // Rules out nearly all the ways that a block could be part of a blueprint, before any search.
 //
-// An anchor is one cell of one of the blueprint's patterns. Each anchor has a bit in a table, which
+// An anchor is a cell that a search can start from. Each anchor has a bit in a table, which
 // says what it allows in the 3x3x3 blocks around it. So a few ANDs test 64 anchors.
 import arrays
 import ./blueprint { Blueprint, Material }
 import ./grid { Around, around_index }
 import ./pattern { Pattern }
 import ./plan { Plan }
+import ./route { Route }
 import ./space { AxisIndex, Vector }
 
 // `axes` is the order in which a search from this cell should take the axes.
-pub data Anchor { pattern_index: Size, cell: Vector, axes: [AxisIndex; 3] }
+pub data Anchor { route_index: Size, cell: Vector, axes: [AxisIndex; 3] }
 
 // The offsets to test: the block itself, and then the nearest ones first, since they say the most.
 const probes: [Vector; 27] = probes_by_distance()
@@ -57,27 +58,25 @@ fn kinds_in(drawing: Blueprint) -> Kinds {
   kinds
 }
 
-pub fn Sieve.new(drawing: Blueprint, patterns: [Pattern], plans: [Plan]) -> Sieve {
+pub fn Sieve.new(drawing: Blueprint, routes: [Route]) -> Sieve {
   var anchors = List<Anchor>()
-  for pattern_index, pattern in patterns {
-    pattern.each_cell(cell => {
-      if pattern.symbol_at(cell) != blueprint.ignored_symbol {
-        anchors.push(Anchor { pattern_index, cell, axes: axes_by_variety(pattern, cell) })
-      }
-    })
+  for route_index, route in routes {
+    for cell in route.starts {
+      anchors.push(Anchor { route_index, cell, axes: axes_by_variety(route.outline.pattern, cell) })
+    }
   }
 
   // This lets the first probe rule out whole words.
-  anchors.sort_by(anchor => patterns[anchor.pattern_index].symbol_at(anchor.cell))
+  anchors.sort_by(anchor => routes[anchor.route_index].outline.pattern.symbol_at(anchor.cell))
 
   kinds = kinds_in(drawing)
   kind_count = kinds.symbols.size
   var allowed = List.filled(anchors.size.ceil_div(64) * probes.size * kind_count, u64(0))
   for index, anchor in anchors {
-    (pattern, plan) = (patterns[anchor.pattern_index], plans[anchor.pattern_index])
+    route = routes[anchor.route_index]
     for probe, offset in probes {
       first = (index / 64 * probes.size + probe) * kind_count
-      each_symbol_beside(pattern, plan, anchor.cell, offset, symbol => {
+      each_symbol_beside(route.outline.pattern, route.plan, anchor.cell, offset, symbol => {
         for kind, symbols in kinds.symbols {
           if symbol == blueprint.ignored_symbol or symbols.has(symbol) {
             allowed[first + kind] |= u64(1) << (index % 64)

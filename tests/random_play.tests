@@ -14,23 +14,57 @@ const legend: List<Key> = [
   Key { symbol: 'o', any_of: [3, 0] },
 ]
 
+fn random_symbol(edit rng: Rng) -> u8 { "aaabbbco..  "[rng.below(12)] }
+
+fn random_stretch(edit rng: Rng, axis: Int, at: Int, width: Int) -> Stretch {
+  least = u16(rng.below(3))
+  Stretch { axis: Axis.all[axis], at, width, least, most: least + u16(1 + rng.below(2)) }
+}
+
+fn drawing(size: [Int; 3], symbol_at: fn([Int; 3]) -> u8) -> Blueprint {
+  layers = List.filled_by(size[1], y => List.filled_by(size[2], z => {
+    List.filled_by(size[0], x => "{Char(symbol_at([x, y, z]))}").join("")
+  }))
+
+  Blueprint { name: "random", layers, legend }
+}
+
+fn random_drawing(edit rng: Rng) -> Blueprint {
+  size = [1 + rng.below(4), 1 + rng.below(3), 1 + rng.below(2)]
+  stretches = List.filled_by(rng.below(4), _ => {
+    axis = rng.below(3)
+    (at, width) = (rng.below(size[axis]), 1 + rng.below(2))
+    random_stretch(edit rng, axis, at, width)
+  })
+
+  Blueprint { ..drawing(size, _ => random_symbol(edit rng)), stretches }
+}
+
+// Plain layers with one odd cell, which stretches let slide along one axis or two, as a chimney
+// can.
+fn random_sliding_drawing(edit rng: Rng) -> Blueprint {
+  size = [3 + rng.below(2), 2, 3]
+  layers = [random_symbol(edit rng), random_symbol(edit rng)]
+  (odd_at, odd) = ([1, rng.below(2), 1], random_symbol(edit rng))
+  var stretches = List<Stretch>()
+  for axis in [0, 2][..1 + rng.below(2)] {
+    for at in [0, size[axis] - 1] {
+      least = u16(rng.below(2))
+      stretches.push(Stretch { axis: Axis.all[axis], at, least, most: least + 1 })
+    }
+  }
+
+  if rng.below(3) == 0 { stretches.push(random_stretch(edit rng, 1, odd_at[1], 1)) }
+  rng.shuffle(edit stretches)
+  Blueprint { ..drawing(size, at => if at == odd_at { odd } else { layers[at[1]] }), stretches }
+}
+
 fn random_blueprint(edit rng: Rng) -> Blueprint {
+  slides = rng.below(5) == 0
   loop {
-    size = [1 + rng.below(4), 1 + rng.below(3), 1 + rng.below(2)]
-    layers = List.filled_by(size[1], _ => List.filled_by(size[2], _ => {
-      List.filled_by(size[0], _ => "{Char("aaabbbco..  "[rng.below(12)])}").join("")
-    }))
-
-    stretches = List.filled_by(rng.below(4), _ => {
-      axis = rng.below(3)
-      least = u16(rng.below(3))
-      at = rng.below(size[axis])
-      most = least + u16(1 + rng.below(2))
-      Stretch { axis: Axis.all[axis], at, width: 1 + rng.below(2), least, most }
-    })
-
+    drawn = if slides { random_sliding_drawing(edit rng) } else { random_drawing(edit rng) }
     (priority, upright, mirrors) = (rng.below(2), rng.below(3) == 0, rng.below(3) == 0)
-    blueprint = Blueprint { name: "random", layers, legend, stretches, priority, upright, mirrors }
+    blueprint = Blueprint { ..drawn, priority, upright, mirrors }
     var trial = Catalog.new()
     _ = trial.register(blueprint) catch _ { continue }
     if model.shapes_of([blueprint]).sum(shape => shape.needs.size) <= 1500 { return blueprint }
