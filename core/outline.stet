@@ -137,7 +137,9 @@ pub fn Outline.fill_in(
       misfits += cell_misfits(drawing, full, grid, found.low, repeats, cell)
     }
 
-    if misfits <= limit { limit = visit(Found { low: found.low, repeats, misfits }) }
+    if misfits <= limit {
+      limit = visit(Found { low: found.low, repeats: copy repeats, misfits })
+    }
 
     // The slides count like the wheels of an odometer.
     if not @slides.any(slide => slide.turn(edit repeats)) { return limit }

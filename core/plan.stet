@@ -15,6 +15,8 @@ pub data Slice {
   // number that's outside the track means that the machine can end there.
   neighbors: [List<Int>; 2],
   patches: List<Patch>,
+  // For each side, whether a slice that has patches can be built anywhere beyond this one.
+  has_tests_beyond: [Bool; 2],
 }
 
 // `slices` has those across each axis.
@@ -23,11 +25,19 @@ pub data Plan { slices: [List<Slice>; 3], stretch_count: Size }
 pub fn plan_for(drawing: Blueprint, pattern: Pattern, edit planes: Planes) -> Plan {
   var slices = [List<Slice>(), List<Slice>(), List<Slice>()]
   for axis, track in pattern.tracks {
+    patches = List.filled_by(track.slice_count, slice => {
+      patches_of(drawing, pattern, axis, slice, edit planes)
+    })
+
     for slice in 0..track.slice_count {
+      section = track.section_of(slice)
+      below = patches[..if section is some(own) { own.first + own.width } else { slice }]
+      above = patches[(section?.first else slice + 1)..]
       slices[axis].push(Slice {
-        section: track.section_of(slice),
+        section,
         neighbors: arrays.map([-1, 1], step => neighbors_of(track, slice, step)),
-        patches: patches_of(drawing, pattern, axis, slice, edit planes),
+        patches: patches[slice],
+        has_tests_beyond: arrays.map([below, above], side => side.any(each => not each.is_empty())),
       })
     }
   }

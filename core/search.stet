@@ -44,7 +44,7 @@ pub data Found { low: Vector, repeats: List<Int>, misfits: Int }
 
 // Calls `visit` once for each placement that has `cell` at `start`, and at most `budget` misfits.
 // `visit` returns the budget for the rest of the search.
-pub fn Search.run(
+pub simd fn Search.run(
   edit self,
   grid: Grid,
   plan: Plan,
@@ -93,19 +93,28 @@ fn Search.has_ended(self, plan: Plan, side: Side) -> Bool {
   not 0 <= @slices[side] < plan.slices[side / 2].size
 }
 
-// Finishes one axis at a time, taking its two sides in turn. Returns none once they've all ended.
+fn Search.has_tests_left(self, plan: Plan, side: Side) -> Bool {
+  plan.slices[side / 2].get(@slices[side]) is some(slice) and slice.has_tests_beyond[side % 2]
+}
+
+// Finishes one axis at a time, taking its two sides in turn. A side with nothing left to test can
+// only multiply the work, so it goes last. Returns none once they've all ended.
 fn Search.next_side(self, plan: Plan) -> Side? {
   for axis in @axes {
     side = axis * 2 + @moves.size % 2
+    if @has_tests_left(plan, side) { return side }
+    if @has_tests_left(plan, side ^ 1) { return side ^ 1 }
+  }
+
+  for side in 0..6 {
     if not @has_ended(plan, side) { return side }
-    if not @has_ended(plan, side ^ 1) { return side ^ 1 }
   }
 
   none
 }
 
 // Makes the first move on a side that stays within the limit, from `first_choice` on.
-fn Search.advance(
+inline fn Search.advance(
   edit self,
   grid: Grid,
   plan: Plan,
@@ -170,7 +179,7 @@ fn Search.may_add(self, plan: Plan, side: Side, next: Int) -> Bool {
 }
 
 // Enters a side's slice in `covered` and `earlier` if `change` is 1, or takes it out if it's -1.
-fn Search.toggle(edit self, plan: Plan, side: Side, change: Int) {
+inline fn Search.toggle(edit self, plan: Plan, side: Side, change: Int) {
   axis = side / 2
   slices = plan.slices[axis]
   if slices[@slices[side]].section is some(section) { @covered[section.stretch] += change }
@@ -200,7 +209,7 @@ const whole_rows: List<u64> = List.filled_by(256, bits => {
 })
 
 // Counts the wrong blocks on a side of the box. It may stop once there are more than `limit`.
-fn Search.face_misfits(self, grid: Grid, plan: Plan, side: Side, limit: Int) -> Int {
+inline fn Search.face_misfits(self, grid: Grid, plan: Plan, side: Side, limit: Int) -> Int {
   axis = side / 2
   across = column_axis(axis)
   down = row_axis(axis)
