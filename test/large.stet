@@ -1,0 +1,91 @@
+// Runs the largest machines, and the most tangled competitions, through the built package.
+import multiblock {
+  Axis, Block, Blueprint, Catalog, Event, Key, Material, Point, Stretch, World, air,
+}
+
+const brick: Material = 1
+const iron: Material = 65535
+
+fn world_of(take layers: List<List<Text>>, take stretches: List<Stretch>) -> World {
+  legend: List<Key> = [Key { symbol: 'B', any_of: [brick] }, Key { symbol: 'I', any_of: [iron] }]
+  var catalog = Catalog.new()
+  _ = catalog.register(Blueprint { name: "large", layers, legend, stretches })
+  World.new(catalog)
+}
+
+fn bricks(width: Int, height: Int, depth: Int, keep: fn(Point) -> Bool) -> List<Block> {
+  var blocks = List<Block>()
+  for y in 0..height {
+    for z in 0..depth {
+      for x in 0..width {
+        if keep(Point(x, y, z)) { blocks.push(Block { at: Point(x, y, z), material: brick }) }
+      }
+    }
+  }
+
+  blocks
+}
+
+// Makes an edit, and panics unless it breaks and forms this many machines.
+fn check(name: Str, broken: Int, formed: Int, make_edit: fn() -> List<Event>) {
+  start = Clock.monotonic()
+  events = make_edit()
+  Console.print("{name}: {Clock.monotonic() - start}")
+  if events.size != broken + formed or events.count(event => event is :formed(_)) != formed {
+    panic("those weren't the expected events")
+  }
+}
+
+fn longest_rail() {
+  most = u16.max_value()
+  var world = world_of([["IBI"]], [Stretch { axis: :x, at: 1, most }])
+  _ = world.set(Point(-1, 0, 0), iron)
+  check("lay the longest rail", 0, 0, () => world.set_all(bricks(most, 1, 1, _ => true)))
+  check("cap it", 0, 1, () => world.set(Point(most, 0, 0), iron))
+  check("lengthen it", 1, 0, () => world.set(Point(most, 0, 0), brick))
+  check("cap it one block too far", 0, 0, () => world.set(Point(Int(most) + 1, 0, 0), iron))
+  check("follow its near miss", 0, 1, () => {
+    change = world.near_misses(Point(-1, 0, 0), 1)[0].changes[0]
+    if change.at.x != most { panic("the longest rail is the best") }
+    world.set(change.at, change.any_of[0])
+  })
+}
+
+fn great_hall() {
+  slab: List<Text> = ["BBB", "BBB", "BBB"]
+  stretches = Axis.all.map(axis => Stretch { axis, at: 1, most: 198 })
+  var world = world_of([slab, ["BBB", "B.B", "BBB"], slab], stretches)
+  shell = bricks(200, 200, 200, at => [at.x, at.y, at.z].any(n => n % 199 == 0))
+  check("build a hall of 200 blocks each way", 0, 1, () => world.set_all(shell))
+  check("drop a brick in it", 1, 0, () => world.set(Point(99, 99, 99), brick))
+  check("follow its near miss", 0, 1, () => {
+    change = world.near_misses(Point(0, 0, 0), 1)[0].changes[0]
+    world.set(change.at, change.any_of[0])
+  })
+}
+
+// Every pair in the row shifts along by one.
+fn chain_of_pairs() {
+  var world = world_of([["BB"]], [])
+  row = bricks(200_000, 1, 1, _ => true)
+  check("lay 100,000 pairs in a row", 0, 100_000, () => world.set_all(row))
+  check("add a brick at its start", 100_000, 100_000, () => world.set(Point(-1, 0, 0), brick))
+}
+
+// Every box inside the cube is a match, which makes 46,656 of them.
+fn solid_cube() {
+  var world = world_of([["B"]], Axis.all.map(axis => Stretch { axis, at: 0, most: 8 }))
+  cube = bricks(8, 8, 8, _ => true)
+  check("fill a solid cube", 0, 1, () => world.set_all(cube))
+  check("take out its corner", 1, 3, () => world.set(Point(0, 0, 0), air))
+  check("put that back", 3, 1, () => world.set(Point(0, 0, 0), brick))
+  check("take out a middle block", 1, 6, () => world.set(Point(4, 4, 4), air))
+  check("clear it", 6, 0, () => world.set_all(cube.map(block => Block { ..block, material: air })))
+}
+
+fn main() {
+  longest_rail()
+  great_hall()
+  chain_of_pairs()
+  solid_cube()
+}
