@@ -13,3 +13,12 @@
 5. If I make the changes listed for a near miss, its blueprint is complete.
 
 ## Other rules
+- Machines are numbered from 1 in the order that they form. One that's broken and mended gets a new number, and so does one that's replaced by a larger size of itself.
+- Swapping a block for another material that its cell allows reports nothing.
+- In `set_all`, the last change to a position is the one that counts.
+- A placement's box includes the cells that are drawn as spaces, and has to lie wholly inside the world.
+- Of orientations that look the same, a machine reports the first: rotations before mirror images, and then by where x, y and z point, in the order east, west, up, down, south, north. The same order breaks ties in the priority, and after it come the fewest repeats, stretch by stretch.
+- A near miss has at least one change. The priority settles a tie between two with the same number.
+- A near miss never needs a block of a machine that outranks it or has the same blueprint. Its changes may still break a machine, such as one that stands where it needs air.
+- There's no near miss at a block or the required air of a machine that has the same blueprint or a higher `priority`, or where not one block of the closest placement is there yet.
+- A blueprint is refused if it has no block at its smallest size.

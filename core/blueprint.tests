@@ -60,3 +60,8 @@ test "a blueprint needs a block at every size" {
   expect check(Blueprint { ..arch(), layers: [[". "]] }) fails :no_block
   expect check(stretched([Stretch { axis: :z, at: 0, least: 0, most: 2 }])) fails :no_block
 }
+
+test "a flaw says what's wrong" {
+  expect "{Flaw.unknown_symbol('X')}" == "'X' isn't in the legend"
+  expect "{Flaw.stretches_overlap(0, 2)}" == "stretches 0 and 2 share a slice"
+}

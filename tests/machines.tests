@@ -88,3 +88,9 @@ test "one edit of many blocks reports only its outcome" {
   blast = world.set_all(blocks.reversed().map(at => Block { at, material: air }))
   expect describe(world.catalog, blast) == ["kiln 1 damaged"]
 }
+
+test "a material that's in no blueprint is only stored" {
+  var world = world_of([flat("anvil", ["BI"])])
+  material = each(firebrick, 65535)
+  expect world.set(Point(0, 0, 0), material) == [] and world.get(Point(0, 0, 0)) == material
+}
