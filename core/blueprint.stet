@@ -1,6 +1,5 @@
 // What a caller draws, and the checks that a drawing has to pass.
-import arrays
-import ./space { Axis, Vector }
+import ./space { Axis, Vector, by_axis }
 
 // The caller numbers its own materials, apart from air.
 pub type Material = u16
@@ -113,7 +112,7 @@ fn share_slice(a: Stretch, b: Stretch) -> Bool {
 fn always_has_block(blueprint: Blueprint) -> Bool {
   size = drawn_size(blueprint)
   var found = false
-  space.each_between([0, 0, 0], arrays.map(size, n => n - 1), at => {
+  space.each_between([0, 0, 0], by_axis(axis => size[axis] - 1), at => {
     is_optional = blueprint.stretches.any(
       stretch => stretch.least == 0 and 0 <= at[Int(stretch.axis)] - stretch.at < stretch.width
     )

@@ -3,9 +3,8 @@
 // Beside each block's material, a chunk has a bit plane for each set of materials that a blueprint
 // asks for. A plane is kept three times over, cut across each axis into tiles of 8x8 bits, so that
 // one word tests up to 64 blocks of a wall that faces any way.
-import arrays
 import ./blueprint { Material, air }
-import ./space { AxisIndex, Vector }
+import ./space { AxisIndex, Vector, by_axis }
 
 pub type ChunkKey = (i32, i32, i32)
 
@@ -103,14 +102,14 @@ pub fn around_index(offset: Vector) -> Int { 13 + offset[0] + 3 * offset[2] + 9 
 
 pub fn Grid.around(self, center: Vector) -> Around {
   var around = [air; 27]
-  low = arrays.map(center, n => n - 1)
-  high = arrays.map(center, n => n + 1)
-  space.each_between(arrays.map(low, n => n >> 3), arrays.map(high, n => n >> 3), key => {
+  low = by_axis(axis => center[axis] - 1)
+  high = by_axis(axis => center[axis] + 1)
+  space.each_between(by_axis(axis => low[axis] >> 3), by_axis(axis => high[axis] >> 3), key => {
     chunk = @chunks.get((i32(key[0]), i32(key[1]), i32(key[2]))) else return
-    first = arrays.map([0, 1, 2], axis => max(low[axis], key[axis] * 8))
-    last = arrays.map([0, 1, 2], axis => min(high[axis], key[axis] * 8 + 7))
+    first = by_axis(axis => max(low[axis], key[axis] * 8))
+    last = by_axis(axis => min(high[axis], key[axis] * 8 + 7))
     space.each_between(first, last, at => {
-      offset = [at[0] - center[0], at[1] - center[1], at[2] - center[2]]
+      offset = by_axis(axis => at[axis] - center[axis])
       around[around_index(offset)] = chunk.value.material_at(at)
     })
   })

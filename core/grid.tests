@@ -1,5 +1,3 @@
-import arrays
-
 // These fall on both sides of two borders between chunks.
 type Near = Int where -2 <= it <= 9
 type Few = u16 where it <= 4
@@ -24,11 +22,11 @@ test "every cut of every plane agrees with a plain map" (edits: List<(Near, Near
   for edited, _ in model {
     around = grid.around(edited)
     space.each_between([-1; 3], [1; 3], offset => {
-      at = arrays.map([0, 1, 2], axis => edited[axis] + offset[axis])
+      at = by_axis(axis => edited[axis] + offset[axis])
       expect around[around_index(offset)] == (model.get(at) else air)
     })
 
-    space.each_between(edited, arrays.map(edited, n => n + 1), at => {
+    space.each_between(edited, by_axis(axis => edited[axis] + 1), at => {
       material = model.get(at) else air
       expect grid.get(at) == material
       for index, set in sets {

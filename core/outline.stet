@@ -3,12 +3,11 @@
 // A chimney that may stand anywhere on a roof is drawn between two stretches. A search of that
 // drawing would test the same walls again for each place that the chimney could be. The outline has
 // one stretch there and no chimney, and the places are only tried once the walls are found.
-import arrays
 import ./blueprint { Blueprint, ignored_symbol }
 import ./grid { Grid, column_axis, row_axis }
 import ./pattern { Pattern, Section, Track }
 import ./search { Found }
-import ./space { AxisIndex, Vector }
+import ./space { AxisIndex, Vector, by_axis }
 
 // Two sections of one slice each, with fixed slices between them that slide as they trade repeats.
 data Slide { axis: AxisIndex, before: Section, after: Section }
@@ -27,7 +26,7 @@ pub fn whole(take pattern: Pattern) -> Outline { Outline { pattern, details: [],
 
 pub fn outline_of(full: Pattern) -> Outline {
   slides = slides_in(full)
-  tracks = arrays.map([0, 1, 2], axis => merged_track(full.tracks[axis], axis, slides))
+  tracks = by_axis(axis => merged_track(full.tracks[axis], axis, slides))
 
   // A merged cell keeps its symbol if all the cells that it stands for agree.
   var merged = Map<Vector, u8>()
@@ -93,7 +92,7 @@ fn merged_slice(slice: Int, axis: AxisIndex, slides: [Slide]) -> Int {
 }
 
 fn merged_cell(cell: Vector, slides: [Slide]) -> Vector {
-  arrays.map([0, 1, 2], axis => merged_slice(cell[axis], axis, slides))
+  by_axis(axis => merged_slice(cell[axis], axis, slides))
 }
 
 // A slide becomes one section, whose repeats are its whole length, under its first stretch's

@@ -1,7 +1,6 @@
 // A blueprint that's been turned to one orientation, so that its axes are the world's.
-import arrays
 import ./blueprint { Blueprint }
-import ./space { Axis, AxisIndex, Orientation, Vector }
+import ./space { Axis, AxisIndex, Orientation, Vector, by_axis }
 
 // One of the blueprint's stretches, after turning. `stretch` is its position in the blueprint's
 // list, and so in a list of repeats.
@@ -64,7 +63,7 @@ pub fn Pattern.symbol_at(self, cell: Vector) -> u8 {
 }
 
 pub fn Pattern.each_cell(self, visit: fn(Vector)) {
-  space.each_between([0, 0, 0], arrays.map(@tracks, track => track.slice_count - 1), visit)
+  space.each_between([0, 0, 0], by_axis(axis => @tracks[axis].slice_count - 1), visit)
 }
 
 // Turns a blueprint to each orientation that it allows. One that looks the same as an earlier one
@@ -83,14 +82,14 @@ pub fn patterns_of(drawing: Blueprint) -> List<Pattern> {
 
 fn turned(drawing: Blueprint, orientation: Orientation) -> Pattern {
   size = blueprint.drawn_size(drawing)
-  tracks = arrays.map([0, 1, 2], axis => track_along(drawing, orientation, axis))
+  tracks = by_axis(axis => track_along(drawing, orientation, axis))
 
   var symbols = List<u8>()
-  space.each_between([0, 0, 0], arrays.map(tracks, track => track.slice_count - 1), cell => {
-    drawn = arrays.map([Axis.x, :y, :z], axis => {
-      direction = orientation.direction_of(axis)
+  space.each_between([0, 0, 0], by_axis(axis => tracks[axis].slice_count - 1), cell => {
+    drawn = by_axis(axis => {
+      direction = orientation.direction_of(Axis.all[axis])
       slice = cell[Int(direction.axis)]
-      if direction.sign > 0 { slice } else { size[Int(axis)] - 1 - slice }
+      if direction.sign > 0 { slice } else { size[axis] - 1 - slice }
     })
 
     symbols.push(blueprint.symbol_at(drawing, drawn))
@@ -121,7 +120,7 @@ fn track_along(drawing: Blueprint, orientation: Orientation, world_axis: AxisInd
 }
 
 fn look_alike(a: Pattern, b: Pattern) -> Bool {
-  a.symbols == b.symbols and arrays.map(a.tracks, unnumbered) == arrays.map(b.tracks, unnumbered)
+  a.symbols == b.symbols and a.tracks.map(unnumbered) == b.tracks.map(unnumbered)
 }
 
 fn unnumbered(track: Track) -> Track {

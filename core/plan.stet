@@ -1,6 +1,5 @@
 // What the search needs to know about a pattern: which slice can follow which, and what each slice
 // asks of the bit planes.
-import arrays
 import ./blueprint { Blueprint }
 import ./grid { Plane, Planes, column_axis, row_axis }
 import ./pattern { Pattern, Section, Track }
@@ -35,15 +34,17 @@ pub fn plan_for(drawing: Blueprint, pattern: Pattern, edit planes: Planes) -> Pl
       above = patches[(section?.first else slice + 1)..]
       slices[axis].push(Slice {
         section,
-        neighbors: arrays.map([-1, 1], step => neighbors_of(track, slice, step)),
+        neighbors: [neighbors_of(track, slice, -1), neighbors_of(track, slice, 1)],
         patches: patches[slice],
-        has_tests_beyond: arrays.map([below, above], side => side.any(each => not each.is_empty())),
+        has_tests_beyond: [has_patches(below), has_patches(above)],
       })
     }
   }
 
   Plan { slices, stretch_count: drawing.stretches.size }
 }
+
+fn has_patches(slices: [List<Patch>]) -> Bool { slices.any(patches => not patches.is_empty()) }
 
 fn neighbors_of(track: Track, slice: Int, step: Int) -> List<Int> {
   var next = slice + step

@@ -2,7 +2,6 @@
 //
 // An anchor is a cell that a search can start from. Each anchor has a bit in a table, which
 // says what it allows in the 3x3x3 blocks around it. So a few ANDs test 64 anchors.
-import arrays
 import ./blueprint { Blueprint, Material }
 import ./grid { Around, around_index }
 import ./pattern { Pattern }
@@ -14,18 +13,15 @@ import ./space { AxisIndex, Vector }
 pub data Anchor { route_index: Size, cell: Vector, axes: [AxisIndex; 3] }
 
 // The offsets to test: the block itself, and then the nearest ones first, since they say the most.
-const probes: [Vector; 27] = probes_by_distance()
+const probes: List<Vector> = probes_by_distance()
 
-fn probes_by_distance() -> [Vector; 27] {
+fn probes_by_distance() -> List<Vector> {
   var offsets = List<Vector>()
   space.each_between([-1; 3], [1; 3], offset => offsets.push(offset))
-  offsets.sort_by(offset => offset.count(n => n != 0))
-  var sorted = [[0; 3]; 27]
-  sorted.copy_from(offsets)
-  sorted
+  offsets.sorted_by(offset => offset.count(n => n != 0))
 }
 
-const probe_indexes: [Int; 27] = arrays.map(probes, around_index)
+const probe_indexes: List<Int> = probes.map(around_index)
 
 pub type Sieve {
   anchors: List<Anchor>,

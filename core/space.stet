@@ -16,6 +16,10 @@ pub fn vector_of(point: Point) -> Vector { [point.x, point.y, point.z] }
 
 pub fn point_of(vector: Vector) -> Point { Point(vector[0], vector[1], vector[2]) }
 
+pub fn by_axis<T>(value_for: fn(AxisIndex) -> T) -> [T; 3] {
+  [value_for(0), value_for(1), value_for(2)]
+}
+
 pub type Axis = x | y | z
 
 pub table Direction | axis: Axis | sign: Int {
