@@ -67,7 +67,7 @@ It starts as air, and its coordinates are those of an `i32`. Use a `BlueprintId`
 ## Speed
 Blocks are kept in sparse chunks, with a bit plane for each set of materials. An edit first sieves the blueprints' cells by the block's 26 neighbors, 64 cells at a time. From each cell that's left, it grows a box through the planes, and tests up to 64 blocks of a face at once. So it only ever tries the rotations, sizes and offsets that include the changed block.
 
-bench/main.stet times each call in a world of two million blocks, with 48 blueprints and machines of up to 9 blocks each way. On one core of a shared Xeon:
+bench/main.stet times each call in a world of two million blocks, with 48 blueprints and machines of up to 9 blocks each way. These are from one core of a shared Xeon, where a busy moment can double them:
 
 | Call | Median, µs | 99th percentile, µs |
 |-|-:|-:|
