@@ -1,76 +1,10 @@
 // Times edits and near misses in a world of two million blocks, with 48 blueprints.
-import multiblock { Block, Blueprint, Catalog, Key, Material, Point, Stretch, World, air }
+import multiblock { Block, Catalog, Point, World, air }
 import random { Rng }
+import ./blueprints { blueprints_of, dirt, stone, tiers, trim_of, wall_of }
 
-const stone: Material = 1
-const dirt: Material = 2
-
-// Each tier has its own walls and its own trim, and four blueprints that use them.
-const tiers = 12
 const side = 256
 const ground = 32
-
-fn wall_of(tier: Int) -> Material { Material(10 + 2 * tier) }
-
-fn trim_of(tier: Int) -> Material { wall_of(tier) + 1 }
-
-fn blueprints_of(tier: Int) -> List<Blueprint> {
-  // The first tier may be built of the ground's own stone, so that digging has to be looked at.
-  walls: List<Material> = if tier == 0 { [wall_of(tier), stone] } else { [wall_of(tier)] }
-  legend: List<Key> = [
-    Key { symbol: 'W', any_of: walls },
-    Key { symbol: 'T', any_of: [trim_of(tier)] },
-  ]
-  slab: List<Text> = ["WWWWW", "WWWWW", "WWWWW", "WWWWW", "WWWWW"]
-  kiln = Blueprint {
-    name: "kiln",
-    layers: [
-      slab,
-      ["WWWWW", "W...W", "W...W", "W...W", "WWWWW"],
-      slab,
-      ["     ", "     ", "  W  ", "     ", "     "],
-    ],
-    legend,
-    stretches: [
-      Stretch { axis: :x, at: 1, least: 0, most: 4 },
-      Stretch { axis: :x, at: 3, least: 0, most: 4 },
-      Stretch { axis: :z, at: 1, least: 0, most: 4 },
-      Stretch { axis: :z, at: 3, least: 0, most: 4 },
-      Stretch { axis: :y, at: 1, most: 7 },
-      Stretch { axis: :y, at: 3, most: 3 },
-    ],
-  }
-
-  gate = Blueprint {
-    name: "gate",
-    layers: [["TWT"], ["W.W"], ["TWT"]],
-    legend,
-    stretches: [
-      Stretch { axis: :x, at: 1, least: 2, most: 21 },
-      Stretch { axis: :y, at: 1, least: 3, most: 21 },
-    ],
-  }
-
-  tank = Blueprint {
-    name: "tank",
-    layers: [["TTT", "TWT", "TTT"], ["TWT", "W.W", "TWT"], ["TTT", "TWT", "TTT"]],
-    legend,
-    stretches: [
-      Stretch { axis: :x, at: 1, most: 14 },
-      Stretch { axis: :y, at: 1, most: 14 },
-      Stretch { axis: :z, at: 1, most: 14 },
-    ],
-  }
-
-  press = Blueprint {
-    name: "press",
-    layers: [["WWT", "WWW"], ["W.T", "W. "], ["TTT", "W  "]],
-    legend,
-    mirrors: true,
-  }
-
-  [kiln, gate, tank, press]
-}
 
 // A kiln or a tank, of 3 to 9 blocks each way.
 fn random_machine(edit rng: Rng, x0: Int, z0: Int) -> List<Block> {
