@@ -3,12 +3,10 @@
 // Beside each block's material, a chunk has a bit plane for each set of materials that a blueprint
 // asks for. A plane is kept three times over, cut across each axis into tiles of 8x8 bits, so that
 // one word tests up to 64 blocks of a wall that faces any way.
+import ./atlas { Address, Atlas, View, address_of, chunk_of, unlisted }
 import ./blueprint { Material, air }
+import ./cells { Cells, cell_index }
 import ./space { AxisIndex, Vector, by_axis }
-
-pub type ChunkKey = (i32, i32, i32)
-
-pub fn chunk_key(at: Vector) -> ChunkKey { (i32(at[0] >> 3), i32(at[1] >> 3), i32(at[2] >> 3)) }
 
 // In a tile that's cut across `axis`, the bits of a byte run along this axis.
 pub fn column_axis(axis: AxisIndex) -> AxisIndex {
@@ -20,80 +18,141 @@ pub fn row_axis(axis: AxisIndex) -> AxisIndex {
   if axis == 0 { 2 } else { axis - 1 }
 }
 
-// A block's bit is set if the plane's set differs on its material and on air. So air is all zeros,
-// and a plane that isn't stored reads correctly.
-pub type Plane { index: Size, allows_air: Bool }
+// A block is marked in a plane if the plane's set differs on its material and on air. So air is all
+// zeros, and a plane that isn't stored reads correctly.
+pub type Plane { pub readonly index: u32, allows_air: Bool }
+
+// The plane of air alone, in which every other block is marked.
+pub const air_plane = Plane { index: 0, allows_air: true }
+
+// XOR turns a tile's marks into the blocks that the plane's set doesn't allow.
+pub inline fn Plane.inversion(self) -> u64 { u64(@allows_air) -% 1 }
+
+// Stands for the plane in a summary of those that have marks. Past 64, planes share their bits.
+pub fn Plane.presence_bit(self) -> u64 { u64(1) << (@index & 63) }
 
 // The sets of materials that have planes.
-pub type Planes {
-  by_set: Map<List<Material>, Plane>,
-  // For each material up to the highest that's in a set, the planes whose sets have it.
-  by_material: List<List<Size>>,
-}
+pub type Planes { by_set: Map<List<Material>, Plane> }
 
-pub fn Planes.new() -> Planes { Planes { by_set: Map(), by_material: [] } }
+pub fn Planes.new() -> Planes { Planes { by_set: Map.of_pairs([([air], air_plane)]) } }
 
 // Returns the plane for a set of materials, and adds it if it's new.
 pub fn Planes.plane_for(edit self, materials: [Material]) -> Plane {
   var members = materials.sorted()
   members.dedup()
-  if @by_set.get(members) is some(plane) { return plane }
-
-  plane = Plane { index: @by_set.size, allows_air: members.has(air) }
-  for material in members {
-    @by_material.grow_to(Int(material) + 1, [])
-    @by_material[material].push(plane.index)
-  }
-
-  @by_set[members] = plane
-  plane
+  plane = Plane { index: u32(@by_set.size), allows_air: members.has(air) }
+  @by_set.get_or_insert(members, plane)
 }
 
-// One plane of one chunk: eight tiles across x, then eight across y, and eight across z.
-type Page = [u64; 24]
+// Says which planes a material is marked in.
+type Marking { kinds: List<u32>, planes_by_kind: List<List<u32>> }
 
-pub type Chunk { materials: [Material; 512], block_count: Int, pages: List<Box<Page>?> }
+// Kind 0 is for the materials that are in no set.
+fn marking_for(planes: Planes) -> Marking {
+  var of_others = List<u32>(), by_material = Map<Material, List<u32>>()
+  for _, plane in planes.by_set {
+    if plane.allows_air { of_others.push(plane.index) }
+  }
 
-fn index_in_chunk(at: Vector) -> Int { ((at[1] & 7) << 6) | ((at[2] & 7) << 3) | (at[0] & 7) }
+  for members, plane in planes.by_set {
+    for material in members {
+      edit marked = by_material.get_or_insert(material, of_others)
+      if plane.allows_air {
+        marked.retain(index => index != plane.index)
+      } else {
+        marked.push(plane.index)
+      }
+    }
+  }
 
-pub fn Chunk.material_at(self, at: Vector) -> Material { @materials[index_in_chunk(at)] }
+  var marking = Marking { kinds: [], planes_by_kind: [of_others] }, kinds = Map<List<u32>, Int>()
+  kinds[of_others] = 0
+  for material, marked in by_material {
+    kind = kinds.get_or_insert(marked, marking.planes_by_kind.size)
+    marking.planes_by_kind.grow_to(kind + 1, marked)
+    marking.kinds.grow_to(Int(material) + 1, 0)
+    marking.kinds[material] = u32(kind)
+  }
+
+  marking
+}
+
+inline fn Marking.planes_of(self, material: Material) -> [u32] {
+  @planes_by_kind[@kinds.get(material) else 0]
+}
+
+// Eight tiles, which cover a chunk.
+pub type Tiles = [u64; 8]
+
+// One plane of one chunk, cut across each axis.
+type Page = [Tiles; 3]
+
+// Every plane that has no marks in a chunk shares this page.
+const blank_page: u32 = 0
+
+// The chunks that aren't stored all read as the one whose number is `unlisted`, which is air.
+pub type ChunkId = u32
+
+pub type Grid {
+  marking: Marking,
+  plane_count: u32,
+  atlas: Atlas,
+  // These are by chunk. `presence` sums up the planes that have marks there.
+  cells: List<Cells>,
+  presence: List<u64>,
+  // By chunk, and then by plane.
+  page_ids: List<u32>,
+  pages: List<Page>,
+  vacant_chunks: List<ChunkId> = [],
+  vacant_pages: List<u32> = [],
+}
+
+pub fn Grid.new(planes: Planes) -> Grid {
+  Grid {
+    marking: marking_for(planes),
+    plane_count: u32(planes.by_set.size),
+    atlas: Atlas.new(),
+    cells: [:uniform(air)],
+    presence: [0],
+    page_ids: List.filled(planes.by_set.size, blank_page),
+    pages: [[[0; 8]; 3]],
+  }
+}
+
+pub inline fn Grid.view(self, center: Vector) -> View { @atlas.view(chunk_of(center)) }
+
+pub inline fn Grid.chunk_in(self, view: View, address: Address) -> ChunkId {
+  @atlas.look_up(view, address)
+}
+
+pub fn Grid.chunk(self, position: Vector) -> ChunkId { @atlas.get(position) }
+
+pub fn Grid.get(self, at: Vector) -> Material { @material_in(@chunk(chunk_of(at)), at) }
+
+pub inline fn Grid.material_in(self, chunk: ChunkId, at: Vector) -> Material {
+  @cells[chunk].get(cell_index(at))
+}
+
+inline fn Grid.place_of(self, chunk: ChunkId, plane_index: u32) -> Int {
+  Int(chunk) * @plane_count + plane_index
+}
+
+// Returns a plane's marks in a chunk, cut across an axis.
+pub inline fn Grid.marks(self, chunk: ChunkId, plane: Plane, axis: AxisIndex) -> read Tiles {
+  @pages[@page_ids[@place_of(chunk, plane.index)]][axis]
+}
 
 // Returns the tile across `axis` at `coordinate`, with a bit set for each block that the plane's
 // set doesn't allow.
-pub fn Chunk.misfits(self, plane: Plane, axis: AxisIndex, coordinate: Int) -> u64 {
-  tile = if @pages[plane.index] is some(page) { page.value[axis * 8 + (coordinate & 7)] } else { 0 }
-  if plane.allows_air { tile } else { ~tile }
+pub inline fn Grid.misfits(
+  self,
+  chunk: ChunkId,
+  plane: Plane,
+  axis: AxisIndex,
+  coordinate: Int,
+) -> u64 {
+  @marks(chunk, plane, axis)[coordinate & 7] ^ plane.inversion()
 }
-
-// Flips a block's bit in each plane whose set has the material.
-fn Chunk.flip(edit self, at: Vector, material: Material, planes: Planes) {
-  indexes = planes.by_material.get(material) else return
-  for index in indexes {
-    if @pages[index] is none { @pages[index] = Box.of([u64(0); 24]) }
-    edit page = @pages[index] else panic("the page was just added")
-    for axis in 0..3 {
-      bit = (at[row_axis(axis)] & 7) * 8 + (at[column_axis(axis)] & 7)
-      page.value[axis * 8 + (at[axis] & 7)] ^= u64(1) << bit
-    }
-  }
-}
-
-fn chunk_of_air(planes: Planes) -> Chunk {
-  Chunk { materials: [air; 512], block_count: 0, pages: List.filled(planes.by_set.size, none) }
-}
-
-pub type Grid { planes: Planes, chunks: Map<ChunkKey, Box<Chunk>>, open_air: Box<Chunk> }
-
-pub fn Grid.new(take planes: Planes) -> Grid {
-  open_air = Box.of(chunk_of_air(planes))
-  Grid { planes, chunks: Map(), open_air }
-}
-
-pub fn Grid.chunk(self, key: ChunkKey) -> read Chunk {
-  if @chunks.get(key) is some(chunk) { chunk.value } else { @open_air.value }
-}
-
-pub fn Grid.get(self, at: Vector) -> Material { @chunk(chunk_key(at)).material_at(at) }
 
 // The materials of a block and of the 26 that touch it.
 pub type Around = [Material; 27]
@@ -102,16 +161,10 @@ pub fn around_index(offset: Vector) -> Int { 13 + offset[0] + 3 * offset[2] + 9 
 
 pub fn Grid.around(self, center: Vector) -> Around {
   var around = [air; 27]
-  low = by_axis(axis => center[axis] - 1)
-  high = by_axis(axis => center[axis] + 1)
-  space.each_between(by_axis(axis => low[axis] >> 3), by_axis(axis => high[axis] >> 3), key => {
-    chunk = @chunks.get((i32(key[0]), i32(key[1]), i32(key[2]))) else return
-    first = by_axis(axis => max(low[axis], key[axis] * 8))
-    last = by_axis(axis => min(high[axis], key[axis] * 8 + 7))
-    space.each_between(first, last, at => {
-      offset = by_axis(axis => at[axis] - center[axis])
-      around[around_index(offset)] = chunk.value.material_at(at)
-    })
+  view = @view(center)
+  space.each_between([-1; 3], [1; 3], offset => {
+    at = by_axis(axis => center[axis] + offset[axis])
+    around[around_index(offset)] = @material_in(@chunk_in(view, address_of(chunk_of(at))), at)
   })
 
   around
@@ -119,16 +172,67 @@ pub fn Grid.around(self, center: Vector) -> Around {
 
 // Sets a block's material, and returns the one that it had.
 pub fn Grid.replace(edit self, at: Vector, material: Material) -> Material {
-  key = chunk_key(at)
-  if material == air and not @chunks.has(key) { return air }
-
-  edit chunk = @chunks.get_or_insert_by(key, () => Box.of(chunk_of_air(@planes))).value
-  previous = replace(edit chunk.materials[index_in_chunk(at)], material)
+  var chunk = @chunk(chunk_of(at))
+  previous = @material_in(chunk, at)
   if previous == material { return previous }
 
-  chunk.flip(at, previous, @planes)
-  chunk.flip(at, material, @planes)
-  chunk.block_count += Int(previous == air) - Int(material == air)
-  if chunk.block_count == 0 { _ = @chunks.swap_remove(key) }
+  if chunk == unlisted { chunk = @add_chunk(chunk_of(at)) }
+  @cells[chunk].set(cell_index(at), material)
+  for index in 0..@marking.planes_of(previous).size {
+    @flip(chunk, @marking.planes_of(previous)[index], at)
+  }
+
+  for index in 0..@marking.planes_of(material).size {
+    @flip(chunk, @marking.planes_of(material)[index], at)
+  }
+
+  if @presence[chunk] == 0 { @remove_chunk(chunk_of(at), chunk) }
   previous
+}
+
+// Marks a block in a plane, or takes its mark away.
+inline fn Grid.flip(edit self, chunk: ChunkId, plane_index: u32, at: Vector) {
+  var id = @page_ids[@place_of(chunk, plane_index)]
+  if id == blank_page { id = @own_page(chunk, plane_index) }
+
+  edit page = @pages[id]
+  (x, y, z) = (at[0] & 7, at[1] & 7, at[2] & 7)
+  page[0][x] ^= u64(1) << (z * 8 + y)
+  page[1][y] ^= u64(1) << (x * 8 + z)
+  page[2][z] ^= u64(1) << (y * 8 + x)
+  if page[2][z] == 0 and page[2] == [0; 8] { @free_page(chunk, plane_index) }
+}
+
+// Gives a chunk a page of its own for a plane, in place of the shared one.
+fn Grid.own_page(edit self, chunk: ChunkId, plane_index: u32) -> u32 {
+  id = @vacant_pages.pop() else u32(@pages.size)
+  @pages.grow_to(Int(id) + 1, [[0; 8]; 3])
+  @page_ids[@place_of(chunk, plane_index)] = id
+  @presence[chunk] |= u64(1) << (plane_index & 63)
+  id
+}
+
+fn Grid.free_page(edit self, chunk: ChunkId, plane_index: u32) {
+  id = replace(edit @page_ids[@place_of(chunk, plane_index)], blank_page)
+  @vacant_pages.push(id)
+  for sharer in (plane_index & 63)..@plane_count by 64 {
+    if @page_ids[@place_of(chunk, sharer)] != blank_page { return }
+  }
+
+  @presence[chunk] &= ~(u64(1) << (plane_index & 63))
+}
+
+fn Grid.add_chunk(edit self, position: Vector) -> ChunkId {
+  chunk = @vacant_chunks.pop() else u32(@cells.size)
+  @cells.grow_to(Int(chunk) + 1, :uniform(air))
+  @presence.grow_to(Int(chunk) + 1, 0)
+  @page_ids.grow_to(@place_of(chunk, @plane_count), blank_page)
+  @atlas.add(position, chunk)
+  chunk
+}
+
+fn Grid.remove_chunk(edit self, position: Vector, chunk: ChunkId) {
+  @cells[chunk] = :uniform(air)
+  @vacant_chunks.push(chunk)
+  @atlas.remove(position)
 }

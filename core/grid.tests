@@ -5,7 +5,7 @@ type Few = u16 where it <= 4
 const sets: List<List<Material>> = [[1], [2, 1, 2], [air], [3, air]]
 
 fn is_misfit(grid: Grid, plane: Plane, axis: AxisIndex, at: Vector) -> Bool {
-  tile = grid.chunk(chunk_key(at)).misfits(plane, axis, at[axis])
+  tile = grid.misfits(grid.chunk(chunk_of(at)), plane, axis, at[axis])
   bit = at[row_axis(axis)].floor_mod(8) * 8 + at[column_axis(axis)].floor_mod(8)
   ((tile >> bit) & 1) == 1
 }
@@ -50,7 +50,7 @@ test "a chunk is freed with its last block" {
   _ = grid.replace([7, 7, 7], 1)
   _ = grid.replace([8, 0, 0], air)
   _ = grid.replace([0, 0, 0], air)
-  expect grid.chunks.size == 1
+  expect grid.cells.size - grid.vacant_chunks.size == 2  // One of them stands for open air.
   _ = grid.replace([7, 7, 7], air)
-  expect grid.chunks.is_empty()
+  expect grid.atlas.is_empty() and grid.vacant_pages.size == grid.pages.size - 1
 }

@@ -4,7 +4,6 @@
 // lose are kept too, so that nothing has to be searched for when their blocks come free.
 import ./blueprint { Material }
 import ./catalog { Catalog }
-import ./grid { ChunkKey, chunk_key }
 import ./placement { Placement }
 import ./space { Vector, vector_of }
 
@@ -15,6 +14,10 @@ pub data Machine { id: Int, placement: Placement }
 pub type Cause = damaged | displaced
 
 pub type Event = formed(Machine) | broken(Machine, Cause)
+
+type ChunkKey = (i32, i32, i32)
+
+fn chunk_key(at: Vector) -> ChunkKey { (i32(at[0] >> 3), i32(at[1] >> 3), i32(at[2] >> 3)) }
 
 type Slot = Int
 type Match { placement: Placement, machine_id: Int? = none, is_pending: Bool = false }

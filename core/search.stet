@@ -222,14 +222,14 @@ inline fn Search.face_misfits(self, grid: Grid, plan: Plan, side: Side, limit: I
     for column_chunk in (@edges[across * 2] >> 3)..=(@edges[across * 2 + 1] >> 3) {
       columns = @earlier[across][@first_byte(plan, across, column_chunk)..]
       chunk_at[across] = column_chunk
-      chunk = grid.chunk((i32(chunk_at[0]), i32(chunk_at[1]), i32(chunk_at[2])))
+      chunk = grid.chunk(chunk_at)
 
       var wrong: u64 = 0
       for patch in patches {
         in_columns = u64(columns[patch.end_column] ^ columns[patch.first_column])
         in_rows = whole_rows[rows[patch.end_row] ^ rows[patch.first_row]]
         in_patch = (in_columns * low_bit_of_each_byte) & in_rows
-        wrong |= in_patch & chunk.misfits(patch.plane, axis, @edges[side])
+        wrong |= in_patch & grid.misfits(chunk, patch.plane, axis, @edges[side])
       }
 
       count += wrong.count_ones()

@@ -1,0 +1,103 @@
+// Finds the number that's been given to a chunk of 8x8x8 blocks.
+//
+// The numbers are kept in plain tables, one for each sector of 8x8x8 chunks. One lookup by hash
+// gives the eight sectors that are nearest to a block, and after that a search of its surroundings
+// only has to index them.
+import ./space { AxisIndex, Vector, by_axis }
+
+// A chunk that hasn't been given a number has this one.
+pub const unlisted: u32 = 0
+
+// A view has every block that's this close to its center on each axis.
+pub const view_reach = 32
+
+pub fn chunk_of(at: Vector) -> Vector { [at[0] >> 3, at[1] >> 3, at[2] >> 3] }
+
+// Visits each chunk that a box of blocks reaches.
+pub inline fn each_chunk(low: Vector, high: Vector, visit: fn(Vector)) {
+  for x in (low[0] >> 3)..=(high[0] >> 3) {
+    for y in (low[1] >> 3)..=(high[1] >> 3) {
+      for z in (low[2] >> 3)..=(high[2] >> 3) { visit([x, y, z]) }
+    }
+  }
+}
+
+// The eight sectors that meet at a corner, by whether each of their coordinates is odd.
+pub type View { sectors: [u32; 8] }
+
+// A chunk's place in any view that has it. It's the OR of a part for each axis.
+pub type Address = Int where 0 <= it < 4096
+
+pub inline fn address_part(axis: AxisIndex, chunk: Int) -> Address {
+  ((chunk & 7) << (3 * axis)) | (((chunk >> 3) & 1) << (9 + axis))
+}
+
+pub inline fn address_of(chunk: Vector) -> Address {
+  address_part(0, chunk[0]) | address_part(1, chunk[1]) | address_part(2, chunk[2])
+}
+
+type Corner = (i32, i32, i32)
+
+// Sector 0 stands for all those that have no listed chunk.
+pub type Atlas {
+  views: Map<Corner, View>,
+  sectors: List<[u32; 512]>,
+  listed_counts: List<Int>,
+  vacant: List<u32>,
+}
+
+pub fn Atlas.new() -> Atlas {
+  Atlas { views: Map(), sectors: [[unlisted; 512]], listed_counts: [0], vacant: [] }
+}
+
+pub fn Atlas.is_empty(self) -> Bool { @views.is_empty() }
+
+// Returns the view around the blocks of a chunk.
+pub inline fn Atlas.view(self, chunk: Vector) -> View {
+  corner = (i32((chunk[0] + 4) >> 3), i32((chunk[1] + 4) >> 3), i32((chunk[2] + 4) >> 3))
+  @views.get(corner) else View { sectors: [0; 8] }
+}
+
+pub inline fn Atlas.look_up(self, view: View, address: Address) -> u32 {
+  @sectors[view.sectors[address >> 9]][address & 511]
+}
+
+pub fn Atlas.get(self, chunk: Vector) -> u32 { @look_up(@view(chunk), address_of(chunk)) }
+
+// Lists a chunk that isn't listed.
+pub fn Atlas.add(edit self, chunk: Vector, number: u32) {
+  address = address_of(chunk)
+  var sector = @view(chunk).sectors[address >> 9]
+  if sector == 0 {
+    sector = @vacant.pop() else u32(@sectors.size)
+    @sectors.grow_to(Int(sector) + 1, [unlisted; 512])
+    @listed_counts.grow_to(Int(sector) + 1, 0)
+    @link(chunk, sector)
+  }
+
+  @sectors[sector][address & 511] = number
+  @listed_counts[sector] += 1
+}
+
+// Forgets a chunk that's listed.
+pub fn Atlas.remove(edit self, chunk: Vector) {
+  address = address_of(chunk)
+  sector = @view(chunk).sectors[address >> 9]
+  @sectors[sector][address & 511] = unlisted
+  @listed_counts[sector] -= 1
+  if @listed_counts[sector] == 0 {
+    @vacant.push(sector)
+    @link(chunk, 0)
+  }
+}
+
+// Enters a chunk's sector in the views from its eight corners.
+fn Atlas.link(edit self, chunk: Vector, sector: u32) {
+  low = by_axis(axis => chunk[axis] >> 3)
+  space.each_between(low, by_axis(axis => low[axis] + 1), at => {
+    corner = (i32(at[0]), i32(at[1]), i32(at[2]))
+    edit view = @views.get_or_insert(corner, View { sectors: [0; 8] })
+    view.sectors[address_of(chunk) >> 9] = sector
+    if view.sectors == [0; 8] { _ = @views.swap_remove(corner) }
+  })
+}
