@@ -7,6 +7,7 @@ import ./core/blueprint
 import ./core/catalog
 import ./core/finder
 import ./core/grid { Grid }
+import ./core/machines
 import ./core/near_miss
 import ./core/placement
 import ./core/roster { Roster }
@@ -29,7 +30,7 @@ pub type BlueprintId = catalog.BlueprintId
 
 pub type Placement = placement.Placement
 pub type Cell = placement.Cell
-pub type Machine = roster.Machine
+pub type Machine = machines.Machine
 pub type Event = roster.Event
 pub type Cause = roster.Cause
 pub type NearMiss = near_miss.NearMiss
@@ -77,10 +78,12 @@ fn World.write(edit self, point: Point, material: Material) {
 }
 
 // Returns the machine that owns a block. None owns its air.
-pub fn World.machine_at(self, at: Point) -> Machine? { @roster.machine_at(@catalog, vector_of(at)) }
+pub fn World.machine_at(self, at: Point) -> Machine? {
+  try @roster.machines.owner_of(@catalog, vector_of(at))
+}
 
 // Lists the machines that stand, oldest first.
-pub fn World.machines(self) -> List<Machine> { @roster.machines() }
+pub fn World.machines(self) -> List<Machine> { @roster.machines.oldest_first() }
 
 // Lists the positions that one of this world's placements asks something of, from the bottom up.
 pub fn World.cells(self, of: Placement) -> List<Cell> { placement.cells_of(@catalog, of) }
@@ -93,7 +96,7 @@ pub fn World.cells(self, of: Placement) -> List<Cell> { placement.cells_of(@cata
 // machine that has this blueprint or a higher `priority`. The cost rises steeply with the number of
 // changes that it has to consider.
 pub fn World.near_miss(self, id: BlueprintId, at: Point, max_changes: Size) -> NearMiss? {
-  near_miss.find(@catalog, @grid, @roster, id, vector_of(at), max_changes)
+  near_miss.find(@catalog, @grid, @roster.machines, id, vector_of(at), max_changes)
 }
 
 // Lists the near miss of each blueprint that has one, closest first.

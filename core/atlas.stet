@@ -3,7 +3,7 @@
 // The numbers are kept in plain tables, one for each sector of 8x8x8 chunks. One lookup by hash
 // gives the eight sectors that are nearest to a block, and after that a search of its surroundings
 // only has to index them.
-import ./space { AxisIndex, Vector, by_axis }
+import ./space { AxisIndex, Bounds, Vector, by_axis }
 
 // A chunk that hasn't been given a number has this one.
 pub const unlisted: u32 = 0
@@ -14,16 +14,18 @@ pub const view_reach = 32
 pub fn chunk_of(at: Vector) -> Vector { [at[0] >> 3, at[1] >> 3, at[2] >> 3] }
 
 // Visits each chunk that a box of blocks reaches.
-pub inline fn each_chunk(low: Vector, high: Vector, visit: fn(Vector)) {
-  for x in (low[0] >> 3)..=(high[0] >> 3) {
-    for y in (low[1] >> 3)..=(high[1] >> 3) {
-      for z in (low[2] >> 3)..=(high[2] >> 3) { visit([x, y, z]) }
+pub inline fn each_chunk(box: Bounds, visit: fn(Vector)) {
+  for x in (box.low[0] >> 3)..=(box.high[0] >> 3) {
+    for y in (box.low[1] >> 3)..=(box.high[1] >> 3) {
+      for z in (box.low[2] >> 3)..=(box.high[2] >> 3) { visit([x, y, z]) }
     }
   }
 }
 
 // The eight sectors that meet at a corner, by whether each of their coordinates is odd.
 pub type View { sectors: [u32; 8] }
+
+pub const empty_view = View { sectors: [0; 8] }
 
 // A chunk's place in any view that has it. It's the OR of a part for each axis.
 pub type Address = Int where 0 <= it < 4096
@@ -55,7 +57,7 @@ pub fn Atlas.is_empty(self) -> Bool { @views.is_empty() }
 // Returns the view around the blocks of a chunk.
 pub inline fn Atlas.view(self, chunk: Vector) -> View {
   corner = (i32((chunk[0] + 4) >> 3), i32((chunk[1] + 4) >> 3), i32((chunk[2] + 4) >> 3))
-  @views.get(corner) else View { sectors: [0; 8] }
+  @views.get(corner) else empty_view
 }
 
 pub inline fn Atlas.look_up(self, view: View, address: Address) -> u32 {
@@ -63,6 +65,16 @@ pub inline fn Atlas.look_up(self, view: View, address: Address) -> u32 {
 }
 
 pub fn Atlas.get(self, chunk: Vector) -> u32 { @look_up(@view(chunk), address_of(chunk)) }
+
+// Visits each listed chunk that a box of blocks reaches, with its number.
+pub inline fn Atlas.each_listed(self, box: Bounds, visit: fn(Vector, u32)) {
+  view = @view(by_axis(axis => (box.low[axis] + box.high[axis]) >> 4))
+  is_in_view = [0, 1, 2].all(axis => box.high[axis] - box.low[axis] <= 2 * view_reach)
+  each_chunk(box, chunk => {
+    number = if is_in_view { @look_up(view, address_of(chunk)) } else { @get(chunk) }
+    if number != unlisted { visit(chunk, number) }
+  })
+}
 
 // Lists a chunk that isn't listed.
 pub fn Atlas.add(edit self, chunk: Vector, number: u32) {
@@ -96,7 +108,7 @@ fn Atlas.link(edit self, chunk: Vector, sector: u32) {
   low = by_axis(axis => chunk[axis] >> 3)
   space.each_between(low, by_axis(axis => low[axis] + 1), at => {
     corner = (i32(at[0]), i32(at[1]), i32(at[2]))
-    edit view = @views.get_or_insert(corner, View { sectors: [0; 8] })
+    edit view = @views.get_or_insert(corner, empty_view)
     view.sectors[address_of(chunk) >> 9] = sector
     if view.sectors == [0; 8] { _ = @views.swap_remove(corner) }
   })

@@ -3,8 +3,8 @@ import ./blueprint { Material }
 import ./catalog { BlueprintId, Catalog }
 import ./finder
 import ./grid { Grid }
+import ./machines { Machines }
 import ./placement { Placement }
-import ./roster { Roster }
 import ./search { Search }
 import ./space { Point, Vector, vector_of }
 
@@ -25,15 +25,18 @@ fn is_closer(misfits: Int, placement: Placement, other_misfits: Int, other: Plac
 pub fn find(
   catalog: Catalog,
   grid: Grid,
-  roster: Roster,
+  machines: Machines,
   id: BlueprintId,
   at: Vector,
   max_changes: Size,
 ) -> NearMiss? {
   // A finished machine lacks nothing, and there's no use in starting a lesser one on it.
   priority = catalog.blueprint(id).priority
-  is_taken = roster.has_machine_with_cell(catalog, at, machine => {
-    machine.blueprint == id or catalog.blueprint(machine.blueprint).priority > priority
+  var is_taken = false
+  machines.each_at(at, (_, machine) => {
+    if machine.blueprint == id or catalog.blueprint(machine.blueprint).priority > priority {
+      is_taken = is_taken or machine.has_cell_at(catalog, at)
+    }
   })
 
   if is_taken { return none }
@@ -42,7 +45,7 @@ pub fn find(
   var search = Search.new(), budget = 0
   while budget < max_changes {
     budget = min(max(budget * 2, 1), max_changes)
-    best = closest(catalog, grid, roster, edit search, id, at, budget) else continue
+    best = closest(catalog, grid, machines, edit search, id, at, budget) else continue
     changes = changes_for(catalog, grid, best)
     blocks_lacking = changes.count(change => catalog.entries[id].is_block[change.symbol])
     if blocks_lacking == best.block_count { return none }
@@ -55,7 +58,7 @@ pub fn find(
 fn closest(
   catalog: Catalog,
   grid: Grid,
-  roster: Roster,
+  machines: Machines,
   edit search: Search,
   id: BlueprintId,
   at: Vector,
@@ -73,7 +76,7 @@ fn closest(
       limit,
       (take found, misfits) => {
         is_better = if best is some(other) { is_closer(misfits, found, limit, other) } else { true }
-        if misfits > 0 and is_better and not is_blocked(catalog, roster, found) {
+        if misfits > 0 and is_better and not is_blocked(catalog, machines, found) {
           best = found
           limit = misfits
         }
@@ -87,8 +90,8 @@ fn closest(
 }
 
 // Whether a machine has one of these blocks, and either would keep it or is of the same kind.
-fn is_blocked(catalog: Catalog, roster: Roster, candidate: Placement) -> Bool {
-  roster.has_rival(catalog, candidate, machine => {
+fn is_blocked(catalog: Catalog, machines: Machines, candidate: Placement) -> Bool {
+  machines.has_rival(catalog, candidate, machine => {
     machine.blueprint == candidate.blueprint or machine.outranks(candidate)
   })
 }

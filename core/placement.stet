@@ -1,7 +1,7 @@
 // A blueprint that's been laid over the world, and the fixed priority among such placements.
 import ./blueprint { Material }
 import ./catalog { BlueprintId, Catalog }
-import ./space { Orientation, Point, Vector, point_of, vector_of }
+import ./space { Bounds, Orientation, Point, Vector, point_of, vector_of }
 
 pub type Placement {
   pub readonly blueprint: BlueprintId,
@@ -63,14 +63,8 @@ pub fn Placement.outranks(self, other: Placement) -> Bool {
   @repeats < other.repeats
 }
 
-internal fn Placement.box_has(self, at: Vector) -> Bool {
-  @low.x <= at[0] <= @high.x and @low.y <= at[1] <= @high.y and @low.z <= at[2] <= @high.z
-}
-
-internal fn Placement.box_meets(self, other: Placement) -> Bool {
-  (@low.x <= other.high.x and other.low.x <= @high.x)
-    and (@low.y <= other.high.y and other.low.y <= @high.y)
-    and (@low.z <= other.high.z and other.low.z <= @high.z)
+internal inline fn Placement.bounds(self) -> Bounds {
+  Bounds { low: vector_of(@low), high: vector_of(@high) }
 }
 
 // Returns the symbol at a position in the placement's box.
@@ -83,23 +77,23 @@ fn Placement.symbol_at(self, catalog: Catalog, at: Vector) -> u8 {
 
 // Whether the placement can match with this material at this position.
 internal fn Placement.allows(self, catalog: Catalog, at: Vector, material: Material) -> Bool {
-  if not @box_has(at) { return true }
+  if not @bounds().has(at) { return true }
   drawing = catalog.blueprint(@blueprint)
   materials = blueprint.materials_for(drawing, @symbol_at(catalog, at)) else return true
   materials.has(material)
 }
 
 internal fn Placement.has_cell_at(self, catalog: Catalog, at: Vector) -> Bool {
-  @box_has(at) and @symbol_at(catalog, at) != blueprint.ignored_symbol
+  @bounds().has(at) and @symbol_at(catalog, at) != blueprint.ignored_symbol
 }
 
 internal fn Placement.has_block_at(self, catalog: Catalog, at: Vector) -> Bool {
-  @box_has(at) and catalog.entries[@blueprint].is_block[@symbol_at(catalog, at)]
+  @bounds().has(at) and catalog.entries[@blueprint].is_block[@symbol_at(catalog, at)]
 }
 
 // Whether two placements need the same block. They may share air.
 internal fn Placement.competes_with(self, catalog: Catalog, other: Placement) -> Bool {
-  if not @box_meets(other) { return false }
+  if not @bounds().meets(other.bounds()) { return false }
   for y in max(@low.y, other.low.y)..=min(@high.y, other.high.y) {
     for z in max(@low.z, other.low.z)..=min(@high.z, other.high.z) {
       for x in max(@low.x, other.low.x)..=min(@high.x, other.high.x) {

@@ -30,8 +30,8 @@ test "a match loses only to a machine, and not to a match that has lost" {
   var pairs = pairs_at([8, 7, 6])
   expect pairs.settle() == ["1 formed at 6", "2 formed at 8"]
   expect pairs.settle() == []
-  expect pairs.roster.machine_at(pairs.catalog, [9, 0, 0])?.id == 2
-  expect pairs.roster.machine_at(pairs.catalog, [10, 0, 0]) is none
+  expect pairs.roster.machines.owner_of(pairs.catalog, [9, 0, 0])?.id == 2
+  expect pairs.roster.machines.owner_of(pairs.catalog, [10, 0, 0]) is none
 }
 
 test "displacing a machine frees the match that it kept out, all along a chain" {
@@ -40,7 +40,7 @@ test "displacing a machine frees the match that it kept out, all along a chain" 
   pairs.add(5)
   expect pairs.settle()
     == ["1 displaced", "2 displaced", "3 formed at 5", "4 formed at 7", "5 formed at 9"]
-  expect pairs.roster.machines().map(machine => machine.id) == [3, 4, 5]
+  expect pairs.roster.machines.oldest_first().map(machine => machine.id) == [3, 4, 5]
 }
 
 test "a damaged machine is reported once, and hands its blocks on" {
@@ -51,7 +51,7 @@ test "a damaged machine is reported once, and hands its blocks on" {
   pairs.dig(7)
   pairs.dig(8)
   expect pairs.settle() == ["2 damaged"]
-  expect pairs.roster.regions.is_empty() and pairs.roster.vacant.size == 2
+  expect pairs.roster.kept.is_empty() and pairs.roster.machines.oldest_first() == []
 }
 
 test "a match that's gone before it's settled is never reported, even if its slot is reused" {

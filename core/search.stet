@@ -3,6 +3,7 @@
 // It doesn't try sizes and offsets one by one. It grows a box outward from that block, a slice at a
 // time, and tests each new face against the bit planes. The pattern says which slices can come
 // next, so the sizes that a face rules out are never tried, and the others share their work.
+import ./atlas { View, address_of, view_reach }
 import ./grid { Grid, column_axis, row_axis }
 import ./plan { Plan }
 import ./sieve { Anchor }
@@ -23,6 +24,7 @@ data Move {
 // This is scratch space, which one search leaves ready for the next.
 pub type Search {
   start: Vector = [0; 3],
+  view: View = atlas.empty_view,
   axes: [AxisIndex; 3] = [0, 1, 2],
   // For each side, its coordinate and its slice. The slice is outside the track once it has ended.
   edges: [Int; 6] = [0; 6],
@@ -53,6 +55,7 @@ pub simd fn Search.run(
   budget: Int,
   visit: fn(take Found) -> Int,
 ) {
+  @view = grid.view(start)
   @begin(plan, anchor, start)
   @misfits = @face_misfits(grid, plan, 0, budget)
 
@@ -214,6 +217,8 @@ inline fn Search.face_misfits(self, grid: Grid, plan: Plan, side: Side, limit: I
   across = column_axis(axis)
   down = row_axis(axis)
   patches = plan.slices[axis][@slices[side]].patches
+  is_in_view =
+    max(@edges[1] - @edges[0], max(@edges[3] - @edges[2], @edges[5] - @edges[4])) <= view_reach
 
   var count = 0, chunk_at = [@edges[side] >> 3; 3]
   for row_chunk in (@edges[down * 2] >> 3)..=(@edges[down * 2 + 1] >> 3) {
@@ -222,7 +227,11 @@ inline fn Search.face_misfits(self, grid: Grid, plan: Plan, side: Side, limit: I
     for column_chunk in (@edges[across * 2] >> 3)..=(@edges[across * 2 + 1] >> 3) {
       columns = @earlier[across][@first_byte(plan, across, column_chunk)..]
       chunk_at[across] = column_chunk
-      chunk = grid.chunk(chunk_at)
+      chunk = if is_in_view {
+        grid.chunk_in(@view, address_of(chunk_at))
+      } else {
+        grid.chunk(chunk_at)
+      }
 
       var wrong: u64 = 0
       for patch in patches {

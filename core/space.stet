@@ -72,3 +72,21 @@ pub fn each_between(low: Vector, high: Vector, visit: fn(Vector)) {
     }
   }
 }
+
+// A box of blocks. Both corners are in it, unless it's empty.
+pub data Bounds { low: Vector, high: Vector }
+
+pub inline fn Bounds.is_empty(self) -> Bool {
+  (@low[0] > @high[0]) | (@low[1] > @high[1]) | (@low[2] > @high[2])
+}
+
+pub inline fn Bounds.common_with(self, other: Bounds) -> Bounds {
+  Bounds {
+    low: by_axis(axis => max(@low[axis], other.low[axis])),
+    high: by_axis(axis => min(@high[axis], other.high[axis])),
+  }
+}
+
+pub inline fn Bounds.meets(self, other: Bounds) -> Bool { not @common_with(other).is_empty() }
+
+pub inline fn Bounds.has(self, at: Vector) -> Bool { @meets(Bounds { low: at, high: at }) }
