@@ -53,7 +53,7 @@ pub fn World.get(self, at: Point) -> Material { @grid.get(vector_of(at)) }
 // Changes one block, and reports the machines that this breaks and then those that it forms.
 pub fn World.set(edit self, at: Point, material: Material) -> List<Event> {
   @write(at, material)
-  @roster.settle(@catalog)
+  @roster.settle(@catalog, @grid)
 }
 
 // Makes several changes as one edit, as for an explosion or for loading a saved world. It reports
@@ -62,7 +62,7 @@ pub fn World.set(edit self, at: Point, material: Material) -> List<Event> {
 pub fn World.set_all(edit self, blocks: [Block]) -> List<Event> {
   // Writing each position once means that a machine that matches at the end matches throughout.
   for at, material in Map.of(blocks, block => (block.at, block.material)) { @write(at, material) }
-  @roster.settle(@catalog)
+  @roster.settle(@catalog, @grid)
 }
 
 // Changes a block and the matches that include it, but not yet the machines.
@@ -72,9 +72,7 @@ fn World.write(edit self, point: Point, material: Material) {
   if previous == material { return }
 
   @roster.drop_spoiled(@catalog, at, material)
-  finder.each_new_match(@catalog, @grid, edit @search, at, previous, material, (take found) => {
-    @roster.add(found)
-  })
+  finder.report_new_matches(@catalog, @grid, edit @search, edit @roster, at, previous, material)
 }
 
 // Returns the machine that owns a block. None owns its air.

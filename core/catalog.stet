@@ -4,6 +4,7 @@ import ./grid { Grid, Planes }
 import ./pattern { Pattern }
 import ./route { Route }
 import ./sieve { Sieve }
+import ./solid { Solid }
 
 pub type BlueprintId = index of Catalog.entries
 
@@ -12,6 +13,7 @@ pub data Entry {
   patterns: List<Pattern>,
   routes: List<Route>,
   sieve: Sieve,
+  solid: Solid?,
   // By symbol.
   is_block: [Bool; 256],
 }
@@ -19,6 +21,7 @@ pub data Entry {
 pub type Catalog {
   internal entries: List<Entry>,
   internal planes: Planes,
+  internal solids: List<BlueprintId> = [],
   // For each material up to the highest that has any, the blueprints that it can be part of.
   internal users: List<List<BlueprintId>>,
 }
@@ -37,9 +40,11 @@ pub fn Catalog.register(edit self, take drawing: Blueprint) -> BlueprintId fails
   patterns = pattern.patterns_of(drawing)
   routes = route.routes_for(drawing, patterns, edit @planes)
   sieve = Sieve.new(drawing, routes)
-  @entries.push(Entry { drawing, patterns, routes, sieve, is_block })
+  solid = solid.solid_of(drawing, patterns, edit @planes)
+  @entries.push(Entry { drawing, patterns, routes, sieve, solid, is_block })
 
   id = BlueprintId.at(@entries, @entries.size - 1)
+  if @entries[id].solid is not none { @solids.push(id) }
   for material in @entries[id].sieve.materials() {
     @users.grow_to(Int(material) + 1, [])
     @users[material].push(id)

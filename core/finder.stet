@@ -1,31 +1,41 @@
 // Puts the sieve, the search and the outlines together, to find the placements around a block.
-import ./blueprint { Material }
+import ./blueprint { Material, air }
 import ./catalog { BlueprintId, Catalog }
 import ./grid { Grid }
+import ./hunt { Hunt }
 import ./placement { Placement }
+import ./roster { Roster }
 import ./search { Search }
 import ./sieve { Anchor }
-import ./space { Vector }
+import ./space { Bounds, Vector }
 
-// Visits each placement that matches now that the block at `at` has changed, and didn't before. It
-// has a cell there that allows the new material and not the previous one.
-pub fn each_new_match(
+// Tells the roster of each placement that matches now that the block at `at` has changed, and
+// didn't before. It has a cell there that allows the new material and not the previous one.
+pub fn report_new_matches(
   catalog: Catalog,
   grid: Grid,
   edit search: Search,
+  edit roster: Roster,
   at: Vector,
   previous: Material,
   material: Material,
-  visit: fn(take Placement),
 ) {
   users = catalog.users.get(material) else return
   if users.is_empty() { return }
 
   around = grid.around(at)
   for id in users {
+    if catalog.entries[id].solid is not none {
+      if material != air {
+        roster.add_hunt(Hunt { blueprint: id, focus: Bounds { low: at, high: at } })
+      }
+
+      continue
+    }
+
     catalog.entries[id].sieve.each_new_fit(around, previous, anchor => {
       each_placement(catalog, grid, edit search, id, anchor, at, 0, (take found, _) => {
-        visit(found)
+        roster.add(found)
         0
       })
     })

@@ -6,7 +6,7 @@
 import ./atlas { Address, Atlas, View, address_of, chunk_of, unlisted }
 import ./blueprint { Material, air }
 import ./cells { Cells, cell_index }
-import ./space { AxisIndex, Vector, by_axis }
+import ./space { AxisIndex, Bounds, Vector, by_axis }
 
 // In a tile that's cut across `axis`, the bits of a byte run along this axis.
 pub fn column_axis(axis: AxisIndex) -> AxisIndex {
@@ -152,6 +152,48 @@ pub inline fn Grid.misfits(
   coordinate: Int,
 ) -> u64 {
   @marks(chunk, plane, axis)[coordinate & 7] ^ plane.inversion()
+}
+
+pub inline fn Grid.has_marks(self, chunk: ChunkId, plane: Plane) -> Bool {
+  @page_ids[@place_of(chunk, plane.index)] != blank_page
+}
+
+// Returns a bit for each of a chunk's coordinates on one axis that's from `low` to `high`.
+pub inline fn bits_between(chunk: Int, low: Int, high: Int) -> u8 {
+  u8.wrap((1 << (high + 1 - chunk * 8).clamp(0, 8)) - 1)
+    & u8.wrap(0xff << (low - chunk * 8).clamp(0, 8))
+}
+
+// Returns the tile that has these columns in every row.
+pub inline fn in_columns(bits: u8) -> u64 { u64(bits) * 0x0101_0101_0101_0101 }
+
+const whole_rows: [u64; 256] = rows_by_bits()
+
+fn rows_by_bits() -> [u64; 256] {
+  var tiles = [u64(0); 256]
+  for bits in 0..256 {
+    for row in 0..8 { tiles[bits] |= (u64((bits >> row) & 1) * 0xff) << (row * 8) }
+  }
+
+  tiles
+}
+
+// Returns the tile that has all of these rows.
+pub inline fn in_rows(bits: u8) -> u64 { whole_rows[bits] }
+
+// Whether any block of a box is marked in a plane.
+pub fn Grid.has_marks_in(self, box: Bounds, plane: Plane) -> Bool {
+  var found: u64 = 0
+  @atlas.each_listed(box, (position, chunk) => {
+    if not @has_marks(chunk, plane) { return }
+    face = in_columns(bits_between(position[2], box.low[2], box.high[2]))
+      & in_rows(bits_between(position[0], box.low[0], box.high[0]))
+    for y in max(box.low[1], position[1] * 8)..=min(box.high[1], position[1] * 8 + 7) {
+      found |= @marks(chunk, plane, 1)[y & 7] & face
+    }
+  })
+
+  found != 0
 }
 
 // The materials of a block and of the 26 that touch it.

@@ -1,6 +1,7 @@
 // A blueprint that's been laid over the world, and the fixed priority among such placements.
 import ./blueprint { Material }
 import ./catalog { BlueprintId, Catalog }
+import ./run { PackedRepeats }
 import ./space { Bounds, Orientation, Point, Vector, point_of, vector_of }
 
 pub type Placement {
@@ -50,17 +51,68 @@ pub fn place(
   }
 }
 
-// The fixed priority: the blueprint's own, then more blocks, and then the blueprint that was
-// registered first. The rest only breaks ties.
-pub fn Placement.outranks(self, other: Placement) -> Bool {
+// All that the fixed priority goes by, apart from the repeats that break the last ties.
+pub data Rank {
+  priority: Int,
+  block_count: Int,
+  blueprint: BlueprintId,
+  low: Vector,
+  pattern_index: Size,
+}
+
+// The blueprint's own priority, then more blocks, and then the blueprint that was registered first.
+// The rest only breaks ties.
+pub inline fn Rank.outranks(self, other: Rank) -> Bool {
   if @priority != other.priority { return @priority > other.priority }
   if @block_count != other.block_count { return @block_count > other.block_count }
   if @blueprint != other.blueprint { return @blueprint < other.blueprint }
-  if @low.x != other.low.x { return @low.x < other.low.x }
-  if @low.y != other.low.y { return @low.y < other.low.y }
-  if @low.z != other.low.z { return @low.z < other.low.z }
-  if @pattern_index != other.pattern_index { return @pattern_index < other.pattern_index }
-  @repeats < other.repeats
+  if @low[0] != other.low[0] { return @low[0] < other.low[0] }
+  if @low[1] != other.low[1] { return @low[1] < other.low[1] }
+  if @low[2] != other.low[2] { return @low[2] < other.low[2] }
+  @pattern_index < other.pattern_index
+}
+
+internal inline fn Placement.rank(self) -> Rank {
+  Rank {
+    priority: @priority,
+    block_count: @block_count,
+    blueprint: @blueprint,
+    low: vector_of(@low),
+    pattern_index: @pattern_index,
+  }
+}
+
+// The fixed priority: the blueprint's own, then more blocks, and then the blueprint that was
+// registered first. The rest only breaks ties.
+pub fn Placement.outranks(self, other: Placement) -> Bool {
+  if @rank().outranks(other.rank()) { return true }
+  not other.rank().outranks(@rank()) and @repeats < other.repeats
+}
+
+// A placement as the quick searches have it, which owns no memory.
+pub data Fit { rank: Rank, bounds: Bounds, repeats: PackedRepeats }
+
+pub inline fn Fit.beats(self, other: Fit) -> Bool {
+  @rank.outranks(other.rank) or (not other.rank.outranks(@rank) and @repeats < other.repeats)
+}
+
+pub inline fn Fit.outranks(self, other: Placement) -> Bool {
+  if @rank.outranks(other.rank()) { return true }
+  not other.rank().outranks(@rank) and @repeats < run.packed_list(other.repeats)
+}
+
+pub fn Fit.placement(self, catalog: Catalog) -> Placement {
+  entry = catalog.entries[@rank.blueprint]
+  Placement {
+    blueprint: @rank.blueprint,
+    orientation: entry.patterns[@rank.pattern_index].orientation,
+    low: point_of(@bounds.low),
+    high: point_of(@bounds.high),
+    repeats: run.unpacked(@repeats, entry.drawing.stretches.size),
+    block_count: @rank.block_count,
+    priority: @rank.priority,
+    pattern_index: @rank.pattern_index,
+  }
 }
 
 internal inline fn Placement.bounds(self) -> Bounds {

@@ -1,12 +1,16 @@
 // Decides which of the world's matches are machines.
 //
 // A match is a machine unless a machine that outranks it has one of its blocks. The matches that
-// lose are kept too, so that nothing has to be searched for when their blocks come free.
+// lose are kept too, so that nothing has to be searched for when their blocks come free. A solid
+// blueprint has too many for that, so it's hunted for wherever its blocks change or come free.
 import ./blueprint { Material }
 import ./catalog { Catalog }
+import ./grid { Grid }
+import ./hunt { Hunt }
 import ./machines { Machine, Machines }
-import ./placement { Placement }
+import ./placement { Placement, Rank }
 import ./shelf { Shelf, Slot }
+import ./solid { Window }
 import ./space { Vector }
 
 // A machine is damaged if it has stopped matching, and displaced if a better match took a block.
@@ -14,8 +18,8 @@ pub type Cause = damaged | displaced
 
 pub type Event = formed(Machine) | broken(Machine, Cause)
 
-// A match that may be able to form.
-data Bid { placement: Placement }
+// A match that may be able to form. If a hunt found it, the same hunt may have a next best.
+data Bid { placement: Placement, hunt: Hunt? = none }
 
 fn is_better(a: Bid, b: Bid) -> Bool { a.placement.outranks(b.placement) }
 
@@ -24,10 +28,12 @@ pub type Roster {
   kept: Shelf<Placement>,
   // What's left for `settle`: the matches that are new, and the machines to report.
   added: List<Slot> = [],
+  hunts: List<Hunt> = [],
   damaged: List<Machine> = [],
   // These are empty between calls, and only kept for their memory.
   bids: Heap<Bid> = Heap(),
   slots: List<Slot> = [],
+  window: Window = Window.new(),
 }
 
 pub fn Roster.new() -> Roster { Roster { machines: Machines.new(), kept: Shelf.new() } }
@@ -36,6 +42,9 @@ pub fn Roster.new() -> Roster { Roster { machines: Machines.new(), kept: Shelf.n
 pub fn Roster.add(edit self, take placement: Placement) {
   @added.push(@kept.add(placement.bounds(), placement))
 }
+
+// Has the next `settle` look for a solid's new matches.
+pub fn Roster.add_hunt(edit self, hunt: Hunt) { @hunts.push(hunt) }
 
 // Drops the machines and the matches that a block's new material spoils.
 pub fn Roster.drop_spoiled(edit self, catalog: Catalog, at: Vector, material: Material) {
@@ -56,28 +65,35 @@ pub fn Roster.drop_spoiled(edit self, catalog: Catalog, at: Vector, material: Ma
 
 // Forms and displaces machines until the priority holds again, and reports what's changed since the
 // last call. All the broken machines come before the formed ones.
-pub fn Roster.settle(edit self, catalog: Catalog) -> List<Event> {
+pub fn Roster.settle(edit self, catalog: Catalog, grid: Grid) -> List<Event> {
   var events = List<Event>(), formed = List<Event>()
   while @added.pop() is some(slot) {
     if @kept.has(slot) { @bids.push(Bid { placement: @kept.item(slot) }, is_better) }
   }
 
+  while @hunts.pop() is some(hunt) { @go_on(catalog, grid, hunt, none) }
   for machine in @damaged.take() {
-    @reopen(machine.placement)
+    @reopen(catalog, grid, machine.placement)
     events.push(:broken(machine, :damaged))
   }
 
   // The best match goes first, and can only affect worse ones. So each decision is final, and no
   // machine forms only to be displaced in the same call.
   while @bids.pop(is_better) is some(bid) {
-    if not @list_losers(catalog, bid.placement) { continue }
-    first_displaced = events.size
-    for slot in @slots { events.push(:broken(@machines.break_up(slot), :displaced)) }
-    @slots.clear()
+    (rank, first_displaced) = (bid.placement.rank(), events.size)
+    wins = @list_losers(catalog, bid.placement)
+    if wins {
+      for slot in @slots { events.push(:broken(@machines.break_up(slot), :displaced)) }
+      @slots.clear()
+      formed.push(:formed(@machines.machine_in(@machines.form(bid.placement))))
+    }
 
-    formed.push(:formed(@machines.machine_in(@machines.form(bid.placement))))
+    if bid.hunt is some(hunt) {
+      @go_on(catalog, grid, hunt, if wins { rank } else { none })
+    }
+
     for event in events[first_displaced..] {
-      if event is :broken(machine, _) { @reopen(machine.placement) }
+      if event is :broken(machine, _) { @reopen(catalog, grid, machine.placement) }
     }
   }
 
@@ -101,9 +117,21 @@ fn Roster.list_losers(edit self, catalog: Catalog, placement: Placement) -> Bool
 }
 
 // Gives the matches that a broken machine may have kept out a turn.
-fn Roster.reopen(edit self, broken: Placement) {
+fn Roster.reopen(edit self, catalog: Catalog, grid: Grid, broken: Placement) {
   @kept.each_meeting(broken.bounds(), slot => {
     loser = @kept.item(slot)
     if broken.outranks(loser) { @bids.push(Bid { placement: loser }, is_better) }
   })
+
+  for id in catalog.solids {
+    shape = catalog.entries[id].solid else panic("these are the solids")
+    if not grid.has_marks_in(broken.bounds(), shape.plane) { continue }
+    hunt.each_hunt(id, broken.bounds(), part => @go_on(catalog, grid, part, broken.rank()))
+  }
+}
+
+// Bids with the best match that a hunt has left.
+fn Roster.go_on(edit self, catalog: Catalog, grid: Grid, hunt: Hunt, ceiling: Rank?) {
+  best = hunt.best_match(catalog, grid, @machines, edit @window, ceiling) else return
+  @bids.push(Bid { placement: best.placement(catalog), hunt }, is_better)
 }

@@ -20,7 +20,7 @@ fn Pairs.add(edit self, x: Int) {
 fn Pairs.dig(edit self, x: Int) { @roster.drop_spoiled(@catalog, [x, 0, 0], air) }
 
 fn Pairs.settle(edit self) -> List<Text> {
-  @roster.settle(@catalog).map(event => match event {
+  @roster.settle(@catalog, catalog.empty_grid(@catalog)).map(event => match event {
     :formed(machine) => "{machine.id} formed at {machine.placement.low.x}"
     :broken(machine, cause) => "{machine.id} {cause.name}"
   })

@@ -4,7 +4,7 @@
 // time, and tests each new face against the bit planes. The pattern says which slices can come
 // next, so the sizes that a face rules out are never tried, and the others share their work.
 import ./atlas { View, address_of, view_reach }
-import ./grid { Grid, column_axis, row_axis }
+import ./grid { Grid, column_axis, in_columns, in_rows, row_axis }
 import ./plan { Plan }
 import ./sieve { Anchor }
 import ./space { AxisIndex, Vector, max_coordinate, min_coordinate }
@@ -202,15 +202,6 @@ fn Search.first_byte(self, plan: Plan, axis: AxisIndex, chunk: Int) -> Int {
   place * (plan.slices[axis].size + 1)
 }
 
-const low_bit_of_each_byte: u64 = 0x0101_0101_0101_0101
-
-// For each byte, the word that has a full byte in place of each of its bits.
-const whole_rows: List<u64> = List.filled_by(256, bits => {
-  var word: u64 = 0
-  for row in 0..8 { word |= (u64((bits >> row) & 1) * 0xff) << (row * 8) }
-  word
-})
-
 // Counts the wrong blocks on a side of the box. It may stop once there are more than `limit`.
 inline fn Search.face_misfits(self, grid: Grid, plan: Plan, side: Side, limit: Int) -> Int {
   axis = side / 2
@@ -235,9 +226,8 @@ inline fn Search.face_misfits(self, grid: Grid, plan: Plan, side: Side, limit: I
 
       var wrong: u64 = 0
       for patch in patches {
-        in_columns = u64(columns[patch.end_column] ^ columns[patch.first_column])
-        in_rows = whole_rows[rows[patch.end_row] ^ rows[patch.first_row]]
-        in_patch = (in_columns * low_bit_of_each_byte) & in_rows
+        in_patch = in_columns(columns[patch.end_column] ^ columns[patch.first_column])
+          & in_rows(rows[patch.end_row] ^ rows[patch.first_row])
         wrong |= in_patch & grid.misfits(chunk, patch.plane, axis, @edges[side])
       }
 

@@ -90,3 +90,7 @@ pub inline fn Bounds.common_with(self, other: Bounds) -> Bounds {
 pub inline fn Bounds.meets(self, other: Bounds) -> Bool { not @common_with(other).is_empty() }
 
 pub inline fn Bounds.has(self, at: Vector) -> Bool { @meets(Bounds { low: at, high: at }) }
+
+pub inline fn Bounds.length(self, axis: AxisIndex) -> Int { @high[axis] - @low[axis] + 1 }
+
+pub inline fn Bounds.volume(self) -> Int { @length(0) * @length(1) * @length(2) }

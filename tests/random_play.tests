@@ -59,10 +59,28 @@ fn random_sliding_drawing(edit rng: Rng) -> Blueprint {
   Blueprint { ..drawing(size, at => if at == odd_at { odd } else { layers[at[1]] }), stretches }
 }
 
+// A box of one symbol, where two stretches may share an axis.
+fn random_solid_drawing(edit rng: Rng) -> Blueprint {
+  size = [1 + rng.below(2), 1, 1 + rng.below(2)]
+  symbol = "aabc"[rng.below(4)]
+  stretches = List.filled_by(rng.below(4), _ => {
+    axis = rng.below(3)
+    at = rng.below(size[axis])
+    random_stretch(edit rng, axis, at, 1)
+  })
+
+  Blueprint { ..drawing(size, _ => symbol), stretches }
+}
+
 fn random_blueprint(edit rng: Rng) -> Blueprint {
-  slides = rng.below(5) == 0
+  style = rng.below(6)
   loop {
-    drawn = if slides { random_sliding_drawing(edit rng) } else { random_drawing(edit rng) }
+    drawn = match style {
+      0 => random_sliding_drawing(edit rng)
+      1 | 2 => random_solid_drawing(edit rng)
+      else => random_drawing(edit rng)
+    }
+
     (priority, upright, mirrors) = (rng.below(2), rng.below(3) == 0, rng.below(3) == 0)
     blueprint = Blueprint { ..drawn, priority, upright, mirrors }
     var trial = Catalog.new()

@@ -1,0 +1,129 @@
+// Looks for the best match of a solid blueprint that could form in a part of the world.
+import ./catalog { BlueprintId, Catalog }
+import ./grid { Grid }
+import ./machines { Machines }
+import ./placement { Fit, Placement, Rank }
+import ./run { Run }
+import ./solid { Solid, Window, max_focus }
+import ./space { Bounds, by_axis }
+
+// The matches of a solid blueprint that meet a focus of up to `max_focus` blocks each way.
+pub data Hunt { blueprint: BlueprintId, focus: Bounds }
+
+// Covers a box with hunts.
+pub fn each_hunt(blueprint: BlueprintId, box: Bounds, visit: fn(Hunt)) {
+  for x in box.low[0]..box.high[0] + 1 by max_focus {
+    for y in box.low[1]..box.high[1] + 1 by max_focus {
+      for z in box.low[2]..box.high[2] + 1 by max_focus {
+        high = by_axis(axis => min([x, y, z][axis] + max_focus - 1, box.high[axis]))
+        visit(Hunt { blueprint, focus: Bounds { low: [x, y, z], high } })
+      }
+    }
+  }
+}
+
+// Returns the best match that outranks every machine that has one of its blocks. If only those
+// below a machine that has just formed or broken are of interest, its rank as `ceiling` saves time.
+pub fn Hunt.best_match(
+  self,
+  catalog: Catalog,
+  grid: Grid,
+  machines: Machines,
+  edit window: Window,
+  ceiling: Rank?,
+) -> Fit? {
+  shape = catalog.entries[@blueprint].solid else panic("only solids are hunted")
+  var best: Fit? = none
+  for pattern_index, runs in shape.patterns {
+    if not @has_room(grid, shape, runs) { continue }
+    around = solid.surroundings(runs, @focus)
+    window.cover(around, solid.thinnest_axis(runs))
+    window.load(grid, shape.plane)
+    if ceiling is some(rank) {
+      leave_out(
+        catalog,
+        machines,
+        edit window,
+        around,
+        machine => not rank.outranks(machine.rank()),
+      )
+    }
+
+    // A machine that keeps one match out would keep all the worse ones out too.
+    while @largest(catalog, window, pattern_index, runs, best) is some(found) {
+      leave_out(catalog, machines, edit window, around, machine => not found.outranks(machine))
+      if window.has_all(found.bounds) {
+        best = found
+        break
+      }
+    }
+  }
+
+  best
+}
+
+// A quick test that rules out a pattern that would have to stand up from a flat floor.
+fn Hunt.has_room(self, grid: Grid, shape: Solid, runs: [Run; 3]) -> Bool {
+  for axis in 0..3 {
+    if runs[axis].least < 2 or @focus.length(axis) > 1 { continue }
+    var before = @focus, after = @focus
+    before.low[axis] -= 1
+    before.high[axis] -= 1
+    after.low[axis] += 1
+    after.high[axis] += 1
+    if not grid.has_marks_in(before, shape.plane) and not grid.has_marks_in(after, shape.plane) {
+      return false
+    }
+  }
+
+  true
+}
+
+// Clears the blocks of the machines that pass a test.
+fn leave_out(
+  catalog: Catalog,
+  machines: Machines,
+  edit window: Window,
+  around: Bounds,
+  counts: fn(Placement) -> Bool,
+) {
+  machines.each_meeting(around, (_, machine) => {
+    if not counts(machine) { return }
+    if catalog.entries[machine.blueprint].solid is not none {
+      window.set_box(machine.bounds(), false)
+    } else {
+      window.clear_where(machine.bounds(), at => machine.has_block_at(catalog, at))
+    }
+  })
+}
+
+// Returns the best box in the window, if it beats `to_beat`.
+simd fn Hunt.largest(
+  self,
+  catalog: Catalog,
+  window: Window,
+  pattern_index: Size,
+  runs: [Run; 3],
+  to_beat: Fit?,
+) -> Fit? {
+  priority = catalog.blueprint(@blueprint).priority
+  var best = to_beat, has_improved = false
+  window.each_large_box(runs, @focus, best?.rank.block_count else 1, bounds => {
+    rank = Rank {
+      priority,
+      block_count: bounds.volume(),
+      blueprint: @blueprint,
+      low: bounds.low,
+      pattern_index,
+    }
+
+    found = Fit { rank, bounds, repeats: solid.repeats_for(runs, bounds) }
+    if best is none or (best is some(other) and found.beats(other)) {
+      (best, has_improved) = (found, true)
+    }
+
+    rank.block_count
+  })
+
+  if has_improved { best } else { none }
+}
