@@ -5,6 +5,7 @@ pub module
 
 import ./core/blueprint
 import ./core/catalog
+import ./core/closest { Scene }
 import ./core/finder
 import ./core/grid { Grid }
 import ./core/machines
@@ -94,7 +95,11 @@ pub fn World.cells(self, of: Placement) -> List<Cell> { placement.cells_of(@cata
 // machine that has this blueprint or a higher `priority`. The cost rises steeply with the number of
 // changes that it has to consider.
 pub fn World.near_miss(self, id: BlueprintId, at: Point, max_changes: Size) -> NearMiss? {
-  near_miss.find(@catalog, @grid, @roster.machines, id, vector_of(at), max_changes)
+  near_miss.find(@scene(), id, vector_of(at), max_changes)
+}
+
+fn World.scene(self) -> Scene {
+  Scene { catalog: @catalog, grid: @grid, machines: @roster.machines }
 }
 
 // Lists the near miss of each blueprint that has one, closest first.

@@ -1,6 +1,6 @@
 // The registered blueprints, with what's been worked out from each of them ahead of time.
 import ./blueprint { Blueprint, Flaw }
-import ./grid { Grid, Planes }
+import ./grid { Grid, Plane, Planes, air_plane }
 import ./pattern { Pattern }
 import ./route { Route }
 import ./sieve { Sieve }
@@ -16,7 +16,12 @@ pub data Entry {
   solid: Solid?,
   // By symbol.
   is_block: [Bool; 256],
+  key_indexes: [u8; 256],
+  // By the key's index, with air's after the legend's.
+  planes: List<Plane>,
 }
+
+pub inline fn Entry.plane_of(self, symbol: u8) -> Plane { @planes[@key_indexes[symbol]] }
 
 pub type Catalog {
   internal entries: List<Entry>,
@@ -32,8 +37,10 @@ pub fn Catalog.new() -> Catalog { Catalog { entries: [], planes: Planes.new(), u
 pub fn Catalog.register(edit self, take drawing: Blueprint) -> BlueprintId fails Flaw {
   blueprint.check(drawing)
 
-  var is_block = [false; 256]
-  for key in drawing.legend {
+  planes = drawing.legend.map(key => @planes.plane_for(key.any_of)) + [air_plane]
+  var is_block = [false; 256], key_indexes = [u8(drawing.legend.size); 256]
+  for index, key in drawing.legend {
+    key_indexes[key.symbol] = u8(index)
     is_block[key.symbol] = blueprint.is_block(drawing, key.symbol)
   }
 
@@ -41,7 +48,7 @@ pub fn Catalog.register(edit self, take drawing: Blueprint) -> BlueprintId fails
   routes = route.routes_for(drawing, patterns, edit @planes)
   sieve = Sieve.new(drawing, routes)
   solid = solid.solid_of(drawing, patterns, edit @planes)
-  @entries.push(Entry { drawing, patterns, routes, sieve, solid, is_block })
+  @entries.push(Entry { drawing, patterns, routes, sieve, solid, is_block, key_indexes, planes })
 
   id = BlueprintId.at(@entries, @entries.size - 1)
   if @entries[id].solid is not none { @solids.push(id) }

@@ -181,19 +181,19 @@ fn rows_by_bits() -> [u64; 256] {
 // Returns the tile that has all of these rows.
 pub inline fn in_rows(bits: u8) -> u64 { whole_rows[bits] }
 
-// Whether any block of a box is marked in a plane.
-pub fn Grid.has_marks_in(self, box: Bounds, plane: Plane) -> Bool {
-  var found: u64 = 0
+// Counts the blocks of a box that are marked in a plane.
+pub simd fn Grid.count_marks(self, box: Bounds, plane: Plane) -> Int {
+  var count = 0
   @atlas.each_listed(box, (position, chunk) => {
     if not @has_marks(chunk, plane) { return }
     face = in_columns(bits_between(position[2], box.low[2], box.high[2]))
       & in_rows(bits_between(position[0], box.low[0], box.high[0]))
     for y in max(box.low[1], position[1] * 8)..=min(box.high[1], position[1] * 8 + 7) {
-      found |= @marks(chunk, plane, 1)[y & 7] & face
+      count += (@marks(chunk, plane, 1)[y & 7] & face).count_ones()
     }
   })
 
-  found != 0
+  count
 }
 
 // The materials of a block and of the 26 that touch it.

@@ -3,7 +3,7 @@ import ./catalog { BlueprintId, Catalog }
 import ./grid { Grid }
 import ./machines { Machines }
 import ./placement { Fit, Placement, Rank }
-import ./run { Run }
+import ./run { Runs }
 import ./solid { Solid, Window, max_focus }
 import ./space { Bounds, by_axis }
 
@@ -63,7 +63,7 @@ pub fn Hunt.best_match(
 }
 
 // A quick test that rules out a pattern that would have to stand up from a flat floor.
-fn Hunt.has_room(self, grid: Grid, shape: Solid, runs: [Run; 3]) -> Bool {
+fn Hunt.has_room(self, grid: Grid, shape: Solid, runs: Runs) -> Bool {
   for axis in 0..3 {
     if runs[axis].least < 2 or @focus.length(axis) > 1 { continue }
     var before = @focus, after = @focus
@@ -71,7 +71,7 @@ fn Hunt.has_room(self, grid: Grid, shape: Solid, runs: [Run; 3]) -> Bool {
     before.high[axis] -= 1
     after.low[axis] += 1
     after.high[axis] += 1
-    if not grid.has_marks_in(before, shape.plane) and not grid.has_marks_in(after, shape.plane) {
+    if grid.count_marks(before, shape.plane) == 0 and grid.count_marks(after, shape.plane) == 0 {
       return false
     }
   }
@@ -103,7 +103,7 @@ simd fn Hunt.largest(
   catalog: Catalog,
   window: Window,
   pattern_index: Size,
-  runs: [Run; 3],
+  runs: Runs,
   to_beat: Fit?,
 ) -> Fit? {
   priority = catalog.blueprint(@blueprint).priority

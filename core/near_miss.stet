@@ -1,12 +1,15 @@
 // Finds the placement of a blueprint that's closest to complete, and lists what it lacks.
 import ./blueprint { Material }
-import ./catalog { BlueprintId, Catalog }
+import ./catalog { BlueprintId }
+import ./closest { Closest, Scene }
 import ./finder
-import ./grid { Grid }
-import ./machines { Machines }
+import ./grid { in_columns, in_rows }
+import ./pattern { Track }
 import ./placement { Placement }
 import ./search { Search }
-import ./space { Point, Vector, vector_of }
+import ./space { AxisIndex, Bounds, Point, Vector, by_axis, each_bit, point_of }
+import ./near_solid
+import ./atlas
 
 // A cell that holds `found`, and needs one of the materials in `any_of`, in the legend's order.
 pub data Change { at: Point, symbol: u8, found: Material, any_of: List<Material> }
@@ -22,32 +25,25 @@ fn is_closer(misfits: Int, placement: Placement, other_misfits: Int, other: Plac
   if misfits == other_misfits { placement.outranks(other) } else { misfits < other_misfits }
 }
 
-pub fn find(
-  catalog: Catalog,
-  grid: Grid,
-  machines: Machines,
-  id: BlueprintId,
-  at: Vector,
-  max_changes: Size,
-) -> NearMiss? {
+pub fn find(scene: Scene, id: BlueprintId, at: Vector, max_changes: Size) -> NearMiss? {
   // A finished machine lacks nothing, and there's no use in starting a lesser one on it.
-  priority = catalog.blueprint(id).priority
+  priority = scene.catalog.blueprint(id).priority
   var is_taken = false
-  machines.each_at(at, (_, machine) => {
-    if machine.blueprint == id or catalog.blueprint(machine.blueprint).priority > priority {
-      is_taken = is_taken or machine.has_cell_at(catalog, at)
+  scene.machines.each_at(at, (_, machine) => {
+    if machine.blueprint == id or machine.rank().priority > priority {
+      is_taken = is_taken or machine.has_cell_at(scene.catalog, at)
     }
   })
 
   if is_taken { return none }
 
   // A search's cost rises steeply with its budget, so the small budgets go first.
-  var search = Search.new(), budget = 0
+  var budget = 0
   while budget < max_changes {
     budget = min(max(budget * 2, 1), max_changes)
-    best = closest(catalog, grid, machines, edit search, id, at, budget) else continue
-    changes = changes_for(catalog, grid, best)
-    blocks_lacking = changes.count(change => catalog.entries[id].is_block[change.symbol])
+    (best, misfits) = closest_within(scene, id, at, budget) else continue
+    changes = changes_for(scene, best, misfits)
+    blocks_lacking = changes.count(change => scene.catalog.entries[id].is_block[change.symbol])
     if blocks_lacking == best.block_count { return none }
     return NearMiss { placement: best, changes }
   }
@@ -55,20 +51,20 @@ pub fn find(
   none
 }
 
-fn closest(
-  catalog: Catalog,
-  grid: Grid,
-  machines: Machines,
-  edit search: Search,
-  id: BlueprintId,
-  at: Vector,
-  budget: Int,
-) -> Placement? {
-  var best: Placement? = none, limit = budget
-  catalog.entries[id].sieve.each_near_fit(grid.around(at), budget, anchor => {
+// Returns the closest placement, and how many misfits it has.
+fn closest_within(scene: Scene, id: BlueprintId, at: Vector, budget: Int) -> (Placement, Int)? {
+  shape = scene.catalog.entries[id].solid else return closest_by_growing(scene, id, at, budget)
+  var found = Closest.new(budget)
+  near_solid.search(scene, id, shape, at, edit found)
+  ((try found.best).placement(scene.catalog), found.limit)
+}
+
+fn closest_by_growing(scene: Scene, id: BlueprintId, at: Vector, budget: Int) -> (Placement, Int)? {
+  var best: Placement? = none, limit = budget, search = Search.new()
+  scene.catalog.entries[id].sieve.each_near_fit(scene.grid.around(at), budget, anchor => {
     finder.each_placement(
-      catalog,
-      grid,
+      scene.catalog,
+      scene.grid,
       edit search,
       id,
       anchor,
@@ -76,7 +72,7 @@ fn closest(
       limit,
       (take found, misfits) => {
         is_better = if best is some(other) { is_closer(misfits, found, limit, other) } else { true }
-        if misfits > 0 and is_better and not is_blocked(catalog, machines, found) {
+        if misfits > 0 and is_better and not closest.is_blocked(scene, found) {
           best = found
           limit = misfits
         }
@@ -86,26 +82,72 @@ fn closest(
     )
   })
 
-  best
+  (try best, limit)
 }
 
-// Whether a machine has one of these blocks, and either would keep it or is of the same kind.
-fn is_blocked(catalog: Catalog, machines: Machines, candidate: Placement) -> Bool {
-  machines.has_rival(catalog, candidate, machine => {
-    machine.blueprint == candidate.blueprint or machine.outranks(candidate)
-  })
-}
-
-fn changes_for(catalog: Catalog, grid: Grid, goal: Placement) -> List<Change> {
-  drawing = catalog.blueprint(goal.blueprint)
+// Lists the changes for a placement that's known to need this many.
+simd fn changes_for(scene: Scene, goal: Placement, count: Int) -> List<Change> {
+  entry = scene.catalog.entries[goal.blueprint]
+  pattern = entry.patterns[goal.rank().pattern_index]
+  box = goal.bounds()
   var changes = List<Change>()
-  for cell in placement.cells_of(catalog, goal) {
-    any_of = blueprint.materials_for(drawing, cell.symbol) else panic("a cell's symbol is known")
-    found = grid.get(vector_of(cell.at))
-    if not any_of.has(found) {
-      changes.push(Change { at: cell.at, symbol: cell.symbol, found, any_of })
+  atlas.each_chunk(box, position => {
+    if changes.size == count { return }
+    chunk = scene.grid.chunk(position)
+    strips =
+      by_axis(axis => strips_in(pattern.tracks[axis], goal.repeats, box, axis, position[axis]))
+    for (y, ys) in strips[1].items[..strips[1].count] {
+      for (z, zs) in strips[2].items[..strips[2].count] {
+        for (x, xs) in strips[0].items[..strips[0].count] {
+          symbol = pattern.symbol_at([x, y, z])
+          if symbol == blueprint.ignored_symbol { continue }
+          each_bit(ys, layer => {
+            wrong = scene.grid.misfits(chunk, entry.plane_of(symbol), 1, layer)
+            each_bit(wrong & in_columns(zs) & in_rows(xs), bit => {
+              at = [
+                position[0] * 8 + (bit >> 3),
+                position[1] * 8 + layer,
+                position[2] * 8 + (bit & 7),
+              ]
+              any_of = blueprint.materials_for(entry.drawing, symbol)
+                else panic("a cell's symbol is known")
+              changes.push(Change {
+                at: point_of(at),
+                symbol,
+                found: scene.grid.material_in(chunk, at),
+                any_of,
+              })
+            })
+          })
+        }
+      }
     }
+  })
+
+  changes.sort_by(change => (change.at.y, change.at.z, change.at.x))
+  changes
+}
+
+// The drawn slices that are built in a chunk, each with a bit for every coordinate that it's at.
+data Strips { items: [(Int, u8); 8] = [(0, 0); 8], count: Int = 0 }
+
+inline fn strips_in(
+  track: Track,
+  repeats: [Int],
+  box: Bounds,
+  axis: AxisIndex,
+  chunk: Int,
+) -> Strips {
+  var strips = Strips {}
+  for at in max(box.low[axis], chunk * 8)..=min(box.high[axis], chunk * 8 + 7) {
+    slice = track.slice_at(repeats, at - box.low[axis])
+    if strips.count == 0 or strips.items[strips.count - 1].0 != slice {
+      strips.items[strips.count].0 = slice
+      strips.count += 1
+    }
+
+    strips.items[strips.count - 1].1 |= u8(1) << (at & 7)
   }
 
-  changes
+  strips
 }

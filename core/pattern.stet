@@ -23,7 +23,9 @@ pub fn Track.slice_at(self, repeats: [Int], offset: Int) -> Int {
     if slice < section.first { break }
     built = section.width * repeats[section.stretch]
     if slice < section.first + built {
-      return section.first + (slice - section.first) % section.width
+      // Most sections are one slice wide, and don't need the division.
+      return section.first
+        + (if section.width == 1 { 0 } else { (slice - section.first) % section.width })
     }
 
     slice -= built - section.width

@@ -30,6 +30,9 @@ pub fn unpacked(repeats: PackedRepeats, stretch_count: Size) -> List<Int> {
 // Neighboring slices that look alike, so that only their total length shows.
 pub data Run { least: Int, most: Int, by_length: List<PackedRepeats> }
 
+// By axis.
+pub type Runs = [Run; 3]
+
 pub fn Run.allows(self, length: Int) -> Bool { @least <= length <= @most }
 
 // Of the repeats that come to a length, returns those that the priority prefers. The others could

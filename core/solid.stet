@@ -6,17 +6,17 @@ import ./atlas { address_of }
 import ./blueprint { Blueprint }
 import ./grid { Grid, Plane, Planes, column_axis, row_axis }
 import ./pattern { Pattern }
-import ./run { PackedRepeats, Run }
+import ./run { PackedRepeats, Runs }
 import ./space { AxisIndex, Bounds, Vector, by_axis }
 
 // `patterns` has the lengths that each pattern allows on each axis.
-pub data Solid { plane: Plane, patterns: List<[Run; 3]> }
+pub data Solid { plane: Plane, patterns: List<Runs> }
 
 pub fn solid_of(drawing: Blueprint, patterns: [Pattern], edit planes: Planes) -> Solid? {
   symbol = patterns[0].symbols[0]
   if patterns[0].symbols.any(other => other != symbol) { return none }
 
-  var runs = List<[Run; 3]>()
+  var runs = List<Runs>()
   for pattern in patterns {
     [x, y, z] =
       pattern.tracks.map(track => run.run_of(track, 0, track.slice_count)) else return none
@@ -26,7 +26,7 @@ pub fn solid_of(drawing: Blueprint, patterns: [Pattern], edit planes: Planes) ->
   Solid { plane: planes.plane_for(try blueprint.materials_for(drawing, symbol)), patterns: runs }
 }
 
-pub fn repeats_for(runs: [Run; 3], box: Bounds) -> PackedRepeats {
+pub fn repeats_for(runs: Runs, box: Bounds) -> PackedRepeats {
   runs[0].repeats_for(box.length(0))
     | runs[1].repeats_for(box.length(1))
     | runs[2].repeats_for(box.length(2))
@@ -36,7 +36,7 @@ pub fn repeats_for(runs: [Run; 3], box: Bounds) -> PackedRepeats {
 pub const max_focus = 10
 
 // Returns the box that has every placement that meets the focus.
-pub fn surroundings(runs: [Run; 3], focus: Bounds) -> Bounds {
+pub fn surroundings(runs: Runs, focus: Bounds) -> Bounds {
   Bounds {
     low: by_axis(axis => focus.low[axis] - runs[axis].most + 1),
     high: by_axis(axis => focus.high[axis] + runs[axis].most - 1),
@@ -44,7 +44,7 @@ pub fn surroundings(runs: [Run; 3], focus: Bounds) -> Bounds {
 }
 
 // A window's layers are cut across the axis that gives the fewest.
-pub fn thinnest_axis(runs: [Run; 3]) -> AxisIndex {
+pub fn thinnest_axis(runs: Runs) -> AxisIndex {
   if runs[1].most <= min(runs[0].most, runs[2].most) {
     1
   } else if runs[0].most < runs[2].most {
@@ -157,7 +157,7 @@ pub fn Window.has_all(self, box: Bounds) -> Bool {
 // the lowest of each size that has `least_volume` or more. `visit` returns the new least volume.
 pub inline fn Window.each_large_box(
   self,
-  runs: [Run; 3],
+  runs: Runs,
   focus: Bounds,
   least_volume: Int,
   visit: fn(Bounds) -> Int,

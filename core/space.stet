@@ -94,3 +94,16 @@ pub inline fn Bounds.has(self, at: Vector) -> Bool { @meets(Bounds { low: at, hi
 pub inline fn Bounds.length(self, axis: AxisIndex) -> Int { @high[axis] - @low[axis] + 1 }
 
 pub inline fn Bounds.volume(self) -> Int { @length(0) * @length(1) * @length(2) }
+
+pub inline fn Bounds.contains(self, other: Bounds) -> Bool { @has(other.low) and @has(other.high) }
+
+pub const whole_world = Bounds { low: [min_coordinate; 3], high: [max_coordinate; 3] }
+
+// Visits the position of each bit that's set, from the lowest.
+pub inline fn each_bit(bits: u64, visit: fn(Int)) {
+  var left = bits
+  while left != 0 {
+    visit(left.trailing_zeros())
+    left &= left - 1
+  }
+}
