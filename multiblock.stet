@@ -73,7 +73,11 @@ fn World.write(edit self, point: Point, material: Material) {
   if previous == material { return }
 
   @roster.drop_spoiled(@catalog, at, material)
-  finder.report_new_matches(@catalog, @grid, edit @search, edit @roster, at, previous, material)
+  finder.report_new_matches(@catalog, @grid, edit @search, edit @roster, finder.Edit {
+    at,
+    previous,
+    material,
+  })
 }
 
 // Returns the machine that owns a block. None owns its air.
@@ -95,7 +99,7 @@ pub fn World.cells(self, of: Placement) -> List<Cell> { placement.cells_of(@cata
 // machine that has this blueprint or a higher `priority`. The cost rises steeply with the number of
 // changes that it has to consider.
 pub fn World.near_miss(self, id: BlueprintId, at: Point, max_changes: Size) -> NearMiss? {
-  near_miss.find(@scene(), id, vector_of(at), max_changes)
+  near_miss.of_blueprint(@scene(), id, vector_of(at), max_changes)
 }
 
 fn World.scene(self) -> Scene {
@@ -104,7 +108,5 @@ fn World.scene(self) -> Scene {
 
 // Lists the near miss of each blueprint that has one, closest first.
 pub fn World.near_misses(self, at: Point, max_changes: Size) -> List<NearMiss> {
-  var misses = @catalog.ids().filter_map(id => @near_miss(id, at, max_changes))
-  misses.sort_with((a, b) => a.is_closer_than(b))
-  misses
+  near_miss.of_all(@scene(), vector_of(at), max_changes)
 }

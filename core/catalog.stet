@@ -1,19 +1,26 @@
 // The registered blueprints, with what's been worked out from each of them ahead of time.
-import ./blueprint { Blueprint, Flaw }
+import ./blueprint { Blueprint, Flaw, Material }
 import ./grid { Grid, Plane, Planes, air_plane }
+import ./inks { Inking, Inks }
 import ./pattern { Pattern }
+import ./placement { Rank }
 import ./route { Route }
 import ./sieve { Sieve }
+import ./small { Small }
 import ./solid { Solid }
 
 pub type BlueprintId = index of Catalog.entries
 
+// The common shapes each have a quick search of their own. Any blueprint can be found by growing.
+pub type Method = solid(Solid) | small(Frozen<Small>, Inks) | growing(Growing)
+
+pub data Growing { routes: List<Route>, sieve: Sieve }
+
 pub data Entry {
   drawing: Blueprint,
-  patterns: List<Pattern>,
-  routes: List<Route>,
-  sieve: Sieve,
-  solid: Solid?,
+  patterns: Frozen<List<Pattern>>,
+  inking: Inking?,
+  method: Method,
   // By symbol.
   is_block: [Bool; 256],
   key_indexes: [u8; 256],
@@ -24,35 +31,24 @@ pub data Entry {
 pub inline fn Entry.plane_of(self, symbol: u8) -> Plane { @planes[@key_indexes[symbol]] }
 
 pub type Catalog {
-  internal entries: List<Entry>,
+  internal entries: List<Entry> = [],
   internal planes: Planes,
   internal solids: List<BlueprintId> = [],
   // For each material up to the highest that has any, the blueprints that it can be part of.
-  internal users: List<List<BlueprintId>>,
+  internal users: List<List<BlueprintId>> = [],
 }
 
-pub fn Catalog.new() -> Catalog { Catalog { entries: [], planes: Planes.new(), users: [] } }
+pub fn Catalog.new() -> Catalog { Catalog { planes: Planes.new() } }
 
 // Adds a blueprint. One that's refused changes nothing.
 pub fn Catalog.register(edit self, take drawing: Blueprint) -> BlueprintId fails Flaw {
   blueprint.check(drawing)
-
-  planes = drawing.legend.map(key => @planes.plane_for(key.any_of)) + [air_plane]
-  var is_block = [false; 256], key_indexes = [u8(drawing.legend.size); 256]
-  for index, key in drawing.legend {
-    key_indexes[key.symbol] = u8(index)
-    is_block[key.symbol] = blueprint.is_block(drawing, key.symbol)
-  }
-
-  patterns = pattern.patterns_of(drawing)
-  routes = route.routes_for(drawing, patterns, edit @planes)
-  sieve = Sieve.new(drawing, routes)
-  solid = solid.solid_of(drawing, patterns, edit @planes)
-  @entries.push(Entry { drawing, patterns, routes, sieve, solid, is_block, key_indexes, planes })
+  entry = @entry_for(drawing)
+  @entries.push(entry)
 
   id = BlueprintId.at(@entries, @entries.size - 1)
-  if @entries[id].solid is not none { @solids.push(id) }
-  for material in @entries[id].sieve.materials() {
+  if @entries[id].method is :solid(_) { @solids.push(id) }
+  for material in materials_in(@entries[id].drawing) {
     @users.grow_to(Int(material) + 1, [])
     @users[material].push(id)
   }
@@ -60,11 +56,75 @@ pub fn Catalog.register(edit self, take drawing: Blueprint) -> BlueprintId fails
   id
 }
 
+fn Catalog.entry_for(edit self, take drawing: Blueprint) -> Entry {
+  planes = drawing.legend.map(key => @planes.plane_for(key.any_of)) + [air_plane]
+  var is_block = [false; 256], key_indexes = [u8(drawing.legend.size); 256]
+  for index, key in drawing.legend {
+    key_indexes[key.symbol] = u8(index)
+    is_block[key.symbol] = blueprint.is_block(drawing, key.symbol)
+  }
+
+  // Blueprints that only differ in their materials, as tiers do, share what they can.
+  inked = inks.inks_of(drawing, edit @planes)
+  twin = @entries.first_where(
+    other => other.inking == inked?.1 and is_same_shape(other.drawing, drawing)
+  )
+  patterns = twin?.patterns else Frozen.of(pattern.patterns_of(drawing))
+  method = if twin?.method is some(:small(shape, _)) and inked is some((inks, _)) {
+    Method.small(shape, inks)
+  } else {
+    method_for(drawing, patterns.value, inked, edit @planes)
+  }
+
+  Entry { drawing, patterns, inking: inked?.1, method, is_block, key_indexes, planes }
+}
+
+fn is_same_shape(a: Blueprint, b: Blueprint) -> Bool {
+  a.layers == b.layers
+    and a.stretches == b.stretches
+    and (a.upright, a.mirrors) == (b.upright, b.mirrors)
+}
+
+fn method_for(
+  drawing: Blueprint,
+  patterns: [Pattern],
+  inked: (Inks, Inking)?,
+  edit planes: Planes,
+) -> Method {
+  if solid.solid_of(drawing, patterns, edit planes) is some(shape) { return :solid(shape) }
+  if inked is some((inks, inking)) {
+    if small.small_of(patterns, inking) is some(shape) { return :small(Frozen.of(shape), inks) }
+  }
+
+  routes = route.routes_for(drawing, patterns, edit planes)
+  :growing(Growing { sieve: Sieve.new(drawing, routes), routes })
+}
+
+// The materials that some cell of a drawing allows.
+fn materials_in(drawing: Blueprint) -> Set<Material> {
+  var symbols = Set<u8>(), materials = Set<Material>()
+  for layer in drawing.layers {
+    for row in layer { symbols.extend(row.bytes) }
+  }
+
+  for symbol in symbols {
+    if blueprint.materials_for(drawing, symbol) is some(allowed) { materials.extend(allowed) }
+  }
+
+  materials
+}
+
 pub fn Catalog.blueprint(self, id: BlueprintId) -> read Blueprint { @entries[id].drawing }
 
 // Lists the blueprints in the order that they were registered.
 pub fn Catalog.ids(self) -> List<BlueprintId> {
   List.filled_by(@entries.size, index => BlueprintId.at(@entries, index))
+}
+
+// Returns what the ranks of a blueprint's placements have in common.
+internal inline fn Catalog.base_rank(self, id: BlueprintId) -> Rank {
+  priority = @entries[id].drawing.priority
+  Rank { priority, block_count: 0, blueprint: id, low: [0; 3], pattern_index: 0 }
 }
 
 // Returns a world of air that keeps the planes that these blueprints need.

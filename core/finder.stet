@@ -1,6 +1,6 @@
-// Puts the sieve, the search and the outlines together, to find the placements around a block.
-import ./blueprint { Material, air }
-import ./catalog { BlueprintId, Catalog }
+// Finds the matches that an edit makes, each blueprint's by its own method.
+import ./blueprint { Material }
+import ./catalog { BlueprintId, Catalog, Growing }
 import ./grid { Grid }
 import ./hunt { Hunt }
 import ./placement { Placement }
@@ -8,38 +8,70 @@ import ./roster { Roster }
 import ./search { Search }
 import ./sieve { Anchor }
 import ./space { Bounds, Vector }
+import ./survey { Survey }
 
-// Tells the roster of each placement that matches now that the block at `at` has changed, and
-// didn't before. It has a cell there that allows the new material and not the previous one.
-pub fn report_new_matches(
+// A block that has just changed.
+pub data Edit { at: Vector, previous: Material, material: Material }
+
+// Tells the roster of each placement that matches now, and didn't before. It has a cell at the
+// block that allows the new material and not the previous one.
+pub simd fn report_new_matches(
   catalog: Catalog,
   grid: Grid,
   edit search: Search,
   edit roster: Roster,
-  at: Vector,
-  previous: Material,
-  material: Material,
+  change: Edit,
 ) {
-  users = catalog.users.get(material) else return
+  users = catalog.users.get(change.material) else return
   if users.is_empty() { return }
 
-  around = grid.around(at)
+  at = change.at
+  var survey = Survey.new(grid, grid.view(at), at)
   for id in users {
-    if catalog.entries[id].solid is not none {
-      if material != air {
-        roster.add_hunt(Hunt { blueprint: id, focus: Bounds { low: at, high: at } })
+    match catalog.entries[id].method {
+      :solid(_) => roster.add_hunt(Hunt { blueprint: id, focus: Bounds { low: at, high: at } })
+      :small(shape, inks) => {
+        if inks.presence & survey.presence == 0 { continue }
+        survey.load(grid, inks)
+        if not shape.value.may_fit(survey, 0) { continue }
+        shape.value.each_fit(survey, catalog.base_rank(id), 0, (fit, _) => {
+          if not space.whole_world.contains(fit.bounds) { return 0 }
+          found = fit.placement(catalog)
+          if not found.allows(catalog, at, change.previous) { roster.add(found) }
+          0
+        })
       }
-
-      continue
+      :growing(growing) =>
+        report_by_growing(catalog, grid, edit search, edit roster, id, growing, change)
     }
+  }
+}
 
-    catalog.entries[id].sieve.each_new_fit(around, previous, anchor => {
-      each_placement(catalog, grid, edit search, id, anchor, at, 0, (take found, _) => {
+fn report_by_growing(
+  catalog: Catalog,
+  grid: Grid,
+  edit search: Search,
+  edit roster: Roster,
+  id: BlueprintId,
+  growing: Growing,
+  change: Edit,
+) {
+  growing.sieve.each_new_fit(grid.around(change.at), change.previous, anchor => {
+    each_placement(
+      catalog,
+      grid,
+      edit search,
+      id,
+      growing,
+      anchor,
+      change.at,
+      0,
+      (take found, _) => {
         roster.add(found)
         0
-      })
-    })
-  }
+      },
+    )
+  })
 }
 
 // Visits each placement that has an anchor's cell at `at` and at most `budget` misfits, and says
@@ -49,13 +81,14 @@ pub fn each_placement(
   grid: Grid,
   edit search: Search,
   id: BlueprintId,
+  growing: Growing,
   anchor: Anchor,
   at: Vector,
   budget: Int,
   visit: fn(take Placement, Int) -> Int,
 ) {
   entry = catalog.entries[id]
-  route = entry.routes[anchor.route_index]
+  route = growing.routes[anchor.route_index]
   full = entry.patterns[route.pattern_index]
   var limit = budget
   search.run(grid, route.plan, anchor, at, budget, (take rough) => {

@@ -154,6 +154,9 @@ pub inline fn Grid.misfits(
   @marks(chunk, plane, axis)[coordinate & 7] ^ plane.inversion()
 }
 
+// Returns the OR of the presence bits of the planes that have marks in a chunk.
+pub inline fn Grid.presence_in(self, chunk: ChunkId) -> u64 { @presence[chunk] }
+
 pub inline fn Grid.has_marks(self, chunk: ChunkId, plane: Plane) -> Bool {
   @page_ids[@place_of(chunk, plane.index)] != blank_page
 }

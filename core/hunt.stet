@@ -32,7 +32,7 @@ pub fn Hunt.best_match(
   edit window: Window,
   ceiling: Rank?,
 ) -> Fit? {
-  shape = catalog.entries[@blueprint].solid else panic("only solids are hunted")
+  :solid(shape) = catalog.entries[@blueprint].method else panic("only solids are hunted")
   var best: Fit? = none
   for pattern_index, runs in shape.patterns {
     if not @has_room(grid, shape, runs) { continue }
@@ -89,7 +89,7 @@ fn leave_out(
 ) {
   machines.each_meeting(around, (_, machine) => {
     if not counts(machine) { return }
-    if catalog.entries[machine.blueprint].solid is not none {
+    if catalog.entries[machine.blueprint].method is :solid(_) {
       window.set_box(machine.bounds(), false)
     } else {
       window.clear_where(machine.bounds(), at => machine.has_block_at(catalog, at))

@@ -1,6 +1,6 @@
 // Finds the placement of a blueprint that's closest to complete, and lists what it lacks.
 import ./blueprint { Material }
-import ./catalog { BlueprintId }
+import ./catalog { BlueprintId, Growing }
 import ./closest { Closest, Scene }
 import ./finder
 import ./grid { in_columns, in_rows }
@@ -8,6 +8,7 @@ import ./pattern { Track }
 import ./placement { Placement }
 import ./search { Search }
 import ./space { AxisIndex, Bounds, Point, Vector, by_axis, each_bit, point_of }
+import ./survey { Survey }
 import ./near_solid
 import ./atlas
 
@@ -25,23 +26,54 @@ fn is_closer(misfits: Int, placement: Placement, other_misfits: Int, other: Plac
   if misfits == other_misfits { placement.outranks(other) } else { misfits < other_misfits }
 }
 
-pub fn find(scene: Scene, id: BlueprintId, at: Vector, max_changes: Size) -> NearMiss? {
-  // A finished machine lacks nothing, and there's no use in starting a lesser one on it.
+pub fn of_blueprint(scene: Scene, id: BlueprintId, at: Vector, max_changes: Size) -> NearMiss? {
+  var survey = Survey.new(scene.grid, scene.grid.view(at), at)
+  find(scene, edit survey, id, max_changes)
+}
+
+// Lists every blueprint's near miss, closest first.
+pub simd fn of_all(scene: Scene, at: Vector, max_changes: Size) -> List<NearMiss> {
+  var survey = Survey.new(scene.grid, scene.grid.view(at), at), misses = List<NearMiss>()
+  for index in 0..scene.catalog.entries.size {
+    id = BlueprintId.at(scene.catalog.entries, index)
+    if find(scene, edit survey, id, max_changes) is some(miss) { misses.push(miss) }
+  }
+
+  misses.sort_with((a, b) => a.is_closer_than(b))
+  misses
+}
+
+inline fn find(scene: Scene, edit survey: Survey, id: BlueprintId, max_changes: Size) -> NearMiss? {
+  if scene.catalog.entries[id].method is :small(shape, inks) {
+    if inks.presence & survey.presence == 0 { return none }
+    survey.load(scene.grid, inks)
+    if not shape.value.may_fit(survey, max_changes) { return none }
+  }
+
+  search_for(scene, survey, id, max_changes)
+}
+
+// A finished machine lacks nothing, and there's no use in starting a lesser one on it.
+fn is_taken(scene: Scene, id: BlueprintId, at: Vector) -> Bool {
   priority = scene.catalog.blueprint(id).priority
-  var is_taken = false
+  var found = false
   scene.machines.each_at(at, (_, machine) => {
     if machine.blueprint == id or machine.rank().priority > priority {
-      is_taken = is_taken or machine.has_cell_at(scene.catalog, at)
+      found = found or machine.has_cell_at(scene.catalog, at)
     }
   })
 
-  if is_taken { return none }
+  found
+}
+
+fn search_for(scene: Scene, survey: Survey, id: BlueprintId, max_changes: Size) -> NearMiss? {
+  if is_taken(scene, id, survey.at) { return none }
 
   // A search's cost rises steeply with its budget, so the small budgets go first.
   var budget = 0
   while budget < max_changes {
     budget = min(max(budget * 2, 1), max_changes)
-    (best, misfits) = closest_within(scene, id, at, budget) else continue
+    (best, misfits) = closest_within(scene, survey, id, budget) else continue
     changes = changes_for(scene, best, misfits)
     blocks_lacking = changes.count(change => scene.catalog.entries[id].is_block[change.symbol])
     if blocks_lacking == best.block_count { return none }
@@ -52,21 +84,40 @@ pub fn find(scene: Scene, id: BlueprintId, at: Vector, max_changes: Size) -> Nea
 }
 
 // Returns the closest placement, and how many misfits it has.
-fn closest_within(scene: Scene, id: BlueprintId, at: Vector, budget: Int) -> (Placement, Int)? {
-  shape = scene.catalog.entries[id].solid else return closest_by_growing(scene, id, at, budget)
+fn closest_within(scene: Scene, survey: Survey, id: BlueprintId, budget: Int) -> (Placement, Int)? {
   var found = Closest.new(budget)
-  near_solid.search(scene, id, shape, at, edit found)
+  match scene.catalog.entries[id].method {
+    :solid(shape) => near_solid.search(scene, id, shape, survey.at, edit found)
+    :small(shape, _) => shape.value.each_fit(
+      survey,
+      scene.catalog.base_rank(id),
+      budget,
+      (fit, misfits) => {
+        found.offer(scene, fit, misfits)
+        found.limit
+      },
+    )
+    :growing(growing) => return closest_by_growing(scene, id, growing, survey.at, budget)
+  }
+
   ((try found.best).placement(scene.catalog), found.limit)
 }
 
-fn closest_by_growing(scene: Scene, id: BlueprintId, at: Vector, budget: Int) -> (Placement, Int)? {
+fn closest_by_growing(
+  scene: Scene,
+  id: BlueprintId,
+  growing: Growing,
+  at: Vector,
+  budget: Int,
+) -> (Placement, Int)? {
   var best: Placement? = none, limit = budget, search = Search.new()
-  scene.catalog.entries[id].sieve.each_near_fit(scene.grid.around(at), budget, anchor => {
+  growing.sieve.each_near_fit(scene.grid.around(at), budget, anchor => {
     finder.each_placement(
       scene.catalog,
       scene.grid,
       edit search,
       id,
+      growing,
       anchor,
       at,
       limit,

@@ -31,8 +31,7 @@ pub fn search(scene: Scene, id: BlueprintId, shape: Solid, at: Vector, edit clos
       if machine.blueprint == id { taken.set_box(machine.bounds(), true) }
     })
 
-    priority = scene.catalog.blueprint(id).priority
-    rank = Rank { priority, block_count: 0, blueprint: id, low: at, pattern_index }
+    rank = Rank { ..scene.catalog.base_rank(id), pattern_index }
     Boxes { scene, runs, present, taken, rank, center: present.local(at) }.offer_all(edit closest)
   }
 }

@@ -124,7 +124,7 @@ fn Roster.reopen(edit self, catalog: Catalog, grid: Grid, broken: Placement) {
   })
 
   for id in catalog.solids {
-    shape = catalog.entries[id].solid else panic("these are the solids")
+    :solid(shape) = catalog.entries[id].method else panic("these are the solids")
     if grid.count_marks(broken.bounds(), shape.plane) == 0 { continue }
     hunt.each_hunt(id, broken.bounds(), part => @go_on(catalog, grid, part, broken.rank()))
   }

@@ -122,16 +122,6 @@ fn each_slice_beside(plan: Plan, axis: Int, cell: Vector, offset: Vector, visit:
   for slice in plan.slices[axis][cell[axis]].neighbors[Int(offset[axis] > 0)] { visit(slice) }
 }
 
-// Lists the materials that some anchor may allow at its own position.
-pub fn Sieve.materials(self) -> List<Material> {
-  var materials = List<Material>()
-  for material, kind in @kinds.by_material {
-    if kind != 0 { materials.push(Material(material)) }
-  }
-
-  materials
-}
-
 fn Sieve.allowed_at(self, word: Int, probe: Int, material: Material) -> u64 {
   @allowed[(word * probes.size + probe) * @kinds.symbols.size + @kinds.of(material)]
 }

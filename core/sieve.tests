@@ -1,11 +1,11 @@
 import ../tests/samples { brick, dirt, firebrick, flat, iron, kiln }
 import ./blueprint { air }
-import ./catalog { Catalog }
+import ./grid { Planes }
+import ./pattern
 
-fn sieve_for(take drawing: Blueprint) -> Sieve {
-  var catalog = Catalog.new()
-  id = catalog.register(drawing)
-  catalog.entries[id].sieve
+fn sieve_for(drawing: Blueprint) -> Sieve {
+  var planes = Planes.new()
+  Sieve.new(drawing, route.routes_for(drawing, pattern.patterns_of(drawing), edit planes))
 }
 
 fn around_of(blocks: [(Vector, Material)]) -> Around {

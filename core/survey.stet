@@ -1,0 +1,114 @@
+// A look at the 8x8x8 blocks around a position, which all the blueprints share. It's enough to rule
+// nearly all of them out.
+import ./atlas { View, address_part }
+import ./grid { ChunkId, Grid, Plane, Tiles, in_columns }
+import ./inks { Ink, Inks, max_inks }
+import ./space { Vector, by_axis }
+
+// A cube has the blocks from this far below its center on each axis.
+pub const cube_reach = 3
+
+// A cube is a tile for each z. Its bytes run along y, and their bits along x.
+pub type Cube = Tiles
+
+// A bit for each of the 3x3x3 blocks in the middle of a cube.
+pub type Nearby = u32
+
+pub fn nearby_bit(offset: Vector) -> Nearby {
+  u32(1) << (13 + offset[0] + 3 * offset[1] + 9 * offset[2])
+}
+
+// The eight chunks that a cube is cut from.
+pub type Source { corner: Vector, chunks: [ChunkId; 8] }
+
+pub inline fn chunks_from(grid: Grid, view: View, corner: Vector) -> Source {
+  var chunks = [u32(0); 8]
+  for n in 0..8 {
+    address = address_part(0, (corner[0] >> 3) + (n & 1))
+      | address_part(1, (corner[1] >> 3) + ((n >> 1) & 1))
+      | address_part(2, (corner[2] >> 3) + (n >> 2))
+    chunks[n] = grid.chunk_in(view, address)
+  }
+
+  Source { corner, chunks }
+}
+
+// Returns the blocks that a plane's set doesn't allow, in the cube that starts at the corner.
+pub inline fn Source.misfits(self, grid: Grid, plane: Plane) -> Cube {
+  (x, y, z) = (@corner[0] & 7, (@corner[1] & 7) * 8, @corner[2] & 7)
+  from_west = in_columns(u8(0xff) >> x)
+  var layers = [u64(0); 16]
+  for half in 0..2 {
+    (a, b) = (grid.marks(@chunks[half * 4], plane, 2), grid.marks(@chunks[half * 4 + 1], plane, 2))
+    (c, d) =
+      (grid.marks(@chunks[half * 4 + 2], plane, 2), grid.marks(@chunks[half * 4 + 3], plane, 2))
+    var lower = [u64(0); 8], upper = [u64(0); 8]
+    for k in 0..8 {
+      lower[k] = ((a[k] >> x) & from_west) | ((b[k] <<% (8 - x)) & ~from_west)
+      upper[k] = ((c[k] >> x) & from_west) | ((d[k] <<% (8 - x)) & ~from_west)
+    }
+
+    for k in 0..8 {
+      layers[half * 8 + k] = (lower[k] >> y) | ((upper[k] <<% 1) <<% (63 - y))
+    }
+  }
+
+  var cube = [u64(0); 8]
+  for k in 0..8 { cube[k] = layers[z + k] ^ plane.inversion() }
+  cube
+}
+
+pub type Survey {
+  pub readonly at: Vector,
+  pub readonly view: View,
+  // Sums up the planes that may have marks in the cube.
+  pub readonly presence: u64,
+  source: Source,
+  // These are by ink, and have the misfits of the planes that were last loaded.
+  loaded: [u32; max_inks] = [u32.max_value(); max_inks],
+  pub readonly cubes: [Cube; max_inks] = [[0; 8]; max_inks],
+  pub readonly nearby: [Nearby; max_inks] = [0; max_inks],
+}
+
+pub inline fn Survey.new(grid: Grid, view: View, at: Vector) -> Survey {
+  source = chunks_from(grid, view, by_axis(axis => at[axis] - cube_reach))
+  var presence: u64 = 0
+  for chunk in source.chunks { presence |= grid.presence_in(chunk) }
+  Survey { at, view, presence, source }
+}
+
+// Readies the cubes for a blueprint. Those of one tier mostly use the same ones.
+pub inline fn Survey.load(edit self, grid: Grid, inks: Inks) {
+  for ink in 0..inks.count {
+    if @loaded[ink] != inks.planes[ink].index { @load_ink(grid, ink, inks.planes[ink]) }
+  }
+}
+
+simd fn Survey.load_ink(edit self, grid: Grid, ink: Ink, plane: Plane) {
+  cube = @source.misfits(grid, plane)
+  var squares = [u64(0); 8]
+  for k in 0..8 {
+    squares[k] = ((cube[k] >> 18) & 0o7) | ((cube[k] >> 23) & 0o70) | ((cube[k] >> 28) & 0o700)
+  }
+
+  @loaded[ink] = plane.index
+  @cubes[ink] = cube
+  @nearby[ink] = u32.wrap(squares[2] | (squares[3] <<% 9) | (squares[4] <<% 18))
+}
+
+// Returns the part of a cube that's within `reach` of its center on every axis.
+pub fn middle_of_cube(reach: Int) -> Cube {
+  var cube = [u64(0); 8]
+  space.each_between([cube_reach - reach; 3], [cube_reach + reach; 3], at => {
+    cube[at[2]] |= u64(1) << (at[1] * 8 + at[0])
+  })
+
+  cube
+}
+
+// Counts the blocks in a part of the cube that an ink allows.
+pub inline fn Survey.count_fits(self, ink: Ink, part: Cube) -> Int {
+  var count: u64 = 0
+  for k in 0..8 { count +%= u64((part[k] & ~@cubes[ink][k]).count_ones()) }
+  Int(count & 1023)
+}
