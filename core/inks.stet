@@ -22,6 +22,10 @@ pub fn Inking.ink_of(self, symbol: u8) -> Ink? {
   @by_symbol.first_where(pair => pair.0 == symbol)?.1
 }
 
+pub fn Inking.is_block_symbol(self, symbol: u8) -> Bool {
+  @ink_of(symbol) is some(ink) and @is_block[ink]
+}
+
 // Returns none if the drawing uses too many sets.
 pub fn inks_of(drawing: Blueprint, edit planes: Planes) -> (Inks, Inking)? {
   var inks = Inks { planes: [air_plane; max_inks], count: 1, presence: 0 }

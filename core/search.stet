@@ -7,10 +7,7 @@ import ./atlas { View, address_of, view_reach }
 import ./grid { Grid, column_axis, in_columns, in_rows, row_axis }
 import ./plan { Plan }
 import ./sieve { Anchor }
-import ./space { AxisIndex, Vector, max_coordinate, min_coordinate }
-
-// A side of the box is twice its axis, plus 1 for the high side.
-type Side = Int where 0 <= it < 6
+import ./space { AxisIndex, Side, Vector, max_coordinate, min_coordinate, outward }
 
 // One slice that's been added to a side, or the decision to end the machine there.
 data Move {
@@ -160,8 +157,6 @@ fn Search.undo(edit self, plan: Plan, move: Move) {
   @slices[move.side] = move.from
   @misfits -= move.misfits
 }
-
-fn outward(side: Side) -> Int { side % 2 * 2 - 1 }
 
 // Whether a side can go on to the slice `next`, as far as the repeats and the world's edge go.
 fn Search.may_add(self, plan: Plan, side: Side, next: Int) -> Bool {

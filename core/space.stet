@@ -10,6 +10,11 @@ pub data Point { x: Coordinate, y: Coordinate, z: Coordinate }
 pub type Vector = [Int; 3]
 pub type AxisIndex = Int where 0 <= it < 3
 
+// A side of a box is twice its axis, plus 1 for the high side.
+pub type Side = Int where 0 <= it < 6
+
+pub inline fn outward(side: Side) -> Int { (side & 1) * 2 - 1 }
+
 pub fn Point.new(x: Coordinate, y: Coordinate, z: Coordinate) -> Point { Point { x, y, z } }
 
 pub fn vector_of(point: Point) -> Vector { [point.x, point.y, point.z] }

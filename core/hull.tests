@@ -1,0 +1,44 @@
+import ../tests/samples { flat, kiln }
+import ./blueprint { Blueprint, Stretch }
+import ./grid { Planes }
+import ./inks
+
+fn hulls_in(drawing: Blueprint) -> List<Hull>? {
+  var planes = Planes.new()
+  (_, inking) = try inks.inks_of(drawing, edit planes)
+  hulls_of(pattern.patterns_of(drawing), inking)
+}
+
+fn lengths(run: Run) -> (Int, Int) { (run.least, run.most) }
+
+test "a kiln has one hull, and its chimney is a spur that may be on any side" {
+  [hull] = (hulls_in(kiln()) else []) else panic("it has one hull")
+  expect hull.symbols == ("B".repeat(13) + "." + "B".repeat(13)).bytes and hull.ends == [1; 6]
+  expect hull.fittings.filter_map(fitting => fitting.spur?.side).sorted() == [0, 1, 2, 3, 4, 5]
+
+  upright = hull.fittings[0]
+  expect upright.middles.map(lengths) == [(1, 5), (1, 5), (1, 5)]
+  spur = upright.spur else panic("it has a chimney")
+  expect spur.side == 3 and lengths(spur.heights) == (1, 3) and lengths(spur.before[0]) == (0, 2)
+}
+
+test "an end that isn't drawn asks nothing" {
+  arch = Blueprint {
+    ..flat("arch", ["IBI", "B.B"]),
+    stretches: [Stretch { axis: :x, at: 1, most: 4 }, Stretch { axis: :z, at: 1, most: 4 }],
+  }
+
+  hull = (hulls_in(arch) else [])[0]
+  expect hull.ends == [1, 1, 0, 0, 1, 0]
+  expect hull.symbols == ["   IBI   ", "   B.B   ", "         "].join("").bytes
+}
+
+test "thick ends, wide stretches and middles that can vanish make no hull" {
+  (row, stretch) = each(
+    ("IIBII", Stretch { axis: :x, at: 2, most: 3 }),
+    ("IBBI", Stretch { axis: :x, at: 1, width: 2, most: 3 }),
+    ("IBI", Stretch { axis: :x, at: 1, least: 0, most: 3 }),
+    ("IBI", Stretch { axis: :x, at: 1, most: max_length - 1 }),
+  )
+  expect hulls_in(Blueprint { ..flat("rail", [row]), stretches: [stretch] }) is none
+}
