@@ -138,6 +138,11 @@ pub fn materials_for(blueprint: Blueprint, symbol: u8) -> [Material]? {
   key.any_of[..]
 }
 
+pub fn allows(blueprint: Blueprint, symbol: u8, material: Material) -> Bool {
+  materials = materials_for(blueprint, symbol) else return true
+  materials.has(material)
+}
+
 // Whether a machine owns the cells that have this symbol.
 pub fn is_block(blueprint: Blueprint, symbol: u8) -> Bool {
   materials_for(blueprint, symbol) is some(materials) and not materials.has(air)

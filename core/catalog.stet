@@ -1,5 +1,6 @@
 // The registered blueprints, with what's been worked out from each of them ahead of time.
 import ./blueprint { Blueprint, Flaw, Material }
+import ./gauge { Gauge }
 import ./grid { Grid, Plane, Planes, air_plane }
 import ./inks { Inking, Inks }
 import ./pattern { Pattern }
@@ -8,11 +9,16 @@ import ./route { Route }
 import ./sieve { Sieve }
 import ./small { Small }
 import ./solid { Solid }
+import ./hull
 
 pub type BlueprintId = index of Catalog.entries
 
 // The common shapes each have a quick search of their own. Any blueprint can be found by growing.
-pub type Method = solid(Solid) | small(Frozen<Small>, Inks) | growing(Growing)
+pub type Method =
+  | solid(Solid)
+  | small(Frozen<Small>, Inks)
+  | hulls(Frozen<List<Gauge>>, Inks)
+  | growing(Growing)
 
 pub data Growing { routes: List<Route>, sieve: Sieve }
 
@@ -72,6 +78,8 @@ fn Catalog.entry_for(edit self, take drawing: Blueprint) -> Entry {
   patterns = twin?.patterns else Frozen.of(pattern.patterns_of(drawing))
   method = if twin?.method is some(:small(shape, _)) and inked is some((inks, _)) {
     Method.small(shape, inks)
+  } else if twin?.method is some(:hulls(gauges, _)) and inked is some((inks, _)) {
+    Method.hulls(gauges, inks)
   } else {
     method_for(drawing, patterns.value, inked, edit @planes)
   }
@@ -94,6 +102,9 @@ fn method_for(
   if solid.solid_of(drawing, patterns, edit planes) is some(shape) { return :solid(shape) }
   if inked is some((inks, inking)) {
     if small.small_of(patterns, inking) is some(shape) { return :small(Frozen.of(shape), inks) }
+    if hull.hulls_of(patterns, inking) is some(hulls) {
+      return :hulls(Frozen.of(hulls.map(found => gauge.gauge_for(found, inking))), inks)
+    }
   }
 
   routes = route.routes_for(drawing, patterns, edit planes)

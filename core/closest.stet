@@ -25,17 +25,10 @@ pub inline fn Closest.offer(edit self, scene: Scene, fit: Fit, misfits: Int) {
 }
 
 fn is_available(scene: Scene, fit: Fit) -> Bool {
-  if not space.whole_world.contains(fit.bounds) { return false }
-
-  // Most have no machine in their way at all, and that can be seen without making a Placement.
-  var may_be_blocked = false
-  scene.machines.each_meeting(fit.bounds, (_, machine) => {
-    if machine.blueprint == fit.rank.blueprint or not fit.outranks(machine) {
-      may_be_blocked = true
-    }
-  })
-
-  not (may_be_blocked and is_blocked(scene, fit.placement(scene.catalog)))
+  space.whole_world.contains(fit.bounds)
+    and not scene.machines.has_rival_of(scene.catalog, fit, machine => {
+      machine.blueprint == fit.rank.blueprint or not fit.outranks(machine)
+    })
 }
 
 // Whether a machine has one of these blocks, and either would keep it or is of the same kind.

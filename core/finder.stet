@@ -2,13 +2,16 @@
 import ./blueprint { Material }
 import ./catalog { BlueprintId, Catalog, Growing }
 import ./grid { Grid }
+import ./hull_search { Probe }
 import ./hunt { Hunt }
 import ./placement { Placement }
 import ./roster { Roster }
 import ./search { Search }
+import ./shell { Shell }
 import ./sieve { Anchor }
-import ./space { Bounds, Vector }
+import ./space { Bounds, Vector, each_bit }
 import ./survey { Survey }
+import ./hull
 
 // A block that has just changed.
 pub data Edit { at: Vector, previous: Material, material: Material }
@@ -41,10 +44,32 @@ pub simd fn report_new_matches(
           0
         })
       }
+      :hulls(gauges, inks) => {
+        survey.load(grid, inks)
+        for hull_index, gauge in gauges.value {
+          each_bit(gauge.likely_seeds(survey.nearby, 0), seed => {
+            probe = hull_search.probe_for(grid, gauge, inks, survey.view, at, hull.parts_of(seed))
+            report_shells(catalog, probe, id, hull_index, edit roster)
+          })
+        }
+      }
       :growing(growing) =>
         report_by_growing(catalog, grid, edit search, edit roster, id, growing, change)
     }
   }
+}
+
+fn report_shells(
+  catalog: Catalog,
+  probe: Probe,
+  id: BlueprintId,
+  hull_index: Size,
+  edit roster: Roster,
+) {
+  _ = probe.each_hull(0, (middle, _) => {
+    roster.add_shell(catalog, Shell { blueprint: id, hull_index, middle })
+    0
+  })
 }
 
 fn report_by_growing(

@@ -15,6 +15,8 @@ pub type Part = Int where 0 <= it < 3
 
 pub inline fn part_index(parts: Vector) -> Int { parts[0] + 3 * parts[1] + 9 * parts[2] }
 
+pub inline fn parts_of(index: Int) -> Vector { [index % 3, index / 3 % 3, index / 9] }
+
 // The axes that run along a face: its tiles' columns, and then their rows.
 pub fn axes_across(axis: AxisIndex) -> [AxisIndex; 2] { [column_axis(axis), row_axis(axis)] }
 

@@ -1,6 +1,6 @@
 // The machines that stand, and which blocks they own.
 import ./catalog { Catalog }
-import ./placement { Placement }
+import ./placement { Fit, Placement }
 import ./shelf { Shelf, Slot }
 import ./space { Bounds, Vector }
 
@@ -43,6 +43,18 @@ pub fn Machines.has_rival(
   })
 
   found
+}
+
+// The same for a fit. Most have no machine in their way at all, which shows without a Placement.
+pub fn Machines.has_rival_of(
+  self,
+  catalog: Catalog,
+  fit: Fit,
+  counts: fn(Placement) -> Bool,
+) -> Bool {
+  var may_have = false
+  @each_meeting(fit.bounds, (_, rival) => may_have = may_have or counts(rival))
+  may_have and @has_rival(catalog, fit.placement(catalog), counts)
 }
 
 pub fn Machines.owner_of(self, catalog: Catalog, at: Vector) -> read Machine? {

@@ -11,6 +11,7 @@ import ./space { AxisIndex, Bounds, Point, Vector, by_axis, each_bit, point_of }
 import ./survey { Survey }
 import ./near_solid
 import ./atlas
+import ./near_hull
 
 // A cell that holds `found`, and needs one of the materials in `any_of`, in the legend's order.
 pub data Change { at: Point, symbol: u8, found: Material, any_of: List<Material> }
@@ -50,6 +51,7 @@ inline fn find(scene: Scene, edit survey: Survey, id: BlueprintId, max_changes: 
     if not shape.value.may_fit(survey, max_changes) { return none }
   }
 
+  if scene.catalog.entries[id].method is :hulls(_, inks) { survey.load(scene.grid, inks) }
   search_for(scene, survey, id, max_changes)
 }
 
@@ -97,6 +99,7 @@ fn closest_within(scene: Scene, survey: Survey, id: BlueprintId, budget: Int) ->
         found.limit
       },
     )
+    :hulls(gauges, inks) => near_hull.search(scene, survey, id, gauges.value, inks, edit found)
     :growing(growing) => return closest_by_growing(scene, id, growing, survey.at, budget)
   }
 

@@ -129,10 +129,8 @@ fn Placement.symbol_at(self, catalog: Catalog, at: Vector) -> u8 {
 
 // Whether the placement can match with this material at this position.
 internal fn Placement.allows(self, catalog: Catalog, at: Vector, material: Material) -> Bool {
-  if not @bounds().has(at) { return true }
-  drawing = catalog.blueprint(@blueprint)
-  materials = blueprint.materials_for(drawing, @symbol_at(catalog, at)) else return true
-  materials.has(material)
+  not @bounds().has(at)
+    or blueprint.allows(catalog.blueprint(@blueprint), @symbol_at(catalog, at), material)
 }
 
 internal fn Placement.has_cell_at(self, catalog: Catalog, at: Vector) -> Bool {

@@ -10,6 +10,7 @@ import ./hunt { Hunt }
 import ./machines { Machine, Machines }
 import ./placement { Placement, Rank }
 import ./shelf { Shelf, Slot }
+import ./shell { Shell }
 import ./solid { Window }
 import ./space { Vector }
 
@@ -18,14 +19,19 @@ pub type Cause = damaged | displaced
 
 pub type Event = formed(Machine) | broken(Machine, Cause)
 
-// A match that may be able to form. If a hunt found it, the same hunt may have a next best.
-data Bid { placement: Placement, hunt: Hunt? = none }
+type Kept = single(Placement) | shell(Shell)
+
+// Where a bid came from. A shell or a hunt may have a next best.
+type Source = kept(Slot) | hunt(Hunt)
+
+// A match that may be able to form.
+data Bid { placement: Placement, source: Source }
 
 fn is_better(a: Bid, b: Bid) -> Bool { a.placement.outranks(b.placement) }
 
 pub type Roster {
   pub readonly machines: Machines,
-  kept: Shelf<Placement>,
+  kept: Shelf<Kept>,
   // What's left for `settle`: the matches that are new, and the machines to report.
   added: List<Slot> = [],
   hunts: List<Hunt> = [],
@@ -40,7 +46,19 @@ pub fn Roster.new() -> Roster { Roster { machines: Machines.new(), kept: Shelf.n
 
 // Adds a new match, which the next `settle` may form.
 pub fn Roster.add(edit self, take placement: Placement) {
-  @added.push(@kept.add(placement.bounds(), placement))
+  @added.push(@kept.add(placement.bounds(), :single(placement)))
+}
+
+// Adds a hull that matches, unless it's already known.
+pub fn Roster.add_shell(edit self, catalog: Catalog, shell: Shell) {
+  var is_known = false
+  @kept.each_at(shell.middle.low, slot => {
+    if @kept.item(slot) is :shell(other) and other == shell { is_known = true }
+  })
+
+  if not is_known and shell.reach(catalog) is some(reach) {
+    @added.push(@kept.add(reach, :shell(shell)))
+  }
 }
 
 // Has the next `settle` look for a solid's new matches.
@@ -56,7 +74,14 @@ pub fn Roster.drop_spoiled(edit self, catalog: Catalog, at: Vector, material: Ma
   @slots.clear()
 
   @kept.each_at(at, slot => {
-    if not @kept.item(slot).allows(catalog, at, material) { @slots.push(slot) }
+    match @kept.item(slot) {
+      :single(placement) => if not placement.allows(catalog, at, material) { @slots.push(slot) }
+      :shell(shell) => match shell.effect_of(catalog, at, material) {
+        :unchanged => {}
+        :spoiled => @slots.push(slot)
+        :may_have_new_spur => @added.push(slot)
+      }
+    }
   })
 
   for slot in @slots { _ = @kept.remove(slot) }
@@ -68,7 +93,7 @@ pub fn Roster.drop_spoiled(edit self, catalog: Catalog, at: Vector, material: Ma
 pub fn Roster.settle(edit self, catalog: Catalog, grid: Grid) -> List<Event> {
   var events = List<Event>(), formed = List<Event>()
   while @added.pop() is some(slot) {
-    if @kept.has(slot) { @bids.push(Bid { placement: @kept.item(slot) }, is_better) }
+    if @kept.has(slot) { @bid_with(catalog, grid, slot) }
   }
 
   while @hunts.pop() is some(hunt) { @go_on(catalog, grid, hunt, none) }
@@ -88,8 +113,11 @@ pub fn Roster.settle(edit self, catalog: Catalog, grid: Grid) -> List<Event> {
       formed.push(:formed(@machines.machine_in(@machines.form(bid.placement))))
     }
 
-    if bid.hunt is some(hunt) {
-      @go_on(catalog, grid, hunt, if wins { rank } else { none })
+    match bid.source {
+      :hunt(hunt) => @go_on(catalog, grid, hunt, if wins { rank } else { none })
+      :kept(slot) => if not wins and @kept.item(slot) is :shell(_) {
+        @bid_with(catalog, grid, slot)
+      }
     }
 
     for event in events[first_displaced..] {
@@ -119,10 +147,11 @@ fn Roster.list_losers(edit self, catalog: Catalog, placement: Placement) -> Bool
 // Gives the matches that a broken machine may have kept out a turn.
 fn Roster.reopen(edit self, catalog: Catalog, grid: Grid, broken: Placement) {
   @kept.each_meeting(broken.bounds(), slot => {
-    loser = @kept.item(slot)
-    if broken.outranks(loser) { @bids.push(Bid { placement: loser }, is_better) }
+    if @kept.item(slot) is :single(other) and not broken.outranks(other) { return }
+    @slots.push(slot)
   })
 
+  while @slots.pop() is some(slot) { @bid_with(catalog, grid, slot) }
   for id in catalog.solids {
     :solid(shape) = catalog.entries[id].method else panic("these are the solids")
     if grid.count_marks(broken.bounds(), shape.plane) == 0 { continue }
@@ -133,5 +162,15 @@ fn Roster.reopen(edit self, catalog: Catalog, grid: Grid, broken: Placement) {
 // Bids with the best match that a hunt has left.
 fn Roster.go_on(edit self, catalog: Catalog, grid: Grid, hunt: Hunt, ceiling: Rank?) {
   best = hunt.best_match(catalog, grid, @machines, edit @window, ceiling) else return
-  @bids.push(Bid { placement: best.placement(catalog), hunt }, is_better)
+  @bids.push(Bid { placement: best.placement(catalog), source: :hunt(hunt) }, is_better)
+}
+
+// Bids with a match that's kept, or with the best that a shell has left.
+fn Roster.bid_with(edit self, catalog: Catalog, grid: Grid, slot: Slot) {
+  placement = match @kept.item(slot) {
+    :single(placement) => placement
+    :shell(shell) => (shell.best_match(catalog, grid, @machines) else return).placement(catalog)
+  }
+
+  @bids.push(Bid { placement, source: :kept(slot) }, is_better)
 }

@@ -112,3 +112,19 @@ pub inline fn each_bit(bits: u64, visit: fn(Int)) {
     left &= left - 1
   }
 }
+
+// Moves one side outward.
+pub inline fn Bounds.grown(self, side: Side, by: Int) -> Bounds {
+  Bounds {
+    low: by_axis(axis => @low[axis] - (if side == axis * 2 { by } else { 0 })),
+    high: by_axis(axis => @high[axis] + (if side == axis * 2 + 1 { by } else { 0 })),
+  }
+}
+
+// Returns the smallest box that has both.
+pub inline fn Bounds.joined_with(self, other: Bounds) -> Bounds {
+  Bounds {
+    low: by_axis(axis => min(@low[axis], other.low[axis])),
+    high: by_axis(axis => max(@high[axis], other.high[axis])),
+  }
+}

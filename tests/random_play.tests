@@ -72,12 +72,54 @@ fn random_solid_drawing(edit rng: Rng) -> Blueprint {
   Blueprint { ..drawing(size, _ => symbol), stretches }
 }
 
+// A box with a symbol for each part, whose middle stretches. It may have a spur on top.
+fn random_hull_drawing(edit rng: Rng) -> Blueprint {
+  var size = [0; 3], stretches = List<Stretch>()
+  has_spur = rng.below(2) == 0
+  for axis in 0..3 {
+    size[axis] = if has_spur and axis == 1 { 2 } else { 1 + rng.below(3) }
+    at = if has_spur and axis == 1 { 0 } else { size[axis] / 2 }
+    if rng.below(3) > 0 {
+      stretches.push(Stretch {
+        ..random_stretch(edit rng, axis, at, 1),
+        least: 1,
+        most: u16(2 + rng.below(2)),
+      })
+    }
+  }
+
+  parts = List.filled_by(27, _ => random_symbol(edit rng))
+  if not has_spur {
+    return Blueprint { ..drawing(size, at => parts[at[0] + 3 * at[1] + 9 * at[2]]), stretches }
+  }
+
+  // The middle of x is drawn three times over, with the spur on the second.
+  (middle, spur) = (size[0] / 2, "abco."[rng.below(5)])
+  stretches = stretches.filter(stretch => stretch.axis == :y)
+  for at in [middle, middle + 2] { stretches.push(Stretch { axis: :x, at, least: 0, most: 1 }) }
+  if rng.below(2) == 0 { stretches.push(random_stretch(edit rng, 1, 2, 1)) }
+  rng.shuffle(edit stretches)
+  drawn = drawing([size[0] + 2, 3, size[2]], at => {
+    x = at[0] - (at[0] - middle).clamp(0, 2)
+    if at[1] < 2 {
+      parts[x + 3 * at[1] + 9 * at[2]]
+    } else if at == [middle + 1, 2, size[2] / 2] {
+      spur
+    } else {
+      ' '
+    }
+  })
+
+  Blueprint { ..drawn, stretches }
+}
+
 fn random_blueprint(edit rng: Rng) -> Blueprint {
-  style = rng.below(6)
+  style = rng.below(8)
   loop {
     drawn = match style {
       0 => random_sliding_drawing(edit rng)
       1 | 2 => random_solid_drawing(edit rng)
+      3 | 4 => random_hull_drawing(edit rng)
       else => random_drawing(edit rng)
     }
 

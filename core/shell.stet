@@ -1,0 +1,224 @@
+// A hull that's been found in the world, and the placements that it stands for.
+//
+// Those differ in where the spur is and how high, so there can be hundreds. They all need the
+// hull's blocks, so at most one of them is a machine, and only the shell has to be kept.
+import ./atlas { address_of, chunk_of }
+import ./blueprint { Material }
+import ./catalog { BlueprintId, Catalog }
+import ./gauge { Gauge }
+import ./grid { Grid, Plane, bits_between, in_columns, in_rows }
+import ./hull { Fitting, Spur, part_index }
+import ./machines { Machines }
+import ./placement { Fit, Rank }
+import ./run { max_length }
+import ./space { Bounds, Vector, by_axis, each_bit, outward }
+
+pub data Shell { blueprint: BlueprintId, hull_index: Size, middle: Bounds }
+
+fn Shell.gauge(self, catalog: Catalog) -> read Gauge {
+  :hulls(gauges, _) = catalog.entries[@blueprint].method else panic("only hulls have shells")
+  gauges.value[@hull_index]
+}
+
+// The box of the hull, without a spur.
+fn Shell.body(self, gauge: Gauge) -> Bounds {
+  Bounds {
+    low: by_axis(axis => @middle.low[axis] - gauge.hull.ends[axis * 2]),
+    high: by_axis(axis => @middle.high[axis] + gauge.hull.ends[axis * 2 + 1]),
+  }
+}
+
+// Returns the box that has all the placements, or none if no pattern allows the shell's size.
+pub fn Shell.reach(self, catalog: Catalog) -> Bounds? {
+  gauge = @gauge(catalog)
+  body = @body(gauge)
+  var reach = body, is_allowed = false
+  for fitting in gauge.hull.fittings {
+    if not fitting.allows(@middle) { continue }
+    is_allowed = true
+    if fitting.spur is some(spur) {
+      reach = reach.joined_with(body.grown(spur.side, spur.heights.most))
+    }
+  }
+
+  if is_allowed { reach } else { none }
+}
+
+// Returns the best placement that matches, and outranks every machine that has one of its blocks.
+pub fn Shell.best_match(self, catalog: Catalog, grid: Grid, machines: Machines) -> Fit? {
+  var best: Fit? = none
+  _ = @each_fit(catalog, grid, 0, none, 0, (fit, _) => {
+    if best is some(other) and not fit.beats(other) { return 0 }
+    if not space.whole_world.contains(fit.bounds) { return 0 }
+    if not machines.has_rival_of(catalog, fit, machine => not fit.outranks(machine)) { best = fit }
+    0
+  })
+
+  best
+}
+
+// What a new material within a shell's reach does to it.
+pub type Effect = unchanged | spoiled | may_have_new_spur
+
+pub fn Shell.effect_of(self, catalog: Catalog, at: Vector, material: Material) -> Effect {
+  gauge = @gauge(catalog)
+  drawing = catalog.blueprint(@blueprint)
+  if @body(gauge).has(at) {
+    parts = by_axis(axis => Int(at[axis] >= @middle.low[axis]) + Int(at[axis] > @middle.high[axis]))
+    return if blueprint.allows(drawing, gauge.hull.symbols[part_index(parts)], material) {
+      :unchanged
+    } else {
+      :spoiled
+    }
+  }
+
+  if gauge.hull.fittings.any(
+    fitting => fitting.spur is some(spur) and blueprint.allows(drawing, spur.symbol, material)
+  ) {
+    :may_have_new_spur
+  } else {
+    :unchanged
+  }
+}
+
+fn Shell.block_count(self, gauge: Gauge) -> Int {
+  var count = 0
+  for z, depth in [1, @middle.length(2), 1] {
+    for y, height in [1, @middle.length(1), 1] {
+      for x, width in [1, @middle.length(0), 1] {
+        if gauge.has_block_in([x, y, z]) { count += width * height * depth }
+      }
+    }
+  }
+
+  count
+}
+
+// Visits the placements that have at most `budget` misfits, where the hull has `misfits` of them.
+// If there's a `spur_cell`, only those whose spur has it count. `visit` returns the budget for the
+// rest, and so does this.
+pub fn Shell.each_fit(
+  self,
+  catalog: Catalog,
+  grid: Grid,
+  misfits: Int,
+  spur_cell: Vector?,
+  budget: Int,
+  visit: fn(Fit, Int) -> Int,
+) -> Int {
+  gauge = @gauge(catalog)
+  entry = catalog.entries[@blueprint]
+  body = @body(gauge)
+  rank = Rank { ..catalog.base_rank(@blueprint), block_count: @block_count(gauge), low: body.low }
+  var limit = budget
+  for fitting in gauge.hull.fittings {
+    if misfits > limit or not fitting.allows(@middle) { continue }
+    var bare = Fit {
+      rank: Rank { ..rank, pattern_index: fitting.pattern_index },
+      bounds: body,
+      repeats: fitting.end_repeats,
+    }
+
+    for axis, middle in fitting.middles {
+      if fitting.spur is some(spur) and spur.side / 2 != axis { continue }
+      bare.repeats |= middle.repeats_for(@middle.length(axis))
+    }
+
+    if fitting.spur is some(spur) {
+      face = Face {
+        spur,
+        bare,
+        middle: @middle,
+        plane: entry.plane_of(spur.symbol),
+        is_block: entry.is_block[spur.symbol],
+      }
+
+      limit = face.each_fit(grid, misfits, spur_cell, limit, visit)
+    } else if spur_cell is none {
+      limit = visit(bare, misfits)
+    }
+  }
+
+  limit
+}
+
+// The side of a shell that has the spur. `bare` is the placement without it.
+data Face { spur: read Spur, bare: Fit, middle: Bounds, plane: Plane, is_block: Bool }
+
+// Returns the box that has the spur wherever it is, at its greatest height.
+fn Face.room(self) -> Bounds {
+  var room = @bare.bounds.grown(@spur.side, @spur.heights.most)
+  axis = @spur.side / 2
+  if @spur.side & 1 == 1 {
+    room.low[axis] = @bare.bounds.high[axis] + 1
+  } else {
+    room.high[axis] = @bare.bounds.low[axis] - 1
+  }
+
+  for n, across in hull.axes_across(axis) {
+    (low, high) = (@middle.low[across], @middle.high[across])
+    room.low[across] = max(low + @spur.before[n].least, high - @spur.after[n].most)
+    room.high[across] = min(low + @spur.before[n].most, high - @spur.after[n].least)
+  }
+
+  room
+}
+
+inline fn Face.each_fit(
+  self,
+  grid: Grid,
+  misfits: Int,
+  cell: Vector?,
+  budget: Int,
+  visit: fn(Fit, Int) -> Int,
+) -> Int {
+  (axis, step, most) = (@spur.side / 2, outward(@spur.side), @spur.heights.most)
+  [across, down] = hull.axes_across(axis)
+  wall = if step > 0 { @bare.bounds.high[axis] } else { @bare.bounds.low[axis] }
+  var room = @room(), least = @spur.heights.least
+  if cell is some(at) {
+    if not room.has(at) { return budget }
+    room = Bounds { low: at, high: at }
+    least = max(least, (at[axis] - wall) * step)
+  }
+
+  (room.low[axis], room.high[axis]) = (wall, wall)
+  view = grid.view(room.low)
+  var limit = budget, wrong = [u64(0); max_length + 1]
+  atlas.each_chunk(room, position => {
+    var never_right = u64.max_value(), at = by_axis(n => position[n] * 8)
+    for height in 1..=most {
+      at[axis] = wall + height * step
+      wrong[height] =
+        grid.misfits(grid.chunk_in(view, address_of(chunk_of(at))), @plane, axis, at[axis])
+      never_right &= wrong[height]
+    }
+
+    var places = in_columns(bits_between(position[across], room.low[across], room.high[across]))
+      & in_rows(bits_between(position[down], room.low[down], room.high[down]))
+    if misfits + least > limit { places &= ~never_right }
+    each_bit(places, bit => {
+      place = [position[across] * 8 + (bit & 7), position[down] * 8 + (bit >> 3)]
+      var count = misfits
+      for height in 0..=most {
+        count += Int((wrong[height] >> bit) & 1)
+        if count > limit { break }
+        if height >= least { limit = visit(@with_spur(place, height), count) }
+      }
+    })
+  })
+
+  limit
+}
+
+inline fn Face.with_spur(self, place: [Int; 2], height: Int) -> Fit {
+  var repeats = @bare.repeats | @spur.heights.repeats_for(height)
+  for n, across in hull.axes_across(@spur.side / 2) {
+    repeats |= @spur.before[n].repeats_for(place[n] - @middle.low[across])
+    repeats |= @spur.after[n].repeats_for(@middle.high[across] - place[n])
+  }
+
+  bounds = @bare.bounds.grown(@spur.side, height)
+  block_count = @bare.rank.block_count + height * Int(@is_block)
+  Fit { rank: Rank { ..@bare.rank, block_count, low: bounds.low }, bounds, repeats }
+}
