@@ -3,8 +3,10 @@
 
 pub module
 
+import ./core/batch { Batch }
 import ./core/blueprint
 import ./core/catalog
+import ./core/census
 import ./core/closest { Scene }
 import ./core/finder
 import ./core/grid { Grid }
@@ -15,6 +17,7 @@ import ./core/roster { Roster }
 import ./core/search { Search }
 import ./core/space { vector_of }
 
+pub type Block = batch.Block
 pub type Point = space.Point
 pub type Coordinate = space.Coordinate
 pub type Axis = space.Axis
@@ -39,8 +42,6 @@ pub type Change = near_miss.Change
 
 pub const air: Material = blueprint.air
 
-pub data Block { at: Point, material: Material }
-
 // The blocks of a world that starts as air, and the machines that they form.
 pub type World { pub readonly catalog: Catalog, grid: Grid, roster: Roster, search: Search }
 
@@ -61,9 +62,44 @@ pub fn World.set(edit self, at: Point, material: Material) -> List<Event> {
 // only the difference between before and after. The last change to a position is the one that
 // counts.
 pub fn World.set_all(edit self, blocks: [Block]) -> List<Event> {
-  // Writing each position once means that a machine that matches at the end matches throughout.
-  for at, material in Map.of(blocks, block => (block.at, block.material)) { @write(at, material) }
+  outcome = Batch.new(@grid, blocks)
+  if blocks.size >= blocks_worth_a_chunk * (@grid.chunk_count() + outcome.chunk_count()) {
+    @write_wholesale(blocks, outcome)
+  } else {
+    @write_each(blocks, outcome)
+  }
+
   @roster.settle(@catalog, @grid)
+}
+
+// Going through a chunk for all its matches takes about as long as looking around this many blocks.
+const blocks_worth_a_chunk = 4
+
+// Writing only a position's last material means that a machine that matches at the end matches
+// throughout.
+fn World.write_each(edit self, blocks: [Block], outcome: Batch) {
+  for block in blocks { @write(block.at, outcome.outcome_at(vector_of(block.at))) }
+}
+
+fn World.write_wholesale(edit self, blocks: [Block], take outcome: Batch) {
+  if not @roster.is_empty() {
+    for block in blocks {
+      at = vector_of(block.at)
+      material = outcome.outcome_at(at)
+      if material != @grid.get(at) { @roster.drop_spoiled(@catalog, at, material) }
+    }
+  }
+
+  // Growing only finds a match as its last block is placed, so its materials still go one by one.
+  waiting = catalog.grown_from(@catalog)
+  if waiting.is_empty() {
+    outcome.commit(edit @grid)
+  } else {
+    outcome.commit_unless(edit @grid, material => waiting.has(material))
+    @write_each(blocks, outcome)
+  }
+
+  census.report_all(@catalog, @grid, edit @roster)
 }
 
 // Changes a block and the matches that include it, but not yet the machines.

@@ -13,6 +13,12 @@ pub const view_reach = 32
 
 pub fn chunk_of(at: Vector) -> Vector { [at[0] >> 3, at[1] >> 3, at[2] >> 3] }
 
+// Whether the view around one chunk is sure to have another.
+pub inline fn is_in_view(chunk: Vector, center: Vector) -> Bool {
+  max((chunk[0] - center[0]).abs(), max((chunk[1] - center[1]).abs(), (chunk[2] - center[2]).abs()))
+    <= view_reach / 8
+}
+
 // Visits each chunk that a box of blocks reaches.
 pub inline fn each_chunk(box: Bounds, visit: fn(Vector)) {
   for x in (box.low[0] >> 3)..=(box.high[0] >> 3) {
@@ -69,11 +75,26 @@ pub fn Atlas.get(self, chunk: Vector) -> u32 { @look_up(@view(chunk), address_of
 // Visits each listed chunk that a box of blocks reaches, with its number.
 pub inline fn Atlas.each_listed(self, box: Bounds, visit: fn(Vector, u32)) {
   view = @view(by_axis(axis => (box.low[axis] + box.high[axis]) >> 4))
-  is_in_view = [0, 1, 2].all(axis => box.high[axis] - box.low[axis] <= 2 * view_reach)
+  is_small = [0, 1, 2].all(axis => box.high[axis] - box.low[axis] <= 2 * view_reach)
   each_chunk(box, chunk => {
-    number = if is_in_view { @look_up(view, address_of(chunk)) } else { @get(chunk) }
+    number = if is_small { @look_up(view, address_of(chunk)) } else { @get(chunk) }
     if number != unlisted { visit(chunk, number) }
   })
+}
+
+// Visits every listed chunk, with its number.
+pub inline fn Atlas.each(self, visit: fn(Vector, u32)) {
+  for (x, y, z), view in @views {
+    // Each sector is taken from the view at its lowest corner.
+    low = [Int(x) * 8, Int(y) * 8, Int(z) * 8]
+    sector = view.sectors[address_of(low) >> 9]
+    if sector == 0 { continue }
+    for place, number in @sectors[sector] {
+      if number != unlisted {
+        visit(by_axis(axis => low[axis] + ((place >> (3 * axis)) & 7)), number)
+      }
+    }
+  }
 }
 
 // Lists a chunk that isn't listed.

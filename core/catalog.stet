@@ -36,9 +36,13 @@ pub data Entry {
 
 pub inline fn Entry.plane_of(self, symbol: u8) -> Plane { @planes[@key_indexes[symbol]] }
 
+pub type Materials = Set<Material>
+
 pub type Catalog {
   internal entries: List<Entry> = [],
   internal planes: Planes,
+  // The materials of the blueprints that are found by growing.
+  grown_from: Materials = Set(),
   internal solids: List<BlueprintId> = [],
   // For each material up to the highest that has any, the blueprints that it can be part of.
   internal users: List<List<BlueprintId>> = [],
@@ -57,6 +61,7 @@ pub fn Catalog.register(edit self, take drawing: Blueprint) -> BlueprintId fails
   for material in materials_in(@entries[id].drawing) {
     @users.grow_to(Int(material) + 1, [])
     @users[material].push(id)
+    if @entries[id].method is :growing(_) { @grown_from.add(material) }
   }
 
   id
@@ -112,7 +117,7 @@ fn method_for(
 }
 
 // The materials that some cell of a drawing allows.
-fn materials_in(drawing: Blueprint) -> Set<Material> {
+fn materials_in(drawing: Blueprint) -> Materials {
   var symbols = Set<u8>(), materials = Set<Material>()
   for layer in drawing.layers {
     for row in layer { symbols.extend(row.bytes) }
@@ -137,6 +142,8 @@ internal inline fn Catalog.base_rank(self, id: BlueprintId) -> Rank {
   priority = @entries[id].drawing.priority
   Rank { priority, block_count: 0, blueprint: id, low: [0; 3], pattern_index: 0 }
 }
+
+pub fn grown_from(catalog: Catalog) -> read Materials { catalog.grown_from }
 
 // Returns a world of air that keeps the planes that these blueprints need.
 pub fn empty_grid(catalog: Catalog) -> Grid { Grid.new(catalog.planes) }

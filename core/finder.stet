@@ -9,6 +9,7 @@ import ./roster { Roster }
 import ./search { Search }
 import ./shell { Shell }
 import ./sieve { Anchor }
+import ./small { Small }
 import ./space { Bounds, Vector, each_bit }
 import ./survey { Survey }
 import ./hull
@@ -17,7 +18,7 @@ import ./hull
 pub data Edit { at: Vector, previous: Material, material: Material }
 
 // Tells the roster of each placement that matches now, and didn't before. It has a cell at the
-// block that allows the new material and not the previous one.
+// block.
 pub simd fn report_new_matches(
   catalog: Catalog,
   grid: Grid,
@@ -36,13 +37,9 @@ pub simd fn report_new_matches(
       :small(shape, inks) => {
         if inks.presence & survey.presence == 0 { continue }
         survey.load(grid, inks)
-        if not shape.value.may_fit(survey, 0) { continue }
-        shape.value.each_fit(survey, catalog.base_rank(id), 0, (fit, _) => {
-          if not space.whole_world.contains(fit.bounds) { return 0 }
-          found = fit.placement(catalog)
-          if not found.allows(catalog, at, change.previous) { roster.add(found) }
-          0
-        })
+        if shape.value.may_fit(survey, 0) {
+          report_small(catalog, survey, id, shape.value, edit roster)
+        }
       }
       :hulls(gauges, inks) => {
         survey.load(grid, inks)
@@ -59,7 +56,21 @@ pub simd fn report_new_matches(
   }
 }
 
-fn report_shells(
+// Reports the matches that have a cell at the survey's center.
+pub fn report_small(
+  catalog: Catalog,
+  survey: Survey,
+  id: BlueprintId,
+  shape: Small,
+  edit roster: Roster,
+) {
+  shape.each_fit(survey, catalog.base_rank(id), 0, (fit, _) => {
+    if space.whole_world.contains(fit.bounds) { roster.add_once(fit.placement(catalog)) }
+    0
+  })
+}
+
+pub fn report_shells(
   catalog: Catalog,
   probe: Probe,
   id: BlueprintId,

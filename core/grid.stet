@@ -20,7 +20,7 @@ pub fn row_axis(axis: AxisIndex) -> AxisIndex {
 
 // A block is marked in a plane if the plane's set differs on its material and on air. So air is all
 // zeros, and a plane that isn't stored reads correctly.
-pub type Plane { pub readonly index: u32, allows_air: Bool }
+pub type Plane { pub readonly index: u32, pub readonly allows_air: Bool }
 
 // The plane of air alone, in which every other block is marked.
 pub const air_plane = Plane { index: 0, allows_air: true }
@@ -87,8 +87,9 @@ pub type Tiles = [u64; 8]
 // One plane of one chunk, cut across each axis.
 type Page = [Tiles; 3]
 
-// Every plane that has no marks in a chunk shares this page.
+// These two are shared, by the planes that mark none of a chunk and by those that mark all of it.
 const blank_page: u32 = 0
+const full_page: u32 = 1
 
 // The chunks that aren't stored all read as the one whose number is `unlisted`, which is air.
 pub type ChunkId = u32
@@ -115,7 +116,7 @@ pub fn Grid.new(planes: Planes) -> Grid {
     cells: [:uniform(air)],
     presence: [0],
     page_ids: List.filled(planes.by_set.size, blank_page),
-    pages: [[[0; 8]; 3]],
+    pages: [[[0; 8]; 3], [[u64.max_value(); 8]; 3]],
   }
 }
 
@@ -235,10 +236,87 @@ pub fn Grid.replace(edit self, at: Vector, material: Material) -> Material {
   previous
 }
 
+pub fn Grid.chunk_count(self) -> Int { @cells.size - 1 - @vacant_chunks.size }
+
+// Visits each stored chunk's position and number.
+pub inline fn Grid.each_chunk(self, visit: fn(Vector, ChunkId)) { @atlas.each(visit) }
+
+pub fn Grid.cells_at(self, position: Vector) -> Cells { @cells[@chunk(position)] }
+
+// Sets all of a chunk's materials.
+pub simd fn Grid.replace_chunk(edit self, position: Vector, take cells: Cells) {
+  var chunk = @chunk(position)
+  if chunk == unlisted { chunk = @add_chunk(position) } else { @clear_pages(chunk) }
+
+  var by_plane = List<(u32, Tiles)>(), only: Material? = none
+  cells.each_material((material, blocks) => {
+    if blocks == [u64.max_value(); 8] { only = material }
+    for plane_index in @marking.planes_of(material) {
+      if edit by_plane.first_where(pair => pair.0 == plane_index) is some(pair) {
+        for k in 0..8 { pair.1[k] |= blocks[k] }
+      } else {
+        by_plane.push((plane_index, blocks))
+      }
+    }
+  })
+
+  @cells[chunk] = if only is some(material) { :uniform(material) } else { cells }
+  for (plane_index, marks) in by_plane {
+    if marks == [u64.max_value(); 8] {
+      @page_ids[@place_of(chunk, plane_index)] = full_page
+      @presence[chunk] |= u64(1) << (plane_index & 63)
+    } else {
+      _ = @own_page(chunk, plane_index, [
+        bytes_across(bits_across(marks)),
+        bits_across(bytes_across(marks)),
+        marks,
+      ])
+    }
+  }
+
+  if @presence[chunk] == 0 { @remove_chunk(position, chunk) }
+}
+
+fn Grid.clear_pages(edit self, chunk: ChunkId) {
+  for place in @place_of(chunk, 0)..@place_of(chunk, @plane_count) {
+    id = replace(edit @page_ids[place], blank_page)
+    if id > full_page { @vacant_pages.push(id) }
+  }
+
+  @presence[chunk] = 0
+}
+
+// Swaps the rows and the columns of each tile.
+inline fn bits_across(tiles: Tiles) -> Tiles {
+  var turned = tiles
+  for (distance, movers) in [
+    (7, u64(0x00aa_00aa_00aa_00aa)),
+    (14, 0x0000_cccc_0000_cccc),
+    (28, 0x0000_0000_f0f0_f0f0),
+  ] {
+    for k in 0..8 {
+      moved = (turned[k] ^ (turned[k] >> distance)) & movers
+      turned[k] ^= moved ^ (moved <<% distance)
+    }
+  }
+
+  turned
+}
+
+// Makes each row number a tile, and each tile a row number.
+inline fn bytes_across(tiles: Tiles) -> Tiles {
+  var turned = [u64(0); 8]
+  for row in 0..8 {
+    for k in 0..8 { turned[k] |= ((tiles[row] >> (8 * k)) & 0xff) <<% (8 * row) }
+  }
+
+  turned
+}
+
 // Marks a block in a plane, or takes its mark away.
 inline fn Grid.flip(edit self, chunk: ChunkId, plane_index: u32, at: Vector) {
   var id = @page_ids[@place_of(chunk, plane_index)]
-  if id == blank_page { id = @own_page(chunk, plane_index) }
+  if id <= full_page { id = @own_page(chunk, plane_index, @pages[id]) }
 
   edit page = @pages[id]
   (x, y, z) = (at[0] & 7, at[1] & 7, at[2] & 7)
@@ -248,10 +326,10 @@ inline fn Grid.flip(edit self, chunk: ChunkId, plane_index: u32, at: Vector) {
   if page[2][z] == 0 and page[2] == [0; 8] { @free_page(chunk, plane_index) }
 }
 
-// Gives a chunk a page of its own for a plane, in place of the shared one.
-fn Grid.own_page(edit self, chunk: ChunkId, plane_index: u32) -> u32 {
+// Gives a chunk a page of its own for a plane, in place of a shared one.
+fn Grid.own_page(edit self, chunk: ChunkId, plane_index: u32, page: Page) -> u32 {
   id = @vacant_pages.pop() else u32(@pages.size)
-  @pages.grow_to(Int(id) + 1, [[0; 8]; 3])
+  if id == @pages.size { @pages.push(page) } else { @pages[id] = page }
   @page_ids[@place_of(chunk, plane_index)] = id
   @presence[chunk] |= u64(1) << (plane_index & 63)
   id

@@ -52,5 +52,48 @@ test "a chunk is freed with its last block" {
   _ = grid.replace([0, 0, 0], air)
   expect grid.cells.size - grid.vacant_chunks.size == 2  // One of them stands for open air.
   _ = grid.replace([7, 7, 7], air)
-  expect grid.atlas.is_empty() and grid.vacant_pages.size == grid.pages.size - 1
+  expect grid.atlas.is_empty() and grid.vacant_pages.size == grid.pages.size - 2
+}
+
+test "setting a whole chunk leaves what setting its blocks one by one does" {
+  (before, variety) = (each(air, 1, 2), each(1, 3, 20))
+  var planes = Planes.new(), cells = Cells.uniform(air)
+  handles = sets.map(set => planes.plane_for(set))
+  var whole = Grid.new(planes), plain = Grid.new(planes)
+  whole.replace_chunk([-1, 0, 2], :uniform(before))
+  space.each_between([-8, 0, 16], [-1, 7, 23], at => {
+    material = Material((at[0] * at[0] + 5 * at[1] + at[2] * at[1] + Int(before)) % variety)
+    cells.set(cell_index(at), material)
+    _ = plain.replace(at, material)
+  })
+
+  whole.replace_chunk([-1, 0, 2], cells)
+  expect whole.chunk_count() == plain.chunk_count()
+
+  // A chunk that's all one material shares its pages, which an edit has to leave alone.
+  for position in [[0, 0, 0], [1, 0, 0]] { whole.replace_chunk(position, :uniform(1)) }
+  _ = whole.replace([0, 0, 0], 2)
+  expect is_misfit(whole, handles[0], 0, [0, 0, 0])
+    and not is_misfit(whole, handles[0], 0, [8, 0, 0])
+
+  (a, b) = (whole.chunk([-1, 0, 2]), plain.chunk([-1, 0, 2]))
+  expect whole.presence_in(a) == plain.presence_in(b)
+  for plane in handles {
+    for axis in 0..3 {
+      expect whole.marks(a, plane, axis) == plain.marks(b, plane, axis)
+    }
+  }
+}
+
+test "planes that share a presence bit keep it while either has marks" {
+  var planes = Planes.new()
+  handles = List.filled_by(65, n => planes.plane_for([Material(n + 1)]))
+  var grid = Grid.new(planes)
+  for x, material in [Material(1), 65, 2] { _ = grid.replace([x, 0, 0], material) }
+  for x in 0..2 {
+    expect grid.presence_in(grid.chunk([0, 0, 0])) & handles[0].presence_bit() != 0
+    _ = grid.replace([x, 0, 0], air)
+  }
+
+  expect grid.presence_in(grid.chunk([0, 0, 0])) & handles[0].presence_bit() == 0
 }

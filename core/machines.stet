@@ -11,6 +11,8 @@ pub type Machines { shelf: Shelf<Machine>, last_id: Int = 0 }
 
 pub fn Machines.new() -> Machines { Machines { shelf: Shelf.new() } }
 
+pub fn Machines.is_empty(self) -> Bool { @shelf.is_empty() }
+
 pub fn Machines.form(edit self, take placement: Placement) -> Slot {
   @last_id += 1
   @shelf.add(placement.bounds(), Machine { id: @last_id, placement })

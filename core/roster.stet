@@ -49,17 +49,26 @@ pub fn Roster.add(edit self, take placement: Placement) {
   @added.push(@kept.add(placement.bounds(), :single(placement)))
 }
 
+// Adds a match, unless it's already known.
+pub fn Roster.add_once(edit self, take placement: Placement) {
+  (bounds, found) = (placement.bounds(), Kept.single(placement))
+  if not @is_kept(bounds.low, found) { @added.push(@kept.add(bounds, found)) }
+}
+
 // Adds a hull that matches, unless it's already known.
 pub fn Roster.add_shell(edit self, catalog: Catalog, shell: Shell) {
-  var is_known = false
-  @kept.each_at(shell.middle.low, slot => {
-    if @kept.item(slot) is :shell(other) and other == shell { is_known = true }
-  })
-
-  if not is_known and shell.reach(catalog) is some(reach) {
-    @added.push(@kept.add(reach, :shell(shell)))
-  }
+  if @is_kept(shell.middle.low, :shell(shell)) { return }
+  if shell.reach(catalog) is some(reach) { @added.push(@kept.add(reach, :shell(shell))) }
 }
+
+fn Roster.is_kept(self, inside: Vector, found: Kept) -> Bool {
+  var is_known = false
+  @kept.each_at(inside, slot => is_known = is_known or @kept.item(slot) == found)
+  is_known
+}
+
+// Whether there's any match for an edit to spoil.
+pub fn Roster.is_empty(self) -> Bool { @kept.is_empty() and @machines.is_empty() }
 
 // Has the next `settle` look for a solid's new matches.
 pub fn Roster.add_hunt(edit self, hunt: Hunt) { @hunts.push(hunt) }

@@ -214,7 +214,12 @@ fn Game.set_all(edit self, edits: [(Point, Material)]) {
 fn Game.play(edit self, edit rng: Rng) {
   edits = random_edits(edit rng, @model)
   if rng.below(3) == 0 {
-    @set_all(edits + random_edits(edit rng, @model))
+    // A long list is written wholesale, even if it only says the same things over again.
+    all = edits + random_edits(edit rng, @model)
+    @set_all(
+      List.filled(if rng.below(2) == 0 { 1 } else { 200 / all.size + 1 }, all)
+        .flat_map(part => part)
+    )
   } else {
     for (at, material) in edits { @set(at, material) }
   }
