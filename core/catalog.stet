@@ -2,6 +2,7 @@
 import ./blueprint { Blueprint, Flaw, Material }
 import ./gauge { Gauge }
 import ./grid { Grid, Plane, Planes, air_plane }
+import ./horizon { Floors }
 import ./inks { Inking, Inks }
 import ./pattern { Pattern }
 import ./placement { Rank }
@@ -17,8 +18,10 @@ pub type BlueprintId = index of Catalog.entries
 pub type Method =
   | solid(Solid)
   | small(Frozen<Small>, Inks)
-  | hulls(Frozen<List<Gauge>>, Inks)
+  | hulls(Frozen<Hulls>, Inks)
   | growing(Growing)
+
+pub data Hulls { gauges: List<Gauge>, floors: Floors, tip_floor: Int }
 
 pub data Growing { routes: List<Route>, sieve: Sieve }
 
@@ -36,11 +39,22 @@ pub data Entry {
 
 pub inline fn Entry.plane_of(self, symbol: u8) -> Plane { @planes[@key_indexes[symbol]] }
 
+// Up to 64 blueprints that have the same shape, each with the presence bits of its blocks.
+pub data Family { ids: List<BlueprintId>, presences: List<u64> }
+
+// Returns a bit for each member that has one of these presence bits.
+pub inline fn Family.members_in(self, presence: u64) -> u64 {
+  var members: u64 = 0
+  for n, own in @presences { members |= u64(own & presence != 0) << (n & 63) }
+  members
+}
+
 pub type Materials = Set<Material>
 
 pub type Catalog {
   internal entries: List<Entry> = [],
   internal planes: Planes,
+  internal families: List<Family> = [],
   // The materials of the blueprints that are found by growing.
   grown_from: Materials = Set(),
   internal solids: List<BlueprintId> = [],
@@ -57,6 +71,7 @@ pub fn Catalog.register(edit self, take drawing: Blueprint) -> BlueprintId fails
   @entries.push(entry)
 
   id = BlueprintId.at(@entries, @entries.size - 1)
+  @join_family(id)
   if @entries[id].method is :solid(_) { @solids.push(id) }
   for material in materials_in(@entries[id].drawing) {
     @users.grow_to(Int(material) + 1, [])
@@ -65,6 +80,23 @@ pub fn Catalog.register(edit self, take drawing: Blueprint) -> BlueprintId fails
   }
 
   id
+}
+
+fn Catalog.join_family(edit self, id: BlueprintId) {
+  entry = @entries[id]
+  presence = match entry.method {
+    :solid(shape) => shape.plane.presence_bit()
+    :small(_, inks) | :hulls(_, inks) => inks.presence
+    :growing(_) => 0
+  }
+
+  index = @families.find_where(family => {
+    family.ids.size < 64 and @entries[family.ids[0]].is_twin_of(entry.drawing, entry.inking)
+  }) else @families.size
+
+  @families.grow_to(index + 1, Family { ids: [], presences: [] })
+  @families[index].ids.push(id)
+  @families[index].presences.push(presence)
 }
 
 fn Catalog.entry_for(edit self, take drawing: Blueprint) -> Entry {
@@ -77,14 +109,12 @@ fn Catalog.entry_for(edit self, take drawing: Blueprint) -> Entry {
 
   // Blueprints that only differ in their materials, as tiers do, share what they can.
   inked = inks.inks_of(drawing, edit @planes)
-  twin = @entries.first_where(
-    other => other.inking == inked?.1 and is_same_shape(other.drawing, drawing)
-  )
+  twin = @entries.first_where(other => other.is_twin_of(drawing, inked?.1))
   patterns = twin?.patterns else Frozen.of(pattern.patterns_of(drawing))
   method = if twin?.method is some(:small(shape, _)) and inked is some((inks, _)) {
     Method.small(shape, inks)
-  } else if twin?.method is some(:hulls(gauges, _)) and inked is some((inks, _)) {
-    Method.hulls(gauges, inks)
+  } else if twin?.method is some(:hulls(shape, _)) and inked is some((inks, _)) {
+    Method.hulls(shape, inks)
   } else {
     method_for(drawing, patterns.value, inked, edit @planes)
   }
@@ -92,10 +122,11 @@ fn Catalog.entry_for(edit self, take drawing: Blueprint) -> Entry {
   Entry { drawing, patterns, inking: inked?.1, method, is_block, key_indexes, planes }
 }
 
-fn is_same_shape(a: Blueprint, b: Blueprint) -> Bool {
-  a.layers == b.layers
-    and a.stretches == b.stretches
-    and (a.upright, a.mirrors) == (b.upright, b.mirrors)
+fn Entry.is_twin_of(self, other: Blueprint, inking: Inking?) -> Bool {
+  (@drawing.upright, @drawing.mirrors) == (other.upright, other.mirrors)
+    and @drawing.layers == other.layers
+    and @drawing.stretches == other.stretches
+    and @inking == inking
 }
 
 fn method_for(
@@ -108,7 +139,9 @@ fn method_for(
   if inked is some((inks, inking)) {
     if small.small_of(patterns, inking) is some(shape) { return :small(Frozen.of(shape), inks) }
     if hull.hulls_of(patterns, inking) is some(hulls) {
-      return :hulls(Frozen.of(hulls.map(found => gauge.gauge_for(found, inking))), inks)
+      gauges = hulls.map(found => gauge.gauge_for(found, inking))
+      (floors, tip_floor) = (horizon.floors_for(gauges), horizon.tip_floor(gauges))
+      return :hulls(Frozen.of(Hulls { gauges, floors, tip_floor }), inks)
     }
   }
 

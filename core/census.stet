@@ -36,7 +36,7 @@ pub fn report_all(catalog: Catalog, grid: Grid, edit roster: Roster) {
         })
       }
       :small(shape, inks) => report_small(catalog, grid, by_bit, id, shape.value, inks, edit roster)
-      :hulls(gauges, inks) => for hull_index, gauge in gauges.value {
+      :hulls(shape, inks) => for hull_index, gauge in shape.value.gauges {
         report_hulls(catalog, grid, by_bit, id, hull_index, gauge, inks, edit roster)
       }
       :growing(_) => {}

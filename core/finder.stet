@@ -13,6 +13,7 @@ import ./small { Small }
 import ./space { Bounds, Vector, each_bit }
 import ./survey { Survey }
 import ./hull
+import ./shortlist
 
 // A block that has just changed.
 pub data Edit { at: Vector, previous: Material, material: Material }
@@ -29,30 +30,47 @@ pub simd fn report_new_matches(
   users = catalog.users.get(change.material) else return
   if users.is_empty() { return }
 
-  at = change.at
-  var survey = Survey.new(grid, grid.view(at), at)
+  var survey = Survey.new(grid, grid.view(change.at), change.at)
+
+  // Nearly every blueprint has a use for air, but few are anywhere near.
+  if change.material == blueprint.air {
+    return shortlist.each_candidate(catalog, grid, edit survey, 0, (id, loaded) => {
+      if catalog.entries[id].method is not :solid(_) {
+        report(catalog, grid, loaded, edit search, edit roster, id, change)
+      }
+    })
+  }
+
   for id in users {
-    match catalog.entries[id].method {
-      :solid(_) => roster.add_hunt(Hunt { blueprint: id, focus: Bounds { low: at, high: at } })
-      :small(shape, inks) => {
-        if inks.presence & survey.presence == 0 { continue }
-        survey.load(grid, inks)
-        if shape.value.may_fit(survey, 0) {
-          report_small(catalog, survey, id, shape.value, edit roster)
-        }
-      }
-      :hulls(gauges, inks) => {
-        survey.load(grid, inks)
-        for hull_index, gauge in gauges.value {
-          each_bit(gauge.likely_seeds(survey.nearby, 0), seed => {
-            probe = hull_search.probe_for(grid, gauge, inks, survey.view, at, hull.parts_of(seed))
-            report_shells(catalog, probe, id, hull_index, edit roster)
-          })
-        }
-      }
-      :growing(growing) =>
-        report_by_growing(catalog, grid, edit search, edit roster, id, growing, change)
+    if catalog.entries[id].method is :small(_, inks) | :hulls(_, inks) { survey.load(grid, inks) }
+    report(catalog, grid, survey, edit search, edit roster, id, change)
+  }
+}
+
+inline fn report(
+  catalog: Catalog,
+  grid: Grid,
+  survey: Survey,
+  edit search: Search,
+  edit roster: Roster,
+  id: BlueprintId,
+  change: Edit,
+) {
+  match catalog.entries[id].method {
+    :solid(_) =>
+      roster.add_hunt(Hunt { blueprint: id, focus: Bounds { low: change.at, high: change.at } })
+    :small(shape, _) => if shape.value.may_fit(survey, 0) {
+      report_small(catalog, survey, id, shape.value, edit roster)
     }
+    :hulls(shape, inks) => for hull_index, gauge in shape.value.gauges {
+      each_bit(gauge.likely_seeds(survey.nearby, 0), seed => {
+        probe =
+          hull_search.probe_for(grid, gauge, inks, survey.view, change.at, hull.parts_of(seed))
+        report_shells(catalog, probe, id, hull_index, edit roster)
+      })
+    }
+    :growing(growing) =>
+      report_by_growing(catalog, grid, edit search, edit roster, id, growing, change)
   }
 }
 

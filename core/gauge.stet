@@ -144,6 +144,16 @@ fn Gauge.stencil(self, axis: AxisIndex, column_seed: Part, row_seed: Part, part:
   stencil
 }
 
+// Returns the cells of a stencil that are sure to be blocks.
+pub fn Gauge.blocks_in(self, stencil: Stencil) -> u64 {
+  var blocks = stencil.any_block
+  for ink in 0..max_inks {
+    if @is_block[ink] { blocks |= stencil.by_ink[ink] }
+  }
+
+  blocks
+}
+
 fn Gauge.all_tips(self, inking: Inking) -> List<Tip> {
   var tips = List<Tip>()
   for fitting in @hull.fittings {
@@ -161,12 +171,7 @@ fn Gauge.all_tips(self, inking: Inking) -> List<Tip> {
 
 fn Gauge.tip(self, side: Side, depth: Int, ink: Int) -> Tip {
   axis = side / 2
-  stencil = @stencils_for(axis, [1; 3])[(side & 1) * 2]
-  var blocks = stencil.any_block
-  for other in 0..max_inks {
-    if @is_block[other] { blocks |= stencil.by_ink[other] }
-  }
-
+  blocks = @blocks_in(@stencils_for(axis, [1; 3])[(side & 1) * 2])
   var tip = Tip { side, depth, ink, column: [0; 8], wall: [0; 8] }
   space.each_between([-cube_reach; 3], [cube_reach; 3], offset => {
     (inward, column, row) =

@@ -12,6 +12,7 @@ import ./survey { Survey }
 import ./near_solid
 import ./atlas
 import ./near_hull
+import ./shortlist
 
 // A cell that holds `found`, and needs one of the materials in `any_of`, in the legend's order.
 pub data Change { at: Point, symbol: u8, found: Material, any_of: List<Material> }
@@ -29,30 +30,22 @@ fn is_closer(misfits: Int, placement: Placement, other_misfits: Int, other: Plac
 
 pub fn of_blueprint(scene: Scene, id: BlueprintId, at: Vector, max_changes: Size) -> NearMiss? {
   var survey = Survey.new(scene.grid, scene.grid.view(at), at)
-  find(scene, edit survey, id, max_changes)
+  if scene.catalog.entries[id].method is :small(_, inks) | :hulls(_, inks) {
+    survey.load(scene.grid, inks)
+  }
+
+  search_for(scene, survey, id, max_changes)
 }
 
 // Lists every blueprint's near miss, closest first.
 pub simd fn of_all(scene: Scene, at: Vector, max_changes: Size) -> List<NearMiss> {
   var survey = Survey.new(scene.grid, scene.grid.view(at), at), misses = List<NearMiss>()
-  for index in 0..scene.catalog.entries.size {
-    id = BlueprintId.at(scene.catalog.entries, index)
-    if find(scene, edit survey, id, max_changes) is some(miss) { misses.push(miss) }
-  }
+  shortlist.each_candidate(scene.catalog, scene.grid, edit survey, max_changes, (id, loaded) => {
+    if search_for(scene, loaded, id, max_changes) is some(miss) { misses.push(miss) }
+  })
 
   misses.sort_with((a, b) => a.is_closer_than(b))
   misses
-}
-
-inline fn find(scene: Scene, edit survey: Survey, id: BlueprintId, max_changes: Size) -> NearMiss? {
-  if scene.catalog.entries[id].method is :small(shape, inks) {
-    if inks.presence & survey.presence == 0 { return none }
-    survey.load(scene.grid, inks)
-    if not shape.value.may_fit(survey, max_changes) { return none }
-  }
-
-  if scene.catalog.entries[id].method is :hulls(_, inks) { survey.load(scene.grid, inks) }
-  search_for(scene, survey, id, max_changes)
 }
 
 // A finished machine lacks nothing, and there's no use in starting a lesser one on it.
@@ -74,7 +67,7 @@ fn search_for(scene: Scene, survey: Survey, id: BlueprintId, max_changes: Size) 
   // A search's cost rises steeply with its budget, so the small budgets go first.
   var budget = 0
   while budget < max_changes {
-    budget = min(max(budget * 2, 1), max_changes)
+    budget = min(if budget < 8 { max(budget * 4, 2) } else { budget * 2 }, max_changes)
     (best, misfits) = closest_within(scene, survey, id, budget) else continue
     changes = changes_for(scene, best, misfits)
     blocks_lacking = changes.count(change => scene.catalog.entries[id].is_block[change.symbol])
@@ -99,7 +92,7 @@ fn closest_within(scene: Scene, survey: Survey, id: BlueprintId, budget: Int) ->
         found.limit
       },
     )
-    :hulls(gauges, inks) => near_hull.search(scene, survey, id, gauges.value, inks, edit found)
+    :hulls(shape, inks) => near_hull.search(scene, survey, id, shape.value.gauges, inks, edit found)
     :growing(growing) => return closest_by_growing(scene, id, growing, survey.at, budget)
   }
 

@@ -16,8 +16,8 @@ import ./space { Bounds, Vector, by_axis, each_bit, outward }
 pub data Shell { blueprint: BlueprintId, hull_index: Size, middle: Bounds }
 
 fn Shell.gauge(self, catalog: Catalog) -> read Gauge {
-  :hulls(gauges, _) = catalog.entries[@blueprint].method else panic("only hulls have shells")
-  gauges.value[@hull_index]
+  :hulls(shape, _) = catalog.entries[@blueprint].method else panic("only hulls have shells")
+  shape.value.gauges[@hull_index]
 }
 
 // The box of the hull, without a spur.

@@ -7,6 +7,7 @@ import ./blueprint { Blueprint }
 import ./grid { Grid, Plane, Planes, column_axis, row_axis }
 import ./pattern { Pattern }
 import ./run { PackedRepeats, Runs }
+import ./survey { cube_reach }
 import ./space { AxisIndex, Bounds, Vector, by_axis }
 
 // `patterns` has the lengths that each pattern allows on each axis.
@@ -24,6 +25,14 @@ pub fn solid_of(drawing: Blueprint, patterns: [Pattern], edit planes: Planes) ->
   }
 
   Solid { plane: planes.plane_for(try blueprint.materials_for(drawing, symbol)), patterns: runs }
+}
+
+// Whether a placement can be within budget and have some block that's there, when a survey's cube
+// has none.
+pub fn Solid.may_be_unseen(self, budget: Int) -> Bool {
+  var in_cube = 1
+  for run in @patterns[0] { in_cube *= min(run.least, cube_reach + 1) }
+  in_cube <= budget
 }
 
 pub fn repeats_for(runs: Runs, box: Bounds) -> PackedRepeats {

@@ -1,7 +1,7 @@
 // A look at the 8x8x8 blocks around a position, which all the blueprints share. It's enough to rule
 // nearly all of them out.
 import ./atlas { View, address_part }
-import ./grid { ChunkId, Grid, Plane, Tiles, in_columns }
+import ./grid { ChunkId, Grid, Plane, Tiles, air_plane, in_columns }
 import ./inks { Ink, Inks, max_inks }
 import ./space { Vector, by_axis }
 
@@ -83,6 +83,24 @@ pub inline fn Survey.load(edit self, grid: Grid, inks: Inks) {
     if @loaded[ink] != inks.planes[ink].index { @load_ink(grid, ink, inks.planes[ink]) }
   }
 }
+
+pub inline fn Survey.load_air(edit self, grid: Grid) { @load_ink(grid, 0, air_plane) }
+
+// Whether the cube has a block that one of these inks allows. They have to be loaded.
+pub inline fn Survey.has_block_of(self, inks: Inks) -> Bool {
+  var fits = [u64(0); 8], found: u64 = 0
+  for ink in 1..inks.count {
+    for k in 0..8 { fits[k] |= ~@cubes[ink][k] & inks.planes[ink].inversion() }
+  }
+
+  for k in 0..8 {
+    found |= if fits[k] & within_reach[k] != 0 { u64(1) << k } else { 0 }
+  }
+
+  found != 0
+}
+
+const within_reach = middle_of_cube(cube_reach)
 
 simd fn Survey.load_ink(edit self, grid: Grid, ink: Ink, plane: Plane) {
   cube = @source.misfits(grid, plane)
