@@ -109,7 +109,8 @@ fn Catalog.entry_for(edit self, take drawing: Blueprint) -> Entry {
 
   // Blueprints that only differ in their materials, as tiers do, share what they can.
   inked = inks.inks_of(drawing, edit @planes)
-  twin = @entries.first_where(other => other.is_twin_of(drawing, inked?.1))
+  inking = inked?.1
+  twin = @entries.first_where(other => other.is_twin_of(drawing, inking))
   patterns = twin?.patterns else Frozen.of(pattern.patterns_of(drawing))
   method = if twin?.method is some(:small(shape, _)) and inked is some((inks, _)) {
     Method.small(shape, inks)
@@ -119,7 +120,7 @@ fn Catalog.entry_for(edit self, take drawing: Blueprint) -> Entry {
     method_for(drawing, patterns.value, inked, edit @planes)
   }
 
-  Entry { drawing, patterns, inking: inked?.1, method, is_block, key_indexes, planes }
+  Entry { drawing, patterns, inking, method, is_block, key_indexes, planes }
 }
 
 fn Entry.is_twin_of(self, other: Blueprint, inking: Inking?) -> Bool {

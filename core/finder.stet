@@ -63,7 +63,7 @@ inline fn report(
       report_small(catalog, survey, id, shape.value, edit roster)
     }
     :hulls(shape, inks) => for hull_index, gauge in shape.value.gauges {
-      each_bit(gauge.likely_seeds(survey.nearby, 0), seed => {
+      each_bit(gauge.likely_seeds(survey.glimpse, 0), seed => {
         probe =
           hull_search.probe_for(grid, gauge, inks, survey.view, change.at, hull.parts_of(seed))
         report_shells(catalog, probe, id, hull_index, edit roster)

@@ -5,8 +5,8 @@
 import ./grid { column_axis, row_axis }
 import ./hull { Hull, Part, part_index }
 import ./inks { Inking, max_inks }
-import ./space { AxisIndex, Side, Vector, by_axis, outward }
-import ./survey { Cube, Nearby, Survey, cube_reach, nearby_bit }
+import ./space { AxisIndex, Side, Vector, by_axis, each_bit, outward }
+import ./survey { Cube, Glimpse, Nearby, Survey, cube_reach, nearby_bit, sheet_bit }
 import ./run
 
 // A bit for each seed, by part index.
@@ -17,6 +17,9 @@ pub const no_ink = max_inks
 
 // Sixteen of the ways that the 3x3x3 blocks around a cell can look, and the seed for each.
 data Looks { by_ink: [[Nearby; 16]; max_inks] = [[0; 16]; max_inks], seeds: [Seeds; 16] = [0; 16] }
+
+// Eight of the ways that the 7x7 blocks around a cell of a flat hull can look.
+data SheetLooks { by_ink: [[u64; 8]; max_inks] = [[0; 8]; max_inks] }
 
 // What a slice is sure to ask of the 3x3 blocks in line with a seed, in the corner of a tile.
 // `any_block` has those that need one ink or another, depending on the size, but always a block.
@@ -39,6 +42,9 @@ pub data Gauge {
   least: Vector,
   most: Vector,
   looks: List<Looks>,
+  // If the hull is one block thick on an axis, these are by seed.
+  flat_axis: AxisIndex? = none,
+  sheet_looks: List<List<SheetLooks>> = [],
   // By axis, by the seed's parts on the columns' axis and then on the rows'.
   stencils: List<Stencils>,
   tips: List<Tip>,
@@ -46,6 +52,11 @@ pub data Gauge {
 
 pub inline fn Gauge.stencils_for(self, axis: AxisIndex, seed: Vector) -> read Stencils {
   @stencils[axis * 9 + seed[row_axis(axis)] * 3 + seed[column_axis(axis)]]
+}
+
+// Whether the hull is only one block thick on an axis, which leaves nothing to look for.
+pub inline fn Gauge.is_flat(self, axis: AxisIndex) -> Bool {
+  @most[axis] == 1 and @hull.ends[axis * 2] + @hull.ends[axis * 2 + 1] == 0
 }
 
 pub inline fn Gauge.has_block_in(self, parts: Vector) -> Bool {
@@ -76,40 +87,112 @@ pub fn gauge_for(take hull: Hull, inking: Inking) -> Gauge {
   }
 
   gauge.looks = gauge.all_looks()
+  for axis in 0..3 {
+    if gauge.flat_axis is not none or not gauge.is_flat(axis) { continue }
+    (gauge.flat_axis, gauge.sheet_looks) = (axis, gauge.all_sheet_looks(axis))
+  }
+
   gauge.stencils =
     List.filled_by(27, n => by_axis(part => gauge.stencil(n / 9, n % 3, n / 3 % 3, part)))
   gauge.tips = gauge.all_tips(inking)
   gauge
 }
 
-// Lists what three blocks in a row can be part of on an axis. -1 is outside the hull.
-fn Gauge.triples(self, axis: AxisIndex) -> List<Vector> {
-  var triples: List<Vector> = [[-1, 0, 1], [1, 2, -1]]
-  if @least[axis] == 1 { triples.push([0, 1, 2]) }
-  if @most[axis] >= 2 { triples.extend([[0, 1, 1], [1, 1, 2]]) }
-  if @most[axis] >= 3 { triples.push([1, 1, 1]) }
-  triples
+// One way for a hull to lie along an axis, by how far each end is from the block in question. All
+// the distances from `beyond` up count as one.
+pub data Lie { to_low: Int, to_high: Int, beyond: Int }
+
+// Returns the part that's at an offset from the block, or none if that's outside the hull.
+fn Lie.part_at(self, offset: Int) -> Part? {
+  if not -@to_low <= offset <= @to_high { return none }
+  if offset == -@to_low { 0 } else if offset == @to_high { 2 } else { 1 }
+}
+
+// Returns a bit for each end that's too far off to tell.
+pub fn Lie.far_ends(self) -> Int { Int(@to_low == @beyond) + 2 * Int(@to_high == @beyond) }
+
+// Returns how many slices of each part are nearer than that.
+pub fn Lie.lengths(self) -> Vector {
+  [Int(@to_low < @beyond), @to_low + @to_high - 1, Int(@to_high < @beyond)]
+}
+
+// Lists the ways that can be told apart by the blocks within `reach`.
+pub fn Gauge.lies_along(self, axis: AxisIndex, reach: Int = cube_reach) -> List<Lie> {
+  var lies = List<Lie>()
+  for to_low in 0..=reach + 1 {
+    for to_high in 0..=reach + 1 {
+      lie = Lie { to_low, to_high, beyond: reach + 1 }
+      middle = lie.lengths()[1]
+      if middle <= @most[axis] and (middle >= @least[axis] or lie.far_ends() != 0) {
+        lies.push(lie)
+      }
+    }
+  }
+
+  lies
+}
+
+// Visits each way that the blocks within `reach` can look, as a seed and a mask for each ink.
+fn Gauge.each_look(
+  self,
+  reach: Vector,
+  bit_at: fn(Vector) -> u64,
+  visit: fn(Int, [u64; max_inks]),
+) {
+  // The bits that are in each part, for each way to lie along each axis.
+  ways = by_axis(axis => @lies_along(axis, max(reach[axis], 1)).map(lie => {
+    var bits = [u64(0); 3]
+    space.each_between(by_axis(n => -reach[n]), reach, offset => {
+      if lie.part_at(offset[axis]) is some(part) { bits[part] |= bit_at(offset) }
+    })
+
+    (lie.part_at(0) else panic("the block is in the hull"), bits)
+  }))
+
+  space.each_between([0; 3], by_axis(axis => ways[axis].size - 1), choice => {
+    [x, y, z] = by_axis(axis => ways[axis][choice[axis]])
+    seed = part_index([x.0, y.0, z.0])
+    if @inks[seed] == no_ink { return }
+
+    var masks = [u64(0); max_inks]
+    for index, ink in @inks {
+      parts = hull.parts_of(index)
+      if ink != no_ink { masks[ink] |= x.1[parts[0]] & y.1[parts[1]] & z.1[parts[2]] }
+    }
+
+    visit(seed, masks)
+  })
 }
 
 fn Gauge.all_looks(self) -> List<Looks> {
   var looks = List<Looks>(), count = 0
-  triples = by_axis(axis => @triples(axis))
-  space.each_between([0; 3], by_axis(axis => triples[axis].size - 1), choice => {
-    seed = part_index(by_axis(axis => triples[axis][choice[axis]][1]))
-    if @inks[seed] == no_ink { return }
-
-    looks.grow_to(count / 16 + 1, Looks {})
-    looks[count / 16].seeds[count % 16] = u32(1) << seed
-    space.each_between([-1; 3], [1; 3], offset => {
-      parts = by_axis(axis => triples[axis][choice[axis]][offset[axis] + 1])
-      if parts.has(-1) or @inks[part_index(parts)] == no_ink { return }
-      looks[count / 16].by_ink[@inks[part_index(parts)]][count % 16] |= nearby_bit(offset)
-    })
-
-    count += 1
-  })
+  @each_look(
+    [1; 3],
+    offset => nearby_bit(offset),
+    (seed, masks) => {
+      looks.grow_to(count / 16 + 1, Looks {})
+      looks[count / 16].seeds[count % 16] = u32(1) << seed
+      for ink, mask in masks { looks[count / 16].by_ink[ink][count % 16] = u32(mask) }
+      count += 1
+    },
+  )
 
   looks
+}
+
+fn Gauge.all_sheet_looks(self, flat: AxisIndex) -> List<List<SheetLooks>> {
+  var by_seed = List.filled(27, List<[u64; max_inks]>())
+  reach = by_axis(axis => if axis == flat { 0 } else { cube_reach })
+  @each_look(reach, offset => sheet_bit(flat, offset), (seed, masks) => by_seed[seed].push(masks))
+  by_seed.map(all => List.filled_by(all.size.ceil_div(8), group => {
+    // The last group is filled up with repeats.
+    var looks = SheetLooks {}
+    for k in 0..8 {
+      for ink, mask in all[(group * 8 + k) % all.size] { looks.by_ink[ink][k] = mask }
+    }
+
+    looks
+  }))
 }
 
 // Returns the parts that the block at an offset from a seed may be in, on one axis.
@@ -191,9 +274,9 @@ fn Gauge.tip(self, side: Side, depth: Int, ink: Int) -> Tip {
   tip
 }
 
-// Returns the seeds that may have no more than `budget` misfits among the nearest blocks. `nearby`
-// has each ink's misfits there.
-pub inline fn Gauge.likely_seeds(self, nearby: [Nearby; max_inks], budget: Int) -> Seeds {
+// Returns the seeds that may have no more than `budget` misfits among the nearest blocks.
+pub inline fn Gauge.likely_seeds(self, glimpse: Glimpse, budget: Int) -> Seeds {
+  nearby = glimpse.nearby
   limit = u32(budget.clamp(0, 27))
   var passing = [Seeds(0); 16]
   for looks in @looks {
@@ -212,11 +295,41 @@ pub inline fn Gauge.likely_seeds(self, nearby: [Nearby; max_inks], budget: Int) 
 
   var seeds: Seeds = 0
   for k in 0..16 { seeds |= passing[k] }
+
+  // A flat hull has few cells among those, so it's held against the whole sheet too.
+  if @flat_axis is some(axis) {
+    each_bit(seeds, seed => {
+      if not has_look_within(@sheet_looks[seed], glimpse.sheets[axis], budget) {
+        seeds ^= u32(1) << seed
+      }
+    })
+  }
+
   seeds
 }
 
-// Visits the tips that may have no more than `budget` misfits in a survey's cube.
-pub inline fn Gauge.each_likely_tip(self, survey: Survey, budget: Int, visit: fn(Tip)) {
+inline fn has_look_within(all: [SheetLooks], sheets: [u64; max_inks], budget: Int) -> Bool {
+  var fewest = [u64(64); 8], passing: u64 = 0
+  for looks in all {
+    for k in 0..8 {
+      wrong = (looks.by_ink[0][k] & sheets[0])
+        | (looks.by_ink[1][k] & sheets[1])
+        | (looks.by_ink[2][k] & sheets[2])
+        | (looks.by_ink[3][k] & sheets[3])
+      fewest[k] = min(fewest[k], u64(wrong.count_ones()))
+    }
+  }
+
+  for k in 0..8 {
+    passing |= if fewest[k] <= u64(budget) { u64(1) << k } else { 0 }
+  }
+
+  passing != 0
+}
+
+// Visits the tips that may have no more than `budget` misfits in a survey's cube, and says how many
+// of those are in the spur.
+pub inline fn Gauge.each_likely_tip(self, survey: Survey, budget: Int, visit: fn(Tip, Int)) {
   if @tips.is_empty() { return }
   var no_block = [u64.max_value(); 8]
   for ink in 1..max_inks {
@@ -233,6 +346,6 @@ pub inline fn Gauge.each_likely_tip(self, survey: Survey, budget: Int, visit: fn
       )
     }
 
-    if count <= u64(budget) { visit(tip) }
+    if count <= u64(budget) { visit(tip, survey.count_misfits(tip.ink, tip.column)) }
   }
 }

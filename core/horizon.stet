@@ -97,45 +97,26 @@ pub fn tip_floor(gauges: [Gauge]) -> Int {
   least
 }
 
-// One way for a hull to lie along an axis of the cube: which of its two ends are beyond the cube,
-// and how many slices of each part are in it.
-data Lie { far: Int, lengths: Vector }
-
-fn lies_along(gauge: Gauge, axis: AxisIndex) -> List<Lie> {
-  beyond = cube_reach + 1
-  var lies = List<Lie>()
-  for to_low in 0..=beyond {
-    for to_high in 0..=beyond {
-      (is_low_far, is_high_far) = (to_low == beyond, to_high == beyond)
-      middle = to_low + to_high - 1
-      is_long_enough = middle >= gauge.least[axis] or is_low_far or is_high_far
-      if middle > gauge.most[axis] or not is_long_enough { continue }
-      far = (Int(is_low_far) + 2 * Int(is_high_far)) << (2 * axis)
-      lies.push(Lie { far, lengths: [Int(not is_low_far), middle, Int(not is_high_far)] })
-    }
-  }
-
-  lies
-}
-
 // The fewest blocks that a hull has in the cube, by which of its ends are beyond it.
 fn least_in_cube(gauge: Gauge) -> [Int?; 64] {
   var least: [Int?; 64] = [none; 64]
-  lies = by_axis(axis => lies_along(gauge, axis))
+  lies = by_axis(axis => gauge.lies_along(axis))
   for z in lies[2] {
     for y in lies[1] {
       by_part = by_axis(part => {
         var count = 0
         space.each_between([part, 0, 0], [part, 2, 2], parts => {
-          count += Int(gauge.has_block_in(parts)) * y.lengths[parts[1]] * z.lengths[parts[2]]
+          count += Int(gauge.has_block_in(parts)) * y.lengths()[parts[1]] * z.lengths()[parts[2]]
         })
 
         count
       })
 
       for x in lies[0] {
-        count = by_part[0] * x.lengths[0] + by_part[1] * x.lengths[1] + by_part[2] * x.lengths[2]
-        least[x.far | y.far | z.far] = min(least[x.far | y.far | z.far] else count, count)
+        far = x.far_ends() | (y.far_ends() << 2) | (z.far_ends() << 4)
+        count =
+          by_part[0] * x.lengths()[0] + by_part[1] * x.lengths()[1] + by_part[2] * x.lengths()[2]
+        least[far] = min(least[far] else count, count)
       }
     }
   }

@@ -49,7 +49,7 @@ pub simd fn Probe.each_hull(self, budget: Int, visit: fn(Bounds, Int) -> Int) ->
   for step in 0..3 {
     axis = (first + step) % 3
     if not @find_stops(axis, budget, edit stops) { return budget }
-    pairs = if @is_flat(axis) {
+    pairs = if @gauge.is_flat(axis) {
       0
     } else {
       stops[axis * 2].open.count_ones() * stops[axis * 2 + 1].open.count_ones()
@@ -73,14 +73,9 @@ pub simd fn Probe.each_hull(self, budget: Int, visit: fn(Bounds, Int) -> Int) ->
   limit
 }
 
-// Whether the hull is only one block thick on an axis, which leaves nothing to look for.
-inline fn Probe.is_flat(self, axis: AxisIndex) -> Bool {
-  @gauge.most[axis] == 1 and @gauge.hull.ends[axis * 2] + @gauge.hull.ends[axis * 2 + 1] == 0
-}
-
 // Sends a beam each way along an axis. Returns false if that rules the seed out.
 inline fn Probe.find_stops(self, axis: AxisIndex, budget: Int, edit stops: [Stops; 6]) -> Bool {
-  if @is_flat(axis) {
+  if @gauge.is_flat(axis) {
     for side in axis * 2..axis * 2 + 2 { (stops[side].open, stops[side].cheapest) = (1, 0) }
     return true
   }

@@ -8,6 +8,10 @@ import ./shell { Shell }
 import ./space { Vector, each_bit, outward }
 import ./survey { Survey }
 import ./hull
+import ./sheet
+
+// With a larger budget, a flat hull could lack all that it has in a beam.
+const most_for_flat_beams = 2
 
 // The survey has to have the blueprint's inks loaded.
 pub simd fn search(
@@ -19,13 +23,30 @@ pub simd fn search(
   edit closest: Closest,
 ) {
   for hull_index, gauge in gauges {
-    each_bit(gauge.likely_seeds(survey.nearby, closest.limit), seed => {
+    var seeds = gauge.likely_seeds(survey.glimpse, closest.limit)
+    if seeds != 0 and closest.limit > most_for_flat_beams and gauge.flat_axis is some(axis) {
+      seeds = 0
+      sheet.each_hull(
+        scene.grid,
+        gauge,
+        inks,
+        survey.view,
+        survey.at,
+        axis,
+        closest.limit,
+        (middle, misfits) => {
+          offer_all(scene, Shell { blueprint: id, hull_index, middle }, misfits, none, edit closest)
+        },
+      )
+    }
+
+    each_bit(seeds, seed => {
       probe =
         hull_search.probe_for(scene.grid, gauge, inks, survey.view, survey.at, hull.parts_of(seed))
-      offer_all(scene, probe, id, hull_index, none, edit closest)
+      follow(scene, probe, id, hull_index, none, 0, edit closest)
     })
 
-    gauge.each_likely_tip(survey, closest.limit, tip => {
+    gauge.each_likely_tip(survey, closest.limit, (tip, in_spur) => {
       var wall = survey.at, parts = [1; 3]
       wall[tip.side / 2] -= tip.depth * outward(tip.side)
       parts[tip.side / 2] = (tip.side & 1) * 2
@@ -35,24 +56,38 @@ pub simd fn search(
         and scene.machines.owner_of(scene.catalog, wall)?.placement.blueprint == id
       if is_owned { return }
       probe = hull_search.probe_for(scene.grid, gauge, inks, survey.view, wall, parts)
-      offer_all(scene, probe, id, hull_index, survey.at, edit closest)
+      follow(scene, probe, id, hull_index, survey.at, in_spur, edit closest)
     })
   }
 }
 
-fn offer_all(
+// Offers what a probe finds. If the block in question is in the spur, that has at least `in_spur`
+// misfits.
+fn follow(
   scene: Scene,
   probe: Probe,
   id: BlueprintId,
   hull_index: Size,
   spur_cell: Vector?,
+  in_spur: Int,
   edit closest: Closest,
 ) {
-  _ = probe.each_hull(closest.limit, (middle, misfits) => {
-    found = Shell { blueprint: id, hull_index, middle }
-    found.each_fit(scene.catalog, scene.grid, misfits, spur_cell, closest.limit, (fit, count) => {
-      closest.offer(scene, fit, count)
-      closest.limit
-    })
+  _ = probe.each_hull(closest.limit - in_spur, (middle, misfits) => {
+    offer_all(scene, Shell { blueprint: id, hull_index, middle }, misfits, spur_cell, edit closest)
+      - in_spur
+  })
+}
+
+// Offers a shell's placements, and returns the limit after that.
+fn offer_all(
+  scene: Scene,
+  found: Shell,
+  misfits: Int,
+  spur_cell: Vector?,
+  edit closest: Closest,
+) -> Int {
+  found.each_fit(scene.catalog, scene.grid, misfits, spur_cell, closest.limit, (fit, count) => {
+    closest.offer(scene, fit, count)
+    closest.limit
   })
 }

@@ -61,10 +61,12 @@ pub inline fn each_candidate(
 // Whether the nearest blocks leave room for a hull that has none of its blocks in the cube.
 inline fn may_surround(shape: Hulls, survey: Survey, budget: Int) -> Bool {
   if shape.floors[63] > budget { return false }
-  var nearby = [survey.nearby[0], 0, 0, 0]
+  var bare = survey.glimpse
   for ink in 1..4 {
-    if shape.gauges[0].is_block[ink] { nearby[ink] = u32.max_value() }
+    lacking = if shape.gauges[0].is_block[ink] { u64.max_value() } else { 0 }
+    bare.nearby[ink] = u32.wrap(lacking)
+    for axis in 0..3 { bare.sheets[axis][ink] = lacking }
   }
 
-  shape.tip_floor <= budget or shape.gauges.any(gauge => gauge.likely_seeds(nearby, budget) != 0)
+  shape.tip_floor <= budget or shape.gauges.any(gauge => gauge.likely_seeds(bare, budget) != 0)
 }

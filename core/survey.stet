@@ -3,7 +3,7 @@
 import ./atlas { View, address_part }
 import ./grid { ChunkId, Grid, Plane, Tiles, air_plane, in_columns }
 import ./inks { Ink, Inks, max_inks }
-import ./space { Vector, by_axis }
+import ./space { AxisIndex, Vector, by_axis }
 
 // A cube has the blocks from this far below its center on each axis.
 pub const cube_reach = 3
@@ -16,6 +16,18 @@ pub type Nearby = u32
 
 pub fn nearby_bit(offset: Vector) -> Nearby {
   u32(1) << (13 + offset[0] + 3 * offset[1] + 9 * offset[2])
+}
+
+// Returns a block's bit in the tile that cuts through the center of a cube, across an axis.
+pub fn sheet_bit(axis: AxisIndex, offset: Vector) -> u64 {
+  (row, column) = (offset[if axis == 2 { 1 } else { 2 }], offset[if axis == 0 { 1 } else { 0 }])
+  u64(1) << ((row + cube_reach) * 8 + column + cube_reach)
+}
+
+// The parts of the cubes that fit in a word, by ink. There are sheets across each axis.
+pub data Glimpse {
+  nearby: [Nearby; max_inks] = [0; max_inks],
+  sheets: [[u64; max_inks]; 3] = [[0; max_inks]; 3],
 }
 
 // The eight chunks that a cube is cut from.
@@ -67,7 +79,7 @@ pub type Survey {
   // These are by ink, and have the misfits of the planes that were last loaded.
   loaded: [u32; max_inks] = [u32.max_value(); max_inks],
   pub readonly cubes: [Cube; max_inks] = [[0; 8]; max_inks],
-  pub readonly nearby: [Nearby; max_inks] = [0; max_inks],
+  pub readonly glimpse: Glimpse = Glimpse {},
 }
 
 pub inline fn Survey.new(grid: Grid, view: View, at: Vector) -> Survey {
@@ -104,15 +116,35 @@ const within_reach = middle_of_cube(cube_reach)
 
 simd fn Survey.load_ink(edit self, grid: Grid, ink: Ink, plane: Plane) {
   cube = @source.misfits(grid, plane)
-  var squares = [u64(0); 8]
+  var nearby: u64 = 0, across_x: u64 = 0, across_y: u64 = 0
   for k in 0..8 {
-    squares[k] = ((cube[k] >> 18) & 0o7) | ((cube[k] >> 23) & 0o70) | ((cube[k] >> 28) & 0o700)
+    square = ((cube[k] >> 18) & 0o7) | ((cube[k] >> 23) & 0o70) | ((cube[k] >> 28) & 0o700)
+    nearby |= (square <<% (square_shifts[k] & 63)) & square_masks[k]
+  }
+
+  for k in 0..8 {
+    across_y |= ((cube[k] >> (8 * cube_reach)) & 0xff) <<% (8 * k)
+  }
+
+  for k in 0..8 {
+    // This folds one bit of each byte into the lowest byte.
+    column = (cube[k] >> cube_reach) & in_columns(1)
+    pairs = column | (column >> 7)
+    fours = pairs | (pairs >> 14)
+    across_x |= ((fours | (fours >> 28)) & 0xff) <<% (8 * k)
   }
 
   @loaded[ink] = plane.index
   @cubes[ink] = cube
-  @nearby[ink] = u32.wrap(squares[2] | (squares[3] <<% 9) | (squares[4] <<% 18))
+  @glimpse.nearby[ink] = u32.wrap(nearby)
+  @glimpse.sheets[0][ink] = across_x
+  @glimpse.sheets[1][ink] = across_y
+  @glimpse.sheets[2][ink] = cube[cube_reach]
 }
+
+// These put the middle of each of a cube's three middle tiles in its place among the nearby blocks.
+const square_shifts: [Int; 8] = [0, 0, 0, 9, 18, 0, 0, 0]
+const square_masks: [u64; 8] = [0, 0, 0o777, 0o777_000, 0o777_000_000, 0, 0, 0]
 
 // Returns the part of a cube that's within `reach` of its center on every axis.
 pub fn middle_of_cube(reach: Int) -> Cube {
@@ -129,4 +161,8 @@ pub inline fn Survey.count_fits(self, ink: Ink, part: Cube) -> Int {
   var count: u64 = 0
   for k in 0..8 { count +%= u64((part[k] & ~@cubes[ink][k]).count_ones()) }
   Int(count & 1023)
+}
+
+pub inline fn Survey.count_misfits(self, ink: Ink, part: Cube) -> Int {
+  part.sum(tile => tile.count_ones()) - @count_fits(ink, part)
 }

@@ -20,8 +20,14 @@ test "a survey agrees with the blocks, wherever the chunks' borders cut it" {
     for ink, set in sets {
       bit = (survey.cubes[ink][offset[2] + 3] >> ((offset[1] + 3) * 8 + offset[0] + 3)) & 1
       expect (bit == 0) == set.has(material)
+      for axis in 0..3 {
+        if offset[axis] != 0 { continue }
+        expect (survey.glimpse.sheets[axis][ink] & sheet_bit(axis, offset) == 0)
+          == set.has(material)
+      }
+
       if offset.all(n => n.abs() <= 1) {
-        expect (survey.nearby[ink] & nearby_bit(offset) == 0) == set.has(material)
+        expect (survey.glimpse.nearby[ink] & nearby_bit(offset) == 0) == set.has(material)
       }
     }
   })
