@@ -15,6 +15,7 @@ import ./core/near_miss
 import ./core/placement
 import ./core/roster { Roster }
 import ./core/search { Search }
+import ./core/shortlist { Shortlist }
 import ./core/space { vector_of }
 
 pub type Block = batch.Block
@@ -43,11 +44,18 @@ pub type Change = near_miss.Change
 pub const air: Material = blueprint.air
 
 // The blocks of a world that starts as air, and the machines that they form.
-pub type World { pub readonly catalog: Catalog, grid: Grid, roster: Roster, search: Search }
+pub type World {
+  pub readonly catalog: Catalog,
+  shortlist: Shortlist,
+  grid: Grid,
+  roster: Roster,
+  search: Search,
+}
 
 pub fn World.new(take blueprints: Catalog) -> World {
   blocks = catalog.empty_grid(blueprints)
-  World { catalog: blueprints, grid: blocks, roster: Roster.new(), search: Search.new() }
+  shortlist = Shortlist.new(blueprints)
+  World { catalog: blueprints, shortlist, grid: blocks, roster: Roster.new(), search: Search.new() }
 }
 
 pub fn World.get(self, at: Point) -> Material { @grid.get(vector_of(at)) }
@@ -109,7 +117,7 @@ fn World.write(edit self, point: Point, material: Material) {
   if previous == material { return }
 
   @roster.drop_spoiled(@catalog, at, material)
-  finder.report_new_matches(@catalog, @grid, edit @search, edit @roster, finder.Edit {
+  finder.report_new_matches(@catalog, @shortlist, @grid, edit @search, edit @roster, finder.Edit {
     at,
     previous,
     material,
@@ -144,5 +152,5 @@ fn World.scene(self) -> Scene {
 
 // Lists the near miss of each blueprint that has one, closest first.
 pub fn World.near_misses(self, at: Point, max_changes: Size) -> List<NearMiss> {
-  near_miss.of_all(@scene(), vector_of(at), max_changes)
+  near_miss.of_all(@scene(), @shortlist, vector_of(at), max_changes)
 }

@@ -4,6 +4,7 @@
 // gives the eight sectors that are nearest to a block, and after that a search of its surroundings
 // only has to index them.
 import ./space { AxisIndex, Bounds, Vector, by_axis }
+import ./views { View, Views }
 
 // A chunk that hasn't been given a number has this one.
 pub const unlisted: u32 = 0
@@ -28,11 +29,6 @@ pub inline fn each_chunk(box: Bounds, visit: fn(Vector)) {
   }
 }
 
-// The eight sectors that meet at a corner, by whether each of their coordinates is odd.
-pub type View { sectors: [u32; 8] }
-
-pub const empty_view = View { sectors: [0; 8] }
-
 // A chunk's place in any view that has it. It's the OR of a part for each axis.
 pub type Address = Int where 0 <= it < 4096
 
@@ -44,33 +40,30 @@ pub inline fn address_of(chunk: Vector) -> Address {
   address_part(0, chunk[0]) | address_part(1, chunk[1]) | address_part(2, chunk[2])
 }
 
-type Corner = (i32, i32, i32)
-
 // Sector 0 stands for all those that have no listed chunk.
 pub type Atlas {
-  views: Map<Corner, View>,
+  views: Views,
   sectors: List<[u32; 512]>,
   listed_counts: List<Int>,
   vacant: List<u32>,
 }
 
 pub fn Atlas.new() -> Atlas {
-  Atlas { views: Map(), sectors: [[unlisted; 512]], listed_counts: [0], vacant: [] }
+  Atlas { views: Views.new(), sectors: [[unlisted; 512]], listed_counts: [0], vacant: [] }
 }
 
 pub fn Atlas.is_empty(self) -> Bool { @views.is_empty() }
 
 // Returns the view around the blocks of a chunk.
-pub inline fn Atlas.view(self, chunk: Vector) -> View {
-  corner = (i32((chunk[0] + 4) >> 3), i32((chunk[1] + 4) >> 3), i32((chunk[2] + 4) >> 3))
-  @views.get(corner) else empty_view
+pub inline fn Atlas.view(self, chunk: Vector) -> read View {
+  @views.get([(chunk[0] + 4) >> 3, (chunk[1] + 4) >> 3, (chunk[2] + 4) >> 3])
 }
 
 pub inline fn Atlas.look_up(self, view: View, address: Address) -> u32 {
   @sectors[view.sectors[address >> 9]][address & 511]
 }
 
-pub fn Atlas.get(self, chunk: Vector) -> u32 { @look_up(@view(chunk), address_of(chunk)) }
+pub inline fn Atlas.get(self, chunk: Vector) -> u32 { @look_up(@view(chunk), address_of(chunk)) }
 
 // Visits each listed chunk that a box of blocks reaches, with its number.
 pub inline fn Atlas.each_listed(self, box: Bounds, visit: fn(Vector, u32)) {
@@ -84,17 +77,17 @@ pub inline fn Atlas.each_listed(self, box: Bounds, visit: fn(Vector, u32)) {
 
 // Visits every listed chunk, with its number.
 pub inline fn Atlas.each(self, visit: fn(Vector, u32)) {
-  for (x, y, z), view in @views {
+  @views.each((corner, view) => {
     // Each sector is taken from the view at its lowest corner.
-    low = [Int(x) * 8, Int(y) * 8, Int(z) * 8]
+    low = by_axis(axis => corner[axis] * 8)
     sector = view.sectors[address_of(low) >> 9]
-    if sector == 0 { continue }
+    if sector == 0 { return }
     for place, number in @sectors[sector] {
       if number != unlisted {
         visit(by_axis(axis => low[axis] + ((place >> (3 * axis)) & 7)), number)
       }
     }
-  }
+  })
 }
 
 // Lists a chunk that isn't listed.
@@ -127,10 +120,9 @@ pub fn Atlas.remove(edit self, chunk: Vector) {
 // Enters a chunk's sector in the views from its eight corners.
 fn Atlas.link(edit self, chunk: Vector, sector: u32) {
   low = by_axis(axis => chunk[axis] >> 3)
-  space.each_between(low, by_axis(axis => low[axis] + 1), at => {
-    corner = (i32(at[0]), i32(at[1]), i32(at[2]))
-    edit view = @views.get_or_insert(corner, empty_view)
+  space.each_between(low, by_axis(axis => low[axis] + 1), corner => {
+    var view = copy @views.get(corner)
     view.sectors[address_of(chunk) >> 9] = sector
-    if view.sectors == [0; 8] { _ = @views.swap_remove(corner) }
+    @views.set(corner, view)
   })
 }

@@ -4,6 +4,7 @@ import ./blueprint { Material, air }
 import ./cells { Cells, cell_index }
 import ./grid { Grid }
 import ./space { Point, Vector, vector_of }
+import ./views
 
 pub data Block { at: Point, material: Material }
 
@@ -12,7 +13,7 @@ pub type Batch { atlas: Atlas, chunks: List<(Vector, Cells)> }
 
 pub fn Batch.new(grid: Grid, blocks: [Block]) -> Batch {
   var batch = Batch { atlas: Atlas.new(), chunks: [] }
-  var next = 0, view = atlas.empty_view, center = [0; 3]
+  var next = 0, view = views.empty_view, center = [0; 3]
   while next < blocks.size {
     position = chunk_of(vector_of(blocks[next].at))
     var number = if atlas.is_in_view(position, center) {

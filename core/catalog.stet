@@ -39,14 +39,8 @@ pub data Entry {
 
 pub inline fn Entry.plane_of(self, symbol: u8) -> Plane { @planes[@key_indexes[symbol]] }
 
-// Up to 64 blueprints that have the same shape, each with the presence bits of its blocks.
-pub data Family { ids: List<BlueprintId>, presences: List<u64> }
-
-// Returns a bit for each member that has one of these presence bits.
-pub inline fn Family.members_in(self, presence: u64) -> u64 {
-  var members: u64 = 0
-  for n, own in @presences { members |= u64(own & presence != 0) << (n & 63) }
-  members
+pub fn Entry.inks(self) -> Inks? {
+  if @method is :small(_, inks) | :hulls(_, inks) { inks } else { none }
 }
 
 pub type Materials = Set<Material>
@@ -54,7 +48,6 @@ pub type Materials = Set<Material>
 pub type Catalog {
   internal entries: List<Entry> = [],
   internal planes: Planes,
-  internal families: List<Family> = [],
   // The materials of the blueprints that are found by growing.
   grown_from: Materials = Set(),
   internal solids: List<BlueprintId> = [],
@@ -71,7 +64,6 @@ pub fn Catalog.register(edit self, take drawing: Blueprint) -> BlueprintId fails
   @entries.push(entry)
 
   id = BlueprintId.at(@entries, @entries.size - 1)
-  @join_family(id)
   if @entries[id].method is :solid(_) { @solids.push(id) }
   for material in materials_in(@entries[id].drawing) {
     @users.grow_to(Int(material) + 1, [])
@@ -80,23 +72,6 @@ pub fn Catalog.register(edit self, take drawing: Blueprint) -> BlueprintId fails
   }
 
   id
-}
-
-fn Catalog.join_family(edit self, id: BlueprintId) {
-  entry = @entries[id]
-  presence = match entry.method {
-    :solid(shape) => shape.plane.presence_bit()
-    :small(_, inks) | :hulls(_, inks) => inks.presence
-    :growing(_) => 0
-  }
-
-  index = @families.find_where(family => {
-    family.ids.size < 64 and @entries[family.ids[0]].is_twin_of(entry.drawing, entry.inking)
-  }) else @families.size
-
-  @families.grow_to(index + 1, Family { ids: [], presences: [] })
-  @families[index].ids.push(id)
-  @families[index].presences.push(presence)
 }
 
 fn Catalog.entry_for(edit self, take drawing: Blueprint) -> Entry {
@@ -123,7 +98,7 @@ fn Catalog.entry_for(edit self, take drawing: Blueprint) -> Entry {
   Entry { drawing, patterns, inking, method, is_block, key_indexes, planes }
 }
 
-fn Entry.is_twin_of(self, other: Blueprint, inking: Inking?) -> Bool {
+pub fn Entry.is_twin_of(self, other: Blueprint, inking: Inking?) -> Bool {
   (@drawing.upright, @drawing.mirrors) == (other.upright, other.mirrors)
     and @drawing.layers == other.layers
     and @drawing.stretches == other.stretches

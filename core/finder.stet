@@ -13,7 +13,7 @@ import ./small { Small }
 import ./space { Bounds, Vector, each_bit }
 import ./survey { Survey }
 import ./hull
-import ./shortlist
+import ./shortlist { Shortlist }
 
 // A block that has just changed.
 pub data Edit { at: Vector, previous: Material, material: Material }
@@ -22,6 +22,7 @@ pub data Edit { at: Vector, previous: Material, material: Material }
 // block.
 pub simd fn report_new_matches(
   catalog: Catalog,
+  shortlist: Shortlist,
   grid: Grid,
   edit search: Search,
   edit roster: Roster,

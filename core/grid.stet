@@ -3,7 +3,8 @@
 // Beside each block's material, a chunk has a bit plane for each set of materials that a blueprint
 // asks for. A plane is kept three times over, cut across each axis into tiles of 8x8 bits, so that
 // one word tests up to 64 blocks of a wall that faces any way.
-import ./atlas { Address, Atlas, View, address_of, chunk_of, unlisted }
+import ./atlas { Address, Atlas, address_of, chunk_of, unlisted }
+import ./views { View }
 import ./blueprint { Material, air }
 import ./cells { Cells, cell_index }
 import ./space { AxisIndex, Bounds, Vector, by_axis }
@@ -96,7 +97,7 @@ pub type ChunkId = u32
 
 pub type Grid {
   marking: Marking,
-  plane_count: u32,
+  plane_count: Int where 1 <= it < 1 << 31,
   atlas: Atlas,
   // These are by chunk. `presence` sums up the planes that have marks there.
   cells: List<Cells>,
@@ -111,7 +112,7 @@ pub type Grid {
 pub fn Grid.new(planes: Planes) -> Grid {
   Grid {
     marking: marking_for(planes),
-    plane_count: u32(planes.by_set.size),
+    plane_count: planes.by_set.size,
     atlas: Atlas.new(),
     cells: [:uniform(air)],
     presence: [0],
@@ -278,7 +279,7 @@ pub simd fn Grid.replace_chunk(edit self, position: Vector, take cells: Cells) {
 }
 
 fn Grid.clear_pages(edit self, chunk: ChunkId) {
-  for place in @place_of(chunk, 0)..@place_of(chunk, @plane_count) {
+  for place in @place_of(chunk, 0)..@place_of(chunk, u32(@plane_count)) {
     id = replace(edit @page_ids[place], blank_page)
     if id > full_page { @vacant_pages.push(id) }
   }
@@ -338,7 +339,7 @@ fn Grid.own_page(edit self, chunk: ChunkId, plane_index: u32, page: Page) -> u32
 fn Grid.free_page(edit self, chunk: ChunkId, plane_index: u32) {
   id = replace(edit @page_ids[@place_of(chunk, plane_index)], blank_page)
   @vacant_pages.push(id)
-  for sharer in (plane_index & 63)..@plane_count by 64 {
+  for sharer in (plane_index & 63)..u32(@plane_count) by 64 {
     if @page_ids[@place_of(chunk, sharer)] != blank_page { return }
   }
 
@@ -349,7 +350,7 @@ fn Grid.add_chunk(edit self, position: Vector) -> ChunkId {
   chunk = @vacant_chunks.pop() else u32(@cells.size)
   @cells.grow_to(Int(chunk) + 1, :uniform(air))
   @presence.grow_to(Int(chunk) + 1, 0)
-  @page_ids.grow_to(@place_of(chunk, @plane_count), blank_page)
+  @page_ids.grow_to(@place_of(chunk, u32(@plane_count)), blank_page)
   @atlas.add(position, chunk)
   chunk
 }

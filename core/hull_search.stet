@@ -4,7 +4,8 @@
 // cross that beam, so only a few distances are left for each. Then every cross-section that two of
 // the axes allow is run along the third, where the count is exact. Both kinds of pass test eight
 // slices at a time.
-import ./atlas { View, address_part }
+import ./atlas { address_part }
+import ./views { View }
 import ./gauge { Gauge, Stencil, no_ink }
 import ./grid { Grid, bits_between, column_axis, in_columns, in_rows, row_axis }
 import ./hull { Part, part_index }

@@ -12,7 +12,7 @@ import ./survey { Survey }
 import ./near_solid
 import ./atlas
 import ./near_hull
-import ./shortlist
+import ./shortlist { Shortlist }
 
 // A cell that holds `found`, and needs one of the materials in `any_of`, in the legend's order.
 pub data Change { at: Point, symbol: u8, found: Material, any_of: List<Material> }
@@ -38,7 +38,12 @@ pub fn of_blueprint(scene: Scene, id: BlueprintId, at: Vector, max_changes: Size
 }
 
 // Lists every blueprint's near miss, closest first.
-pub simd fn of_all(scene: Scene, at: Vector, max_changes: Size) -> List<NearMiss> {
+pub simd fn of_all(
+  scene: Scene,
+  shortlist: Shortlist,
+  at: Vector,
+  max_changes: Size,
+) -> List<NearMiss> {
   var survey = Survey.new(scene.grid, scene.grid.view(at), at), misses = List<NearMiss>()
   shortlist.each_candidate(scene.catalog, scene.grid, edit survey, max_changes, (id, loaded) => {
     if search_for(scene, loaded, id, max_changes) is some(miss) { misses.push(miss) }

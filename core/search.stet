@@ -3,7 +3,8 @@
 // It doesn't try sizes and offsets one by one. It grows a box outward from that block, a slice at a
 // time, and tests each new face against the bit planes. The pattern says which slices can come
 // next, so the sizes that a face rules out are never tried, and the others share their work.
-import ./atlas { View, address_of, view_reach }
+import ./atlas { address_of, view_reach }
+import ./views { View }
 import ./grid { Grid, column_axis, in_columns, in_rows, row_axis }
 import ./plan { Plan }
 import ./sieve { Anchor }
@@ -21,7 +22,7 @@ data Move {
 // This is scratch space, which one search leaves ready for the next.
 pub type Search {
   start: Vector = [0; 3],
-  view: View = atlas.empty_view,
+  view: View = views.empty_view,
   axes: [AxisIndex; 3] = [0, 1, 2],
   // For each side, its coordinate and its slice. The slice is outside the track once it has ended.
   edges: [Int; 6] = [0; 6],

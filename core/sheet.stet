@@ -3,7 +3,8 @@
 // A flat hull has only three blocks in a beam, so beams rule out little then. This copies the whole
 // sheet into rows of bits. It first bounds what each column must lack, and then counts exactly, row
 // by row, between each pair of columns that's left.
-import ./atlas { View, address_part }
+import ./atlas { address_part }
+import ./views { View }
 import ./gauge { Gauge, no_ink }
 import ./grid { Grid, column_axis, row_axis }
 import ./hull { Part, part_index }

@@ -1,14 +1,65 @@
 // Picks out the few blueprints that are worth a search around a position.
-import ./catalog { BlueprintId, Catalog, Family, Hulls }
+import ./catalog { BlueprintId, Catalog, Hulls }
 import ./grid { Grid }
 import ./horizon { Horizon }
 import ./space { each_bit }
 import ./survey { Survey }
-import ./solid
+
+// The blueprints of a group that have one shape, and one of them that stands for the rest.
+data Family { sample: BlueprintId, members: u64 }
+
+// Up to 64 blueprints, each with a bit in a word, and the presence bits of each one's blocks.
+data Group { ids: List<BlueprintId>, presences: [u64; 64], families: List<Family> }
+
+pub type Shortlist { groups: List<Group> }
+
+pub fn Shortlist.new(catalog: Catalog) -> Shortlist {
+  // Those with the same materials go together, so that they can share a survey's cubes.
+  ids = catalog.ids().sorted_by(id => catalog.entries[id].inks()?.planes[1].index else 0)
+  Shortlist { groups: ids.chunks(64).map(part => group_of(catalog, part)) }
+}
+
+fn group_of(catalog: Catalog, ids: [BlueprintId]) -> Group {
+  var group = Group { ids: copy ids, presences: [0; 64], families: [] }
+  for n, id in ids {
+    entry = catalog.entries[id]
+    group.presences[n] = if entry.method is :solid(shape) {
+      shape.plane.presence_bit()
+    } else {
+      entry.inks()?.presence else 0
+    }
+
+    if edit group.families.first_where(
+      family => catalog.entries[family.sample].is_twin_of(entry.drawing, entry.inking)
+    ) is some(family) {
+      family.members |= u64(1) << n
+    } else {
+      group.families.push(Family { sample: id, members: u64(1) << n })
+    }
+  }
+
+  group
+}
+
+// Returns the members that have one of these presence bits.
+inline fn Group.members_in(self, presence: u64) -> u64 {
+  var members: u64 = 0
+  for row in 0..8 {
+    var found: u64 = 0
+    for k in 0..8 {
+      found |= if @presences[row * 8 + k] & presence != 0 { u64(1) << k } else { 0 }
+    }
+
+    members |= found <<% (row * 8)
+  }
+
+  members
+}
 
 // Visits the blueprints that may have a placement with a cell at the survey's center, at most
 // `budget` misfits and some block that's there. The survey then has that blueprint's inks loaded.
-pub inline fn each_candidate(
+pub inline fn Shortlist.each_candidate(
+  self,
   catalog: Catalog,
   grid: Grid,
   edit survey: Survey,
@@ -17,43 +68,34 @@ pub inline fn each_candidate(
 ) {
   survey.load_air(grid)
   var horizon: Horizon? = none
-  for family in catalog.families {
-    // Most members have no block anywhere near, and what's left of the test is the same for them
-    // all.
-    first = catalog.entries[family.ids[0]].method
-    from_afar = match first {
-      :solid(shape) => shape.may_be_unseen(budget)
-      :small(_, _) => false
-      :hulls(shape, _) => may_surround(shape.value, survey, budget)
-      :growing(_) => true
+  for group in @groups {
+    // Most have no block anywhere near, and what's left of the test is much the same for a family.
+    var from_afar: u64 = 0
+    for family in group.families {
+      match catalog.entries[family.sample].method {
+        :solid(shape) => if shape.may_be_unseen(budget) { from_afar |= family.members }
+        :small(_, _) => {}
+        :hulls(shape, _) => if may_surround(shape.value, survey, budget) {
+          seen = horizon else Horizon.new(grid, survey.view, survey.at)
+          horizon = seen
+          each_bit(family.members, n => {
+            from_afar |= u64(shape.value.floors[seen.sides_with(group.presences[n])] <= budget) << n
+          })
+        }
+        :growing(_) => from_afar |= family.members
+      }
     }
 
-    var reachable: u64 = 0
-    if from_afar and first is :hulls(shape, _) {
-      seen = horizon else Horizon.new(grid, survey.view, survey.at)
-      horizon = seen
-      for n, presence in family.presences {
-        reachable |= u64(shape.value.floors[seen.sides_with(presence)] <= budget) << n
-      }
-    } else if from_afar {
-      reachable = solid.span(0, family.ids.size - 1)
-    }
-
-    each_bit(reachable | family.members_in(survey.presence), n => {
-      id = family.ids[n]
-      is_worthwhile = match catalog.entries[id].method {
-        :small(shape, inks) => {
-          survey.load(grid, inks)
-          shape.value.may_fit(survey, budget)
-        }
-        :hulls(_, inks) => {
-          survey.load(grid, inks)
-          (reachable >> n) & 1 == 1 or survey.has_block_of(inks)
-        }
-        :solid(_) | :growing(_) => true
+    each_bit(from_afar | group.members_in(survey.presence), n => {
+      id = group.ids[n]
+      method = catalog.entries[id].method
+      if method is :small(_, inks) | :hulls(_, inks) {
+        survey.load(grid, inks)
+        if (from_afar >> n) & 1 == 0 and not survey.has_block_of(inks) { return }
       }
 
-      if is_worthwhile { visit(id, survey) }
+      if method is :small(shape, _) and not shape.value.may_fit(survey, budget) { return }
+      visit(id, survey)
     })
   }
 }

@@ -1,6 +1,7 @@
 // A look at the 8x8x8 blocks around a position, which all the blueprints share. It's enough to rule
 // nearly all of them out.
-import ./atlas { View, address_part }
+import ./atlas { address_part }
+import ./views { View }
 import ./grid { ChunkId, Grid, Plane, Tiles, air_plane, in_columns }
 import ./inks { Ink, Inks, max_inks }
 import ./space { AxisIndex, Vector, by_axis }
@@ -115,7 +116,8 @@ pub inline fn Survey.has_block_of(self, inks: Inks) -> Bool {
 const within_reach = middle_of_cube(cube_reach)
 
 simd fn Survey.load_ink(edit self, grid: Grid, ink: Ink, plane: Plane) {
-  cube = @source.misfits(grid, plane)
+  is_absent = @presence & plane.presence_bit() == 0
+  cube = if is_absent { [plane.inversion(); 8] } else { @source.misfits(grid, plane) }
   var nearby: u64 = 0, across_x: u64 = 0, across_y: u64 = 0
   for k in 0..8 {
     square = ((cube[k] >> 18) & 0o7) | ((cube[k] >> 23) & 0o70) | ((cube[k] >> 28) & 0o700)
