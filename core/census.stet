@@ -87,8 +87,7 @@ simd fn report_hulls(
   edit roster: Roster,
 ) {
   all_parts = List.filled_by(27, parts_of)
-  anchor =
-    all_parts.first_where(parts => gauge.has_block_in(parts)) else panic("a hull has a block")
+  anchor = gauge.anchor
   corner = by_axis(axis => if anchor[axis] == 2 { 2 } else { 0 })
 
   // The middle goes first, since air there rules out the ground.

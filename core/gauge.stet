@@ -38,6 +38,10 @@ pub data Gauge {
   inks: [u8; 27],
   // By ink.
   is_block: [Bool; max_inks],
+  // One of the parts that are blocks, and how many there are, by the axes on which they're the
+  // middle.
+  anchor: Vector = [0; 3],
+  block_parts: [Int; 8] = [0; 8],
   // The lengths of the middle, over all the fittings.
   least: Vector,
   most: Vector,
@@ -64,19 +68,19 @@ pub inline fn Gauge.has_block_in(self, parts: Vector) -> Bool {
   ink != no_ink and @is_block[ink]
 }
 
-pub fn gauge_for(take hull: Hull, inking: Inking) -> Gauge {
+pub fn gauge_for(take shape: Hull, inking: Inking) -> Gauge {
   var inks = [u8(no_ink); 27]
-  for index, symbol in hull.symbols { inks[index] = u8(inking.ink_of(symbol) else no_ink) }
+  for index, symbol in shape.symbols { inks[index] = u8(inking.ink_of(symbol) else no_ink) }
 
   var least = [run.max_length; 3], most = [1; 3]
-  for fitting in hull.fittings {
+  for fitting in shape.fittings {
     for axis, middle in fitting.middles {
       (least[axis], most[axis]) = (min(least[axis], middle.least), max(most[axis], middle.most))
     }
   }
 
   var gauge = Gauge {
-    hull,
+    hull: shape,
     inks,
     is_block: inking.is_block,
     least,
@@ -84,6 +88,13 @@ pub fn gauge_for(take hull: Hull, inking: Inking) -> Gauge {
     looks: [],
     stencils: [],
     tips: [],
+  }
+
+  for index in reverse 0..27 {
+    parts = hull.parts_of(index)
+    if not gauge.has_block_in(parts) { continue }
+    gauge.anchor = parts
+    gauge.block_parts[(parts[0] & 1) + 2 * (parts[1] & 1) + 4 * (parts[2] & 1)] += 1
   }
 
   gauge.looks = gauge.all_looks()

@@ -165,8 +165,8 @@ pub inline fn Grid.has_marks(self, chunk: ChunkId, plane: Plane) -> Bool {
 
 // Returns a bit for each of a chunk's coordinates on one axis that's from `low` to `high`.
 pub inline fn bits_between(chunk: Int, low: Int, high: Int) -> u8 {
-  u8.wrap((1 << (high + 1 - chunk * 8).clamp(0, 8)) - 1)
-    & u8.wrap(0xff << (low - chunk * 8).clamp(0, 8))
+  (first, end) = ((low - chunk * 8).clamp(0, 8), (high + 1 - chunk * 8).clamp(0, 8))
+  u8.wrap(((1 << end) - 1) & (0xff << first))
 }
 
 // Returns the tile that has these columns in every row.

@@ -1,9 +1,27 @@
 // Keeps items that each cover a box of the world, and finds them by where they are.
 import ./atlas { Atlas, chunk_of, each_chunk, unlisted }
+import ./grid { bits_between }
 import ./space { Bounds, Vector }
 
 // Names an item until it's removed. After that it may name another.
 pub type Slot = u32
+
+// A byte for each axis, with a bit for each of a chunk's coordinates that a box has. The last byte
+// has a bit for each axis on which the box starts in this chunk.
+type Footprint = u32
+
+inline fn footprint_of(box: Bounds, chunk: Vector) -> Footprint {
+  var bits: Footprint = 0
+  for axis in 0..3 {
+    bits |= u32(bits_between(chunk[axis], box.low[axis], box.high[axis])) << (8 * axis)
+    bits |= u32(box.low[axis] >> 3 == chunk[axis]) << (24 + axis)
+  }
+
+  bits
+}
+
+// With its footprint here, an item that's out of the way needn't be looked at.
+data Listing { slot: Slot, footprint: Footprint }
 
 pub type Shelf<T: Owned> {
   items: List<T?> = [],
@@ -11,7 +29,7 @@ pub type Shelf<T: Owned> {
   vacant: List<Slot> = [],
   // The atlas gives each chunk a list of the items that reach into it.
   atlas: Atlas,
-  lists: List<List<Slot>>,
+  lists: List<List<Listing>>,
   vacant_lists: List<u32> = [],
 }
 
@@ -49,7 +67,7 @@ pub fn Shelf.add(edit self, bounds: Bounds, take item: T) -> Slot {
       @atlas.add(chunk, list)
     }
 
-    @lists[list].push(slot)
+    @lists[list].push(Listing { slot, footprint: footprint_of(bounds, chunk) })
   })
 
   slot
@@ -58,7 +76,10 @@ pub fn Shelf.add(edit self, bounds: Bounds, take item: T) -> Slot {
 pub fn Shelf.remove(edit self, slot: Slot) -> T {
   each_chunk(@bounds[slot], chunk => {
     list = @atlas.get(chunk)
-    @lists[list].swap_remove(@lists[list].find(slot) else panic("an item is in its chunks' lists"))
+    @lists[list].swap_remove(
+      @lists[list].find_where(listing => listing.slot == slot)
+        else panic("an item is in its chunks' lists")
+    )
     if @lists[list].is_empty() {
       @vacant_lists.push(list)
       @atlas.remove(chunk)
@@ -71,17 +92,20 @@ pub fn Shelf.remove(edit self, slot: Slot) -> T {
 
 // Visits the items whose boxes have a position.
 pub inline fn Shelf.each_at(self, at: Vector, visit: fn(Slot)) {
-  for slot in @lists[@atlas.get(chunk_of(at))] {
-    if @bounds[slot].has(at) { visit(slot) }
+  bits = (u32(1) << (at[0] & 7)) | (u32(1 << 8) << (at[1] & 7)) | (u32(1 << 16) << (at[2] & 7))
+  for listing in @lists[@atlas.get(chunk_of(at))] {
+    if listing.footprint & bits == bits { visit(listing.slot) }
   }
 }
 
 // Visits the items whose boxes meet this one, each in the first chunk that they have in common.
 pub inline fn Shelf.each_meeting(self, box: Bounds, visit: fn(Slot)) {
   @atlas.each_listed(box, (chunk, list) => {
-    for slot in @lists[list] {
-      common = @bounds[slot].common_with(box)
-      if not common.is_empty() and chunk_of(common.low) == chunk { visit(slot) }
+    own = footprint_of(box, chunk)
+    for listing in @lists[list] {
+      common = listing.footprint & own
+      meets = (common & 0xff != 0) & (common & 0xff00 != 0) & (common & 0xff_0000 != 0)
+      if meets & ((listing.footprint | own) >> 24 == 0b111) { visit(listing.slot) }
     }
   })
 }

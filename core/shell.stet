@@ -28,6 +28,12 @@ fn Shell.body(self, gauge: Gauge) -> Bounds {
   }
 }
 
+fn Shell.some_block(self, gauge: Gauge) -> Vector {
+  by_axis(
+    axis => [@middle.low[axis] - 1, @middle.low[axis], @middle.high[axis] + 1][gauge.anchor[axis]]
+  )
+}
+
 // Returns the box that has all the placements, or none if no pattern allows the shell's size.
 pub fn Shell.reach(self, catalog: Catalog) -> Bounds? {
   gauge = @gauge(catalog)
@@ -46,9 +52,12 @@ pub fn Shell.reach(self, catalog: Catalog) -> Bounds? {
 
 // Returns the best placement that matches, and outranks every machine that has one of its blocks.
 pub fn Shell.best_match(self, catalog: Catalog, grid: Grid, machines: Machines) -> Fit? {
+  // They all have the hull's blocks, so a machine that has one of those has to be beaten first.
+  holder = machines.owner_of(catalog, @some_block(@gauge(catalog)))
   var best: Fit? = none
   _ = @each_fit(catalog, grid, 0, none, 0, (fit, _) => {
     if best is some(other) and not fit.beats(other) { return 0 }
+    if holder is some(machine) and not fit.outranks(machine.placement) { return 0 }
     if not space.whole_world.contains(fit.bounds) { return 0 }
     if not machines.has_rival_of(catalog, fit, machine => not fit.outranks(machine)) { best = fit }
     0
@@ -82,13 +91,11 @@ pub fn Shell.effect_of(self, catalog: Catalog, at: Vector, material: Material) -
 }
 
 fn Shell.block_count(self, gauge: Gauge) -> Int {
+  (width, height, depth) = (@middle.length(0), @middle.length(1), @middle.length(2))
   var count = 0
-  for z, depth in [1, @middle.length(2), 1] {
-    for y, height in [1, @middle.length(1), 1] {
-      for x, width in [1, @middle.length(0), 1] {
-        if gauge.has_block_in([x, y, z]) { count += width * height * depth }
-      }
-    }
+  for stretched, parts in gauge.block_parts {
+    count += parts * [1, width][stretched & 1] * [1, height][(stretched >> 1) & 1]
+      * [1, depth][stretched >> 2]
   }
 
   count
