@@ -16,7 +16,7 @@ pub type BlueprintId = index of Catalog.entries
 
 // The common shapes each have a quick search of their own. Any blueprint can be found by growing.
 pub type Method =
-  | solid(Solid)
+  | solid(Solid, Inks)
   | small(Frozen<Small>, Inks)
   | hulls(Frozen<Hulls>, Inks)
   | growing(Growing)
@@ -39,8 +39,10 @@ pub data Entry {
 
 pub inline fn Entry.plane_of(self, symbol: u8) -> Plane { @planes[@key_indexes[symbol]] }
 
+pub inline fn Entry.is_solid(self) -> Bool { @method is :solid(_, _) }
+
 pub fn Entry.inks(self) -> Inks? {
-  if @method is :small(_, inks) | :hulls(_, inks) { inks } else { none }
+  if @method is :solid(_, inks) | :small(_, inks) | :hulls(_, inks) { inks } else { none }
 }
 
 pub type Materials = Set<Material>
@@ -64,7 +66,7 @@ pub fn Catalog.register(edit self, take drawing: Blueprint) -> BlueprintId fails
   @entries.push(entry)
 
   id = BlueprintId.at(@entries, @entries.size - 1)
-  if @entries[id].method is :solid(_) { @solids.push(id) }
+  if @entries[id].method is :solid(_, _) { @solids.push(id) }
   for material in materials_in(@entries[id].drawing) {
     @users.grow_to(Int(material) + 1, [])
     @users[material].push(id)
@@ -111,8 +113,8 @@ fn method_for(
   inked: (Inks, Inking)?,
   edit planes: Planes,
 ) -> Method {
-  if solid.solid_of(drawing, patterns, edit planes) is some(shape) { return :solid(shape) }
   if inked is some((inks, inking)) {
+    if solid.solid_of(drawing, patterns, edit planes) is some(shape) { return :solid(shape, inks) }
     if small.small_of(patterns, inking) is some(shape) { return :small(Frozen.of(shape), inks) }
     if hull.hulls_of(patterns, inking) is some(hulls) {
       gauges = hulls.map(found => gauge.gauge_for(found, inking))

@@ -29,7 +29,7 @@ pub fn report_all(catalog: Catalog, grid: Grid, edit roster: Roster) {
 
   for id in catalog.ids() {
     match catalog.entries[id].method {
-      :solid(shape) => for (low, _) in by_bit[shape.plane.index & 63] {
+      :solid(shape, _) => for (low, _) in by_bit[shape.plane.index & 63] {
         roster.add_hunt(Hunt {
           blueprint: id,
           focus: Bounds { low, high: by_axis(axis => low[axis] + 7) },

@@ -36,14 +36,17 @@ pub simd fn report_new_matches(
   // Nearly every blueprint has a use for air, but few are anywhere near.
   if change.material == blueprint.air {
     return shortlist.each_candidate(catalog, grid, edit survey, 0, (id, loaded) => {
-      if catalog.entries[id].method is not :solid(_) {
+      if catalog.entries[id].method is not :solid(_, _) {
         report(catalog, grid, loaded, edit search, edit roster, id, change)
       }
     })
   }
 
   for id in users {
-    if catalog.entries[id].method is :small(_, inks) | :hulls(_, inks) { survey.load(grid, inks) }
+    if catalog.entries[id].method is :solid(_, inks) | :small(_, inks) | :hulls(_, inks) {
+      survey.load(grid, inks)
+    }
+
     report(catalog, grid, survey, edit search, edit roster, id, change)
   }
 }
@@ -58,8 +61,16 @@ inline fn report(
   change: Edit,
 ) {
   match catalog.entries[id].method {
-    :solid(_) =>
-      roster.add_hunt(Hunt { blueprint: id, focus: Bounds { low: change.at, high: change.at } })
+    :solid(shape, _) => {
+      patterns = shape.likely_matches(survey)
+      if patterns != 0 {
+        roster.add_hunt(Hunt {
+          blueprint: id,
+          focus: Bounds { low: change.at, high: change.at },
+          patterns,
+        })
+      }
+    }
     :small(shape, _) => if shape.value.may_fit(survey, 0) {
       report_small(catalog, survey, id, shape.value, edit roster)
     }

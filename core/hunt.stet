@@ -7,8 +7,9 @@ import ./run { Runs }
 import ./solid { Solid, Window, max_focus }
 import ./space { Bounds, by_axis }
 
-// The matches of a solid blueprint that meet a focus of up to `max_focus` blocks each way.
-pub data Hunt { blueprint: BlueprintId, focus: Bounds }
+// The matches of a solid blueprint that meet a focus of up to `max_focus` blocks each way. There's
+// a bit in `patterns` for each that may have any.
+pub data Hunt { blueprint: BlueprintId, focus: Bounds, patterns: u64 = u64.max_value() }
 
 // Covers a box with hunts.
 pub fn each_hunt(blueprint: BlueprintId, box: Bounds, visit: fn(Hunt)) {
@@ -32,10 +33,10 @@ pub fn Hunt.best_match(
   edit window: Window,
   ceiling: Rank?,
 ) -> Fit? {
-  :solid(shape) = catalog.entries[@blueprint].method else panic("only solids are hunted")
+  :solid(shape, _) = catalog.entries[@blueprint].method else panic("only solids are hunted")
   var best: Fit? = none
   for pattern_index, runs in shape.patterns {
-    if not @has_room(grid, shape, runs) { continue }
+    if (@patterns >> pattern_index) & 1 == 0 or not @has_room(grid, shape, runs) { continue }
     around = solid.surroundings(runs, @focus)
     window.cover(around, solid.thinnest_axis(runs))
     window.load(grid, shape.plane)
@@ -51,11 +52,12 @@ pub fn Hunt.best_match(
 
     // A machine that keeps one match out would keep all the worse ones out too.
     while @largest(catalog, window, pattern_index, runs, best) is some(found) {
-      leave_out(catalog, machines, edit window, around, machine => not found.outranks(machine))
-      if window.has_all(found.bounds) {
+      if not machines.has_rival_of(catalog, found, machine => not found.outranks(machine)) {
         best = found
         break
       }
+
+      leave_out(catalog, machines, edit window, around, machine => not found.outranks(machine))
     }
   }
 
@@ -64,6 +66,7 @@ pub fn Hunt.best_match(
 
 // A quick test that rules out a pattern that would have to stand up from a flat floor.
 fn Hunt.has_room(self, grid: Grid, shape: Solid, runs: Runs) -> Bool {
+  if @patterns != u64.max_value() { return true }
   for axis in 0..3 {
     if runs[axis].least < 2 or @focus.length(axis) > 1 { continue }
     var before = @focus, after = @focus
@@ -89,7 +92,7 @@ fn leave_out(
 ) {
   machines.each_meeting(around, (_, machine) => {
     if not counts(machine) { return }
-    if catalog.entries[machine.blueprint].method is :solid(_) {
+    if catalog.entries[machine.blueprint].method is :solid(_, _) {
       window.set_box(machine.bounds(), false)
     } else {
       window.clear_where(machine.bounds(), at => machine.has_block_at(catalog, at))

@@ -54,9 +54,15 @@ pub fn Machines.has_rival_of(
   fit: Fit,
   counts: fn(Placement) -> Bool,
 ) -> Bool {
-  var may_have = false
-  @each_meeting(fit.bounds, (_, rival) => may_have = may_have or counts(rival))
-  may_have and @has_rival(catalog, fit.placement(catalog), counts)
+  is_solid = catalog.entries[fit.rank.blueprint].is_solid()
+  var may_have = false, has = false
+  @each_meeting(fit.bounds, (_, rival) => {
+    if not counts(rival) { return }
+    may_have = true
+    has |= is_solid and catalog.entries[rival.blueprint].is_solid()
+  })
+
+  has or (may_have and @has_rival(catalog, fit.placement(catalog), counts))
 }
 
 pub fn Machines.owner_of(self, catalog: Catalog, at: Vector) -> read Machine? {

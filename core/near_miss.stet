@@ -30,7 +30,7 @@ fn is_closer(misfits: Int, placement: Placement, other_misfits: Int, other: Plac
 
 pub fn of_blueprint(scene: Scene, id: BlueprintId, at: Vector, max_changes: Size) -> NearMiss? {
   var survey = Survey.new(scene.grid, scene.grid.view(at), at)
-  if scene.catalog.entries[id].method is :small(_, inks) | :hulls(_, inks) {
+  if scene.catalog.entries[id].method is :solid(_, inks) | :small(_, inks) | :hulls(_, inks) {
     survey.load(scene.grid, inks)
   }
 
@@ -87,7 +87,7 @@ fn search_for(scene: Scene, survey: Survey, id: BlueprintId, max_changes: Size) 
 fn closest_within(scene: Scene, survey: Survey, id: BlueprintId, budget: Int) -> (Placement, Int)? {
   var found = Closest.new(budget)
   match scene.catalog.entries[id].method {
-    :solid(shape) => near_solid.search(scene, id, shape, survey.at, edit found)
+    :solid(shape, _) => near_solid.search(scene, survey, id, shape, edit found)
     :small(shape, _) => shape.value.each_fit(
       survey,
       scene.catalog.base_rank(id),

@@ -5,24 +5,25 @@ import ./grid { column_axis, row_axis }
 import ./placement { Fit, Rank }
 import ./run { Run, Runs }
 import ./solid { Solid, Window, span }
-import ./space { Bounds, Vector, by_axis }
+import ./space { Bounds, Vector }
+import ./survey { Survey }
 
 // This is more than any window has blocks.
 const out_of_the_question = 1 << 20
 
-pub fn search(scene: Scene, id: BlueprintId, shape: Solid, at: Vector, edit closest: Closest) {
+// The survey has to have the blueprint's ink loaded.
+pub simd fn search(
+  scene: Scene,
+  survey: Survey,
+  id: BlueprintId,
+  shape: Solid,
+  edit closest: Closest,
+) {
+  at = survey.at
   focus = Bounds { low: at, high: at }
   var present = Window.new(), taken = Window.new()
   for pattern_index, runs in shape.patterns {
-    // Every placement has one of the smallest size inside it.
-    nearest = Bounds {
-      low: by_axis(axis => at[axis] - runs[axis].least + 1),
-      high: by_axis(axis => at[axis] + runs[axis].least - 1),
-    }
-
-    least_volume = runs[0].least * runs[1].least * runs[2].least
-    if least_volume - scene.grid.count_marks(nearest, shape.plane) > closest.limit { continue }
-
+    if not shape.may_fit(pattern_index, survey, closest.limit) { continue }
     around = solid.surroundings(runs, focus)
     present.cover(around, solid.thinnest_axis(runs))
     present.load(scene.grid, shape.plane)

@@ -122,6 +122,7 @@ internal inline fn Placement.bounds(self) -> Bounds {
 // Returns the symbol at a position in the placement's box.
 fn Placement.symbol_at(self, catalog: Catalog, at: Vector) -> u8 {
   pattern = catalog.entries[@blueprint].patterns[@pattern_index]
+  if pattern.symbols.size == 1 { return pattern.symbols[0] }
   var cell = vector_of(@low)
   for axis, track in pattern.tracks { cell[axis] = track.slice_at(@repeats, at[axis] - cell[axis]) }
   pattern.symbol_at(cell)

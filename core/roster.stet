@@ -100,6 +100,8 @@ pub fn Roster.drop_spoiled(edit self, catalog: Catalog, at: Vector, material: Ma
 // Forms and displaces machines until the priority holds again, and reports what's changed since the
 // last call. All the broken machines come before the formed ones.
 pub fn Roster.settle(edit self, catalog: Catalog, grid: Grid) -> List<Event> {
+  if @added.is_empty() and @hunts.is_empty() and @damaged.is_empty() { return [] }
+
   var events = List<Event>(), formed = List<Event>()
   while @added.pop() is some(slot) {
     if @kept.has(slot) { @bid_with(catalog, grid, slot) }
@@ -115,6 +117,7 @@ pub fn Roster.settle(edit self, catalog: Catalog, grid: Grid) -> List<Event> {
   // machine forms only to be displaced in the same call.
   while @bids.pop(is_better) is some(bid) {
     (rank, first_displaced) = (bid.placement.rank(), events.size)
+    (box, is_solid) = (bid.placement.bounds(), catalog.entries[rank.blueprint].is_solid())
     wins = @list_losers(catalog, bid.placement)
     if wins {
       for slot in @slots { events.push(:broken(@machines.break_up(slot), :displaced)) }
@@ -123,14 +126,19 @@ pub fn Roster.settle(edit self, catalog: Catalog, grid: Grid) -> List<Event> {
     }
 
     match bid.source {
-      :hunt(hunt) => @go_on(catalog, grid, hunt, if wins { rank } else { none })
+      :hunt(hunt) if not wins => @go_on(catalog, grid, hunt, none)
+      :hunt(hunt) => if not box.contains(hunt.focus) { @go_on(catalog, grid, hunt, rank) }
       :kept(slot) => if not wins and @kept.item(slot) is :shell(_) {
         @bid_with(catalog, grid, slot)
       }
     }
 
+    // A machine that's swallowed whole by a solid one leaves no block free.
     for event in events[first_displaced..] {
-      if event is :broken(machine, _) { @reopen(catalog, grid, machine.placement) }
+      if event is :broken(machine, _)
+          and not (is_solid and box.contains(machine.placement.bounds())) {
+        @reopen(catalog, grid, machine.placement)
+      }
     }
   }
 
@@ -162,7 +170,7 @@ fn Roster.reopen(edit self, catalog: Catalog, grid: Grid, broken: Placement) {
 
   while @slots.pop() is some(slot) { @bid_with(catalog, grid, slot) }
   for id in catalog.solids {
-    :solid(shape) = catalog.entries[id].method else panic("these are the solids")
+    :solid(shape, _) = catalog.entries[id].method else panic("these are the solids")
     if grid.count_marks(broken.bounds(), shape.plane) == 0 { continue }
     hunt.each_hunt(id, broken.bounds(), part => @go_on(catalog, grid, part, broken.rank()))
   }

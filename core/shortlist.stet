@@ -23,12 +23,7 @@ fn group_of(catalog: Catalog, ids: [BlueprintId]) -> Group {
   var group = Group { ids: copy ids, presences: [0; 64], families: [] }
   for n, id in ids {
     entry = catalog.entries[id]
-    group.presences[n] = if entry.method is :solid(shape) {
-      shape.plane.presence_bit()
-    } else {
-      entry.inks()?.presence else 0
-    }
-
+    group.presences[n] = entry.inks()?.presence else 0
     if edit group.families.first_where(
       family => catalog.entries[family.sample].is_twin_of(entry.drawing, entry.inking)
     ) is some(family) {
@@ -73,7 +68,7 @@ pub inline fn Shortlist.each_candidate(
     var from_afar: u64 = 0
     for family in group.families {
       match catalog.entries[family.sample].method {
-        :solid(shape) => if shape.may_be_unseen(budget) { from_afar |= family.members }
+        :solid(shape, _) => if shape.may_be_unseen(budget) { from_afar |= family.members }
         :small(_, _) => {}
         :hulls(shape, _) => if may_surround(shape.value, survey, budget) {
           seen = horizon else Horizon.new(grid, survey.view, survey.at)
@@ -89,7 +84,7 @@ pub inline fn Shortlist.each_candidate(
     each_bit(from_afar | group.members_in(survey.presence), n => {
       id = group.ids[n]
       method = catalog.entries[id].method
-      if method is :small(_, inks) | :hulls(_, inks) {
+      if method is :solid(_, inks) | :small(_, inks) | :hulls(_, inks) {
         survey.load(grid, inks)
         if (from_afar >> n) & 1 == 0 and not survey.has_block_of(inks) { return }
       }

@@ -45,7 +45,14 @@ pub fn small_of(patterns: [Pattern], inking: Inking) -> Small? {
 
   space.each_between([0; 3], [longest - 1; 3], cell => room |= bit_of(cell))
   sizes = patterns.map(pattern => by_axis(axis => pattern.tracks[axis].slice_count))
-  Small { masks, sizes, longest, room, reach: survey.middle_of_cube(longest - 1), block_counts }
+  Small {
+    masks,
+    sizes,
+    longest,
+    room,
+    reach: survey.middle_of_cube([longest - 1; 3]),
+    block_counts,
+  }
 }
 
 // Whether the survey has enough of the blueprint's blocks for a placement that has any.

@@ -7,11 +7,60 @@ import ./blueprint { Blueprint }
 import ./grid { Grid, Plane, Planes, column_axis, row_axis }
 import ./pattern { Pattern }
 import ./run { PackedRepeats, Runs }
-import ./survey { cube_reach }
+import ./survey { Cube, Survey, cube_reach }
 import ./space { AxisIndex, Bounds, Vector, by_axis }
 
 // `patterns` has the lengths that each pattern allows on each axis.
-pub data Solid { plane: Plane, patterns: List<Runs> }
+pub data Solid { plane: Plane, patterns: List<Runs>, kernels: List<Kernel> }
+
+// Every placement of a pattern has a box of this size that has the block in question and lies in a
+// survey's cube. `room` is the part of the cube that such a box may reach.
+data Kernel { size: Vector, room: Cube }
+
+fn kernel_of(runs: Runs) -> Kernel {
+  size = by_axis(axis => min(runs[axis].least, cube_reach + 1))
+  Kernel { size, room: survey.middle_of_cube(by_axis(axis => size[axis] - 1)) }
+}
+
+fn Kernel.volume(self) -> Int { @size[0] * @size[1] * @size[2] }
+
+// The ink of a solid's blocks.
+const solid_ink = 1
+
+// Whether a pattern may have no more than `budget` misfits, going by a survey that has it loaded.
+pub inline fn Solid.may_fit(self, pattern_index: Size, survey: Survey, budget: Int) -> Bool {
+  kernel = @kernels[pattern_index]
+  kernel.volume() - survey.count_fits(solid_ink, kernel.room) <= budget
+}
+
+// Returns a bit for each pattern that has a whole kernel at a survey's center.
+pub inline fn Solid.likely_matches(self, survey: Survey) -> u64 {
+  var likely: u64 = 0
+  for index, kernel in @kernels {
+    if not @may_fit(index, survey, 0) { continue }
+
+    // This wears the blocks down to those that are the low corner of a whole kernel.
+    var corners = [u64(0); 8], found: u64 = 0
+    for k in 0..8 { corners[k] = kernel.room[k] & ~survey.cubes[solid_ink][k] }
+    for _ in 1..kernel.size[0] {
+      for k in 0..8 { corners[k] &= corners[k] >> 1 }
+    }
+
+    for _ in 1..kernel.size[1] {
+      for k in 0..8 { corners[k] &= corners[k] >> 8 }
+    }
+
+    for front in cube_reach + 1 - kernel.size[2]..=cube_reach {
+      var common = u64.max_value()
+      for tile in corners[front..front + kernel.size[2]] { common &= tile }
+      found |= common
+    }
+
+    likely |= u64(found != 0) << index
+  }
+
+  likely
+}
 
 pub fn solid_of(drawing: Blueprint, patterns: [Pattern], edit planes: Planes) -> Solid? {
   symbol = patterns[0].symbols[0]
@@ -24,16 +73,16 @@ pub fn solid_of(drawing: Blueprint, patterns: [Pattern], edit planes: Planes) ->
     runs.push([try x, try y, try z])
   }
 
-  Solid { plane: planes.plane_for(try blueprint.materials_for(drawing, symbol)), patterns: runs }
+  Solid {
+    plane: planes.plane_for(try blueprint.materials_for(drawing, symbol)),
+    kernels: runs.map(kernel_of),
+    patterns: runs,
+  }
 }
 
 // Whether a placement can be within budget and have some block that's there, when a survey's cube
 // has none.
-pub fn Solid.may_be_unseen(self, budget: Int) -> Bool {
-  var in_cube = 1
-  for run in @patterns[0] { in_cube *= min(run.least, cube_reach + 1) }
-  in_cube <= budget
-}
+pub fn Solid.may_be_unseen(self, budget: Int) -> Bool { @kernels[0].volume() <= budget }
 
 pub fn repeats_for(runs: Runs, box: Bounds) -> PackedRepeats {
   runs[0].repeats_for(box.length(0))
@@ -154,12 +203,6 @@ pub fn Window.clear_where(edit self, box: Bounds, passes: fn(Vector) -> Bool) {
   })
 
   @rows = rows
-}
-
-pub fn Window.has_all(self, box: Bounds) -> Bool {
-  var lacking: u64 = 0
-  @each_row(box, (index, bits) => lacking |= bits & ~@rows[index])
-  lacking == 0
 }
 
 // Visits boxes of set bits that meet the focus and have lengths that the runs allow. Those include

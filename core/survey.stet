@@ -113,7 +113,7 @@ pub inline fn Survey.has_block_of(self, inks: Inks) -> Bool {
   found != 0
 }
 
-const within_reach = middle_of_cube(cube_reach)
+const within_reach = middle_of_cube([cube_reach; 3])
 
 simd fn Survey.load_ink(edit self, grid: Grid, ink: Ink, plane: Plane) {
   is_absent = @presence & plane.presence_bit() == 0
@@ -148,12 +148,14 @@ simd fn Survey.load_ink(edit self, grid: Grid, ink: Ink, plane: Plane) {
 const square_shifts: [Int; 8] = [0, 0, 0, 9, 18, 0, 0, 0]
 const square_masks: [u64; 8] = [0, 0, 0o777, 0o777_000, 0o777_000_000, 0, 0, 0]
 
-// Returns the part of a cube that's within `reach` of its center on every axis.
-pub fn middle_of_cube(reach: Int) -> Cube {
+// Returns the part of a cube that's within `reach` of its center on each axis.
+pub fn middle_of_cube(reach: Vector) -> Cube {
   var cube = [u64(0); 8]
-  space.each_between([cube_reach - reach; 3], [cube_reach + reach; 3], at => {
-    cube[at[2]] |= u64(1) << (at[1] * 8 + at[0])
-  })
+  space.each_between(
+    by_axis(axis => cube_reach - reach[axis]),
+    by_axis(axis => cube_reach + reach[axis]),
+    at => { cube[at[2]] |= u64(1) << (at[1] * 8 + at[0]) },
+  )
 
   cube
 }
