@@ -76,6 +76,7 @@ inline fn report(
     }
     :hulls(shape, inks) => for hull_index, gauge in shape.value.gauges {
       each_bit(gauge.likely_seeds(survey.glimpse, 0), seed => {
+        if not gauge.has_likely_nest(survey, seed, 0) { return }
         probe =
           hull_search.probe_for(grid, gauge, inks, survey.view, change.at, hull.parts_of(seed))
         report_shells(catalog, probe, id, hull_index, edit roster)

@@ -6,7 +6,7 @@ import ./grid { column_axis, row_axis }
 import ./hull { Hull, Part, part_index }
 import ./inks { Inking, max_inks }
 import ./space { AxisIndex, Side, Vector, by_axis, each_bit, outward }
-import ./survey { Cube, Glimpse, Nearby, Survey, cube_reach, nearby_bit, sheet_bit }
+import ./survey { Cube, Glimpse, Nearby, Survey, cube_reach, nearby_bit, size_of_part, sheet_bit }
 import ./run
 
 // A bit for each seed, by part index.
@@ -18,8 +18,9 @@ pub const no_ink = max_inks
 // Sixteen of the ways that the 3x3x3 blocks around a cell can look, and the seed for each.
 data Looks { by_ink: [[Nearby; 16]; max_inks] = [[0; 16]; max_inks], seeds: [Seeds; 16] = [0; 16] }
 
-// Eight of the ways that the 7x7 blocks around a cell of a flat hull can look.
-data SheetLooks { by_ink: [[u64; 8]; max_inks] = [[0; 8]; max_inks] }
+// Eight of the ways that the 7x7 blocks around a cell of a flat hull can look, and the fewest
+// blocks that any of them has. A list of these has the fewest first.
+data SheetLooks { least_blocks: Int, by_ink: [[u64; 8]; max_inks] = [[0; 8]; max_inks] }
 
 // What a slice is sure to ask of the 3x3 blocks in line with a seed, in the corner of a tile.
 // `any_block` has those that need one ink or another, depending on the size, but always a block.
@@ -27,6 +28,9 @@ pub data Stencil { by_ink: [u64; max_inks] = [0; max_inks], any_block: u64 = 0 }
 
 // By the slice's part.
 pub type Stencils = [Stencil; 3]
+
+// What's sure to be asked of the 3x3x3 blocks around a seed, as parts of a survey's cube.
+data Nest { by_ink: [Cube; max_inks] = [[0; 8]; max_inks], any_block: Cube = [0; 8] }
 
 // The block in question as a spur's cell, `depth` blocks out from a side. The cubes have what's
 // sure to be asked of the spur's blocks and of the wall under it.
@@ -51,6 +55,8 @@ pub data Gauge {
   sheet_looks: List<List<SheetLooks>> = [],
   // By axis, by the seed's parts on the columns' axis and then on the rows'.
   stencils: List<Stencils>,
+  // If it isn't flat, these are by seed.
+  nests: List<Nest> = [],
   tips: List<Tip>,
 }
 
@@ -105,6 +111,10 @@ pub fn gauge_for(take shape: Hull, inking: Inking) -> Gauge {
 
   gauge.stencils =
     List.filled_by(27, n => by_axis(part => gauge.stencil(n / 9, n % 3, n / 3 % 3, part)))
+  if gauge.flat_axis is none {
+    gauge.nests = List.filled_by(27, seed => gauge.nest(hull.parts_of(seed)))
+  }
+
   gauge.tips = gauge.all_tips(inking)
   gauge
 }
@@ -195,9 +205,10 @@ fn Gauge.all_sheet_looks(self, flat: AxisIndex) -> List<List<SheetLooks>> {
   var by_seed = List.filled(27, List<[u64; max_inks]>())
   reach = by_axis(axis => if axis == flat { 0 } else { cube_reach })
   @each_look(reach, offset => sheet_bit(flat, offset), (seed, masks) => by_seed[seed].push(masks))
+  for edit all in by_seed { all.sort_by(masks => @blocks_among(masks).count_ones()) }
   by_seed.map(all => List.filled_by(all.size.ceil_div(8), group => {
     // The last group is filled up with repeats.
-    var looks = SheetLooks {}
+    var looks = SheetLooks { least_blocks: @blocks_among(all[group * 8]).count_ones() }
     for k in 0..8 {
       for ink, mask in all[(group * 8 + k) % all.size] { looks.by_ink[ink][k] = mask }
     }
@@ -213,24 +224,32 @@ fn Gauge.parts_beside(self, axis: AxisIndex, seed: Part, offset: Int) -> List<In
   if seed != 1 and @least[axis] >= 2 { [1] } else { [1, end] }
 }
 
-fn Gauge.stencil(self, axis: AxisIndex, column_seed: Part, row_seed: Part, part: Part) -> Stencil {
-  var stencil = Stencil {}, parts: Vector = [part; 3]
-  for row in 0..3 {
-    for column in 0..3 {
-      var inks = List<u8>()
-      for row_part in @parts_beside(row_axis(axis), row_seed, row - 1) {
-        for column_part in @parts_beside(column_axis(axis), column_seed, column - 1) {
-          (parts[row_axis(axis)], parts[column_axis(axis)]) = (row_part, column_part)
-          inks.push_unique(@inks[part_index(parts)])
-        }
-      }
+// What's sure to be asked of a block.
+type Demand = nothing | ink(Int) | any_block
 
+// Returns that for a block that may be in any of these parts, on each axis.
+fn Gauge.demand_on(self, choices: [List<Int>; 3]) -> Demand {
+  var inks = List<u8>()
+  space.each_between([0; 3], by_axis(axis => choices[axis].size - 1), choice => {
+    inks.push_unique(@inks[part_index(by_axis(axis => choices[axis][choice[axis]]))])
+  })
+
+  if inks.has(no_ink) { return :nothing }
+  if inks.size == 1 { return :ink(inks[0]) }
+  if inks.all(ink => @is_block[ink]) { :any_block } else { :nothing }
+}
+
+fn Gauge.stencil(self, axis: AxisIndex, column_seed: Part, row_seed: Part, part: Part) -> Stencil {
+  var stencil = Stencil {}, choices = by_axis(_ => List.filled(1, Int(part)))
+  for row in 0..3 {
+    choices[row_axis(axis)] = @parts_beside(row_axis(axis), row_seed, row - 1)
+    for column in 0..3 {
+      choices[column_axis(axis)] = @parts_beside(column_axis(axis), column_seed, column - 1)
       bit = u64(1) << (row * 8 + column)
-      if inks.has(no_ink) { continue }
-      if inks.size == 1 {
-        stencil.by_ink[inks[0]] |= bit
-      } else if inks.all(ink => @is_block[ink]) {
-        stencil.any_block |= bit
+      match @demand_on(choices) {
+        :nothing => {}
+        :ink(ink) => stencil.by_ink[ink] |= bit
+        :any_block => stencil.any_block |= bit
       }
     }
   }
@@ -238,11 +257,30 @@ fn Gauge.stencil(self, axis: AxisIndex, column_seed: Part, row_seed: Part, part:
   stencil
 }
 
+fn Gauge.nest(self, seed: Vector) -> Nest {
+  var nest = Nest {}
+  space.each_between([-1; 3], [1; 3], offset => {
+    [x, y, z] = by_axis(axis => cube_reach + 1 - seed[axis] + offset[axis])
+    bit = u64(1) << (y * 8 + x)
+    match @demand_on(by_axis(axis => @parts_beside(axis, seed[axis], offset[axis]))) {
+      :nothing => {}
+      :ink(ink) => nest.by_ink[ink][z] |= bit
+      :any_block => nest.any_block[z] |= bit
+    }
+  })
+
+  nest
+}
+
 // Returns the cells of a stencil that are sure to be blocks.
 pub fn Gauge.blocks_in(self, stencil: Stencil) -> u64 {
-  var blocks = stencil.any_block
-  for ink in 0..max_inks {
-    if @is_block[ink] { blocks |= stencil.by_ink[ink] }
+  stencil.any_block | @blocks_among(stencil.by_ink)
+}
+
+fn Gauge.blocks_among(self, by_ink: [u64; max_inks]) -> u64 {
+  var blocks: u64 = 0
+  for ink, mask in by_ink {
+    if @is_block[ink] { blocks |= mask }
   }
 
   blocks
@@ -304,13 +342,28 @@ pub inline fn Gauge.likely_seeds(self, glimpse: Glimpse, budget: Int) -> Seeds {
     }
   }
 
-  var seeds: Seeds = 0
+  var any: u32 = 0, seeds: Seeds = 0
+  for k in 0..16 {
+    any |= if passing[k] != 0 { u32(1) << k } else { 0 }
+  }
+
+  if any == 0 { return 0 }
   for k in 0..16 { seeds |= passing[k] }
 
   // A flat hull has few cells among those, so it's held against the whole sheet too.
   if @flat_axis is some(axis) {
+    var blocks: u64 = 0
+    for ink in 1..max_inks {
+      blocks |= if @is_block[ink] { ~glimpse.sheets[axis][ink] } else { 0 }
+    }
+
     each_bit(seeds, seed => {
-      if not has_look_within(@sheet_looks[seed], glimpse.sheets[axis], budget) {
+      if not has_look_within(
+        @sheet_looks[seed],
+        glimpse.sheets[axis],
+        blocks.count_ones(),
+        budget,
+      ) {
         seeds ^= u32(1) << seed
       }
     })
@@ -319,9 +372,39 @@ pub inline fn Gauge.likely_seeds(self, glimpse: Glimpse, budget: Int) -> Seeds {
   seeds
 }
 
-inline fn has_look_within(all: [SheetLooks], sheets: [u64; max_inks], budget: Int) -> Bool {
+// Whether a seed may be in budget, going by the blocks around it. At an edge or a corner, that's a
+// lot more than the blocks around the survey's center say.
+pub inline fn Gauge.has_likely_nest(self, survey: Survey, seed: Int, budget: Int) -> Bool {
+  nest = @nests.get(seed) else return true
+  var wrong = @blockless(survey)
+  for k in 0..8 { wrong[k] &= nest.any_block[k] }
+  for ink in 0..max_inks {
+    for k in 0..8 { wrong[k] |= nest.by_ink[ink][k] & survey.cubes[ink][k] }
+  }
+
+  size_of_part(wrong) <= budget
+}
+
+// Returns the part of a survey's cube that has none of the hull's blocks.
+inline fn Gauge.blockless(self, survey: Survey) -> Cube {
+  var cube = [u64.max_value(); 8]
+  for ink in 1..max_inks {
+    is_open = u64(@is_block[ink]) -% 1
+    for k in 0..8 { cube[k] &= survey.cubes[ink][k] | is_open }
+  }
+
+  cube
+}
+
+inline fn has_look_within(
+  all: [SheetLooks],
+  sheets: [u64; max_inks],
+  block_count: Int,
+  budget: Int,
+) -> Bool {
   var fewest = [u64(64); 8], passing: u64 = 0
   for looks in all {
+    if looks.least_blocks - block_count > budget { break }
     for k in 0..8 {
       wrong = (looks.by_ink[0][k] & sheets[0])
         | (looks.by_ink[1][k] & sheets[1])
@@ -342,21 +425,22 @@ inline fn has_look_within(all: [SheetLooks], sheets: [u64; max_inks], budget: In
 // of those are in the spur.
 pub inline fn Gauge.each_likely_tip(self, survey: Survey, budget: Int, visit: fn(Tip, Int)) {
   if @tips.is_empty() { return }
-  var no_block = [u64.max_value(); 8]
-  for ink in 1..max_inks {
-    if @is_block[ink] {
-      for k in 0..8 { no_block[k] &= survey.cubes[ink][k] }
-    }
-  }
+  no_block = @blockless(survey)
 
-  for tip in @tips {
-    var count: u64 = 0
-    for k in 0..8 {
-      count +%= u64(
-        ((tip.column[k] & survey.cubes[tip.ink][k]) | (tip.wall[k] & no_block[k])).count_ones()
-      )
+  // Adding up a row is slow, so the counts of 16 tips are added at once. Each is at most 12.
+  for group in @tips.chunks(16) {
+    var counts = [u64(0); 8], sums: u64 = 0
+    for tip in reverse group {
+      for k in 0..8 {
+        wrong = (tip.column[k] & survey.cubes[tip.ink][k]) | (tip.wall[k] & no_block[k])
+        counts[k] = (counts[k] <<% 4) | u64(wrong.count_ones())
+      }
     }
 
-    if count <= u64(budget) { visit(tip, survey.count_misfits(tip.ink, tip.column)) }
+    for k in 0..8 { sums +%= counts[k] }
+    for tip in group {
+      if sums & 15 <= u64(budget) { visit(tip, survey.count_misfits(tip.ink, tip.column)) }
+      sums >>= 4
+    }
   }
 }

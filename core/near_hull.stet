@@ -41,6 +41,7 @@ pub simd fn search(
     }
 
     each_bit(seeds, seed => {
+      if not gauge.has_likely_nest(survey, seed, closest.limit) { return }
       probe =
         hull_search.probe_for(scene.grid, gauge, inks, survey.view, survey.at, hull.parts_of(seed))
       follow(scene, probe, id, hull_index, none, 0, edit closest)

@@ -95,13 +95,14 @@ pub simd fn Small.each_fit(
     for y in 0..@longest {
       for x in 0..@longest {
         var windows = [u64(0); max_inks], lacking = 0
-        for ink in 1..max_inks {
+        for ink in reverse 0..max_inks {
+          if lacking > limit { break }
+          if @masks[0].by_ink[ink][0] == 0 { continue }
           windows[ink] = window_of(survey.cubes[ink], [x, y, z])
           lacking += max(@block_counts[ink] - (@room & ~windows[ink]).count_ones(), 0)
         }
 
         if lacking > limit { continue }
-        windows[0] = window_of(survey.cubes[0], [x, y, z])
         low = by_axis(axis => survey.at[axis] - [x, y, z][axis])
         for group, masks in @masks {
           counts = masks.misfits_in(windows)

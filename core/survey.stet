@@ -50,7 +50,7 @@ pub inline fn chunks_from(grid: Grid, view: View, corner: Vector) -> Source {
 pub inline fn Source.misfits(self, grid: Grid, plane: Plane) -> Cube {
   (x, y, z) = (@corner[0] & 7, (@corner[1] & 7) * 8, @corner[2] & 7)
   from_west = in_columns(u8(0xff) >> x)
-  var layers = [u64(0); 16]
+  var layers = [[u64(0); 8]; 2]
   for half in 0..2 {
     (a, b) = (grid.marks(@chunks[half * 4], plane, 2), grid.marks(@chunks[half * 4 + 1], plane, 2))
     (c, d) =
@@ -62,13 +62,29 @@ pub inline fn Source.misfits(self, grid: Grid, plane: Plane) -> Cube {
     }
 
     for k in 0..8 {
-      layers[half * 8 + k] = (lower[k] >> y) | ((upper[k] <<% 1) <<% (63 - y))
+      layers[half][k] = (lower[k] >> y) | ((upper[k] <<% 1) <<% (63 - y))
     }
   }
 
-  var cube = [u64(0); 8]
-  for k in 0..8 { cube[k] = layers[z + k] ^ plane.inversion() }
-  cube
+  // The cube's tiles are picked first and turned into place after, which keeps them in a register.
+  var cube = [u64(0); 8], turned = [u64(0); 8]
+  for k in 0..8 {
+    cube[k] = (if k >= z { layers[0][k] } else { layers[1][k] }) ^ plane.inversion()
+  }
+
+  for k in 0..8 {
+    turned[k] = if z & 1 != 0 { cube[(k + 1) & 7] } else { cube[k] }
+  }
+
+  for k in 0..8 {
+    cube[k] = if z & 2 != 0 { turned[(k + 2) & 7] } else { turned[k] }
+  }
+
+  for k in 0..8 {
+    turned[k] = if z & 4 != 0 { cube[(k + 4) & 7] } else { cube[k] }
+  }
+
+  turned
 }
 
 pub type Survey {
@@ -93,8 +109,21 @@ pub inline fn Survey.new(grid: Grid, view: View, at: Vector) -> Survey {
 // Readies the cubes for a blueprint. Those of one tier mostly use the same ones.
 pub inline fn Survey.load(edit self, grid: Grid, inks: Inks) {
   for ink in 0..inks.count {
-    if @loaded[ink] != inks.planes[ink].index { @load_ink(grid, ink, inks.planes[ink]) }
+    plane = inks.planes[ink]
+    if @loaded[ink] == plane.index { continue }
+    if @presence & plane.presence_bit() == 0 {
+      @load_blank(ink, plane)
+    } else {
+      @load_ink(grid, ink, plane)
+    }
   }
+}
+
+inline fn Survey.load_blank(edit self, ink: Ink, plane: Plane) {
+  @loaded[ink] = plane.index
+  @cubes[ink] = [plane.inversion(); 8]
+  @glimpse.nearby[ink] = u32.wrap(plane.inversion())
+  for axis in 0..3 { @glimpse.sheets[axis][ink] = plane.inversion() }
 }
 
 pub inline fn Survey.load_air(edit self, grid: Grid) { @load_ink(grid, 0, air_plane) }
@@ -116,8 +145,7 @@ pub inline fn Survey.has_block_of(self, inks: Inks) -> Bool {
 const within_reach = middle_of_cube([cube_reach; 3])
 
 simd fn Survey.load_ink(edit self, grid: Grid, ink: Ink, plane: Plane) {
-  is_absent = @presence & plane.presence_bit() == 0
-  cube = if is_absent { [plane.inversion(); 8] } else { @source.misfits(grid, plane) }
+  cube = @source.misfits(grid, plane)
   var nearby: u64 = 0, across_x: u64 = 0, across_y: u64 = 0
   for k in 0..8 {
     square = ((cube[k] >> 18) & 0o7) | ((cube[k] >> 23) & 0o70) | ((cube[k] >> 28) & 0o700)
@@ -160,13 +188,22 @@ pub fn middle_of_cube(reach: Vector) -> Cube {
   cube
 }
 
-// Counts the blocks in a part of the cube that an ink allows.
-pub inline fn Survey.count_fits(self, ink: Ink, part: Cube) -> Int {
+// Counts the blocks in a part of a cube.
+pub inline fn size_of_part(part: Cube) -> Int {
   var count: u64 = 0
-  for k in 0..8 { count +%= u64((part[k] & ~@cubes[ink][k]).count_ones()) }
+  for k in 0..8 { count +%= u64(part[k].count_ones()) }
   Int(count & 1023)
 }
 
+// Counts those that an ink allows.
+pub inline fn Survey.count_fits(self, ink: Ink, part: Cube) -> Int {
+  var fits = part
+  for k in 0..8 { fits[k] &= ~@cubes[ink][k] }
+  size_of_part(fits)
+}
+
 pub inline fn Survey.count_misfits(self, ink: Ink, part: Cube) -> Int {
-  part.sum(tile => tile.count_ones()) - @count_fits(ink, part)
+  var wrong = part
+  for k in 0..8 { wrong[k] &= @cubes[ink][k] }
+  size_of_part(wrong)
 }
