@@ -4,6 +4,7 @@ import ./gauge { Gauge }
 import ./grid { Grid, Plane, Planes, air_plane }
 import ./horizon { Floors }
 import ./inks { Inking, Inks }
+import ./looks { Looks }
 import ./pattern { Pattern }
 import ./placement { Rank }
 import ./route { Route }
@@ -21,7 +22,8 @@ pub type Method =
   | hulls(Frozen<Hulls>, Inks)
   | growing(Growing)
 
-pub data Hulls { gauges: List<Gauge>, floors: Floors, tip_floor: Int }
+// There are looks for each gauge.
+pub data Hulls { gauges: List<Gauge>, looks: List<Looks>, floors: Floors, tip_floor: Int }
 
 pub data Growing { routes: List<Route>, sieve: Sieve }
 
@@ -119,7 +121,10 @@ fn method_for(
     if hull.hulls_of(patterns, inking) is some(hulls) {
       gauges = hulls.map(found => gauge.gauge_for(found, inking))
       (floors, tip_floor) = (horizon.floors_for(gauges), horizon.tip_floor(gauges))
-      return :hulls(Frozen.of(Hulls { gauges, floors, tip_floor }), inks)
+      return :hulls(
+        Frozen.of(Hulls { gauges, looks: gauges.map(Looks.new), floors, tip_floor }),
+        inks,
+      )
     }
   }
 

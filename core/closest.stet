@@ -18,7 +18,7 @@ pub inline fn Closest.may_want(self, misfits: Int, block_count: Int) -> Bool {
   0 < misfits <= @limit and (misfits < @limit or block_count >= (@best?.rank.block_count else 0))
 }
 
-pub inline fn Closest.offer(edit self, scene: Scene, fit: Fit, misfits: Int) {
+pub fn Closest.offer(edit self, scene: Scene, fit: Fit, misfits: Int) {
   if not 0 < misfits <= @limit { return }
   if misfits == @limit and @best is some(other) and not fit.beats(other) { return }
   if is_available(scene, fit) { (@best, @limit) = (fit, misfits) }

@@ -51,7 +51,7 @@ pub simd fn report_new_matches(
   }
 }
 
-inline fn report(
+simd fn report(
   catalog: Catalog,
   grid: Grid,
   survey: Survey,
@@ -75,7 +75,7 @@ inline fn report(
       report_small(catalog, survey, id, shape.value, edit roster)
     }
     :hulls(shape, inks) => for hull_index, gauge in shape.value.gauges {
-      each_bit(gauge.likely_seeds(survey.glimpse, 0), seed => {
+      each_bit(shape.value.looks[hull_index].likely_seeds(survey.glimpse, 0), seed => {
         if not gauge.has_likely_nest(survey, seed, 0) { return }
         probe =
           hull_search.probe_for(grid, gauge, inks, survey.view, change.at, hull.parts_of(seed))

@@ -5,8 +5,8 @@
 import ./grid { column_axis, row_axis }
 import ./hull { Hull, Part, part_index }
 import ./inks { Inking, max_inks }
-import ./space { AxisIndex, Side, Vector, by_axis, each_bit, outward }
-import ./survey { Cube, Glimpse, Nearby, Survey, cube_reach, nearby_bit, size_of_part, sheet_bit }
+import ./space { AxisIndex, Side, Vector, by_axis, outward }
+import ./survey { Cube, Survey, cube_reach, size_of_part }
 import ./run
 
 // A bit for each seed, by part index.
@@ -14,13 +14,6 @@ pub type Seeds = u32
 
 // Stands for the ink of a part that asks nothing.
 pub const no_ink = max_inks
-
-// Sixteen of the ways that the 3x3x3 blocks around a cell can look, and the seed for each.
-data Looks { by_ink: [[Nearby; 16]; max_inks] = [[0; 16]; max_inks], seeds: [Seeds; 16] = [0; 16] }
-
-// Eight of the ways that the 7x7 blocks around a cell of a flat hull can look, and the fewest
-// blocks that any of them has. A list of these has the fewest first.
-data SheetLooks { least_blocks: Int, by_ink: [[u64; 8]; max_inks] = [[0; 8]; max_inks] }
 
 // What a slice is sure to ask of the 3x3 blocks in line with a seed, in the corner of a tile.
 // `any_block` has those that need one ink or another, depending on the size, but always a block.
@@ -49,10 +42,8 @@ pub data Gauge {
   // The lengths of the middle, over all the fittings.
   least: Vector,
   most: Vector,
-  looks: List<Looks>,
-  // If the hull is one block thick on an axis, these are by seed.
+  // An axis on which the hull is only one block thick.
   flat_axis: AxisIndex? = none,
-  sheet_looks: List<List<SheetLooks>> = [],
   // By axis, by the seed's parts on the columns' axis and then on the rows'.
   stencils: List<Stencils>,
   // If it isn't flat, these are by seed.
@@ -91,7 +82,6 @@ pub fn gauge_for(take shape: Hull, inking: Inking) -> Gauge {
     is_block: inking.is_block,
     least,
     most,
-    looks: [],
     stencils: [],
     tips: [],
   }
@@ -103,10 +93,8 @@ pub fn gauge_for(take shape: Hull, inking: Inking) -> Gauge {
     gauge.block_parts[(parts[0] & 1) + 2 * (parts[1] & 1) + 4 * (parts[2] & 1)] += 1
   }
 
-  gauge.looks = gauge.all_looks()
-  for axis in 0..3 {
-    if gauge.flat_axis is not none or not gauge.is_flat(axis) { continue }
-    (gauge.flat_axis, gauge.sheet_looks) = (axis, gauge.all_sheet_looks(axis))
+  for axis in reverse 0..3 {
+    if gauge.is_flat(axis) { gauge.flat_axis = axis }
   }
 
   gauge.stencils =
@@ -124,7 +112,7 @@ pub fn gauge_for(take shape: Hull, inking: Inking) -> Gauge {
 pub data Lie { to_low: Int, to_high: Int, beyond: Int }
 
 // Returns the part that's at an offset from the block, or none if that's outside the hull.
-fn Lie.part_at(self, offset: Int) -> Part? {
+pub fn Lie.part_at(self, offset: Int) -> Part? {
   if not -@to_low <= offset <= @to_high { return none }
   if offset == -@to_low { 0 } else if offset == @to_high { 2 } else { 1 }
 }
@@ -151,70 +139,6 @@ pub fn Gauge.lies_along(self, axis: AxisIndex, reach: Int = cube_reach) -> List<
   }
 
   lies
-}
-
-// Visits each way that the blocks within `reach` can look, as a seed and a mask for each ink.
-fn Gauge.each_look(
-  self,
-  reach: Vector,
-  bit_at: fn(Vector) -> u64,
-  visit: fn(Int, [u64; max_inks]),
-) {
-  // The bits that are in each part, for each way to lie along each axis.
-  ways = by_axis(axis => @lies_along(axis, max(reach[axis], 1)).map(lie => {
-    var bits = [u64(0); 3]
-    space.each_between(by_axis(n => -reach[n]), reach, offset => {
-      if lie.part_at(offset[axis]) is some(part) { bits[part] |= bit_at(offset) }
-    })
-
-    (lie.part_at(0) else panic("the block is in the hull"), bits)
-  }))
-
-  space.each_between([0; 3], by_axis(axis => ways[axis].size - 1), choice => {
-    [x, y, z] = by_axis(axis => ways[axis][choice[axis]])
-    seed = part_index([x.0, y.0, z.0])
-    if @inks[seed] == no_ink { return }
-
-    var masks = [u64(0); max_inks]
-    for index, ink in @inks {
-      parts = hull.parts_of(index)
-      if ink != no_ink { masks[ink] |= x.1[parts[0]] & y.1[parts[1]] & z.1[parts[2]] }
-    }
-
-    visit(seed, masks)
-  })
-}
-
-fn Gauge.all_looks(self) -> List<Looks> {
-  var looks = List<Looks>(), count = 0
-  @each_look(
-    [1; 3],
-    offset => nearby_bit(offset),
-    (seed, masks) => {
-      looks.grow_to(count / 16 + 1, Looks {})
-      looks[count / 16].seeds[count % 16] = u32(1) << seed
-      for ink, mask in masks { looks[count / 16].by_ink[ink][count % 16] = u32(mask) }
-      count += 1
-    },
-  )
-
-  looks
-}
-
-fn Gauge.all_sheet_looks(self, flat: AxisIndex) -> List<List<SheetLooks>> {
-  var by_seed = List.filled(27, List<[u64; max_inks]>())
-  reach = by_axis(axis => if axis == flat { 0 } else { cube_reach })
-  @each_look(reach, offset => sheet_bit(flat, offset), (seed, masks) => by_seed[seed].push(masks))
-  for edit all in by_seed { all.sort_by(masks => @blocks_among(masks).count_ones()) }
-  by_seed.map(all => List.filled_by(all.size.ceil_div(8), group => {
-    // The last group is filled up with repeats.
-    var looks = SheetLooks { least_blocks: @blocks_among(all[group * 8]).count_ones() }
-    for k in 0..8 {
-      for ink, mask in all[(group * 8 + k) % all.size] { looks.by_ink[ink][k] = mask }
-    }
-
-    looks
-  }))
 }
 
 // Returns the parts that the block at an offset from a seed may be in, on one axis.
@@ -277,7 +201,7 @@ pub fn Gauge.blocks_in(self, stencil: Stencil) -> u64 {
   stencil.any_block | @blocks_among(stencil.by_ink)
 }
 
-fn Gauge.blocks_among(self, by_ink: [u64; max_inks]) -> u64 {
+pub fn Gauge.blocks_among(self, by_ink: [u64; max_inks]) -> u64 {
   var blocks: u64 = 0
   for ink, mask in by_ink {
     if @is_block[ink] { blocks |= mask }
@@ -323,55 +247,6 @@ fn Gauge.tip(self, side: Side, depth: Int, ink: Int) -> Tip {
   tip
 }
 
-// Returns the seeds that may have no more than `budget` misfits among the nearest blocks.
-pub inline fn Gauge.likely_seeds(self, glimpse: Glimpse, budget: Int) -> Seeds {
-  nearby = glimpse.nearby
-  limit = u32(budget.clamp(0, 27))
-  var passing = [Seeds(0); 16]
-  for looks in @looks {
-    var wrong = [Nearby(0); 16]
-    for k in 0..16 {
-      wrong[k] = (looks.by_ink[0][k] & nearby[0])
-        | (looks.by_ink[1][k] & nearby[1])
-        | (looks.by_ink[2][k] & nearby[2])
-        | (looks.by_ink[3][k] & nearby[3])
-    }
-
-    for k in 0..16 {
-      passing[k] |= if u32(wrong[k].count_ones()) <= limit { looks.seeds[k] } else { 0 }
-    }
-  }
-
-  var any: u32 = 0, seeds: Seeds = 0
-  for k in 0..16 {
-    any |= if passing[k] != 0 { u32(1) << k } else { 0 }
-  }
-
-  if any == 0 { return 0 }
-  for k in 0..16 { seeds |= passing[k] }
-
-  // A flat hull has few cells among those, so it's held against the whole sheet too.
-  if @flat_axis is some(axis) {
-    var blocks: u64 = 0
-    for ink in 1..max_inks {
-      blocks |= if @is_block[ink] { ~glimpse.sheets[axis][ink] } else { 0 }
-    }
-
-    each_bit(seeds, seed => {
-      if not has_look_within(
-        @sheet_looks[seed],
-        glimpse.sheets[axis],
-        blocks.count_ones(),
-        budget,
-      ) {
-        seeds ^= u32(1) << seed
-      }
-    })
-  }
-
-  seeds
-}
-
 // Whether a seed may be in budget, going by the blocks around it. At an edge or a corner, that's a
 // lot more than the blocks around the survey's center say.
 pub inline fn Gauge.has_likely_nest(self, survey: Survey, seed: Int, budget: Int) -> Bool {
@@ -394,31 +269,6 @@ inline fn Gauge.blockless(self, survey: Survey) -> Cube {
   }
 
   cube
-}
-
-inline fn has_look_within(
-  all: [SheetLooks],
-  sheets: [u64; max_inks],
-  block_count: Int,
-  budget: Int,
-) -> Bool {
-  var fewest = [u64(64); 8], passing: u64 = 0
-  for looks in all {
-    if looks.least_blocks - block_count > budget { break }
-    for k in 0..8 {
-      wrong = (looks.by_ink[0][k] & sheets[0])
-        | (looks.by_ink[1][k] & sheets[1])
-        | (looks.by_ink[2][k] & sheets[2])
-        | (looks.by_ink[3][k] & sheets[3])
-      fewest[k] = min(fewest[k], u64(wrong.count_ones()))
-    }
-  }
-
-  for k in 0..8 {
-    passing |= if fewest[k] <= u64(budget) { u64(1) << k } else { 0 }
-  }
-
-  passing != 0
 }
 
 // Visits the tips that may have no more than `budget` misfits in a survey's cube, and says how many

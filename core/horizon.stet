@@ -17,33 +17,33 @@ pub type Sides = Int where 0 <= it < 64
 // A beam is 5x5 blocks, so that it has the beam of every seed.
 pub type Horizon { presence: [u64; 6] }
 
-pub simd fn Horizon.new(grid: Grid, view: View, at: Vector) -> Horizon {
+pub fn Horizon.new(grid: Grid, view: View, at: Vector) -> Horizon {
   var presence = [u64(0); 6]
-  for axis in 0..3 {
-    (across, down) = (column_axis(axis), row_axis(axis))
-    for row in ((at[down] - 2) >> 3)..=((at[down] + 2) >> 3) {
-      for column in ((at[across] - 2) >> 3)..=((at[across] + 2) >> 3) {
-        beam = in_rows(bits_between(row, at[down] - 2, at[down] + 2))
-          & in_columns(bits_between(column, at[across] - 2, at[across] + 2))
-        line = address_part(down, row) | address_part(across, column)
-        for side in axis * 2..axis * 2 + 2 {
-          first = (at[axis] + outward(side) * (cube_reach + 1)) >> 3
-          for step in 0..chunks_in_beam {
-            chunk = grid.chunk_in(view, line | address_part(axis, first + step * outward(side)))
-            tiles = grid.marks(chunk, air_plane, axis)
-            var hits: u64 = 0
-            for k in 0..8 {
-              hits |= if tiles[k] & beam != 0 { u64(1) << k } else { 0 }
-            }
+  for side in 0..6 { presence[side] = presence_beyond(grid, view, at, side) }
+  Horizon { presence }
+}
 
-            presence[side] |= if hits != 0 { grid.presence_in(chunk) } else { 0 }
-          }
-        }
+simd fn presence_beyond(grid: Grid, view: View, at: Vector, side: Side) -> u64 {
+  axis = side / 2
+  (across, down) = (column_axis(axis), row_axis(axis))
+  first = (at[axis] + outward(side) * (cube_reach + 1)) >> 3
+  var presence: u64 = 0
+  for row in ((at[down] - 2) >> 3)..=((at[down] + 2) >> 3) {
+    for column in ((at[across] - 2) >> 3)..=((at[across] + 2) >> 3) {
+      beam = in_rows(bits_between(row, at[down] - 2, at[down] + 2))
+        & in_columns(bits_between(column, at[across] - 2, at[across] + 2))
+      line = address_part(down, row) | address_part(across, column)
+      for step in 0..chunks_in_beam {
+        chunk = grid.chunk_in(view, line | address_part(axis, first + step * outward(side)))
+        tiles = grid.marks(chunk, air_plane, axis)
+        var marks: u64 = 0
+        for k in 0..8 { marks |= tiles[k] }
+        presence |= grid.presence_in(chunk) & (0 -% u64(marks & beam != 0))
       }
     }
   }
 
-  Horizon { presence }
+  presence
 }
 
 // That's enough for the longest hull, and still inside the view.

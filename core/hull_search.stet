@@ -20,6 +20,8 @@ data Costs { middle: [u64; 8], end: [u64; 8] }
 // `costs` has the misfits of those and of the end, and `own` has those of the seed's slice.
 data Stops { open: u64 = 0, cheapest: Int = 1 << 20, own: Int = 0, costs: [u16; 32] = [0; 32] }
 
+const no_stops = Stops {}
+
 // A search around the seed at `at`. `parts` has the part that the block in question is in, so a
 // side that it names has no more middle.
 pub data Probe {
@@ -33,31 +35,9 @@ pub data Probe {
 
 // Visits the middle of each hull that has at most `budget` misfits, and says how many it has.
 // `visit` returns the budget for the rest of the search, and so does this.
-pub simd fn Probe.each_hull(self, budget: Int, visit: fn(Bounds, Int) -> Int) -> Int {
-  // An axis that has one known side goes first, since the other is then the likeliest to be
-  // missing.
-  var stops = [Stops {}; 6], last: AxisIndex = 0, most_pairs = -1
-  first = if @parts[1] != 1 {
-    1
-  } else if @parts[0] != 1 {
-    0
-  } else if @parts[2] != 1 {
-    2
-  } else {
-    1
-  }
-
-  for step in 0..3 {
-    axis = (first + step) % 3
-    if not @find_stops(axis, budget, edit stops) { return budget }
-    pairs = if @gauge.is_flat(axis) {
-      0
-    } else {
-      stops[axis * 2].open.count_ones() * stops[axis * 2 + 1].open.count_ones()
-    }
-
-    if pairs > most_pairs { (last, most_pairs) = (axis, pairs) }
-  }
+pub fn Probe.each_hull(self, budget: Int, visit: fn(Bounds, Int) -> Int) -> Int {
+  var stops = [no_stops; 6]
+  last = @find_stops(budget, edit stops) else return budget
 
   var limit = budget, middle = Bounds { low: @at, high: @at }
   (across, down) = (column_axis(last), row_axis(last))
@@ -74,30 +54,69 @@ pub simd fn Probe.each_hull(self, budget: Int, visit: fn(Bounds, Int) -> Int) ->
   limit
 }
 
-// Sends a beam each way along an axis. Returns false if that rules the seed out.
-inline fn Probe.find_stops(self, axis: AxisIndex, budget: Int, edit stops: [Stops; 6]) -> Bool {
-  if @gauge.is_flat(axis) {
-    for side in axis * 2..axis * 2 + 2 { (stops[side].open, stops[side].cheapest) = (1, 0) }
-    return true
+// Sends a beam each way along each axis, and returns the axis that has the most choice left.
+// Returns none if the beams rule the seed out.
+fn Probe.find_stops(self, budget: Int, edit stops: [Stops; 6]) -> AxisIndex? {
+  // An axis that has one known side goes first, since the other is then the likeliest to be
+  // missing.
+  var axis: AxisIndex = if @parts[1] != 1 {
+    1
+  } else if @parts[0] != 1 {
+    0
+  } else if @parts[2] != 1 {
+    2
+  } else {
+    1
   }
 
+  var widest = axis, most_pairs = -1
+  for _ in 0..3 {
+    var left = budget, pairs = Int(not @gauge.is_flat(axis))
+    for side in reverse axis * 2..axis * 2 + 2 {
+      // The survey has already looked at a side that's known.
+      if @gauge.is_flat(axis) or @parts[axis] == (side & 1) * 2 {
+        (stops[side].open, stops[side].cheapest) = (1, 0)
+        continue
+      }
+
+      @send_beam(side, left, edit stops[side])
+      if stops[side].open == 0 { return none }
+      left -= stops[side].cheapest
+      pairs *= stops[side].open.count_ones()
+    }
+
+    if pairs > most_pairs { (widest, most_pairs) = (axis, pairs) }
+    axis = column_axis(axis)
+  }
+
+  widest
+}
+
+simd fn Probe.send_beam(self, side: Side, budget: Int, edit stops: Stops) {
+  axis = side / 2
   beam = Beam.new(@at, axis)
   stencils = @gauge.stencils_for(axis, @parts)
-  var left = budget
-  for turn in 0..2 {
-    is_high = Int(@parts[axis] != 2) ^ turn
-    side = axis * 2 + is_high
-    farthest = if @parts[axis] == is_high * 2 { 0 } else { @gauge.most[axis] - 1 }
-    nearest = if @parts[axis] == 2 - is_high * 2 { @gauge.least[axis] - 1 } else { 0 }
-    @walk(side, solid.span(nearest, farthest), left, edit stops[side], chunk => {
-      @beam_costs(beam, axis, chunk, stencils[1], stencils[is_high * 2])
-    })
+  nearest = if @parts[axis] == 1 { 0 } else { @gauge.least[axis] - 1 }
+  @walk(side, solid.span(nearest, @gauge.most[axis] - 1), budget, edit stops, chunk => {
+    @beam_costs(beam, axis, chunk, stencils[1], stencils[(side & 1) * 2])
+  })
+}
 
-    if stops[side].open == 0 { return false }
-    left -= stops[side].cheapest
-  }
-
-  true
+simd fn Probe.send_section(
+  self,
+  section: Bounds,
+  side: Side,
+  wanted: u64,
+  budget: Int,
+  edit stops: Stops,
+) {
+  @walk(
+    side,
+    wanted,
+    budget,
+    edit stops,
+    chunk => @section_costs(section, side / 2, chunk, (side & 1) * 2),
+  )
 }
 
 // Visits the ranges of the middle that two sides' stops make, with their misfits.
@@ -114,7 +133,7 @@ inline fn Probe.each_pair(
       visit(
         @at[axis] - before,
         @at[axis] + after,
-        low.own + Int(low.costs[before]) + Int(high.costs[after]),
+        max(low.own, high.own) + Int(low.costs[before]) + Int(high.costs[after]),
       )
     })
   })
@@ -129,13 +148,10 @@ inline fn Probe.run_through(
   budget: Int,
   visit: fn(Bounds, Int) -> Int,
 ) -> Int {
-  var exact = [Stops {}; 2], spent = rough[axis * 2 + 1].cheapest
+  var exact = [no_stops; 2], spent = rough[axis * 2 + 1].cheapest
   for is_high in 0..2 {
     side = axis * 2 + is_high
-    @walk(side, rough[side].open, budget - spent, edit exact[is_high], chunk => {
-      @section_costs(section, axis, chunk, is_high * 2)
-    })
-
+    @send_section(section, side, rough[side].open, budget - spent, edit exact[is_high])
     if exact[is_high].open == 0 { return budget }
     spent = exact[is_high].cheapest
   }
@@ -161,7 +177,7 @@ inline fn Probe.walk(
 ) {
   if budget < 0 { return }
   (start, step) = (@at[side / 2], outward(side))
-  reach = wanted.bit_width()
+  last = start + wanted.bit_width() * step
   var spent = 0, chunk = start >> 3
   loop {
     costs = costs_in(chunk)
@@ -171,11 +187,12 @@ inline fn Probe.walk(
       notable |= if (costs.middle[k] != 0) | (costs.end[k] <= left) { u64(1) << k } else { 0 }
     }
 
+    notable &= bits_between(chunk, min(start, last), max(start, last))
+
     while notable != 0 {
       k = if step > 0 { notable.trailing_zeros() } else { notable.bit_width() - 1 }
       notable ^= u64(1) << k
       distance = (chunk * 8 + k - start) * step
-      if distance < 0 { continue }
       if distance == 0 {
         stops.own = Int(costs.middle[k])
       } else if (wanted >> (distance - 1)) & 1 == 1 and spent + Int(costs.end[k]) <= budget {
@@ -186,10 +203,10 @@ inline fn Probe.walk(
       }
 
       spent += Int(costs.middle[k])
-      if spent > budget or distance >= reach { return }
+      if spent > budget { return }
     }
 
-    if chunk == (start + reach * step) >> 3 { return }
+    if chunk == last >> 3 { return }
     chunk += step
   }
 }

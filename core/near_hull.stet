@@ -1,7 +1,6 @@
 // Finds the closest near miss of a blueprint that has hulls.
-import ./catalog { BlueprintId }
+import ./catalog { BlueprintId, Hulls }
 import ./closest { Closest, Scene }
-import ./gauge { Gauge, Tip }
 import ./hull_search { Probe }
 import ./inks { Inks }
 import ./shell { Shell }
@@ -18,12 +17,12 @@ pub simd fn search(
   scene: Scene,
   survey: Survey,
   id: BlueprintId,
-  gauges: [Gauge],
+  shape: Hulls,
   inks: Inks,
   edit closest: Closest,
 ) {
-  for hull_index, gauge in gauges {
-    var seeds = gauge.likely_seeds(survey.glimpse, closest.limit)
+  for hull_index, gauge in shape.gauges {
+    var seeds = shape.looks[hull_index].likely_seeds(survey.glimpse, closest.limit)
     if seeds != 0 and closest.limit > most_for_flat_beams and gauge.flat_axis is some(axis) {
       seeds = 0
       sheet.each_hull(

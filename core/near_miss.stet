@@ -29,6 +29,7 @@ fn is_closer(misfits: Int, placement: Placement, other_misfits: Int, other: Plac
 }
 
 pub fn of_blueprint(scene: Scene, id: BlueprintId, at: Vector, max_changes: Size) -> NearMiss? {
+  if is_taken(scene, id, at) { return none }
   var survey = Survey.new(scene.grid, scene.grid.view(at), at)
   if scene.catalog.entries[id].method is :solid(_, inks) | :small(_, inks) | :hulls(_, inks) {
     survey.load(scene.grid, inks)
@@ -45,7 +46,10 @@ pub simd fn of_all(
   max_changes: Size,
 ) -> List<NearMiss> {
   var survey = Survey.new(scene.grid, scene.grid.view(at), at), misses = List<NearMiss>()
+  var is_in_machine = false
+  scene.machines.each_at(at, (_, _) => is_in_machine = true)
   shortlist.each_candidate(scene.catalog, scene.grid, edit survey, max_changes, (id, loaded) => {
+    if is_in_machine and is_taken(scene, id, at) { return }
     if search_for(scene, loaded, id, max_changes) is some(miss) { misses.push(miss) }
   })
 
@@ -67,8 +71,6 @@ fn is_taken(scene: Scene, id: BlueprintId, at: Vector) -> Bool {
 }
 
 fn search_for(scene: Scene, survey: Survey, id: BlueprintId, max_changes: Size) -> NearMiss? {
-  if is_taken(scene, id, survey.at) { return none }
-
   // A search's cost rises steeply with its budget, so the small budgets go first.
   var budget = 0
   while budget < max_changes {
@@ -97,7 +99,7 @@ fn closest_within(scene: Scene, survey: Survey, id: BlueprintId, budget: Int) ->
         found.limit
       },
     )
-    :hulls(shape, inks) => near_hull.search(scene, survey, id, shape.value.gauges, inks, edit found)
+    :hulls(shape, inks) => near_hull.search(scene, survey, id, shape.value, inks, edit found)
     :growing(growing) => return closest_by_growing(scene, id, growing, survey.at, budget)
   }
 

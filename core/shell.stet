@@ -171,7 +171,7 @@ fn Face.room(self) -> Bounds {
   room
 }
 
-inline fn Face.each_fit(
+fn Face.each_fit(
   self,
   grid: Grid,
   misfits: Int,
@@ -218,7 +218,7 @@ inline fn Face.each_fit(
   limit
 }
 
-inline fn Face.with_spur(self, place: [Int; 2], height: Int) -> Fit {
+fn Face.with_spur(self, place: [Int; 2], height: Int) -> Fit {
   var repeats = @bare.repeats | @spur.heights.repeats_for(height)
   for n, across in hull.axes_across(@spur.side / 2) {
     repeats |= @spur.before[n].repeats_for(place[n] - @middle.low[across])

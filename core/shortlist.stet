@@ -98,12 +98,5 @@ pub inline fn Shortlist.each_candidate(
 // Whether the nearest blocks leave room for a hull that has none of its blocks in the cube.
 inline fn may_surround(shape: Hulls, survey: Survey, budget: Int) -> Bool {
   if shape.floors[63] > budget { return false }
-  var bare = survey.glimpse
-  for ink in 1..4 {
-    lacking = if shape.gauges[0].is_block[ink] { u64.max_value() } else { 0 }
-    bare.nearby[ink] = u32.wrap(lacking)
-    for axis in 0..3 { bare.sheets[axis][ink] = lacking }
-  }
-
-  shape.tip_floor <= budget or shape.gauges.any(gauge => gauge.likely_seeds(bare, budget) != 0)
+  shape.tip_floor <= budget or shape.looks.any(looks => looks.may_surround(survey.glimpse, budget))
 }
