@@ -67,10 +67,12 @@ pub inline fn Atlas.get(self, chunk: Vector) -> u32 { @look_up(@view(chunk), add
 
 // Visits each listed chunk that a box of blocks reaches, with its number.
 pub inline fn Atlas.each_listed(self, box: Bounds, visit: fn(Vector, u32)) {
-  view = @view(by_axis(axis => (box.low[axis] + box.high[axis]) >> 4))
+  if @is_empty() { return }
+  var center = by_axis(axis => (box.low[axis] + box.high[axis]) >> 4), view = copy @view(center)
   is_small = [0, 1, 2].all(axis => box.high[axis] - box.low[axis] <= 2 * view_reach)
   each_chunk(box, chunk => {
-    number = if is_small { @look_up(view, address_of(chunk)) } else { @get(chunk) }
+    if not is_small and not is_in_view(chunk, center) { (center, view) = (chunk, @view(chunk)) }
+    number = @look_up(view, address_of(chunk))
     if number != unlisted { visit(chunk, number) }
   })
 }

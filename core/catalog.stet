@@ -116,8 +116,8 @@ fn method_for(
   edit planes: Planes,
 ) -> Method {
   if inked is some((inks, inking)) {
-    if solid.solid_of(drawing, patterns, edit planes) is some(shape) { return :solid(shape, inks) }
     if small.small_of(patterns, inking) is some(shape) { return :small(Frozen.of(shape), inks) }
+    if solid.solid_of(drawing, patterns, edit planes) is some(shape) { return :solid(shape, inks) }
     if hull.hulls_of(patterns, inking) is some(hulls) {
       gauges = hulls.map(found => gauge.gauge_for(found, inking))
       (floors, tip_floor) = (horizon.floors_for(gauges), horizon.tip_floor(gauges))

@@ -1,7 +1,7 @@
 // Finds the matches that an edit makes, each blueprint's by its own method.
 import ./blueprint { Material }
 import ./catalog { BlueprintId, Catalog, Growing }
-import ./grid { Grid }
+import ./grid { Around, Grid }
 import ./hull_search { Probe }
 import ./hunt { Hunt }
 import ./placement { Placement }
@@ -31,13 +31,13 @@ pub simd fn report_new_matches(
   users = catalog.users.get(change.material) else return
   if users.is_empty() { return }
 
-  var survey = Survey.new(grid, grid.view(change.at), change.at)
+  var survey = Survey.new(grid, grid.view(change.at), change.at), around: Around? = none
 
   // Nearly every blueprint has a use for air, but few are anywhere near.
   if change.material == blueprint.air {
     return shortlist.each_candidate(catalog, grid, edit survey, 0, (id, loaded) => {
       if catalog.entries[id].method is not :solid(_, _) {
-        report(catalog, grid, loaded, edit search, edit roster, id, change)
+        report(catalog, grid, loaded, edit search, edit around, edit roster, id, change)
       }
     })
   }
@@ -47,7 +47,7 @@ pub simd fn report_new_matches(
       survey.load(grid, inks)
     }
 
-    report(catalog, grid, survey, edit search, edit roster, id, change)
+    report(catalog, grid, survey, edit search, edit around, edit roster, id, change)
   }
 }
 
@@ -56,6 +56,7 @@ simd fn report(
   grid: Grid,
   survey: Survey,
   edit search: Search,
+  edit around: Around?,
   edit roster: Roster,
   id: BlueprintId,
   change: Edit,
@@ -83,7 +84,7 @@ simd fn report(
       })
     }
     :growing(growing) =>
-      report_by_growing(catalog, grid, edit search, edit roster, id, growing, change)
+      report_by_growing(catalog, grid, edit search, edit around, edit roster, id, growing, change)
   }
 }
 
@@ -118,12 +119,16 @@ fn report_by_growing(
   catalog: Catalog,
   grid: Grid,
   edit search: Search,
+  edit around: Around?,
   edit roster: Roster,
   id: BlueprintId,
   growing: Growing,
   change: Edit,
 ) {
-  growing.sieve.each_new_fit(grid.around(change.at), change.previous, anchor => {
+  // The first blueprint that needs these looks them up for the rest.
+  materials = around else grid.around(change.at)
+  around = materials
+  growing.sieve.each_new_fit(materials, change.previous, anchor => {
     each_placement(
       catalog,
       grid,

@@ -3,7 +3,7 @@
 // Beside each block's material, a chunk has a bit plane for each set of materials that a blueprint
 // asks for. A plane is kept three times over, cut across each axis into tiles of 8x8 bits, so that
 // one word tests up to 64 blocks of a wall that faces any way.
-import ./atlas { Address, Atlas, address_of, chunk_of, unlisted }
+import ./atlas { Address, Atlas, address_of, address_part, chunk_of, unlisted }
 import ./views { View }
 import ./blueprint { Material, air }
 import ./cells { Cells, cell_index }
@@ -209,10 +209,16 @@ pub fn around_index(offset: Vector) -> Int { 13 + offset[0] + 3 * offset[2] + 9 
 pub fn Grid.around(self, center: Vector) -> Around {
   var around = [air; 27]
   view = @view(center)
-  space.each_between([-1; 3], [1; 3], offset => {
-    at = by_axis(axis => center[axis] + offset[axis])
-    around[around_index(offset)] = @material_in(@chunk_in(view, address_of(chunk_of(at))), at)
-  })
+  for y in 0..3 {
+    for z in 0..3 {
+      line = address_part(1, (center[1] + y - 1) >> 3) | address_part(2, (center[2] + z - 1) >> 3)
+      for x in 0..3 {
+        at = [center[0] + x - 1, center[1] + y - 1, center[2] + z - 1]
+        chunk = @chunk_in(view, line | address_part(0, at[0] >> 3))
+        around[around_index([x - 1, y - 1, z - 1])] = @material_in(chunk, at)
+      }
+    }
+  }
 
   around
 }

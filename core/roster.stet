@@ -27,7 +27,23 @@ type Source = kept(Slot) | hunt(Hunt)
 // A match that may be able to form.
 data Bid { placement: Placement, source: Source }
 
-fn is_better(a: Bid, b: Bid) -> Bool { a.placement.outranks(b.placement) }
+// Bids, best first. The heap only has their positions, since they're large.
+type Bids { all: List<Bid?> = [], order: Heap<u32> = Heap() }
+
+fn Bids.push(edit self, take bid: Bid) {
+  @all.push(bid)
+  @order.push(u32(@all.size - 1), (a, b) => is_better(@all[a], @all[b]))
+}
+
+fn Bids.pop(edit self) -> Bid? {
+  best = @all[try @order.pop((a, b) => is_better(@all[a], @all[b]))].take()
+  if @order.is_empty() { @all.clear() }
+  best
+}
+
+inline fn is_better(a: Bid?, b: Bid?) -> Bool {
+  a is some(first) and b is some(second) and first.placement.outranks(second.placement)
+}
 
 pub type Roster {
   pub readonly machines: Machines,
@@ -37,7 +53,7 @@ pub type Roster {
   hunts: List<Hunt> = [],
   damaged: List<Machine> = [],
   // These are empty between calls, and only kept for their memory.
-  bids: Heap<Bid> = Heap(),
+  bids: Bids = Bids {},
   slots: List<Slot> = [],
   window: Window = Window.new(),
 }
@@ -115,7 +131,7 @@ pub fn Roster.settle(edit self, catalog: Catalog, grid: Grid) -> List<Event> {
 
   // The best match goes first, and can only affect worse ones. So each decision is final, and no
   // machine forms only to be displaced in the same call.
-  while @bids.pop(is_better) is some(bid) {
+  while @bids.pop() is some(bid) {
     (rank, first_displaced) = (bid.placement.rank(), events.size)
     (box, is_solid) = (bid.placement.bounds(), catalog.entries[rank.blueprint].is_solid())
     wins = @list_losers(catalog, bid.placement)
@@ -179,7 +195,7 @@ fn Roster.reopen(edit self, catalog: Catalog, grid: Grid, broken: Placement) {
 // Bids with the best match that a hunt has left.
 fn Roster.go_on(edit self, catalog: Catalog, grid: Grid, hunt: Hunt, ceiling: Rank?) {
   best = hunt.best_match(catalog, grid, @machines, edit @window, ceiling) else return
-  @bids.push(Bid { placement: best.placement(catalog), source: :hunt(hunt) }, is_better)
+  @bids.push(Bid { placement: best.placement(catalog), source: :hunt(hunt) })
 }
 
 // Bids with a match that's kept, or with the best that a shell has left.
@@ -189,5 +205,5 @@ fn Roster.bid_with(edit self, catalog: Catalog, grid: Grid, slot: Slot) {
     :shell(shell) => (shell.best_match(catalog, grid, @machines) else return).placement(catalog)
   }
 
-  @bids.push(Bid { placement, source: :kept(slot) }, is_better)
+  @bids.push(Bid { placement, source: :kept(slot) })
 }
