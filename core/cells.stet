@@ -1,6 +1,6 @@
 // The materials of one chunk's blocks, in as little room as their variety allows.
 import ./blueprint { Material }
-import ./grid { Tiles }
+import ./pages { Tiles }
 import ./space { Vector }
 
 // x varies fastest, and then y.
@@ -10,53 +10,83 @@ pub inline fn cell_index(at: Vector) -> CellIndex {
   ((at[2] & 7) << 6) | ((at[1] & 7) << 3) | (at[0] & 7)
 }
 
-// Each block has four bits, which choose one of up to 16 materials. A byte has a block from each
-// half of the chunk.
-pub type Palette { materials: [Material; 16], size: Int, choices: [u8; 256] }
+// `n` bytes give each block n / 64 bits, which choose one of the materials. A byte's blocks are `n`
+// apart.
+pub type Palette<n> { materials: [Material; 16], size: u8, choices: [u8; n] }
 
-pub type Cells = uniform(Material) | few(Box<Palette>) | many(Box<[Material; 512]>)
+pub type Cells =
+  | uniform(Material)
+  | few(Box<Palette<128>>)
+  | several(Box<Palette<256>>)
+  | many(Box<[Material; 512]>)
+
+// The highest choice that there's room for.
+inline fn Palette.mask(self) -> u8 { u8((1 << (n / 64)) - 1) }
+
+inline fn Palette.shift_of(self, index: CellIndex) -> Int { index / n * (n / 64) }
 
 inline fn Palette.get(self, index: CellIndex) -> Material {
-  @materials[(@choices[index & 255] >> ((index >> 8) * 4)) & 15]
+  @materials[(@choices[index % n] >> @shift_of(index)) & @mask()]
 }
 
 // Returns the choice that stands for a material, or none if it's new and there's no room for it.
 inline fn Palette.choice_for(edit self, material: Material) -> u8? {
   for choice in 0..@size {
-    if @materials[choice] == material { return u8(choice) }
+    if @materials[choice] == material { return choice }
   }
 
-  if @size == 16 { return none }
+  if @size > @mask() { return none }
   @materials[@size] = material
   @size += 1
-  u8(@size - 1)
+  @size - 1
 }
 
 inline fn Palette.choose(edit self, index: CellIndex, choice: u8) {
-  shift = (index >> 8) * 4
-  @choices[index & 255] = (@choices[index & 255] & (u8(0xf0) >> shift)) | (choice << shift)
+  shift = @shift_of(index)
+  @choices[index % n] = (@choices[index % n] & ~(@mask() << shift)) | (choice << shift)
+}
+
+// Returns false if there's no room for the material.
+inline fn Palette.set(edit self, index: CellIndex, material: Material) -> Bool {
+  @choose(index, @choice_for(material) else return false)
+  true
+}
+
+fn widened(narrow: Palette<128>) -> Box<Palette<256>> {
+  var wide =
+    Box.of(Palette { materials: narrow.materials, size: narrow.size, choices: [u8(0); 256] })
+  for index in 0..256 {
+    choices = narrow.choices[index % 128] >> (index / 128 * 2)
+    wide.value.choices[index] = choices & 0b0011_0011
+  }
+
+  wide
 }
 
 pub inline fn Cells.get(self, index: CellIndex) -> Material {
   match self {
     :uniform(material) => material
     :few(palette) => palette.value.get(index)
+    :several(palette) => palette.value.get(index)
     :many(materials) => materials.value[index]
   }
 }
 
 pub fn Cells.set(edit self, index: CellIndex, material: Material) {
   if self is :uniform(only) {
-    self = :few(Box.of(Palette { materials: [only; 16], size: 1, choices: [0; 256] }))
+    self = :few(Box.of(Palette { materials: [only; 16], size: 1, choices: [u8(0); 128] }))
   }
 
   if edit self is :few(palette) {
-    if palette.value.choice_for(material) is some(choice) {
-      return palette.value.choose(index, choice)
-    }
+    if palette.value.set(index, material) { return }
+    self = :several(widened(palette.value))
   }
 
-  if self is not :many(_) { self = :many(@spelled_out()) }
+  if edit self is :several(palette) {
+    if palette.value.set(index, material) { return }
+    self = :many(@spelled_out())
+  }
+
   if edit self is :many(materials) { materials.value[index] = material }
 }
 
@@ -95,10 +125,8 @@ pub inline fn Cells.set_while(
 pub inline fn Cells.each_material(self, visit: fn(Material, Tiles)) {
   match self {
     :uniform(material) => visit(material, [u64.max_value(); 8])
-    :few(palette) => for choice in 0..palette.value.size {
-      blocks = palette.value.blocks_of(u8(choice))
-      if blocks != [0; 8] { visit(palette.value.materials[choice], blocks) }
-    }
+    :few(palette) => palette.value.each_material(visit)
+    :several(palette) => palette.value.each_material(visit)
     :many(materials) => for index, material in materials.value {
       var blocks = [u64(0); 8]
       blocks[index >> 6] = u64(1) << (index & 63)
@@ -107,20 +135,23 @@ pub inline fn Cells.each_material(self, visit: fn(Material, Tiles)) {
   }
 }
 
-inline fn Palette.blocks_of(self, choice: u8) -> Tiles {
-  var blocks = [u64(0); 8]
-  for z in 0..4 {
-    var lower: u64 = 0, upper: u64 = 0
-    for k in 0..64 {
-      lower |= if @choices[z * 64 + k] & 15 == choice { u64(1) << k } else { 0 }
+inline fn Palette.each_material(self, visit: fn(Material, Tiles)) {
+  for choice in 0..@size {
+    var blocks = [u64(0); 8]
+    for z in 0..8 {
+      (first, shift) = (z * 64 % n, @shift_of(z * 64))
+      var tile: u64 = 0
+      for k in 0..64 {
+        tile |= if @choices[first + k] & (@mask() << shift) == choice << shift {
+          u64(1) << k
+        } else {
+          0
+        }
+      }
+
+      blocks[z] = tile
     }
 
-    for k in 0..64 {
-      upper |= if @choices[z * 64 + k] >> 4 == choice { u64(1) << k } else { 0 }
-    }
-
-    (blocks[z], blocks[z + 4]) = (lower, upper)
+    if blocks != [0; 8] { visit(@materials[choice], blocks) }
   }
-
-  blocks
 }

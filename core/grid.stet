@@ -7,6 +7,7 @@ import ./atlas { Address, Atlas, address_of, address_part, chunk_of, unlisted }
 import ./views { View }
 import ./blueprint { Material, air }
 import ./cells { Cells, cell_index }
+import ./pages { PageId, Pages, Tiles, blank }
 import ./space { AxisIndex, Bounds, Vector, by_axis }
 
 // In a tile that's cut across `axis`, the bits of a byte run along this axis.
@@ -82,16 +83,6 @@ inline fn Marking.planes_of(self, material: Material) -> [u32] {
   @planes_by_kind[@kinds.get(material) else 0]
 }
 
-// Eight tiles, which cover a chunk.
-pub type Tiles = [u64; 8]
-
-// One plane of one chunk, cut across each axis.
-type Page = [Tiles; 3]
-
-// These two are shared, by the planes that mark none of a chunk and by those that mark all of it.
-const blank_page: u32 = 0
-const full_page: u32 = 1
-
 // The chunks that aren't stored all read as the one whose number is `unlisted`, which is air.
 pub type ChunkId = u32
 
@@ -103,10 +94,11 @@ pub type Grid {
   cells: List<Cells>,
   presence: List<u64>,
   // By chunk, and then by plane.
-  page_ids: List<u32>,
-  pages: List<Page>,
+  page_ids: List<PageId>,
+  pages: Pages,
+  // By plane, the last two pages that `replace_chunk` took: one that isn't full, and one that is.
+  recent_pages: List<PageId>,
   vacant_chunks: List<ChunkId> = [],
-  vacant_pages: List<u32> = [],
 }
 
 pub fn Grid.new(planes: Planes) -> Grid {
@@ -116,8 +108,9 @@ pub fn Grid.new(planes: Planes) -> Grid {
     atlas: Atlas.new(),
     cells: [:uniform(air)],
     presence: [0],
-    page_ids: List.filled(planes.by_set.size, blank_page),
-    pages: [[[0; 8]; 3], [[u64.max_value(); 8]; 3]],
+    page_ids: List.filled(planes.by_set.size, blank),
+    pages: Pages.new(),
+    recent_pages: List.filled(planes.by_set.size * 2, blank),
   }
 }
 
@@ -141,7 +134,7 @@ inline fn Grid.place_of(self, chunk: ChunkId, plane_index: u32) -> Int {
 
 // Returns a plane's marks in a chunk, cut across an axis.
 pub inline fn Grid.marks(self, chunk: ChunkId, plane: Plane, axis: AxisIndex) -> read Tiles {
-  @pages[@page_ids[@place_of(chunk, plane.index)]][axis]
+  @pages.tiles(@page_ids[@place_of(chunk, plane.index)], axis)
 }
 
 // Returns the tile across `axis` at `coordinate`, with a bit set for each block that the plane's
@@ -160,7 +153,7 @@ pub inline fn Grid.misfits(
 pub inline fn Grid.presence_in(self, chunk: ChunkId) -> u64 { @presence[chunk] }
 
 pub inline fn Grid.has_marks(self, chunk: ChunkId, plane: Plane) -> Bool {
-  @page_ids[@place_of(chunk, plane.index)] != blank_page
+  @page_ids[@place_of(chunk, plane.index)] != blank
 }
 
 // Returns a bit for each of a chunk's coordinates on one axis that's from `low` to `high`.
@@ -269,16 +262,11 @@ pub simd fn Grid.replace_chunk(edit self, position: Vector, take cells: Cells) {
 
   @cells[chunk] = if only is some(material) { :uniform(material) } else { cells }
   for (plane_index, marks) in by_plane {
-    if marks == [u64.max_value(); 8] {
-      @page_ids[@place_of(chunk, plane_index)] = full_page
-      @presence[chunk] |= u64(1) << (plane_index & 63)
-    } else {
-      _ = @own_page(chunk, plane_index, [
-        bytes_across(bits_across(marks)),
-        bits_across(bytes_across(marks)),
-        marks,
-      ])
-    }
+    // Ground is mostly either solid, or at the same height as in the last chunk.
+    recent = Int(plane_index) * 2 + Int(marks == [u64.max_value(); 8])
+    @recent_pages[recent] = @pages.hold(marks, @recent_pages[recent])
+    @page_ids[@place_of(chunk, plane_index)] = @recent_pages[recent]
+    @presence[chunk] |= u64(1) << (plane_index & 63)
   }
 
   if @presence[chunk] == 0 { @remove_chunk(position, chunk) }
@@ -286,77 +274,34 @@ pub simd fn Grid.replace_chunk(edit self, position: Vector, take cells: Cells) {
 
 fn Grid.clear_pages(edit self, chunk: ChunkId) {
   for place in @place_of(chunk, 0)..@place_of(chunk, u32(@plane_count)) {
-    id = replace(edit @page_ids[place], blank_page)
-    if id > full_page { @vacant_pages.push(id) }
+    @pages.let_go(replace(edit @page_ids[place], blank))
   }
 
   @presence[chunk] = 0
 }
 
-// Swaps the rows and the columns of each tile.
-inline fn bits_across(tiles: Tiles) -> Tiles {
-  var turned = tiles
-  for (distance, movers) in [
-    (7, u64(0x00aa_00aa_00aa_00aa)),
-    (14, 0x0000_cccc_0000_cccc),
-    (28, 0x0000_0000_f0f0_f0f0),
-  ] {
-    for k in 0..8 {
-      moved = (turned[k] ^ (turned[k] >> distance)) & movers
-      turned[k] ^= moved ^ (moved <<% distance)
-    }
-  }
-
-  turned
-}
-
-// Makes each row number a tile, and each tile a row number.
-inline fn bytes_across(tiles: Tiles) -> Tiles {
-  var turned = [u64(0); 8]
-  for row in 0..8 {
-    for k in 0..8 { turned[k] |= ((tiles[row] >> (8 * k)) & 0xff) <<% (8 * row) }
-  }
-
-  turned
-}
-
 // Marks a block in a plane, or takes its mark away.
 inline fn Grid.flip(edit self, chunk: ChunkId, plane_index: u32, at: Vector) {
-  var id = @page_ids[@place_of(chunk, plane_index)]
-  if id <= full_page { id = @own_page(chunk, plane_index, @pages[id]) }
-
-  edit page = @pages[id]
-  (x, y, z) = (at[0] & 7, at[1] & 7, at[2] & 7)
-  page[0][x] ^= u64(1) << (z * 8 + y)
-  page[1][y] ^= u64(1) << (x * 8 + z)
-  page[2][z] ^= u64(1) << (y * 8 + x)
-  if page[2][z] == 0 and page[2] == [0; 8] { @free_page(chunk, plane_index) }
-}
-
-// Gives a chunk a page of its own for a plane, in place of a shared one.
-fn Grid.own_page(edit self, chunk: ChunkId, plane_index: u32, page: Page) -> u32 {
-  id = @vacant_pages.pop() else u32(@pages.size)
-  if id == @pages.size { @pages.push(page) } else { @pages[id] = page }
+  id = @pages.flip(@page_ids[@place_of(chunk, plane_index)], at)
   @page_ids[@place_of(chunk, plane_index)] = id
   @presence[chunk] |= u64(1) << (plane_index & 63)
-  id
+  if id == blank { @review_presence(chunk, plane_index & 63) }
 }
 
-fn Grid.free_page(edit self, chunk: ChunkId, plane_index: u32) {
-  id = replace(edit @page_ids[@place_of(chunk, plane_index)], blank_page)
-  @vacant_pages.push(id)
-  for sharer in (plane_index & 63)..u32(@plane_count) by 64 {
-    if @page_ids[@place_of(chunk, sharer)] != blank_page { return }
+// Clears a presence bit, unless another plane that has it still has marks.
+fn Grid.review_presence(edit self, chunk: ChunkId, bit: u32) {
+  for sharer in bit..u32(@plane_count) by 64 {
+    if @page_ids[@place_of(chunk, sharer)] != blank { return }
   }
 
-  @presence[chunk] &= ~(u64(1) << (plane_index & 63))
+  @presence[chunk] &= ~(u64(1) << bit)
 }
 
 fn Grid.add_chunk(edit self, position: Vector) -> ChunkId {
   chunk = @vacant_chunks.pop() else u32(@cells.size)
   @cells.grow_to(Int(chunk) + 1, :uniform(air))
   @presence.grow_to(Int(chunk) + 1, 0)
-  @page_ids.grow_to(@place_of(chunk, u32(@plane_count)), blank_page)
+  @page_ids.grow_to(@place_of(chunk, u32(@plane_count)), blank)
   @atlas.add(position, chunk)
   chunk
 }

@@ -52,11 +52,11 @@ test "a chunk is freed with its last block" {
   _ = grid.replace([0, 0, 0], air)
   expect grid.cells.size - grid.vacant_chunks.size == 2  // One of them stands for open air.
   _ = grid.replace([7, 7, 7], air)
-  expect grid.atlas.is_empty() and grid.vacant_pages.size == grid.pages.size - 2
+  expect grid.atlas.is_empty() and grid.pages.count() == 0
 }
 
 test "setting a whole chunk leaves what setting its blocks one by one does" {
-  (before, variety) = (each(air, 1, 2), each(1, 3, 20))
+  (before, variety) = (each(air, 1, 2), each(1, 3, 9, 20))
   var planes = Planes.new(), cells = Cells.uniform(air)
   handles = sets.map(set => planes.plane_for(set))
   var whole = Grid.new(planes), plain = Grid.new(planes)
@@ -70,8 +70,11 @@ test "setting a whole chunk leaves what setting its blocks one by one does" {
   whole.replace_chunk([-1, 0, 2], cells)
   expect whole.chunk_count() == plain.chunk_count()
 
-  // A chunk that's all one material shares its pages, which an edit has to leave alone.
+  // Chunks that are alike share their pages, which an edit has to leave alone.
   for position in [[0, 0, 0], [1, 0, 0]] { whole.replace_chunk(position, :uniform(1)) }
+  shared = whole.pages.count()
+  whole.replace_chunk([2, 0, 0], :uniform(1))
+  expect whole.pages.count() == shared
   _ = whole.replace([0, 0, 0], 2)
   expect is_misfit(whole, handles[0], 0, [0, 0, 0])
     and not is_misfit(whole, handles[0], 0, [8, 0, 0])

@@ -2,8 +2,9 @@
 // nearly all of them out.
 import ./atlas { address_part }
 import ./views { View }
-import ./grid { ChunkId, Grid, Plane, Tiles, air_plane, in_columns }
+import ./grid { ChunkId, Grid, Plane, air_plane, in_columns }
 import ./inks { Ink, Inks, max_inks }
+import ./pages { Tiles }
 import ./space { AxisIndex, Vector, by_axis }
 
 // A cube has the blocks from this far below its center on each axis.
