@@ -63,8 +63,19 @@ pub fn Catalog.new() -> Catalog { Catalog { planes: Planes.new() } }
 
 // Adds a blueprint. One that's refused changes nothing.
 pub fn Catalog.register(edit self, take drawing: Blueprint) -> BlueprintId fails Flaw {
+  @add(drawing, true)
+}
+
+// Adds a blueprint that will be found by growing, whatever its shape. Tests hold the quick searches
+// against that.
+pub fn register_for_growing(edit catalog: Catalog, take drawing: Blueprint) -> BlueprintId
+    fails Flaw {
+  catalog.add(drawing, false)
+}
+
+fn Catalog.add(edit self, take drawing: Blueprint, may_be_quick: Bool) -> BlueprintId fails Flaw {
   blueprint.check(drawing)
-  entry = @entry_for(drawing)
+  entry = @entry_for(drawing, may_be_quick)
   @entries.push(entry)
 
   id = BlueprintId.at(@entries, @entries.size - 1)
@@ -78,7 +89,7 @@ pub fn Catalog.register(edit self, take drawing: Blueprint) -> BlueprintId fails
   id
 }
 
-fn Catalog.entry_for(edit self, take drawing: Blueprint) -> Entry {
+fn Catalog.entry_for(edit self, take drawing: Blueprint, may_be_quick: Bool) -> Entry {
   planes = drawing.legend.map(key => @planes.plane_for(key.any_of)) + [air_plane]
   var is_block = [false; 256], key_indexes = [u8(drawing.legend.size); 256]
   for index, key in drawing.legend {
@@ -87,7 +98,7 @@ fn Catalog.entry_for(edit self, take drawing: Blueprint) -> Entry {
   }
 
   // Blueprints that only differ in their materials, as tiers do, share what they can.
-  inked = inks.inks_of(drawing, edit @planes)
+  inked = if may_be_quick { inks.inks_of(drawing, edit @planes) } else { none }
   inking = inked?.1
   twin = @entries.first_where(other => other.is_twin_of(drawing, inking))
   patterns = twin?.patterns else Frozen.of(pattern.patterns_of(drawing))

@@ -101,7 +101,7 @@ fn built_slices(blueprint: Blueprint, repeats: [Int], axis: Int, drawn: Int) -> 
   slices
 }
 
-fn shape_of(index: Int, blueprint: Blueprint, turn: Int, repeats: [Int]) -> Shape {
+pub fn shape_of(index: Int, blueprint: Blueprint, turn: Int, repeats: [Int]) -> Shape {
   layers = blueprint.layers
   (a, b, c) = (turns[turn].x, turns[turn].y, turns[turn].z)
   var needs = List<Need>(), low = Point { x: 0, y: 0, z: 0 }

@@ -1,0 +1,204 @@
+// Plays the same game in two worlds. One has the quick searches, and the other finds every
+// blueprint by growing. That reaches sizes and budgets that the model in random_play.tests is too
+// slow for.
+import multiblock { Axis, Block, Blueprint, Catalog, Key, Material, Point, Stretch, World }
+import random { Rng }
+import ../bench/blueprints { all_blueprints }
+import ../bench/script { Scale }
+import ../core/catalog
+import ./helpers { world_of }
+import ./model { Shape }
+
+type Twins { quick: World, plain: World }
+
+fn twins_of(blueprints: [Blueprint]) -> Twins {
+  var plain = Catalog.new()
+  for blueprint in blueprints { _ = catalog.register_for_growing(edit plain, blueprint) }
+  Twins { quick: world_of(blueprints), plain: World.new(plain) }
+}
+
+fn Twins.set(edit self, at: Point, material: Material) {
+  expect @quick.machine_at(at) == @plain.machine_at(at)
+  expect @quick.set(at, material) == @plain.set(at, material)
+}
+
+fn Twins.set_all(edit self, blocks: [Block]) {
+  expect @quick.set_all(blocks) == @plain.set_all(blocks)
+  expect blocks.all(block => @quick.get(block.at) == @plain.get(block.at))
+}
+
+fn Twins.ask(self, at: Point, max_changes: Size) {
+  misses = @quick.near_misses(at, max_changes)
+  expect misses == @plain.near_misses(at, max_changes)
+  for miss in misses {
+    expect @quick.near_miss(miss.placement.blueprint, at, max_changes) == miss
+  }
+}
+
+test "the benchmark's game gets the same answers" {
+  set_time_limit(120s)
+  game = script.write(Scale { side: 32, depth: 4, saved_machines: 5, edits: 1000 }, 4)
+  var twins = twins_of(all_blueprints())
+  twins.set_all(game.saved)
+  for index, next in game.edits {
+    twins.set(next.at, next.material)
+    if next.is_on_machine and index % 16 == 0 {
+      twins.ask(next.at, if index % 256 == 0 { 4 } else { 2 })
+    }
+  }
+
+  twins.set_all(game.blasts[0])
+  expect twins.quick.machines().size > 0
+}
+
+// Two tiers, which have a material in common.
+fn legend_of(tier: Material) -> List<Key> {
+  [
+    Key { symbol: 'a', any_of: [1 + tier * 3] },
+    Key { symbol: 'b', any_of: [2, 1 + tier * 3] },
+    Key { symbol: 'c', any_of: [3 + tier * 3] },
+    Key { symbol: 'o', any_of: [3, 0] },
+  ]
+}
+
+fn drawn(
+  size: [Int; 3],
+  take stretches: List<Stretch>,
+  symbol_at: fn([Int; 3]) -> u8,
+) -> Blueprint {
+  layers = List.filled_by(size[1], y => List.filled_by(size[2], z => {
+    List.filled_by(size[0], x => "{Char(symbol_at([x, y, z]))}").join("")
+  }))
+
+  Blueprint { name: "random", layers, legend: legend_of(0), stretches }
+}
+
+// One axis may be as long as the quick searches allow, or a little longer.
+fn random_stretch(edit rng: Rng, axis: Int, at: Int, is_long: Bool) -> Stretch {
+  least = u16(1 + rng.below(if is_long { 6 } else { 2 }))
+  Stretch {
+    axis: Axis.all[axis],
+    at,
+    least,
+    most: if is_long { u16(rng.between(7, 23)) } else { least + u16(rng.below(4)) },
+  }
+}
+
+// A frame or a hollow box, which may have a few odd parts, and a spur that slides along x.
+fn random_hull(edit rng: Rng) -> Blueprint {
+  (depth, long) = (if rng.below(2) == 0 { 1 } else { 3 }, rng.below(3))
+  by_faces = ["..o "[rng.below(4)], "aab"[rng.below(3)], "abc"[rng.below(3)], "abc "[rng.below(4)]]
+  var parts = List.filled_by(
+    27,
+    n => by_faces[[n % 3, n / 3 % 3, if depth == 1 { 1 } else { n / 9 }].count(part => part != 1)],
+  )
+  for _ in 0..rng.below(3) { parts[rng.below(27)] = "abc. "[rng.below(5)] }
+
+  var stretches = List.filled_by(
+    if depth == 1 { 2 } else { 3 },
+    axis => random_stretch(edit rng, axis, 1, axis == long),
+  )
+  if rng.below(2) == 0 {
+    return drawn([3, 3, depth], stretches, at => parts[at[0] + 3 * at[1] + 9 * at[2]])
+  }
+
+  stretches = stretches.filter(stretch => stretch.axis == :y)
+  for at in [1, 3] {
+    stretches.push(Stretch { axis: :x, at, least: 0, most: u16(1 + rng.below(4)) })
+  }
+
+  stretches.push(Stretch { axis: :y, at: 3, least: u16(rng.below(2)), most: u16(1 + rng.below(6)) })
+  rng.shuffle(edit stretches)
+  spur = "abc"[rng.below(3)]
+  drawn([5, 4, depth], stretches, at => {
+    if at[1] < 3 { return parts[[0, 1, 1, 1, 2][at[0]] + 3 * at[1] + 9 * at[2]] }
+    if at == [2, 3, depth / 2] { spur } else { ' ' }
+  })
+}
+
+fn random_blueprint(edit rng: Rng) -> Blueprint {
+  loop {
+    shape = match rng.below(6) {
+      0 => {
+        stretches =
+          List.filled_by(1 + rng.below(2), axis => random_stretch(edit rng, axis, 0, axis == 0))
+        drawn([1; 3], stretches, _ => 'c')
+      }
+      1 => drawn(
+        [2 + rng.below(3), 1 + rng.below(4), 1 + rng.below(3)],
+        [],
+        _ => "aabc. "[rng.below(6)],
+      )
+      else => random_hull(edit rng)
+    }
+
+    blueprint = Blueprint { ..shape, priority: rng.below(4) / 3, upright: rng.below(2) == 0 }
+    var trial = Catalog.new()
+    _ = trial.register(blueprint) catch _ { continue }
+    return blueprint
+  }
+}
+
+// The sizes favor the extremes.
+fn random_shape(edit rng: Rng, blueprints: [Blueprint]) -> Shape {
+  index = rng.below(blueprints.size)
+  repeats = blueprints[index].stretches.map(stretch => {
+    [Int(stretch.least), Int(stretch.most), rng.between(stretch.least, stretch.most)][rng.below(3)]
+  })
+
+  model.shape_of(
+    index,
+    blueprints[index],
+    if blueprints[index].upright { 0 } else { rng.below(24) },
+    repeats,
+  )
+}
+
+fn play(edit twins: Twins, blueprints: [Blueprint], edit rng: Rng) {
+  // These are at the borders of sectors and of views, and at the ends of the world.
+  corner = [0; 3].map(_ => [-8, 24, 56, -2_147_483_648, 2_147_483_647 - 40][rng.below(5)])
+  for _ in 0..3 {
+    low = Point(corner[0] + rng.below(6), corner[1] + rng.below(6), corner[2] + rng.below(6))
+    needs = random_shape(edit rng, blueprints).moved(low).needs
+    var blocks =
+      needs.map(need => Block { at: need.at, material: need.any_of[rng.below(need.any_of.size)] })
+    rng.shuffle(edit blocks)
+    last = blocks.split_off(max(blocks.size - rng.below(6), 0))
+    twins.set_all(blocks)
+    for block in last {
+      twins.ask(
+        if rng.below(2) == 0 { block.at } else { needs[rng.below(needs.size)].at },
+        rng.below(6),
+      )
+      twins.set(block.at, block.material)
+    }
+
+    for _ in 0..2 {
+      at = needs[rng.below(needs.size)].at
+      twins.set(at, u16(rng.below(8)))
+      twins.ask(at, 1 + rng.below(3))
+    }
+  }
+}
+
+test "large blueprints get the same answers" (seed: u32) {
+  set_time_limit(120s)
+  var rng = random.new(seed)
+  var blueprints = List.filled_by(1 + rng.below(2), _ => random_blueprint(edit rng))
+  blueprints.push(Blueprint { ..blueprints[0], legend: legend_of(1) })
+  var twins = twins_of(blueprints)
+  play(edit twins, blueprints, edit rng)
+}
+
+test "more than 64 blueprints, and planes, get the same answers" {
+  set_time_limit(120s)
+  var rng = random.new(1)
+  frame = drawn(
+    [3, 3, 1],
+    [Stretch { axis: :x, at: 1, most: 9 }],
+    at => ["cac", "a.a", "cac"][at[1]][at[0]],
+  )
+  blueprints = List.filled_by(70, tier => Blueprint { ..frame, legend: legend_of(Material(tier)) })
+  var twins = twins_of(blueprints)
+  for _ in 0..3 { play(edit twins, blueprints, edit rng) }
+}
