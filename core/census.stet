@@ -18,6 +18,8 @@ type Stored = (Vector, ChunkId)
 
 // Tells the roster of every match, apart from those of the blueprints that are found by growing.
 pub fn report_all(catalog: Catalog, grid: Grid, edit roster: Roster) {
+  roster.start_census(catalog)
+
   // Each plane's blueprints only have to look where it has marks.
   var by_bit = List.filled(64, List<Stored>())
   grid.each_chunk((position, chunk) => {
@@ -50,7 +52,8 @@ inline fn each_block_in(cube: Cube, low: Vector, visit: fn(Vector)) {
   }
 }
 
-// Every match has a block of the rarest ink, so this looks around each of those.
+// Every match has a block of the rarest ink, so this looks around each of those. A match is
+// reported from the first that it has.
 simd fn report_small(
   catalog: Catalog,
   grid: Grid,
@@ -60,16 +63,23 @@ simd fn report_small(
   inks: Inks,
   edit roster: Roster,
 ) {
-  rarest = inks.planes[..inks.count]
-      .filter(plane => not plane.allows_air)
-      .min_by(plane => by_bit[plane.index & 63].size)
-    else panic("a blueprint has a block")
+  ink = inks.planes[..inks.count].find_min_by(
+    plane => (plane.allows_air, by_bit[plane.index & 63].size)
+  ) else panic("there's always an ink")
+  rarest = inks.planes[ink]
   for (low, chunk) in by_bit[rarest.index & 63] {
     view = grid.view(low)
     each_block_in(grid.marks(chunk, rarest, 2), low, at => {
       var survey = Survey.new(grid, view, at)
       survey.load(grid, inks)
-      if shape.may_fit(survey, 0) { finder.report_small(catalog, survey, id, shape, edit roster) }
+      if not shape.may_fit(survey, 0) { return }
+      finder.report_small(catalog, survey, id, shape, edit roster, found => {
+        shape.is_first_of(
+          ink,
+          found.rank().pattern_index,
+          by_axis(axis => at[axis] - found.bounds().low[axis]),
+        )
+      })
     })
   }
 }

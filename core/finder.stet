@@ -19,7 +19,7 @@ import ./shortlist { Shortlist }
 pub data Edit { at: Vector, previous: Material, material: Material }
 
 // Tells the roster of each placement that matches now, and didn't before. It has a cell at the
-// block.
+// block that allows the new material and not the previous one.
 pub simd fn report_new_matches(
   catalog: Catalog,
   shortlist: Shortlist,
@@ -73,11 +73,20 @@ simd fn report(
       }
     }
     :small(shape, _) => if shape.value.may_fit(survey, 0) {
-      report_small(catalog, survey, id, shape.value, edit roster)
+      report_small(
+        catalog,
+        survey,
+        id,
+        shape.value,
+        edit roster,
+        found => not found.allows(catalog, change.at, change.previous),
+      )
     }
     :hulls(shape, inks) => for hull_index, gauge in shape.value.gauges {
       each_bit(shape.value.looks[hull_index].likely_seeds(survey.glimpse, 0), seed => {
-        if not gauge.has_likely_nest(survey, seed, 0) { return }
+        was_allowed =
+          blueprint.allows(catalog.blueprint(id), gauge.hull.symbols[seed], change.previous)
+        if was_allowed or not gauge.has_likely_nest(survey, seed, 0) { return }
         probe =
           hull_search.probe_for(grid, gauge, inks, survey.view, change.at, hull.parts_of(seed))
         report_shells(catalog, probe, id, hull_index, edit roster)
@@ -88,16 +97,19 @@ simd fn report(
   }
 }
 
-// Reports the matches that have a cell at the survey's center.
+// Reports the matches that have a cell at the survey's center and pass a test.
 pub fn report_small(
   catalog: Catalog,
   survey: Survey,
   id: BlueprintId,
   shape: Small,
   edit roster: Roster,
+  counts: fn(Placement) -> Bool,
 ) {
   shape.each_fit(survey, catalog.base_rank(id), 0, (fit, _) => {
-    if space.whole_world.contains(fit.bounds) { roster.add_once(fit.placement(catalog)) }
+    if not space.whole_world.contains(fit.bounds) { return 0 }
+    found = fit.placement(catalog)
+    if counts(found) { roster.add(found) }
     0
   })
 }

@@ -22,7 +22,7 @@ pub type Event = formed(Machine) | broken(Machine, Cause)
 type Kept = single(Placement) | shell(Shell)
 
 // Where a bid came from. A shell or a hunt may have a next best.
-type Source = kept(Slot) | hunt(Hunt)
+type Source = single(Slot) | shell(Slot) | hunt(Hunt)
 
 // A match that may be able to form.
 data Bid { placement: Placement, source: Source }
@@ -52,9 +52,11 @@ pub type Roster {
   added: List<Slot> = [],
   hunts: List<Hunt> = [],
   damaged: List<Machine> = [],
-  // These are empty between calls, and only kept for their memory.
+  // These hold nothing between calls, and are only kept for their memory.
   bids: Bids = Bids {},
   slots: List<Slot> = [],
+  // By slot, whether a single match is among the bids.
+  is_bidding: List<Bool> = [],
   window: Window = Window.new(),
 }
 
@@ -65,22 +67,20 @@ pub fn Roster.add(edit self, take placement: Placement) {
   @added.push(@kept.add(placement.bounds(), :single(placement)))
 }
 
-// Adds a match, unless it's already known.
-pub fn Roster.add_once(edit self, take placement: Placement) {
-  (bounds, found) = (placement.bounds(), Kept.single(placement))
-  if not @is_kept(bounds.low, found) { @added.push(@kept.add(bounds, found)) }
-}
-
-// Adds a hull that matches, unless it's already known.
+// Adds a hull that has come to match.
 pub fn Roster.add_shell(edit self, catalog: Catalog, shell: Shell) {
-  if @is_kept(shell.middle.low, :shell(shell)) { return }
   if shell.reach(catalog) is some(reach) { @added.push(@kept.add(reach, :shell(shell))) }
 }
 
-fn Roster.is_kept(self, inside: Vector, found: Kept) -> Bool {
-  var is_known = false
-  @kept.each_at(inside, slot => is_known = is_known or @kept.item(slot) == found)
-  is_known
+// Forgets the matches that a census will report again. The machines stay.
+pub fn Roster.start_census(edit self, catalog: Catalog) {
+  before = replace(edit @kept, Shelf.new())
+  @added.clear()
+  before.each(kept => {
+    if kept is :single(placement) and catalog.entries[placement.blueprint].method is :growing(_) {
+      @add(placement)
+    }
+  })
 }
 
 // Whether there's any match for an edit to spoil.
@@ -134,19 +134,18 @@ pub fn Roster.settle(edit self, catalog: Catalog, grid: Grid) -> List<Event> {
   while @bids.pop() is some(bid) {
     (rank, first_displaced) = (bid.placement.rank(), events.size)
     (box, is_solid) = (bid.placement.bounds(), catalog.entries[rank.blueprint].is_solid())
-    wins = @list_losers(catalog, bid.placement)
+    wins =
+      not @machines.has_rival(catalog, bid.placement, rival => not bid.placement.outranks(rival))
     if wins {
-      for slot in @slots { events.push(:broken(@machines.break_up(slot), :displaced)) }
-      @slots.clear()
+      @displace_for(catalog, bid.placement, edit events)
       formed.push(:formed(@machines.machine_in(@machines.form(bid.placement))))
     }
 
     match bid.source {
       :hunt(hunt) if not wins => @go_on(catalog, grid, hunt, none)
       :hunt(hunt) => if not box.contains(hunt.focus) { @go_on(catalog, grid, hunt, rank) }
-      :kept(slot) => if not wins and @kept.item(slot) is :shell(_) {
-        @bid_with(catalog, grid, slot)
-      }
+      :shell(slot) => if not wins { @bid_with(catalog, grid, slot) }
+      :single(slot) => @is_bidding[slot] = false
     }
 
     // A machine that's swallowed whole by a solid one leaves no block free.
@@ -162,19 +161,19 @@ pub fn Roster.settle(edit self, catalog: Catalog, grid: Grid) -> List<Event> {
   events
 }
 
-// Whether a match outranks every machine that has one of its blocks. If so, those are left in
-// `slots`.
-fn Roster.list_losers(edit self, catalog: Catalog, placement: Placement) -> Bool {
-  var wins = true
+// Breaks up the machines that have one of a match's blocks.
+fn Roster.displace_for(
+  edit self,
+  catalog: Catalog,
+  placement: Placement,
+  edit events: List<Event>,
+) {
   @machines.each_meeting(placement.bounds(), (slot, rival) => {
-    if wins and rival.competes_with(catalog, placement) {
-      wins = placement.outranks(rival)
-      @slots.push(slot)
-    }
+    if placement.outranks(rival) and rival.competes_with(catalog, placement) { @slots.push(slot) }
   })
 
-  if not wins { @slots.clear() }
-  wins
+  for slot in @slots { events.push(:broken(@machines.break_up(slot), :displaced)) }
+  @slots.clear()
 }
 
 // Gives the matches that a broken machine may have kept out a turn.
@@ -200,10 +199,14 @@ fn Roster.go_on(edit self, catalog: Catalog, grid: Grid, hunt: Hunt, ceiling: Ra
 
 // Bids with a match that's kept, or with the best that a shell has left.
 fn Roster.bid_with(edit self, catalog: Catalog, grid: Grid, slot: Slot) {
-  placement = match @kept.item(slot) {
-    :single(placement) => placement
-    :shell(shell) => (shell.best_match(catalog, grid, @machines) else return).placement(catalog)
+  match @kept.item(slot) {
+    :single(placement) => {
+      @is_bidding.grow_to(Int(slot) + 1, false)
+      if replace(edit @is_bidding[slot], true) { return }
+      @bids.push(Bid { placement, source: :single(slot) })
+    }
+    :shell(shell) => if shell.best_match(catalog, grid, @machines) is some(best) {
+      @bids.push(Bid { placement: best.placement(catalog), source: :shell(slot) })
+    }
   }
-
-  @bids.push(Bid { placement, source: :kept(slot) })
 }
