@@ -3,6 +3,7 @@ import ./blueprint { Blueprint, Flaw, Material }
 import ./gauge { Gauge }
 import ./grid { Grid, Plane, Planes, air_plane }
 import ./horizon { Floors }
+import ./hull
 import ./inks { Inking, Inks }
 import ./looks { Looks }
 import ./pattern { Pattern }
@@ -11,7 +12,6 @@ import ./route { Route }
 import ./sieve { Sieve }
 import ./small { Small }
 import ./solid { Solid }
-import ./hull
 
 pub type BlueprintId = index of Catalog.entries
 

@@ -5,13 +5,13 @@ import ./finder
 import ./gauge { Gauge, no_ink }
 import ./grid { ChunkId, Grid }
 import ./hull { part_index, parts_of }
+import ./hull_search
 import ./hunt { Hunt }
 import ./inks { Inks }
 import ./roster { Roster }
 import ./small { Small }
 import ./space { Bounds, Vector, by_axis, each_bit }
 import ./survey { Cube, Survey }
-import ./hull_search
 
 // A chunk's lowest block, and its number.
 type Stored = (Vector, ChunkId)

@@ -2,18 +2,18 @@
 import ./blueprint { Material }
 import ./catalog { BlueprintId, Catalog, Growing }
 import ./grid { Around, Grid }
+import ./hull
 import ./hull_search { Probe }
 import ./hunt { Hunt }
 import ./placement { Placement }
 import ./roster { Roster }
 import ./search { Search }
 import ./shell { Shell }
+import ./shortlist { Shortlist }
 import ./sieve { Anchor }
 import ./small { Small }
 import ./space { Bounds, Vector, each_bit }
 import ./survey { Survey }
-import ./hull
-import ./shortlist { Shortlist }
 
 // A block that has just changed.
 pub data Edit { at: Vector, previous: Material, material: Material }

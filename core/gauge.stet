@@ -5,9 +5,9 @@
 import ./grid { column_axis, row_axis }
 import ./hull { Hull, Part, part_index }
 import ./inks { Inking, max_inks }
+import ./run
 import ./space { AxisIndex, Side, Vector, by_axis, outward }
 import ./survey { Cube, Survey, cube_reach, size_of_part }
-import ./run
 
 // A bit for each seed, by part index.
 pub type Seeds = u32

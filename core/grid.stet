@@ -4,11 +4,11 @@
 // asks for. A plane is kept three times over, cut across each axis into tiles of 8x8 bits, so that
 // one word tests up to 64 blocks of a wall that faces any way.
 import ./atlas { Address, Atlas, address_of, address_part, chunk_of, unlisted }
-import ./views { View }
 import ./blueprint { Material, air }
 import ./cells { Cells, cell_index }
 import ./pages { PageId, Pages, Tiles, blank }
 import ./space { AxisIndex, Bounds, Vector, by_axis }
+import ./views { View }
 
 // In a tile that's cut across `axis`, the bits of a byte run along this axis.
 pub fn column_axis(axis: AxisIndex) -> AxisIndex {

@@ -3,12 +3,12 @@
 // They can't just be passed over, since the position may be deep inside one. But then its walls
 // have to cross the six beams from there, and one look along those serves every blueprint.
 import ./atlas { address_part, view_reach }
-import ./views { View }
 import ./gauge { Gauge }
 import ./grid { Grid, air_plane, bits_between, column_axis, in_columns, in_rows, row_axis }
 import ./run { max_length }
 import ./space { AxisIndex, Side, Vector, by_axis, outward }
 import ./survey { cube_reach }
+import ./views { View }
 
 // A bit for each side.
 pub type Sides = Int where 0 <= it < 64

@@ -5,13 +5,12 @@
 // the axes allow is run along the third, where the count is exact. Both kinds of pass test eight
 // slices at a time.
 import ./atlas { address_part }
-import ./views { View }
 import ./gauge { Gauge, Stencil, no_ink }
 import ./grid { Grid, bits_between, column_axis, in_columns, in_rows, row_axis }
 import ./hull { Part, part_index }
 import ./inks { Inks, max_inks }
-import ./space { AxisIndex, Bounds, Side, Vector, by_axis, each_bit, outward }
-import ./solid
+import ./space { AxisIndex, Bounds, Side, Vector, by_axis, each_bit, outward, span }
+import ./views { View }
 
 // The misfits of each of a chunk's eight slices, as part of the middle and as an end.
 data Costs { middle: [u64; 8], end: [u64; 8] }
@@ -97,7 +96,7 @@ simd fn Probe.send_beam(self, side: Side, budget: Int, edit stops: Stops) {
   beam = Beam.new(@at, axis)
   stencils = @gauge.stencils_for(axis, @parts)
   nearest = if @parts[axis] == 1 { 0 } else { @gauge.least[axis] - 1 }
-  @walk(side, solid.span(nearest, @gauge.most[axis] - 1), budget, edit stops, chunk => {
+  @walk(side, span(nearest, @gauge.most[axis] - 1), budget, edit stops, chunk => {
     @beam_costs(beam, axis, chunk, stencils[1], stencils[(side & 1) * 2])
   })
 }
@@ -128,7 +127,7 @@ inline fn Probe.each_pair(
   visit: fn(Int, Int, Int),
 ) {
   each_bit(low.open, before => {
-    lengths = solid.span(@gauge.least[axis] - 1, @gauge.most[axis] - 1) >> before
+    lengths = span(@gauge.least[axis] - 1, @gauge.most[axis] - 1) >> before
     each_bit(high.open & lengths, after => {
       visit(
         @at[axis] - before,

@@ -1,13 +1,13 @@
 // Finds the closest near miss of a blueprint that has hulls.
 import ./catalog { BlueprintId, Hulls }
 import ./closest { Closest, Scene }
+import ./hull
 import ./hull_search { Probe }
 import ./inks { Inks }
+import ./sheet
 import ./shell { Shell }
 import ./space { Vector, each_bit, outward }
 import ./survey { Survey }
-import ./hull
-import ./sheet
 
 // With a larger budget, a flat hull could lack all that it has in a beam.
 const most_for_flat_beams = 2

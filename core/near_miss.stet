@@ -1,18 +1,18 @@
 // Finds the placement of a blueprint that's closest to complete, and lists what it lacks.
+import ./atlas
 import ./blueprint { Material }
 import ./catalog { BlueprintId, Growing }
 import ./closest { Closest, Scene }
 import ./finder
 import ./grid { in_columns, in_rows }
+import ./near_hull
+import ./near_solid
 import ./pattern { Track }
 import ./placement { Placement }
 import ./search { Search }
+import ./shortlist { Shortlist }
 import ./space { AxisIndex, Bounds, Point, Vector, by_axis, each_bit, point_of }
 import ./survey { Survey }
-import ./near_solid
-import ./atlas
-import ./near_hull
-import ./shortlist { Shortlist }
 
 // A cell that holds `found`, and needs one of the materials in `any_of`, in the legend's order.
 pub data Change { at: Point, symbol: u8, found: Material, any_of: List<Material> }

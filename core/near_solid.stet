@@ -4,8 +4,8 @@ import ./closest { Closest, Scene }
 import ./grid { column_axis, row_axis }
 import ./placement { Fit, Rank }
 import ./run { Run, Runs }
-import ./solid { Solid, Window, span }
-import ./space { Bounds, Vector }
+import ./solid { Solid, Window }
+import ./space { Bounds, Vector, span }
 import ./survey { Survey }
 
 // This is more than any window has blocks.

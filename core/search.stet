@@ -4,11 +4,11 @@
 // time, and tests each new face against the bit planes. The pattern says which slices can come
 // next, so the sizes that a face rules out are never tried, and the others share their work.
 import ./atlas { address_of, view_reach }
-import ./views { View }
 import ./grid { Grid, column_axis, in_columns, in_rows, row_axis }
 import ./plan { Plan }
 import ./sieve { Anchor }
 import ./space { AxisIndex, Side, Vector, max_coordinate, min_coordinate, outward }
+import ./views { View }
 
 // One slice that's been added to a side, or the decision to end the machine there.
 data Move {

@@ -4,14 +4,13 @@
 // sheet into rows of bits. It first bounds what each column must lack, and then counts exactly, row
 // by row, between each pair of columns that's left.
 import ./atlas { address_part }
-import ./views { View }
 import ./gauge { Gauge, no_ink }
 import ./grid { Grid, column_axis, row_axis }
 import ./hull { Part, part_index }
 import ./inks { Inks }
 import ./run { max_length }
-import ./solid { span }
-import ./space { AxisIndex, Bounds, Vector, by_axis, each_bit }
+import ./space { AxisIndex, Bounds, Vector, by_axis, each_bit, span }
+import ./views { View }
 
 // The chunks that a sheet has each way. The block in question is in the middle one.
 const side = 2 * max_length / 8 + 1

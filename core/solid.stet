@@ -7,8 +7,8 @@ import ./blueprint { Blueprint }
 import ./grid { Grid, Plane, Planes, column_axis, row_axis }
 import ./pattern { Pattern }
 import ./run { PackedRepeats, Runs }
+import ./space { AxisIndex, Bounds, Vector, by_axis, span }
 import ./survey { Cube, Survey, cube_reach }
-import ./space { AxisIndex, Bounds, Vector, by_axis }
 
 // `patterns` has the lengths that each pattern allows on each axis.
 pub data Solid { plane: Plane, patterns: List<Runs>, kernels: List<Kernel> }
@@ -164,9 +164,6 @@ pub simd fn Window.load(edit self, grid: Grid, plane: Plane) {
     }
   })
 }
-
-// The bits from `first` to `last`, both included.
-pub inline fn span(first: Int, last: Int) -> u64 { (u64(2) <<% last) -% (u64(1) << first) }
 
 // Visits the rows where a box meets the window, with the bits of it that are in each.
 inline fn Window.each_row(self, box: Bounds, visit: fn(Int, u64)) {

@@ -104,6 +104,9 @@ pub inline fn Bounds.contains(self, other: Bounds) -> Bool { @has(other.low) and
 
 pub const whole_world = Bounds { low: [min_coordinate; 3], high: [max_coordinate; 3] }
 
+// The bits from `first` to `last`, both included.
+pub inline fn span(first: Int, last: Int) -> u64 { (u64(2) <<% last) -% (u64(1) << first) }
+
 // Visits the position of each bit that's set, from the lowest.
 pub inline fn each_bit(bits: u64, visit: fn(Int)) {
   var left = bits

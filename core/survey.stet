@@ -1,11 +1,11 @@
 // A look at the 8x8x8 blocks around a position, which all the blueprints share. It's enough to rule
 // nearly all of them out.
 import ./atlas { address_part }
-import ./views { View }
 import ./grid { ChunkId, Grid, Plane, air_plane, in_columns }
 import ./inks { Ink, Inks, max_inks }
 import ./pages { Tiles }
 import ./space { AxisIndex, Vector, by_axis }
+import ./views { View }
 
 // A cube has the blocks from this far below its center on each axis.
 pub const cube_reach = 3

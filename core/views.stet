@@ -10,8 +10,8 @@ pub const empty_view = View { sectors: [0; 8] }
 // One that isn't used has an empty view.
 data Place { view: View = empty_view, corner: [i32; 3] = [0; 3], is_used: Bool = false }
 
-// There are 2^bits places, and at most a quarter are used, so the first try nearly always settles
-// it.
+// There are 2^bits places. At most a quarter are used, so the first try nearly always settles it,
+// or half once the table is large enough for its memory to matter.
 pub type Views { places: List<Place>, bits: Int where 1 <= it < 56, used: Int = 0 }
 
 pub fn Views.new() -> Views { Views { places: List.filled(32, Place {}), bits: 5 } }
@@ -55,7 +55,7 @@ pub fn Views.set(edit self, corner: Vector, view: View) {
   @used += Int(is_used) - Int(@places[index].is_used)
   @places[index] = Place { view, corner: space.by_axis(axis => i32(corner[axis])), is_used }
   if not is_used { @close_gap(index) }
-  if @used * 4 > @places.size { @grow() }
+  if @used * (if @places.size < 4096 { 4 } else { 2 }) > @places.size { @grow() }
 }
 
 // The corners that follow a new gap may have been put there because it was taken.

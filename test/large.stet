@@ -83,9 +83,40 @@ fn solid_cube() {
   check("clear it", 6, 0, () => world.set_all(cube.map(block => Block { ..block, material: air })))
 }
 
+// The floor comes to 27 pads each way.
+fn wide_floor() {
+  var world =
+    world_of([["B"]], [Axis.x, :z].map(axis => Stretch { axis, at: 0, least: 3, most: 9 }))
+  check(
+    "lay a floor of 243 blocks each way",
+    0,
+    729,
+    () => world.set_all(bricks(243, 1, 243, _ => true)),
+  )
+  check("take out its last corner", 1, 1, () => world.set(Point(242, 0, 242), air))
+  check("put that back", 1, 1, () => world.set(Point(242, 0, 242), brick))
+}
+
+// Each room is a hull of the largest size that the quick searches take on.
+fn rooms_in_rock() {
+  slab: List<Text> = ["BBB", "BBB", "BBB"]
+  stretches = Axis.all.map(axis => Stretch { axis, at: 1, most: 22 })
+  var world = world_of([slab, ["BBB", "B.B", "BBB"], slab], stretches)
+  rock = bricks(192, 96, 192, at => [at.x, at.y, at.z].any(n => n % 48 == 0 or n % 48 >= 23))
+  check("load three million blocks with 32 rooms", 0, 32, () => world.set_all(rock))
+  check("load them again", 0, 0, () => world.set_all(rock))
+  check("drop a brick in a room", 1, 0, () => world.set(Point(22, 22, 22), brick))
+  check("follow its near miss", 0, 1, () => {
+    change = world.near_misses(Point(0, 0, 0), 8)[0].changes[0]
+    world.set(change.at, change.any_of[0])
+  })
+}
+
 fn main() {
   longest_rail()
   great_hall()
   chain_of_pairs()
   solid_cube()
+  wide_floor()
+  rooms_in_rock()
 }
