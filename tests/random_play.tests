@@ -217,7 +217,7 @@ fn Game.play(edit self, edit rng: Rng) {
     // A long list is written wholesale, even if it only says the same things over again.
     all = edits + random_edits(edit rng, @model)
     @set_all(
-      List.filled(if rng.below(2) == 0 { 1 } else { 200 / all.size + 1 }, all)
+      List.filled(if rng.below(2) == 0 { 1 } else { 200 / max(all.size, 1) + 1 }, all)
         .flat_map(part => part)
     )
   } else {
