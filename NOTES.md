@@ -14,6 +14,7 @@
 
 ## Other rules
 - Machines are numbered from 1 in the order that they form. One that's broken and mended gets a new number, and so does one that's replaced by a larger size of itself.
+- An edit reports its damaged machines first, in the order of the changes that damaged them, then the displaced ones, and then those that form, best first. Two machines that one change damages, because they share air, may come in either order.
 - Swapping a block for another material that its cell allows reports nothing.
 - In `set_all`, the last change to a position is the one that counts.
 - A placement's box includes the cells that are drawn as spaces, and has to lie wholly inside the world.

@@ -65,24 +65,34 @@ It starts as air, and its coordinates are those of an `i32`. Use a `BlueprintId`
 **Making a near miss's changes completes its blueprint.** It's then a machine, unless a better match takes one of its blocks.
 
 ## Speed
-Blocks are kept in sparse chunks, with a bit plane for each set of materials. An edit first sieves the blueprints' cells by the block's 26 neighbors, 64 cells at a time. From each cell that's left, it grows a box through the planes, and tests up to 64 blocks of a face at once. So it only ever tries the rotations, sizes and offsets that include the changed block.
+Blocks are kept in sparse chunks, with a bit plane for each set of materials. A call first cuts the 8x8x8 blocks around its position out of the planes, which rules out nearly every blueprint, rotation and offset. What's left is searched in a way that suits the blueprint's shape, so only placements that include the block are ever tried. A large `set_all` writes whole chunks, and then goes through the world once.
 
-bench/main.stet times each call in a world of two million blocks, with 48 blueprints and machines of up to 9 blocks each way. These are from one core of a shared Xeon, where a busy moment can double them:
+| Shape | What counts as one | Search |
+|-|-|-|
+| Small | No stretches, and at most 4 blocks each way | core/small.stet |
+| Solid | One symbol throughout, like a pad or a battery | core/solid.stet |
+| Hull | A box or a frame whose ends are at most one slice thick, and whose middle slices are alike and can't all be left out. It may have one column that sticks out of a face, like a chimney. | core/hull.stet |
+| Any other | | core/search.stet |
+
+The first three are the quick ones. They may use up to three sets of materials besides plain air, and up to 12 stretches, each one slice wide, and may be up to 24 blocks each way. **Any other blueprint gets the same answers, but far more slowly:** an edit near it takes a few times as long, and each such blueprint adds some 5 µs to a `near_misses` within 2 changes, and 150 µs within 8.
+
+bench/play.stet plays a busy game with 50 blueprints. It loads two million blocks and 400 machines in 12 ms. Then 200,000 edits, with an owner asked for before each and 106,000 calls of `near_misses`, take 0.31 s. The world comes to about 6 MB. bench/main.stet times each call in a similar world. These are from one core of a shared AMD EPYC with AVX-512, and with only AVX2 the game takes about a sixth longer:
 
 | Call | Median, µs | 99th percentile, µs |
 |-|-:|-:|
-| Placing a material that's in no blueprint | 0.06 | 0.2 |
-| Placing a block of an unfinished machine | 2 | 35 |
-| Placing a machine's last block | 14 | 120 |
-| Breaking a machine | 11 | 40 |
-| Digging through ground that a blueprint can use | 12 | 90 |
-| `near_misses` with `max_changes` of 1 | 75 | 270 |
-| The same with 2 | 250 | 1,600 |
-| The same with 4 | 1,700 | 5,000 |
+| Placing a material that's in no blueprint | 0.06 | 0.07 |
+| Placing a block of an unfinished machine | 0.3 | 2 |
+| Placing a machine's last block | 3 | 10 |
+| Breaking a machine | 1.5 | 12 |
+| Digging through ground that a blueprint can use | 0.5 | 4 |
+| `near_misses` within 2 changes, while building | 0.7 | 3 |
+| `near_misses` at a machine that lacks 2 blocks | 3 | 9 |
+| The same with 4 | 7 | 13 |
+| The same with 8 | 17 | 31 |
 
-Two things cost much more. A near miss's time rises steeply with the changes that it has to consider, so keep `max_changes` small if you ask on every edit. And every match is kept, even one that loses, so a blueprint that matches inside itself is slow: a solid box that stretches three ways has 46,656 matches in a cube of 8 blocks each way, where an edit takes about 30 ms.
+Some things cost much more. A near miss's time rises steeply past 8 changes, to milliseconds at 24. Every match is kept, even one that loses, unless the blueprint is a solid or the matches only differ in a chimney, so any other blueprint that matches inside itself is slow. And a lone block that's far from all others takes about 5 KB.
 
 ## What's proved, and what's tested
-It's proved that the priority settles every pair of different placements one way, and has no cycles.
+It's proved that `Placement.outranks`, which is the priority, settles every pair of different placements one way, and has no cycles. The quick searches use the same rule, but break its last tie on a packed copy of the repeats, and that's only tested.
 
-Everything else is only tested. Random blueprints and edits are compared with a plain model that tries every size and orientation everywhere (tests/). That covers which machines form, that no block has two owners, that each machine is reported broken exactly once, and that a near miss is the closest one and is completed by its changes. test/large.stet runs the largest cases. Indexes and arithmetic that the compiler can't prove safe are checked at run time.
+Everything else is only tested too. Small random blueprints and edits are compared with a plain model that tries every size and orientation everywhere (tests/random_play.tests). That covers which machines form, that no block has two owners, that each machine is reported broken exactly once, and that a near miss is the closest one and is completed by its changes. On large random blueprints, and on a short run of the benchmark's game, the quick searches are compared with the one that takes any blueprint (tests/plain_search.tests). test/large.stet runs the largest cases. Indexes and arithmetic that the compiler can't prove safe are checked at run time.
