@@ -14,9 +14,10 @@
 
 ## Other rules
 - Machines are numbered from 1 in the order that they form. One that's broken and mended gets a new number, and so does one that's replaced by a larger size of itself.
-- An edit reports its damaged machines first, in the order of the changes that damaged them, then the displaced ones, and then those that form, best first. Two machines that one change damages, because they share air, may come in either order.
+- An edit reports its damaged machines first, in the order of the changes that damaged them, then the displaced ones, and then those that form, best first.
+- No other order is promised. The displaced machines may come in any order, even in an edit that damages nothing, and so may two that one change damages because they share air. Those orders can differ between versions, and between worlds that have the same blocks.
 - Swapping a block for another material that its cell allows reports nothing.
-- In `set_all`, the last change to a position is the one that counts.
+- In `set_all`, the last change to a position is the one that counts, for the order of the events too.
 - A placement's box includes the cells that are drawn as spaces, and has to lie wholly inside the world.
 - Of orientations that look the same, a machine reports the first: rotations before mirror images, and then by where x, y and z point, in the order east, west, up, down, south, north. The same order breaks ties in the priority, and after it come the fewest repeats, stretch by stretch.
 - A near miss has at least one change. The priority settles a tie between two with the same number.

@@ -86,16 +86,15 @@ const blocks_worth_a_chunk = 4
 // Writing only a position's last material means that a machine that matches at the end matches
 // throughout.
 fn World.write_each(edit self, blocks: [Block], outcome: Batch) {
-  for block in blocks { @write(block.at, outcome.outcome_at(vector_of(block.at))) }
+  outcome.each_last_change(blocks, block => @write(block.at, block.material))
 }
 
 fn World.write_wholesale(edit self, blocks: [Block], take outcome: Batch) {
   if not @roster.is_empty() {
-    for block in blocks {
+    outcome.each_last_change(blocks, block => {
       at = vector_of(block.at)
-      material = outcome.outcome_at(at)
-      if material != @grid.get(at) { @roster.drop_spoiled(@catalog, at, material) }
-    }
+      if block.material != @grid.get(at) { @roster.drop_spoiled(@catalog, at, block.material) }
+    })
   }
 
   // Growing only finds a match as its last block is placed, so its materials still go one by one.

@@ -52,9 +52,21 @@ fn Batch.number_for(edit self, grid: Grid, position: Vector) -> u32 {
 
 pub fn Batch.chunk_count(self) -> Size { @chunks.size }
 
-// Returns the material that one of the changed positions ends up with.
-pub fn Batch.outcome_at(self, at: Vector) -> Material {
-  @chunks[@atlas.get(chunk_of(at)) - 1].1.get(cell_index(at))
+// Visits the changes that count, in order. Those are the last to each position. `blocks` has to be
+// what the batch was made from.
+pub inline fn Batch.each_last_change(self, blocks: [Block], visit: fn(Block)) {
+  var is_last = List.filled(blocks.size, false), seen = List.filled(@chunks.size, [u64(0); 8])
+  for index, block in reverse blocks {
+    at = vector_of(block.at)
+    cell = cell_index(at)
+    edit bits = seen[@atlas.get(chunk_of(at)) - 1][cell >> 6]
+    is_last[index] = (bits >> (cell & 63)) & 1 == 0
+    bits |= u64(1) << (cell & 63)
+  }
+
+  for index, block in blocks {
+    if is_last[index] { visit(block) }
+  }
 }
 
 // Makes the changes a whole chunk at a time.

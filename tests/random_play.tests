@@ -4,7 +4,7 @@ import multiblock {
 }
 import random { Rng }
 import ./helpers { world_of }
-import ./model { Model, Need, Shape }
+import ./model { Model, Need, Rank, Shape }
 
 // Material 4 is in no legend.
 const legend: List<Key> = [
@@ -199,16 +199,43 @@ fn Game.follow(edit self, events: [Event]) {
   expect @standing.values().sorted_by(machine => machine.id) == @world.machines()
 }
 
+// The damaged machines come in the order of the changes that damaged them, then the displaced ones
+// in any order, and then those that form, best first.
+fn Game.expect_the_promised_order(self, edits: [(Point, Material)], events: [Event]) {
+  var damaged_by = List<Int>(), formed = List<Rank>(), stages = List<Int>()
+  for event in events {
+    match event {
+      :broken(machine, :damaged) => {
+        stages.push(0)
+        unmet = @model.unmet(@shape_of(machine.placement))
+        causes = unmet.filter_map(need => edits.find_last_where(((at, _)) => at == need.at))
+        damaged_by.push(causes.min() else panic("one of the changes damaged it"))
+      }
+      :broken(_, :displaced) => stages.push(1)
+      :formed(machine) => {
+        stages.push(2)
+        formed.push(@shape_of(machine.placement).rank())
+      }
+    }
+  }
+
+  expect stages.is_sorted()
+  expect damaged_by.is_sorted()
+  expect formed == formed.sorted()
+}
+
 fn Game.set(edit self, at: Point, material: Material) {
   @model.set(at, material)
   events = @world.set(at, material)
   @follow(events)
+  @expect_the_promised_order([(at, material)], events)
 }
 
 fn Game.set_all(edit self, edits: [(Point, Material)]) {
   for (at, material) in edits { @model.set(at, material) }
   events = @world.set_all(edits.map(((at, material)) => Block { at, material }))
   @follow(events)
+  @expect_the_promised_order(edits, events)
 }
 
 fn Game.play(edit self, edit rng: Rng) {

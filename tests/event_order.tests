@@ -1,0 +1,56 @@
+// The order of an edit's events, as far as NOTES.md promises one.
+import multiblock { Block, Material, Point, World, air }
+import ./helpers { build, describe, set, world_of }
+import ./samples { brick, dirt, firebrick, flat, iron }
+
+fn along_x(x: Int) -> Point { Point(x, 0, 0) }
+
+// Makes changes along the x axis as one edit. With enough others far away, it's written wholesale.
+fn set_all(edit world: World, changes: [(Int, Material)], is_large: Bool) -> List<Text> {
+  others = List.filled(if is_large { 200 } else { 0 }, Block { at: along_x(-99), material: dirt })
+  events =
+    world.set_all(changes.map(((x, material)) => Block { at: along_x(x), material }) + others)
+  describe(world.catalog, events)
+}
+
+fn three_pairs() -> World {
+  var world = world_of([flat("pair", ["BB"])])
+  _ = build(edit world, [0, 1, 10, 11, 20, 21].map(along_x), brick)
+  world
+}
+
+test "damaged machines come in the order of the first change that damaged each" {
+  var world = three_pairs()
+  expect set_all(edit world, [(10, air), (21, iron), (0, air), (11, air)], each(false, true))
+    == ["pair 2 damaged", "pair 3 damaged", "pair 1 damaged"]
+}
+
+test "a change that a later one overrides has no say in that order" {
+  var world = three_pairs()
+  overridden = each(brick, firebrick, air)
+  expect set_all(edit world, [(0, overridden), (10, air), (0, air)], each(false, true))
+    == ["pair 2 damaged", "pair 1 damaged"]
+}
+
+test "the damaged come before the displaced, and then the best new machine is first" {
+  var world = world_of([flat("pair", ["BB"]), flat("forge", ["BBI"]), flat("bell", ["I"], -1)])
+  _ = build(edit world, [0, 1, 10, 11].map(along_x), brick)
+  changes = [(30, iron), (20, brick), (21, brick), (2, iron), (10, air)]
+  expect set_all(edit world, changes, each(false, true))
+    == ["pair 2 damaged", "pair 1 displaced", "forge 3 formed", "pair 4 formed", "bell 5 formed"]
+}
+
+test "machines that share air are each damaged once by a block in it, in some order" {
+  var world = world_of([flat("stove", ["BI."])])
+  _ = build(edit world, [-2, 2].map(along_x), brick)
+  expect build(edit world, [-1, 1].map(along_x), iron) == ["stove 1 formed", "stove 2 formed"]
+  expect set(edit world, along_x(0), dirt).sorted() == ["stove 1 damaged", "stove 2 damaged"]
+}
+
+test "machines that one match displaces are each reported once, in some order" {
+  var world = world_of([flat("pair", ["BB"]), flat("bridge", ["BBIBB"])])
+  _ = build(edit world, [0, 1, 3, 4].map(along_x), brick)
+  events = set(edit world, along_x(2), iron)
+  expect events[..2].sorted() == ["pair 1 displaced", "pair 2 displaced"]
+  expect events[2..] == ["bridge 3 formed"]
+}
