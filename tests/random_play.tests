@@ -1,10 +1,8 @@
 // Plays random edits with random blueprints, and holds the package to its rules after each one.
-import multiblock {
-  Axis, Block, Blueprint, Catalog, Event, Key, Machine, Material, Placement, Point, Stretch, World,
-}
+import multiblock { Axis, Blueprint, Catalog, Key, Material, Point, Stretch }
 import random { Rng }
-import ./helpers { world_of }
-import ./model { Model, Need, Rank, Shape }
+import ./game { Game }
+import ./model { Model }
 
 // Material 4 is in no legend.
 const legend: List<Key> = [
@@ -149,127 +147,21 @@ fn random_edits(edit rng: Rng, model: Model) -> List<(Point, Material)> {
   edits
 }
 
-type Game { world: World, model: Model, standing: Map<Int, Machine> = Map(), last_id: Int = 0 }
-
 fn random_game(edit rng: Rng) -> Game {
-  blueprints = List.filled_by(1 + rng.below(3), _ => random_blueprint(edit rng))
-  Game { world: world_of(blueprints), model: Model { shapes: model.shapes_of(blueprints) } }
+  Game.new(List.filled_by(1 + rng.below(3), _ => random_blueprint(edit rng)))
 }
 
-fn is_same(placement: Placement, shape: Shape) -> Bool {
-  Int(placement.blueprint) == shape.blueprint
-    and placement.orientation == shape.orientation()
-    and placement.low == shape.low
-    and placement.repeats == shape.repeats
-}
-
-fn Game.shape_of(self, placement: Placement) -> Shape {
-  unmoved = @model.shapes.first_where(shape => is_same(placement, Shape {
-    ..shape,
-    low: placement.low,
-  })) else panic("the blueprint doesn't allow this size or orientation")
-
-  unmoved.moved(placement.low)
-}
-
-fn Game.matches(self, placement: Placement) -> Bool {
-  @shape_of(placement).needs.all(need => need.any_of.has(@model.get(need.at)))
-}
-
-// Follows the events as a game would, with no other knowledge of the machines.
-fn Game.follow(edit self, events: [Event]) {
-  var ended = List<Placement>()
-  last_id_before = @last_id
-  for event in events {
-    match event {
-      :broken(machine, cause) => {
-        expect @last_id == last_id_before
-        expect @standing.swap_remove(machine.id) == machine
-        expect (cause == :displaced) == @matches(machine.placement)
-        ended.push(machine.placement)
-      }
-      :formed(machine) => {
-        expect machine.id == @last_id + 1 and not ended.has(machine.placement)
-        @last_id = machine.id
-        @standing[machine.id] = machine
-      }
-    }
-  }
-
-  expect @standing.values().sorted_by(machine => machine.id) == @world.machines()
-}
-
-// The damaged machines come in the order of the changes that damaged them, then the displaced ones
-// in any order, and then those that form, best first.
-fn Game.expect_the_promised_order(self, edits: [(Point, Material)], events: [Event]) {
-  var damaged_by = List<Int>(), formed = List<Rank>(), stages = List<Int>()
-  for event in events {
-    match event {
-      :broken(machine, :damaged) => {
-        stages.push(0)
-        unmet = @model.unmet(@shape_of(machine.placement))
-        causes = unmet.filter_map(need => edits.find_last_where(((at, _)) => at == need.at))
-        damaged_by.push(causes.min() else panic("one of the changes damaged it"))
-      }
-      :broken(_, :displaced) => stages.push(1)
-      :formed(machine) => {
-        stages.push(2)
-        formed.push(@shape_of(machine.placement).rank())
-      }
-    }
-  }
-
-  expect stages.is_sorted()
-  expect damaged_by.is_sorted()
-  expect formed == formed.sorted()
-}
-
-fn Game.set(edit self, at: Point, material: Material) {
-  @model.set(at, material)
-  events = @world.set(at, material)
-  @follow(events)
-  @expect_the_promised_order([(at, material)], events)
-}
-
-fn Game.set_all(edit self, edits: [(Point, Material)]) {
-  for (at, material) in edits { @model.set(at, material) }
-  events = @world.set_all(edits.map(((at, material)) => Block { at, material }))
-  @follow(events)
-  @expect_the_promised_order(edits, events)
-}
-
-fn Game.play(edit self, edit rng: Rng) {
-  edits = random_edits(edit rng, @model)
+fn play(edit game: Game, edit rng: Rng) {
+  edits = random_edits(edit rng, game.model)
   if rng.below(3) == 0 {
     // A long list is written wholesale, even if it only says the same things over again.
-    all = edits + random_edits(edit rng, @model)
-    @set_all(
+    all = edits + random_edits(edit rng, game.model)
+    game.set_all(
       List.filled(if rng.below(2) == 0 { 1 } else { 200 / max(all.size, 1) + 1 }, all)
         .flat_map(part => part)
     )
   } else {
-    for (at, material) in edits { @set(at, material) }
-  }
-}
-
-fn Game.expect_the_models_machines(self) {
-  expected = @model.machines()
-  expect @standing.size == expected.size
-
-  var owners = Map<Point, Int>()
-  for id, machine in @standing {
-    expect expected.any(shape => is_same(machine.placement, shape))
-    blocks = @world.cells(machine.placement).filter(cell => cell.is_block).map(cell => cell.at)
-    expect Set.of(blocks) == Set.of(@shape_of(machine.placement).blocks())
-    expect blocks.size == machine.placement.block_count
-    for at in blocks {
-      expect not owners.has(at)
-      owners[at] = id
-    }
-  }
-
-  for at, material in @model.blocks {
-    expect @world.get(at) == material and @world.machine_at(at)?.id == owners.get(at)
+    for (at, material) in edits { game.set(at, material) }
   }
 }
 
@@ -277,7 +169,7 @@ test "the machines and the events agree with the model" (seed: u32) {
   set_time_limit(120s)
   var rng = random.new(seed), game = random_game(edit rng)
   for _ in 0..24 {
-    game.play(edit rng)
+    play(edit game, edit rng)
     game.expect_the_models_machines()
   }
 
@@ -290,31 +182,9 @@ test "near misses agree with the model, and their changes complete them" (seed: 
   set_time_limit(120s)
   var rng = random.new(seed), game = random_game(edit rng)
   for _ in 0..8 {
-    game.play(edit rng)
+    play(edit game, edit rng)
     (at, max_changes) = (random_point(edit rng), rng.below(7))
-    misses = game.world.near_misses(at, max_changes)
-    expected = game.model.near_misses(at, max_changes)
-    expect misses.size == expected.size
-    for index, miss in misses {
-      expect is_same(miss.placement, expected[index])
-      expect Set.of(miss.changes.map(change => Need { at: change.at, any_of: change.any_of }))
-        == Set.of(game.model.unmet(expected[index]))
-      expect miss.changes.all(change => change.found == game.model.get(change.at))
-    }
-
-    miss = rng.choice(misses) else continue
-    var changes = copy miss.changes
-    rng.shuffle(edit changes)
-    for change in changes {
-      expect not game.matches(miss.placement)
-      game.set(change.at, change.any_of[rng.below(change.any_of.size)])
-    }
-
-    expect game.matches(miss.placement)
-    expect game.world.cells(miss.placement).any(
-      cell => cell.is_block
-        and game.world.machine_at(cell.at) is some(machine)
-        and (machine.placement == miss.placement or machine.placement.outranks(miss.placement))
-    )
+    miss = rng.choice(game.checked_near_misses(at, max_changes)) else continue
+    game.complete(miss, edit rng)
   }
 }
