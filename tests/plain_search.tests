@@ -6,6 +6,7 @@ import random { Rng }
 import ../bench/blueprints { all_blueprints }
 import ../bench/script { Scale }
 import ../core/catalog
+import ../core/helpers as core_helpers { SearchKind, search_for }
 import ./helpers { world_of }
 import ./model { Shape }
 
@@ -201,4 +202,27 @@ test "more than 64 blueprints, and planes, get the same answers" {
   blueprints = List.filled_by(70, tier => Blueprint { ..frame, legend: legend_of(Material(tier)) })
   var twins = twins_of(blueprints)
   for _ in 0..3 { play(edit twins, blueprints, edit rng) }
+}
+
+// limits.tests has the blueprints that are this long one way. The model is too slow for these.
+test "blueprints of 24 blocks each way get the same answers" {
+  set_time_limit(120s)
+  (size, search) =
+    each<([Int; 3], SearchKind)>(([1, 1, 1], :solid), ([3, 3, 1], :hull), ([3, 3, 3], :hull))
+  is_hollow = search == :hull
+  most = u16(if is_hollow { 22 } else { 24 })
+  stretches = Axis.all[..max(size[2], 2)].map(axis => Stretch {
+    axis,
+    at: Int(is_hollow),
+    least: most - 1,
+    most,
+  })
+
+  blueprint = drawn(size, stretches, at => {
+    if is_hollow and at == [1, 1, size[2] / 2] { '.' } else { 'a' }
+  })
+
+  expect search_for(blueprint) == search
+  var rng = random.new(each(0..if size[2] == 1 { 8 } else { 2 })), twins = twins_of([blueprint])
+  play(edit twins, [blueprint], edit rng)
 }

@@ -1,0 +1,16 @@
+import ./blueprint { Blueprint }
+import ./catalog { Catalog }
+
+pub type SearchKind = small | solid | hull | growing
+
+// Returns the search that a blueprint gets.
+pub fn search_for(drawing: Blueprint) -> SearchKind {
+  var catalog = Catalog.new()
+  id = catalog.register(drawing)
+  match catalog.entries[id].method {
+    :small(_, _) => :small
+    :solid(_, _) => :solid
+    :hulls(_, _) => :hull
+    :growing(_) => :growing
+  }
+}

@@ -1,0 +1,152 @@
+// Blueprints just inside and just outside each limit of the quick searches. Those outside get the
+// plain search, so both sides are held against the model.
+import multiblock { Axis, Blueprint, Key, Material, Point, Stretch, air }
+import random { Rng }
+import ../core/helpers { SearchKind, search_for }
+import ./game { Game }
+import ./model { Need, Shape }
+
+// 'A' has the same set as 'a', and '_' the same as plain air, so neither counts as another.
+const legend: List<Key> = [
+  Key { symbol: 'a', any_of: [1, 2] },
+  Key { symbol: 'b', any_of: [2] },
+  Key { symbol: 'c', any_of: [3] },
+  Key { symbol: 'd', any_of: [4] },
+  Key { symbol: 'o', any_of: [4, air] },
+  Key { symbol: 'A', any_of: [2, 1] },
+  Key { symbol: '_', any_of: [air] },
+]
+
+const in_no_legend: Material = 5
+
+fn drawn(take layers: List<List<Text>>, take stretches: List<Stretch> = []) -> Blueprint {
+  Blueprint { name: "limit", layers, legend, stretches }
+}
+
+// A stretch that's built `most` times, or one fewer.
+fn up_to(most: Int, at: Int, axis: Axis = :x) -> Stretch {
+  Stretch { axis, at, least: u16(most - 1), most: u16(most) }
+}
+
+// A stretch for each of `count` slices. Only the first and the last two vary, and they tie.
+fn many_stretches(count: Int, first_at: Int) -> List<Stretch> {
+  List.filled_by(count, n => {
+    Stretch { axis: :x, at: first_at + n, most: if 0 < n < count - 2 { 1 } else { 2 } }
+  })
+}
+
+// What's built from here is on both sides of the borders between chunks, sectors and views.
+fn random_corner(edit rng: Rng) -> Point {
+  [x, y, z] =
+    [0; 3].map(_ => [-24, 8, 32, 40][rng.below(4)] + rng.below(9) - 1) else panic("there are three")
+  Point(x, y, z)
+}
+
+fn blocks_for(needs: [Need], edit rng: Rng) -> List<(Point, Material)> {
+  needs.map(need => (need.at, need.any_of[rng.below(need.any_of.size)]))
+}
+
+// Builds a blueprint at its largest, and spoils and mends it at its two ends, which are as far
+// apart as a search ever has to look.
+fn play_largest(edit game: Game, largest: Shape, edit rng: Rng) {
+  blocks = blocks_for(largest.needs, edit rng)
+  game.set_all(blocks)
+  game.expect_the_models_machines()
+  expect not game.standing.is_empty()
+
+  ends = [blocks[0], blocks[blocks.size - 1]]
+  (near, far) = if rng.below(2) == 0 { (ends[0], ends[1]) } else { (ends[1], ends[0]) }
+  gaps = [far] + List.filled_by(rng.below(4), _ => blocks[rng.below(blocks.size)])
+  for (at, _) in gaps { game.set(at, in_no_legend) }
+  game.expect_the_models_machines()
+  misses = game.checked_near_misses([near.0, far.0][rng.below(2)], gaps.size)
+  if misses.first() is some(miss) { game.complete(miss, edit rng) }
+  game.expect_the_models_machines()
+
+  for (at, material) in reverse gaps { game.set(at, material) }
+  game.expect_the_models_machines()
+}
+
+fn check_limit(blueprint: Blueprint, search: SearchKind, seed: u32) {
+  expect search_for(blueprint) == search
+  var rng = random.new(seed), game = Game.new([blueprint])
+  turn = game.model.shapes[rng.below(game.model.shapes.size)].turn
+  var repeats = blueprint.stretches.map(stretch => Int(stretch.most))
+  largest = model.shape_of(0, blueprint, turn, repeats).moved(random_corner(edit rng))
+  play_largest(edit game, largest, edit rng)
+
+  // One block too long is no match, though a part of it may be. This goes in as a saved world does.
+  if not repeats.is_empty() { repeats[0] += 1 }
+  too_long = model.shape_of(0, blueprint, turn, repeats).moved(random_corner(edit rng))
+  saved = blocks_for(too_long.needs, edit rng)
+  game.set_all(List.filled(200 / saved.size + 1, saved).flat_map(part => part))
+  game.expect_the_models_machines()
+}
+
+test "4 blocks each way, and 5" (seed: u32) {
+  set_time_limit(120s)
+  (layers, search): (List<List<Text>>, SearchKind) = each(
+    (
+      [["ab  ", "    ", "    ", "   c"], blank(4), blank(4), [" .  ", "    ", "a   ", "  cb"]],
+      :small,
+    ),
+    ([["ab.c", "c  a"]], :small),
+    ([["ab.ca", "c   a"]], :growing),
+    ([["a"], ["b"], ["."], ["c"]], :small),
+    ([["a"], ["b"], ["."], ["c"], ["a"]], :growing),
+    ([["a", "b", ".", "c"]], :small),
+    ([["a", "b", ".", "c", " "]], :growing),
+    ([["aaaa", "aaaa"]], :small),
+    ([["aaaaa", "aaaaa"]], :solid),
+    ([["aaaa", "b..b", "aaaa"]], :small),
+    ([["aaaaa", "b...b", "aaaaa"]], :hull),
+  )
+  check_limit(Blueprint { ..drawn(layers), mirrors: seed % 2 == 0 }, search, seed)
+}
+
+fn blank(side: Int) -> List<Text> { List.filled(side, " ".repeat(side)) }
+
+test "24 blocks each way, and 25" (seed: u32) {
+  set_time_limit(120s)
+  length = each(24, 25)
+  (blueprint, quick) = each<(Blueprint, SearchKind)>(
+    (drawn([["a"]], [up_to(length, 0)]), :solid),
+    (drawn([["a".repeat(length)]]), :solid),
+    (drawn([["bac"]], [up_to(length - 2, 1)]), :hull),
+    (drawn([["ba"]], [up_to(length - 1, 1)]), :hull),
+    (drawn([["a", "b"]], [up_to(length, 0)]), :hull),
+    (drawn([["b.c"]], [up_to(length - 2, 1)]), :hull),
+    (drawn([["a.b", "c.c"], ["b.b", "b.b"]], [up_to(length - 2, 1)]), :hull),
+    // A spur counts toward the length.
+    (drawn([["aaa"], ["b.b"], ["aaa"], [" c "]], [up_to(length - 3, 3, :y)]), :hull),
+    (drawn([["aaa"], ["b.b"], ["aaa"], [" c "]], [up_to(length - 3, 1, :y)]), :hull),
+    (drawn([["aaaa"], ["b..b"], ["aaaa"], ["  c "]], [up_to(length - 3, 1)]), :hull),
+  )
+  check_limit(blueprint, if length == 24 { quick } else { :growing }, seed)
+}
+
+test "12 stretches, and 13" (seed: u32) {
+  set_time_limit(120s)
+  count = each(12, 13)
+  (blueprint, quick) = each<(Blueprint, SearchKind)>(
+    (drawn([["a".repeat(count)]], many_stretches(count, 0)), :solid),
+    (drawn([["b{"a".repeat(count)}c"]], many_stretches(count, 1)), :hull),
+  )
+  check_limit(blueprint, if count == 12 { quick } else { :growing }, seed)
+}
+
+test "a stretch of one slice, and of two" (seed: u32) {
+  set_time_limit(120s)
+  width = each(1, 2)
+  (row, quick) = each<(Str, SearchKind)>(("aaaa", :solid), ("baac", :hull))
+  blueprint = drawn([[row]], [Stretch { axis: :x, at: 1, width, most: 3 }])
+  check_limit(blueprint, if width == 1 { quick } else { :growing }, seed)
+}
+
+test "three sets of materials, and four" (seed: u32) {
+  set_time_limit(120s)
+  (last, is_quick) = each(("A", true), ("_", true), ("d", false), ("o", false))
+  (stretches, quick): (List<Stretch>, SearchKind) = each(([], :small), ([up_to(3, 1)], :hull))
+  blueprint = drawn([["abc", "c.{last}"]], stretches)
+  check_limit(blueprint, if is_quick { quick } else { :growing }, seed)
+}
