@@ -90,7 +90,7 @@ pub fn Placement.outranks(self, other: Placement) -> Bool {
 }
 
 // A placement as the quick searches have it, which owns no memory.
-pub data Fit { rank: Rank, bounds: Bounds, repeats: PackedRepeats }
+pub data Fit { rank: Rank, bounds: Bounds, repeats: PackedRepeats } where rank.low == bounds.low
 
 pub inline fn Fit.beats(self, other: Fit) -> Bool {
   @rank.outranks(other.rank) or (not other.rank.outranks(@rank) and @repeats < other.repeats)
@@ -188,4 +188,27 @@ pub proof fn priority_settles_every_pair(a: Placement, b: Placement) {
 // Three placements can't each beat the next.
 pub proof fn priority_has_no_cycle(a: Placement, b: Placement, c: Placement) {
   claim if a.outranks(b) and b.outranks(c) { a.outranks(c) }
+}
+
+// The quick searches choose between two fits as the priority does between their placements.
+pub proof fn fits_keep_the_priority(catalog: Catalog, a: Fit, b: Fit) {
+  require a.placement(catalog) returns _ and b.placement(catalog) returns _
+  claim a.beats(b) == a.placement(catalog).outranks(b.placement(catalog))
+
+  if a.rank == b.rank {
+    (first, second) = (a.placement(catalog), b.placement(catalog))
+    run.packing_keeps_order(a.repeats, first.repeats, b.repeats, second.repeats)
+  }
+}
+
+// They do between a fit and a machine too, as long as that has a count for each of its stretches.
+pub proof fn fits_meet_machines_by_the_priority(catalog: Catalog, fit: Fit, other: Placement) {
+  require fit.placement(catalog) returns _ and fit.outranks(other) returns _
+  require catalog.entries.get(Int(other.blueprint))?.drawing.stretches.size == other.repeats.size
+  claim fit.outranks(other) == fit.placement(catalog).outranks(other)
+
+  if fit.rank == other.rank() {
+    (own, theirs) = (fit.placement(catalog).repeats, other.repeats)
+    run.packing_keeps_order(fit.repeats, own, run.packed_list(theirs), theirs)
+  }
 }
