@@ -37,6 +37,8 @@ pub inline fn address_part(axis: AxisIndex, chunk: Int) -> Address {
 }
 
 pub inline fn address_of(chunk: Vector) -> Address {
+  claim result >> 9 == place_in_view(sector_of(chunk)) and result & 511 == place_in_sector(chunk)
+
   address_part(0, chunk[0]) | address_part(1, chunk[1]) | address_part(2, chunk[2])
 }
 
@@ -47,12 +49,43 @@ pub type Atlas {
   listed_counts: List<Int>,
   vacant: List<u32>,
 }
+  claim views_agree(@views)
+  claim @listed_counts.size == @sectors.size >= 1 and @listed_counts[0] == 0
+  claim every index, table in @sectors {
+    @listed_counts.get(index) == table.count(number => number != unlisted)
+  }
+  // Each sector has its own table, and the vacant ones are empty and belong to none.
+  claim every sector: Vector { table_of(@views, sector) < @sectors.size }
+  claim every a: Vector {
+    every b: Vector {
+      if table_of(@views, a) == table_of(@views, b) { a == b or table_of(@views, a) == 0 }
+    }
+  }
+  claim every table in @vacant { table != 0 and @listed_counts.get(table) == 0 }
+  claim every sector: Vector { not @vacant.has(table_of(@views, sector)) }
+  claim every j in 0..@vacant.size {
+    every i in 0..j { @vacant[i] != @vacant[j] }
+  }
+
+// The number that a chunk has been given.
+pub spec fn Atlas.number_of(self, chunk: Vector) -> u32 {
+  table = @sectors.get(table_of(@views, sector_of(chunk))) else return unlisted
+  table[place_in_sector(chunk)]
+}
 
 pub fn Atlas.new() -> Atlas {
+  claim every chunk: Vector { result.number_of(chunk) == unlisted }
+
   Atlas { views: Views.new(), sectors: [[unlisted; 512]], listed_counts: [0], vacant: [] }
 }
 
-pub fn Atlas.is_empty(self) -> Bool { @views.is_empty() }
+pub fn Atlas.is_empty(self) -> Bool {
+  claim if result {
+    every chunk: Vector { @number_of(chunk) == unlisted }
+  }
+
+  @views.is_empty()
+}
 
 // Returns the view around the blocks of a chunk.
 pub inline fn Atlas.view(self, chunk: Vector) -> read View {
@@ -63,7 +96,11 @@ pub inline fn Atlas.look_up(self, view: View, address: Address) -> u32 {
   @sectors[view.sectors[address >> 9]][address & 511]
 }
 
-pub inline fn Atlas.get(self, chunk: Vector) -> u32 { @look_up(@view(chunk), address_of(chunk)) }
+pub inline fn Atlas.get(self, chunk: Vector) -> u32 {
+  claim result == @number_of(chunk)
+
+  @look_up(@view(chunk), address_of(chunk))
+}
 
 // Visits each listed chunk that a box of blocks reaches, with its number.
 pub inline fn Atlas.each_listed(self, box: Bounds, visit: fn(Vector, u32)) {
@@ -94,13 +131,18 @@ pub inline fn Atlas.each(self, visit: fn(Vector, u32)) {
 
 // Lists a chunk that isn't listed.
 pub fn Atlas.add(edit self, chunk: Vector, number: u32) {
+  require number != unlisted and @get(chunk) == unlisted
+  claim every other: Vector {
+    @number_of(other) == if other == chunk { number } else { (old self).number_of(other) }
+  }
+
   address = address_of(chunk)
   var sector = @view(chunk).sectors[address >> 9]
   if sector == 0 {
     sector = @vacant.pop() else u32(@sectors.size)
     @sectors.grow_to(Int(sector) + 1, [unlisted; 512])
     @listed_counts.grow_to(Int(sector) + 1, 0)
-    @link(chunk, sector)
+    link(edit @views, chunk, sector)
   }
 
   @sectors[sector][address & 511] = number
@@ -109,22 +151,80 @@ pub fn Atlas.add(edit self, chunk: Vector, number: u32) {
 
 // Forgets a chunk that's listed.
 pub fn Atlas.remove(edit self, chunk: Vector) {
+  require @get(chunk) != unlisted
+  claim every other: Vector {
+    @number_of(other) == if other == chunk { unlisted } else { (old self).number_of(other) }
+  }
+
   address = address_of(chunk)
   sector = @view(chunk).sectors[address >> 9]
   @sectors[sector][address & 511] = unlisted
   @listed_counts[sector] -= 1
   if @listed_counts[sector] == 0 {
     @vacant.push(sector)
-    @link(chunk, 0)
+    link(edit @views, chunk, 0)
   }
 }
 
 // Enters a chunk's sector in the views from its eight corners.
-fn Atlas.link(edit self, chunk: Vector, sector: u32) {
+fn link(edit views: Views, chunk: Vector, table: u32) {
+  proved require views_agree(views)
+  claim views_agree(views)
+  claim every sector: Vector {
+    table_of(views, sector)
+      == if sector == sector_of(chunk) { table } else { table_of(old views, sector) }
+  }
+
   low = by_axis(axis => chunk[axis] >> 3)
-  space.each_between(low, by_axis(axis => low[axis] + 1), corner => {
-    var view = copy @views.get(corner)
-    view.sectors[address_of(chunk) >> 9] = sector
-    @views.set(corner, view)
-  })
+  for done in 0..8 {
+    invariant every corner: Vector {
+      every place in 0..8 {
+        views.at(corner).sectors[place]
+          == if touches(corner, low)
+              and corner[0] - low[0] + 2 * (corner[1] - low[1]) + 4 * (corner[2] - low[2]) < done
+              and place == place_in_view(low) {
+                table
+              } else {
+                (old views).at(corner).sectors[place]
+              }
+      }
+    }
+
+    corner = [low[0] + done % 2, low[1] + done / 2 % 2, low[2] + done / 4]
+    var view = copy views.get(corner)
+    view.sectors[address_of(chunk) >> 9] = table
+    views.set(corner, view)
+  }
+}
+
+spec fn sector_of(chunk: Vector) -> Vector { [chunk[0] >> 3, chunk[1] >> 3, chunk[2] >> 3] }
+
+spec fn place_in_sector(chunk: Vector) -> Int {
+  (chunk[0] & 7) + 8 * (chunk[1] & 7) + 64 * (chunk[2] & 7)
+}
+
+spec fn place_in_view(sector: Vector) -> Int {
+  (sector[0] & 1) + 2 * (sector[1] & 1) + 4 * (sector[2] & 1)
+}
+
+spec fn touches(corner: Vector, sector: Vector) -> Bool {
+  0 <= corner[0] - sector[0] <= 1
+    and 0 <= corner[1] - sector[1] <= 1
+    and 0 <= corner[2] - sector[2] <= 1
+}
+
+// A sector's table, as it's seen from its lowest corner.
+spec fn table_of(views: Views, sector: Vector) -> u32 {
+  views.at(sector).sectors[place_in_view(sector)]
+}
+
+// The other seven corners see the same one.
+spec fn views_agree(views: Views) -> Bool {
+  every corner: Vector {
+    every sector: Vector {
+      if touches(corner, sector) {
+        views.at(corner).sectors[place_in_view(sector)] == table_of(views, sector)
+      }
+    }
+  }
 }

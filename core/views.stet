@@ -14,7 +14,7 @@ data Place { view: View = empty_view, corner: [i32; 3] = [0; 3], is_used: Bool =
 // or half once the table is large enough for its memory to matter.
 pub type Views { places: List<Place>, bits: Bits, used: Int = 0 }
   claim @places.size == 1 << @bits and is_tidy(@places) and is_unbroken(@places, @bits)
-  claim @used == @places.count(place => place.is_used)
+  claim @used == @places.count(place => place.is_used) and 2 * @used <= @places.size
 
 type Bits = Int where 1 <= it < 56
 
@@ -60,6 +60,8 @@ inline fn passes(home: Int, end: Int, index: Int) -> Bool {
 // Returns the place that has a corner, or else the one where it would go.
 inline fn find(places: [Place], bits: Bits, corner: Vector) -> Int {
   proved require places.size == 1 << bits and is_unbroken(places, bits)
+  proved require places.count(place => place.is_used) < places.size
+  claim terminates
   claim 0 <= result < places.size
   claim every index in 0..places.size {
     if passes(home_of(corner, bits), result, index) { places[index].is_used }
@@ -71,8 +73,10 @@ inline fn find(places: [Place], bits: Bits, corner: Vector) -> Int {
     every place in places { not place.is_used or corner_of(place) != corner }
   }
 
+  spec free = places.find_where(place => not place.is_used) else 0
   var index = home_of(corner, bits)
   loop {
+    decreases if index <= free { free - index } else { free - index + places.size }
     invariant 0 <= index < places.size
     invariant every passed in 0..places.size {
       if passes(home_of(corner, bits), index, passed) {
@@ -149,7 +153,7 @@ fn close_gap(edit places: [Place], bits: Bits, first_gap: Int) {
 
 // Returns a table of another size that has the same views.
 fn spread_out(places: [Place], bits: Bits) -> List<Place> {
-  proved require is_tidy(places)
+  proved require is_tidy(places) and places.size < 1 << bits
   claim result.size == 1 << bits and is_tidy(result) and is_unbroken(result, bits)
   claim every corner: Vector { view_among(result, corner) == view_among(places, corner) }
   claim result.count(place => place.is_used) == places.count(place => place.is_used)
