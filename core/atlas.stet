@@ -29,6 +29,34 @@ pub inline fn each_chunk(box: Bounds, visit: fn(Vector)) {
   }
 }
 
+pub spec fn reaches(box: Bounds, chunk: Vector) -> Bool {
+  box.low[0] >> 3 <= chunk[0] <= box.high[0] >> 3
+    and box.low[1] >> 3 <= chunk[1] <= box.high[1] >> 3
+    and box.low[2] >> 3 <= chunk[2] <= box.high[2] >> 3
+}
+
+// The order in which those are visited. None comes after the last.
+pub spec fn is_before(a: Vector, next: Vector?) -> Bool {
+  b = next else return true
+  a[0] < b[0] or (a[0] == b[0] and (a[1] < b[1] or (a[1] == b[1] and a[2] < b[2])))
+}
+
+// Steps through the same chunks from `chunk_of(box.low)`, for a loop whose invariant has to say
+// which are done.
+pub inline fn chunk_after(box: Bounds, chunk: Vector) -> Vector? {
+  claim every other: Vector {
+    if reaches(box, other) {
+      is_before(other, result) == (is_before(other, chunk) or other == chunk)
+    }
+  }
+
+  [x, y, z] = chunk
+  if z < box.high[2] >> 3 { return [x, y, z + 1] }
+  if y < box.high[1] >> 3 { return [x, y + 1, box.low[2] >> 3] }
+  if x < box.high[0] >> 3 { return [x + 1, box.low[1] >> 3, box.low[2] >> 3] }
+  none
+}
+
 // A chunk's place in any view that has it. It's the OR of a part for each axis.
 pub type Address = Int where 0 <= it < 4096
 
@@ -131,7 +159,7 @@ pub inline fn Atlas.each(self, visit: fn(Vector, u32)) {
 
 // Lists a chunk that isn't listed.
 pub fn Atlas.add(edit self, chunk: Vector, number: u32) {
-  require number != unlisted and @get(chunk) == unlisted
+  require number != unlisted
   claim every other: Vector {
     @number_of(other) == if other == chunk { number } else { (old self).number_of(other) }
   }
@@ -145,19 +173,20 @@ pub fn Atlas.add(edit self, chunk: Vector, number: u32) {
     link(edit @views, chunk, sector)
   }
 
+  if @sectors[sector][address & 511] != unlisted { panic("a chunk is only listed once") }
   @sectors[sector][address & 511] = number
   @listed_counts[sector] += 1
 }
 
 // Forgets a chunk that's listed.
 pub fn Atlas.remove(edit self, chunk: Vector) {
-  require @get(chunk) != unlisted
   claim every other: Vector {
     @number_of(other) == if other == chunk { unlisted } else { (old self).number_of(other) }
   }
 
   address = address_of(chunk)
   sector = @view(chunk).sectors[address >> 9]
+  if @sectors[sector][address & 511] == unlisted { panic("only a listed chunk is forgotten") }
   @sectors[sector][address & 511] = unlisted
   @listed_counts[sector] -= 1
   if @listed_counts[sector] == 0 {

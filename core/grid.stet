@@ -158,6 +158,8 @@ pub inline fn Grid.has_marks(self, chunk: ChunkId, plane: Plane) -> Bool {
 
 // Returns a bit for each of a chunk's coordinates on one axis that's from `low` to `high`.
 pub inline fn bits_between(chunk: Int, low: Int, high: Int) -> u8 {
+  claim every k in 0..8 { ((result >> k) & 1 == 1) == (low <= chunk * 8 + k <= high) }
+
   (first, end) = ((low - chunk * 8).clamp(0, 8), (high + 1 - chunk * 8).clamp(0, 8))
   u8.wrap(((1 << end) - 1) & (0xff << first))
 }

@@ -1,5 +1,5 @@
 // Keeps items that each cover a box of the world, and finds them by where they are.
-import ./atlas { Atlas, chunk_of, each_chunk, unlisted }
+import ./atlas { Atlas, chunk_after, chunk_of, each_chunk, is_before, reaches, unlisted }
 import ./grid { bits_between }
 import ./space { Bounds, Vector }
 
@@ -11,6 +11,8 @@ pub type Slot = u32
 type Footprint = u32
 
 inline fn footprint_of(box: Bounds, chunk: Vector) -> Footprint {
+  claim covers(result, box, chunk)
+
   var bits: Footprint = 0
   for axis in 0..3 {
     bits |= u32(bits_between(chunk[axis], box.low[axis], box.high[axis])) << (8 * axis)
@@ -18,6 +20,25 @@ inline fn footprint_of(box: Bounds, chunk: Vector) -> Footprint {
   }
 
   bits
+}
+
+inline fn has_position(footprint: Footprint, at: Vector) -> Bool {
+  claim result == every axis in 0..3 { has_coordinate(footprint, axis, at[axis] & 7) }
+
+  bits = (u32(1) << (at[0] & 7)) | (u32(1 << 8) << (at[1] & 7)) | (u32(1 << 16) << (at[2] & 7))
+  footprint & bits == bits
+}
+
+spec fn has_coordinate(footprint: Footprint, axis: Int, k: Int) -> Bool {
+  0 <= axis < 3 and 0 <= k < 8 and (footprint >> (8 * axis + k)) & 1 == 1
+}
+
+spec fn covers(footprint: Footprint, box: Bounds, chunk: Vector) -> Bool {
+  every axis in 0..3 {
+    every k in 0..8 {
+      has_coordinate(footprint, axis, k) == (box.low[axis] <= chunk[axis] * 8 + k <= box.high[axis])
+    }
+  }
 }
 
 // With its footprint here, an item that's out of the way needn't be looked at.
@@ -32,10 +53,42 @@ pub type Shelf<T: Owned> {
   lists: List<List<Listing>>,
   vacant_lists: List<u32> = [],
 }
+  claim @bounds.size == @items.size
+  claim every slot in @vacant { slot < @items.size and @items[slot] is none }
+  claim every j in 0..@vacant.size {
+    every i in 0..j { @vacant[i] != @vacant[j] }
+  }
+  // An item is in the list of every chunk that it reaches.
+  claim every slot: Slot {
+    every chunk: Vector {
+      if @item_in(slot) is not none and reaches(@box_in(slot), chunk) { @is_listed(slot, chunk) }
+    }
+  }
 
-pub fn Shelf.new() -> Shelf<T> { Shelf { atlas: Atlas.new(), lists: [[]] } }
+pub spec fn Shelf.item_in(self, slot: Slot) -> T? { @items.get(slot) else none }
 
-pub fn Shelf.is_empty(self) -> Bool { @atlas.is_empty() }
+pub spec fn Shelf.box_in(self, slot: Slot) -> Bounds { @bounds.get(slot) else space.whole_world }
+
+spec fn Shelf.is_listed(self, slot: Slot, chunk: Vector) -> Bool {
+  list = @atlas.number_of(chunk)
+  list != unlisted and list < @lists.size and any listing in @lists[list] {
+    listing.slot == slot and covers(listing.footprint, @box_in(slot), chunk)
+  }
+}
+
+pub fn Shelf.new() -> Shelf<T> {
+  claim every slot: Slot { result.item_in(slot) is none }
+
+  Shelf { atlas: Atlas.new(), lists: [[]] }
+}
+
+pub fn Shelf.is_empty(self) -> Bool {
+  claim if result {
+    every slot: Slot { @item_in(slot) is none or @box_in(slot).is_empty() }
+  }
+
+  @atlas.is_empty()
+}
 
 pub fn Shelf.has(self, slot: Slot) -> Bool { @items[slot] is not none }
 
@@ -50,6 +103,15 @@ pub fn Shelf.each(self, visit: fn(T)) {
 }
 
 pub fn Shelf.add(edit self, bounds: Bounds, take item: T) -> Slot {
+  claim (old self).item_in(result) is none
+    and identical(@item_in(result), item)
+    and @box_in(result) == bounds
+  claim every other: Slot {
+    other == result
+      or (identical(@item_in(other), (old self).item_in(other))
+        and @box_in(other) == (old self).box_in(other))
+  }
+
   slot = @vacant.pop() else u32(@items.size)
   if slot == @items.size {
     @items.push(item)
@@ -59,7 +121,18 @@ pub fn Shelf.add(edit self, bounds: Bounds, take item: T) -> Slot {
     @bounds[slot] = bounds
   }
 
-  each_chunk(bounds, chunk => {
+  var next: Vector? = chunk_of(bounds.low)
+  while next is some(chunk) {
+    invariant every other: Slot {
+      every near: Vector {
+        if @item_in(other) is not none
+            and reaches(@box_in(other), near)
+            and (other != slot or is_before(near, next)) {
+          @is_listed(other, near)
+        }
+      }
+    }
+
     var list = @atlas.get(chunk)
     if list == unlisted {
       list = @vacant_lists.pop() else u32(@lists.size)
@@ -68,13 +141,29 @@ pub fn Shelf.add(edit self, bounds: Bounds, take item: T) -> Slot {
     }
 
     @lists[list].push(Listing { slot, footprint: footprint_of(bounds, chunk) })
-  })
+    next = chunk_after(bounds, chunk)
+  }
 
   slot
 }
 
 pub fn Shelf.remove(edit self, slot: Slot) -> T {
+  claim identical((old self).item_in(slot), result) and @item_in(slot) is none
+  claim every other: Slot {
+    other == slot
+      or (identical(@item_in(other), (old self).item_in(other))
+        and @box_in(other) == (old self).box_in(other))
+  }
+
   each_chunk(@bounds[slot], chunk => {
+    invariant every other: Slot {
+      every near: Vector {
+        if other != slot and @item_in(other) is not none and reaches(@box_in(other), near) {
+          @is_listed(other, near)
+        }
+      }
+    }
+
     list = @atlas.get(chunk)
     @lists[list].swap_remove(
       @lists[list].find_where(listing => listing.slot == slot)
@@ -92,10 +181,25 @@ pub fn Shelf.remove(edit self, slot: Slot) -> T {
 
 // Visits the items whose boxes have a position.
 pub inline fn Shelf.each_at(self, at: Vector, visit: fn(Slot)) {
-  bits = (u32(1) << (at[0] & 7)) | (u32(1 << 8) << (at[1] & 7)) | (u32(1 << 16) << (at[2] & 7))
   for listing in @lists[@atlas.get(chunk_of(at))] {
-    if listing.footprint & bits == bits { visit(listing.slot) }
+    if has_position(listing.footprint, at) { visit(listing.slot) }
   }
+}
+
+// Returns one of those that passes a test, if any does.
+pub inline fn Shelf.find_at(self, at: Vector, passes: fn(T) -> Bool) -> Slot? {
+  claim if result is some(slot) { @item_in(slot) is some(item) and passes(item) }
+  claim if result is none {
+    every slot: Slot {
+      if @item_in(slot) is some(item) and @box_in(slot).has(at) { not passes(item) }
+    }
+  }
+
+  for listing in @lists[@atlas.get(chunk_of(at))] {
+    if has_position(listing.footprint, at) and passes(@item(listing.slot)) { return listing.slot }
+  }
+
+  none
 }
 
 // Visits the items whose boxes meet this one, each in the first chunk that they have in common.
@@ -108,4 +212,40 @@ pub inline fn Shelf.each_meeting(self, box: Bounds, visit: fn(Slot)) {
       if meets & ((listing.footprint | own) >> 24 == 0b111) { visit(listing.slot) }
     }
   })
+}
+
+// Lists the same items. This takes a little longer, and is proved to miss none.
+pub fn Shelf.list_meeting(self, box: Bounds, edit slots: List<Slot>) {
+  claim every slot: Slot {
+    if @item_in(slot) is not none and @box_in(slot).meets(box) { slots.has(slot) }
+  }
+
+  slots.clear()
+  var next: Vector? = chunk_of(box.low)
+  while next is some(chunk) {
+    invariant every slot: Slot {
+      if @item_in(slot) is not none
+          and @box_in(slot).meets(box)
+          and is_before(chunk_of(@box_in(slot).common_with(box).low), next) {
+        slots.has(slot)
+      }
+    }
+
+    spec earlier = slots
+    listings = @lists[@atlas.get(chunk)]
+    for done, listing in listings {
+      invariant every slot in earlier { slots.has(slot) }
+      invariant every seen in listings[..done] {
+        if @box_in(seen.slot).meets(box)
+            and chunk_of(@box_in(seen.slot).common_with(box).low) == chunk {
+          slots.has(seen.slot)
+        }
+      }
+
+      common = @bounds[listing.slot].common_with(box)
+      if not common.is_empty() and chunk_of(common.low) == chunk { slots.push(listing.slot) }
+    }
+
+    next = chunk_after(box, chunk)
+  }
 }

@@ -17,6 +17,12 @@ test "a shelf finds each item that's there once" (corners: List<([Near; 3], [Nea
     expect meeting.sorted() == slots.filter(slot => model.get(slot)?.meets(box) == true)
     expect having.sorted() == slots.filter(slot => model.get(slot)?.has(far) == true)
 
+    var listed = List<Slot>()
+    shelf.list_meeting(box, edit listed)
+    expect listed.sorted() == meeting.sorted()
+    expect shelf.find_at(far, item => item % 2 == 0)
+      == having.first_where(slot => shelf.item(slot) % 2 == 0)
+
     model[shelf.add(box, index)] = box
     if index % 3 == 2 {
       expect shelf.remove(slots[0]) < index
