@@ -36,8 +36,8 @@ pub type BlueprintId = catalog.BlueprintId
 pub type Placement = placement.Placement
 pub type Cell = placement.Cell
 pub type Machine = machines.Machine
-pub type Event = roster.Event
-pub type Cause = roster.Cause
+pub type Event = machines.Event
+pub type Cause = machines.Cause
 pub type NearMiss = near_miss.NearMiss
 pub type Change = near_miss.Change
 
@@ -51,6 +51,8 @@ pub type World {
   roster: Roster,
   search: Search,
 }
+  // No block belongs to two machines.
+  claim @roster.machines.are_apart(@catalog)
 
 pub fn World.new(take blueprints: Catalog) -> World {
   blocks = catalog.empty_grid(blueprints)
@@ -125,11 +127,22 @@ fn World.write(edit self, point: Point, material: Material) {
 
 // Returns the machine that owns a block. None owns its air.
 pub fn World.machine_at(self, at: Point) -> Machine? {
+  // It's the one machine that has this block, if any does.
+  claim every machine: Machine {
+    (result == machine) == (@stands(machine) and machine.placement.owns(@catalog, vector_of(at)))
+  }
+
   try @roster.machines.owner_of(@catalog, vector_of(at))
 }
 
 // Lists the machines that stand, oldest first.
-pub fn World.machines(self) -> List<Machine> { @roster.machines.oldest_first() }
+pub fn World.machines(self) -> List<Machine> {
+  claim every machine: Machine { result.has(machine) == @stands(machine) }
+
+  @roster.machines.oldest_first()
+}
+
+pub spec fn World.stands(self, machine: Machine) -> Bool { @roster.machines.stands(machine) }
 
 // Lists the positions that one of this world's placements asks something of, from the bottom up.
 pub fn World.cells(self, of: Placement) -> List<Cell> { placement.cells_of(@catalog, of) }

@@ -1,4 +1,5 @@
 // The machines that stand, and which blocks they own.
+import ./blueprint { Material }
 import ./catalog { Catalog }
 import ./placement { Fit, Placement }
 import ./shelf { Shelf, Slot }
@@ -7,20 +8,92 @@ import ./space { Bounds, Vector }
 // A world numbers its machines from 1, and never uses a number again.
 pub data Machine { id: Int, placement: Placement }
 
-pub type Machines { shelf: Shelf<Machine>, last_id: Int = 0 }
+// A machine is damaged if it has stopped matching, and displaced if a better match took a block.
+pub type Cause = damaged | displaced
 
-pub fn Machines.new() -> Machines { Machines { shelf: Shelf.new() } }
+pub type Event = formed(Machine) | broken(Machine, Cause)
+
+// `nearby` is only kept for its memory.
+pub type Machines { shelf: Shelf<Machine>, last_id: Int = 0, nearby: List<Slot> = [] }
+  claim every slot: Slot {
+    if @shelf.item_in(slot) is some(machine) { @shelf.box_in(slot) == machine.placement.bounds() }
+  }
+
+pub spec fn Machines.stands(self, machine: Machine) -> Bool {
+  any slot: Slot { @shelf.item_in(slot) == machine }
+}
+
+// Whether no block belongs to two machines.
+pub spec fn Machines.are_apart(self, catalog: Catalog) -> Bool {
+  every a: Slot {
+    every b: Slot {
+      if a != b and @shelf.item_in(a) is some(one) and @shelf.item_in(b) is some(other) {
+        one.placement.shares_no_block(catalog, other.placement)
+      }
+    }
+  }
+}
+
+pub fn Machines.new() -> Machines {
+  claim every catalog: Catalog { result.are_apart(catalog) }
+
+  Machines { shelf: Shelf.new() }
+}
 
 pub fn Machines.is_empty(self) -> Bool { @shelf.is_empty() }
 
-pub fn Machines.form(edit self, take placement: Placement) -> Slot {
+// Forms a machine if a match outranks all those that have one of its blocks, and displaces them.
+pub fn Machines.try_to_form(
+  edit self,
+  catalog: Catalog,
+  placement: Placement,
+  edit events: List<Event>,
+) -> Machine? {
+  claim if (old self).are_apart(catalog) { @are_apart(catalog) }
+
+  @shelf.list_meeting(placement.bounds(), edit @nearby)
+  @nearby.retain(slot => @shelf.item(slot).placement.competes_with(catalog, placement))
+  if not @nearby.all(slot => placement.outranks(@shelf.item(slot).placement)) { return none }
+  for done, slot in @nearby {
+    invariant every other: Slot {
+      @shelf.item_in(other) is none
+        or (@shelf.item_in(other) == (old self).shelf.item_in(other)
+          and @shelf.box_in(other) == (old self).shelf.box_in(other)
+          and not @nearby[..done].has(other))
+    }
+
+    events.push(:broken(@shelf.remove(slot), :displaced))
+  }
+
   @last_id += 1
-  @shelf.add(placement.bounds(), Machine { id: @last_id, placement })
+  machine = Machine { id: @last_id, placement }
+  _ = @shelf.add(placement.bounds(), machine)
+  machine
 }
 
-pub fn Machines.break_up(edit self, slot: Slot) -> Machine { @shelf.remove(slot) }
+// Breaks up the machines that a block's new material spoils.
+pub fn Machines.drop_spoiled(
+  edit self,
+  catalog: Catalog,
+  at: Vector,
+  material: Material,
+  edit damaged: List<Machine>,
+) {
+  claim if (old self).are_apart(catalog) { @are_apart(catalog) }
 
-pub fn Machines.machine_in(self, slot: Slot) -> read Machine { @shelf.item(slot) }
+  @nearby.clear()
+  for listing in @shelf.listings_near(at) {
+    if listing.has(at) and not @shelf.item(listing.slot).placement.allows(catalog, at, material) {
+      @nearby.push(listing.slot)
+    }
+  }
+
+  for slot in @nearby {
+    invariant if (old self).are_apart(catalog) { @are_apart(catalog) }
+
+    damaged.push(@shelf.remove(slot))
+  }
+}
 
 // Visits the machines whose boxes have a position.
 pub inline fn Machines.each_at(self, at: Vector, visit: fn(Slot, Placement)) {
@@ -66,16 +139,24 @@ pub fn Machines.has_rival_of(
 }
 
 pub fn Machines.owner_of(self, catalog: Catalog, at: Vector) -> read Machine? {
-  var owner: Slot? = none
-  @each_at(at, (slot, machine) => {
-    if machine.has_block_at(catalog, at) { owner = slot }
-  })
+  claim if result is some(owner) { @stands(owner) and owner.placement.owns(catalog, at) }
+  claim if result is none {
+    every machine: Machine {
+      if @stands(machine) { not machine.placement.owns(catalog, at) }
+    }
+  }
 
-  @shelf.item(try owner)
+  for listing in @shelf.listings_near(at) {
+    if not listing.has(at) { continue }
+    machine = @shelf.item(listing.slot)
+    if machine.placement.has_block_at(catalog, at) { return machine }
+  }
+
+  none
 }
 
 pub fn Machines.oldest_first(self) -> List<Machine> {
-  var machines = List<Machine>()
-  @shelf.each(machine => machines.push(machine))
-  machines.sorted_by(machine => machine.id)
+  claim every machine: Machine { result.has(machine) == @stands(machine) }
+
+  @shelf.list().sorted_by(machine => machine.id)
 }

@@ -18,8 +18,13 @@ pub fn Track.length(self, repeats: [Int]) -> Int {
 
 // Returns the drawn slice that's built at `offset` blocks from the track's start.
 pub fn Track.slice_at(self, repeats: [Int], offset: Int) -> Int {
+  claim result == slice_among(@sections, repeats, offset)
+
   var slice = offset
-  for section in @sections {
+  for done, section in @sections {
+    invariant slice_among(@sections[done..], repeats, slice)
+      == slice_among(@sections, repeats, offset)
+
     if slice < section.first { break }
     built = section.width * repeats[section.stretch]
     if slice < section.first + built {
@@ -32,6 +37,18 @@ pub fn Track.slice_at(self, repeats: [Int], offset: Int) -> Int {
   }
 
   slice
+}
+
+// The same, for claims. It has an answer whatever it's given.
+pub spec fn slice_among(sections: [Section], repeats: [Int], offset: Int) -> Int {
+  section = sections.first() else return offset
+  if offset < section.first { return offset }
+  built = section.width * (repeats.get(section.stretch) else 0)
+  if offset < section.first + built {
+    return section.first + (offset - section.first) % section.width
+  }
+
+  slice_among(sections[1..], repeats, offset - built + section.width)
 }
 
 pub fn Track.section_of(self, slice: Int) -> Section? {
@@ -62,6 +79,16 @@ pub data Pattern { orientation: Orientation, tracks: [Track; 3], symbols: List<u
 // A cell of a pattern is named by its slice on each axis.
 pub fn Pattern.symbol_at(self, cell: Vector) -> u8 {
   @symbols[(cell[1] * @tracks[2].slice_count + cell[2]) * @tracks[0].slice_count + cell[0]]
+}
+
+// The symbol that's built at an offset from the low corner.
+pub spec fn Pattern.symbol_built(self, repeats: [Int], x: Int, y: Int, z: Int) -> u8 {
+  if @symbols.size == 1 { return @symbols[0] }
+  layer = slice_among(@tracks[1].sections, repeats, y)
+  row = slice_among(@tracks[2].sections, repeats, z)
+  column = slice_among(@tracks[0].sections, repeats, x)
+  @symbols.get((layer * @tracks[2].slice_count + row) * @tracks[0].slice_count + column)
+    else blueprint.ignored_symbol
 }
 
 pub fn Pattern.each_cell(self, visit: fn(Vector)) {

@@ -119,8 +119,29 @@ internal inline fn Placement.bounds(self) -> Bounds {
   Bounds { low: vector_of(@low), high: vector_of(@high) }
 }
 
+// What a placement asks of any position in the world.
+internal spec fn Placement.symbol_for(self, catalog: Catalog, at: Vector) -> u8 {
+  if not @bounds().has(at) { return blueprint.ignored_symbol }
+  entry = catalog.entries.get(Int(@blueprint)) else return blueprint.ignored_symbol
+  pattern = entry.patterns.get(@pattern_index) else return blueprint.ignored_symbol
+  pattern.symbol_built(@repeats, at[0] - @low.x, at[1] - @low.y, at[2] - @low.z)
+}
+
+// Whether a position is one of the placement's blocks.
+pub spec fn Placement.owns(self, catalog: Catalog, at: Vector) -> Bool {
+  opaque
+
+  claim if result { @bounds().has(at) }
+
+  @bounds().has(at)
+    and catalog.entries.get(Int(@blueprint)) is some(entry)
+    and entry.is_block[@symbol_for(catalog, at)]
+}
+
 // Returns the symbol at a position in the placement's box.
 fn Placement.symbol_at(self, catalog: Catalog, at: Vector) -> u8 {
+  claim if @bounds().has(at) { result == @symbol_for(catalog, at) }
+
   pattern = catalog.entries[@blueprint].patterns[@pattern_index]
   if pattern.symbols.size == 1 { return pattern.symbols[0] }
   var cell = vector_of(@low)
@@ -139,17 +160,41 @@ internal fn Placement.has_cell_at(self, catalog: Catalog, at: Vector) -> Bool {
 }
 
 internal fn Placement.has_block_at(self, catalog: Catalog, at: Vector) -> Bool {
+  claim result == @owns(catalog, at)
+
   @bounds().has(at) and catalog.entries[@blueprint].is_block[@symbol_at(catalog, at)]
+}
+
+spec fn Placement.shares(self, catalog: Catalog, other: Placement, at: Vector) -> Bool {
+  @owns(catalog, at) and other.owns(catalog, at)
+}
+
+internal spec fn Placement.shares_no_block(self, catalog: Catalog, other: Placement) -> Bool {
+  every at: Vector { not @shares(catalog, other, at) }
 }
 
 // Whether two placements need the same block. They may share air.
 internal fn Placement.competes_with(self, catalog: Catalog, other: Placement) -> Bool {
+  claim result == not @shares_no_block(catalog, other)
+
   if not @bounds().meets(other.bounds()) { return false }
-  for y in max(@low.y, other.low.y)..=min(@high.y, other.high.y) {
-    for z in max(@low.z, other.low.z)..=min(@high.z, other.high.z) {
-      for x in max(@low.x, other.low.x)..=min(@high.x, other.high.x) {
-        at = [x, y, z]
-        if @has_block_at(catalog, at) and other.has_block_at(catalog, at) { return true }
+  for y in max(@low.y, other.low.y)..min(@high.y, other.high.y) + 1 {
+    invariant every at: Vector {
+      if at[1] < y { not @shares(catalog, other, at) }
+    }
+
+    for z in max(@low.z, other.low.z)..min(@high.z, other.high.z) + 1 {
+      invariant every at: Vector {
+        if at[1] == y and at[2] < z { not @shares(catalog, other, at) }
+      }
+
+      for x in max(@low.x, other.low.x)..min(@high.x, other.high.x) + 1 {
+        invariant every at: Vector {
+          if at[1] == y and at[2] == z and at[0] < x { not @shares(catalog, other, at) }
+        }
+
+        here = [x, y, z]
+        if @has_block_at(catalog, here) and other.has_block_at(catalog, here) { return true }
       }
     }
   }

@@ -7,17 +7,12 @@ import ./blueprint { Material }
 import ./catalog { Catalog }
 import ./grid { Grid }
 import ./hunt { Hunt }
-import ./machines { Machine, Machines }
+import ./machines { Event, Machine, Machines }
 import ./placement { Placement, Rank }
 import ./shelf { Shelf, Slot }
 import ./shell { Shell }
 import ./solid { Window }
 import ./space { Vector }
-
-// A machine is damaged if it has stopped matching, and displaced if a better match took a block.
-pub type Cause = damaged | displaced
-
-pub type Event = formed(Machine) | broken(Machine, Cause)
 
 type Kept = single(Placement) | shell(Shell)
 
@@ -91,13 +86,9 @@ pub fn Roster.add_hunt(edit self, hunt: Hunt) { @hunts.push(hunt) }
 
 // Drops the machines and the matches that a block's new material spoils.
 pub fn Roster.drop_spoiled(edit self, catalog: Catalog, at: Vector, material: Material) {
-  @machines.each_at(at, (slot, machine) => {
-    if not machine.allows(catalog, at, material) { @slots.push(slot) }
-  })
+  claim if (old @machines).are_apart(catalog) { @machines.are_apart(catalog) }
 
-  for slot in @slots { @damaged.push(@machines.break_up(slot)) }
-  @slots.clear()
-
+  @machines.drop_spoiled(catalog, at, material, edit @damaged)
   @kept.each_at(at, slot => {
     match @kept.item(slot) {
       :single(placement) => if not placement.allows(catalog, at, material) { @slots.push(slot) }
@@ -116,6 +107,8 @@ pub fn Roster.drop_spoiled(edit self, catalog: Catalog, at: Vector, material: Ma
 // Forms and displaces machines until the priority holds again, and reports what's changed since the
 // last call. All the broken machines come before the formed ones.
 pub fn Roster.settle(edit self, catalog: Catalog, grid: Grid) -> List<Event> {
+  claim if (old @machines).are_apart(catalog) { @machines.are_apart(catalog) }
+
   if @added.is_empty() and @hunts.is_empty() and @damaged.is_empty() { return [] }
 
   var events = List<Event>(), formed = List<Event>()
@@ -134,12 +127,9 @@ pub fn Roster.settle(edit self, catalog: Catalog, grid: Grid) -> List<Event> {
   while @bids.pop() is some(bid) {
     (rank, first_displaced) = (bid.placement.rank(), events.size)
     (box, is_solid) = (bid.placement.bounds(), catalog.entries[rank.blueprint].is_solid())
-    wins =
-      not @machines.has_rival(catalog, bid.placement, rival => not bid.placement.outranks(rival))
-    if wins {
-      @displace_for(catalog, bid.placement, edit events)
-      formed.push(:formed(@machines.machine_in(@machines.form(bid.placement))))
-    }
+    machine = @machines.try_to_form(catalog, bid.placement, edit events)
+    wins = machine is not none
+    if machine is some(winner) { formed.push(:formed(winner)) }
 
     match bid.source {
       :hunt(hunt) if not wins => @go_on(catalog, grid, hunt, none)
@@ -150,30 +140,14 @@ pub fn Roster.settle(edit self, catalog: Catalog, grid: Grid) -> List<Event> {
 
     // A machine that's swallowed whole by a solid one leaves no block free.
     for event in events[first_displaced..] {
-      if event is :broken(machine, _)
-          and not (is_solid and box.contains(machine.placement.bounds())) {
-        @reopen(catalog, grid, machine.placement)
+      if event is :broken(loser, _) and not (is_solid and box.contains(loser.placement.bounds())) {
+        @reopen(catalog, grid, loser.placement)
       }
     }
   }
 
   events.append(formed)
   events
-}
-
-// Breaks up the machines that have one of a match's blocks.
-fn Roster.displace_for(
-  edit self,
-  catalog: Catalog,
-  placement: Placement,
-  edit events: List<Event>,
-) {
-  @machines.each_meeting(placement.bounds(), (slot, rival) => {
-    if placement.outranks(rival) and rival.competes_with(catalog, placement) { @slots.push(slot) }
-  })
-
-  for slot in @slots { events.push(:broken(@machines.break_up(slot), :displaced)) }
-  @slots.clear()
 }
 
 // Gives the matches that a broken machine may have kept out a turn.

@@ -22,13 +22,6 @@ inline fn footprint_of(box: Bounds, chunk: Vector) -> Footprint {
   bits
 }
 
-inline fn has_position(footprint: Footprint, at: Vector) -> Bool {
-  claim result == every axis in 0..3 { has_coordinate(footprint, axis, at[axis] & 7) }
-
-  bits = (u32(1) << (at[0] & 7)) | (u32(1 << 8) << (at[1] & 7)) | (u32(1 << 16) << (at[2] & 7))
-  footprint & bits == bits
-}
-
 spec fn has_coordinate(footprint: Footprint, axis: Int, k: Int) -> Bool {
   0 <= axis < 3 and 0 <= k < 8 and (footprint >> (8 * axis + k)) & 1 == 1
 }
@@ -42,7 +35,15 @@ spec fn covers(footprint: Footprint, box: Bounds, chunk: Vector) -> Bool {
 }
 
 // With its footprint here, an item that's out of the way needn't be looked at.
-data Listing { slot: Slot, footprint: Footprint }
+pub type Listing { pub readonly slot: Slot, footprint: Footprint }
+
+// Whether the item's box has a position, which has to be in the listing's chunk.
+pub inline fn Listing.has(self, at: Vector) -> Bool {
+  claim result == every axis in 0..3 { has_coordinate(@footprint, axis, at[axis] & 7) }
+
+  bits = (u32(1) << (at[0] & 7)) | (u32(1 << 8) << (at[1] & 7)) | (u32(1 << 16) << (at[2] & 7))
+  @footprint & bits == bits
+}
 
 pub type Shelf<T: Owned> {
   items: List<T?> = [],
@@ -53,7 +54,7 @@ pub type Shelf<T: Owned> {
   lists: List<List<Listing>>,
   vacant_lists: List<u32> = [],
 }
-  claim @bounds.size == @items.size
+  claim @bounds.size == @items.size <= 1 << 32
   claim every slot in @vacant { slot < @items.size and @items[slot] is none }
   claim every j in 0..@vacant.size {
     every i in 0..j { @vacant[i] != @vacant[j] }
@@ -100,6 +101,18 @@ pub fn Shelf.each(self, visit: fn(T)) {
   for content in @items {
     if content is some(item) { visit(item) }
   }
+}
+
+pub fn Shelf.list<T: Owned + Copy + Equal>(self) -> List<T> {
+  claim every item in result {
+    any slot: Slot { @item_in(slot) == item }
+  }
+
+  claim every slot: Slot {
+    if @item_in(slot) is some(item) { result.has(item) }
+  }
+
+  @items.filter_map(content => content)
 }
 
 pub fn Shelf.add(edit self, bounds: Bounds, take item: T) -> Slot {
@@ -179,27 +192,45 @@ pub fn Shelf.remove(edit self, slot: Slot) -> T {
   @items[slot].take() else panic("a slot is only removed once")
 }
 
-// Visits the items whose boxes have a position.
-pub inline fn Shelf.each_at(self, at: Vector, visit: fn(Slot)) {
-  for listing in @lists[@atlas.get(chunk_of(at))] {
-    if has_position(listing.footprint, at) { visit(listing.slot) }
-  }
-}
-
-// Returns one of those that passes a test, if any does.
-pub inline fn Shelf.find_at(self, at: Vector, passes: fn(T) -> Bool) -> Slot? {
-  claim if result is some(slot) { @item_in(slot) is some(item) and passes(item) }
-  claim if result is none {
-    every slot: Slot {
-      if @item_in(slot) is some(item) and @box_in(slot).has(at) { not passes(item) }
+// Returns the items that reach into a position's chunk.
+pub inline fn Shelf.listings_near(self, at: Vector) -> [Listing] {
+  claim every slot: Slot {
+    if @item_in(slot) is not none and @box_in(slot).has(at) {
+      any listing in result { listing.slot == slot and listing.has(at) }
     }
   }
 
-  for listing in @lists[@atlas.get(chunk_of(at))] {
-    if has_position(listing.footprint, at) and passes(@item(listing.slot)) { return listing.slot }
+  listings = @lists[@atlas.get(chunk_of(at))]
+  prove every slot: Slot {
+    if @item_in(slot) is not none and @box_in(slot).has(at) { reaches(@box_in(slot), chunk_of(at)) }
   }
 
-  none
+  prove every listing in listings {
+    if covers(listing.footprint, @box_in(listing.slot), chunk_of(at))
+        and @box_in(listing.slot).has(at) {
+      listing.has(at)
+    }
+  } by {
+    covered_positions_show(listing, @box_in(listing.slot), at)
+  }
+
+  listings
+}
+
+proof fn covered_positions_show(listing: Listing, box: Bounds, at: Vector) {
+  require covers(listing.footprint, box, chunk_of(at)) and box.has(at)
+  claim listing.has(at)
+
+  prove has_coordinate(listing.footprint, 0, at[0] & 7)
+  prove has_coordinate(listing.footprint, 1, at[1] & 7)
+  prove has_coordinate(listing.footprint, 2, at[2] & 7)
+}
+
+// Visits the items whose boxes have a position.
+pub inline fn Shelf.each_at(self, at: Vector, visit: fn(Slot)) {
+  for listing in @listings_near(at) {
+    if listing.has(at) { visit(listing.slot) }
+  }
 }
 
 // Visits the items whose boxes meet this one, each in the first chunk that they have in common.

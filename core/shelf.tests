@@ -20,8 +20,6 @@ test "a shelf finds each item that's there once" (corners: List<([Near; 3], [Nea
     var listed = List<Slot>()
     shelf.list_meeting(box, edit listed)
     expect listed.sorted() == meeting.sorted()
-    expect shelf.find_at(far, item => item % 2 == 0)
-      == having.first_where(slot => shelf.item(slot) % 2 == 0)
 
     model[shelf.add(box, index)] = box
     if index % 3 == 2 {
