@@ -55,6 +55,8 @@ pub type World {
   claim @roster.machines.are_apart(@catalog)
 
 pub fn World.new(take blueprints: Catalog) -> World {
+  claim every machine: Machine { not result.stands(machine) }
+
   blocks = catalog.empty_grid(blueprints)
   shortlist = Shortlist.new(blueprints)
   World { catalog: blueprints, shortlist, grid: blocks, roster: Roster.new(), search: Search.new() }
@@ -64,22 +66,30 @@ pub fn World.get(self, at: Point) -> Material { @grid.get(vector_of(at)) }
 
 // Changes one block, and reports the machines that this breaks and then those that it forms.
 pub fn World.set(edit self, at: Point, material: Material) -> List<Event> {
-  @write(at, material)
-  @roster.settle(@catalog, @grid)
+  claim @is_told_since(old self, result)
+
+  var events = List<Event>()
+  @write(at, material, edit events)
+  @roster.settle(@catalog, @grid, edit events)
+  events
 }
 
 // Makes several changes as one edit, as for an explosion or for loading a saved world. It reports
 // only the difference between before and after. The last change to a position is the one that
 // counts.
 pub fn World.set_all(edit self, blocks: [Block]) -> List<Event> {
+  claim @is_told_since(old self, result)
+
+  var events = List<Event>()
   outcome = Batch.new(@grid, blocks)
   if blocks.size >= blocks_worth_a_chunk * (@grid.chunk_count() + outcome.chunk_count()) {
-    @write_wholesale(blocks, outcome)
+    @write_wholesale(blocks, outcome, edit events)
   } else {
-    @write_each(blocks, outcome)
+    @write_each(blocks, outcome, edit events)
   }
 
-  @roster.settle(@catalog, @grid)
+  @roster.settle(@catalog, @grid, edit events)
+  events
 }
 
 // Going through a chunk for all its matches takes about as long as looking around this many blocks.
@@ -87,15 +97,32 @@ const blocks_worth_a_chunk = 4
 
 // Writing only a position's last material means that a machine that matches at the end matches
 // throughout.
-fn World.write_each(edit self, blocks: [Block], outcome: Batch) {
-  outcome.each_last_change(blocks, block => @write(block.at, block.material))
+fn World.write_each(edit self, blocks: [Block], outcome: Batch, edit events: List<Event>) {
+  claim @roster.machines.is_told_since(old @roster.machines, old events, events)
+
+  outcome.each_last_change(blocks, block => {
+    invariant @roster.machines.is_told_since(old @roster.machines, old events, events)
+
+    @write(block.at, block.material, edit events)
+  })
 }
 
-fn World.write_wholesale(edit self, blocks: [Block], take outcome: Batch) {
+fn World.write_wholesale(
+  edit self,
+  blocks: [Block],
+  take outcome: Batch,
+  edit events: List<Event>,
+) {
+  claim @roster.machines.is_told_since(old @roster.machines, old events, events)
+
   if not @roster.is_empty() {
     outcome.each_last_change(blocks, block => {
+      invariant @roster.machines.is_told_since(old @roster.machines, old events, events)
+
       at = vector_of(block.at)
-      if block.material != @grid.get(at) { @roster.drop_spoiled(@catalog, at, block.material) }
+      if block.material != @grid.get(at) {
+        @roster.drop_spoiled(@catalog, at, block.material, edit events)
+      }
     })
   }
 
@@ -105,19 +132,21 @@ fn World.write_wholesale(edit self, blocks: [Block], take outcome: Batch) {
     outcome.commit(edit @grid)
   } else {
     outcome.commit_unless(edit @grid, material => waiting.has(material))
-    @write_each(blocks, outcome)
+    @write_each(blocks, outcome, edit events)
   }
 
   census.report_all(@catalog, @grid, edit @roster)
 }
 
 // Changes a block and the matches that include it, but not yet the machines.
-fn World.write(edit self, point: Point, material: Material) {
+fn World.write(edit self, point: Point, material: Material, edit events: List<Event>) {
+  claim @roster.machines.is_told_since(old @roster.machines, old events, events)
+
   at = vector_of(point)
   previous = @grid.replace(at, material)
   if previous == material { return }
 
-  @roster.drop_spoiled(@catalog, at, material)
+  @roster.drop_spoiled(@catalog, at, material, edit events)
   finder.report_new_matches(@catalog, @shortlist, @grid, edit @search, edit @roster, finder.Edit {
     at,
     previous,
@@ -165,4 +194,10 @@ fn World.scene(self) -> Scene {
 // Lists the near miss of each blueprint that has one, closest first.
 pub fn World.near_misses(self, at: Point, max_changes: Size) -> List<NearMiss> {
   near_miss.of_all(@scene(), @shortlist, vector_of(at), max_changes)
+}
+
+// Whether the events tell of every machine that has formed or broken since `before`, once, and of
+// nothing else.
+pub spec fn World.is_told_since(self, before: World, events: [Event]) -> Bool {
+  @roster.machines.is_told_since(before.roster.machines, [], events)
 }

@@ -13,21 +13,61 @@ pub type Cause = damaged | displaced
 
 pub type Event = formed(Machine) | broken(Machine, Cause)
 
+pub spec fn times_broken(events: [Event], machine: Machine) -> Int {
+  events.count_of(:broken(machine, :damaged)) + events.count_of(:broken(machine, :displaced))
+}
+
+pub spec fn times_numbered(events: [Event], id: Int) -> Int {
+  events.count(event => event is :formed(machine) and machine.id == id)
+}
+
 // `nearby` is only kept for its memory.
 pub type Machines { shelf: Shelf<Machine>, last_id: Int = 0, nearby: List<Slot> = [] }
   claim every slot: Slot {
-    if @shelf.item_in(slot) is some(machine) { @shelf.box_in(slot) == machine.placement.bounds() }
+    if @shelf.item_in(slot) is some(machine) {
+      @shelf.box_in(slot) == machine.placement.bounds() and machine.id <= @last_id
+    }
+  }
+  claim every a: Slot {
+    every b: Slot {
+      if @shelf.item_in(a) is some(one)
+          and @shelf.item_in(b) is some(other)
+          and one.id == other.id {
+        a == b
+      }
+    }
   }
 
 pub spec fn Machines.stands(self, machine: Machine) -> Bool {
   any slot: Slot { @shelf.item_in(slot) == machine }
 }
 
+// How far a caller who follows these events is from knowing whether a machine stands.
+pub spec fn Machines.untold(self, events: [Event], machine: Machine) -> Int {
+  Int(@stands(machine)) - events.count_of(:formed(machine)) + times_broken(events, machine)
+}
+
+// Whether the events that follow `earlier` tell of every change since `before`, each of them once,
+// and of no other. Each number that's been given since then is on one machine that formed.
+pub spec fn Machines.is_told_since(
+  self,
+  before: Machines,
+  earlier: [Event],
+  events: [Event],
+) -> Bool {
+  before.last_id <= @last_id
+    and (every machine: Machine { @untold(events, machine) == before.untold(earlier, machine) })
+    and every id: Int {
+      times_numbered(events, id)
+        == times_numbered(earlier, id) + Int(before.last_id < id <= @last_id)
+    }
+}
+
 // Whether no block belongs to two machines.
 pub spec fn Machines.are_apart(self, catalog: Catalog) -> Bool {
-  every a: Slot {
-    every b: Slot {
-      if a != b and @shelf.item_in(a) is some(one) and @shelf.item_in(b) is some(other) {
+  every one: Machine {
+    every other: Machine {
+      if @stands(one) and @stands(other) and one != other {
         one.placement.shares_no_block(catalog, other.placement)
       }
     }
@@ -35,7 +75,7 @@ pub spec fn Machines.are_apart(self, catalog: Catalog) -> Bool {
 }
 
 pub fn Machines.new() -> Machines {
-  claim every catalog: Catalog { result.are_apart(catalog) }
+  claim every machine: Machine { not result.stands(machine) }
 
   Machines { shelf: Shelf.new() }
 }
@@ -47,28 +87,28 @@ pub fn Machines.try_to_form(
   edit self,
   catalog: Catalog,
   placement: Placement,
-  edit events: List<Event>,
-) -> Machine? {
+  edit broken: List<Event>,
+  edit formed: List<Event>,
+) -> Bool {
   claim if (old self).are_apart(catalog) { @are_apart(catalog) }
+  claim @is_told_since(old self, old broken + old formed, broken + formed)
 
   @shelf.list_meeting(placement.bounds(), edit @nearby)
   @nearby.retain(slot => @shelf.item(slot).placement.competes_with(catalog, placement))
-  if not @nearby.all(slot => placement.outranks(@shelf.item(slot).placement)) { return none }
-  for done, slot in @nearby {
-    invariant every other: Slot {
-      @shelf.item_in(other) is none
-        or (@shelf.item_in(other) == (old self).shelf.item_in(other)
-          and @shelf.box_in(other) == (old self).shelf.box_in(other)
-          and not @nearby[..done].has(other))
-    }
+  if not @nearby.all(slot => placement.outranks(@shelf.item(slot).placement)) { return false }
+  @break_nearby(:displaced, edit broken)
 
-    events.push(:broken(@shelf.remove(slot), :displaced))
+  spec before = self
+  @last_id += 1
+  winner = Machine { id: @last_id, placement }
+  _ = @shelf.add(placement.bounds(), winner)
+  prove not before.stands(winner)
+  prove every machine: Machine {
+    @stands(machine) == (before.stands(machine) or machine == winner)
   }
 
-  @last_id += 1
-  machine = Machine { id: @last_id, placement }
-  _ = @shelf.add(placement.bounds(), machine)
-  machine
+  formed.push(:formed(winner))
+  true
 }
 
 // Breaks up the machines that a block's new material spoils.
@@ -77,9 +117,10 @@ pub fn Machines.drop_spoiled(
   catalog: Catalog,
   at: Vector,
   material: Material,
-  edit damaged: List<Machine>,
+  edit events: List<Event>,
 ) {
   claim if (old self).are_apart(catalog) { @are_apart(catalog) }
+  claim @is_told_since(old self, old events, events)
 
   @nearby.clear()
   for listing in @shelf.listings_near(at) {
@@ -88,11 +129,34 @@ pub fn Machines.drop_spoiled(
     }
   }
 
-  for slot in @nearby {
-    invariant if (old self).are_apart(catalog) { @are_apart(catalog) }
+  @break_nearby(:damaged, edit events)
+}
 
-    damaged.push(@shelf.remove(slot))
+fn Machines.break_nearby(edit self, cause: Cause, edit events: List<Event>) {
+  claim @is_told_since(old self, old events, events) and @last_id == old @last_id
+  claim every machine: Machine {
+    @stands(machine)
+      == ((old self).stands(machine) and not (old self).is_among(old @nearby, machine))
   }
+
+  for done, slot in @nearby {
+    invariant @last_id == old @last_id and @nearby == old @nearby
+    invariant @is_told_since(old self, old events, events)
+    invariant every other: Slot {
+      if @nearby[..done].has(other) {
+        @shelf.item_in(other) is none
+      } else {
+        @shelf.item_in(other) == (old self).shelf.item_in(other)
+          and @shelf.box_in(other) == (old self).shelf.box_in(other)
+      }
+    }
+
+    events.push(:broken(@shelf.remove(slot), cause))
+  }
+}
+
+spec fn Machines.is_among(self, slots: [Slot], machine: Machine) -> Bool {
+  any slot in slots { @shelf.item_in(slot) == machine }
 }
 
 // Visits the machines whose boxes have a position.

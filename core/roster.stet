@@ -7,7 +7,7 @@ import ./blueprint { Material }
 import ./catalog { Catalog }
 import ./grid { Grid }
 import ./hunt { Hunt }
-import ./machines { Event, Machine, Machines }
+import ./machines { Event, Machines }
 import ./placement { Placement, Rank }
 import ./shelf { Shelf, Slot }
 import ./shell { Shell }
@@ -43,10 +43,9 @@ inline fn is_better(a: Bid?, b: Bid?) -> Bool {
 pub type Roster {
   pub readonly machines: Machines,
   kept: Shelf<Kept>,
-  // What's left for `settle`: the matches that are new, and the machines to report.
+  // What's left for `settle`: the matches that are new.
   added: List<Slot> = [],
   hunts: List<Hunt> = [],
-  damaged: List<Machine> = [],
   // These hold nothing between calls, and are only kept for their memory.
   bids: Bids = Bids {},
   slots: List<Slot> = [],
@@ -84,11 +83,18 @@ pub fn Roster.is_empty(self) -> Bool { @kept.is_empty() and @machines.is_empty()
 // Has the next `settle` look for a solid's new matches.
 pub fn Roster.add_hunt(edit self, hunt: Hunt) { @hunts.push(hunt) }
 
-// Drops the machines and the matches that a block's new material spoils.
-pub fn Roster.drop_spoiled(edit self, catalog: Catalog, at: Vector, material: Material) {
+// Drops the machines and the matches that a block's new material spoils, and reports the machines.
+pub fn Roster.drop_spoiled(
+  edit self,
+  catalog: Catalog,
+  at: Vector,
+  material: Material,
+  edit events: List<Event>,
+) {
   claim if (old @machines).are_apart(catalog) { @machines.are_apart(catalog) }
+  claim @machines.is_told_since(old @machines, old events, events)
 
-  @machines.drop_spoiled(catalog, at, material, edit @damaged)
+  @machines.drop_spoiled(catalog, at, material, edit events)
   @kept.each_at(at, slot => {
     match @kept.item(slot) {
       :single(placement) => if not placement.allows(catalog, at, material) { @slots.push(slot) }
@@ -104,33 +110,33 @@ pub fn Roster.drop_spoiled(edit self, catalog: Catalog, at: Vector, material: Ma
   @slots.clear()
 }
 
-// Forms and displaces machines until the priority holds again, and reports what's changed since the
-// last call. All the broken machines come before the formed ones.
-pub fn Roster.settle(edit self, catalog: Catalog, grid: Grid) -> List<Event> {
+// Forms and displaces machines until the priority holds again. `events` has the machines that have
+// been damaged since the last call. This adds the displaced ones, and then those that formed.
+pub fn Roster.settle(edit self, catalog: Catalog, grid: Grid, edit events: List<Event>) {
   claim if (old @machines).are_apart(catalog) { @machines.are_apart(catalog) }
+  claim @machines.is_told_since(old @machines, old events, events)
 
-  if @added.is_empty() and @hunts.is_empty() and @damaged.is_empty() { return [] }
+  if @added.is_empty() and @hunts.is_empty() and events.is_empty() { return }
 
-  var events = List<Event>(), formed = List<Event>()
   while @added.pop() is some(slot) {
     if @kept.has(slot) { @bid_with(catalog, grid, slot) }
   }
 
   while @hunts.pop() is some(hunt) { @go_on(catalog, grid, hunt, none) }
-  for machine in @damaged.take() {
-    @reopen(catalog, grid, machine.placement)
-    events.push(:broken(machine, :damaged))
+  for event in events {
+    if event is :broken(machine, _) { @reopen(catalog, grid, machine.placement) }
   }
 
   // The best match goes first, and can only affect worse ones. So each decision is final, and no
   // machine forms only to be displaced in the same call.
+  var formed = List<Event>()
   while @bids.pop() is some(bid) {
+    invariant if (old @machines).are_apart(catalog) { @machines.are_apart(catalog) }
+    invariant @machines.is_told_since(old @machines, old events, events + formed)
+
     (rank, first_displaced) = (bid.placement.rank(), events.size)
     (box, is_solid) = (bid.placement.bounds(), catalog.entries[rank.blueprint].is_solid())
-    machine = @machines.try_to_form(catalog, bid.placement, edit events)
-    wins = machine is not none
-    if machine is some(winner) { formed.push(:formed(winner)) }
-
+    wins = @machines.try_to_form(catalog, bid.placement, edit events, edit formed)
     match bid.source {
       :hunt(hunt) if not wins => @go_on(catalog, grid, hunt, none)
       :hunt(hunt) => if not box.contains(hunt.focus) { @go_on(catalog, grid, hunt, rank) }
@@ -140,14 +146,14 @@ pub fn Roster.settle(edit self, catalog: Catalog, grid: Grid) -> List<Event> {
 
     // A machine that's swallowed whole by a solid one leaves no block free.
     for event in events[first_displaced..] {
-      if event is :broken(loser, _) and not (is_solid and box.contains(loser.placement.bounds())) {
-        @reopen(catalog, grid, loser.placement)
+      if event is :broken(machine, _)
+          and not (is_solid and box.contains(machine.placement.bounds())) {
+        @reopen(catalog, grid, machine.placement)
       }
     }
   }
 
   events.append(formed)
-  events
 }
 
 // Gives the matches that a broken machine may have kept out a turn.

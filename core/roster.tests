@@ -2,7 +2,7 @@ import ../tests/samples { flat }
 import ./blueprint { air }
 
 // Pairs of bricks along x, which chain: each competes with the ones that start next to it.
-type Pairs { catalog: Catalog, roster: Roster }
+type Pairs { catalog: Catalog, roster: Roster, events: List<Event> = [] }
 
 fn pairs_at(starts: [Int]) -> Pairs {
   var pairs = Pairs { catalog: Catalog.new(), roster: Roster.new() }
@@ -17,10 +17,11 @@ fn Pairs.add(edit self, x: Int) {
   )
 }
 
-fn Pairs.dig(edit self, x: Int) { @roster.drop_spoiled(@catalog, [x, 0, 0], air) }
+fn Pairs.dig(edit self, x: Int) { @roster.drop_spoiled(@catalog, [x, 0, 0], air, edit @events) }
 
 fn Pairs.settle(edit self) -> List<Text> {
-  @roster.settle(@catalog, catalog.empty_grid(@catalog)).map(event => match event {
+  @roster.settle(@catalog, catalog.empty_grid(@catalog), edit @events)
+  @events.take().map(event => match event {
     :formed(machine) => "{machine.id} formed at {machine.placement.low.x}"
     :broken(machine, cause) => "{machine.id} {cause.name}"
   })

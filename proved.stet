@@ -1,0 +1,26 @@
+// What the claims on single calls add up to over a whole game.
+import ./core/machines { times_broken, times_numbered }
+import ./multiblock { Event, Machine, World }
+
+// Every edit claims `is_told_since` of its own events. So it holds of a whole game's, too.
+pub proof fn edits_add_up(
+  start: World,
+  middle: World,
+  end: World,
+  first: [Event],
+  second: [Event],
+) {
+  require middle.is_told_since(start, first) and end.is_told_since(middle, second)
+  claim end.is_told_since(start, first + second)
+}
+
+// Since the world was new, a machine has formed at most once. It's been reported broken exactly
+// once if it has formed and is gone, and otherwise never.
+pub proof fn broken_exactly_once(new: World, now: World, events: [Event], machine: Machine) {
+  require not new.stands(machine) and now.is_told_since(new, events)
+
+  spec has_formed = events.has(:formed(machine))
+  claim events.count_of(:formed(machine)) <= times_numbered(events, machine.id) <= 1
+  claim if now.stands(machine) { has_formed }
+  claim times_broken(events, machine) == Int(has_formed and not now.stands(machine))
+}
