@@ -67,6 +67,21 @@ pub fn World.get(self, at: Point) -> Material { @grid.get(vector_of(at)) }
 // Changes one block, and reports the machines that this breaks and then those that it forms.
 pub fn World.set(edit self, at: Point, material: Material) -> List<Event> {
   claim @is_told_since(old self, result)
+  claim every event in result {
+    if event is :broken(machine, :displaced) { machines.is_outdone(@catalog, machine, result) }
+  }
+
+  // The damaged machines are just those that stood, and don't allow the new material there.
+  claim every machine: Machine {
+    result.has(:broken(machine, :damaged))
+      == ((old self).stands(machine)
+        and material != (old self).get(at)
+        and not machine.placement.accepts(@catalog, vector_of(at), material))
+  }
+
+  claim every event in result {
+    if event is :broken(machine, :displaced) { machines.is_outdone(@catalog, machine, result) }
+  }
 
   var events = List<Event>()
   @write(at, material, edit events)
@@ -79,6 +94,9 @@ pub fn World.set(edit self, at: Point, material: Material) -> List<Event> {
 // counts.
 pub fn World.set_all(edit self, blocks: [Block]) -> List<Event> {
   claim @is_told_since(old self, result)
+  claim every event in result {
+    if event is :broken(machine, :displaced) { machines.is_outdone(@catalog, machine, result) }
+  }
 
   var events = List<Event>()
   outcome = Batch.new(@grid, blocks)
@@ -98,10 +116,10 @@ const blocks_worth_a_chunk = 4
 // Writing only a position's last material means that a machine that matches at the end matches
 // throughout.
 fn World.write_each(edit self, blocks: [Block], outcome: Batch, edit events: List<Event>) {
-  claim @roster.machines.is_told_since(old @roster.machines, old events, events)
+  claim @has_only_damaged_since(old self, old events, events)
 
   outcome.each_last_change(blocks, block => {
-    invariant @roster.machines.is_told_since(old @roster.machines, old events, events)
+    invariant @has_only_damaged_since(old self, old events, events)
 
     @write(block.at, block.material, edit events)
   })
@@ -113,11 +131,11 @@ fn World.write_wholesale(
   take outcome: Batch,
   edit events: List<Event>,
 ) {
-  claim @roster.machines.is_told_since(old @roster.machines, old events, events)
+  claim @has_only_damaged_since(old self, old events, events)
 
   if not @roster.is_empty() {
     outcome.each_last_change(blocks, block => {
-      invariant @roster.machines.is_told_since(old @roster.machines, old events, events)
+      invariant @has_only_damaged_since(old self, old events, events)
 
       at = vector_of(block.at)
       if block.material != @grid.get(at) {
@@ -141,6 +159,12 @@ fn World.write_wholesale(
 // Changes a block and the matches that include it, but not yet the machines.
 fn World.write(edit self, point: Point, material: Material, edit events: List<Event>) {
   claim @roster.machines.is_told_since(old @roster.machines, old events, events)
+  claim every event: Event {
+    events.has(event)
+      == ((old events).has(event)
+        or (material != (old self).get(point)
+          and (old @roster.machines).is_damage(event, @catalog, vector_of(point), material)))
+  }
 
   at = vector_of(point)
   previous = @grid.replace(at, material)
@@ -200,4 +224,14 @@ pub fn World.near_misses(self, at: Point, max_changes: Size) -> List<NearMiss> {
 // nothing else.
 pub spec fn World.is_told_since(self, before: World, events: [Event]) -> Bool {
   @roster.machines.is_told_since(before.roster.machines, [], events)
+}
+
+spec fn World.has_only_damaged_since(
+  self,
+  before: World,
+  earlier: [Event],
+  events: [Event],
+) -> Bool {
+  @roster.machines.is_told_since(before.roster.machines, earlier, events)
+    and every event in events { earlier.has(event) or event is :broken(_, :damaged) }
 }

@@ -21,6 +21,15 @@ pub spec fn times_numbered(events: [Event], id: Int) -> Int {
   events.count(event => event is :formed(machine) and machine.id == id)
 }
 
+// Whether a better match that needs one of this machine's blocks has formed.
+pub spec fn is_outdone(catalog: Catalog, machine: Machine, events: [Event]) -> Bool {
+  any event in events {
+    event is :formed(winner)
+      and winner.placement.outranks(machine.placement)
+      and not machine.placement.shares_no_block(catalog, winner.placement)
+  }
+}
+
 // `nearby` is only kept for its memory.
 pub type Machines { shelf: Shelf<Machine>, last_id: Int = 0, nearby: List<Slot> = [] }
   claim every slot: Slot {
@@ -92,6 +101,19 @@ pub fn Machines.try_to_form(
 ) -> Bool {
   claim if (old self).are_apart(catalog) { @are_apart(catalog) }
   claim @is_told_since(old self, old broken + old formed, broken + formed)
+  claim result == every rival: Machine {
+    not (old self).stands(rival)
+      or rival.placement.shares_no_block(catalog, placement)
+      or placement.outranks(rival.placement)
+  }
+
+  claim every event in broken {
+    (old broken).has(event)
+      or (event is :broken(loser, :displaced) and is_outdone(catalog, loser, formed))
+  }
+
+  claim every event in formed { (old formed).has(event) or event is :formed(_) }
+  claim (old broken).is_prefix_of(broken) and (old formed).is_prefix_of(formed)
 
   @shelf.list_meeting(placement.bounds(), edit @nearby)
   @nearby.retain(slot => @shelf.item(slot).placement.competes_with(catalog, placement))
@@ -111,6 +133,19 @@ pub fn Machines.try_to_form(
   true
 }
 
+// Whether an event reports a standing machine that doesn't allow this material at this position.
+pub spec fn Machines.is_damage(
+  self,
+  event: Event,
+  catalog: Catalog,
+  at: Vector,
+  material: Material,
+) -> Bool {
+  event is :broken(machine, :damaged)
+    and @stands(machine)
+    and not machine.placement.accepts(catalog, at, material)
+}
+
 // Breaks up the machines that a block's new material spoils.
 pub fn Machines.drop_spoiled(
   edit self,
@@ -121,12 +156,26 @@ pub fn Machines.drop_spoiled(
 ) {
   claim if (old self).are_apart(catalog) { @are_apart(catalog) }
   claim @is_told_since(old self, old events, events)
+  claim every event: Event {
+    events.has(event)
+      == ((old events).has(event) or (old self).is_damage(event, catalog, at, material))
+  }
 
   @nearby.clear()
-  for listing in @shelf.listings_near(at) {
+  listings = @shelf.listings_near(at)
+  for done, listing in listings {
+    invariant every slot in @nearby { @is_spoiled(slot, catalog, at, material) }
+    invariant every seen in listings[..done] {
+      if seen.has(at) and @is_spoiled(seen.slot, catalog, at, material) { @nearby.has(seen.slot) }
+    }
+
     if listing.has(at) and not @shelf.item(listing.slot).placement.allows(catalog, at, material) {
       @nearby.push(listing.slot)
     }
+  }
+
+  prove every slot: Slot {
+    @nearby.has(slot) == @is_spoiled(slot, catalog, at, material)
   }
 
   @break_nearby(:damaged, edit events)
@@ -134,6 +183,15 @@ pub fn Machines.drop_spoiled(
 
 fn Machines.break_nearby(edit self, cause: Cause, edit events: List<Event>) {
   claim @is_told_since(old self, old events, events) and @last_id == old @last_id
+  claim (old events).is_prefix_of(events)
+  claim every event: Event {
+    events.has(event)
+      == ((old events).has(event)
+        or (event is :broken(machine, why)
+          and why == cause
+          and (old self).is_among(old @nearby, machine)))
+  }
+
   claim every machine: Machine {
     @stands(machine)
       == ((old self).stands(machine) and not (old self).is_among(old @nearby, machine))
@@ -141,7 +199,15 @@ fn Machines.break_nearby(edit self, cause: Cause, edit events: List<Event>) {
 
   for done, slot in @nearby {
     invariant @last_id == old @last_id and @nearby == old @nearby
-    invariant @is_told_since(old self, old events, events)
+    invariant @is_told_since(old self, old events, events) and (old events).is_prefix_of(events)
+    invariant every event: Event {
+      events.has(event)
+        == ((old events).has(event)
+          or (event is :broken(machine, why)
+            and why == cause
+            and (old self).is_among(@nearby[..done], machine)))
+    }
+
     invariant every other: Slot {
       if @nearby[..done].has(other) {
         @shelf.item_in(other) is none
@@ -153,6 +219,16 @@ fn Machines.break_nearby(edit self, cause: Cause, edit events: List<Event>) {
 
     events.push(:broken(@shelf.remove(slot), cause))
   }
+}
+
+spec fn Machines.is_spoiled(
+  self,
+  slot: Slot,
+  catalog: Catalog,
+  at: Vector,
+  material: Material,
+) -> Bool {
+  @shelf.item_in(slot) is some(machine) and not machine.placement.accepts(catalog, at, material)
 }
 
 spec fn Machines.is_among(self, slots: [Slot], machine: Machine) -> Bool {

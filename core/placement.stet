@@ -149,8 +149,21 @@ fn Placement.symbol_at(self, catalog: Catalog, at: Vector) -> u8 {
   pattern.symbol_at(cell)
 }
 
+// Whether the legend lets this material be at this position.
+pub spec fn Placement.accepts(self, catalog: Catalog, at: Vector, material: Material) -> Bool {
+  opaque
+
+  claim result or @bounds().has(at)
+
+  if not @bounds().has(at) { return true }
+  entry = catalog.entries.get(Int(@blueprint)) else return true
+  blueprint.allows(entry.drawing, @symbol_for(catalog, at), material)
+}
+
 // Whether the placement can match with this material at this position.
 internal fn Placement.allows(self, catalog: Catalog, at: Vector, material: Material) -> Bool {
+  claim result == @accepts(catalog, at, material)
+
   not @bounds().has(at)
     or blueprint.allows(catalog.blueprint(@blueprint), @symbol_at(catalog, at), material)
 }

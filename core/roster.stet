@@ -7,7 +7,7 @@ import ./blueprint { Material }
 import ./catalog { Catalog }
 import ./grid { Grid }
 import ./hunt { Hunt }
-import ./machines { Event, Machines }
+import ./machines { Event, Machines, is_outdone }
 import ./placement { Placement, Rank }
 import ./shelf { Shelf, Slot }
 import ./shell { Shell }
@@ -93,6 +93,10 @@ pub fn Roster.drop_spoiled(
 ) {
   claim if (old @machines).are_apart(catalog) { @machines.are_apart(catalog) }
   claim @machines.is_told_since(old @machines, old events, events)
+  claim every event: Event {
+    events.has(event)
+      == ((old events).has(event) or (old @machines).is_damage(event, catalog, at, material))
+  }
 
   @machines.drop_spoiled(catalog, at, material, edit events)
   @kept.each_at(at, slot => {
@@ -115,6 +119,12 @@ pub fn Roster.drop_spoiled(
 pub fn Roster.settle(edit self, catalog: Catalog, grid: Grid, edit events: List<Event>) {
   claim if (old @machines).are_apart(catalog) { @machines.are_apart(catalog) }
   claim @machines.is_told_since(old @machines, old events, events)
+  claim (old events).is_prefix_of(events)
+  claim every event in events {
+    (old events).has(event)
+      or event is :formed(_)
+      or (event is :broken(loser, :displaced) and is_outdone(catalog, loser, events))
+  }
 
   if @added.is_empty() and @hunts.is_empty() and events.is_empty() { return }
 
@@ -133,6 +143,11 @@ pub fn Roster.settle(edit self, catalog: Catalog, grid: Grid, edit events: List<
   while @bids.pop() is some(bid) {
     invariant if (old @machines).are_apart(catalog) { @machines.are_apart(catalog) }
     invariant @machines.is_told_since(old @machines, old events, events + formed)
+    invariant (old events).is_prefix_of(events) and every event in formed { event is :formed(_) }
+    invariant every event in events {
+      (old events).has(event)
+        or (event is :broken(loser, :displaced) and is_outdone(catalog, loser, formed))
+    }
 
     (rank, first_displaced) = (bid.placement.rank(), events.size)
     (box, is_solid) = (bid.placement.bounds(), catalog.entries[rank.blueprint].is_solid())
