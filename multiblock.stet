@@ -7,6 +7,7 @@ import ./core/batch { Batch }
 import ./core/blueprint
 import ./core/catalog
 import ./core/census
+import ./core/changes
 import ./core/closest { Scene }
 import ./core/finder
 import ./core/grid { Grid }
@@ -39,7 +40,7 @@ pub type Machine = machines.Machine
 pub type Event = machines.Event
 pub type Cause = machines.Cause
 pub type NearMiss = near_miss.NearMiss
-pub type Change = near_miss.Change
+pub type Change = changes.Change
 
 pub const air: Material = blueprint.air
 
@@ -62,7 +63,11 @@ pub fn World.new(take blueprints: Catalog) -> World {
   World { catalog: blueprints, shortlist, grid: blocks, roster: Roster.new(), search: Search.new() }
 }
 
-pub fn World.get(self, at: Point) -> Material { @grid.get(vector_of(at)) }
+pub fn World.get(self, at: Point) -> Material {
+  claim result == @material_at(at)
+
+  @grid.get(vector_of(at))
+}
 
 // Changes one block, and reports the machines that this breaks and then those that it forms.
 pub fn World.set(edit self, at: Point, material: Material) -> List<Event> {
@@ -75,7 +80,7 @@ pub fn World.set(edit self, at: Point, material: Material) -> List<Event> {
   claim every machine: Machine {
     result.has(:broken(machine, :damaged))
       == ((old self).stands(machine)
-        and material != (old self).get(at)
+        and material != (old self).material_at(at)
         and not machine.placement.accepts(@catalog, vector_of(at), material))
   }
 
@@ -162,7 +167,7 @@ fn World.write(edit self, point: Point, material: Material, edit events: List<Ev
   claim every event: Event {
     events.has(event)
       == ((old events).has(event)
-        or (material != (old self).get(point)
+        or (material != (old self).material_at(point)
           and (old @roster.machines).is_damage(event, @catalog, vector_of(point), material)))
   }
 
@@ -195,6 +200,13 @@ pub fn World.machines(self) -> List<Machine> {
   @roster.machines.oldest_first()
 }
 
+pub spec fn World.material_at(self, at: Point) -> Material { @grid.material_at(vector_of(at)) }
+
+// Whether a near miss has a change for every block that's wrong, and for no other.
+pub spec fn World.lacks_just(self, miss: NearMiss) -> Bool {
+  near_miss.is_exact(miss, @catalog, @grid)
+}
+
 pub spec fn World.stands(self, machine: Machine) -> Bool { @roster.machines.stands(machine) }
 
 // Lists the positions that one of this world's placements asks something of, from the bottom up.
@@ -208,6 +220,8 @@ pub fn World.cells(self, of: Placement) -> List<Cell> { placement.cells_of(@cata
 // machine that has this blueprint or a higher `priority`. The cost rises steeply with the number of
 // changes that it has to consider.
 pub fn World.near_miss(self, id: BlueprintId, at: Point, max_changes: Size) -> NearMiss? {
+  claim if result is some(miss) { @lacks_just(miss) }
+
   near_miss.of_blueprint(@scene(), id, vector_of(at), max_changes)
 }
 
@@ -217,6 +231,8 @@ fn World.scene(self) -> Scene {
 
 // Lists the near miss of each blueprint that has one, closest first.
 pub fn World.near_misses(self, at: Point, max_changes: Size) -> List<NearMiss> {
+  claim every miss in result { @lacks_just(miss) }
+
   near_miss.of_all(@scene(), @shortlist, vector_of(at), max_changes)
 }
 

@@ -1,6 +1,7 @@
 // What the claims on single calls add up to over a whole game.
 import ./core/machines { times_broken, times_numbered }
-import ./multiblock { Event, Machine, World }
+import ./core/space { vector_of }
+import ./multiblock { Event, Machine, NearMiss, Point, World }
 
 // Every edit claims `is_told_since` of its own events. So it holds of a whole game's, too.
 pub proof fn edits_add_up(
@@ -23,4 +24,18 @@ pub proof fn broken_exactly_once(new: World, now: World, events: [Event], machin
   claim events.count_of(:formed(machine)) <= times_numbered(events, machine.id) <= 1
   claim if now.stands(machine) { has_formed }
   claim times_broken(events, machine) == Int(has_formed and not now.stands(machine))
+}
+
+// Once each listed block has a listed material, and the rest are as they were, every block is one
+// that the near miss's blueprint allows there.
+pub proof fn changes_complete_a_near_miss(before: World, miss: NearMiss, after: World) {
+  require before.lacks_just(miss)
+  require every change in miss.changes { change.any_of.has(after.material_at(change.at)) }
+  require every at: Point {
+    miss.changes.any(change => change.at == at) or after.material_at(at) == before.material_at(at)
+  }
+
+  claim every at: Point {
+    miss.placement.accepts(before.catalog, vector_of(at), after.material_at(at))
+  }
 }

@@ -77,7 +77,7 @@ pub fn Batch.commit(take self, edit grid: Grid) {
 // Makes the changes that way, except for those to a material that has to wait.
 pub fn Batch.commit_unless(self, edit grid: Grid, has_to_wait: fn(Material) -> Bool) {
   for (position, outcome) in @chunks {
-    var cells = grid.cells_at(position)
+    var cells = copy grid.cells_at(position)
     for index in 0..512 {
       material = outcome.get(index)
       if material != cells.get(index) and not has_to_wait(material) { cells.set(index, material) }

@@ -122,7 +122,17 @@ pub inline fn Grid.chunk_in(self, view: View, address: Address) -> ChunkId {
 
 pub fn Grid.chunk(self, position: Vector) -> ChunkId { @atlas.get(position) }
 
-pub fn Grid.get(self, at: Vector) -> Material { @material_in(@chunk(chunk_of(at)), at) }
+pub fn Grid.get(self, at: Vector) -> Material {
+  claim result == @material_at(at)
+
+  @material_in(@chunk(chunk_of(at)), at)
+}
+
+// The same, for claims.
+pub spec fn Grid.material_at(self, at: Vector) -> Material {
+  cells = @cells.get(@atlas.number_of(chunk_of(at))) else return air
+  cells.get(cell_index(at))
+}
 
 pub inline fn Grid.material_in(self, chunk: ChunkId, at: Vector) -> Material {
   @cells[chunk].get(cell_index(at))
@@ -243,7 +253,13 @@ pub fn Grid.chunk_count(self) -> Int { @cells.size - 1 - @vacant_chunks.size }
 // Visits each stored chunk's position and number.
 pub inline fn Grid.each_chunk(self, visit: fn(Vector, ChunkId)) { @atlas.each(visit) }
 
-pub fn Grid.cells_at(self, position: Vector) -> Cells { @cells[@chunk(position)] }
+pub fn Grid.cells_at(self, position: Vector) -> read Cells {
+  claim every at: Vector {
+    if chunk_of(at) == position { result.get(cell_index(at)) == @material_at(at) }
+  }
+
+  @cells[@chunk(position)]
+}
 
 // Sets all of a chunk's materials.
 pub simd fn Grid.replace_chunk(edit self, position: Vector, take cells: Cells) {
