@@ -1,8 +1,8 @@
 // Cases that the random games seldom or never reach.
-import multiblock { Axis, Blueprint, Point, Stretch, air }
+import multiblock { Axis, Block, Blueprint, Point, Stretch, air }
 import ../core/helpers as core_helpers { SearchKind, search_for }
-import ./helpers { build, set, world_of }
-import ./samples { brick, flat, iron }
+import ./helpers { box_with_chimney, build, describe, set, world_of }
+import ./samples { brick, flat, iron, kiln }
 
 fn stretched(row: Str, at: Int, most: u16) -> Blueprint {
   Blueprint { ..flat("rail", [row]), stretches: [Stretch { axis: :x, at, most }] }
@@ -76,22 +76,31 @@ test "a machine that's longer than a view is matched all along it" {
 
 test "the largest gate's near miss is seen from every side, with no change to spare" {
   stretches = [Axis.x, :z].map(axis => Stretch { axis, at: 1, most: 22 })
-  gate = Blueprint { ..flat("gate", ["BBB", "B.B", "BBB"]), stretches }
+  gate = Blueprint { ..flat("gate", ["III", "B.B", "BBB"]), stretches }
   expect search_for(gate) == :hull
 
   turn = each(0..3)
-  var frame = List<Point>()
+  var frame = List<Block>()
   for n in 0..23 {
     for (a, b) in [(n, 0), (23, n), (23 - n, 23), (0, 23 - n)] {
-      frame.push([Point(a, b, 0), Point(0, a, b), Point(b, 0, a)][turn])
+      at = [Point(a, b, 0), Point(0, a, b), Point(b, 0, a)][turn]
+      frame.push(Block { at, material: if b == 0 { iron } else { brick } })
     }
   }
 
   var world = world_of([gate])
-  gaps = frame[40..43]
-  _ = build(edit world, frame.filter(at => not gaps.has(at)), brick)
-  for at in frame[..8] {
-    expect world.near_misses(at, 3).map(miss => Set.of(miss.changes.map(change => change.at)))
-      == [Set.of(gaps)]
+  gaps = Set.of(frame.split_off(frame.size - 3).map(block => block.at))
+  _ = world.set_all(frame)
+  for block in frame[..8] {
+    misses = world.near_misses(block.at, 3)
+    expect misses.map(miss => Set.of(miss.changes.map(change => change.at))) == [gaps]
   }
+}
+
+test "a kiln that loses its chimney's top in the edit that builds it forms with what's left" {
+  var world = world_of([kiln(), flat("anvil", ["BI"], priority: 1)])
+  bricks = box_with_chimney(3, 3, 3) + [Point(1, 4, 1)]
+  blocks = bricks.map(at => Block { at, material: brick })
+  events = world.set_all(blocks + [Block { at: Point(1, 4, 2), material: iron }])
+  expect describe(world.catalog, events) == ["anvil 1 formed", "kiln 2 formed"]
 }

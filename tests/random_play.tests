@@ -188,3 +188,30 @@ test "near misses agree with the model, and their changes complete them" (seed: 
     game.complete(miss, edit rng)
   }
 }
+
+// Returns a blueprint with the same drawing, which differs in one other way.
+fn variation_of(blueprint: Blueprint, edit rng: Rng) -> Blueprint {
+  var other = copy blueprint
+  match rng.below(4) {
+    0 => other.upright = not other.upright
+    1 => other.mirrors = not other.mirrors
+    2 => if edit other.stretches.first() is some(stretch) { stretch.most += 1 }
+    else => other.legend[rng.below(3)].any_of = other.legend[rng.below(3)].any_of
+  }
+
+  other
+}
+
+// Blueprints with the same drawing may share their tables.
+test "blueprints that are nearly alike each keep their own rules" (seed: u32) {
+  set_time_limit(120s)
+  var rng = random.new(seed)
+  first = random_blueprint(edit rng)
+  var game = Game.new([first, Blueprint { ..variation_of(first, edit rng), priority: 2 }])
+  for _ in 0..6 {
+    play(edit game, edit rng)
+    game.expect_the_models_machines()
+  }
+
+  _ = game.checked_near_misses(random_point(edit rng), rng.below(5))
+}
