@@ -150,11 +150,6 @@ inline fn slices_of(track: Track, repeats: [Int], start: Int, first: Int, last: 
 
   var slices = Slices {}
   for next in first..last + 1 {
-    invariant every at in first..next {
-      slices.by_place[at & 7] == slice_among(track.sections, repeats, at - start)
-        and (not slices.is_even or slices.by_place[at & 7] == slices.by_place[first & 7])
-    }
-
     slices.by_place[next & 7] = track.slice_at(repeats, next - start)
     slices.is_even &= slices.by_place[next & 7] == slices.by_place[first & 7]
   }

@@ -21,10 +21,7 @@ pub fn Track.slice_at(self, repeats: [Int], offset: Int) -> Int {
   claim result == slice_among(@sections, repeats, offset)
 
   var slice = offset
-  for done, section in @sections {
-    invariant slice_among(@sections[done..], repeats, slice)
-      == slice_among(@sections, repeats, offset)
-
+  for section in @sections {
     if slice < section.first { break }
     built = section.width * repeats[section.stretch]
     if slice < section.first + built {

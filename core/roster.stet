@@ -141,6 +141,7 @@ pub fn Roster.settle(edit self, catalog: Catalog, grid: Grid, edit events: List<
   // machine forms only to be displaced in the same call.
   var formed = List<Event>()
   while @bids.pop() is some(bid) {
+    // Between bids, the machines are apart and the two lists tell of every change to them.
     invariant if (old @machines).are_apart(catalog) { @machines.are_apart(catalog) }
     invariant @machines.is_told_since(old @machines, old events, events + formed)
     invariant (old events).is_prefix_of(events) and every event in formed { event is :formed(_) }

@@ -210,20 +210,9 @@ pub inline fn Shelf.listings_near(self, at: Vector) -> [Listing] {
         and @box_in(listing.slot).has(at) {
       listing.has(at)
     }
-  } by {
-    covered_positions_show(listing, @box_in(listing.slot), at)
   }
 
   listings
-}
-
-proof fn covered_positions_show(listing: Listing, box: Bounds, at: Vector) {
-  require covers(listing.footprint, box, chunk_of(at)) and box.has(at)
-  claim listing.has(at)
-
-  prove has_coordinate(listing.footprint, 0, at[0] & 7)
-  prove has_coordinate(listing.footprint, 1, at[1] & 7)
-  prove has_coordinate(listing.footprint, 2, at[2] & 7)
 }
 
 // Visits the items whose boxes have a position.

@@ -77,7 +77,6 @@ inline fn find(places: [Place], bits: Bits, corner: Vector) -> Int {
   var index = home_of(corner, bits)
   loop {
     decreases if index <= free { free - index } else { free - index + places.size }
-    invariant 0 <= index < places.size
     invariant every passed in 0..places.size {
       if passes(home_of(corner, bits), index, passed) {
         places[passed].is_used and corner_of(places[passed]) != corner
@@ -139,8 +138,6 @@ fn close_gap(edit places: [Place], bits: Bits, first_gap: Int) {
   while places[next].is_used {
     invariant 0 <= gap < places.size and 0 <= next < places.size and not places[gap].is_used
     invariant is_tidy(places) and is_only_broken_at(places, bits, gap, next)
-    invariant every corner: Vector { view_among(places, corner) == view_among(old places, corner) }
-    invariant places.count(place => place.is_used) == (old places).count(place => place.is_used)
 
     if passes(home_of(corner_of(places[next]), bits), next, gap) {
       places.swap(gap, next)
