@@ -106,23 +106,35 @@ test "4 blocks each way, and 5" (seed: u32) {
 
 fn blank(side: Int) -> List<Text> { List.filled(side, " ".repeat(side)) }
 
-test "24 blocks each way, and 25" (seed: u32) {
+test "a solid of 24 blocks, and of 25" (seed: u32) {
   set_time_limit(120s)
   length = each(24, 25)
-  (blueprint, quick) = each<(Blueprint, SearchKind)>(
-    (drawn([["a"]], [up_to(length, 0)]), :solid),
-    (drawn([["a".repeat(length)]]), :solid),
-    (drawn([["bac"]], [up_to(length - 2, 1)]), :hull),
-    (drawn([["ba"]], [up_to(length - 1, 1)]), :hull),
-    (drawn([["a", "b"]], [up_to(length, 0)]), :hull),
-    (drawn([["b.c"]], [up_to(length - 2, 1)]), :hull),
-    (drawn([["a.b", "c.c"], ["b.b", "b.b"]], [up_to(length - 2, 1)]), :hull),
-    // A spur counts toward the length.
-    (drawn([["aaa"], ["b.b"], ["aaa"], [" c "]], [up_to(length - 3, 3, :y)]), :hull),
-    (drawn([["aaa"], ["b.b"], ["aaa"], [" c "]], [up_to(length - 3, 1, :y)]), :hull),
-    (drawn([["aaaa"], ["b..b"], ["aaaa"], ["  c "]], [up_to(length - 3, 1)]), :hull),
+  blueprint = each(drawn([["a"]], [up_to(length, 0)]), drawn([["a".repeat(length)]]))
+  check_limit(blueprint, if length == 24 { :solid } else { :growing }, seed)
+}
+
+test "a hull of 24 blocks, and of 25" (seed: u32) {
+  set_time_limit(120s)
+  length = each(24, 25)
+  blueprint = each(
+    drawn([["bac"]], [up_to(length - 2, 1)]),
+    drawn([["ba"]], [up_to(length - 1, 1)]),
+    drawn([["a", "b"]], [up_to(length, 0)]),
+    drawn([["b.c"]], [up_to(length - 2, 1)]),
+    drawn([["a.b", "c.c"], ["b.b", "b.b"]], [up_to(length - 2, 1)]),
   )
-  check_limit(blueprint, if length == 24 { quick } else { :growing }, seed)
+  check_limit(blueprint, if length == 24 { :hull } else { :growing }, seed)
+}
+
+test "a hull that comes to 24 blocks with its spur, and to 25" (seed: u32) {
+  set_time_limit(120s)
+  length = each(24, 25)
+  blueprint = each(
+    drawn([["aaa"], ["b.b"], ["aaa"], [" c "]], [up_to(length - 3, 3, :y)]),
+    drawn([["aaa"], ["b.b"], ["aaa"], [" c "]], [up_to(length - 3, 1, :y)]),
+    drawn([["aaaa"], ["b..b"], ["aaaa"], ["  c "]], [up_to(length - 3, 1)]),
+  )
+  check_limit(blueprint, if length == 24 { :hull } else { :growing }, seed)
 }
 
 test "12 stretches, and 13" (seed: u32) {
