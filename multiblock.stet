@@ -84,10 +84,6 @@ pub fn World.set(edit self, at: Point, material: Material) -> List<Event> {
         and not machine.placement.accepts(@catalog, vector_of(at), material))
   }
 
-  claim every event in result {
-    if event is :broken(machine, :displaced) { machines.is_outdone(@catalog, machine, result) }
-  }
-
   var events = List<Event>()
   @write(at, material, edit events)
   @roster.settle(@catalog, @grid, edit events)

@@ -139,6 +139,16 @@ pub fn materials_for(blueprint: Blueprint, symbol: u8) -> [Material]? {
 }
 
 pub fn allows(blueprint: Blueprint, symbol: u8, material: Material) -> Bool {
+  claim if symbol == air_symbol { result == (material == air) }
+  claim if symbol != air_symbol and result {
+    blueprint.legend.all(key => key.symbol != symbol)
+      or blueprint.legend.any(key => key.symbol == symbol and key.any_of.has(material))
+  }
+
+  claim if symbol != air_symbol and not result {
+    blueprint.legend.any(key => key.symbol == symbol and not key.any_of.has(material))
+  }
+
   materials = materials_for(blueprint, symbol) else return true
   materials.has(material)
 }

@@ -232,6 +232,23 @@ pub fn cells_of(catalog: Catalog, placement: Placement) -> List<Cell> {
   cells
 }
 
+// The priority as README.md gives it.
+pub proof fn priority_goes_in_order(a: Placement, b: Placement) {
+  spec is_tied = a.priority == b.priority and a.block_count == b.block_count
+  claim if (a.priority, a.block_count) > (b.priority, b.block_count) { a.outranks(b) }
+  claim if is_tied
+      and (Int(a.blueprint), a.low.x, a.low.y, a.low.z)
+        < (Int(b.blueprint), b.low.x, b.low.y, b.low.z) {
+    a.outranks(b)
+  }
+
+  claim if is_tied and a.blueprint == b.blueprint and a.low == b.low {
+    a.outranks(b)
+      == (a.pattern_index < b.pattern_index
+        or (a.pattern_index == b.pattern_index and a.repeats < b.repeats))
+  }
+}
+
 // Of two placements that differ in blueprint, position, pattern or repeats, exactly one wins.
 pub proof fn priority_settles_every_pair(a: Placement, b: Placement) {
   claim not (a.outranks(b) and b.outranks(a))

@@ -94,7 +94,11 @@ pub inline fn Bounds.common_with(self, other: Bounds) -> Bounds {
 
 pub inline fn Bounds.meets(self, other: Bounds) -> Bool { not @common_with(other).is_empty() }
 
-pub inline fn Bounds.has(self, at: Vector) -> Bool { @meets(Bounds { low: at, high: at }) }
+pub inline fn Bounds.has(self, at: Vector) -> Bool {
+  claim result == every axis in 0..3 { @low[axis] <= at[axis] <= @high[axis] }
+
+  @meets(Bounds { low: at, high: at })
+}
 
 pub inline fn Bounds.length(self, axis: AxisIndex) -> Int { @high[axis] - @low[axis] + 1 }
 
