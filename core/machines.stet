@@ -120,6 +120,15 @@ pub fn Machines.try_to_form(
   if not @nearby.all(slot => placement.outranks(@shelf.item(slot).placement)) { return false }
   @break_nearby(:displaced, edit broken)
 
+  // No machine that's left has one of the winner's blocks.
+  prove every machine: Machine {
+    if @stands(machine) {
+      (old self).stands(machine)
+        and machine.placement.shares_no_block(catalog, placement)
+        and placement.shares_no_block(catalog, machine.placement)
+    }
+  }
+
   spec before = self
   @last_id += 1
   winner = Machine { id: @last_id, placement }
