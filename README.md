@@ -52,7 +52,7 @@ It starts as air, and its coordinates are those of an `i32`. Use a `BlueprintId`
 
 | Call | What it does |
 |-|-|
-| `set(at, material)` | Changes a block. It returns the events, with every `:broken` before any `:formed`. |
+| `set(at, material)` | Changes a block. It returns the events, with every `:broken` before any `:formed`. NOTES.md says what else is promised of their order. |
 | `set_all(blocks)` | Changes many blocks as one edit, and reports only the outcome. Use it to load a world. |
 | `get(at)` | Returns a block's material. |
 | `machine_at(at)`, `machines()` | Returns the machine that owns a block, or all of them. |
@@ -93,6 +93,23 @@ bench/play.stet plays a busy game with 50 blueprints. It loads two million block
 Some things cost much more. A near miss's time rises steeply past 8 changes, to milliseconds at 24. Every match is kept, even one that loses, unless the blueprint is a solid or the matches only differ in a chimney, so any other blueprint that matches inside itself is slow. And a lone block that's far from all others takes about 5 KB.
 
 ## What's proved, and what's tested
-It's proved that `Placement.outranks`, which is the priority, settles every pair of different placements one way, and has no cycles. The quick searches use the same rule, but break its last tie on a packed copy of the repeats, and that's only tested.
+The proofs say that the package's books are right, whatever its searches find. **The searches themselves are only tested:** that a machine forms with its last block, that what forms matches its blueprint, that every match gets its turn, and that a near miss is found and is the closest. A package that never found anything would pass the proofs. They also only cover calls that return, and indexes and arithmetic that the compiler can't prove safe are checked at run time.
 
-Everything else is only tested too. Small random blueprints and edits are compared with a plain model that tries every size and orientation everywhere (tests/random_play.tests). That covers which machines form, that no block has two owners, that each machine is reported broken exactly once, and that a near miss is the closest one and is completed by its changes. On large random blueprints, and on a short run of the benchmark's game, the quick searches are compared with the one that takes any blueprint (tests/plain_search.tests). test/large.stet runs the largest cases. Indexes and arithmetic that the compiler can't prove safe are checked at run time.
+| Proved | Where the proof stops |
+|-|-|
+| **No block belongs to two machines,** after any edits. `machine_at` returns the one that has a block, and `machines()` lists just those that stand. This includes the index that finds machines by position. | Which symbols count as blocks, and how a drawing is turned and stretched, are only tested. So is `cells`. |
+| **A machine that has formed and is gone was reported broken exactly once,** by the edit that removed it, and one that stands never was. No number is given twice. | The order of an edit's events is only tested, and so is that no machine forms and breaks in one edit. |
+| **`set` reports as damaged just the machines that don't allow the changed block.** In `set` and `set_all`, a machine is only displaced by one that forms in that edit, outranks it and needs one of its blocks. | Which machines `set_all` reports as damaged is only tested. |
+| **A near miss lists every block that's wrong for its placement, and no other,** each with just the materials that would be right. Once they have such materials, and the rest are as they were, the blueprint is complete. | It's only tested that `set` stores the material that it's given and leaves other blocks alone, that each change offers at least one material, and that the machine then forms. |
+| **The priority goes in the order given above,** settles every pair of different placements one way, and has no cycles. A match that gets its turn forms exactly when it outranks every machine that has one of its blocks. | That a placement's `block_count` is right is only tested. |
+| **The quick searches' comparisons, on packed repeats, agree with that priority.** | This takes the repeats to fit their packing, which is checked at run time for each placement that a search returns, and a machine to have a count for each stretch. That a search packs the right repeats is only tested. |
+
+The first four are claimed in multiblock.stet, and proved.stet adds them up over a game. The lemmas on the priority are in core/placement.stet.
+
+| Tests | What they do |
+|-|-|
+| tests/random_play.tests | Compares small random blueprints and edits with a plain model that tries every size and orientation everywhere. After each edit it checks the events and their order, and it compares the machines and the near misses. |
+| tests/limits.tests | Holds blueprints just inside and just outside each limit of the quick searches against the same model, and checks which search each gets. |
+| tests/plain_search.tests | Compares the quick searches with the one that takes any blueprint, on large blueprints and on a short run of the benchmark's game. |
+| tests/event_order.tests, tests/extremes.tests | Have examples of the events' order, the world's edges and other cases that random games seldom reach. |
+| test/large.stet | Runs the largest cases through the built package. |
