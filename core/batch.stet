@@ -56,10 +56,17 @@ pub fn Batch.chunk_count(self) -> Size { @chunks.size }
 // what the batch was made from.
 pub inline fn Batch.each_last_change(self, blocks: [Block], visit: fn(Block)) {
   var is_last = List.filled(blocks.size, false), seen = List.filled(@chunks.size, [u64(0); 8])
+  var position = [Int.max_value(); 3], number: u32 = unlisted
   for index, block in reverse blocks {
     at = vector_of(block.at)
+
+    // Several in a row are usually in one chunk.
+    if chunk_of(at) != position {
+      (position, number) = (chunk_of(at), @atlas.get(chunk_of(at)))
+    }
+
     cell = cell_index(at)
-    edit bits = seen[@atlas.get(chunk_of(at)) - 1][cell >> 6]
+    edit bits = seen[number - 1][cell >> 6]
     is_last[index] = (bits >> (cell & 63)) & 1 == 0
     bits |= u64(1) << (cell & 63)
   }
