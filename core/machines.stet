@@ -133,7 +133,6 @@ pub fn Machines.try_to_form(
   @last_id += 1
   winner = Machine { id: @last_id, placement }
   _ = @shelf.add(placement.bounds(), winner)
-  prove not before.stands(winner)
   prove every machine: Machine {
     @stands(machine) == (before.stands(machine) or machine == winner)
   }

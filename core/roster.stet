@@ -141,10 +141,14 @@ pub fn Roster.settle(edit self, catalog: Catalog, grid: Grid, edit events: List<
   // machine forms only to be displaced in the same call.
   var formed = List<Event>()
   while @bids.pop() is some(bid) {
-    // Between bids, the machines are apart and the two lists tell of every change to them.
+    // Between bids, the machines are apart.
     invariant if (old @machines).are_apart(catalog) { @machines.are_apart(catalog) }
+
+    // The two lists together tell of every change to them.
     invariant @machines.is_told_since(old @machines, old events, events + formed)
     invariant (old events).is_prefix_of(events) and every event in formed { event is :formed(_) }
+
+    // Each machine that's been displaced has lost to one that formed.
     invariant every event in events {
       (old events).has(event)
         or (event is :broken(loser, :displaced) and is_outdone(catalog, loser, formed))
