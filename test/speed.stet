@@ -1,0 +1,59 @@
+// Holds the built package to times that only a call that does far too much work could miss.
+import multiblock { Block, Blueprint, Catalog, Material, Point, World }
+import ../bench/blueprints { all_blueprints, wall_of }
+
+fn world_of(blueprints: [Blueprint]) -> World {
+  var catalog = Catalog.new()
+  for blueprint in blueprints { _ = catalog.register(blueprint) }
+  World.new(catalog)
+}
+
+fn filled(width: Int, height: Int, depth: Int, material: Material) -> List<Block> {
+  List.filled_by(width * height * depth, n => {
+    Block { at: Point(n % width, n / width % height, n / width / height), material }
+  })
+}
+
+fn hollow_cube(side: Int, material: Material) -> List<Block> {
+  filled(side, side, side, material)
+    .filter(block => [block.at.x, block.at.y, block.at.z].any(n => n == 0 or n == side - 1))
+}
+
+// Takes the best of three tries, each on its own copy, so that a busy machine matters less.
+fn time_of(world: World, call: fn(edit World)) -> Duration {
+  var best = 24h
+  for _ in 0..3 {
+    var trial = copy world
+    start = Clock.monotonic()
+    call(edit trial)
+    best = min(best, Clock.monotonic() - start)
+  }
+
+  best
+}
+
+fn check(name: Str, world: World, limit: Duration, call: fn(edit World)) {
+  time = time_of(world, call)
+  Console.print("{name}: {time}, of {limit}")
+  if time > limit { panic("that took too long") }
+}
+
+const no_limit = 1 << 56
+
+// The smaller limit goes first, so that a slow search fails in seconds.
+fn check_distant_misses(name: Str, world: World, at: Point) {
+  for max_changes in [100, no_limit] {
+    check("{name}, within {max_changes}", world, 1s, (edit trial) => {
+      _ = trial.near_misses(at, max_changes)
+    })
+  }
+}
+
+fn distant_misses_at_a_kiln() {
+  var world = world_of(all_blueprints())
+  _ = world.set_all(hollow_cube(9, wall_of(1)))
+  _ = world.set(Point(4, 9, 4), wall_of(1))
+  check_distant_misses("near misses at a finished kiln", world, Point(0, 4, 4))
+}
+
+fn main() { distant_misses_at_a_kiln() }
