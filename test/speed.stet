@@ -1,11 +1,25 @@
 // Holds the built package to times that only a call that does far too much work could miss.
-import multiblock { Block, Blueprint, Catalog, Material, Point, World }
-import ../bench/blueprints { all_blueprints, wall_of }
+import multiblock { Axis, Block, Blueprint, Catalog, Key, Material, Point, Stretch, World }
+import ../bench/blueprints { all_blueprints, blueprints_of, wall_of }
 
 fn world_of(blueprints: [Blueprint]) -> World {
   var catalog = Catalog.new()
   for blueprint in blueprints { _ = catalog.register(blueprint) }
   World.new(catalog)
+}
+
+// W is the one material.
+fn drawn(
+  name: Str,
+  material: Material,
+  take layers: List<List<Text>>,
+  take stretches: List<Stretch> = [],
+) -> Blueprint {
+  Blueprint { name, layers, legend: [Key { symbol: 'W', any_of: [material] }], stretches }
+}
+
+fn stretched(axes: [Axis], at: Int, most: u16) -> List<Stretch> {
+  axes.map(axis => Stretch { axis, at, most })
 }
 
 fn filled(width: Int, height: Int, depth: Int, material: Material) -> List<Block> {
@@ -56,4 +70,27 @@ fn distant_misses_at_a_kiln() {
   check_distant_misses("near misses at a finished kiln", world, Point(0, 4, 4))
 }
 
-fn main() { distant_misses_at_a_kiln() }
+// A machine rules out all but the largest placements of its rivals, which makes a search go far.
+fn distant_misses_of_each_quick_search() {
+  wall = wall_of(1)
+  slab: List<Text> = ["WWW", "WWW", "WWW"]
+  room = drawn("room", wall, [slab, ["WWW", "W.W", "WWW"], slab], stretched(Axis.all, 1, 7))
+  heap = drawn("heap", wall, [["W"]], stretched(Axis.all, 0, 7))
+
+  // This one can't be built large enough to outrank the room.
+  var low_kiln = Blueprint { ..blueprints_of(1)[0], name: "low kiln" }
+  for edit stretch in low_kiln.stretches { stretch.most = min(stretch.most, 3) }
+
+  for rival in blueprints_of(1) + [heap, low_kiln] {
+    var world = world_of([copy room, rival])
+    _ = world.set_all(hollow_cube(9, wall))
+    for (place, x) in [("on", 0), ("in", 4), ("beside", -1), ("far from", 100)] {
+      check_distant_misses("a {rival.name} {place} a room", world, Point(x, 4, 4))
+    }
+  }
+}
+
+fn main() {
+  distant_misses_of_each_quick_search()
+  distant_misses_at_a_kiln()
+}

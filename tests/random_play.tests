@@ -189,6 +189,18 @@ test "near misses agree with the model, and their changes complete them" (seed: 
   }
 }
 
+test "near misses agree with the model however many changes are allowed" (seed: u32) {
+  set_time_limit(120s)
+  var rng = random.new(seed), game = random_game(edit rng)
+  for _ in 0..4 {
+    play(edit game, edit rng)
+
+    // Some of these are too far from the blocks for a placement to reach any.
+    at = model.plus(random_point(edit rng), Point(rng.below(2) * rng.below(10), 0, 0))
+    _ = game.checked_near_misses(at, [9, 17, 1 << 56][rng.below(3)])
+  }
+}
+
 // Returns a blueprint with the same drawing, which differs in one other way.
 fn variation_of(blueprint: Blueprint, edit rng: Rng) -> Blueprint {
   var other = copy blueprint
