@@ -86,6 +86,7 @@ fn offer_all(
   spur_cell: Vector?,
   edit closest: Closest,
 ) -> Int {
+  if found.is_blocked(scene.catalog, scene.machines) { return closest.limit }
   found.each_fit(scene.catalog, scene.grid, misfits, spur_cell, closest.limit, (fit, count) => {
     closest.offer(scene, fit, count)
     closest.limit

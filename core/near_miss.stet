@@ -1,4 +1,5 @@
 // Finds the placement of a blueprint that's closest to complete, and lists what it lacks.
+import ./blueprint
 import ./catalog { BlueprintId, Catalog, Growing }
 import ./changes { Change, Goal }
 import ./closest { Closest, Scene }
@@ -83,7 +84,8 @@ fn search_for(scene: Scene, survey: Survey, id: BlueprintId, max_changes: Size) 
   // A search's cost rises steeply with its budget, so the small budgets go first.
   var budget = 0
   while budget < max_changes {
-    budget = min(if budget < 8 { max(budget * 4, 2) } else { budget * 2 }, max_changes)
+    if budget >= cheap_budget and not may_have_miss_beyond(scene, id, survey.at, budget) { break }
+    budget = min(if budget < cheap_budget { max(budget * 4, 2) } else { budget * 2 }, max_changes)
     best = closest_within(scene, survey, id, budget) else continue
     changes = Goal { catalog: scene.catalog, grid: scene.grid, placement: best }.changes()
     blocks_lacking = changes.count(change => scene.catalog.entries[id].is_block[change.symbol])
@@ -92,6 +94,29 @@ fn search_for(scene: Scene, survey: Survey, id: BlueprintId, max_changes: Size) 
   }
 
   none
+}
+
+// Up to this many changes, a search takes less time than it would to rule one out.
+const cheap_budget = 8
+
+// It would take too long to count the blocks in a larger box than this reach gives.
+const max_reach_to_count = 256
+
+// Whether a placement at `at` may need more than `budget` changes, and have some block that's
+// there.
+fn may_have_miss_beyond(scene: Scene, id: BlueprintId, at: Vector, budget: Int) -> Bool {
+  entry = scene.catalog.entries[id]
+  [width, height, depth] = blueprint.largest_size(entry.drawing)
+  if budget / width / height >= depth { return false }
+
+  reach = max(width, max(height, depth)) - 1
+  if reach > max_reach_to_count { return true }
+  around = Bounds {
+    low: by_axis(axis => at[axis] - reach),
+    high: by_axis(axis => at[axis] + reach),
+  }
+
+  entry.planes.any(plane => not plane.allows_air and scene.grid.count_marks(around, plane) > 0)
 }
 
 // Returns the closest placement.

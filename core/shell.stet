@@ -28,6 +28,11 @@ fn Shell.body(self, gauge: Gauge) -> Bounds {
   }
 }
 
+// Returns the parts that a position in the body is in.
+fn Shell.parts_at(self, at: Vector) -> Vector {
+  by_axis(axis => Int(at[axis] >= @middle.low[axis]) + Int(at[axis] > @middle.high[axis]))
+}
+
 fn Shell.some_block(self, gauge: Gauge) -> Vector {
   by_axis(
     axis => [@middle.low[axis] - 1, @middle.low[axis], @middle.high[axis] + 1][gauge.anchor[axis]]
@@ -66,6 +71,35 @@ pub fn Shell.best_match(self, catalog: Catalog, grid: Grid, machines: Machines) 
   best
 }
 
+// Whether one of the hull's blocks belongs to a machine that has the same blueprint, or is sure to
+// outrank all the placements. None of them is a near miss then, wherever its spur is.
+pub fn Shell.is_blocked(self, catalog: Catalog, machines: Machines) -> Bool {
+  gauge = @gauge(catalog)
+  body = @body(gauge)
+  var found = false
+  machines.each_meeting(body, (_, machine) => {
+    if found or (machine.blueprint != @blueprint and @may_outrank(catalog, machine.rank())) {
+      return
+    }
+
+    found = body.common_with(machine.bounds())
+      .any(at => gauge.has_block_in(@parts_at(at)) and machine.has_block_at(catalog, at))
+  })
+
+  found
+}
+
+fn Shell.may_outrank(self, catalog: Catalog, other: Rank) -> Bool {
+  gauge = @gauge(catalog)
+  var longest_spur = 0
+  for fitting in gauge.hull.fittings {
+    longest_spur = max(longest_spur, fitting.spur?.heights.most else 0)
+  }
+
+  (catalog.blueprint(@blueprint).priority, @block_count(gauge) + longest_spur)
+    >= (other.priority, other.block_count)
+}
+
 // What a new material within a shell's reach does to it.
 pub type Effect = unchanged | spoiled | may_have_new_spur
 
@@ -73,8 +107,7 @@ pub fn Shell.effect_of(self, catalog: Catalog, at: Vector, material: Material) -
   gauge = @gauge(catalog)
   drawing = catalog.blueprint(@blueprint)
   if @body(gauge).has(at) {
-    parts = by_axis(axis => Int(at[axis] >= @middle.low[axis]) + Int(at[axis] > @middle.high[axis]))
-    return if blueprint.allows(drawing, gauge.hull.symbols[part_index(parts)], material) {
+    return if blueprint.allows(drawing, gauge.hull.symbols[part_index(@parts_at(at))], material) {
       :unchanged
     } else {
       :spoiled

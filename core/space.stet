@@ -106,6 +106,18 @@ pub inline fn Bounds.volume(self) -> Int { @length(0) * @length(1) * @length(2) 
 
 pub inline fn Bounds.contains(self, other: Bounds) -> Bool { @has(other.low) and @has(other.high) }
 
+pub inline fn Bounds.any(self, passes: fn(Vector) -> Bool) -> Bool {
+  for y in @low[1]..=@high[1] {
+    for z in @low[2]..=@high[2] {
+      for x in @low[0]..=@high[0] {
+        if passes([x, y, z]) { return true }
+      }
+    }
+  }
+
+  false
+}
+
 pub const whole_world = Bounds { low: [min_coordinate; 3], high: [max_coordinate; 3] }
 
 // The bits from `first` to `last`, both included.

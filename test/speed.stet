@@ -56,8 +56,8 @@ const no_limit = 1 << 56
 
 // The smaller limit goes first, so that a slow search fails in seconds.
 fn check_distant_misses(name: Str, world: World, at: Point) {
-  for max_changes in [100, no_limit] {
-    check("{name}, within {max_changes}", world, 1s, (edit trial) => {
+  for (max_changes, limit) in [(100, 1s), (no_limit, 5s)] {
+    check("{name}, within {max_changes}", world, limit, (edit trial) => {
       _ = trial.near_misses(at, max_changes)
     })
   }

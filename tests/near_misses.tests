@@ -1,5 +1,5 @@
 // Near misses, as a game sees them.
-import multiblock { Change, Point, World, air }
+import multiblock { Blueprint, Change, Point, World, air }
 import ./helpers { box_with_chimney, build, set, world_of }
 import ./samples { brick, dirt, firebrick, flat, iron, kiln }
 
@@ -46,4 +46,25 @@ test "an upgrade that would displace a machine is a near miss" {
 
 test "nothing is near where nothing is built" {
   expect world_of([kiln(), flat("anvil", ["BI"])]).near_misses(corner, 2) == []
+}
+
+test "a kiln that only outranks a machine by its chimney is a near miss" {
+  with_chimney = kiln()
+  oven = Blueprint {
+    ..with_chimney,
+    layers: copy with_chimney.layers[..3],
+    stretches: with_chimney.stretches.filter(stretch => (stretch.axis, stretch.at) != (:y, 3)),
+  }
+
+  var world = world_of([oven, with_chimney])
+  _ = build(edit world, box_with_chimney(3, 3, 3)[..26], brick)
+  expect world.near_misses(corner, 1).map(miss => miss.placement.block_count) == [27]
+}
+
+test "a near miss's only block may be at its far end" {
+  (row, gap) = (each("BBBBBBBBBBBBBBBBBB", "BBBBBBBBBBBBBBBBBI", "BIBIBIBIBIBIBIBIBI"), each(0, 1))
+  var world = world_of([flat("rail", [row])])
+  _ = world.set(Point(0, (17 + gap) * each(-1, 1), 0), brick)
+  expect world.near_misses(corner, 1 << 56).map(miss => miss.changes.size)
+    == if gap == 0 { [17] } else { [] }
 }
