@@ -1,6 +1,6 @@
 // Holds the built package to times that only a call that does far too much work could miss.
 import multiblock { Axis, Block, Blueprint, Catalog, Key, Material, Point, Stretch, World }
-import ../bench/blueprints { all_blueprints, blueprints_of, wall_of }
+import ../bench/blueprints { all_blueprints, blueprints_of, dirt, stone, wall_of }
 
 fn world_of(blueprints: [Blueprint]) -> World {
   var catalog = Catalog.new()
@@ -90,7 +90,24 @@ fn distant_misses_of_each_quick_search() {
   }
 }
 
+// Dropping a match is no more work than finding it was.
+fn check_spoiling(blueprint: Blueprint, blocks: [Block], at: Point) {
+  var world = world_of([blueprint])
+  building = time_of(world, (edit trial) => { _ = trial.set_all(blocks) })
+  _ = world.set_all(blocks)
+  check("spoil a {blueprint.name}", world, building * 3, (edit trial) => {
+    _ = trial.set(at, dirt)
+  })
+}
+
+// A pad of 25 is too wide for the solids' search, so every smaller pad inside it is kept.
+fn spoiling_many_matches() {
+  pad = drawn("wide pad", stone, [["W"]], stretched([:x, :z], 0, 25))
+  check_spoiling(pad, filled(25, 1, 25, stone), Point(12, 0, 12))
+}
+
 fn main() {
   distant_misses_of_each_quick_search()
   distant_misses_at_a_kiln()
+  spoiling_many_matches()
 }
