@@ -100,10 +100,19 @@ fn check_spoiling(blueprint: Blueprint, blocks: [Block], at: Point) {
   })
 }
 
-// A pad of 25 is too wide for the solids' search, so every smaller pad inside it is kept.
+// Each of these matches inside itself, and all those matches are kept. That goes for a hull without
+// walls, and for whatever the plain search gets, such as a solid that's too wide.
 fn spoiling_many_matches() {
+  floor = filled(25, 1, 25, stone)
+  yard = Blueprint {
+    ..drawn("yard", stone, [["W"], ["."]], stretched([:x, :z], 0, 24)),
+    upright: true,
+  }
+
+  for y in [0, 1] { check_spoiling(yard, floor, Point(12, y, 12)) }
+
   pad = drawn("wide pad", stone, [["W"]], stretched([:x, :z], 0, 25))
-  check_spoiling(pad, filled(25, 1, 25, stone), Point(12, 0, 12))
+  check_spoiling(pad, floor, Point(12, 0, 12))
 }
 
 fn main() {
