@@ -110,7 +110,7 @@ pub fn Roster.drop_spoiled(
     }
   })
 
-  for slot in @slots { _ = @kept.remove(slot) }
+  if not @slots.is_empty() { @kept.remove_all(@slots) }
   @slots.clear()
 }
 

@@ -192,6 +192,40 @@ pub fn Shelf.remove(edit self, slot: Slot) -> T {
   @items[slot].take() else panic("a slot is only removed once")
 }
 
+// Removes several items. It goes through a chunk's list once, however many of them are in it.
+pub fn Shelf.remove_all(edit self, slots: [Slot]) {
+  claim every slot: Slot {
+    if slots.has(slot) {
+      @item_in(slot) is none
+    } else {
+      identical(@item_in(slot), (old self).item_in(slot))
+        and @box_in(slot) == (old self).box_in(slot)
+    }
+  }
+
+  // It's usually just one, which needs no set of chunks.
+  if slots is [only] {
+    _ = @remove(only)
+    return
+  }
+
+  var chunks = Set<Vector>()
+  for slot in slots {
+    each_chunk(@bounds[slot], chunk => chunks.add(chunk))
+    if @items[slot].take() is none { panic("a slot is only removed once") }
+    @vacant.push(slot)
+  }
+
+  for chunk in chunks {
+    list = @atlas.get(chunk)
+    @lists[list].retain(listing => @items[listing.slot] is not none)
+    if @lists[list].is_empty() {
+      @vacant_lists.push(list)
+      @atlas.remove(chunk)
+    }
+  }
+}
+
 // Returns the items that reach into a position's chunk.
 pub inline fn Shelf.listings_near(self, at: Vector) -> [Listing] {
   claim every slot: Slot {

@@ -25,9 +25,15 @@ test "a shelf finds each item that's there once" (corners: List<([Near; 3], [Nea
     if index % 3 == 2 {
       expect shelf.remove(slots[0]) < index
       _ = model.swap_remove(slots[0])
+    } else if index % 6 == 4 {
+      spoiled = meeting.filter(slot => slot != slots[0])
+      shelf.remove_all(spoiled)
+      model.retain((slot, _) => not spoiled.has(slot))
     }
   }
 
+  var other = copy shelf
   for slot, _ in model { _ = shelf.remove(slot) }
-  expect shelf.is_empty()
+  other.remove_all(model.keys())
+  expect shelf.is_empty() and other.is_empty()
 }
