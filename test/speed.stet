@@ -1,5 +1,5 @@
 // Holds the built package to times that only a call that does far too much work could miss.
-import multiblock { Axis, Block, Blueprint, Catalog, Key, Material, Point, Stretch, World }
+import multiblock { Axis, Block, Blueprint, Catalog, Key, Material, Point, Stretch, World, air }
 import ../bench/blueprints { all_blueprints, blueprints_of, dirt, stone, wall_of }
 
 fn world_of(blueprints: [Blueprint]) -> World {
@@ -115,8 +115,24 @@ fn spoiling_many_matches() {
   check_spoiling(pad, floor, Point(12, 0, 12))
 }
 
+// Making changes as one edit shouldn't take much longer than making them one by one.
+fn check_batch(name: Str, world: World, blocks: [Block]) {
+  one_by_one = time_of(world, (edit trial) => {
+    for block in blocks { _ = trial.set(block.at, block.material) }
+  })
+
+  check(name, world, one_by_one * 5 + 20ms, (edit trial) => { _ = trial.set_all(blocks) })
+}
+
+fn batches_in_usable_ground() {
+  var world = world_of([drawn("hearth", stone, [["W.W", "WWW"]])])
+  _ = world.set_all(filled(128, 32, 128, stone))
+  check_batch("a blast where a hearth could be", world, filled(17, 17, 17, air))
+}
+
 fn main() {
   distant_misses_of_each_quick_search()
   distant_misses_at_a_kiln()
   spoiling_many_matches()
+  batches_in_usable_ground()
 }
