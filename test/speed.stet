@@ -124,10 +124,23 @@ fn check_batch(name: Str, world: World, blocks: [Block]) {
   check(name, world, one_by_one * 5 + 20ms, (edit trial) => { _ = trial.set_all(blocks) })
 }
 
+// The sizes are on both sides of the one at which a batch starts to go through the whole world.
 fn batches_in_usable_ground() {
-  var world = world_of([drawn("hearth", stone, [["W.W", "WWW"]])])
-  _ = world.set_all(filled(128, 32, 128, stone))
-  check_batch("a blast where a hearth could be", world, filled(17, 17, 17, air))
+  hearth = drawn("hearth", stone, [["W.W", "WWW"]])
+  ground = filled(128, 32, 128, stone)
+  for blueprint in [hearth] + blueprints_of(0) {
+    var world = world_of([blueprint])
+    _ = world.set_all(ground)
+    for side in [12, 17, 24] {
+      name = "{side * side * side} blocks where a {blueprint.name} could be"
+      check_batch("blast {name}", world, filled(side, side, side, air))
+      scattered = List.filled_by(side * side * side, n => {
+        Block { at: ground[n * 7919 % ground.size].at, material: dirt }
+      })
+
+      check_batch("scatter {name}", world, scattered)
+    }
+  }
 }
 
 fn main() {
