@@ -1,9 +1,10 @@
 // Goes through the whole world for matches. After a great many changes, as when a saved world is
 // loaded, that's much quicker than looking around each of them.
+import ./blueprint
 import ./catalog { BlueprintId, Catalog }
 import ./finder
 import ./gauge { Gauge, no_ink }
-import ./grid { ChunkId, Grid }
+import ./grid { ChunkId, Grid, Plane }
 import ./hull { part_index, parts_of }
 import ./hull_search
 import ./hunt { Hunt }
@@ -11,7 +12,7 @@ import ./inks { Inks }
 import ./roster { Roster }
 import ./small { Small }
 import ./space { Bounds, Vector, by_axis, each_bit }
-import ./survey { Cube, Survey }
+import ./survey
 
 // A chunk's lowest block, and its number.
 type Stored = (Vector, ChunkId)
@@ -46,14 +47,36 @@ pub fn report_all(catalog: Catalog, grid: Grid, edit roster: Roster) {
   }
 }
 
-inline fn each_block_in(cube: Cube, low: Vector, visit: fn(Vector)) {
-  for z, tile in cube {
+// What a cell asks of the block at an offset from an anchor.
+data Demand { offset: Vector, plane: Plane }
+
+// Visits the blocks of a chunk that are marked in a plane and have all the demands met around them.
+// It tests the whole chunk at once.
+inline fn each_anchor(
+  grid: Grid,
+  stored: Stored,
+  plane: Plane,
+  demands: [Demand],
+  visit: fn(Vector),
+) {
+  (low, chunk) = stored
+  view = grid.view(low)
+  var fits = copy grid.marks(chunk, plane, 2)
+  for demand in demands {
+    source = survey.chunks_from(grid, view, by_axis(axis => low[axis] + demand.offset[axis]))
+    wrong = source.misfits(grid, demand.plane)
+    var left: u64 = 0
+    for k in 0..8 { fits[k] &= ~wrong[k] }
+    for k in 0..8 { left |= fits[k] }
+    if left == 0 { return }
+  }
+
+  for z, tile in fits {
     each_bit(tile, bit => visit([low[0] + (bit & 7), low[1] + (bit >> 3), low[2] + z]))
   }
 }
 
-// Every match has a block of the rarest ink, so this looks around each of those. A match is
-// reported from the first that it has.
+// Each pattern is looked for from one of its blocks, of the kind that the fewest chunks have.
 simd fn report_small(
   catalog: Catalog,
   grid: Grid,
@@ -63,24 +86,35 @@ simd fn report_small(
   inks: Inks,
   edit roster: Roster,
 ) {
-  ink = inks.planes[..inks.count].find_min_by(
-    plane => (plane.allows_air, by_bit[plane.index & 63].size)
-  ) else panic("there's always an ink")
-  rarest = inks.planes[ink]
-  for (low, chunk) in by_bit[rarest.index & 63] {
-    view = grid.view(low)
-    each_block_in(grid.marks(chunk, rarest, 2), low, at => {
-      var survey = Survey.new(grid, view, at)
-      survey.load(grid, inks)
-      if not shape.may_fit(survey, 0) { return }
-      finder.report_small(catalog, survey, id, shape, edit roster, found => {
-        shape.is_first_of(
-          ink,
-          found.rank().pattern_index,
-          by_axis(axis => at[axis] - found.bounds().low[axis]),
-        )
-      })
+  if inks.planes.any(plane => not plane.allows_air and by_bit[plane.index & 63].is_empty()) {
+    return
+  }
+
+  entry = catalog.entries[id]
+  for pattern_index, pattern in entry.patterns.value {
+    var cells = List<Demand>()
+    pattern.each_cell(cell => {
+      symbol = pattern.symbol_at(cell)
+      if symbol != blueprint.ignored_symbol {
+        cells.push(Demand { offset: cell, plane: entry.plane_of(symbol) })
+      }
     })
+
+    // Air goes first, since it rules out the ground.
+    cells.sort_by(cell => (not cell.plane.allows_air, by_bit[cell.plane.index & 63].size))
+    anchor =
+      cells.first_where(cell => not cell.plane.allows_air) else panic("a blueprint has a block")
+    demands = cells.map(cell => {
+      Demand { ..cell, offset: by_axis(axis => cell.offset[axis] - anchor.offset[axis]) }
+    })
+
+    for stored in by_bit[anchor.plane.index & 63] {
+      each_anchor(grid, stored, anchor.plane, demands, at => {
+        low = by_axis(axis => at[axis] - anchor.offset[axis])
+        fit = shape.fit(catalog.base_rank(id), pattern_index, low)
+        if space.whole_world.contains(fit.bounds) { roster.add(fit.placement(catalog)) }
+      })
+    }
   }
 }
 
@@ -108,26 +142,18 @@ simd fn report_hulls(
         and [0, 1, 2].all(axis => parts[axis] != 2 - corner[axis])
     })
     .sorted_by(parts => gauge.has_block_in(parts))
+    .map(parts => Demand {
+      offset: by_axis(axis => parts[axis] - anchor[axis]),
+      plane: inks.planes[gauge.inks[part_index(parts)]],
+    })
 
   plane = inks.planes[gauge.inks[part_index(anchor)]]
-  for (low, chunk) in by_bit[plane.index & 63] {
-    view = grid.view(low)
-    var fits = copy grid.marks(chunk, plane, 2)
-    for parts in others {
-      source =
-        survey.chunks_from(grid, view, by_axis(axis => low[axis] + parts[axis] - anchor[axis]))
-      wrong = source.misfits(grid, inks.planes[gauge.inks[part_index(parts)]])
-      var left: u64 = 0
-      for k in 0..8 { fits[k] &= ~wrong[k] }
-      for k in 0..8 { left |= fits[k] }
-      if left == 0 { break }
-    }
-
-    each_block_in(fits, low, at => {
+  for stored in by_bit[plane.index & 63] {
+    each_anchor(grid, stored, plane, others, at => {
       block = by_axis(axis => at[axis] + corner[axis] - anchor[axis])
       finder.report_shells(
         catalog,
-        hull_search.probe_for(grid, gauge, inks, view, block, corner),
+        hull_search.probe_for(grid, gauge, inks, grid.view(block), block, corner),
         id,
         hull_index,
         edit roster,

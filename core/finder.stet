@@ -73,14 +73,7 @@ simd fn report(
       }
     }
     :small(shape, _) => if shape.value.may_fit(survey, 0) {
-      report_small(
-        catalog,
-        survey,
-        id,
-        shape.value,
-        edit roster,
-        found => not found.allows(catalog, change.at, change.previous),
-      )
+      report_small(catalog, survey, id, shape.value, edit roster, change.previous)
     }
     :hulls(shape, inks) => for hull_index, gauge in shape.value.gauges {
       each_bit(shape.value.looks[hull_index].likely_seeds(survey.glimpse, 0), seed => {
@@ -97,19 +90,19 @@ simd fn report(
   }
 }
 
-// Reports the matches that have a cell at the survey's center and pass a test.
-pub fn report_small(
+// Reports the matches that have a cell at the survey's center, and don't allow `previous` there.
+fn report_small(
   catalog: Catalog,
   survey: Survey,
   id: BlueprintId,
   shape: Small,
   edit roster: Roster,
-  counts: fn(Placement) -> Bool,
+  previous: Material,
 ) {
   shape.each_fit(survey, catalog.base_rank(id), 0, (fit, _) => {
     if not space.whole_world.contains(fit.bounds) { return 0 }
     found = fit.placement(catalog)
-    if counts(found) { roster.add(found) }
+    if not found.allows(catalog, survey.at, previous) { roster.add(found) }
     0
   })
 }

@@ -68,12 +68,6 @@ pub inline fn Small.may_fit(self, survey: Survey, budget: Int) -> Bool {
   lacking <= budget and present > 0
 }
 
-// Whether a pattern's cell is the first that has an ink, in some fixed order.
-pub fn Small.is_first_of(self, ink: Int, pattern_index: Size, cell: Vector) -> Bool {
-  @masks[pattern_index / 8].by_ink[ink][pattern_index % 8].trailing_zeros()
-    == bit_of(cell).trailing_zeros()
-}
-
 // Cuts out the 4x4x4 blocks that have a cube's center at `offset`.
 inline fn window_of(cube: Cube, offset: Vector) -> u64 {
   shift = (cube_reach - offset[1]) * 8 + cube_reach - offset[0]
@@ -142,7 +136,7 @@ inline fn Masks.misfits_in(self, windows: [u64; max_inks]) -> [u64; 8] {
   counts
 }
 
-fn Small.fit(self, rank: Rank, pattern_index: Size, low: Vector) -> Fit {
+pub fn Small.fit(self, rank: Rank, pattern_index: Size, low: Vector) -> Fit {
   Fit {
     rank: Rank { ..rank, block_count: @block_counts.sum(), low, pattern_index },
     bounds: Bounds { low, high: by_axis(axis => low[axis] + @sizes[pattern_index][axis] - 1) },

@@ -26,6 +26,15 @@ test "no machine's air lies beyond the world's edge" {
   var world = world_of([blueprint])
   _ = world.set(inside(side, room), brick)
   expect world.set(inside(side, room + 1), iron).size == room
+
+  // A long enough list is loaded wholesale, which finds its matches in another way.
+  saved = List.filled_by(16, n => Block {
+    at: inside(side, n % 4),
+    material: world.get(inside(side, n % 4)),
+  })
+
+  var loaded = world_of([blueprint])
+  expect loaded.set_all(saved).size == room
 }
 
 test "no near miss needs a block beyond the world's edge" {
