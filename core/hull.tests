@@ -42,3 +42,14 @@ test "thick ends, wide stretches and middles that can vanish make no hull" {
   )
   expect hulls_in(Blueprint { ..flat("rail", [row]), stretches: [stretch] }) is none
 }
+
+test "a body that's two slices thick under its spur is a hull, whichever way up it is" {
+  mast = Blueprint {
+    ..flat("mast", []),
+    layers: [["III"], ["BBB"], [" I "]],
+    stretches: [Stretch { axis: :y, at: 2, most: 5 }],
+    upright: each(true, false),
+  }
+
+  expect hulls_in(mast) is not none
+}
