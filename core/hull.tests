@@ -1,5 +1,5 @@
-import ../tests/samples { flat, kiln }
-import ./blueprint { Blueprint, Stretch }
+import ../tests/samples { brick, flat, kiln }
+import ./blueprint { Blueprint, Key, Stretch }
 import ./grid { Planes }
 import ./inks
 
@@ -52,4 +52,35 @@ test "a body that's two slices thick under its spur is a hull, whichever way up 
   }
 
   expect hulls_in(mast) is not none
+}
+
+// Each part has its own symbol, or else they're all alike.
+test "a box with any choice of ends is a hull when it has a spur on the middle of one" {
+  parts = by_axis(axis => {
+    (first, last) = (each(0, 1), if axis == 1 { 2 } else { each(1, 2) })
+    List.filled_by(last - first + 1, n => first + n)
+  })
+
+  (symbols, is_plain) = ("abcdefghijklmnopqrstuvwxyzAS", each(false, true))
+  layers = (parts[1] + [3]).map(
+    y => parts[2].map(
+      z => parts[0]
+        .map(x => {
+          if y < 3 {
+            return "{Char(symbols[if is_plain { 0 } else { part_index([x, y, z]) }])}"
+          }
+
+          if x == 1 and z == 1 { "S" } else { " " }
+        })
+        .join("")
+    )
+  )
+
+  var stretches: List<Stretch> = [Stretch { axis: :y, at: parts[1].size, most: 2 }]
+  if each(false, true) {
+    stretches.push(Stretch { axis: :y, at: 1 - parts[1][0], most: 2 })
+  }
+
+  legend = symbols.bytes.map(symbol => Key { symbol, any_of: [brick] })
+  expect hulls_in(Blueprint { name: "box", layers, legend, stretches, mirrors: true }) is not none
 }
