@@ -59,7 +59,11 @@ pub fn hulls_of(patterns: [Pattern], inking: Inking) -> List<Hull>? {
 
 fn hull_of(pattern: Pattern, index: Size) -> Hull? {
   whole = Bounds { low: [0; 3], high: by_axis(axis => pattern.tracks[axis].slice_count - 1) }
-  if plain_hull(pattern, index, whole) is some(found) { return found }
+  if middle_of(pattern, whole, (_, _, _) => true) is some(middle)
+      and plain_hull(pattern, index, whole, middle) is some(found) {
+    return found
+  }
+
   for side in 0..6 {
     if hull_with_spur(pattern, index, whole, side) is some(found) { return found }
   }
@@ -79,12 +83,28 @@ fn symbols_in(pattern: Pattern, box: Bounds) -> List<u8> {
   symbols
 }
 
-// Returns the first and the last of the slices that make up the middle of `body` on an axis.
-fn middle_slices(pattern: Pattern, body: Bounds, axis: AxisIndex) -> (Int, Int)? {
+// Returns the slices that make up the middle of `body`. There may be a choice, as when it's two
+// slices thick, so `suits` says which first and last slices will do on each axis.
+fn middle_of(pattern: Pattern, body: Bounds, suits: fn(AxisIndex, Int, Int) -> Bool) -> Bounds? {
+  var middle = body
+  for axis in 0..3 {
+    (middle.low[axis], middle.high[axis]) =
+      try middle_slices(pattern, body, axis, (from, to) => suits(axis, from, to))
+  }
+
+  middle
+}
+
+fn middle_slices(
+  pattern: Pattern,
+  body: Bounds,
+  axis: AxisIndex,
+  suits: fn(Int, Int) -> Bool,
+) -> (Int, Int)? {
   (first, last) = (body.low[axis], body.high[axis])
   for (low_end, high_end) in [(0, 0), (0, 1), (1, 0), (1, 1)] {
     (from, to) = (first + low_end, last - high_end)
-    if from > to { continue }
+    if from > to or not suits(from, to) { continue }
     if (low_end == 1 and not is_single(pattern, axis, first))
         or (high_end == 1 and not is_single(pattern, axis, last)) {
       continue
@@ -109,11 +129,10 @@ fn is_single(pattern: Pattern, axis: AxisIndex, slice: Int) -> Bool {
 }
 
 // Returns the hull that the slices in `body` make, if they make one.
-fn plain_hull(pattern: Pattern, pattern_index: Size, body: Bounds) -> Hull? {
-  var middle = body, middles = List<Run>(), ends = [0; 6], end_repeats: PackedRepeats = 0
+fn plain_hull(pattern: Pattern, pattern_index: Size, body: Bounds, middle: Bounds) -> Hull? {
+  var middles = List<Run>(), ends = [0; 6], end_repeats: PackedRepeats = 0
   for axis, track in pattern.tracks {
-    (first, last) = try middle_slices(pattern, body, axis)
-    (middle.low[axis], middle.high[axis]) = (first, last)
+    (first, last) = (middle.low[axis], middle.high[axis])
     (ends[axis * 2], ends[axis * 2 + 1]) = (first - body.low[axis], body.high[axis] - last)
 
     // This also sees that the whole pattern is short enough.
@@ -161,16 +180,17 @@ fn hull_with_spur(pattern: Pattern, index: Size, whole: Bounds, side: Side) -> H
   if not 0 <= base <= whole.high[axis] { return none }
   var body = whole
   if side & 1 == 1 { body.high[axis] = base } else { body.low[axis] = base }
-  var found = try plain_hull(pattern, index, body)
-  if found.ends[side] == 0 { return none }
 
+  // The spur has to stand on an end, and over the middle.
+  middle = try middle_of(pattern, body, (along, first, last) => {
+    if along == axis { not first <= base <= last } else { first <= cell[along] <= last }
+  })
+
+  var found = try plain_hull(pattern, index, body, middle)
   var before = List<Run>(), after = List<Run>()
   for across in axes_across(axis) {
-    (first, last) = try middle_slices(pattern, body, across)
-    if not (first <= cell[across] <= last and is_single(pattern, across, cell[across])) {
-      return none
-    }
-
+    if not is_single(pattern, across, cell[across]) { return none }
+    (first, last) = (middle.low[across], middle.high[across])
     track = pattern.tracks[across]
     before.push(try run.run_of(track, first, cell[across]))
     after.push(try run.run_of(track, cell[across] + 1, last + 1))

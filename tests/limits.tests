@@ -137,6 +137,17 @@ test "a hull that comes to 24 blocks with its spur, and to 25" (seed: u32) {
   check_limit(blueprint, if length == 24 { :hull } else { :growing }, seed)
 }
 
+test "a spur on a body of two slices, and of one" (seed: u32) {
+  set_time_limit(120s)
+  (layers, search): (List<List<Text>>, SearchKind) = each(
+    ([["aaa"], ["bbb"], [" c "]], :hull),
+    ([["aaa"], ["aaa"], [" c "]], :hull),
+    ([["ab"], ["b."], ["ab"], [" c"]], :hull),
+    ([["aaaaa"], ["  c  "]], :growing),
+  )
+  check_limit(drawn(layers, [up_to(3, layers.size - 1, :y)]), search, seed)
+}
+
 test "12 stretches, and 13" (seed: u32) {
   set_time_limit(120s)
   count = each(12, 13)
