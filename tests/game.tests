@@ -1,5 +1,7 @@
 // A world and the model side by side. Each edit goes to both, and is held to the package's rules.
-import multiblock { Block, Blueprint, Event, Machine, Material, NearMiss, Placement, Point, World }
+import multiblock {
+  Block, Blueprint, Cell, Change, Event, Machine, Material, NearMiss, Placement, Point, World,
+}
 import random { Rng }
 import ./helpers { world_of }
 import ./model { Model, Need, Rank, Shape }
@@ -24,6 +26,19 @@ fn Game.shape_of(self, placement: Placement) -> Shape {
   })) else panic("the blueprint doesn't allow this size or orientation")
 
   unmoved.moved(placement.low)
+}
+
+fn from_the_bottom(needs: [Need]) -> List<Need> {
+  needs.sorted_by(need => (need.at.y, need.at.z, need.at.x))
+}
+
+// The claims take a placement's box and its count of blocks on trust.
+fn Game.expect_the_models_cells(self, placement: Placement) {
+  shape = @shape_of(placement)
+  expect placement.high == shape.high and placement.block_count == shape.blocks().size
+  expect @world.cells(placement) == from_the_bottom(shape.needs).map(need => {
+    Cell { at: need.at, symbol: need.symbol, is_block: not need.any_of.has(0) }
+  })
 }
 
 fn Game.matches(self, placement: Placement) -> Bool {
@@ -99,10 +114,8 @@ pub fn Game.expect_the_models_machines(self) {
   var owners = Map<Point, Int>()
   for id, machine in @standing {
     expect expected.any(shape => is_same(machine.placement, shape))
-    blocks = @world.cells(machine.placement).filter(cell => cell.is_block).map(cell => cell.at)
-    expect Set.of(blocks) == Set.of(@shape_of(machine.placement).blocks())
-    expect blocks.size == machine.placement.block_count
-    for at in blocks {
+    @expect_the_models_cells(machine.placement)
+    for at in @shape_of(machine.placement).blocks() {
       expect not owners.has(at)
       owners[at] = id
     }
@@ -120,9 +133,16 @@ pub fn Game.checked_near_misses(self, at: Point, max_changes: Size) -> List<Near
   expect misses.size == expected.size
   for index, miss in misses {
     expect is_same(miss.placement, expected[index])
-    expect Set.of(miss.changes.map(change => Need { at: change.at, any_of: change.any_of }))
-      == Set.of(@model.unmet(expected[index]))
-    expect miss.changes.all(change => change.found == @model.get(change.at))
+    @expect_the_models_cells(miss.placement)
+    expect miss.changes == from_the_bottom(@model.unmet(expected[index])).map(need => {
+      Change { at: need.at, symbol: need.symbol, found: @model.get(need.at), any_of: need.any_of }
+    })
+  }
+
+  // Asking for one blueprint gets the same answer, even if that's none.
+  for id in @world.catalog.ids() {
+    expect @world.near_miss(id, at, max_changes)
+      == misses.first_where(miss => miss.placement.blueprint == id)
   }
 
   misses

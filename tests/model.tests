@@ -2,7 +2,7 @@
 // size and in every orientation, tries each of those everywhere, and calls none of the real code.
 import multiblock { Blueprint, Direction, Material, Orientation, Point }
 
-pub data Need { at: Point, any_of: List<Material> }
+pub data Need { at: Point, symbol: u8, any_of: List<Material> }
 
 // A blueprint at one size, in one orientation and with its low corner at one position.
 pub data Shape {
@@ -12,6 +12,7 @@ pub data Shape {
   turn: Int,
   repeats: List<Int>,
   low: Point,
+  high: Point,
   needs: List<Need>,
 }
 
@@ -60,7 +61,7 @@ pub fn minus(a: Point, b: Point) -> Point { Point { x: a.x - b.x, y: a.y - b.y, 
 
 pub fn Shape.moved(self, by: Point) -> Shape {
   needs = @needs.map(need => Need { ..need, at: plus(need.at, by) })
-  Shape { ..self, low: plus(@low, by), needs }
+  Shape { ..self, low: plus(@low, by), high: plus(@high, by), needs }
 }
 
 // Every shape of every blueprint, with its low corner at the origin.
@@ -104,7 +105,7 @@ fn built_slices(blueprint: Blueprint, repeats: [Int], axis: Int, drawn: Int) -> 
 pub fn shape_of(index: Int, blueprint: Blueprint, turn: Int, repeats: [Int]) -> Shape {
   layers = blueprint.layers
   (a, b, c) = (turns[turn].x, turns[turn].y, turns[turn].z)
-  var needs = List<Need>(), low = Point { x: 0, y: 0, z: 0 }
+  var needs = List<Need>(), low = Point { x: 0, y: 0, z: 0 }, high = low
   for j, layer in built_slices(blueprint, repeats, 1, layers.size) {
     for k, row in built_slices(blueprint, repeats, 2, layers[0].size) {
       for i, column in built_slices(blueprint, repeats, 0, layers[0][0].size) {
@@ -115,16 +116,17 @@ pub fn shape_of(index: Int, blueprint: Blueprint, turn: Int, repeats: [Int]) -> 
         }
 
         low = Point { x: min(low.x, at.x), y: min(low.y, at.y), z: min(low.z, at.z) }
+        high = Point { x: max(high.x, at.x), y: max(high.y, at.y), z: max(high.z, at.z) }
         symbol = layers[layer][row][column]
-        if symbol == '.' { needs.push(Need { at, any_of: [0] }) }
+        if symbol == '.' { needs.push(Need { at, symbol, any_of: [0] }) }
         for key in blueprint.legend {
-          if key.symbol == symbol { needs.push(Need { at, any_of: key.any_of }) }
+          if key.symbol == symbol { needs.push(Need { at, symbol, any_of: key.any_of }) }
         }
       }
     }
   }
 
-  shape = Shape { blueprint: index, priority: blueprint.priority, turn, repeats, low, needs }
+  shape = Shape { blueprint: index, priority: blueprint.priority, turn, repeats, low, high, needs }
   shape.moved(Point { x: -low.x, y: -low.y, z: -low.z })
 }
 
