@@ -99,6 +99,10 @@ pub fn World.set_all(edit self, blocks: [Block]) -> List<Event> {
     if event is :broken(machine, :displaced) { machines.is_outdone(@catalog, machine, result) }
   }
 
+  claim every event in result {
+    if event is :broken(machine, :damaged) { spoils(@catalog, blocks, machine) }
+  }
+
   var events = List<Event>()
   outcome = Batch.new(@grid, blocks)
   if blocks.size >= blocks_worth_a_chunk * (@grid.chunk_count() + outcome.chunk_count()) {
@@ -117,10 +121,10 @@ const blocks_worth_a_chunk = 4
 // Writing only a position's last material means that a machine that matches at the end matches
 // throughout.
 fn World.write_each(edit self, blocks: [Block], outcome: Batch, edit events: List<Event>) {
-  claim @has_only_damaged_since(old self, old events, events)
+  claim @has_only_damaged_since(old self, blocks, old events, events)
 
   outcome.each_last_change(blocks, block => {
-    invariant @has_only_damaged_since(old self, old events, events)
+    invariant @has_only_damaged_since(old self, blocks, old events, events)
 
     @write(block.at, block.material, edit events)
   })
@@ -132,11 +136,11 @@ fn World.write_wholesale(
   take outcome: Batch,
   edit events: List<Event>,
 ) {
-  claim @has_only_damaged_since(old self, old events, events)
+  claim @has_only_damaged_since(old self, blocks, old events, events)
 
   if not @roster.is_empty() {
     outcome.each_last_change(blocks, block => {
-      invariant @has_only_damaged_since(old self, old events, events)
+      invariant @has_only_damaged_since(old self, blocks, old events, events)
 
       at = vector_of(block.at)
       if block.material != @grid.get(at) {
@@ -241,9 +245,20 @@ pub spec fn World.is_told_since(self, before: World, events: [Event]) -> Bool {
 spec fn World.has_only_damaged_since(
   self,
   before: World,
+  blocks: [Block],
   earlier: [Event],
   events: [Event],
 ) -> Bool {
   @roster.machines.is_told_since(before.roster.machines, earlier, events)
-    and every event in events { earlier.has(event) or event is :broken(_, :damaged) }
+    and every event in events {
+      earlier.has(event)
+        or (event is :broken(machine, :damaged) and spoils(@catalog, blocks, machine))
+    }
+}
+
+// Whether one of these changes is to a material that a machine doesn't allow there.
+pub spec fn spoils(blueprints: Catalog, blocks: [Block], machine: Machine) -> Bool {
+  any block in blocks {
+    not machine.placement.accepts(blueprints, vector_of(block.at), block.material)
+  }
 }
