@@ -4,6 +4,9 @@
 - **May a better match take blocks from a machine that still matches?** The spec gives "a fixed priority", and only speaks of breaking a machine "when it stops matching". Here it may, and the loser is reported broken, as `displaced`. Otherwise an oven that forms on the way to a kiln would keep the kiln from ever forming. The price is that a neighbor who builds against a machine's wall can displace it.
 - **Is required air one of a machine's blocks?** Here it isn't, so two machines may need the same air.
 - **Is a mirror image an orientation?** Here it's only one if the blueprint says so.
+- **Which blueprints have to be matched "in microseconds"?** Here it's the three quick shapes in README.md, up to 24 blocks each way. A kiln with a door takes hundreds of microseconds for a near miss, and a pad that may be 32 wide can take half a second for an edit. The alternatives are more quick searches, or to have `register` refuse what would be slow.
+- **May a near miss ask me to dig out a better machine's block?** Here it may, where it needs air, and nothing marks that change. The alternative is to pass over such placements.
+- **May a placement with nothing built hide one that's nearly done?** Here it may. In the middle of an 11x11 frame that lacks 9 blocks there's no near miss, since a new 3x3 frame would take only 8. At one of its blocks there is. The alternative is to only consider placements that have a block.
 
 ## Rules that must always hold
 1. My machine forms the moment that its last block is placed, in any orientation and at any allowed size, and nothing forms that doesn't match its blueprint.

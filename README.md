@@ -71,10 +71,10 @@ Blocks are kept in sparse chunks, with a bit plane for each set of materials. A 
 |-|-|-|
 | Small | No stretches, and at most 4 blocks each way | core/small.stet |
 | Solid | One symbol throughout, like a pad or a battery | core/solid.stet |
-| Hull | A box or a frame whose ends are at most one slice thick, and whose middle slices are alike and can't all be left out. It may have one column that sticks out of a face, like a chimney. | core/hull.stet |
+| Hull | A box or a frame whose ends are at most one slice thick, and whose middle slices are alike and can't all be left out. It may have one column that sticks out of the middle of an end, like a chimney. A box with a door or a window isn't a hull. | core/hull.stet |
 | Any other | | core/search.stet |
 
-The first three are the quick ones. They may use up to three sets of materials besides plain air, and up to 12 stretches, each one slice wide, and may be up to 24 blocks each way. **Any other blueprint gets the same answers, but far more slowly:** an edit near it takes a few times as long, and each such blueprint adds some 5 µs to a `near_misses` within 2 changes, and 150 µs within 8.
+The first three are the quick ones. They may use up to three sets of materials besides plain air, and up to 12 stretches, each one slice wide, and may be up to 24 blocks each way. **Any other blueprint gets the same answers, but far more slowly:** while the benchmark's kiln is built with a door in its wall, a typical block takes 10 µs, and a `near_misses` within 2 changes takes 400 µs. Such a blueprint adds to every `near_misses`, even in open air, by the square of its greatest length. For a room of up to 32 blocks each way that's 0.1 ms within 2 changes, and for one of up to 200 it's 4 ms.
 
 bench/play.stet plays a busy game with 50 blueprints. It loads two million blocks and 400 machines in 12 ms. Then 200,000 edits, with an owner asked for before each and 106,000 calls of `near_misses`, take 0.31 s. The world comes to about 6 MB. bench/main.stet times each call in a similar world. These are from one core of a shared AMD EPYC with AVX-512, and with only AVX2 the game takes about a sixth longer:
 
@@ -90,7 +90,12 @@ bench/play.stet plays a busy game with 50 blueprints. It loads two million block
 | The same with 4 | 7 | 13 |
 | The same with 8 | 17 | 31 |
 
-Some things cost much more. A near miss's time rises steeply past 8 changes, to milliseconds at 24. Every match is kept, even one that loses, unless the blueprint is a solid or the matches only differ in a chimney, so any other blueprint that matches inside itself is slow. And a lone block that's far from all others takes about 5 KB.
+Some things cost much more:
+- **A large `max_changes`.** The time rises steeply past 8, to milliseconds at 24. At a finished machine, no limit can take half a second for a quick blueprint, and 100 can take over 10 s for any other. So keep it small.
+- **A blueprint that matches inside itself.** Every match is kept, even one that loses, unless the blueprint is a solid within the limits above or the matches only differ in a chimney. With pads of up to 32 blocks each way, a 40x40 floor takes 230 MB, and half a second to edit.
+- **A large solid.** An edit inside one that's 24 blocks each way takes up to 10 ms, and pasting it into a large world by `set_all` takes a second.
+- **A `set_all` that goes through the world,** as one does that has four changes for each 8x8x8 chunk in use. It finds every machine again, however far off.
+- **A lone block** that's far from all others takes about 5 KB.
 
 ## What's proved, and what's tested
 The proofs say that the package's books are right, whatever its searches find. **The searches themselves are only tested:** that a machine forms with its last block, that what forms matches its blueprint, that every match gets its turn, and that a near miss is found and is the closest. A package that never found anything would pass the proofs. They also only cover calls that return, and indexes and arithmetic that the compiler can't prove safe are checked at run time.
@@ -99,9 +104,9 @@ The proofs say that the package's books are right, whatever its searches find. *
 |-|-|
 | **No block belongs to two machines,** after any edits. `machine_at` returns the one that has a block, and `machines()` lists just those that stand. This includes the index that finds machines by position. | Which symbols count as blocks, and how a drawing is turned and stretched, are only tested. So is `cells`. |
 | **A machine that has formed and is gone was reported broken exactly once,** by the edit that removed it, and one that stands never was. No number is given twice. | The order of an edit's events is only tested, and so is that no machine forms and breaks in one edit. |
-| **`set` reports as damaged just the machines that don't allow the changed block.** In `set` and `set_all`, a machine is only displaced by one that forms in that edit, outranks it and needs one of its blocks. | Which machines `set_all` reports as damaged is only tested. |
-| **A near miss lists every block that's wrong for its placement, and no other,** each with just the materials that would be right. Once they have such materials, and the rest are as they were, the blueprint is complete. | It's only tested that `set` stores the material that it's given and leaves other blocks alone, that each change offers at least one material, and that the machine then forms. |
-| **The priority goes in the order given above,** settles every pair of different placements one way, and has no cycles. A match that gets its turn forms exactly when it outranks every machine that has one of its blocks. | That a placement's `block_count` is right is only tested. |
+| **`set` reports as damaged just the machines that don't allow the changed block.** `set_all` only reports a machine as damaged if it doesn't allow one of the listed changes. In `set` and `set_all`, a machine is only displaced by one that forms in that edit, outranks it and needs one of its blocks. | It's only tested that `set_all` reports every machine that it damages, and that an overridden change damages none. |
+| **A near miss lists every block that's wrong for its placement, and no other,** each with just the materials that would be right. Once they have such materials, and the rest are as they were, every block in the placement's box is one that the blueprint allows there. | It's only tested that the placement is of the blueprint that was asked for, at an allowed size and with a box that covers the whole drawing, and that it has from 1 to `max_changes` changes, none listed twice. So is that `set` stores the material that it's given and leaves other blocks alone, that each change offers at least one material, and that the machine then forms. |
+| **The priority goes in the order given above,** settles every pair of different placements one way, and has no cycles. A match that gets its turn forms exactly when it outranks every machine that has one of its blocks. | It's only tested that a placement carries its blueprint's `priority` and the right `block_count`, and that orientations are numbered in the order that NOTES.md gives. |
 | **The quick searches' comparisons, on packed repeats, agree with that priority.** | This takes the repeats to fit their packing, which is checked at run time for each placement that a search returns, and a machine to have a count for each stretch. That a search packs the right repeats is only tested. |
 
 The first four are claimed in multiblock.stet, and proved.stet adds them up over a game. The lemmas on the priority are in core/placement.stet.
@@ -113,3 +118,4 @@ The first four are claimed in multiblock.stet, and proved.stet adds them up over
 | tests/plain_search.tests | Compares the quick searches with the one that takes any blueprint, on large blueprints and on a short run of the benchmark's game. |
 | tests/event_order.tests, tests/extremes.tests | Have examples of the events' order, the world's edges and other cases that random games seldom reach. |
 | test/large.stet | Runs the largest cases through the built package. |
+| test/speed.stet | Holds distant near misses, the spoiling of many matches, and batches to generous times. |
