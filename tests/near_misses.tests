@@ -1,5 +1,5 @@
 // Near misses, as a game sees them.
-import multiblock { Blueprint, Change, Point, World, air }
+import multiblock { Axis, Blueprint, Change, Key, Point, Stretch, World, air }
 import ./helpers { box_with_chimney, build, set, world_of }
 import ./samples { brick, dirt, firebrick, flat, iron, kiln }
 
@@ -67,4 +67,43 @@ test "a near miss's only block may be at its far end" {
   _ = world.set(Point(0, (17 + gap) * each(-1, 1), 0), brick)
   expect world.near_misses(corner, 1 << 56).map(miss => miss.changes.size)
     == if gap == 0 { [17] } else { [] }
+}
+
+fn upright(name: Str, rows: [Str], take stretches: List<Stretch> = []) -> Blueprint {
+  legend: List<Key> = [Key { symbol: 'B', any_of: [brick, firebrick] }]
+  Blueprint { name, layers: rows.map(row => ["{row}"]), legend, stretches, upright: true }
+}
+
+test "a frame that lacks more than a new one would is a near miss, at its gap and in its middle" {
+  stretches = [Axis.x, :y].map(axis => Stretch { axis, at: 1, most: 9 })
+  var world = world_of([upright("frame", ["BBB", "B.B", "BBB"], stretches)])
+  for n in 0..=10 {
+    _ = build(edit world, [Point(n, 0, 0), Point(0, n, 0), Point(10, n, 0)], brick)
+  }
+
+  at = each(Point(5, 10, 0), Point(5, 5, 0))
+  expect world.near_misses(at, 8) == []
+  miss = world.near_miss(world.catalog.ids()[0], at, 9) else panic("there's a near miss")
+  expect (miss.placement.low, miss.placement.high) == (corner, Point(10, 10, 0))
+  expect miss.changes.map(change => change.at) == List.filled_by(9, n => Point(n + 1, 10, 0))
+  expect world.near_misses(at, 9) == [miss]
+}
+
+test "a rail's near miss reaches back to its one block, if it can" {
+  var world = world_of([upright("rail", ["B"], [Stretch { axis: :x, at: 0, least: 2, most: 6 }])])
+  _ = world.set(corner, brick)
+  expect world.near_misses(Point(4, 0, 0), 3) == [] and world.near_misses(Point(6, 0, 0), 100) == []
+  [miss] = world.near_misses(Point(4, 0, 0), 4) else panic("there's one near miss")
+  expect (miss.placement.low, miss.placement.high) == (corner, Point(4, 0, 0))
+  expect miss.changes.map(change => change.at) == [1, 2, 3, 4].map(x => Point(x, 0, 0))
+}
+
+test "a near miss may ask for a better machine's block to be dug out" {
+  var world = world_of([upright("gate", ["B.B", "BBB"]), flat("lamp", ["I"], priority: 5)])
+  _ = build(edit world, [corner, Point(2, 0, 0)] + [0, 1, 2].map(x => Point(x, 1, 0)), brick)
+  lamp = Point(1, 0, 0)
+  expect set(edit world, lamp, iron) == ["gate 1 damaged", "lamp 2 formed"]
+  expect world.near_miss(world.catalog.ids()[0], corner, 2)?.changes
+    == [Change { at: lamp, symbol: '.', found: iron, any_of: [air] }]
+  expect world.machine_at(lamp)?.id == 2
 }
