@@ -172,6 +172,10 @@ pub fn Model.unmet(self, shape: Shape) -> List<Need> {
   shape.needs.filter(need => not need.any_of.has(@get(need.at)))
 }
 
+fn Model.has_a_block_of(self, shape: Shape) -> Bool {
+  shape.needs.any(need => not need.any_of.has(0) and need.any_of.has(@get(need.at)))
+}
+
 // The closest shape of each blueprint that has a need at `at`, closest first.
 pub fn Model.near_misses(self, at: Point, max_changes: Int) -> List<Shape> {
   machines = @machines()
@@ -181,6 +185,7 @@ pub fn Model.near_misses(self, at: Point, max_changes: Int) -> List<Shape> {
       shape = unmoved.moved(minus(at, need.at))
       changes = @unmet(shape).size
       if 1 <= changes <= max_changes
+          and @has_a_block_of(shape)
           and not machines.any(machine => rules_out(machine, shape, at)) {
         candidates.push(((changes, shape.rank()), shape))
       }
@@ -192,9 +197,7 @@ pub fn Model.near_misses(self, at: Point, max_changes: Int) -> List<Shape> {
     if not closest.any(other => other.blueprint == shape.blueprint) { closest.push(shape) }
   }
 
-  closest.filter(
-    shape => shape.blocks().any(block => not @unmet(shape).any(need => need.at == block))
-  )
+  closest
 }
 
 fn rules_out(machine: Shape, shape: Shape, at: Point) -> Bool {

@@ -201,6 +201,27 @@ test "near misses agree with the model however many changes are allowed" (seed: 
   }
 }
 
+// This doesn't ask the model which placement is the closest, so it holds even if both choose badly.
+test "whatever part of a blueprint I've built, I get a hint that's no worse than finishing it" (
+  seed: u32,
+) {
+  set_time_limit(120s)
+  var rng = random.new(seed), game = Game.new([random_blueprint(edit rng)])
+  shape = game.model.shapes[rng.below(game.model.shapes.size)].moved(random_point(edit rng))
+  blocks = shape.needs.filter(need => not need.any_of.has(0))
+  built = rng.sample(blocks, 1 + rng.below(1 + rng.below(blocks.size)))
+  game.set_all(built.map(need => (need.at, need.any_of[0])))
+  lacking = blocks.size - built.size
+  if lacking == 0 or not game.standing.is_empty() { return }
+
+  for need in rng.sample(shape.needs, min(shape.needs.size, 4)) {
+    [miss] = game.world.near_misses(need.at, lacking) else panic("there's a near miss")
+    expect miss.changes.size <= lacking
+    expect game.world.cells(miss.placement)
+      .any(cell => cell.is_block and not miss.changes.any(change => change.at == cell.at))
+  }
+}
+
 // Returns a blueprint with the same drawing, which differs in one other way.
 fn variation_of(blueprint: Blueprint, edit rng: Rng) -> Blueprint {
   var other = copy blueprint
