@@ -57,7 +57,7 @@ It starts as air, and its coordinates are those of an `i32`. Use a `BlueprintId`
 | `get(at)` | Returns a block's material. |
 | `machine_at(at)`, `machines()` | Returns the machine that owns a block, or all of them. |
 | `cells(placement)` | Lists a machine's or a near miss's positions, each with its symbol. |
-| `near_miss(blueprint, at, max_changes)` | Finds the placement that includes `at` and takes the fewest changes to complete, and lists them. |
+| `near_miss(blueprint, at, max_changes)` | Of the placements that include `at` and already have one of their blocks, finds the one that takes the fewest changes to complete, and lists them. |
 | `near_misses(at, max_changes)` | Does that for every blueprint, closest first. |
 
 **A block belongs to at most one machine.** Of two matches that need it, the winner has the higher `priority`, or else more blocks, or else the blueprint that was registered first, or else the lower corner by x, y and z. The orientation and the repeats settle what's left. A machine is broken as `:damaged` if it stops matching, and as `:displaced` if a better match takes one of its blocks. So the machines depend only on the blocks, and a saved world gets the same ones back, with new ids.

@@ -212,13 +212,13 @@ pub spec fn World.stands(self, machine: Machine) -> Bool { @roster.machines.stan
 // Lists the positions that one of this world's placements asks something of, from the bottom up.
 pub fn World.cells(self, of: Placement) -> List<Cell> { placement.cells_of(@catalog, of) }
 
-// Of a blueprint's placements that ask something of `at`, finds the one that takes the fewest
-// changes to complete, from 1 to `max_changes`. The fixed priority settles a tie. It passes over
-// those that need a block of a machine that outranks them or has the same blueprint.
+// Of a blueprint's placements that ask something of `at` and already have one of their blocks,
+// finds the one that takes the fewest changes to complete, from 1 to `max_changes`. The fixed
+// priority settles a tie. It passes over those that need a block of a machine that outranks them or
+// has the same blueprint.
 //
-// It returns none if not one of that placement's blocks is there yet, or if `at` is part of a
-// machine that has this blueprint or a higher `priority`. The cost rises steeply with the number of
-// changes that it has to consider.
+// It returns none if `at` is part of a machine that has this blueprint or a higher `priority`. The
+// cost rises steeply with the number of changes that it has to consider.
 pub fn World.near_miss(self, id: BlueprintId, at: Point, max_changes: Size) -> NearMiss? {
   claim if result is some(miss) { @lacks_just(miss) }
 

@@ -127,16 +127,6 @@ pub fn drawn_size(blueprint: Blueprint) -> Vector {
   [layer.first()?.size else 0, blueprint.layers.size, layer.size]
 }
 
-// The size that the drawing has when every stretch is built as often as it may be.
-pub fn largest_size(blueprint: Blueprint) -> Vector {
-  var size = drawn_size(blueprint)
-  for stretch in blueprint.stretches {
-    size[Int(stretch.axis)] += stretch.width * (Int(stretch.most) - 1)
-  }
-
-  size
-}
-
 pub fn symbol_at(blueprint: Blueprint, at: Vector) -> u8 { blueprint.layers[at[1]][at[2]][at[0]] }
 
 const only_air: [Material; 1] = [air]

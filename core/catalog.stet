@@ -12,6 +12,7 @@ import ./route { Route }
 import ./sieve { Sieve }
 import ./small { Small }
 import ./solid { Solid }
+import ./space { Vector }
 
 pub type BlueprintId = index of Catalog.entries
 
@@ -37,6 +38,10 @@ pub data Entry {
   key_indexes: [u8; 256],
   // By the key's index, with air's after the legend's.
   planes: List<Plane>,
+  // The presence bits of the planes of blocks.
+  presence: u64,
+  // The largest size of each pattern. Those that are alike are listed once.
+  largest_sizes: List<Vector>,
 }
 
 pub inline fn Entry.plane_of(self, symbol: u8) -> Plane { @planes[@key_indexes[symbol]] }
@@ -110,7 +115,23 @@ fn Catalog.entry_for(edit self, take drawing: Blueprint, may_be_quick: Bool) -> 
     method_for(drawing, patterns.value, inked, edit @planes)
   }
 
-  Entry { drawing, patterns, inking, method, is_block, key_indexes, planes }
+  var presence: u64 = 0, largest_sizes = List<Vector>()
+  for plane in planes {
+    if not plane.allows_air { presence |= plane.presence_bit() }
+  }
+
+  for turned in patterns.value { largest_sizes.push_unique(turned.largest_size()) }
+  Entry {
+    drawing,
+    patterns,
+    inking,
+    method,
+    is_block,
+    key_indexes,
+    planes,
+    presence,
+    largest_sizes,
+  }
 }
 
 pub fn Entry.is_twin_of(self, other: Blueprint, inking: Inking?) -> Bool {

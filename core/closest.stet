@@ -3,15 +3,22 @@ import ./catalog { Catalog }
 import ./grid { Grid }
 import ./machines { Machines }
 import ./placement { Fit, Placement }
-import ./space
+import ./space { Bounds }
 
 // All that a search may read.
 pub data Scene { catalog: read Catalog, grid: read Grid, machines: read Machines }
 
 // Nothing with more misfits than `limit` is of interest. Once there's a best, it has that many.
-pub type Closest { pub readonly limit: Int, pub readonly best: Fit? = none }
+// A search may also pass over what doesn't meet `footholds`, since that has no block.
+pub type Closest {
+  pub readonly limit: Int,
+  pub readonly footholds: Bounds,
+  pub readonly best: Fit? = none,
+}
 
-pub fn Closest.new(budget: Int) -> Closest { Closest { limit: budget } }
+pub fn Closest.new(budget: Int, footholds: Bounds) -> Closest {
+  Closest { limit: budget, footholds }
+}
 
 // A quick test of whether a placement is worth offering.
 pub inline fn Closest.may_want(self, misfits: Int, block_count: Int) -> Bool {
@@ -21,7 +28,12 @@ pub inline fn Closest.may_want(self, misfits: Int, block_count: Int) -> Bool {
 pub fn Closest.offer(edit self, scene: Scene, fit: Fit, misfits: Int) {
   if not 0 < misfits <= @limit { return }
   if misfits == @limit and @best is some(other) and not fit.beats(other) { return }
-  if is_available(scene, fit) { (@best, @limit) = (fit, misfits) }
+  if is_available(scene, fit) and is_begun(scene, fit, misfits) { (@best, @limit) = (fit, misfits) }
+}
+
+// A placement that has more blocks than misfits can't lack them all.
+fn is_begun(scene: Scene, fit: Fit, misfits: Int) -> Bool {
+  misfits < fit.rank.block_count or fit.placement(scene.catalog).is_begun(scene.catalog, scene.grid)
 }
 
 fn is_available(scene: Scene, fit: Fit) -> Bool {

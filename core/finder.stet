@@ -114,7 +114,7 @@ pub fn report_shells(
   hull_index: Size,
   edit roster: Roster,
 ) {
-  _ = probe.each_hull(0, (middle, _) => {
+  _ = probe.each_hull(space.whole_world, 0, (middle, _) => {
     roster.add_shell(catalog, Shell { blueprint: id, hull_index, middle })
     0
   })

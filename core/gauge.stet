@@ -42,6 +42,7 @@ pub data Gauge {
   // The lengths of the middle, over all the fittings.
   least: Vector,
   most: Vector,
+  longest_spur: Int,
   // An axis on which the hull is only one block thick.
   flat_axis: AxisIndex? = none,
   // By axis, by the seed's parts on the columns' axis and then on the rows'.
@@ -69,8 +70,9 @@ pub fn gauge_for(take shape: Hull, inking: Inking) -> Gauge {
   var inks = [u8(no_ink); 27]
   for index, symbol in shape.symbols { inks[index] = u8(inking.ink_of(symbol) else no_ink) }
 
-  var least = [run.max_length; 3], most = [1; 3]
+  var least = [run.max_length; 3], most = [1; 3], longest_spur = 0
   for fitting in shape.fittings {
+    longest_spur = max(longest_spur, fitting.spur?.heights.most else 0)
     for axis, middle in fitting.middles {
       (least[axis], most[axis]) = (min(least[axis], middle.least), max(most[axis], middle.most))
     }
@@ -82,6 +84,7 @@ pub fn gauge_for(take shape: Hull, inking: Inking) -> Gauge {
     is_block: inking.is_block,
     least,
     most,
+    longest_spur,
     stencils: [],
     tips: [],
   }

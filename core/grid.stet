@@ -7,7 +7,7 @@ import ./atlas { Address, Atlas, address_of, address_part, chunk_of, unlisted }
 import ./blueprint { Material, air }
 import ./cells { Cells, cell_index }
 import ./pages { PageId, Pages, Tiles, blank }
-import ./space { AxisIndex, Bounds, Vector, by_axis }
+import ./space { AxisIndex, Bounds, Vector, by_axis, each_bit }
 import ./views { View }
 
 // In a tile that's cut across `axis`, the bits of a byte run along this axis.
@@ -191,19 +191,61 @@ fn rows_by_bits() -> [u64; 256] {
 // Returns the tile that has all of these rows.
 pub inline fn in_rows(bits: u8) -> u64 { whole_rows[bits] }
 
+// Returns the blocks that are in line with a box, in a chunk's tiles across an axis.
+pub inline fn tile_of(box: Bounds, chunk: Vector, axis: AxisIndex) -> u64 {
+  (across, down) = (column_axis(axis), row_axis(axis))
+  in_columns(bits_between(chunk[across], box.low[across], box.high[across]))
+    & in_rows(bits_between(chunk[down], box.low[down], box.high[down]))
+}
+
 // Counts the blocks of a box that are marked in a plane.
 pub simd fn Grid.count_marks(self, box: Bounds, plane: Plane) -> Int {
   var count = 0
   @atlas.each_listed(box, (position, chunk) => {
     if not @has_marks(chunk, plane) { return }
-    face = in_columns(bits_between(position[2], box.low[2], box.high[2]))
-      & in_rows(bits_between(position[0], box.low[0], box.high[0]))
+    face = tile_of(box, position, 1)
     for y in max(box.low[1], position[1] * 8)..=min(box.high[1], position[1] * 8 + 7) {
       count += (@marks(chunk, plane, 1)[y & 7] & face).count_ones()
     }
   })
 
   count
+}
+
+// Returns the OR of the presence bits of the chunks that a box reaches.
+pub fn Grid.presence_within(self, box: Bounds) -> u64 {
+  var presence: u64 = 0
+  @atlas.each_listed(box, (_, chunk) => presence |= @presence[chunk])
+  presence
+}
+
+// Visits the blocks of a box that are marked in a plane. The box may be as large as the world.
+pub fn Grid.each_mark(self, box: Bounds, plane: Plane, visit: fn(Vector)) {
+  if F64(box.length(0)) * F64(box.length(1)) * F64(box.length(2)) > most_blocks_to_go_through {
+    @each_chunk((position, chunk) => @each_mark_in(position, chunk, box, plane, visit))
+  } else {
+    @atlas.each_listed(box, (position, chunk) => @each_mark_in(position, chunk, box, plane, visit))
+  }
+}
+
+// For a larger box, it's quicker to go through the chunks that are stored.
+const most_blocks_to_go_through = 16_000_000.0
+
+inline fn Grid.each_mark_in(
+  self,
+  position: Vector,
+  chunk: ChunkId,
+  box: Bounds,
+  plane: Plane,
+  visit: fn(Vector),
+) {
+  if not @has_marks(chunk, plane) { return }
+  face = tile_of(box, position, 1)
+  for y in max(box.low[1], position[1] * 8)..min(box.high[1], position[1] * 8 + 7) + 1 {
+    each_bit(@marks(chunk, plane, 1)[y & 7] & face, bit => {
+      visit([position[0] * 8 + (bit >> 3), y, position[2] * 8 + (bit & 7)])
+    })
+  }
 }
 
 // The materials of a block and of the 26 that touch it.

@@ -33,10 +33,11 @@ pub data Probe {
 }
 
 // Visits the middle of each hull that has at most `budget` misfits, and says how many it has.
-// `visit` returns the budget for the rest of the search, and so does this.
-pub fn Probe.each_hull(self, budget: Int, visit: fn(Bounds, Int) -> Int) -> Int {
+// `visit` returns the budget for the rest of the search, and so does this. It may pass over those
+// that can't reach `goal`, even with a spur.
+pub fn Probe.each_hull(self, goal: Bounds, budget: Int, visit: fn(Bounds, Int) -> Int) -> Int {
   var stops = [no_stops; 6]
-  last = @find_stops(budget, edit stops) else return budget
+  last = @find_stops(goal, budget, edit stops) else return budget
 
   var limit = budget, middle = Bounds { low: @at, high: @at }
   (across, down) = (column_axis(last), row_axis(last))
@@ -55,7 +56,7 @@ pub fn Probe.each_hull(self, budget: Int, visit: fn(Bounds, Int) -> Int) -> Int 
 
 // Sends a beam each way along each axis, and returns the axis that has the most choice left.
 // Returns none if the beams rule the seed out.
-fn Probe.find_stops(self, budget: Int, edit stops: [Stops; 6]) -> AxisIndex? {
+fn Probe.find_stops(self, goal: Bounds, budget: Int, edit stops: [Stops; 6]) -> AxisIndex? {
   // An axis that has one known side goes first, since the other is then the likeliest to be
   // missing.
   var axis: AxisIndex = if @parts[1] != 1 {
@@ -72,13 +73,17 @@ fn Probe.find_stops(self, budget: Int, edit stops: [Stops; 6]) -> AxisIndex? {
   for _ in 0..3 {
     var left = budget, pairs = Int(not @gauge.is_flat(axis))
     for side in reverse axis * 2..axis * 2 + 2 {
+      needed = goal.distance_beyond(side, @at[axis]) - 1 - @gauge.longest_spur
+      if needed >= @gauge.most[axis] { return none }
+
       // The survey has already looked at a side that's known.
       if @gauge.is_flat(axis) or @parts[axis] == (side & 1) * 2 {
+        if needed > 0 { return none }
         (stops[side].open, stops[side].cheapest) = (1, 0)
         continue
       }
 
-      @send_beam(side, left, edit stops[side])
+      @send_beam(side, needed, left, edit stops[side])
       if stops[side].open == 0 { return none }
       left -= stops[side].cheapest
       pairs *= stops[side].open.count_ones()
@@ -91,11 +96,12 @@ fn Probe.find_stops(self, budget: Int, edit stops: [Stops; 6]) -> AxisIndex? {
   widest
 }
 
-simd fn Probe.send_beam(self, side: Side, budget: Int, edit stops: Stops) {
+// The side has to have at least `needed` slices of middle beyond the seed's.
+simd fn Probe.send_beam(self, side: Side, needed: Int, budget: Int, edit stops: Stops) {
   axis = side / 2
   beam = Beam.new(@at, axis)
   stencils = @gauge.stencils_for(axis, @parts)
-  nearest = if @parts[axis] == 1 { 0 } else { @gauge.least[axis] - 1 }
+  nearest = max(needed, if @parts[axis] == 1 { 0 } else { @gauge.least[axis] - 1 })
   @walk(side, span(nearest, @gauge.most[axis] - 1), budget, edit stops, chunk => {
     @beam_costs(beam, axis, chunk, stencils[1], stencils[(side & 1) * 2])
   })

@@ -72,7 +72,7 @@ fn follow(
   in_spur: Int,
   edit closest: Closest,
 ) {
-  _ = probe.each_hull(closest.limit - in_spur, (middle, misfits) => {
+  _ = probe.each_hull(copy closest.footholds, closest.limit - in_spur, (middle, misfits) => {
     offer_all(scene, Shell { blueprint: id, hull_index, middle }, misfits, spur_cell, edit closest)
       - in_spur
   })

@@ -1,9 +1,9 @@
 // Finds the placement of a blueprint that's closest to complete, and lists what it lacks.
-import ./blueprint
 import ./catalog { BlueprintId, Catalog, Growing }
 import ./changes { Change, Goal }
 import ./closest { Closest, Scene }
 import ./finder
+import ./foothold
 import ./grid { Grid }
 import ./near_hull
 import ./near_solid
@@ -67,10 +67,9 @@ pub simd fn of_all(
 
 // A finished machine lacks nothing, and there's no use in starting a lesser one on it.
 fn is_taken(scene: Scene, id: BlueprintId, at: Vector) -> Bool {
-  priority = scene.catalog.blueprint(id).priority
   var found = false
   scene.machines.each_at(at, (_, machine) => {
-    if machine.blueprint == id or machine.rank().priority > priority {
+    if machine.prevails_over(scene.catalog, id) {
       found = found or machine.has_cell_at(scene.catalog, at)
     }
   })
@@ -81,15 +80,16 @@ fn is_taken(scene: Scene, id: BlueprintId, at: Vector) -> Bool {
 fn search_for(scene: Scene, survey: Survey, id: BlueprintId, max_changes: Size) -> NearMiss? {
   claim if result is some(miss) { is_exact(miss, scene.catalog, scene.grid) }
 
+  if not foothold.may_have_any(scene, survey, id) { return none }
+
   // A search's cost rises steeply with its budget, so the small budgets go first.
-  var budget = 0
+  var budget = 0, footholds = space.whole_world
   while budget < max_changes {
-    if budget >= cheap_budget and not may_have_miss_beyond(scene, id, survey.at, budget) { break }
+    if budget == cheap_budget { footholds = try foothold.box_of_all(scene, id, survey.at) }
+    if budget >= cheap_budget and covers_every_cell(scene, id, budget) { break }
     budget = min(if budget < cheap_budget { max(budget * 4, 2) } else { budget * 2 }, max_changes)
-    best = closest_within(scene, survey, id, budget) else continue
+    best = closest_within(scene, survey, id, budget, footholds) else continue
     changes = Goal { catalog: scene.catalog, grid: scene.grid, placement: best }.changes()
-    blocks_lacking = changes.count(change => scene.catalog.entries[id].is_block[change.symbol])
-    if blocks_lacking == best.block_count { return none }
     return NearMiss { placement: best, changes }
   }
 
@@ -99,29 +99,21 @@ fn search_for(scene: Scene, survey: Survey, id: BlueprintId, max_changes: Size) 
 // Up to this many changes, a search takes less time than it would to rule one out.
 const cheap_budget = 8
 
-// It would take too long to count the blocks in a larger box than this reach gives.
-const max_reach_to_count = 256
-
-// Whether a placement at `at` may need more than `budget` changes, and have some block that's
-// there.
-fn may_have_miss_beyond(scene: Scene, id: BlueprintId, at: Vector, budget: Int) -> Bool {
-  entry = scene.catalog.entries[id]
-  [width, height, depth] = blueprint.largest_size(entry.drawing)
-  if budget / width / height >= depth { return false }
-
-  reach = max(width, max(height, depth)) - 1
-  if reach > max_reach_to_count { return true }
-  around = Bounds {
-    low: by_axis(axis => at[axis] - reach),
-    high: by_axis(axis => at[axis] + reach),
-  }
-
-  entry.planes.any(plane => not plane.allows_air and scene.grid.count_marks(around, plane) > 0)
+// Whether no placement can need more than `budget` changes.
+fn covers_every_cell(scene: Scene, id: BlueprintId, budget: Int) -> Bool {
+  [width, height, depth] = scene.catalog.entries[id].largest_sizes[0]
+  budget / width / height >= depth
 }
 
-// Returns the closest placement.
-fn closest_within(scene: Scene, survey: Survey, id: BlueprintId, budget: Int) -> Placement? {
-  var found = Closest.new(budget)
+// Returns the closest placement that has one of its blocks. All those meet `footholds`.
+fn closest_within(
+  scene: Scene,
+  survey: Survey,
+  id: BlueprintId,
+  budget: Int,
+  footholds: Bounds,
+) -> Placement? {
+  var found = Closest.new(budget, footholds)
   match scene.catalog.entries[id].method {
     :solid(shape, _) => near_solid.search(scene, survey, id, shape, edit found)
     :small(shape, _) => shape.value.each_fit(
@@ -134,7 +126,7 @@ fn closest_within(scene: Scene, survey: Survey, id: BlueprintId, budget: Int) ->
       },
     )
     :hulls(shape, inks) => near_hull.search(scene, survey, id, shape.value, inks, edit found)
-    :growing(growing) => return closest_by_growing(scene, id, growing, survey.at, budget)
+    :growing(growing) => return closest_by_growing(scene, id, growing, survey.at, budget, footholds)
   }
 
   (try found.best).placement(scene.catalog)
@@ -146,9 +138,13 @@ fn closest_by_growing(
   growing: Growing,
   at: Vector,
   budget: Int,
+  footholds: Bounds,
 ) -> Placement? {
-  var best: Placement? = none, limit = budget, search = Search.new()
+  patterns = scene.catalog.entries[id].patterns.value
+  var best: Placement? = none, limit = budget, search = Search.new(footholds)
   growing.sieve.each_near_fit(scene.grid.around(at), budget, anchor => {
+    size = patterns[growing.routes[anchor.route_index].pattern_index].largest_size()
+    if not foothold.reach_from(at, size).meets(footholds) { return }
     finder.each_placement(
       scene.catalog,
       scene.grid,
@@ -160,7 +156,10 @@ fn closest_by_growing(
       limit,
       (take found, misfits) => {
         is_better = if best is some(other) { is_closer(misfits, found, limit, other) } else { true }
-        if misfits > 0 and is_better and not closest.is_blocked(scene, found) {
+        if misfits > 0
+            and is_better
+            and found.is_begun(scene.catalog, scene.grid)
+            and not closest.is_blocked(scene, found) {
           best = found
           limit = misfits
         }

@@ -5,7 +5,7 @@ import ./grid { column_axis, row_axis }
 import ./placement { Fit, Rank }
 import ./run { Run, Runs }
 import ./solid { Solid, Window }
-import ./space { Bounds, Vector, span }
+import ./space { Bounds, Vector, by_axis, span }
 import ./survey { Survey }
 
 // This is more than any window has blocks.
@@ -48,12 +48,13 @@ data Boxes {
   center: Vector,
 }
 
-// Visits the ranges that a run allows around a coordinate. `visit` returns false if a range has too
-// many misfits, and then those that contain it are mostly passed over.
-inline fn each_range(run: Run, center: Int, visit: fn(Int, Int) -> Bool) {
-  var end = center + run.most
-  for first in reverse center - run.most + 1..=center {
-    for last in max(center, first + run.least - 1)..min(end, first + run.most) {
+// Visits the ranges that a run allows, which start by `latest` and reach `earliest`. `visit`
+// returns false if a range has too many misfits, and then those that contain it are mostly passed
+// over.
+inline fn each_range(run: Run, latest: Int, earliest: Int, visit: fn(Int, Int) -> Bool) {
+  var end = latest + run.most
+  for first in reverse earliest - run.most + 1..=latest {
+    for last in max(earliest, first + run.least - 1)..min(end, first + run.most) {
       if not visit(first, last) {
         end = last
         break
@@ -66,13 +67,17 @@ simd fn Boxes.offer_all(self, edit closest: Closest) {
   (across, down, deep) =
     (@runs[column_axis(@present.axis)], @runs[row_axis(@present.axis)], @runs[@present.axis])
   middle = @center[1]
+  (lowest, highest) =
+    (@present.local(closest.footholds.low), @present.local(closest.footholds.high))
+  latest = by_axis(n => min(@center[n], highest[n]))
+  earliest = by_axis(n => max(@center[n], lowest[n]))
 
   // These have the misfits from the middle row up to each row, and down to it.
   var above = [0; 32], below = [0; 32]
-  each_range(across, @center[0], (left, right) => {
+  each_range(across, latest[0], earliest[0], (left, right) => {
     columns = span(left, right)
     var is_possible = false
-    each_range(deep, @center[2], (front, back) => {
+    each_range(deep, latest[2], earliest[2], (front, back) => {
       (above[0], below[0]) = (0, @misfits_in(middle, columns, front, back))
       if below[0] > closest.limit { return false }
 
@@ -95,7 +100,8 @@ simd fn Boxes.offer_all(self, edit closest: Closest) {
         for low in reverse max(down.least - up - 1, 0)..min(downs, down.most - up) {
           misfits = above[up] + below[low]
           has_any |= misfits <= closest.limit
-          if not closest.may_want(misfits, area * (up + low + 1)) { continue }
+          volume = area * (up + low + 1)
+          if misfits == volume or not closest.may_want(misfits, volume) { continue }
           @offer([left, middle - up, front], [right, middle + low, back], misfits, edit closest)
         }
       }

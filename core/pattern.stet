@@ -88,6 +88,14 @@ pub spec fn Pattern.symbol_built(self, repeats: [Int], x: Int, y: Int, z: Int) -
     else blueprint.ignored_symbol
 }
 
+// The size that it has when every stretch is built as often as it may be.
+pub fn Pattern.largest_size(self) -> Vector {
+  by_axis(axis => {
+    track = @tracks[axis]
+    track.slice_count + track.sections.sum(section => section.width * (section.most - 1))
+  })
+}
+
 pub fn Pattern.each_cell(self, visit: fn(Vector)) {
   space.each_between([0, 0, 0], by_axis(axis => @tracks[axis].slice_count - 1), visit)
 }

@@ -1,6 +1,7 @@
 // A blueprint that's been laid over the world, and the fixed priority among such placements.
 import ./blueprint { Material }
 import ./catalog { BlueprintId, Catalog }
+import ./grid { Grid }
 import ./run { PackedRepeats }
 import ./space { Bounds, Orientation, Point, Vector, point_of, vector_of }
 
@@ -176,6 +177,25 @@ internal fn Placement.has_block_at(self, catalog: Catalog, at: Vector) -> Bool {
   claim result == @owns(catalog, at)
 
   @bounds().has(at) and catalog.entries[@blueprint].is_block[@symbol_at(catalog, at)]
+}
+
+// Whether one of the placement's blocks is there, in a material that its cell allows.
+internal fn Placement.is_begun(self, catalog: Catalog, grid: Grid) -> Bool {
+  entry = catalog.entries[@blueprint]
+  var found = false
+  for plane in entry.planes {
+    if found or plane.allows_air { continue }
+    grid.each_mark(@bounds(), plane, at => {
+      found = found or entry.plane_of(@symbol_at(catalog, at)) == plane
+    })
+  }
+
+  found
+}
+
+// Whether a machine here has this blueprint, or is sure to outrank all its placements.
+internal fn Placement.prevails_over(self, catalog: Catalog, id: BlueprintId) -> Bool {
+  @blueprint == id or @priority > catalog.blueprint(id).priority
 }
 
 spec fn Placement.shares(self, catalog: Catalog, other: Placement, at: Vector) -> Bool {

@@ -7,7 +7,7 @@ import ./atlas { address_of, view_reach }
 import ./grid { Grid, column_axis, in_columns, in_rows, row_axis }
 import ./plan { Plan }
 import ./sieve { Anchor }
-import ./space { AxisIndex, Side, Vector, max_coordinate, min_coordinate, outward }
+import ./space { AxisIndex, Bounds, Side, Vector, max_coordinate, min_coordinate, outward }
 import ./views { View }
 
 // One slice that's been added to a side, or the decision to end the machine there.
@@ -21,6 +21,8 @@ data Move {
 
 // This is scratch space, which one search leaves ready for the next.
 pub type Search {
+  // It passes over the placements that stop short of this box.
+  goal: Bounds,
   start: Vector = [0; 3],
   view: View = views.empty_view,
   axes: [AxisIndex; 3] = [0, 1, 2],
@@ -37,7 +39,7 @@ pub type Search {
   misfits: Int = 0,
 }
 
-pub fn Search.new() -> Search { Search {} }
+pub fn Search.new(goal: Bounds = space.whole_world) -> Search { Search { goal } }
 
 // A placement that a search has reached, and how many of its cells hold the wrong material.
 pub data Found { low: Vector, repeats: List<Int>, misfits: Int }
@@ -159,7 +161,8 @@ fn Search.undo(edit self, plan: Plan, move: Move) {
   @misfits -= move.misfits
 }
 
-// Whether a side can go on to the slice `next`, as far as the repeats and the world's edge go.
+// Whether a side can go on to the slice `next`, as far as the repeats, the goal and the world's
+// edge go.
 fn Search.may_add(self, plan: Plan, side: Side, next: Int) -> Bool {
   slices = plan.slices[side / 2]
 
@@ -169,7 +172,7 @@ fn Search.may_add(self, plan: Plan, side: Side, next: Int) -> Bool {
     if is_short and not left.has(@slices[side ^ 1]) { return false }
   }
 
-  slice = slices.get(next) else return true
+  slice = slices.get(next) else return @goal.distance_beyond(side, @edges[side]) <= 0
   if slice.section is some(entered) and @covered[entered.stretch] == entered.most * entered.width {
     return false
   }

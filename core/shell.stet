@@ -6,7 +6,7 @@ import ./atlas { address_of, chunk_of }
 import ./blueprint { Material }
 import ./catalog { BlueprintId, Catalog }
 import ./gauge { Gauge }
-import ./grid { Grid, Plane, bits_between, in_columns, in_rows }
+import ./grid { Grid, Plane, tile_of }
 import ./hull { Fitting, Spur, part_index }
 import ./machines { Machines }
 import ./placement { Fit, Rank }
@@ -91,12 +91,7 @@ pub fn Shell.is_blocked(self, catalog: Catalog, machines: Machines) -> Bool {
 
 fn Shell.may_outrank(self, catalog: Catalog, other: Rank) -> Bool {
   gauge = @gauge(catalog)
-  var longest_spur = 0
-  for fitting in gauge.hull.fittings {
-    longest_spur = max(longest_spur, fitting.spur?.heights.most else 0)
-  }
-
-  (catalog.blueprint(@blueprint).priority, @block_count(gauge) + longest_spur)
+  (catalog.blueprint(@blueprint).priority, @block_count(gauge) + gauge.longest_spur)
     >= (other.priority, other.block_count)
 }
 
@@ -134,9 +129,23 @@ fn Shell.block_count(self, gauge: Gauge) -> Int {
   count
 }
 
+// Whether one of the hull's blocks is there, given that it has this many misfits.
+fn Shell.is_begun(self, catalog: Catalog, grid: Grid, misfits: Int) -> Bool {
+  (entry, gauge) = (catalog.entries[@blueprint], @gauge(catalog))
+  var found = misfits < @block_count(gauge)
+  for plane in entry.planes {
+    if found or plane.allows_air { continue }
+    grid.each_mark(@body(gauge), plane, at => {
+      found = found or entry.plane_of(gauge.hull.symbols[part_index(@parts_at(at))]) == plane
+    })
+  }
+
+  found
+}
+
 // Visits the placements that have at most `budget` misfits, where the hull has `misfits` of them.
 // If there's a `spur_cell`, only those whose spur has it count. `visit` returns the budget for the
-// rest, and so does this.
+// rest, and so does this. It may pass over those that have none of their blocks.
 pub fn Shell.each_fit(
   self,
   catalog: Catalog,
@@ -150,6 +159,7 @@ pub fn Shell.each_fit(
   entry = catalog.entries[@blueprint]
   body = @body(gauge)
   rank = Rank { ..catalog.base_rank(@blueprint), block_count: @block_count(gauge), low: body.low }
+  is_begun = @is_begun(catalog, grid, misfits)
   var limit = budget
   for fitting in gauge.hull.fittings {
     if misfits > limit or not fitting.allows(@middle) { continue }
@@ -171,10 +181,11 @@ pub fn Shell.each_fit(
         middle: @middle,
         plane: entry.plane_of(spur.symbol),
         is_block: entry.is_block[spur.symbol],
+        is_begun,
       }
 
       limit = face.each_fit(grid, misfits, spur_cell, limit, visit)
-    } else if spur_cell is none {
+    } else if spur_cell is none and is_begun {
       limit = visit(bare, misfits)
     }
   }
@@ -182,8 +193,16 @@ pub fn Shell.each_fit(
   limit
 }
 
-// The side of a shell that has the spur. `bare` is the placement without it.
-data Face { spur: read Spur, bare: Fit, middle: Bounds, plane: Plane, is_block: Bool }
+// The side of a shell that has the spur. `bare` is the placement without it, and `is_begun` says
+// whether that has any of its blocks.
+data Face {
+  spur: read Spur,
+  bare: Fit,
+  middle: Bounds,
+  plane: Plane,
+  is_block: Bool,
+  is_begun: Bool,
+}
 
 // Returns the box that has the spur wherever it is, at its greatest height.
 fn Face.room(self) -> Bounds {
@@ -234,9 +253,8 @@ fn Face.each_fit(
       never_right &= wrong[height]
     }
 
-    var places = in_columns(bits_between(position[across], room.low[across], room.high[across]))
-      & in_rows(bits_between(position[down], room.low[down], room.high[down]))
-    if misfits + least > limit { places &= ~never_right }
+    var places = tile_of(room, position, axis)
+    if misfits + least > limit or not @is_begun { places &= ~never_right }
     each_bit(places, bit => {
       place = [position[across] * 8 + (bit & 7), position[down] * 8 + (bit >> 3)]
       var count = misfits

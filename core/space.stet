@@ -132,6 +132,11 @@ pub inline fn each_bit(bits: u64, visit: fn(Int)) {
   }
 }
 
+// Returns how far another box's side has to move outward from `edge` to reach this one.
+pub inline fn Bounds.distance_beyond(self, side: Side, edge: Int) -> Int {
+  if side & 1 == 1 { @low[side / 2] - edge } else { edge - @high[side / 2] }
+}
+
 // Moves one side outward.
 pub inline fn Bounds.grown(self, side: Side, by: Int) -> Bounds {
   Bounds {

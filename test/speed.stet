@@ -90,6 +90,30 @@ fn distant_misses_of_each_quick_search() {
   }
 }
 
+// A near miss needs one of its blocks, so a search can't stop at the smallest empty placement.
+fn distant_misses_of_lone_blocks() {
+  wall = wall_of(1)
+  slab: List<Text> = ["WWW", "WWW", "WWW"]
+  hall = drawn("hall", wall, [slab, ["WWW", "W.W", "WWW"], slab], stretched(Axis.all, 1, 22))
+  heap = drawn("heap", wall, [["WW"]], stretched(Axis.all, 0, 22))
+  rail = drawn("rail", wall, [["W"]], stretched([:x], 0, u16.max_value()))
+  scenes: List<List<Point>> = [
+    [],
+    [Point(10, 0, 0)],
+    [Point(10, 10, 10)],
+    [Point(22, 21, 21)],
+    [Point(9, 9, 9), Point(-9, -9, -9)],
+  ]
+  for blueprint in blueprints_of(1) + [hall, heap, rail] {
+    for scene in scenes {
+      var world = world_of([blueprint])
+      for at in scene { _ = world.set(at, wall) }
+      name = "a {blueprint.name} with blocks at {scene.map(at => (at.x, at.y, at.z))}"
+      check_distant_misses(name, world, Point(0, 0, 0))
+    }
+  }
+}
+
 // Dropping a match is no more work than finding it was.
 fn check_spoiling(blueprint: Blueprint, blocks: [Block], at: Point) {
   var world = world_of([blueprint])
@@ -146,6 +170,7 @@ fn batches_in_usable_ground() {
 fn main() {
   distant_misses_of_each_quick_search()
   distant_misses_at_a_kiln()
+  distant_misses_of_lone_blocks()
   spoiling_many_matches()
   batches_in_usable_ground()
 }
