@@ -1,11 +1,13 @@
 // Hulls with fittings, for the tests of their answers and of their speed.
 import multiblock { Axis, Block, Blueprint, Key, Point, Stretch, air }
+import random { Rng }
 
 const legend: List<Key> = [
   Key { symbol: 'B', any_of: [1, 2] },
   Key { symbol: 'F', any_of: [2] },
   Key { symbol: 'D', any_of: [3] },
   Key { symbol: 'G', any_of: [4] },
+  Key { symbol: 'T', any_of: [5] },
 ]
 
 // A box with these walls and a chimney. The last ring of the walls is plain, and stretches.
@@ -36,6 +38,78 @@ pub fn hut() -> Blueprint { kiln_with("hut", [("BB.BB", "BBBBB"), ("BB.BB", "BBG
 // Returns the repeats that make one of those kilns a box of this size, with a chimney of one block.
 pub fn repeats_for(kiln: Blueprint, width: Int, height: Int) -> List<Int> {
   List.filled(4, (width - 3) / 2) + [height - (kiln.layers.size - 2), 1]
+}
+
+// Adds the stretches of one axis of a hull, whose middle is at most `longest`. Returns its number of
+// slices, and those that are always built once.
+fn random_track(
+  edit rng: Rng,
+  edit stretches: List<Stretch>,
+  axis: Axis,
+  longest: Int,
+) -> (Int, List<Int>) {
+  posts = 1 + rng.below(2)
+  var fixed: List<Int> = [0], next = 1
+  for _ in 0..=posts {
+    if rng.below(4) > 0 {
+      most = u16(1 + rng.below((longest - posts) / (posts + 1)))
+      stretches.push(Stretch { axis, at: next, least: u16(rng.below(4) / 3), most })
+      next += 1
+    }
+
+    fixed.push(next)
+    next += 1
+  }
+
+  (next, fixed)
+}
+
+// A box or a frame with one to four fittings anywhere on it, which most often can slide. It may have
+// a chimney, and edges or a floor of their own. Its middle is at most `longest` blocks each way.
+pub fn random_hull(edit rng: Rng, longest: Int) -> Blueprint {
+  var stretches = List<Stretch>()
+  is_flat = rng.below(4) == 0
+  (width, xs) = random_track(edit rng, edit stretches, :x, longest)
+  (height, ys) = random_track(edit rng, edit stretches, :y, longest)
+  (depth, zs): (Int, List<Int>) =
+    if is_flat { (1, [0]) } else { random_track(edit rng, edit stretches, :z, longest) }
+  var odd = Map<[Int; 3], u8>()
+  count = 1 + rng.below(4)
+  while odd.size < count {
+    at = [xs[rng.below(xs.size)], ys[rng.below(ys.size)], zs[rng.below(zs.size)]]
+    if faces_at(at, [width, height, depth]) > 0 { odd[at] = "DG."[rng.below(3)] }
+  }
+
+  has_chimney = rng.below(2) == 0
+  if has_chimney {
+    odd[[xs[1 + rng.below(xs.size - 2)], height, zs[Int(not is_flat)]]] = 'F'
+    stretches.push(Stretch { axis: :y, at: height, most: 2 })
+  }
+
+  style = rng.below(4)
+  layers = List.filled_by(height + Int(has_chimney), y => List.filled_by(depth, z => {
+    symbols = List.filled_by(width, x => {
+      if odd.get([x, y, z]) is some(symbol) { return symbol }
+      faces = faces_at([x, y, z], [width, height, depth])
+      is_trim = (style == 0 and faces > 1) or (style == 1 and y == 0)
+      if y == height { ' ' } else if faces == 0 { '.' } else if is_trim { 'T' } else { 'B' }
+    })
+
+    symbols.into_text() else panic("the symbols are ASCII")
+  }))
+
+  rng.shuffle(edit stretches)
+  (upright, mirrors) = (rng.below(4) == 0, rng.below(4) == 0)
+  Blueprint { name: "hull", layers, legend, stretches, upright, mirrors }
+}
+
+// Counts the faces of a box that a cell is on. A frame has none across its thin axis.
+fn faces_at(at: [Int; 3], size: [Int; 3]) -> Int {
+  [0, 1, 2].count(axis => size[axis] > 1 and (at[axis] == 0 or at[axis] == size[axis] - 1))
+}
+
+pub fn random_repeats(edit rng: Rng, blueprint: Blueprint) -> List<Int> {
+  blueprint.stretches.map(stretch => rng.between(stretch.least, stretch.most))
 }
 
 // Lists the blocks that build a blueprint as it's drawn, from the bottom up.

@@ -1,5 +1,6 @@
 // Holds the hints for a machine with fittings to the times that README.md promises.
 import multiblock { Block, Blueprint, Catalog, Point, World }
+import random
 import ../bench/fitted { blocks_of, door_kiln, hut, repeats_for, window_kiln }
 
 // Takes the best of three tries, in nanoseconds, so that a busy machine matters less.
@@ -46,4 +47,15 @@ fn kilns_with_doors() {
   }
 }
 
-fn main() { kilns_with_doors() }
+fn hulls_with_any_fittings() {
+  for seed in 0..200 {
+    var rng = random.new(seed)
+    hull = fitted.random_hull(edit rng, [8, 20][seed % 2])
+    check_building("hull {seed}", hull, blocks_of(hull, fitted.random_repeats(edit rng, hull)))
+  }
+}
+
+fn main() {
+  hulls_with_any_fittings()
+  kilns_with_doors()
+}

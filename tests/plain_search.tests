@@ -4,6 +4,7 @@
 import multiblock { Axis, Block, Blueprint, Catalog, Key, Material, Point, Stretch, World }
 import random { Rng }
 import ../bench/blueprints { all_blueprints }
+import ../bench/fitted
 import ../bench/script { Scale }
 import ../core/catalog
 import ../core/helpers as core_helpers { SearchKind, search_for }
@@ -187,6 +188,14 @@ test "large blueprints get the same answers" (seed: u32) {
   var rng = random.new(seed)
   var blueprints = List.filled_by(1 + rng.below(2), _ => random_blueprint(edit rng))
   blueprints.push(Blueprint { ..blueprints[0], legend: legend_of(1) })
+  var twins = twins_of(blueprints)
+  play(edit twins, blueprints, edit rng)
+}
+
+test "hulls with fittings get the same answers" (seed: u32) {
+  set_time_limit(120s)
+  var rng = random.new(seed)
+  blueprints = [fitted.random_hull(edit rng, 6)]
   var twins = twins_of(blueprints)
   play(edit twins, blueprints, edit rng)
 }
