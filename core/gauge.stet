@@ -39,7 +39,7 @@ pub data Gauge {
   // middle.
   anchor: Vector = [0; 3],
   block_parts: [Int; 8] = [0; 8],
-  // The lengths of the middle, over all the fittings.
+  // The lengths of the middle, over all the layouts.
   least: Vector,
   most: Vector,
   longest_spur: Int,
@@ -71,9 +71,9 @@ pub fn gauge_for(take shape: Hull, inking: Inking) -> Gauge {
   for index, symbol in shape.symbols { inks[index] = u8(inking.ink_of(symbol) else no_ink) }
 
   var least = [run.max_length; 3], most = [1; 3], longest_spur = 0
-  for fitting in shape.fittings {
-    longest_spur = max(longest_spur, fitting.spur?.heights.most else 0)
-    for axis, middle in fitting.middles {
+  for layout in shape.layouts {
+    longest_spur = max(longest_spur, layout.spur?.heights.most else 0)
+    for axis, middle in layout.middles {
       (least[axis], most[axis]) = (min(least[axis], middle.least), max(most[axis], middle.most))
     }
   }
@@ -215,8 +215,8 @@ pub fn Gauge.blocks_among(self, by_ink: [u64; max_inks]) -> u64 {
 
 fn Gauge.all_tips(self, inking: Inking) -> List<Tip> {
   var tips = List<Tip>()
-  for fitting in @hull.fittings {
-    spur = fitting.spur else continue
+  for layout in @hull.layouts {
+    spur = layout.spur else continue
     ink = inking.ink_of(spur.symbol) else panic("a spur asks something")
     for depth in 1..=spur.heights.most {
       if not tips.any(tip => (tip.side, tip.depth) == (spur.side, depth)) {

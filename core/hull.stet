@@ -26,17 +26,17 @@ pub data Spur { side: Side, symbol: u8, heights: Run, before: [Run; 2], after: [
 
 // What sets one pattern apart from the others that have its hull. `end_repeats` has the stretches
 // that the ends are in, which can only be built once.
-pub data Fitting { pattern_index: Size, middles: Runs, end_repeats: PackedRepeats, spur: Spur? }
+pub data Layout { pattern_index: Size, middles: Runs, end_repeats: PackedRepeats, spur: Spur? }
 
 pub data Hull {
   // By part index.
   symbols: [u8; 27],
   // By side: 1 if the drawing has that end, or else 0.
   ends: [Int; 6],
-  fittings: List<Fitting>,
+  layouts: List<Layout>,
 }
 
-pub fn Fitting.allows(self, middle: Bounds) -> Bool {
+pub fn Layout.allows(self, middle: Bounds) -> Bool {
   [0, 1, 2].all(axis => @middles[axis].allows(middle.length(axis)))
 }
 
@@ -48,7 +48,7 @@ pub fn hulls_of(patterns: [Pattern], inking: Inking) -> List<Hull>? {
     if not found.symbols.any(symbol => inking.is_block_symbol(symbol)) { return none }
     if edit hulls.first_where(other => (other.symbols, other.ends) == (found.symbols, found.ends))
         is some(same) {
-      same.fittings.extend(found.fittings)
+      same.layouts.extend(found.layouts)
     } else {
       hulls.push(found)
     }
@@ -151,14 +151,14 @@ fn plain_hull(pattern: Pattern, pattern_index: Size, body: Bounds, middle: Bound
     if body.has(cell) { symbols[part_index(parts)] = pattern.symbol_at(cell) }
   })
 
-  fitting = Fitting {
+  layout = Layout {
     pattern_index,
     middles: by_axis(axis => middles[axis]),
     end_repeats,
     spur: none,
   }
 
-  Hull { symbols, ends, fittings: [fitting] }
+  Hull { symbols, ends, layouts: [layout] }
 }
 
 // Returns the hull that's left without the outermost slices on a side, if those only have a spur.
@@ -194,7 +194,7 @@ fn hull_with_spur(pattern: Pattern, index: Size, whole: Bounds, side: Side) -> H
     track = pattern.tracks[across]
     before.push(try run.run_of(track, first, cell[across]))
     after.push(try run.run_of(track, cell[across] + 1, last + 1))
-    found.fittings[0].end_repeats |= (try run.run_of(
+    found.layouts[0].end_repeats |= (try run.run_of(
       track,
       cell[across],
       cell[across] + 1,
@@ -202,7 +202,7 @@ fn hull_with_spur(pattern: Pattern, index: Size, whole: Bounds, side: Side) -> H
   }
 
   (from, end) = if side & 1 == 1 { (base + 1, cell[axis] + 1) } else { (0, base) }
-  found.fittings[0].spur = Spur {
+  found.layouts[0].spur = Spur {
     side,
     symbol: pattern.symbol_at(cell),
     heights: try run.run_of(pattern.tracks[axis], from, end),

@@ -14,9 +14,9 @@ fn lengths(run: Run) -> (Int, Int) { (run.least, run.most) }
 test "a kiln has one hull, and its chimney is a spur that may be on any side" {
   [hull] = (hulls_in(kiln()) else []) else panic("it has one hull")
   expect hull.symbols == ("B".repeat(13) + "." + "B".repeat(13)).bytes and hull.ends == [1; 6]
-  expect hull.fittings.filter_map(fitting => fitting.spur?.side).sorted() == [0, 1, 2, 3, 4, 5]
+  expect hull.layouts.filter_map(layout => layout.spur?.side).sorted() == [0, 1, 2, 3, 4, 5]
 
-  upright = hull.fittings[0]
+  upright = hull.layouts[0]
   expect upright.middles.map(lengths) == [(1, 5), (1, 5), (1, 5)]
   spur = upright.spur else panic("it has a chimney")
   expect spur.side == 3 and lengths(spur.heights) == (1, 3) and lengths(spur.before[0]) == (0, 2)

@@ -7,7 +7,7 @@ import ./blueprint { Material }
 import ./catalog { BlueprintId, Catalog }
 import ./gauge { Gauge }
 import ./grid { Grid, Plane, tile_of }
-import ./hull { Fitting, Spur, part_index }
+import ./hull { Layout, Spur, part_index }
 import ./machines { Machines }
 import ./placement { Fit, Rank }
 import ./run { max_length }
@@ -44,10 +44,10 @@ pub fn Shell.reach(self, catalog: Catalog) -> Bounds? {
   gauge = @gauge(catalog)
   body = @body(gauge)
   var reach = body, is_allowed = false
-  for fitting in gauge.hull.fittings {
-    if not fitting.allows(@middle) { continue }
+  for layout in gauge.hull.layouts {
+    if not layout.allows(@middle) { continue }
     is_allowed = true
-    if fitting.spur is some(spur) {
+    if layout.spur is some(spur) {
       reach = reach.joined_with(body.grown(spur.side, spur.heights.most))
     }
   }
@@ -109,8 +109,8 @@ pub fn Shell.effect_of(self, catalog: Catalog, at: Vector, material: Material) -
     }
   }
 
-  if gauge.hull.fittings.any(
-    fitting => fitting.spur is some(spur) and blueprint.allows(drawing, spur.symbol, material)
+  if gauge.hull.layouts.any(
+    layout => layout.spur is some(spur) and blueprint.allows(drawing, spur.symbol, material)
   ) {
     :may_have_new_spur
   } else {
@@ -161,20 +161,20 @@ pub fn Shell.each_fit(
   rank = Rank { ..catalog.base_rank(@blueprint), block_count: @block_count(gauge), low: body.low }
   is_begun = @is_begun(catalog, grid, misfits)
   var limit = budget
-  for fitting in gauge.hull.fittings {
-    if misfits > limit or not fitting.allows(@middle) { continue }
+  for layout in gauge.hull.layouts {
+    if misfits > limit or not layout.allows(@middle) { continue }
     var bare = Fit {
-      rank: Rank { ..rank, pattern_index: fitting.pattern_index },
+      rank: Rank { ..rank, pattern_index: layout.pattern_index },
       bounds: body,
-      repeats: fitting.end_repeats,
+      repeats: layout.end_repeats,
     }
 
-    for axis, middle in fitting.middles {
-      if fitting.spur is some(spur) and spur.side / 2 != axis { continue }
+    for axis, middle in layout.middles {
+      if layout.spur is some(spur) and spur.side / 2 != axis { continue }
       bare.repeats |= middle.repeats_for(@middle.length(axis))
     }
 
-    if fitting.spur is some(spur) {
+    if layout.spur is some(spur) {
       face = Face {
         spur,
         bare,
