@@ -17,6 +17,11 @@ pub inline fn part_index(parts: Vector) -> Int { parts[0] + 3 * parts[1] + 9 * p
 
 pub inline fn parts_of(index: Int) -> Vector { [index % 3, index / 3 % 3, index / 9] }
 
+// Returns the parts that a position is in, if it's in the hull that has this middle.
+pub inline fn parts_around(middle: Bounds, at: Vector) -> Vector {
+  by_axis(axis => Int(at[axis] >= middle.low[axis]) + Int(at[axis] > middle.high[axis]))
+}
+
 // The axes that run along a face: its tiles' columns, and then their rows.
 pub fn axes_across(axis: AxisIndex) -> [AxisIndex; 2] { [column_axis(axis), row_axis(axis)] }
 
@@ -58,14 +63,14 @@ pub fn hulls_of(patterns: [Pattern], inking: Inking) -> List<Hull>? {
 }
 
 fn hull_of(pattern: Pattern, index: Size) -> Hull? {
-  whole = Bounds { low: [0; 3], high: by_axis(axis => pattern.tracks[axis].slice_count - 1) }
+  whole = pattern.all_slices()
   if middle_of(pattern, whole, (_, _, _) => true) is some(middle)
       and plain_hull(pattern, index, whole, middle) is some(found) {
     return found
   }
 
   for side in 0..6 {
-    if hull_with_spur(pattern, index, whole, side) is some(found) { return found }
+    if hull_with_spur(pattern, index, side) is some(found) { return found }
   }
 
   none
@@ -123,7 +128,7 @@ fn middle_slices(
 }
 
 // Whether a slice is always built exactly once.
-fn is_single(pattern: Pattern, axis: AxisIndex, slice: Int) -> Bool {
+pub fn is_single(pattern: Pattern, axis: AxisIndex, slice: Int) -> Bool {
   section = pattern.tracks[axis].section_of(slice) else return true
   (section.least, section.most) == (1, 1)
 }
@@ -161,9 +166,9 @@ fn plain_hull(pattern: Pattern, pattern_index: Size, body: Bounds, middle: Bound
   Hull { symbols, ends, layouts: [layout] }
 }
 
-// Returns the hull that's left without the outermost slices on a side, if those only have a spur.
-fn hull_with_spur(pattern: Pattern, index: Size, whole: Bounds, side: Side) -> Hull? {
-  axis = side / 2
+// If the outermost slices on a side only have a spur, returns the other slices and the spur's tip.
+pub fn body_under_spur(pattern: Pattern, side: Side) -> (Bounds, Vector)? {
+  (whole, axis) = (pattern.all_slices(), side / 2)
   tip = slice_of(whole, axis, if side & 1 == 1 { whole.high[axis] } else { 0 })
   var cells = List<Vector>()
   space.each_between(tip.low, tip.high, cell => {
@@ -180,6 +185,14 @@ fn hull_with_spur(pattern: Pattern, index: Size, whole: Bounds, side: Side) -> H
   if not 0 <= base <= whole.high[axis] { return none }
   var body = whole
   if side & 1 == 1 { body.high[axis] = base } else { body.low[axis] = base }
+  (body, cell)
+}
+
+// Returns the hull that's left without those slices.
+fn hull_with_spur(pattern: Pattern, index: Size, side: Side) -> Hull? {
+  (body, cell) = try body_under_spur(pattern, side)
+  axis = side / 2
+  base = if side & 1 == 1 { body.high[axis] } else { body.low[axis] }
 
   // The spur has to stand on an end, and over the middle.
   middle = try middle_of(pattern, body, (along, first, last) => {

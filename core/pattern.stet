@@ -1,6 +1,6 @@
 // A blueprint that's been turned to one orientation, so that its axes are the world's.
 import ./blueprint { Blueprint }
-import ./space { Axis, AxisIndex, Orientation, Vector, by_axis }
+import ./space { Axis, AxisIndex, Bounds, Orientation, Vector, by_axis }
 
 // One of the blueprint's stretches, after turning. `stretch` is its position in the blueprint's
 // list, and so in a list of repeats.
@@ -96,8 +96,28 @@ pub fn Pattern.largest_size(self) -> Vector {
   })
 }
 
+pub fn Pattern.all_slices(self) -> Bounds {
+  Bounds { low: [0; 3], high: by_axis(axis => @tracks[axis].slice_count - 1) }
+}
+
 pub fn Pattern.each_cell(self, visit: fn(Vector)) {
-  space.each_between([0, 0, 0], by_axis(axis => @tracks[axis].slice_count - 1), visit)
+  space.each_between([0, 0, 0], @all_slices().high, visit)
+}
+
+// Returns the same pattern with other symbols.
+pub fn Pattern.redrawn(self, symbol_for: fn(Vector) -> u8) -> Pattern {
+  var symbols = List<u8>()
+  @each_cell(cell => symbols.push(symbol_for(cell)))
+  Pattern { orientation: @orientation, tracks: @tracks, symbols }
+}
+
+// Returns the cell of the drawing that was turned to this one.
+pub fn Pattern.drawn_cell(self, cell: Vector) -> Vector {
+  by_axis(axis => {
+    direction = @orientation.direction_of(Axis.all[axis])
+    (slice, track) = (cell[Int(direction.axis)], @tracks[Int(direction.axis)])
+    if direction.sign > 0 { slice } else { track.slice_count - 1 - slice }
+  })
 }
 
 // Turns a blueprint to each orientation that it allows. One that looks the same as an earlier one
@@ -115,21 +135,9 @@ pub fn patterns_of(drawing: Blueprint) -> List<Pattern> {
 }
 
 fn turned(drawing: Blueprint, orientation: Orientation) -> Pattern {
-  size = blueprint.drawn_size(drawing)
   tracks = by_axis(axis => track_along(drawing, orientation, axis))
-
-  var symbols = List<u8>()
-  space.each_between([0, 0, 0], by_axis(axis => tracks[axis].slice_count - 1), cell => {
-    drawn = by_axis(axis => {
-      direction = orientation.direction_of(Axis.all[axis])
-      slice = cell[Int(direction.axis)]
-      if direction.sign > 0 { slice } else { size[axis] - 1 - slice }
-    })
-
-    symbols.push(blueprint.symbol_at(drawing, drawn))
-  })
-
-  Pattern { orientation, tracks, symbols }
+  blank = Pattern { orientation, tracks, symbols: [] }
+  blank.redrawn(cell => blueprint.symbol_at(drawing, blank.drawn_cell(cell)))
 }
 
 fn track_along(drawing: Blueprint, orientation: Orientation, world_axis: AxisIndex) -> Track {

@@ -29,9 +29,7 @@ fn Shell.body(self, gauge: Gauge) -> Bounds {
 }
 
 // Returns the parts that a position in the body is in.
-fn Shell.parts_at(self, at: Vector) -> Vector {
-  by_axis(axis => Int(at[axis] >= @middle.low[axis]) + Int(at[axis] > @middle.high[axis]))
-}
+fn Shell.parts_at(self, at: Vector) -> Vector { hull.parts_around(@middle, at) }
 
 fn Shell.some_block(self, gauge: Gauge) -> Vector {
   by_axis(
