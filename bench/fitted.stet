@@ -33,15 +33,17 @@ pub fn door_kiln() -> Blueprint { kiln_with("door kiln", [("BBDBB", "BBBBB")], 5
 
 pub fn window_kiln() -> Blueprint { kiln_with("window kiln", [("BBDBB", "BBGBB")], 5) }
 
-pub fn hut() -> Blueprint { kiln_with("hut", [("BB.BB", "BBBBB"), ("BB.BB", "BBGBB")], 4) }
+pub fn hut() -> Blueprint {
+  kiln_with("hut", [("BB.BB", "BBBBB"), ("BB.BB", "BBGBB")], 4)
+}
 
 // Returns the repeats that make one of those kilns a box of this size, with a chimney of one block.
 pub fn repeats_for(kiln: Blueprint, width: Int, height: Int) -> List<Int> {
   List.filled(4, (width - 3) / 2) + [height - (kiln.layers.size - 2), 1]
 }
 
-// Adds the stretches of one axis of a hull, whose middle is at most `longest`. Returns its number of
-// slices, and those that are always built once.
+// Adds the stretches of one axis of a hull, whose middle is at most `longest`. Returns its number
+// of slices, and those that are always built once.
 fn random_track(
   edit rng: Rng,
   edit stretches: List<Stretch>,
@@ -64,15 +66,20 @@ fn random_track(
   (next, fixed)
 }
 
-// A box or a frame with one to four fittings anywhere on it, which most often can slide. It may have
-// a chimney, and edges or a floor of their own. Its middle is at most `longest` blocks each way.
+// A box or a frame with one to four fittings anywhere on it, which most often can slide. It may
+// have a chimney, and edges or a floor of their own. Its middle is at most `longest` blocks each
+// way.
 pub fn random_hull(edit rng: Rng, longest: Int) -> Blueprint {
   var stretches = List<Stretch>()
   is_flat = rng.below(4) == 0
   (width, xs) = random_track(edit rng, edit stretches, :x, longest)
   (height, ys) = random_track(edit rng, edit stretches, :y, longest)
-  (depth, zs): (Int, List<Int>) =
-    if is_flat { (1, [0]) } else { random_track(edit rng, edit stretches, :z, longest) }
+  (depth, zs): (Int, List<Int>) = if is_flat {
+    (1, [0])
+  } else {
+    random_track(edit rng, edit stretches, :z, longest)
+  }
+
   var odd = Map<[Int; 3], u8>()
   count = 1 + rng.below(4)
   while odd.size < count {
@@ -132,7 +139,8 @@ pub fn blocks_of(blueprint: Blueprint, repeats: [Int]) -> List<Block> {
 
 fn built_slices(blueprint: Blueprint, repeats: [Int], axis: Axis, drawn: Int) -> List<Int> {
   List.filled_by(drawn, slice => slice).flat_map(slice => {
-    stretch = blueprint.stretches.find_where(stretch => stretch.axis == axis and stretch.at == slice)
+    stretch =
+      blueprint.stretches.find_where(stretch => stretch.axis == axis and stretch.at == slice)
     List.filled(if stretch is some(index) { repeats[index] } else { 1 }, slice)
   })
 }

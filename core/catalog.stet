@@ -1,9 +1,10 @@
 // The registered blueprints, with what's been worked out from each of them ahead of time.
 import ./blueprint { Blueprint, Flaw, Material }
+import ./fitout
 import ./gauge { Gauge }
 import ./grid { Grid, Plane, Planes, air_plane }
 import ./horizon { Floors }
-import ./hull
+import ./hull { Hull }
 import ./inks { Inking, Inks }
 import ./looks { Looks }
 import ./pattern { Pattern }
@@ -24,9 +25,19 @@ pub type Method =
   | growing(Growing)
 
 // There are looks for each gauge.
-pub data Hulls { gauges: List<Gauge>, looks: List<Looks>, floors: Floors, tip_floor: Int }
+pub data Hulls {
+  gauges: List<Gauge>,
+  looks: List<Looks>,
+  floors: Floors,
+  tip_floor: Int,
+  most_fittings: Int,
+}
 
-pub data Growing { routes: List<Route>, sieve: Sieve }
+// A hull with fittings is quick enough to find by growing, but its near misses aren't. They're
+// looked for by the hulls in `fitted`.
+pub data Growing { routes: List<Route>, sieve: Sieve, fitted: Fitted? }
+
+pub data Fitted { shape: Hulls, inks: Inks }
 
 pub data Entry {
   drawing: Blueprint,
@@ -48,8 +59,20 @@ pub inline fn Entry.plane_of(self, symbol: u8) -> Plane { @planes[@key_indexes[s
 
 pub inline fn Entry.is_solid(self) -> Bool { @method is :solid(_, _) }
 
-pub fn Entry.inks(self) -> Inks? {
-  if @method is :solid(_, inks) | :small(_, inks) | :hulls(_, inks) { inks } else { none }
+// Returns the hulls that a search for near misses uses, if it uses any.
+pub inline fn Entry.hulls(self) -> read Hulls? {
+  match @method {
+    :hulls(shape, _) => shape.value
+    :growing(growing) => (try growing.fitted).shape
+    :solid(_, _) | :small(_, _) => none
+  }
+}
+
+pub inline fn Entry.inks(self) -> Inks? {
+  match @method {
+    :solid(_, inks) | :small(_, inks) | :hulls(_, inks) => inks
+    :growing(growing) => growing.fitted?.inks
+  }
 }
 
 pub type Materials = Set<Material>
@@ -112,7 +135,7 @@ fn Catalog.entry_for(edit self, take drawing: Blueprint, may_be_quick: Bool) -> 
   } else if twin?.method is some(:hulls(shape, _)) and inked is some((inks, _)) {
     Method.hulls(shape, inks)
   } else {
-    method_for(drawing, patterns.value, inked, edit @planes)
+    method_for(drawing, patterns.value, inked, may_be_quick, edit @planes)
   }
 
   var presence: u64 = 0, largest_sizes = List<Vector>()
@@ -145,23 +168,32 @@ fn method_for(
   drawing: Blueprint,
   patterns: [Pattern],
   inked: (Inks, Inking)?,
+  may_be_quick: Bool,
   edit planes: Planes,
 ) -> Method {
   if inked is some((inks, inking)) {
     if small.small_of(patterns, inking) is some(shape) { return :small(Frozen.of(shape), inks) }
     if solid.solid_of(drawing, patterns, edit planes) is some(shape) { return :solid(shape, inks) }
     if hull.hulls_of(patterns, inking) is some(hulls) {
-      gauges = hulls.map(found => gauge.gauge_for(found, inking))
-      (floors, tip_floor) = (horizon.floors_for(gauges), horizon.tip_floor(gauges))
-      return :hulls(
-        Frozen.of(Hulls { gauges, looks: gauges.map(Looks.new), floors, tip_floor }),
-        inks,
-      )
+      return :hulls(Frozen.of(tables_for(hulls, inking)), inks)
     }
   }
 
+  var fitted: Fitted? = none
+  if may_be_quick
+      and fitout.hulls_of(drawing, patterns, edit planes) is some((hulls, inks, inking)) {
+    fitted = Fitted { shape: tables_for(hulls, inking), inks }
+  }
+
   routes = route.routes_for(drawing, patterns, edit planes)
-  :growing(Growing { sieve: Sieve.new(drawing, routes), routes })
+  :growing(Growing { sieve: Sieve.new(drawing, routes), routes, fitted })
+}
+
+fn tables_for(hulls: [Hull], inking: Inking) -> Hulls {
+  gauges = hulls.map(found => gauge.gauge_for(found, inking))
+  (floors, tip_floor) = (horizon.floors_for(gauges), horizon.tip_floor(gauges))
+  most_fittings = gauges.map(each => each.most_fittings).max() else panic("there's a hull")
+  Hulls { gauges, looks: gauges.map(Looks.new), floors, tip_floor, most_fittings }
 }
 
 // The materials that some cell of a drawing allows.

@@ -25,9 +25,13 @@ pub inline fn Closest.may_want(self, misfits: Int, block_count: Int) -> Bool {
   0 < misfits <= @limit and (misfits < @limit or block_count >= (@best?.rank.block_count else 0))
 }
 
+// Whether a fit with this many misfits is within the limit, and closer than the best so far.
+pub inline fn Closest.would_take(self, fit: Fit, misfits: Int) -> Bool {
+  misfits < @limit or (misfits == @limit and not (@best is some(other) and not fit.beats(other)))
+}
+
 pub fn Closest.offer(edit self, scene: Scene, fit: Fit, misfits: Int) {
-  if not 0 < misfits <= @limit { return }
-  if misfits == @limit and @best is some(other) and not fit.beats(other) { return }
+  if misfits == 0 or not @would_take(fit, misfits) { return }
   if is_available(scene, fit) and is_begun(scene, fit, misfits) { (@best, @limit) = (fit, misfits) }
 }
 

@@ -43,6 +43,10 @@ pub data Gauge {
   least: Vector,
   most: Vector,
   longest_spur: Int,
+  // The rest of this describes the bare hull, so a placement may have this many fewer misfits.
+  most_fittings: Int,
+  // The parts that a placement may ask something of.
+  asked: Seeds,
   // An axis on which the hull is only one block thick.
   flat_axis: AxisIndex? = none,
   // By axis, by the seed's parts on the columns' axis and then on the rows'.
@@ -66,6 +70,10 @@ pub inline fn Gauge.has_block_in(self, parts: Vector) -> Bool {
   ink != no_ink and @is_block[ink]
 }
 
+pub inline fn Gauge.may_ask_of(self, parts: Vector) -> Bool {
+  (@asked >> part_index(parts)) & 1 == 1
+}
+
 pub fn gauge_for(take shape: Hull, inking: Inking) -> Gauge {
   var inks = [u8(no_ink); 27]
   for index, symbol in shape.symbols { inks[index] = u8(inking.ink_of(symbol) else no_ink) }
@@ -78,6 +86,14 @@ pub fn gauge_for(take shape: Hull, inking: Inking) -> Gauge {
     }
   }
 
+  var most_fittings = 0, asked: Seeds = 0
+  for index, ink in inks { asked |= u32(ink != no_ink) << index }
+  for layout in shape.layouts {
+    fittings = (layout.fitout else continue).value.fittings
+    most_fittings = max(most_fittings, fittings.size)
+    for fitting in fittings { asked |= u32(1) << part_index(fitting.parts) }
+  }
+
   var gauge = Gauge {
     hull: shape,
     inks,
@@ -85,6 +101,8 @@ pub fn gauge_for(take shape: Hull, inking: Inking) -> Gauge {
     least,
     most,
     longest_spur,
+    most_fittings,
+    asked,
     stencils: [],
     tips: [],
   }

@@ -1,7 +1,7 @@
 import ./blueprint { Blueprint }
 import ./catalog { Catalog }
 
-pub type SearchKind = small | solid | hull | growing
+pub type SearchKind = small | solid | hull | fitted | growing
 
 // Returns the search that a blueprint gets.
 pub fn search_for(drawing: Blueprint) -> SearchKind {
@@ -11,6 +11,6 @@ pub fn search_for(drawing: Blueprint) -> SearchKind {
     :small(_, _) => :small
     :solid(_, _) => :solid
     :hulls(_, _) => :hull
-    :growing(_) => :growing
+    :growing(growing) => if growing.fitted is none { :growing } else { :fitted }
   }
 }

@@ -4,6 +4,7 @@
 // Along each axis a hull has a low end, a middle that stretches, and a high end. An end that the
 // drawing doesn't have counts as a slice that asks nothing, and lies outside the placement.
 import ./blueprint { ignored_symbol }
+import ./fitout { Fitout }
 import ./grid { column_axis, row_axis }
 import ./inks { Inking }
 import ./pattern { Pattern }
@@ -26,12 +27,27 @@ pub inline fn parts_around(middle: Bounds, at: Vector) -> Vector {
 pub fn axes_across(axis: AxisIndex) -> [AxisIndex; 2] { [column_axis(axis), row_axis(axis)] }
 
 // A column of one symbol that stands on the middle of a face, as a chimney does. On each axis
-// across it, some of the middle lies `before` it and some `after`.
-pub data Spur { side: Side, symbol: u8, heights: Run, before: [Run; 2], after: [Run; 2] }
+// across it, some of the middle lies `before` it and some `after`. `foot` is the pattern's cell
+// that it stands on.
+pub data Spur {
+  side: Side,
+  foot: Vector,
+  symbol: u8,
+  heights: Run,
+  before: [Run; 2],
+  after: [Run; 2],
+}
 
 // What sets one pattern apart from the others that have its hull. `end_repeats` has the stretches
 // that the ends are in, which can only be built once.
-pub data Layout { pattern_index: Size, middles: Runs, end_repeats: PackedRepeats, spur: Spur? }
+pub data Layout {
+  pattern_index: Size,
+  middles: Runs,
+  middle_slices: Bounds,
+  end_repeats: PackedRepeats,
+  spur: Spur?,
+  fitout: Box<Fitout>? = none,
+}
 
 pub data Hull {
   // By part index.
@@ -48,8 +64,14 @@ pub fn Layout.allows(self, middle: Bounds) -> Bool {
 // Groups the patterns by their hulls. Returns none unless each has one, with a block in it.
 pub fn hulls_of(patterns: [Pattern], inking: Inking) -> List<Hull>? {
   var hulls = List<Hull>()
-  for index, pattern in patterns {
-    found = try hull_of(pattern, index)
+  for index, pattern in patterns { hulls.push(try hull_of(pattern, index)) }
+  grouped(hulls, inking)
+}
+
+// Merges the hulls that are alike. Returns none unless each has a block in it.
+pub fn grouped(all: [Hull], inking: Inking) -> List<Hull>? {
+  var hulls = List<Hull>()
+  for found in all {
     if not found.symbols.any(symbol => inking.is_block_symbol(symbol)) { return none }
     if edit hulls.first_where(other => (other.symbols, other.ends) == (found.symbols, found.ends))
         is some(same) {
@@ -62,7 +84,7 @@ pub fn hulls_of(patterns: [Pattern], inking: Inking) -> List<Hull>? {
   hulls
 }
 
-fn hull_of(pattern: Pattern, index: Size) -> Hull? {
+pub fn hull_of(pattern: Pattern, index: Size) -> Hull? {
   whole = pattern.all_slices()
   if middle_of(pattern, whole, (_, _, _) => true) is some(middle)
       and plain_hull(pattern, index, whole, middle) is some(found) {
@@ -159,6 +181,7 @@ fn plain_hull(pattern: Pattern, pattern_index: Size, body: Bounds, middle: Bound
   layout = Layout {
     pattern_index,
     middles: by_axis(axis => middles[axis]),
+    middle_slices: middle,
     end_repeats,
     spur: none,
   }
@@ -217,6 +240,7 @@ fn hull_with_spur(pattern: Pattern, index: Size, side: Side) -> Hull? {
   (from, end) = if side & 1 == 1 { (base + 1, cell[axis] + 1) } else { (0, base) }
   found.layouts[0].spur = Spur {
     side,
+    foot: by_axis(along => if along == axis { base } else { cell[along] }),
     symbol: pattern.symbol_at(cell),
     heights: try run.run_of(pattern.tracks[axis], from, end),
     before: [before[0], before[1]],

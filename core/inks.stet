@@ -28,10 +28,23 @@ pub fn Inking.is_block_symbol(self, symbol: u8) -> Bool {
 
 // Returns none if the drawing uses too many sets.
 pub fn inks_of(drawing: Blueprint, edit planes: Planes) -> (Inks, Inking)? {
+  inks_among(
+    drawing,
+    symbol => drawing.layers.any(layer => layer.any(row => row.bytes.has(symbol))),
+    edit planes,
+  )
+}
+
+// The same for just some of its symbols.
+pub fn inks_among(
+  drawing: Blueprint,
+  is_used: fn(u8) -> Bool,
+  edit planes: Planes,
+) -> (Inks, Inking)? {
   var inks = Inks { planes: [air_plane; max_inks], count: 1, presence: 0 }
   var inking = Inking { by_symbol: [(blueprint.air_symbol, 0)], is_block: [false; max_inks] }
   for key in drawing.legend {
-    if not drawing.layers.any(layer => layer.any(row => row.bytes.has(key.symbol))) { continue }
+    if not is_used(key.symbol) { continue }
     plane = planes.plane_for(key.any_of)
     ink = try Ink.of(inks.planes[..inks.count].find(plane) else inks.count)
     inks.planes[ink] = plane

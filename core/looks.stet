@@ -85,7 +85,7 @@ fn looks_within(gauge: Gauge, reach: Vector, bit_at: fn(Vector) -> u64) -> List<
   space.each_between([0; 3], by_axis(axis => ways[axis].size - 1), choice => {
     [x, y, z] = by_axis(axis => ways[axis][choice[axis]])
     seed = part_index([x.0, y.0, z.0])
-    if gauge.inks[seed] == no_ink { return }
+    if not gauge.may_ask_of([x.0, y.0, z.0]) { return }
 
     var by_ink = [u64(0); max_inks]
     for index, ink in gauge.inks {

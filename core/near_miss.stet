@@ -35,9 +35,7 @@ pub fn of_blueprint(scene: Scene, id: BlueprintId, at: Vector, max_changes: Size
 
   if is_taken(scene, id, at) { return none }
   var survey = Survey.new(scene.grid, scene.grid.view(at), at)
-  if scene.catalog.entries[id].method is :solid(_, inks) | :small(_, inks) | :hulls(_, inks) {
-    survey.load(scene.grid, inks)
-  }
+  if scene.catalog.entries[id].inks() is some(inks) { survey.load(scene.grid, inks) }
 
   search_for(scene, survey, id, max_changes)
 }
@@ -126,7 +124,11 @@ fn closest_within(
       },
     )
     :hulls(shape, inks) => near_hull.search(scene, survey, id, shape.value, inks, edit found)
-    :growing(growing) => return closest_by_growing(scene, id, growing, survey.at, budget, footholds)
+    :growing(growing) => {
+      fitted = growing.fitted
+        else return closest_by_growing(scene, id, growing, survey.at, budget, footholds)
+      near_hull.search(scene, survey, id, fitted.shape, fitted.inks, edit found)
+    }
   }
 
   (try found.best).placement(scene.catalog)

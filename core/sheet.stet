@@ -137,7 +137,9 @@ inline fn Sheet.search(self, budget: Int, visit: fn(Bounds, Int) -> Int) {
           wrong.count_ones()
         },
         (up, low, misfits) => {
-          if @inks[part_between(up, low)][part_between(left, right)] == no_ink { return limit }
+          var parts = [1; 3]
+          (parts[down], parts[across]) = (part_between(up, low), part_between(left, right))
+          if not @gauge.may_ask_of(parts) { return limit }
           (middle.low[down], middle.high[down]) = (@at[down] - up + 1, @at[down] + low - 1)
           limit = visit(middle, misfits)
           limit

@@ -9,19 +9,19 @@ import ./gauge { Gauge }
 import ./grid { Grid, Plane, tile_of }
 import ./hull { Layout, Spur, part_index }
 import ./machines { Machines }
-import ./placement { Fit, Rank }
+import ./placement { Fit, Placement, Rank }
 import ./run { max_length }
 import ./space { Bounds, Vector, by_axis, each_bit, outward }
 
 pub data Shell { blueprint: BlueprintId, hull_index: Size, middle: Bounds }
 
-fn Shell.gauge(self, catalog: Catalog) -> read Gauge {
-  :hulls(shape, _) = catalog.entries[@blueprint].method else panic("only hulls have shells")
-  shape.value.gauges[@hull_index]
+pub fn Shell.gauge(self, catalog: Catalog) -> read Gauge {
+  shape = catalog.entries[@blueprint].hulls() else panic("only hulls have shells")
+  shape.gauges[@hull_index]
 }
 
 // The box of the hull, without a spur.
-fn Shell.body(self, gauge: Gauge) -> Bounds {
+pub fn Shell.body(self, gauge: Gauge) -> Bounds {
   Bounds {
     low: by_axis(axis => @middle.low[axis] - gauge.hull.ends[axis * 2]),
     high: by_axis(axis => @middle.high[axis] + gauge.hull.ends[axis * 2 + 1]),
@@ -29,7 +29,7 @@ fn Shell.body(self, gauge: Gauge) -> Bounds {
 }
 
 // Returns the parts that a position in the body is in.
-fn Shell.parts_at(self, at: Vector) -> Vector { hull.parts_around(@middle, at) }
+pub fn Shell.parts_at(self, at: Vector) -> Vector { hull.parts_around(@middle, at) }
 
 fn Shell.some_block(self, gauge: Gauge) -> Vector {
   by_axis(
@@ -69,28 +69,48 @@ pub fn Shell.best_match(self, catalog: Catalog, grid: Grid, machines: Machines) 
   best
 }
 
-// Whether one of the hull's blocks belongs to a machine that has the same blueprint, or is sure to
-// outrank all the placements. None of them is a near miss then, wherever its spur is.
+// Whether machines that have the same blueprint, or are sure to outrank all the placements, have
+// more of the hull's blocks than fittings could replace. None of them is a near miss then.
 pub fn Shell.is_blocked(self, catalog: Catalog, machines: Machines) -> Bool {
   gauge = @gauge(catalog)
-  body = @body(gauge)
-  var found = false
-  machines.each_meeting(body, (_, machine) => {
-    if found or (machine.blueprint != @blueprint and @may_outrank(catalog, machine.rank())) {
+  var spare = gauge.most_fittings
+  machines.each_meeting(@body(gauge), (_, machine) => {
+    if spare < 0 or (machine.blueprint != @blueprint and @may_outrank(catalog, machine.rank())) {
       return
     }
 
-    found = body.common_with(machine.bounds())
-      .any(at => gauge.has_block_in(@parts_at(at)) and machine.has_block_at(catalog, at))
+    @each_block_of(catalog, machine, _ => {
+      spare -= 1
+      spare >= 0
+    })
   })
 
-  found
+  spare < 0
+}
+
+// Visits the hull's blocks that a machine has, for as long as `visit` returns true.
+pub inline fn Shell.each_block_of(
+  self,
+  catalog: Catalog,
+  machine: Placement,
+  visit: fn(Vector) -> Bool,
+) {
+  gauge = @gauge(catalog)
+  _ = @body(gauge)
+    .common_with(machine.bounds())
+    .any(
+      at => gauge.has_block_in(@parts_at(at))
+        and machine.has_block_at(catalog, at)
+        and not visit(at)
+    )
 }
 
 fn Shell.may_outrank(self, catalog: Catalog, other: Rank) -> Bool {
   gauge = @gauge(catalog)
-  (catalog.blueprint(@blueprint).priority, @block_count(gauge) + gauge.longest_spur)
-    >= (other.priority, other.block_count)
+  (
+    catalog.blueprint(@blueprint).priority,
+    @block_count(gauge) + gauge.longest_spur + gauge.most_fittings,
+  ) >= (other.priority, other.block_count)
 }
 
 // What a new material within a shell's reach does to it.
@@ -116,7 +136,7 @@ pub fn Shell.effect_of(self, catalog: Catalog, at: Vector, material: Material) -
   }
 }
 
-fn Shell.block_count(self, gauge: Gauge) -> Int {
+pub fn Shell.block_count(self, gauge: Gauge) -> Int {
   (width, height, depth) = (@middle.length(0), @middle.length(1), @middle.length(2))
   var count = 0
   for stretched, parts in gauge.block_parts {
@@ -128,7 +148,7 @@ fn Shell.block_count(self, gauge: Gauge) -> Int {
 }
 
 // Whether one of the hull's blocks is there, given that it has this many misfits.
-fn Shell.is_begun(self, catalog: Catalog, grid: Grid, misfits: Int) -> Bool {
+pub fn Shell.is_begun(self, catalog: Catalog, grid: Grid, misfits: Int) -> Bool {
   (entry, gauge) = (catalog.entries[@blueprint], @gauge(catalog))
   var found = misfits < @block_count(gauge)
   for plane in entry.planes {

@@ -145,6 +145,11 @@ pub inline fn Bounds.grown(self, side: Side, by: Int) -> Bounds {
   }
 }
 
+// Moves the whole box toward one side.
+pub inline fn Bounds.shifted(self, side: Side, by: Int) -> Bounds {
+  @grown(side, by).grown(side ^ 1, -by)
+}
+
 // Returns the smallest box that has both.
 pub inline fn Bounds.joined_with(self, other: Bounds) -> Bounds {
   Bounds {

@@ -42,7 +42,8 @@ test "no near miss needs a block beyond the world's edge" {
     (flat("rail", ["BBB"]), :small),
     (flat("rail", ["BBBBB"]), :solid),
     (flat("rail", ["BBBBI"]), :hull),
-    (flat("rail", ["BIBIBI"]), :growing),
+    (flat("rail", ["BIBIBI"]), :fitted),
+    (flat("rail", ["BIBIBIBIBIBIBI"]), :growing),
   )
   expect search_for(blueprint) == search
 
@@ -53,7 +54,7 @@ test "no near miss needs a block beyond the world's edge" {
     _ = world.set(inside(side, depth), if symbol == 'B' { brick } else { iron })
   }
 
-  for miss in world.near_misses(inside(side, 0), 6) {
+  for miss in world.near_misses(inside(side, 0), row.size) {
     for change in miss.changes { _ = world.set(change.at, change.any_of[0]) }
   }
 

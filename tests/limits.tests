@@ -91,11 +91,12 @@ test "4 blocks each way, and 5" (seed: u32) {
       :small,
     ),
     ([["ab.c", "c  a"]], :small),
-    ([["ab.ca", "c   a"]], :growing),
+    ([["ab.ca", "c   a"]], :fitted),
+    ([["ab.ca", "c b.a", "b. cb"]], :growing),
     ([["a"], ["b"], ["."], ["c"]], :small),
-    ([["a"], ["b"], ["."], ["c"], ["a"]], :growing),
+    ([["a"], ["b"], ["."], ["c"], ["a"]], :fitted),
     ([["a", "b", ".", "c"]], :small),
-    ([["a", "b", ".", "c", " "]], :growing),
+    ([["a", "b", ".", "c", " "]], :fitted),
     ([["aaaa", "aaaa"]], :small),
     ([["aaaaa", "aaaaa"]], :solid),
     ([["aaaa", "b..b", "aaaa"]], :small),
@@ -143,7 +144,8 @@ test "a spur on a body of two slices, and of one" (seed: u32) {
     ([["aaa"], ["bbb"], [" c "]], :hull),
     ([["aaa"], ["aaa"], [" c "]], :hull),
     ([["ab"], ["b."], ["ab"], [" c"]], :hull),
-    ([["aaaaa"], ["  c  "]], :growing),
+    ([["aaaaa"], ["  c  "]], :fitted),
+    ([["aaaaaaaaaaa"], ["     c     "]], :growing),
   )
   check_limit(drawn(layers, [up_to(3, layers.size - 1, :y)]), search, seed)
 }
@@ -171,5 +173,33 @@ test "three sets of materials, and four" (seed: u32) {
   (last, is_quick) = each(("A", true), ("_", true), ("d", false), ("o", false))
   (stretches, quick): (List<Stretch>, SearchKind) = each(([], :small), ([up_to(3, 1)], :hull))
   blueprint = drawn([["abc", "c.{last}"]], stretches)
-  check_limit(blueprint, if is_quick { quick } else { :growing }, seed)
+  check_limit(blueprint, if is_quick { quick } else { :fitted }, seed)
+}
+
+test "three sets of materials beside the fittings', and four" (seed: u32) {
+  set_time_limit(120s)
+  (last, search) = each<(Str, SearchKind)>(("A", :fitted), ("d", :growing), ("o", :growing))
+  blueprint = drawn([["aada", "b..{last}", "ccoc"]], [up_to(2, 1), up_to(2, 1, :z)])
+  check_limit(blueprint, search, seed)
+}
+
+test "four fittings, and five" (seed: u32) {
+  set_time_limit(120s)
+  (fifth, search) = each<(Str, SearchKind)>(("a", :fitted), ("c", :growing))
+  blueprint = drawn([["aabcaa", "a....a", "aad.{fifth}a"]], [up_to(3, 1)])
+  check_limit(blueprint, search, seed)
+}
+
+test "a fitting that's built once or left out, and one that's repeated" (seed: u32) {
+  set_time_limit(120s)
+  most = each(1, 2)
+  blueprint = drawn([["aacaa", "a...a", "aaaaa"]], [up_to(most, 2), up_to(2, 1)])
+  check_limit(blueprint, if most == 1 { :fitted } else { :growing }, seed)
+}
+
+test "a hull with a fitting of 24 blocks, and of 25" (seed: u32) {
+  set_time_limit(120s)
+  length = each(24, 25)
+  blueprint = drawn([["aacaa", "a...a", "aa.aa"]], [up_to(length - 5, 1), up_to(2, 3)])
+  check_limit(blueprint, if length == 24 { :fitted } else { :growing }, seed)
 }

@@ -62,7 +62,10 @@ test "a kiln that only outranks a machine by its chimney is a near miss" {
 }
 
 test "a near miss's only block may be at its far end" {
-  (row, gap) = (each("BBBBBBBBBBBBBBBBBB", "BBBBBBBBBBBBBBBBBI", "BIBIBIBIBIBIBIBIBI"), each(0, 1))
+  (row, gap) = (
+    each("BBBBBBBBBBBBBBBBBB", "BBBBBBBBBBBBBBBBBI", "BBBBIBBBBBBBBBBBBI", "BIBIBIBIBIBIBIBIBI"),
+    each(0, 1),
+  )
   var world = world_of([flat("rail", [row])])
   _ = world.set(Point(0, (17 + gap) * each(-1, 1), 0), brick)
   expect world.near_misses(corner, 1 << 56).map(miss => miss.changes.size)

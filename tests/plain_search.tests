@@ -196,6 +196,7 @@ test "hulls with fittings get the same answers" (seed: u32) {
   set_time_limit(120s)
   var rng = random.new(seed)
   blueprints = [fitted.random_hull(edit rng, 6)]
+  expect search_for(blueprints[0]) != :growing
   var twins = twins_of(blueprints)
   play(edit twins, blueprints, edit rng)
 }

@@ -1,0 +1,252 @@
+// Finds the best places for the fittings and the spur of a shell that a search has found.
+//
+// There can be millions of ways to place them. So this settles one gap at a time, and gives up as
+// soon as it would lose even with each of them in the best place that it has left.
+import ./atlas { address_of }
+import ./closest { Closest, Scene }
+import ./fitout { Fitout, Fitting, Spacing }
+import ./gauge { Gauge, no_ink }
+import ./grid { air_plane, column_axis, row_axis, tile_of }
+import ./hull { Layout, part_index }
+import ./placement { Fit, Placement, Rank }
+import ./shell { Shell }
+import ./space { AxisIndex, Bounds, Side, Vector, by_axis, each_bit, outward }
+import ./survey { Survey }
+import ./views { View }
+
+// More misfits than any hull has.
+const out_of_the_question = 1 << 58
+
+// A shell whose bare hull has this many misfits, and what's the same for all of its layouts.
+data Site {
+  scene: Scene,
+  view: View,
+  shell: Shell,
+  misfits: Int,
+  is_begun: Bool,
+  // The block in question, if the bare hull asks nothing of it.
+  loose_cell: Vector?,
+}
+
+// Offers the placements of a shell that ask something of the survey's center. Its bare hull has
+// `misfits` of them.
+pub simd fn offer_all(
+  scene: Scene,
+  survey: Survey,
+  shell: Shell,
+  misfits: Int,
+  edit closest: Closest,
+) {
+  gauge = shell.gauge(scene.catalog)
+  body = shell.body(gauge)
+  is_asked = body.has(survey.at) and gauge.inks[part_index(shell.parts_at(survey.at))] != no_ink
+  site = Site {
+    scene,
+    view: survey.view,
+    shell,
+    misfits,
+    is_begun: shell.is_begun(scene.catalog, scene.grid, misfits),
+    loose_cell: if is_asked { none } else { survey.at },
+  }
+
+  rank = Rank { ..scene.catalog.base_rank(shell.blueprint), block_count: shell.block_count(gauge) }
+  for layout in gauge.hull.layouts {
+    if not layout.allows(shell.middle) { continue }
+    (side, tallest) = (layout.spur?.side else 0, layout.spur?.heights.most else 0)
+    if not is_asked and not body.grown(side, tallest).has(survey.at) { continue }
+    site.offer_layout(layout, body, rank, edit closest)
+  }
+}
+
+inline fn Site.offer_layout(self, layout: Layout, body: Bounds, rank: Rank, edit closest: Closest) {
+  fitout = (layout.fitout else panic("each layout of this hull has one")).value
+  lengths = by_axis(axis => @shell.middle.length(axis) - layout.middles[axis].least)
+  (x, y, z) =
+    (fitout.spacings[0][lengths[0]], fitout.spacings[1][lengths[1]], fitout.spacings[2][lengths[2]])
+
+  // Most layouts are ruled out here, before their rank is worked out.
+  var least = @misfits - fitout.fittings.size
+  for fitting in fitout.fittings {
+    least += 1 + @best_in(@room_of(fitting, x, y, z), fitting, none).change
+    if least > closest.limit { return }
+  }
+
+  side = layout.spur?.side else 0
+  for height in 0..=(layout.spur?.heights.most else 0) {
+    if height > 0 and fitout.spur is some(spur) {
+      least += @best_in(@room_of(spur, x, y, z).shifted(side, height), spur, none).change
+      if least > closest.limit { return }
+    }
+
+    if height < (layout.spur?.heights.least else 0) { continue }
+    bounds = body.grown(side, height)
+    spur_blocks = if fitout.spur is some(spur) and spur.is_block() { height } else { 0 }
+    fit = Fit {
+      rank: Rank {
+        ..rank,
+        block_count: rank.block_count + fitout.extra_blocks + spur_blocks,
+        low: bounds.low,
+        pattern_index: layout.pattern_index,
+      },
+      bounds,
+      repeats: layout.end_repeats
+        | fitout.post_repeats
+        | (layout.spur?.heights.repeats_for(height) else 0),
+    }
+
+    if closest.would_take(fit, least) and space.whole_world.contains(bounds) {
+      @try_out(fitout, fit, side, height, [x, y, z], edit closest)
+    }
+  }
+}
+
+// Returns the positions that a fitting may still be at.
+inline fn Site.room_of(self, fitting: Fitting, x: Spacing, y: Spacing, z: Spacing) -> Bounds {
+  (start, [i, j, k]) = (@shell.middle.low, fitting.posts)
+  Bounds {
+    low: [start[0] + x.first[i], start[1] + y.first[j], start[2] + z.first[k]],
+    high: [start[0] + x.last[i], start[1] + y.last[j], start[2] + z.last[k]],
+  }
+}
+
+// The least that a fitting adds to the misfits anywhere in a room, and whether it's right anywhere.
+data Best { change: Int, may_be_right: Bool }
+
+// If there's a `rank`, this passes over the blocks that a placement of that rank can't have.
+inline fn Site.best_in(self, room: Bounds, fitting: Fitting, rank: Rank?) -> Best {
+  grid = @scene.grid
+  axis: AxisIndex = if room.length(1) == 1 { 1 } else if room.length(0) == 1 { 0 } else { 2 }
+  var open: u64 = 0, right: u64 = 0, better: u64 = 0, no_worse: u64 = 0
+  atlas.each_chunk(room, position => {
+    chunk = grid.chunk_in(@view, address_of(position))
+    face = tile_of(room, position, axis)
+    for slice in max(room.low[axis], position[axis] * 8)..=min(
+      room.high[axis],
+      position[axis] * 8 + 7,
+    ) {
+      var places = face
+      if rank is some(own) {
+        each_bit(face & grid.misfits(chunk, air_plane, axis, slice), bit => {
+          var at = [slice; 3]
+          at[column_axis(axis)] = position[column_axis(axis)] * 8 + (bit & 7)
+          at[row_axis(axis)] = position[row_axis(axis)] * 8 + (bit >> 3)
+          owner = @scene.machines.owner_of(@scene.catalog, at)
+          if owner is some(machine) and keeps_blocks_from(machine.placement, own) {
+            places ^= u64(1) << bit
+          }
+        })
+      }
+
+      fits = places & ~grid.misfits(chunk, fitting.plane, axis, slice)
+      unmet = if fitting.wall is some(wall) {
+        places & grid.misfits(chunk, wall, axis, slice)
+      } else {
+        0
+      }
+
+      open |= places
+      right |= fits
+      better |= fits & unmet
+      no_worse |= fits | unmet
+    }
+  })
+
+  Best {
+    change: if open == 0 { out_of_the_question } else { Int(no_worse == 0) - Int(better != 0) },
+    may_be_right: right != 0,
+  }
+}
+
+fn keeps_blocks_from(machine: Placement, rank: Rank) -> Bool {
+  machine.blueprint == rank.blueprint or machine.rank().outranks(rank)
+}
+
+// The placements of one layout whose spur is `height` high. They only differ from `fit` in the
+// repeats of their gaps.
+data Trial {
+  site: read Site,
+  fitout: read Fitout,
+  fit: Fit,
+  side: Side,
+  height: Int,
+  // Whether a machine that would keep its blocks is in the box, and those that it has of the hull.
+  is_crowded: Bool,
+  taken: List<Vector>,
+}
+
+fn Site.try_out(
+  self,
+  fitout: Fitout,
+  fit: Fit,
+  side: Side,
+  height: Int,
+  take spacings: [Spacing; 3],
+  edit closest: Closest,
+) {
+  var is_crowded = false, taken = List<Vector>()
+  @scene.machines.each_meeting(fit.bounds, (_, machine) => {
+    if not keeps_blocks_from(machine, fit.rank) { return }
+    is_crowded = true
+    @shell.each_block_of(@scene.catalog, machine, at => {
+      taken.push(at)
+      taken.size <= fitout.fittings.size
+    })
+  })
+
+  Trial { site: self, fitout, fit, side, height, is_crowded, taken }.narrow(
+    edit spacings,
+    0,
+    edit closest,
+  )
+}
+
+// Offers the best placement that these spacings allow. The choices before `step` have been made.
+simd fn Trial.narrow(self, edit spacings: [Spacing; 3], step: Int, edit closest: Closest) {
+  misfits = @least_misfits(spacings[0], spacings[1], spacings[2]) else return
+  repeats = @fit.repeats | spacings[0].repeats | spacings[1].repeats | spacings[2].repeats
+  fit = Fit { ..@fit, repeats }
+  for next in step..@fitout.choices.size {
+    (axis, gap) = @fitout.choices[next]
+    if spacings[axis].least[gap] == spacings[axis].most[gap] { continue }
+
+    open = copy spacings[axis]
+    for length in open.least[gap]..=open.most[gap] {
+      if not closest.would_take(fit, misfits) { return }
+      (spacings[axis].least[gap], spacings[axis].most[gap]) = (length, length)
+      spacings[axis].settle(@fitout.gaps[axis], @site.shell.middle.length(axis))
+      @narrow(edit spacings, next + 1, edit closest)
+      spacings[axis] = open
+    }
+
+    return
+  }
+
+  closest.offer(@site.scene, fit, misfits)
+}
+
+// Returns the fewest misfits that a near miss with these spacings can have, or none if there can't
+// be one. Once every gap is settled, it's exact.
+inline fn Trial.least_misfits(self, x: Spacing, y: Spacing, z: Spacing) -> Int? {
+  // Only an opening can do without a block that a machine keeps.
+  for at in @taken {
+    if not @fitout.fittings.any(
+      fitting => not fitting.is_block() and @site.room_of(fitting, x, y, z).has(at)
+    ) {
+      return none
+    }
+  }
+
+  var misfits = @site.misfits, is_begun = @site.is_begun, has_cell = @site.loose_cell is none
+  for n in 0..@fitout.fittings.size + @height {
+    fitting = @fitout.fittings.get(n) else (@fitout.spur else panic("only a spur has a height"))
+    room = @site.room_of(fitting, x, y, z).shifted(@side, max(n + 1 - @fitout.fittings.size, 0))
+    may_be_taken = @is_crowded and fitting.is_block() and not fitting.replaces_block()
+    best = @site.best_in(room, fitting, if may_be_taken { @fit.rank } else { none })
+    if best.change == out_of_the_question { return none }
+    misfits += best.change
+    is_begun |= fitting.is_block() and best.may_be_right
+    has_cell |= @site.loose_cell is some(at) and room.has(at)
+  }
+
+  if is_begun and has_cell { misfits } else { none }
+}
