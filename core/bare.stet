@@ -2,33 +2,38 @@
 //
 // A fitting is a cell that no stretch repeats, and that has another symbol than the rest of its
 // part of the hull. The bare drawing has the part's own symbol there.
-import ./blueprint { Blueprint, ignored_symbol }
+import ./blueprint { air_symbol, ignored_symbol }
 import ./hull { is_single, part_index }
 import ./pattern { Pattern }
 import ./run { max_length }
-import ./space { Bounds, Vector, by_axis }
+import ./space { Bounds, Vector }
 
 pub const max_fittings = 4
 
-// Lists the bare drawings that may be hulls, starting with the one that leaves the fewest fittings.
-// `drawn` is the blueprint's first pattern.
-pub fn candidates_for(drawing: Blueprint, drawn: Pattern) -> List<Pattern> {
-  var found = List<Pattern>()
-  if drawn.largest_size().any(length => length > max_length) { return found }
+// Lists the bare drawings that may be hulls, starting with the one that should be the quickest to
+// search. `drawn` is the blueprint's first pattern.
+pub fn candidates_for(drawn: Pattern) -> List<Pattern> {
+  if drawn.largest_size().any(length => length > max_length) { return [] }
 
-  var bodies: List<Bounds> = [drawn.all_slices()]
+  var found = List<(Int, Pattern)>(), bodies: List<Bounds> = [drawn.all_slices()]
   for side in 0..6 {
     if hull.body_under_spur(drawn, side) is some((body, _)) { bodies.push(body) }
   }
 
   for body in bodies {
     for ends in 0..64 {
-      middle = middle_between(drawn, body, ends) else continue
-      if evened_out(drawing, drawn, body, middle) is some(bare) { found.push_unique(bare) }
+      found.append(evened_out(drawn, body, middle_between(drawn, body, ends) else continue))
     }
   }
 
-  found.sorted_by(bare => fittings_in(drawn, bare).size)
+  var candidates = List<Pattern>()
+  for (_, bare) in found.sorted_by(
+    ((symmetry, bare)) => (symmetry, fittings_in(drawn, bare).size)
+  ) {
+    candidates.push_unique(bare)
+  }
+
+  candidates
 }
 
 // Lists the cells in which a pattern differs from its bare one.
@@ -54,37 +59,80 @@ fn middle_between(drawn: Pattern, body: Bounds, ends: Int) -> Bounds? {
   if middle.is_empty() { none } else { middle }
 }
 
-fn is_repeated(drawn: Pattern, cell: Vector) -> Bool {
-  [0, 1, 2].any(axis => (drawn.tracks[axis].section_of(cell[axis])?.most else 1) > 1)
+fn may_be_fitting(drawn: Pattern, cell: Vector) -> Bool {
+  drawn.symbol_at(cell) != ignored_symbol
+    and [0, 1, 2].all(axis => (drawn.tracks[axis].section_of(cell[axis])?.most else 1) == 1)
 }
 
-// Gives each part of the body one symbol. Returns none if the cells that change aren't fittings.
-fn evened_out(drawing: Blueprint, drawn: Pattern, body: Bounds, middle: Bounds) -> Pattern? {
-  // How strong a claim each symbol has to each part, and to the whole body.
-  var by_part = List.filled(27, [0; 256]), overall = [0; 256]
-  space.each_between(body.low, body.high, cell => {
-    symbol = drawn.symbol_at(cell)
-    weight = if symbol == ignored_symbol or is_repeated(drawn, cell) { 2 * max_fittings } else { 1 }
-    by_part[part_index(hull.parts_around(middle, cell))][symbol] += weight
-    overall[symbol] += weight
-  })
+// The ways that a hull can be symmetric, from wholly to not at all. Each gives the same number to
+// the parts that have to look alike. The more symmetric it is, the more orientations share one
+// search.
+const symmetries: List<List<Int>> = all_symmetries()
 
-  symbols = Set.of(drawn.symbols).keys().sorted_by(symbol => -overall[symbol])
-  var walls = by_part.map(weights => symbols.max_by(symbol => weights[symbol]) else ignored_symbol)
-  var bare = try with_walls(drawn, body, middle, walls)
-
-  // A part can be all fittings, as a corner with a controller is. Seeing that saves a set of
-  // materials, and lets more orientations share a hull.
-  usual = try symbols.first_where(symbol => blueprint.is_block(drawing, symbol))
-  for rare in reverse symbols {
-    plainer = List.filled_by(27, part => {
-      if walls[part] == rare and part != part_index([1; 3]) { usual } else { walls[part] }
-    })
-
-    if with_walls(drawn, body, middle, plainer) is some(found) { (walls, bare) = (plainer, found) }
+fn all_symmetries() -> List<List<Int>> {
+  parts = List.filled_by(27, hull.parts_of)
+  var found: List<List<Int>> = [parts.map(part => part.count(n => n == 1))]
+  for is_mirrored in [true, false] {
+    for axis in 0..3 {
+      found.push(parts.map(part => {
+        4 * (if is_mirrored { part[axis] & 1 } else { part[axis] }) + part.count(n => n == 1)
+      }))
+    }
   }
 
-  bare
+  found + [parts.map(part_index)]
+}
+
+// How strong a claim a symbol has to each part of a hull.
+data Share { symbol: u8, by_part: [Int; 27] = [0; 27] }
+
+// Lists the shares of a body's symbols, largest first. A cell that can't be a fitting outweighs all
+// those that can.
+fn shares_in(drawn: Pattern, body: Bounds, middle: Bounds) -> List<Share> {
+  var shares = Map<u8, Share>()
+  space.each_between(body.low, body.high, cell => {
+    symbol = drawn.symbol_at(cell)
+    edit share = shares.get_or_insert(symbol, Share { symbol })
+    share.by_part[part_index(hull.parts_around(middle, cell))] += if may_be_fitting(drawn, cell) {
+      1
+    } else {
+      max_fittings + 1
+    }
+  })
+
+  shares.values().sorted_by(share => -share.by_part.sum())
+}
+
+// Returns the symbol for each part, which is the one that has the best claim to all those like it.
+fn walls_for(shares: [Share], symmetry: [Int]) -> List<u8> {
+  symmetry.map(kind => {
+    best = shares.max_by(share => {
+      var sum = 0
+      for part, weight in share.by_part { sum += weight * Int(symmetry[part] == kind) }
+      sum
+    })
+
+    best?.symbol else panic("a body has a cell")
+  })
+}
+
+// Lists ways to give each part of the body one symbol, with the number of each one's symmetry.
+fn evened_out(drawn: Pattern, body: Bounds, middle: Bounds) -> List<(Int, Pattern)> {
+  var shares = shares_in(drawn, body, middle), found = List<(Int, Pattern)>()
+  loop {
+    earlier = found.size
+    for n, symmetry in reverse symmetries {
+      bare = with_walls(drawn, body, middle, walls_for(shares, symmetry))
+      if bare is some(pattern) { found.push((n, pattern)) }
+      if found.size == earlier { return found }
+    }
+
+    // A part can be all fittings, as a corner with a controller is. So this tries to do without the
+    // rarest symbol, in case the hull has too many sets of materials with it.
+    rarest = shares.find_last_where(share => share.symbol != air_symbol) else return found
+    if shares.size == 1 { return found }
+    _ = shares.remove(rarest)
+  }
 }
 
 // Gives the body's parts these symbols, unless that would change anything but a few fittings.
@@ -98,10 +146,9 @@ fn with_walls(drawn: Pattern, body: Bounds, middle: Bounds, walls: [u8]) -> Patt
   })
 
   cells = fittings_in(drawn, bare)
-  if cells.size > max_fittings { return none }
-  if cells.any(cell => drawn.symbol_at(cell) == ignored_symbol or is_repeated(drawn, cell)) {
-    return none
+  if cells.size <= max_fittings and cells.all(cell => may_be_fitting(drawn, cell)) {
+    bare
+  } else {
+    none
   }
-
-  bare
 }

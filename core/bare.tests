@@ -1,11 +1,11 @@
 import ../bench/fitted { door_kiln, hut }
 import ../tests/samples { flat, kiln }
-import ./blueprint { Stretch }
+import ./blueprint { Blueprint, Stretch }
 
 // Returns the fittings of the likeliest bare drawing, each as its symbol and the one under it.
 fn fittings_of(drawing: Blueprint) -> List<Text>? {
   drawn = pattern.patterns_of(drawing)[0]
-  bare = try candidates_for(drawing, drawn).first()
+  bare = try candidates_for(drawn).first()
   fittings_in(drawn, bare).map(cell => "{Char(drawn.symbol_at(cell))}{Char(bare.symbol_at(cell))}")
 }
 

@@ -52,7 +52,7 @@ pub fn hulls_of(
   patterns: [Pattern],
   edit planes: Planes,
 ) -> (List<Hull>, Inks, Inking)? {
-  for drawn in bare.candidates_for(drawing, patterns[0]) {
+  for drawn in bare.candidates_for(patterns[0]) {
     // A fitting has its own plane, so only the bare hull needs inks.
     (inks, inking) =
       inks.inks_among(drawing, symbol => drawn.symbols.has(symbol), edit planes) else continue
