@@ -30,14 +30,14 @@ pub data Hulls {
   looks: List<Looks>,
   floors: Floors,
   tip_floor: Int,
-  most_fittings: Int,
+  slack: Int,
 }
 
 // A hull with fittings is quick enough to find by growing, but its near misses aren't. They're
 // looked for by the hulls in `fitted`.
 pub data Growing { routes: List<Route>, sieve: Sieve, fitted: Fitted? }
 
-pub data Fitted { shape: Hulls, inks: Inks }
+pub data Fitted { shape: Hulls, inks: Inks, lenient_inks: Inks }
 
 pub data Entry {
   drawing: Blueprint,
@@ -71,7 +71,7 @@ pub inline fn Entry.hulls(self) -> read Hulls? {
 pub inline fn Entry.inks(self) -> Inks? {
   match @method {
     :solid(_, inks) | :small(_, inks) | :hulls(_, inks) => inks
-    :growing(growing) => growing.fitted?.inks
+    :growing(growing) => growing.fitted?.lenient_inks
   }
 }
 
@@ -180,9 +180,9 @@ fn method_for(
   }
 
   var fitted: Fitted? = none
-  if may_be_quick
-      and fitout.hulls_of(drawing, patterns, edit planes) is some((hulls, inks, inking)) {
-    fitted = Fitted { shape: tables_for(hulls, inking), inks }
+  if may_be_quick and fitout.hulls_of(drawing, patterns, edit planes) is some(found) {
+    shape = tables_for(found.hulls, found.inking)
+    fitted = Fitted { shape, inks: found.inks, lenient_inks: found.lenient_inks }
   }
 
   routes = route.routes_for(drawing, patterns, edit planes)
@@ -192,8 +192,8 @@ fn method_for(
 fn tables_for(hulls: [Hull], inking: Inking) -> Hulls {
   gauges = hulls.map(found => gauge.gauge_for(found, inking))
   (floors, tip_floor) = (horizon.floors_for(gauges), horizon.tip_floor(gauges))
-  most_fittings = gauges.map(each => each.most_fittings).max() else panic("there's a hull")
-  Hulls { gauges, looks: gauges.map(Looks.new), floors, tip_floor, most_fittings }
+  slack = gauges.map(each => each.slack).max() else panic("there's a hull")
+  Hulls { gauges, looks: gauges.map(Looks.new), floors, tip_floor, slack }
 }
 
 // The materials that some cell of a drawing allows.

@@ -21,6 +21,9 @@ pub inline fn Fitting.is_block(self) -> Bool { not @plane.allows_air }
 
 pub inline fn Fitting.replaces_block(self) -> Bool { @wall is some(plane) and not plane.allows_air }
 
+// Whether it's one block in place of another, which the lenient inks allow for.
+pub fn Fitting.is_swap(self) -> Bool { @is_block() and @replaces_block() }
+
 // The lengths that one axis's gaps may still have, and what follows from those: where each post may
 // be, counted from the start of the middle, and the fewest repeats.
 pub data Spacing {
@@ -46,18 +49,23 @@ pub data Fitout {
   choices: List<(AxisIndex, Int)>,
 }
 
-// Sees a blueprint as hulls whose layouts have fittings, if it can be.
-pub fn hulls_of(
-  drawing: Blueprint,
-  patterns: [Pattern],
-  edit planes: Planes,
-) -> (List<Hull>, Inks, Inking)? {
+// A blueprint as hulls whose layouts have fittings. A fitting has its own plane, so the inks are
+// just those of the bare drawing. The lenient ones also allow the blocks that may replace theirs.
+pub data FittedHulls { hulls: List<Hull>, inking: Inking, inks: Inks, lenient_inks: Inks }
+
+pub fn hulls_of(drawing: Blueprint, patterns: [Pattern], edit planes: Planes) -> FittedHulls? {
   for drawn in bare.candidates_for(patterns[0]) {
-    // A fitting has its own plane, so only the bare hull needs inks.
     (inks, inking) =
       inks.inks_among(drawing, symbol => drawn.symbols.has(symbol), edit planes) else continue
     found = fitted_out(drawing, patterns, drawn, edit planes) else continue
-    if hull.grouped(found, inking) is some(hulls) { return (hulls, inks, inking) }
+    hulls = hull.grouped(found, inking) else continue
+    swaps = bare.fittings_in(patterns[0], drawn)
+      .map(cell => (drawn.symbol_at(cell), patterns[0].symbol_at(cell)))
+      .filter(
+        ((wall, own)) => blueprint.is_block(drawing, wall) and blueprint.is_block(drawing, own)
+      )
+    lenient_inks = inks.also_allowing(drawing, inking, swaps, edit planes)
+    return FittedHulls { hulls, inking, inks, lenient_inks }
   }
 
   none

@@ -43,8 +43,10 @@ pub data Gauge {
   least: Vector,
   most: Vector,
   longest_spur: Int,
-  // The rest of this describes the bare hull, so a placement may have this many fewer misfits.
-  most_fittings: Int,
+  // The rest of this describes the bare hull. These count the fittings that are one block in place
+  // of another, and the others, such as the openings.
+  swaps: Int,
+  slack: Int,
   // The parts that a placement may ask something of.
   asked: Seeds,
   // An axis on which the hull is only one block thick.
@@ -86,11 +88,12 @@ pub fn gauge_for(take shape: Hull, inking: Inking) -> Gauge {
     }
   }
 
-  var most_fittings = 0, asked: Seeds = 0
+  var swaps = 0, slack = 0, asked: Seeds = 0
   for index, ink in inks { asked |= u32(ink != no_ink) << index }
   for layout in shape.layouts {
     fittings = (layout.fitout else continue).value.fittings
-    most_fittings = max(most_fittings, fittings.size)
+    swaps = max(swaps, fittings.count(fitting => fitting.is_swap()))
+    slack = max(slack, fittings.count(fitting => not fitting.is_swap()))
     for fitting in fittings { asked |= u32(1) << part_index(fitting.parts) }
   }
 
@@ -101,7 +104,8 @@ pub fn gauge_for(take shape: Hull, inking: Inking) -> Gauge {
     least,
     most,
     longest_spur,
-    most_fittings,
+    swaps,
+    slack,
     asked,
     stencils: [],
     tips: [],

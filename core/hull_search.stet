@@ -21,6 +21,9 @@ data Stops { open: u64 = 0, cheapest: Int = 1 << 20, own: Int = 0, costs: [u16; 
 
 const no_stops = Stops {}
 
+// A beam has this many blocks of each slice.
+const blocks_in_beam = 9
+
 // A search around the seed at `at`. `parts` has the part that the block in question is in, so a
 // side that it names has no more middle.
 pub data Probe {
@@ -54,6 +57,22 @@ pub fn Probe.each_hull(self, goal: Bounds, budget: Int, visit: fn(Bounds, Int) -
   limit
 }
 
+// Counts the misfits of the hull that has this middle, wherever the seed is.
+pub simd fn Probe.misfits_of(self, middle: Bounds) -> Int {
+  var count: u64 = 0
+  for chunk in ((middle.low[1] - 1) >> 3)..=((middle.high[1] + 1) >> 3) {
+    [floor, walls, roof] = parts_in(chunk, middle, 1)
+    (below, above) = (@section_costs(middle, 1, chunk, 0), @section_costs(middle, 1, chunk, 2))
+    for k in 0..8 {
+      count +%= (below.end[k] *% ((u64(floor) >> k) & 1))
+        +% (below.middle[k] *% ((u64(walls) >> k) & 1))
+        +% (above.end[k] *% ((u64(roof) >> k) & 1))
+    }
+  }
+
+  Int(count)
+}
+
 // Sends a beam each way along each axis, and returns the axis that has the most choice left.
 // Returns none if the beams rule the seed out.
 fn Probe.find_stops(self, goal: Bounds, budget: Int, edit stops: [Stops; 6]) -> AxisIndex? {
@@ -76,14 +95,19 @@ fn Probe.find_stops(self, goal: Bounds, budget: Int, edit stops: [Stops; 6]) -> 
       needed = goal.distance_beyond(side, @at[axis]) - 1 - @gauge.longest_spur
       if needed >= @gauge.most[axis] { return none }
 
-      // The survey has already looked at a side that's known.
-      if @gauge.is_flat(axis) or @parts[axis] == (side & 1) * 2 {
-        if needed > 0 { return none }
+      is_known = @parts[axis] == (side & 1) * 2
+      if needed > 0 and (is_known or @gauge.is_flat(axis)) { return none }
+
+      // The survey has already looked at a side that's known. But in a large budget, its misfits
+      // and the other side's may only be too many together.
+      if @gauge.is_flat(axis) or (is_known and budget < blocks_in_beam) {
         (stops[side].open, stops[side].cheapest) = (1, 0)
         continue
       }
 
-      @send_beam(side, needed, left, edit stops[side])
+      nearest = max(needed, if @parts[axis] == 1 { 0 } else { @gauge.least[axis] - 1 })
+      wanted = if is_known { 1 } else { span(nearest, @gauge.most[axis] - 1) }
+      @send_beam(side, wanted, left, edit stops[side])
       if stops[side].open == 0 { return none }
       left -= stops[side].cheapest
       pairs *= stops[side].open.count_ones()
@@ -96,13 +120,11 @@ fn Probe.find_stops(self, goal: Bounds, budget: Int, edit stops: [Stops; 6]) -> 
   widest
 }
 
-// The side has to have at least `needed` slices of middle beyond the seed's.
-simd fn Probe.send_beam(self, side: Side, needed: Int, budget: Int, edit stops: Stops) {
+simd fn Probe.send_beam(self, side: Side, wanted: u64, budget: Int, edit stops: Stops) {
   axis = side / 2
   beam = Beam.new(@at, axis)
   stencils = @gauge.stencils_for(axis, @parts)
-  nearest = max(needed, if @parts[axis] == 1 { 0 } else { @gauge.least[axis] - 1 })
-  @walk(side, span(nearest, @gauge.most[axis] - 1), budget, edit stops, chunk => {
+  @walk(side, wanted, budget, edit stops, chunk => {
     @beam_costs(beam, axis, chunk, stencils[1], stencils[(side & 1) * 2])
   })
 }

@@ -56,3 +56,24 @@ pub fn inks_among(
 
   (inks, inking)
 }
+
+// Returns the inks in which the first block of each pair of symbols also allows the second's
+// materials.
+pub fn Inks.also_allowing(
+  self,
+  drawing: Blueprint,
+  inking: Inking,
+  pairs: [(u8, u8)],
+  edit planes: Planes,
+) -> Inks {
+  var wider = self
+  for ink in 1..@count {
+    symbols = pairs.filter(pair => inking.ink_of(pair.0) == ink).flat_map(((a, b)) => [a, b])
+    keys = drawing.legend.filter(key => symbols.has(key.symbol))
+    if keys.is_empty() { continue }
+    wider.planes[ink] = planes.plane_for(keys.flat_map(key => key.any_of))
+    wider.presence |= wider.planes[ink].presence_bit()
+  }
+
+  wider
+}

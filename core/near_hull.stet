@@ -1,18 +1,32 @@
 // Finds the closest near miss of a blueprint that has hulls.
-import ./catalog { BlueprintId, Hulls }
+import ./catalog { BlueprintId, Fitted, Hulls }
 import ./closest { Closest, Scene }
 import ./gauge { Gauge }
 import ./hull
-import ./hull_search { Probe }
+import ./hull_search
 import ./inks { Inks }
 import ./near_fitted
 import ./sheet
 import ./shell { Shell }
-import ./space { Vector, each_bit, outward }
+import ./space { Bounds, Vector, each_bit, outward }
 import ./survey { Survey }
 
 // With a larger budget, a flat hull could lack all that it has in a beam.
 const most_for_flat_beams = 2
+
+// A search for one of a blueprint's hulls. The survey has `inks` loaded.
+data Query {
+  scene: Scene,
+  survey: read Survey,
+  id: BlueprintId,
+  hull_index: Size,
+  gauge: read Gauge,
+  inks: read Inks,
+  // How many more misfits it may count in a bare hull than a placement with fittings has.
+  slack: Int = 0,
+  // The bare hull's own inks, if `inks` are the lenient ones.
+  strict_inks: Inks? = none,
+}
 
 // The survey has to have the blueprint's inks loaded.
 pub simd fn search(
@@ -24,95 +38,130 @@ pub simd fn search(
   edit closest: Closest,
 ) {
   for hull_index, gauge in shape.gauges {
-    // A fitting may be right where the bare hull has a misfit.
-    slack = gauge.most_fittings
-    var seeds = shape.looks[hull_index].likely_seeds(survey.glimpse, closest.limit + slack)
-    if seeds != 0
-        and closest.limit + slack > most_for_flat_beams
-        and gauge.flat_axis is some(axis) {
-      seeds = 0
-      sheet.each_hull(
-        scene.grid,
-        gauge,
-        inks,
-        survey.view,
-        survey.at,
-        axis,
-        closest.limit + slack,
-        (middle, misfits) => {
-          offer_all(
-            scene,
-            survey,
-            gauge,
-            Shell { blueprint: id, hull_index, middle },
-            misfits,
-            none,
-            edit closest,
-          )
-        },
-      )
-    }
-
-    each_bit(seeds, seed => {
-      if not gauge.has_likely_nest(survey, seed, closest.limit + slack) { return }
-      probe =
-        hull_search.probe_for(scene.grid, gauge, inks, survey.view, survey.at, hull.parts_of(seed))
-      follow(scene, survey, probe, id, hull_index, none, 0, edit closest)
-    })
-
-    gauge.each_likely_tip(survey, closest.limit + slack, (tip, in_spur) => {
-      var wall = survey.at, parts = [1; 3]
-      wall[tip.side / 2] -= tip.depth * outward(tip.side)
-      parts[tip.side / 2] = (tip.side & 1) * 2
-
-      // A block beside a finished machine would often be a spur of it, but that's no near miss.
-      is_owned = slack == 0
-        and gauge.has_block_in(parts)
-        and scene.machines.owner_of(scene.catalog, wall)?.placement.blueprint == id
-      if is_owned { return }
-      probe = hull_search.probe_for(scene.grid, gauge, inks, survey.view, wall, parts)
-      follow(scene, survey, probe, id, hull_index, survey.at, in_spur, edit closest)
-    })
+    Query { scene, survey, id, hull_index, gauge, inks }.run(shape, edit closest)
   }
 }
 
-// Offers what a probe finds. If the block in question is in the spur, that has at least `in_spur`
-// misfits.
-fn follow(
+// With more of the fittings' blocks than this around, they're probably the ground or a wall.
+const most_stray_blocks = 12
+
+// The same for a hull with fittings, whose survey has the lenient inks. Those save a misfit of
+// slack for each swap, but would take a whole wall of doors for a hull.
+pub simd fn search_fitted(
   scene: Scene,
   survey: Survey,
-  probe: Probe,
   id: BlueprintId,
-  hull_index: Size,
+  fitted: Fitted,
+  edit closest: Closest,
+) {
+  var strict = copy survey, strays = 0
+  strict.load(scene.grid, fitted.inks)
+  for ink in 1..fitted.inks.count { strays += survey.count_fits(ink, strict.cubes[ink]) }
+
+  for hull_index, gauge in fitted.shape.gauges {
+    query = if strays > most_stray_blocks {
+      Query {
+        scene,
+        survey: strict,
+        id,
+        hull_index,
+        gauge,
+        inks: fitted.inks,
+        slack: gauge.slack + gauge.swaps,
+      }
+    } else {
+      Query {
+        scene,
+        survey,
+        id,
+        hull_index,
+        gauge,
+        inks: fitted.lenient_inks,
+        slack: gauge.slack,
+        strict_inks: fitted.inks,
+      }
+    }
+
+    query.run(fitted.shape, edit closest)
+  }
+}
+
+inline fn Query.budget(self, closest: Closest) -> Int { closest.limit + @slack }
+
+inline fn Query.run(self, shape: Hulls, edit closest: Closest) {
+  var seeds = shape.looks[@hull_index].likely_seeds(@survey.glimpse, @budget(closest))
+  if seeds != 0 and @budget(closest) > most_for_flat_beams and @gauge.flat_axis is some(axis) {
+    seeds = 0
+    sheet.each_hull(
+      @scene.grid,
+      @gauge,
+      @inks,
+      @survey.view,
+      @survey.at,
+      axis,
+      @budget(closest),
+      (middle, misfits) => @offer_all(middle, misfits, none, edit closest),
+    )
+  }
+
+  each_bit(seeds, seed => {
+    if not @gauge.has_likely_nest(@survey, seed, @budget(closest)) { return }
+    @follow(@survey.at, hull.parts_of(seed), none, 0, edit closest)
+  })
+
+  @gauge.each_likely_tip(@survey, @budget(closest), (tip, in_spur) => {
+    var wall = @survey.at, parts = [1; 3]
+    wall[tip.side / 2] -= tip.depth * outward(tip.side)
+    parts[tip.side / 2] = (tip.side & 1) * 2
+
+    // A block beside a finished machine would often be a spur of it, but that's no near miss.
+    is_owned = @gauge.has_block_in(parts)
+      and @gauge.slack == 0
+      and @scene.machines.owner_of(@scene.catalog, wall)?.placement.blueprint == @id
+    if not is_owned { @follow(wall, parts, @survey.at, in_spur, edit closest) }
+  })
+}
+
+// Offers the hulls that have a block in these parts. If the block in question is in the spur, that
+// has at least `in_spur` misfits.
+fn Query.follow(
+  self,
+  block: Vector,
+  parts: Vector,
   spur_cell: Vector?,
   in_spur: Int,
   edit closest: Closest,
 ) {
-  budget = closest.limit + probe.gauge.most_fittings - in_spur
-  _ = probe.each_hull(copy closest.footholds, budget, (middle, misfits) => {
-    found = Shell { blueprint: id, hull_index, middle }
-    offer_all(scene, survey, probe.gauge, found, misfits, spur_cell, edit closest) - in_spur
+  probe = hull_search.probe_for(@scene.grid, @gauge, @inks, @survey.view, block, parts)
+  _ = probe.each_hull(copy closest.footholds, @budget(closest) - in_spur, (middle, misfits) => {
+    @offer_all(middle, misfits, spur_cell, edit closest) - in_spur
   })
 }
 
-// Offers a shell's placements, and returns the most misfits that a bare hull may have after that.
-fn offer_all(
-  scene: Scene,
-  survey: Survey,
-  gauge: Gauge,
-  found: Shell,
+// Offers a shell's placements, and returns the budget after that.
+fn Query.offer_all(
+  self,
+  middle: Bounds,
   misfits: Int,
   spur_cell: Vector?,
   edit closest: Closest,
 ) -> Int {
-  if found.is_blocked(scene.catalog, scene.machines) { return closest.limit + gauge.most_fittings }
-  if gauge.most_fittings > 0 {
-    near_fitted.offer_all(scene, survey, found, misfits, edit closest)
-    return closest.limit + gauge.most_fittings
+  found = Shell { blueprint: @id, hull_index: @hull_index, middle }
+  if found.is_blocked(@scene.catalog, @scene.machines) { return @budget(closest) }
+  if @gauge.swaps + @gauge.slack > 0 or @strict_inks is not none {
+    bare_misfits = if @strict_inks is some(inks) {
+      hull_search.probe_for(@scene.grid, @gauge, inks, @survey.view, middle.low, [1; 3])
+        .misfits_of(middle)
+    } else {
+      misfits
+    }
+
+    near_fitted.offer_all(@scene, @survey, found, bare_misfits, edit closest)
+    return @budget(closest)
   }
 
-  found.each_fit(scene.catalog, scene.grid, misfits, spur_cell, closest.limit, (fit, count) => {
-    closest.offer(scene, fit, count)
+  found.each_fit(@scene.catalog, @scene.grid, misfits, spur_cell, closest.limit, (fit, count) => {
+    closest.offer(@scene, fit, count)
     closest.limit
   })
 }

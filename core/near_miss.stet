@@ -127,7 +127,7 @@ fn closest_within(
     :growing(growing) => {
       fitted = growing.fitted
         else return closest_by_growing(scene, id, growing, survey.at, budget, footholds)
-      near_hull.search(scene, survey, id, fitted.shape, fitted.inks, edit found)
+      near_hull.search_fitted(scene, survey, id, fitted, edit found)
     }
   }
 

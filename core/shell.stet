@@ -73,7 +73,7 @@ pub fn Shell.best_match(self, catalog: Catalog, grid: Grid, machines: Machines) 
 // more of the hull's blocks than fittings could replace. None of them is a near miss then.
 pub fn Shell.is_blocked(self, catalog: Catalog, machines: Machines) -> Bool {
   gauge = @gauge(catalog)
-  var spare = gauge.most_fittings
+  var spare = gauge.slack
   machines.each_meeting(@body(gauge), (_, machine) => {
     if spare < 0 or (machine.blueprint != @blueprint and @may_outrank(catalog, machine.rank())) {
       return
@@ -107,10 +107,8 @@ pub inline fn Shell.each_block_of(
 
 fn Shell.may_outrank(self, catalog: Catalog, other: Rank) -> Bool {
   gauge = @gauge(catalog)
-  (
-    catalog.blueprint(@blueprint).priority,
-    @block_count(gauge) + gauge.longest_spur + gauge.most_fittings,
-  ) >= (other.priority, other.block_count)
+  (catalog.blueprint(@blueprint).priority, @block_count(gauge) + gauge.longest_spur + gauge.slack)
+    >= (other.priority, other.block_count)
 }
 
 // What a new material within a shell's reach does to it.

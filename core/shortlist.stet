@@ -76,7 +76,7 @@ pub inline fn Shortlist.each_candidate(
       } else if entry.method is :growing(growing) and (budget == 0 or growing.fitted is none) {
         from_afar |= family.members
       } else if entry.hulls() is some(shape) {
-        bare_budget = budget + shape.most_fittings
+        bare_budget = budget + shape.slack
         if not may_surround(shape, survey, bare_budget) { continue }
         seen = horizon else Horizon.new(grid, survey.view, survey.at)
         horizon = seen
