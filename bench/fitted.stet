@@ -66,10 +66,20 @@ fn random_track(
   (next, fixed)
 }
 
+// The symbols of a hull's inside, its floor, its other faces and its edges.
+pub table Style | inside: u8 | floor: u8 | walls: u8 | edges: u8 {
+  plain         | '.'        | 'B'       | 'B'       | 'B'
+  edged         | '.'        | 'B'       | 'B'       | 'T'
+  floored       | '.'        | 'T'       | 'B'       | 'B'
+  cored         | 'T'        | 'B'       | 'B'       | 'B'
+  open          | '.'        | '.'       | 'B'       | 'B'
+  solid         | 'B'        | 'B'       | 'B'       | 'B'
+  cage          | ' '        | ' '       | ' '       | 'B'
+}
+
 // A box or a frame with one to four fittings anywhere on it, which most often can slide. It may
-// have a chimney, and edges or a floor of their own. Its middle is at most `longest` blocks each
-// way.
-pub fn random_hull(edit rng: Rng, longest: Int) -> Blueprint {
+// have a chimney. Its middle is at most `longest` blocks each way.
+pub fn random_hull(edit rng: Rng, style: Style, longest: Int) -> Blueprint {
   var stretches = List<Stretch>()
   is_flat = rng.below(4) == 0
   (width, xs) = random_track(edit rng, edit stretches, :x, longest)
@@ -93,13 +103,15 @@ pub fn random_hull(edit rng: Rng, longest: Int) -> Blueprint {
     stretches.push(Stretch { axis: :y, at: height, most: 2 })
   }
 
-  style = rng.below(4)
   layers = List.filled_by(height + Int(has_chimney), y => List.filled_by(depth, z => {
     symbols = List.filled_by(width, x => {
       if odd.get([x, y, z]) is some(symbol) { return symbol }
-      faces = faces_at([x, y, z], [width, height, depth])
-      is_trim = (style == 0 and faces > 1) or (style == 1 and y == 0)
-      if y == height { ' ' } else if faces == 0 { '.' } else if is_trim { 'T' } else { 'B' }
+      if y == height { return ' ' }
+      match faces_at([x, y, z], [width, height, depth]) {
+        0 => style.inside
+        1 => if y == 0 { style.floor } else { style.walls }
+        else => style.edges
+      }
     })
 
     symbols.into_text() else panic("the symbols are ASCII")
@@ -107,7 +119,7 @@ pub fn random_hull(edit rng: Rng, longest: Int) -> Blueprint {
 
   rng.shuffle(edit stretches)
   (upright, mirrors) = (rng.below(4) == 0, rng.below(4) == 0)
-  Blueprint { name: "hull", layers, legend, stretches, upright, mirrors }
+  Blueprint { name: style.name, layers, legend, stretches, upright, mirrors }
 }
 
 // Counts the faces of a box that a cell is on. A frame has none across its thin axis.

@@ -86,8 +86,8 @@ fn all_symmetries() -> List<List<Int>> {
 // How strong a claim a symbol has to each part of a hull.
 data Share { symbol: u8, by_part: [Int; 27] = [0; 27] }
 
-// Lists the shares of a body's symbols, largest first. A cell that can't be a fitting outweighs all
-// those that can.
+// Lists the shares of a body's symbols, largest first, and air's last so that a block wins a tie. A
+// cell that can't be a fitting outweighs all those that can.
 fn shares_in(drawn: Pattern, body: Bounds, middle: Bounds) -> List<Share> {
   var shares = Map<u8, Share>()
   space.each_between(body.low, body.high, cell => {
@@ -100,7 +100,7 @@ fn shares_in(drawn: Pattern, body: Bounds, middle: Bounds) -> List<Share> {
     }
   })
 
-  shares.values().sorted_by(share => -share.by_part.sum())
+  shares.values().sorted_by(share => (share.symbol == air_symbol, -share.by_part.sum()))
 }
 
 // Returns the symbol for each part, which is the one that has the best claim to all those like it.

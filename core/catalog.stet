@@ -25,25 +25,28 @@ pub type Method =
   | growing(Growing)
 
 // There are looks for each gauge.
-pub data Hulls {
-  gauges: List<Gauge>,
-  looks: List<Looks>,
-  floors: Floors,
-  tip_floor: Int,
+pub data Hulls { gauges: List<Gauge>, looks: List<Looks>, floors: Floors, tip_floor: Int }
+
+pub data Growing { routes: List<Route>, sieve: Sieve }
+
+// A hull with fittings has a search of its own for near misses. Its matches are found by its
+// method.
+pub data Fitted {
+  shape: Hulls,
+  inks: Inks,
+  lenient_inks: Inks,
+  // The most that any gauge has.
   slack: Int,
+  // The plane and the least height of a spur that's made of blocks.
+  shortest_spur: (Plane, Int)?,
 }
-
-// A hull with fittings is quick enough to find by growing, but its near misses aren't. They're
-// looked for by the hulls in `fitted`.
-pub data Growing { routes: List<Route>, sieve: Sieve, fitted: Fitted? }
-
-pub data Fitted { shape: Hulls, inks: Inks, lenient_inks: Inks }
 
 pub data Entry {
   drawing: Blueprint,
   patterns: Frozen<List<Pattern>>,
   inking: Inking?,
   method: Method,
+  fitted: Fitted?,
   // By symbol.
   is_block: [Bool; 256],
   key_indexes: [u8; 256],
@@ -59,20 +62,13 @@ pub inline fn Entry.plane_of(self, symbol: u8) -> Plane { @planes[@key_indexes[s
 
 pub inline fn Entry.is_solid(self) -> Bool { @method is :solid(_, _) }
 
-// Returns the hulls that a search for near misses uses, if it uses any.
-pub inline fn Entry.hulls(self) -> read Hulls? {
-  match @method {
-    :hulls(shape, _) => shape.value
-    :growing(growing) => (try growing.fitted).shape
-    :solid(_, _) | :small(_, _) => none
-  }
+pub inline fn Entry.inks(self) -> Inks? {
+  if @method is :solid(_, inks) | :small(_, inks) | :hulls(_, inks) { inks } else { none }
 }
 
-pub inline fn Entry.inks(self) -> Inks? {
-  match @method {
-    :solid(_, inks) | :small(_, inks) | :hulls(_, inks) => inks
-    :growing(growing) => growing.fitted?.lenient_inks
-  }
+// Returns the inks that a search with this budget needs loaded.
+pub inline fn Entry.inks_within(self, budget: Int) -> Inks? {
+  if budget > 0 and @fitted is some(fitted) { fitted.lenient_inks } else { @inks() }
 }
 
 pub type Materials = Set<Material>
@@ -135,7 +131,13 @@ fn Catalog.entry_for(edit self, take drawing: Blueprint, may_be_quick: Bool) -> 
   } else if twin?.method is some(:hulls(shape, _)) and inked is some((inks, _)) {
     Method.hulls(shape, inks)
   } else {
-    method_for(drawing, patterns.value, inked, may_be_quick, edit @planes)
+    method_for(drawing, patterns.value, inked, edit @planes)
+  }
+
+  fitted = if may_be_quick {
+    fitted_for(drawing, patterns.value, method, edit @planes)
+  } else {
+    none
   }
 
   var presence: u64 = 0, largest_sizes = List<Vector>()
@@ -149,6 +151,7 @@ fn Catalog.entry_for(edit self, take drawing: Blueprint, may_be_quick: Bool) -> 
     patterns,
     inking,
     method,
+    fitted,
     is_block,
     key_indexes,
     planes,
@@ -168,7 +171,6 @@ fn method_for(
   drawing: Blueprint,
   patterns: [Pattern],
   inked: (Inks, Inking)?,
-  may_be_quick: Bool,
   edit planes: Planes,
 ) -> Method {
   if inked is some((inks, inking)) {
@@ -179,21 +181,48 @@ fn method_for(
     }
   }
 
-  var fitted: Fitted? = none
-  if may_be_quick and fitout.hulls_of(drawing, patterns, edit planes) is some(found) {
-    shape = tables_for(found.hulls, found.inking)
-    fitted = Fitted { shape, inks: found.inks, lenient_inks: found.lenient_inks }
-  }
-
   routes = route.routes_for(drawing, patterns, edit planes)
-  :growing(Growing { sieve: Sieve.new(drawing, routes), routes, fitted })
+  :growing(Growing { sieve: Sieve.new(drawing, routes), routes })
 }
 
 fn tables_for(hulls: [Hull], inking: Inking) -> Hulls {
   gauges = hulls.map(found => gauge.gauge_for(found, inking))
   (floors, tip_floor) = (horizon.floors_for(gauges), horizon.tip_floor(gauges))
-  slack = gauges.map(each => each.slack).max() else panic("there's a hull")
-  Hulls { gauges, looks: gauges.map(Looks.new), floors, tip_floor, slack }
+  Hulls { gauges, looks: gauges.map(Looks.new), floors, tip_floor }
+}
+
+// With more hulls than this to search for, a near miss may take too long.
+const most_plain_hulls = 8
+
+fn fitted_for(
+  drawing: Blueprint,
+  patterns: [Pattern],
+  method: Method,
+  edit planes: Planes,
+) -> Fitted? {
+  plain_hulls: Int? = match method {
+    :growing(_) => none
+    :hulls(shape, _) if shape.value.gauges.size > most_plain_hulls => shape.value.gauges.size
+    :hulls(_, _) | :solid(_, _) | :small(_, _) => return none
+  }
+
+  found = try fitout.hulls_of(drawing, patterns, edit planes)
+  shape = tables_for(found.hulls, found.inking)
+
+  // A hull with fittings on its corners is a plain hull too, but one that few orientations share.
+  // It only gains from their sharing one if its walls rule out most sizes.
+  if plain_hulls is some(count)
+      and not (4 * shape.gauges.size <= count and shape.gauges[0].is_enclosed()) {
+    return none
+  }
+
+  Fitted {
+    slack: shape.gauges.map(each => each.slack).max() else panic("there's a hull"),
+    shortest_spur: fitout.shortest_spur(found.hulls),
+    shape,
+    inks: found.inks,
+    lenient_inks: found.lenient_inks,
+  }
 }
 
 // The materials that some cell of a drawing allows.

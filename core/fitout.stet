@@ -71,6 +71,21 @@ pub fn hulls_of(drawing: Blueprint, patterns: [Pattern], edit planes: Planes) ->
   none
 }
 
+// Returns the plane and the least height of the spur, if every layout has the same one of blocks.
+pub fn shortest_spur(hulls: [Hull]) -> (Plane, Int)? {
+  var spurs = List<(Plane, Int)>()
+  for found in hulls {
+    for layout in found.layouts {
+      spurs.push_unique(
+        ((try (try layout.fitout).value.spur).plane, (try layout.spur).heights.least)
+      )
+    }
+  }
+
+  [spur] = spurs else return none
+  if spur.0.allows_air { none } else { spur }
+}
+
 // Returns a hull for each way to build each pattern, where `drawn` is the bare drawing.
 fn fitted_out(
   drawing: Blueprint,

@@ -16,13 +16,13 @@ pub fn reach_from(at: Vector, size: Vector) -> Bounds {
   }
 }
 
-// A quick test, by whole chunks, of whether a placement at the survey's center may have a block.
-pub fn may_have_any(scene: Scene, survey: Survey, id: BlueprintId) -> Bool {
-  entry = scene.catalog.entries[id]
-  if survey.presence & entry.presence != 0 { return true }
-  longest = entry.largest_sizes[0].max() else panic("there are three axes")
+// A quick test, by whole chunks, of whether a placement at the survey's center may have a mark of
+// one of the planes that have these presence bits.
+pub fn may_reach(scene: Scene, survey: Survey, id: BlueprintId, presence: u64) -> Bool {
+  if survey.presence & presence != 0 { return true }
+  longest = scene.catalog.entries[id].largest_sizes[0].max() else panic("there are three axes")
   longest > view_reach
-    or scene.grid.presence_within(reach_from(survey.at, [longest; 3])) & entry.presence != 0
+    or scene.grid.presence_within(reach_from(survey.at, [longest; 3])) & presence != 0
 }
 
 // Returns a box that every near miss at `at` meets, or none if there can't be one. A block is of no

@@ -2,6 +2,7 @@
 //
 // A search starts from a seed, which is the cell of the hull's middle that's nearest to the block
 // in question. So a seed is named by the part that the block is in, and there are 27 of them.
+import ./bare
 import ./grid { column_axis, row_axis }
 import ./hull { Hull, Part, part_index }
 import ./inks { Inking, max_inks }
@@ -43,6 +44,8 @@ pub data Gauge {
   least: Vector,
   most: Vector,
   longest_spur: Int,
+  // The most blocks that the spur and the fittings add.
+  most_extra_blocks: Int,
   // The rest of this describes the bare hull. These count the fittings that are one block in place
   // of another, and the others, such as the openings.
   swaps: Int,
@@ -72,6 +75,14 @@ pub inline fn Gauge.has_block_in(self, parts: Vector) -> Bool {
   ink != no_ink and @is_block[ink]
 }
 
+// Whether it has an open middle, with a wall on each side of that.
+pub fn Gauge.is_enclosed(self) -> Bool {
+  not @has_block_in([1; 3]) and [0, 1, 2].all(axis => {
+    @is_flat(axis)
+      or [0, 2].all(end => @has_block_in(by_axis(n => if n == axis { end } else { 1 })))
+  })
+}
+
 pub inline fn Gauge.may_ask_of(self, parts: Vector) -> Bool {
   (@asked >> part_index(parts)) & 1 == 1
 }
@@ -88,9 +99,10 @@ pub fn gauge_for(take shape: Hull, inking: Inking) -> Gauge {
     }
   }
 
-  var swaps = 0, slack = 0, asked: Seeds = 0
+  var swaps = 0, slack = 0, most_added = -bare.max_fittings, asked: Seeds = 0
   for index, ink in inks { asked |= u32(ink != no_ink) << index }
   for layout in shape.layouts {
+    most_added = max(most_added, layout.fitout?.value.extra_blocks else 0)
     fittings = (layout.fitout else continue).value.fittings
     swaps = max(swaps, fittings.count(fitting => fitting.is_swap()))
     slack = max(slack, fittings.count(fitting => not fitting.is_swap()))
@@ -104,6 +116,7 @@ pub fn gauge_for(take shape: Hull, inking: Inking) -> Gauge {
     least,
     most,
     longest_spur,
+    most_extra_blocks: longest_spur + most_added,
     swaps,
     slack,
     asked,

@@ -7,10 +7,11 @@ pub type SearchKind = small | solid | hull | fitted | growing
 pub fn search_for(drawing: Blueprint) -> SearchKind {
   var catalog = Catalog.new()
   id = catalog.register(drawing)
+  if catalog.entries[id].fitted is not none { return :fitted }
   match catalog.entries[id].method {
     :small(_, _) => :small
     :solid(_, _) => :solid
     :hulls(_, _) => :hull
-    :growing(growing) => if growing.fitted is none { :growing } else { :fitted }
+    :growing(_) => :growing
   }
 }

@@ -3,11 +3,14 @@
 // There can be millions of ways to place them. So this settles one gap at a time, and gives up as
 // soon as it would lose even with each of them in the best place that it has left.
 import ./atlas { address_of }
+import ./catalog { BlueprintId, Fitted }
 import ./closest { Closest, Scene }
 import ./fitout { Fitout, Fitting, Spacing }
+import ./foothold
 import ./gauge { Gauge, no_ink }
 import ./grid { air_plane, column_axis, row_axis, tile_of }
 import ./hull { Layout, part_index }
+import ./hull_search
 import ./placement { Fit, Placement, Rank }
 import ./shell { Shell }
 import ./space { AxisIndex, Bounds, Side, Vector, by_axis, each_bit, outward }
@@ -17,37 +20,43 @@ import ./views { View }
 // More misfits than any hull has.
 const out_of_the_question = 1 << 58
 
-// A shell whose bare hull has this many misfits, and what's the same for all of its layouts.
+// Returns the fewest misfits that the spur has in any placement at the survey's center. While a
+// machine is built, there's often nothing in reach that its chimney could be made of.
+pub fn least_in_spur(scene: Scene, survey: Survey, id: BlueprintId, fitted: Fitted) -> Int {
+  (plane, height) = fitted.shortest_spur else return 0
+  if foothold.may_reach(scene, survey, id, plane.presence_bit()) { 0 } else { height }
+}
+
+// A shell, and what's the same for all of its layouts.
 data Site {
   scene: Scene,
   view: View,
+  fitted: read Fitted,
   shell: Shell,
-  misfits: Int,
-  is_begun: Bool,
   // The block in question, if the bare hull asks nothing of it.
   loose_cell: Vector?,
+  // The bare hull has at least this many misfits. Once `is_begun` is known, it has just that many.
+  misfits: Int,
+  is_begun: Bool? = none,
 }
 
-// Offers the placements of a shell that ask something of the survey's center. Its bare hull has
-// `misfits` of them.
+inline fn Site.gauge(self) -> read Gauge { @fitted.shape.gauges[@shell.hull_index] }
+
+// Offers the placements of a shell that ask something of the survey's center. Its bare hull has at
+// least this many misfits.
 pub simd fn offer_all(
   scene: Scene,
   survey: Survey,
+  fitted: Fitted,
   shell: Shell,
   misfits: Int,
   edit closest: Closest,
 ) {
-  gauge = shell.gauge(scene.catalog)
+  gauge = fitted.shape.gauges[shell.hull_index]
   body = shell.body(gauge)
   is_asked = body.has(survey.at) and gauge.inks[part_index(shell.parts_at(survey.at))] != no_ink
-  site = Site {
-    scene,
-    view: survey.view,
-    shell,
-    misfits,
-    is_begun: shell.is_begun(scene.catalog, scene.grid, misfits),
-    loose_cell: if is_asked { none } else { survey.at },
-  }
+  loose_cell: Vector? = if is_asked { none } else { survey.at }
+  var site = Site { scene, view: survey.view, fitted, shell, loose_cell, misfits }
 
   rank = Rank { ..scene.catalog.base_rank(shell.blueprint), block_count: shell.block_count(gauge) }
   for layout in gauge.hull.layouts {
@@ -58,7 +67,13 @@ pub simd fn offer_all(
   }
 }
 
-inline fn Site.offer_layout(self, layout: Layout, body: Bounds, rank: Rank, edit closest: Closest) {
+inline fn Site.offer_layout(
+  edit self,
+  layout: Layout,
+  body: Bounds,
+  rank: Rank,
+  edit closest: Closest,
+) {
   fitout = (layout.fitout else panic("each layout of this hull has one")).value
   lengths = by_axis(axis => @shell.middle.length(axis) - layout.middles[axis].least)
   (x, y, z) =
@@ -95,9 +110,17 @@ inline fn Site.offer_layout(self, layout: Layout, body: Bounds, rank: Rank, edit
     }
 
     if closest.would_take(fit, least) and space.whole_world.contains(bounds) {
+      if @is_begun is none { @count_exactly() }
       @try_out(fitout, fit, side, height, [x, y, z], edit closest)
     }
   }
+}
+
+fn Site.count_exactly(edit self) {
+  (grid, middle) = (@scene.grid, @shell.middle)
+  probe = hull_search.probe_for(grid, @gauge(), @fitted.inks, @view, middle.low, [1; 3])
+  misfits = probe.misfits_of(middle)
+  (@misfits, @is_begun) = (misfits, @shell.is_begun(@scene.catalog, @gauge(), grid, misfits))
 }
 
 // Returns the positions that a fitting may still be at.
@@ -187,7 +210,7 @@ fn Site.try_out(
   @scene.machines.each_meeting(fit.bounds, (_, machine) => {
     if not keeps_blocks_from(machine, fit.rank) { return }
     is_crowded = true
-    @shell.each_block_of(@scene.catalog, machine, at => {
+    @shell.each_block_of(@scene.catalog, @gauge(), machine, at => {
       taken.push(at)
       taken.size <= fitout.fittings.size
     })
@@ -202,6 +225,8 @@ fn Site.try_out(
 
 // Offers the best placement that these spacings allow. The choices before `step` have been made.
 simd fn Trial.narrow(self, edit spacings: [Spacing; 3], step: Int, edit closest: Closest) {
+  decreases @fitout.choices.size - step
+
   misfits = @least_misfits(spacings[0], spacings[1], spacings[2]) else return
   repeats = @fit.repeats | spacings[0].repeats | spacings[1].repeats | spacings[2].repeats
   fit = Fit { ..@fit, repeats }
@@ -236,7 +261,9 @@ inline fn Trial.least_misfits(self, x: Spacing, y: Spacing, z: Spacing) -> Int? 
     }
   }
 
-  var misfits = @site.misfits, is_begun = @site.is_begun, has_cell = @site.loose_cell is none
+  var misfits = @site.misfits
+  var is_begun = @site.is_begun == true
+  var has_cell = @site.loose_cell is none
   for n in 0..@fitout.fittings.size + @height {
     fitting = @fitout.fittings.get(n) else (@fitout.spur else panic("only a spur has a height"))
     room = @site.room_of(fitting, x, y, z).shifted(@side, max(n + 1 - @fitout.fittings.size, 0))

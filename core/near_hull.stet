@@ -24,8 +24,9 @@ data Query {
   inks: read Inks,
   // How many more misfits it may count in a bare hull than a placement with fittings has.
   slack: Int = 0,
-  // The bare hull's own inks, if `inks` are the lenient ones.
-  strict_inks: Inks? = none,
+  // The fewest misfits that any spur has.
+  in_spur: Int = 0,
+  fitted: read Fitted? = none,
 }
 
 // The survey has to have the blueprint's inks loaded.
@@ -57,40 +58,34 @@ pub simd fn search_fitted(
   var strict = copy survey, strays = 0
   strict.load(scene.grid, fitted.inks)
   for ink in 1..fitted.inks.count { strays += survey.count_fits(ink, strict.cubes[ink]) }
+  is_strict = strays > most_stray_blocks
+  in_spur = near_fitted.least_in_spur(scene, survey, id, fitted)
 
   for hull_index, gauge in fitted.shape.gauges {
-    query = if strays > most_stray_blocks {
-      Query {
-        scene,
-        survey: strict,
-        id,
-        hull_index,
-        gauge,
-        inks: fitted.inks,
-        slack: gauge.slack + gauge.swaps,
-      }
-    } else {
-      Query {
-        scene,
-        survey,
-        id,
-        hull_index,
-        gauge,
-        inks: fitted.lenient_inks,
-        slack: gauge.slack,
-        strict_inks: fitted.inks,
-      }
+    query = Query {
+      scene,
+      survey: if is_strict { strict } else { survey },
+      id,
+      hull_index,
+      gauge,
+      inks: if is_strict { fitted.inks } else { fitted.lenient_inks },
+      slack: gauge.slack + (if is_strict { gauge.swaps } else { 0 }),
+      in_spur,
+      fitted,
     }
 
     query.run(fitted.shape, edit closest)
   }
 }
 
+// The most misfits that the search may count in a bare hull and its spur.
 inline fn Query.budget(self, closest: Closest) -> Int { closest.limit + @slack }
 
 inline fn Query.run(self, shape: Hulls, edit closest: Closest) {
-  var seeds = shape.looks[@hull_index].likely_seeds(@survey.glimpse, @budget(closest))
-  if seeds != 0 and @budget(closest) > most_for_flat_beams and @gauge.flat_axis is some(axis) {
+  budget = @budget(closest) - @in_spur
+  if budget < 0 { return }
+  var seeds = shape.looks[@hull_index].likely_seeds(@survey.glimpse, budget)
+  if seeds != 0 and budget > most_for_flat_beams and @gauge.flat_axis is some(axis) {
     seeds = 0
     sheet.each_hull(
       @scene.grid,
@@ -99,14 +94,15 @@ inline fn Query.run(self, shape: Hulls, edit closest: Closest) {
       @survey.view,
       @survey.at,
       axis,
-      @budget(closest),
-      (middle, misfits) => @offer_all(middle, misfits, none, edit closest),
+      copy closest.footholds,
+      budget,
+      (middle, misfits) => @offer_all(middle, misfits, none, @in_spur, edit closest),
     )
   }
 
   each_bit(seeds, seed => {
-    if not @gauge.has_likely_nest(@survey, seed, @budget(closest)) { return }
-    @follow(@survey.at, hull.parts_of(seed), none, 0, edit closest)
+    if not @gauge.has_likely_nest(@survey, seed, @budget(closest) - @in_spur) { return }
+    @follow(@survey.at, hull.parts_of(seed), none, @in_spur, edit closest)
   })
 
   @gauge.each_likely_tip(@survey, @budget(closest), (tip, in_spur) => {
@@ -118,12 +114,13 @@ inline fn Query.run(self, shape: Hulls, edit closest: Closest) {
     is_owned = @gauge.has_block_in(parts)
       and @gauge.slack == 0
       and @scene.machines.owner_of(@scene.catalog, wall)?.placement.blueprint == @id
-    if not is_owned { @follow(wall, parts, @survey.at, in_spur, edit closest) }
+    if not is_owned {
+      @follow(wall, parts, @survey.at, max(in_spur, @in_spur), edit closest)
+    }
   })
 }
 
-// Offers the hulls that have a block in these parts. If the block in question is in the spur, that
-// has at least `in_spur` misfits.
+// Offers the hulls that have a block in these parts. Their spurs have at least `in_spur` misfits.
 fn Query.follow(
   self,
   block: Vector,
@@ -134,34 +131,37 @@ fn Query.follow(
 ) {
   probe = hull_search.probe_for(@scene.grid, @gauge, @inks, @survey.view, block, parts)
   _ = probe.each_hull(copy closest.footholds, @budget(closest) - in_spur, (middle, misfits) => {
-    @offer_all(middle, misfits, spur_cell, edit closest) - in_spur
+    @offer_all(middle, misfits, spur_cell, in_spur, edit closest)
   })
 }
 
-// Offers a shell's placements, and returns the budget after that.
+// Offers a shell's placements, and returns the budget for a bare hull after that.
 fn Query.offer_all(
   self,
   middle: Bounds,
   misfits: Int,
   spur_cell: Vector?,
+  in_spur: Int,
   edit closest: Closest,
 ) -> Int {
   found = Shell { blueprint: @id, hull_index: @hull_index, middle }
-  if found.is_blocked(@scene.catalog, @scene.machines) { return @budget(closest) }
-  if @gauge.swaps + @gauge.slack > 0 or @strict_inks is not none {
-    bare_misfits = if @strict_inks is some(inks) {
-      hull_search.probe_for(@scene.grid, @gauge, inks, @survey.view, middle.low, [1; 3])
-        .misfits_of(middle)
-    } else {
-      misfits
-    }
-
-    near_fitted.offer_all(@scene, @survey, found, bare_misfits, edit closest)
-    return @budget(closest)
+  is_worth_it = closest.may_want(max(misfits - @slack + in_spur, 1), found.most_blocks(@gauge))
+    and not found.is_blocked(@scene.catalog, @gauge, @scene.machines)
+  if is_worth_it and @fitted is some(fitted) {
+    near_fitted.offer_all(@scene, @survey, fitted, found, misfits, edit closest)
+  } else if is_worth_it {
+    _ = found.each_fit(
+      @scene.catalog,
+      @scene.grid,
+      misfits,
+      spur_cell,
+      closest.limit,
+      (fit, count) => {
+        closest.offer(@scene, fit, count)
+        closest.limit
+      },
+    )
   }
 
-  found.each_fit(@scene.catalog, @scene.grid, misfits, spur_cell, closest.limit, (fit, count) => {
-    closest.offer(@scene, fit, count)
-    closest.limit
-  })
+  @budget(closest) - in_spur
 }

@@ -35,7 +35,9 @@ pub fn of_blueprint(scene: Scene, id: BlueprintId, at: Vector, max_changes: Size
 
   if is_taken(scene, id, at) { return none }
   var survey = Survey.new(scene.grid, scene.grid.view(at), at)
-  if scene.catalog.entries[id].inks() is some(inks) { survey.load(scene.grid, inks) }
+  if scene.catalog.entries[id].inks_within(max_changes) is some(inks) {
+    survey.load(scene.grid, inks)
+  }
 
   search_for(scene, survey, id, max_changes)
 }
@@ -78,12 +80,18 @@ fn is_taken(scene: Scene, id: BlueprintId, at: Vector) -> Bool {
 fn search_for(scene: Scene, survey: Survey, id: BlueprintId, max_changes: Size) -> NearMiss? {
   claim if result is some(miss) { is_exact(miss, scene.catalog, scene.grid) }
 
-  if not foothold.may_have_any(scene, survey, id) { return none }
+  if not foothold.may_reach(scene, survey, id, scene.catalog.entries[id].presence) { return none }
+
+  // A frame with openings has so few blocks that many empty placements are within a small budget.
+  is_in_the_open = scene.catalog.entries[id].fitted is some(fitted)
+    and fitted.shape.gauges[0].flat_axis is not none
+    and not survey.has_block_of(fitted.lenient_inks)
+  counts_from = if is_in_the_open { 0 } else { cheap_budget }
 
   // A search's cost rises steeply with its budget, so the small budgets go first.
   var budget = 0, footholds = space.whole_world
   while budget < max_changes {
-    if budget == cheap_budget { footholds = try foothold.box_of_all(scene, id, survey.at) }
+    if budget == counts_from { footholds = try foothold.box_of_all(scene, id, survey.at) }
     if budget >= cheap_budget and covers_every_cell(scene, id, budget) { break }
     budget = min(if budget < cheap_budget { max(budget * 4, 2) } else { budget * 2 }, max_changes)
     best = closest_within(scene, survey, id, budget, footholds) else continue
@@ -112,6 +120,11 @@ fn closest_within(
   footholds: Bounds,
 ) -> Placement? {
   var found = Closest.new(budget, footholds)
+  if scene.catalog.entries[id].fitted is some(fitted) {
+    near_hull.search_fitted(scene, survey, id, fitted, edit found)
+    return (try found.best).placement(scene.catalog)
+  }
+
   match scene.catalog.entries[id].method {
     :solid(shape, _) => near_solid.search(scene, survey, id, shape, edit found)
     :small(shape, _) => shape.value.each_fit(
@@ -124,11 +137,7 @@ fn closest_within(
       },
     )
     :hulls(shape, inks) => near_hull.search(scene, survey, id, shape.value, inks, edit found)
-    :growing(growing) => {
-      fitted = growing.fitted
-        else return closest_by_growing(scene, id, growing, survey.at, budget, footholds)
-      near_hull.search_fitted(scene, survey, id, fitted, edit found)
-    }
+    :growing(growing) => return closest_by_growing(scene, id, growing, survey.at, budget, footholds)
   }
 
   (try found.best).placement(scene.catalog)

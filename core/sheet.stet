@@ -19,6 +19,7 @@ pub type Sheet {
   gauge: read Gauge,
   axis: AxisIndex,
   at: Vector,
+  goal: Bounds,
   // By ink and then by row, the misfits. There's an empty set for the parts that ask nothing.
   rows: [[u64; side * 8]; no_ink + 1],
   // By the row's part and then by the column's.
@@ -26,7 +27,8 @@ pub type Sheet {
 }
 
 // Visits the middle of each hull that has a cell at `at` and at most `budget` misfits, and says how
-// many it has. `visit` returns the budget for the rest. The hull has to be flat across `axis`.
+// many it has. `visit` returns the budget for the rest. The hull has to be flat across `axis`. It
+// may pass over those that can't reach `goal`, even with a spur.
 pub simd fn each_hull(
   grid: Grid,
   gauge: Gauge,
@@ -34,9 +36,11 @@ pub simd fn each_hull(
   view: View,
   at: Vector,
   axis: AxisIndex,
+  goal: Bounds,
   budget: Int,
   visit: fn(Bounds, Int) -> Int,
 ) {
+  if not goal.low[axis] <= at[axis] <= goal.high[axis] { return }
   (across, down) = (column_axis(axis), row_axis(axis))
   parts = by_axis(row => by_axis(column => {
     var parts = [1; 3]
@@ -44,7 +48,7 @@ pub simd fn each_hull(
     gauge.inks[part_index(parts)]
   }))
 
-  var sheet = Sheet { gauge, axis, at, rows: [[0; side * 8]; no_ink + 1], inks: parts }
+  var sheet = Sheet { gauge, axis, at, goal, rows: [[0; side * 8]; no_ink + 1], inks: parts }
   sheet.load(grid, inks, view)
   sheet.search(budget, visit)
 }
@@ -109,8 +113,7 @@ inline fn Sheet.search(self, budget: Int, visit: fn(Bounds, Int) -> Int) {
   shortfalls = by_axis(part => @shortfalls(part, row))
 
   var limit = budget, middle = Bounds { low: @at, high: @at }
-  _ = each_span(
-    @gauge,
+  _ = @each_span(
     across,
     budget,
     (offset, part) => {
@@ -125,8 +128,7 @@ inline fn Sheet.search(self, budget: Int, visit: fn(Bounds, Int) -> Int) {
         span(column - left + 1, column + right - 1),
         u64(1) << (column + right),
       ]
-      limit = each_span(
-        @gauge,
+      limit = @each_span(
         down,
         limit,
         (offset, part) => {
@@ -158,8 +160,8 @@ inline fn part_between(to_low: Int, to_high: Int) -> Part {
 
 // Visits the distances from the center to a hull's two ends on an axis, with the sum of their
 // slices' costs, if that's in budget. `visit` returns the budget for the rest, and so does this.
-inline fn each_span(
-  gauge: Gauge,
+inline fn Sheet.each_span(
+  self,
   axis: AxisIndex,
   budget: Int,
   cost_of: fn(Int, Part) -> Int,
@@ -172,7 +174,7 @@ inline fn each_span(
   var open = [u64(1); 2], costs = [[u16(0); 32]; 2]
   for end in 0..2 {
     var spent = 0
-    for distance in 1..=min(gauge.most[axis] + 1, max_length) {
+    for distance in 1..=min(@gauge.most[axis] + 1, max_length) {
       offset = distance * (end * 2 - 1)
       cost = spent + cost_of(offset, end * 2)
       costs[end][distance] = u16(cost)
@@ -180,10 +182,13 @@ inline fn each_span(
       spent += cost_of(offset, 1)
       if spent > spare { break }
     }
+
+    needed = @goal.distance_beyond(axis * 2 + end, @at[axis]) - @gauge.longest_spur
+    open[end] &= u64.max_value() <<% needed.clamp(0, 63)
   }
 
   var limit = budget
-  lengths = span(gauge.least[axis] + 1, gauge.most[axis] + 1)
+  lengths = span(@gauge.least[axis] + 1, @gauge.most[axis] + 1)
   each_bit(open[0], to_low => {
     each_bit(open[1] & (lengths >> to_low), to_high => {
       cost = Int(costs[0][to_low]) + Int(costs[1][to_high]) + own[part_between(to_low, to_high)]

@@ -15,9 +15,9 @@ import ./space { Bounds, Vector, by_axis, each_bit, outward }
 
 pub data Shell { blueprint: BlueprintId, hull_index: Size, middle: Bounds }
 
-pub fn Shell.gauge(self, catalog: Catalog) -> read Gauge {
-  shape = catalog.entries[@blueprint].hulls() else panic("only hulls have shells")
-  shape.gauges[@hull_index]
+fn Shell.gauge(self, catalog: Catalog) -> read Gauge {
+  :hulls(shape, _) = catalog.entries[@blueprint].method else panic("only hulls have shells")
+  shape.value.gauges[@hull_index]
 }
 
 // The box of the hull, without a spur.
@@ -71,15 +71,15 @@ pub fn Shell.best_match(self, catalog: Catalog, grid: Grid, machines: Machines) 
 
 // Whether machines that have the same blueprint, or are sure to outrank all the placements, have
 // more of the hull's blocks than fittings could replace. None of them is a near miss then.
-pub fn Shell.is_blocked(self, catalog: Catalog, machines: Machines) -> Bool {
-  gauge = @gauge(catalog)
+pub fn Shell.is_blocked(self, catalog: Catalog, gauge: Gauge, machines: Machines) -> Bool {
   var spare = gauge.slack
   machines.each_meeting(@body(gauge), (_, machine) => {
-    if spare < 0 or (machine.blueprint != @blueprint and @may_outrank(catalog, machine.rank())) {
+    if spare < 0
+        or (machine.blueprint != @blueprint and @may_outrank(catalog, gauge, machine.rank())) {
       return
     }
 
-    @each_block_of(catalog, machine, _ => {
+    @each_block_of(catalog, gauge, machine, _ => {
       spare -= 1
       spare >= 0
     })
@@ -92,23 +92,23 @@ pub fn Shell.is_blocked(self, catalog: Catalog, machines: Machines) -> Bool {
 pub inline fn Shell.each_block_of(
   self,
   catalog: Catalog,
+  gauge: Gauge,
   machine: Placement,
   visit: fn(Vector) -> Bool,
 ) {
-  gauge = @gauge(catalog)
-  _ = @body(gauge)
-    .common_with(machine.bounds())
-    .any(
-      at => gauge.has_block_in(@parts_at(at))
-        and machine.has_block_at(catalog, at)
-        and not visit(at)
-    )
+  _ = @body(gauge).common_with(machine.bounds()).any(at => {
+    gauge.has_block_in(@parts_at(at)) and machine.has_block_at(catalog, at) and not visit(at)
+  })
 }
 
-fn Shell.may_outrank(self, catalog: Catalog, other: Rank) -> Bool {
-  gauge = @gauge(catalog)
-  (catalog.blueprint(@blueprint).priority, @block_count(gauge) + gauge.longest_spur + gauge.slack)
+fn Shell.may_outrank(self, catalog: Catalog, gauge: Gauge, other: Rank) -> Bool {
+  (catalog.blueprint(@blueprint).priority, @most_blocks(gauge))
     >= (other.priority, other.block_count)
+}
+
+// No placement has more blocks than this.
+pub fn Shell.most_blocks(self, gauge: Gauge) -> Int {
+  @block_count(gauge) + gauge.most_extra_blocks
 }
 
 // What a new material within a shell's reach does to it.
@@ -146,8 +146,8 @@ pub fn Shell.block_count(self, gauge: Gauge) -> Int {
 }
 
 // Whether one of the hull's blocks is there, given that it has this many misfits.
-pub fn Shell.is_begun(self, catalog: Catalog, grid: Grid, misfits: Int) -> Bool {
-  (entry, gauge) = (catalog.entries[@blueprint], @gauge(catalog))
+pub fn Shell.is_begun(self, catalog: Catalog, gauge: Gauge, grid: Grid, misfits: Int) -> Bool {
+  entry = catalog.entries[@blueprint]
   var found = misfits < @block_count(gauge)
   for plane in entry.planes {
     if found or plane.allows_air { continue }
@@ -175,7 +175,7 @@ pub fn Shell.each_fit(
   entry = catalog.entries[@blueprint]
   body = @body(gauge)
   rank = Rank { ..catalog.base_rank(@blueprint), block_count: @block_count(gauge), low: body.low }
-  is_begun = @is_begun(catalog, grid, misfits)
+  is_begun = @is_begun(catalog, gauge, grid, misfits)
   var limit = budget
   for layout in gauge.hull.layouts {
     if misfits > limit or not layout.allows(@middle) { continue }

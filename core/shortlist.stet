@@ -9,7 +9,8 @@ import ./survey { Survey }
 data Family { sample: BlueprintId, members: u64 }
 
 // Up to 64 blueprints, each with a bit in a word, and the presence bits of each one's blocks.
-data Group { ids: List<BlueprintId>, presences: [u64; 64], families: List<Family> }
+// `fitted` has those whose near misses have a search of their own.
+data Group { ids: List<BlueprintId>, presences: [u64; 64], families: List<Family>, fitted: u64 = 0 }
 
 pub type Shortlist { groups: List<Group> }
 
@@ -23,13 +24,12 @@ fn group_of(catalog: Catalog, ids: [BlueprintId]) -> Group {
   var group = Group { ids: copy ids, presences: [0; 64], families: [] }
   for n, id in ids {
     entry = catalog.entries[id]
-    group.presences[n] = entry.inks()?.presence else 0
-
-    // Twins that are found by growing share no tables, and may not even both have fittings.
-    if entry.method is not :growing(_)
-        and edit group.families.first_where(
-          family => catalog.entries[family.sample].is_twin_of(entry.drawing, entry.inking)
-        ) is some(family) {
+    group.presences[n] =
+      (entry.inks()?.presence else 0) | (entry.fitted?.lenient_inks.presence else 0)
+    group.fitted |= u64(entry.fitted is not none) << n
+    if edit group.families.first_where(
+      family => catalog.entries[family.sample].is_twin_of(entry.drawing, entry.inking)
+    ) is some(family) {
       family.members |= u64(1) << n
     } else {
       group.families.push(Family { sample: id, members: u64(1) << n })
@@ -70,26 +70,34 @@ pub inline fn Shortlist.each_candidate(
     // Most have no block anywhere near, and what's left of the test is much the same for a family.
     var from_afar: u64 = 0
     for family in group.families {
-      entry = catalog.entries[family.sample]
-      if entry.method is :solid(shape, _) {
-        if shape.may_be_unseen(budget) { from_afar |= family.members }
-      } else if entry.method is :growing(growing) and (budget == 0 or growing.fitted is none) {
-        from_afar |= family.members
-      } else if entry.hulls() is some(shape) {
-        bare_budget = budget + shape.slack
-        if not may_surround(shape, survey, bare_budget) { continue }
-        seen = horizon else Horizon.new(grid, survey.view, survey.at)
-        horizon = seen
-        each_bit(family.members, n => {
-          from_afar |= u64(shape.floors[seen.sides_with(group.presences[n])] <= bare_budget) << n
-        })
+      match catalog.entries[family.sample].method {
+        :solid(shape, _) => if shape.may_be_unseen(budget) { from_afar |= family.members }
+        :small(_, _) => {}
+        :hulls(shape, _) => if may_surround(shape.value, survey, budget) {
+          seen = horizon else Horizon.new(grid, survey.view, survey.at)
+          horizon = seen
+          each_bit(family.members, n => {
+            from_afar |= u64(shape.value.floors[seen.sides_with(group.presences[n])] <= budget) << n
+          })
+        }
+        :growing(_) => from_afar |= family.members
       }
     }
+
+    each_bit(if budget > 0 { group.fitted } else { 0 }, n => {
+      fitted = catalog.entries[group.ids[n]].fitted else panic("these are the fitted ones")
+      from_afar &= ~(u64(1) << n)
+      if not may_surround(fitted.shape, survey, budget + fitted.slack) { return }
+      seen = horizon else Horizon.new(grid, survey.view, survey.at)
+      horizon = seen
+      floor = fitted.shape.floors[seen.sides_with(group.presences[n])]
+      from_afar |= u64(floor <= budget + fitted.slack) << n
+    })
 
     each_bit(from_afar | group.members_in(survey.presence), n => {
       id = group.ids[n]
       method = catalog.entries[id].method
-      if catalog.entries[id].inks() is some(inks) {
+      if catalog.entries[id].inks_within(budget) is some(inks) {
         survey.load(grid, inks)
         if (from_afar >> n) & 1 == 0 and not survey.has_block_of(inks) { return }
       }

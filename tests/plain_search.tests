@@ -4,7 +4,7 @@
 import multiblock { Axis, Block, Blueprint, Catalog, Key, Material, Point, Stretch, World }
 import random { Rng }
 import ../bench/blueprints { all_blueprints }
-import ../bench/fitted
+import ../bench/fitted { Style }
 import ../bench/script { Scale }
 import ../core/catalog
 import ../core/helpers as core_helpers { SearchKind, search_for }
@@ -192,13 +192,68 @@ test "large blueprints get the same answers" (seed: u32) {
   play(edit twins, blueprints, edit rng)
 }
 
+fn random_fitted_hull(edit rng: Rng) -> Blueprint {
+  fitted.random_hull(edit rng, Style.all[rng.below(Style.all.size)], 6)
+}
+
 test "hulls with fittings get the same answers" (seed: u32) {
   set_time_limit(120s)
   var rng = random.new(seed)
-  blueprints = [fitted.random_hull(edit rng, 6)]
+  blueprints = [random_fitted_hull(edit rng)]
   expect search_for(blueprints[0]) != :growing
   var twins = twins_of(blueprints)
   play(edit twins, blueprints, edit rng)
+}
+
+// Its symbols may share materials or allow air, and one of its fixed slices may become optional.
+fn odd_fitted_hull(edit rng: Rng) -> Blueprint {
+  var hull = random_fitted_hull(edit rng)
+  for edit key in hull.legend[1..] {
+    if rng.below(3) == 0 { key.any_of.push_unique(u16(rng.below(5))) }
+  }
+
+  (axis, at) = (Axis.all[rng.below(2)], 1 + rng.below(2))
+  if rng.below(2) == 0 and not hull.stretches.any(other => other.axis == axis and other.at == at) {
+    hull.stretches.push(Stretch { axis, at, least: 0, most: 1 })
+  }
+
+  hull
+}
+
+// A lamp takes any block of its material, which a placement may then only have as an opening.
+test "they do among other machines and stray blocks, with any limit" (seed: u32) {
+  set_time_limit(120s)
+  var rng = random.new(seed)
+  hull = odd_fitted_hull(edit rng)
+  lamp = Blueprint {
+    name: "lamp",
+    layers: [["L".repeat(1 + rng.below(2))]],
+    legend: [Key { symbol: 'L', any_of: [u16(2 + rng.below(5))] }],
+    priority: rng.below(3) - 1,
+  }
+
+  var twins = twins_of([copy hull, lamp])
+  for _ in 0..2 {
+    low = Point(rng.below(6) - 8, rng.below(6) - 8, rng.below(3) - 2)
+    needs = random_shape(edit rng, [hull]).moved(low).needs
+    var blocks =
+      needs.map(need => Block { at: need.at, material: need.any_of[rng.below(need.any_of.size)] })
+    stray = u16(rng.below(7))
+    for _ in 0..rng.below(1 + rng.below(30)) {
+      blocks[rng.below(blocks.size)].material = if rng.below(4) == 0 {
+        u16(rng.below(7))
+      } else {
+        stray
+      }
+    }
+
+    twins.set_all(blocks)
+    for _ in 0..2 {
+      beside = Point(rng.below(4) / 3, rng.below(4) / 3, 0)
+      most = if hull.layers[0].size == 1 { 20 } else { 7 }
+      twins.ask(model.plus(needs[rng.below(needs.size)].at, beside), 1 + rng.below(most))
+    }
+  }
 }
 
 test "more than 64 blueprints, and planes, get the same answers" {
