@@ -4,6 +4,7 @@
 // part of the hull. The bare drawing has the part's own symbol there.
 import ./blueprint { air_symbol, ignored_symbol }
 import ./hull { is_single, part_index }
+import ./inks { max_inks }
 import ./pattern { Pattern }
 import ./run { max_length }
 import ./space { Bounds, Vector }
@@ -26,13 +27,9 @@ pub fn candidates_for(drawn: Pattern) -> List<Pattern> {
     }
   }
 
+  found.sort_by(((symmetry, bare)) => (symmetry, fittings_in(drawn, bare).size))
   var candidates = List<Pattern>()
-  for (_, bare) in found.sorted_by(
-    ((symmetry, bare)) => (symmetry, fittings_in(drawn, bare).size)
-  ) {
-    candidates.push_unique(bare)
-  }
-
+  for (_, bare) in found { candidates.push_unique(bare) }
   candidates
 }
 
@@ -69,6 +66,8 @@ fn may_be_fitting(drawn: Pattern, cell: Vector) -> Bool {
 // search.
 const symmetries: List<List<Int>> = all_symmetries()
 
+const all_apart: List<Int> = List.filled_by(27, part => part)
+
 fn all_symmetries() -> List<List<Int>> {
   parts = List.filled_by(27, hull.parts_of)
   var found: List<List<Int>> = [parts.map(part => part.count(n => n == 1))]
@@ -80,7 +79,7 @@ fn all_symmetries() -> List<List<Int>> {
     }
   }
 
-  found + [parts.map(part_index)]
+  found + [all_apart]
 }
 
 // How strong a claim a symbol has to each part of a hull.
@@ -118,21 +117,35 @@ fn walls_for(shares: [Share], symmetry: [Int]) -> List<u8> {
 
 // Lists ways to give each part of the body one symbol, with the number of each one's symmetry.
 fn evened_out(drawn: Pattern, body: Bounds, middle: Bounds) -> List<(Int, Pattern)> {
-  var shares = shares_in(drawn, body, middle), found = List<(Int, Pattern)>()
-  loop {
-    earlier = found.size
-    for n, symmetry in reverse symmetries {
-      bare = with_walls(drawn, body, middle, walls_for(shares, symmetry))
-      if bare is some(pattern) { found.push((n, pattern)) }
-      if found.size == earlier { return found }
-    }
+  shares = shares_in(drawn, body, middle)
+  var found = List<(Int, Pattern)>()
+  if with_walls(drawn, body, middle, walls_for(shares, all_apart)) is none { return found }
 
-    // A part can be all fittings, as a corner with a controller is. So this tries to do without the
-    // rarest symbol, in case the hull has too many sets of materials with it.
-    rarest = shares.find_last_where(share => share.symbol != air_symbol) else return found
-    if shares.size == 1 { return found }
-    _ = shares.remove(rarest)
+  // A part can be all fittings, as a corner with a controller is. So this also tries to do without
+  // the rare symbols, in case the hull has too many sets of materials with them.
+  for left_out in rare_groups(shares) {
+    kept = shares.filter(share => not left_out.any(other => other.symbol == share.symbol))
+    if kept.is_empty() { continue }
+    for n, symmetry in symmetries {
+      bare = with_walls(drawn, body, middle, walls_for(kept, symmetry))
+      if bare is some(pattern) { found.push((n, pattern)) }
+    }
   }
+
+  found
+}
+
+// Lists the groups of symbols that have so few cells that those could all be fittings. There
+// can only be more symbols than inks and fittings if some mean the same, and then not all are
+// tried.
+fn rare_groups(shares: [Share]) -> List<List<Share>> {
+  var groups: List<List<Share>> = [[]]
+  for share in shares.last_items(max_inks + max_fittings) {
+    wider = groups.map(group => group + [share])
+    groups.append(wider.filter(group => group.sum(each => each.by_part.sum()) <= max_fittings))
+  }
+
+  groups
 }
 
 // Gives the body's parts these symbols, unless that would change anything but a few fittings.

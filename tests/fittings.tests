@@ -1,6 +1,7 @@
 // Machines with a door, a window or a controller block.
-import multiblock { Change, Point }
+import multiblock { Blueprint, Change, Point, Stretch }
 import ../bench/fitted { door_kiln }
+import ../core/helpers as core_helpers { search_for }
 import ./helpers { box_with_chimney, build, set, world_of }
 
 test "a box without its door lacks just that, and is a kiln once it has it" {
@@ -14,4 +15,16 @@ test "a box without its door lacks just that, and is a kiln once it has it" {
   expect set(edit world, door, 3) == ["door kiln 1 formed"]
   expect world.machines().map(machine => machine.placement.block_count) == [171]
   expect world.near_misses(each(corner, Point(50, 0, 0)), 8) == []
+}
+
+test "a hull is seen through fittings that are as common as the material of its floor" {
+  rows: List<Text> = ["GTTD", "B..B", "B...", "B..B", "BBGB", "  F "]
+  frame = Blueprint {
+    name: "frame",
+    layers: rows.map(row => [row]),
+    legend: door_kiln().legend,
+    stretches: [Stretch { axis: :y, at: 1, most: 2 }, Stretch { axis: :y, at: 5, most: 2 }],
+  }
+
+  expect search_for(frame) == :fitted
 }
