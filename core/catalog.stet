@@ -56,6 +56,8 @@ pub data Entry {
   presence: u64,
   // The largest size of each pattern. Those that are alike are listed once.
   largest_sizes: List<Vector>,
+  // No placement has more blocks than this.
+  most_blocks: Int,
 }
 
 pub inline fn Entry.plane_of(self, symbol: u8) -> Plane { @planes[@key_indexes[symbol]] }
@@ -145,6 +147,7 @@ fn Catalog.entry_for(edit self, take drawing: Blueprint, may_be_quick: Bool) -> 
     if not plane.allows_air { presence |= plane.presence_bit() }
   }
 
+  most_blocks = patterns[0].most_copies_of(symbol => is_block[symbol])
   for turned in patterns.value { largest_sizes.push_unique(turned.largest_size()) }
   Entry {
     drawing,
@@ -157,6 +160,7 @@ fn Catalog.entry_for(edit self, take drawing: Blueprint, may_be_quick: Bool) -> 
     planes,
     presence,
     largest_sizes,
+    most_blocks,
   }
 }
 

@@ -5,6 +5,7 @@
 import ./atlas { view_reach }
 import ./catalog { BlueprintId }
 import ./closest { Scene }
+import ./placement { Rank }
 import ./space { Bounds, Vector, by_axis }
 import ./survey { Survey }
 
@@ -26,9 +27,10 @@ pub fn may_reach(scene: Scene, survey: Survey, id: BlueprintId, presence: u64) -
 }
 
 // Returns a box that every near miss at `at` meets, or none if there can't be one. A block is of no
-// use if a machine has it that has the same blueprint or a higher `priority`.
+// use if a machine has it that has the same blueprint, or outranks even the largest placement.
 pub fn box_of_all(scene: Scene, id: BlueprintId, at: Vector) -> Bounds? {
   entry = scene.catalog.entries[id]
+  best = Rank { ..scene.catalog.base_rank(id), block_count: entry.most_blocks }
   var found: Bounds? = none
   for plane in entry.planes {
     if plane.allows_air { continue }
@@ -36,7 +38,7 @@ pub fn box_of_all(scene: Scene, id: BlueprintId, at: Vector) -> Bounds? {
       scene.grid.each_mark(reach_from(at, size), plane, block => {
         if found is some(box) and box.has(block) { return }
         owner = scene.machines.owner_of(scene.catalog, block)
-        if owner is some(machine) and machine.placement.prevails_over(scene.catalog, id) { return }
+        if owner is some(machine) and machine.placement.keeps_blocks_from(best) { return }
         alone = Bounds { low: block, high: block }
         found = (found else alone).joined_with(alone)
       })

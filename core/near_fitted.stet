@@ -11,7 +11,7 @@ import ./gauge { Gauge, no_ink }
 import ./grid { air_plane, column_axis, row_axis, tile_of }
 import ./hull { Layout, part_index }
 import ./hull_search
-import ./placement { Fit, Placement, Rank }
+import ./placement { Fit, Rank }
 import ./shell { Shell }
 import ./space { AxisIndex, Bounds, Side, Vector, by_axis, each_bit, outward }
 import ./survey { Survey }
@@ -54,6 +54,10 @@ pub simd fn offer_all(
 ) {
   gauge = fitted.shape.gauges[shell.hull_index]
   body = shell.body(gauge)
+  if misfits >= shell.block_count(gauge) and not has_block_near(scene, shell, body, gauge) {
+    return
+  }
+
   is_asked = body.has(survey.at) and gauge.inks[part_index(shell.parts_at(survey.at))] != no_ink
   loose_cell: Vector? = if is_asked { none } else { survey.at }
   var site = Site { scene, view: survey.view, fitted, shell, loose_cell, misfits }
@@ -65,6 +69,15 @@ pub simd fn offer_all(
     if not is_asked and not body.grown(side, tallest).has(survey.at) { continue }
     site.offer_layout(layout, body, rank, edit closest)
   }
+}
+
+// A quick test for a shell that may have none of its blocks, as most have in a large budget.
+fn has_block_near(scene: Scene, shell: Shell, body: Bounds, gauge: Gauge) -> Bool {
+  var reach = body
+  for side in 0..6 { reach = reach.grown(side, gauge.longest_spur) }
+  scene.catalog.entries[shell.blueprint].planes.any(
+    plane => not plane.allows_air and scene.grid.count_marks(reach, plane) > 0
+  )
 }
 
 inline fn Site.offer_layout(
@@ -154,7 +167,7 @@ inline fn Site.best_in(self, room: Bounds, fitting: Fitting, rank: Rank?) -> Bes
           at[column_axis(axis)] = position[column_axis(axis)] * 8 + (bit & 7)
           at[row_axis(axis)] = position[row_axis(axis)] * 8 + (bit >> 3)
           owner = @scene.machines.owner_of(@scene.catalog, at)
-          if owner is some(machine) and keeps_blocks_from(machine.placement, own) {
+          if owner is some(machine) and machine.placement.keeps_blocks_from(own) {
             places ^= u64(1) << bit
           }
         })
@@ -178,10 +191,6 @@ inline fn Site.best_in(self, room: Bounds, fitting: Fitting, rank: Rank?) -> Bes
     change: if open == 0 { out_of_the_question } else { Int(no_worse == 0) - Int(better != 0) },
     may_be_right: right != 0,
   }
-}
-
-fn keeps_blocks_from(machine: Placement, rank: Rank) -> Bool {
-  machine.blueprint == rank.blueprint or machine.rank().outranks(rank)
 }
 
 // The placements of one layout whose spur is `height` high. They only differ from `fit` in the
@@ -208,7 +217,7 @@ fn Site.try_out(
 ) {
   var is_crowded = false, taken = List<Vector>()
   @scene.machines.each_meeting(fit.bounds, (_, machine) => {
-    if not keeps_blocks_from(machine, fit.rank) { return }
+    if not machine.keeps_blocks_from(fit.rank) { return }
     is_crowded = true
     @shell.each_block_of(@scene.catalog, @gauge(), machine, at => {
       taken.push(at)

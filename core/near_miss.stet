@@ -67,9 +67,10 @@ pub simd fn of_all(
 
 // A finished machine lacks nothing, and there's no use in starting a lesser one on it.
 fn is_taken(scene: Scene, id: BlueprintId, at: Vector) -> Bool {
+  priority = scene.catalog.blueprint(id).priority
   var found = false
   scene.machines.each_at(at, (_, machine) => {
-    if machine.prevails_over(scene.catalog, id) {
+    if machine.blueprint == id or machine.rank().priority > priority {
       found = found or machine.has_cell_at(scene.catalog, at)
     }
   })

@@ -96,6 +96,17 @@ pub fn Pattern.largest_size(self) -> Vector {
   })
 }
 
+// How many cells it then has whose symbols pass a test, or the largest Int if that's fewer.
+pub fn Pattern.most_copies_of(self, passes: fn(u8) -> Bool) -> Int {
+  var count = 0
+  @each_cell(cell => {
+    [x, y, z] = by_axis(axis => @tracks[axis].section_of(cell[axis])?.most else 1)
+    if passes(@symbol_at(cell)) { count = count.saturating_add(x * y * z) }
+  })
+
+  count
+}
+
 pub fn Pattern.all_slices(self) -> Bounds {
   Bounds { low: [0; 3], high: by_axis(axis => @tracks[axis].slice_count - 1) }
 }

@@ -193,9 +193,9 @@ internal fn Placement.is_begun(self, catalog: Catalog, grid: Grid) -> Bool {
   found
 }
 
-// Whether a machine here has this blueprint, or is sure to outrank all its placements.
-internal fn Placement.prevails_over(self, catalog: Catalog, id: BlueprintId) -> Bool {
-  @blueprint == id or @priority > catalog.blueprint(id).priority
+// Whether a near miss of this rank has to do without the blocks of a machine here.
+internal fn Placement.keeps_blocks_from(self, rank: Rank) -> Bool {
+  @blueprint == rank.blueprint or @rank().outranks(rank)
 }
 
 spec fn Placement.shares(self, catalog: Catalog, other: Placement, at: Vector) -> Bool {

@@ -1,6 +1,7 @@
 // Holds the built package to times that only a call that does far too much work could miss.
 import multiblock { Axis, Block, Blueprint, Catalog, Key, Material, Point, Stretch, World, air }
 import ../bench/blueprints { all_blueprints, blueprints_of, dirt, stone, wall_of }
+import ../bench/fitted { blocks_of, door_kiln, hut, repeats_for }
 
 fn world_of(blueprints: [Blueprint]) -> World {
   var catalog = Catalog.new()
@@ -114,6 +115,27 @@ fn distant_misses_of_lone_blocks() {
   }
 }
 
+// Each shell that a search finds has many ways to place its fittings.
+fn distant_misses_with_fittings() {
+  slab: List<Text> = ["WWW", "WWW", "WWW"]
+  room = drawn("room", 1, [slab, ["WWW", "W.W", "WWW"], slab], stretched(Axis.all, 1, 7))
+  for kiln in [door_kiln(), hut()] {
+    scenes: List<(Str, List<Block>)> = [
+      ("a finished one", blocks_of(kiln, repeats_for(kiln, 9, 8))),
+      ("a room", hollow_cube(9, 1)),
+      ("two blocks", [-8, 8].map(n => Block { at: Point(n, n, n), material: 1 })),
+    ]
+
+    for (scene, blocks) in scenes {
+      var world = world_of([copy room, kiln])
+      _ = world.set_all(blocks)
+      for at in [Point(0, 0, 0), Point(4, 4, 4), Point(-1, 4, 4)] {
+        check_distant_misses("a {kiln.name} at {(at.x, at.y, at.z)} by {scene}", world, at)
+      }
+    }
+  }
+}
+
 // Dropping a match is no more work than finding it was.
 fn check_spoiling(blueprint: Blueprint, blocks: [Block], at: Point) {
   var world = world_of([blueprint])
@@ -171,6 +193,7 @@ fn main() {
   distant_misses_of_each_quick_search()
   distant_misses_at_a_kiln()
   distant_misses_of_lone_blocks()
+  distant_misses_with_fittings()
   spoiling_many_matches()
   batches_in_usable_ground()
 }
