@@ -50,10 +50,12 @@ fn random_track(
   axis: Axis,
   longest: Int,
 ) -> (Int, List<Int>) {
-  posts = 1 + rng.below(2)
+  // A long one may have a slice for each fitting and one for the chimney.
+  posts = 1 + rng.below(if longest < 12 { 2 } else { 5 })
   var fixed: List<Int> = [0], next = 1
   for _ in 0..=posts {
-    if rng.below(4) > 0 {
+    // The quick searches take 12 stretches, and the chimney needs one.
+    if rng.below(4) > 0 and stretches.size < 11 {
       most = u16(1 + rng.below((longest - posts) / (posts + 1)))
       stretches.push(Stretch { axis, at: next, least: u16(rng.below(4) / 3), most })
       next += 1

@@ -193,7 +193,7 @@ test "large blueprints get the same answers" (seed: u32) {
 }
 
 fn random_fitted_hull(edit rng: Rng) -> Blueprint {
-  fitted.random_hull(edit rng, Style.all[rng.below(Style.all.size)], 6)
+  fitted.random_hull(edit rng, Style.all[rng.below(Style.all.size)], [6, 6, 6, 12][rng.below(4)])
 }
 
 test "hulls with fittings get the same answers" (seed: u32) {
