@@ -233,6 +233,7 @@ fn Site.try_out(
 }
 
 // Offers the best placement that these spacings allow. The choices before `step` have been made.
+// allow(deep-input): each call settles a gap, and a hull has at most 12 stretches.
 simd fn Trial.narrow(self, edit spacings: [Spacing; 3], step: Int, edit closest: Closest) {
   decreases @fitout.choices.size - step
 
