@@ -17,7 +17,22 @@ data Costs { middle: [u64; 8], end: [u64; 8] }
 
 // Where a side may end. Bit n of `open` says that it may have n slices of middle beyond the seed's.
 // `costs` has the misfits of those and of the end, and `own` has those of the seed's slice.
-data Stops { open: u64 = 0, cheapest: Int = 1 << 20, own: Int = 0, costs: [u16; 32] = [0; 32] }
+//
+// The beams only cross in the slices at and next to the seed. So their misfits further out, which
+// are called far, add up.
+data Stops {
+  open: u64 = 0,
+  cheapest: Int = 1 << 20,
+  own: Int = 0,
+  // The misfits of the slice next to the seed's, as part of the middle.
+  next: Int = 0,
+  least_far: Int = 1 << 20,
+  costs: [u16; 32] = [0; 32],
+}
+
+inline fn Stops.far(self, stop: Int) -> Int {
+  if stop == 0 { 0 } else { Int(@costs[stop]) - @next }
+}
 
 const no_stops = Stops {}
 
@@ -44,15 +59,21 @@ pub fn Probe.each_hull(self, goal: Bounds, budget: Int, visit: fn(Bounds, Int) -
 
   var limit = budget, middle = Bounds { low: @at, high: @at }
   (across, down) = (column_axis(last), row_axis(last))
-  @each_pair(across, stops[across * 2], stops[across * 2 + 1], (left, right, across_cost) => {
-    if across_cost > limit { return }
-    (middle.low[across], middle.high[across]) = (left, right)
-    @each_pair(down, stops[down * 2], stops[down * 2 + 1], (top, bottom, down_cost) => {
-      if down_cost > limit { return }
-      (middle.low[down], middle.high[down]) = (top, bottom)
-      limit = @run_through(middle, last, stops, limit, visit)
-    })
-  })
+  last_far = stops[last * 2].least_far + stops[last * 2 + 1].least_far
+  @each_pair(
+    across,
+    stops[across * 2],
+    stops[across * 2 + 1],
+    (left, right, across_cost, across_far) => {
+      if across_cost + last_far > limit { return }
+      (middle.low[across], middle.high[across]) = (left, right)
+      @each_pair(down, stops[down * 2], stops[down * 2 + 1], (top, bottom, down_cost, down_far) => {
+        if max(across_cost + down_far, down_cost + across_far) + last_far > limit { return }
+        (middle.low[down], middle.high[down]) = (top, bottom)
+        limit = @run_through(middle, last, stops, limit, visit)
+      })
+    },
+  )
 
   limit
 }
@@ -88,9 +109,9 @@ fn Probe.find_stops(self, goal: Bounds, budget: Int, edit stops: [Stops; 6]) -> 
     1
   }
 
-  var widest = axis, most_pairs = -1
+  var widest = axis, most_pairs = -1, far = 0
   for _ in 0..3 {
-    var left = budget, pairs = Int(not @gauge.is_flat(axis))
+    var left = budget - far, pairs = Int(not @gauge.is_flat(axis))
     for side in reverse axis * 2..axis * 2 + 2 {
       needed = goal.distance_beyond(side, @at[axis]) - 1 - @gauge.longest_spur
       if needed >= @gauge.most[axis] { return none }
@@ -101,7 +122,7 @@ fn Probe.find_stops(self, goal: Bounds, budget: Int, edit stops: [Stops; 6]) -> 
       // The survey has already looked at a side that's known. But in a large budget, its misfits
       // and the other side's may only be too many together.
       if @gauge.is_flat(axis) or (is_known and budget < blocks_in_beam) {
-        (stops[side].open, stops[side].cheapest) = (1, 0)
+        (stops[side].open, stops[side].cheapest, stops[side].least_far) = (1, 0, 0)
         continue
       }
 
@@ -110,6 +131,7 @@ fn Probe.find_stops(self, goal: Bounds, budget: Int, edit stops: [Stops; 6]) -> 
       @send_beam(side, wanted, left, edit stops[side])
       if stops[side].open == 0 { return none }
       left -= stops[side].cheapest
+      far += stops[side].least_far
       pairs *= stops[side].open.count_ones()
     }
 
@@ -146,13 +168,13 @@ simd fn Probe.send_section(
   )
 }
 
-// Visits the ranges of the middle that two sides' stops make, with their misfits.
+// Visits the ranges of the middle that two sides' stops make, with their misfits and the far ones.
 inline fn Probe.each_pair(
   self,
   axis: AxisIndex,
   low: Stops,
   high: Stops,
-  visit: fn(Int, Int, Int),
+  visit: fn(Int, Int, Int, Int),
 ) {
   each_bit(low.open, before => {
     lengths = span(@gauge.least[axis] - 1, @gauge.most[axis] - 1) >> before
@@ -161,6 +183,7 @@ inline fn Probe.each_pair(
         @at[axis] - before,
         @at[axis] + after,
         max(low.own, high.own) + Int(low.costs[before]) + Int(high.costs[after]),
+        low.far(before) + high.far(after),
       )
     })
   })
@@ -184,7 +207,7 @@ inline fn Probe.run_through(
   }
 
   var limit = budget, middle = section
-  @each_pair(axis, exact[0], exact[1], (low, high, misfits) => {
+  @each_pair(axis, exact[0], exact[1], (low, high, misfits, _) => {
     if misfits > limit { return }
     (middle.low[axis], middle.high[axis]) = (low, high)
     limit = visit(middle, misfits)
@@ -220,6 +243,7 @@ inline fn Probe.walk(
       k = if step > 0 { notable.trailing_zeros() } else { notable.bit_width() - 1 }
       notable ^= u64(1) << k
       distance = (chunk * 8 + k - start) * step
+      if distance == 1 { stops.next = Int(costs.middle[k]) }
       if distance == 0 {
         stops.own = Int(costs.middle[k])
       } else if (wanted >> (distance - 1)) & 1 == 1 and spent + Int(costs.end[k]) <= budget {
@@ -227,6 +251,7 @@ inline fn Probe.walk(
         stops.open |= u64(1) << (distance - 1)
         stops.costs[distance - 1] = u16(cost)
         stops.cheapest = min(stops.cheapest, cost)
+        stops.least_far = min(stops.least_far, stops.far(distance - 1))
       }
 
       spent += Int(costs.middle[k])

@@ -85,7 +85,7 @@ fn hulls_with_any_fittings() {
 
     // These can come so close to the limits that a busy machine would miss them.
     is_frame_with_chimney = hull.layers[0].size == 1 and hull.layers.any(rows => rows[0].has('F'))
-    leeway = if is_frame_with_chimney or style == :open { 3 } else { 1 }
+    leeway = if is_frame_with_chimney or style == :open { 2 } else { 1 }
     check_building("{style.name} hull {seed}", hull, blocks, leeway)
   }
 }
