@@ -62,7 +62,7 @@ It starts as air, and its coordinates are those of an `i32`. Use a `BlueprintId`
 
 **A block belongs to at most one machine.** Of two matches that need it, the winner has the higher `priority`, or else more blocks, or else the blueprint that was registered first, or else the lower corner by x, y and z. The orientation and the repeats settle what's left. A machine is broken as `:damaged` if it stops matching, and as `:displaced` if a better match takes one of its blocks. So the machines depend only on the blocks, and a saved world gets the same ones back, with new ids.
 
-**Making a near miss's changes completes its blueprint.** It's then a machine, unless a better match takes one of its blocks.
+**Making a near miss's changes completes its blueprint.** It's then a machine, unless a better match takes one of its blocks. Where it needs air, a change may be to dig out another machine's block. A game can ask `machine_at` about each change, to warn the player.
 
 ## Speed
 Blocks are kept in sparse chunks, with a bit plane for each set of materials. A call first cuts the 8x8x8 blocks around its position out of the planes, which rules out nearly every blueprint, rotation and offset. What's left is searched in a way that suits the blueprint's shape, so only placements that include the block are ever tried. A large `set_all` writes whole chunks, and then goes through the world once.
