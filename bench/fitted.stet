@@ -75,6 +75,7 @@ pub table Style | inside: u8 | floor: u8 | walls: u8 | edges: u8 {
   floored       | '.'        | 'T'       | 'B'       | 'B'
   cored         | 'T'        | 'B'       | 'B'       | 'B'
   open          | '.'        | '.'       | 'B'       | 'B'
+  furnished     | ' '        | 'B'       | 'B'       | 'B'
   solid         | 'B'        | 'B'       | 'B'       | 'B'
   cage          | ' '        | ' '       | ' '       | 'B'
 }

@@ -76,18 +76,24 @@ fn kilns_with_doors() {
   }
 }
 
+fn check_random_hull(style: Style, seed: Int) {
+  var rng = random.new(seed)
+  hull = fitted.random_hull(edit rng, style, [8, 20][seed % 2])
+  blocks = blocks_of(hull, fitted.random_repeats(edit rng, hull))
+
+  // These can come so close to the limits that a busy machine would miss them.
+  is_frame_with_chimney = hull.layers[0].size == 1 and hull.layers.any(rows => rows[0].has('F'))
+  leeway = if is_frame_with_chimney or style == :open { 2 } else { 1 }
+  check_building("{style.name} hull {seed}", hull, blocks, leeway)
+}
+
+// Filled boxes and cages miss these times, as README.md says, so only their answers are tested.
 fn hulls_with_any_fittings() {
   for seed in 0..200 {
-    var rng = random.new(seed)
-    style = [Style.plain, :edged, :floored, :cored, :open][seed % 5]
-    hull = fitted.random_hull(edit rng, style, [8, 20][seed % 2])
-    blocks = blocks_of(hull, fitted.random_repeats(edit rng, hull))
-
-    // These can come so close to the limits that a busy machine would miss them.
-    is_frame_with_chimney = hull.layers[0].size == 1 and hull.layers.any(rows => rows[0].has('F'))
-    leeway = if is_frame_with_chimney or style == :open { 2 } else { 1 }
-    check_building("{style.name} hull {seed}", hull, blocks, leeway)
+    check_random_hull([Style.plain, :edged, :floored, :cored, :open][seed % 5], seed)
   }
+
+  for seed in 200..240 { check_random_hull(:furnished, seed) }
 }
 
 fn main() {
