@@ -71,10 +71,11 @@ Blocks are kept in sparse chunks, with a bit plane for each set of materials. A 
 |-|-|-|
 | Small | No stretches, and at most 4 blocks each way | core/small.stet |
 | Solid | One symbol throughout, like a pad or a battery | core/solid.stet |
-| Hull | A box or a frame whose ends are at most one slice thick, and whose middle slices are alike and can't all be left out. It may have one column that sticks out of the middle of an end, like a chimney. A box with a door or a window isn't a hull. | core/hull.stet |
+| Hull | A box or a frame whose ends are at most one slice thick, and whose middle slices are alike and can't all be left out. It may have one column that sticks out of the middle of an end, like a chimney. | core/hull.stet |
+| Hull with fittings | A hull but for up to four cells of its walls, floor or roof, like a door, a window or a controller. Each has another symbol, a block or air, and no stretch repeats it. Stretches on both sides let it stand anywhere along its wall. | core/near_fitted.stet for near misses, core/search.stet for edits |
 | Any other | | core/search.stet |
 
-The first three are the quick ones. They may use up to three sets of materials besides plain air, and up to 12 stretches, each one slice wide, and may be up to 24 blocks each way. **Any other blueprint gets the same answers, but far more slowly:** while the benchmark's kiln is built with a door in its wall, a typical block takes 10 µs, and a `near_misses` within 2 changes takes 400 µs. Such a blueprint adds to every `near_misses`, even in open air, by the square of its greatest length. For a room of up to 32 blocks each way that's 0.1 ms within 2 changes, and for one of up to 200 it's 4 ms.
+The first four are the quick ones. They may use up to three sets of materials besides plain air and those of the fittings, and up to 12 stretches, each one slice wide, and may be up to 24 blocks each way. **Any other blueprint gets the same answers, but far more slowly.** That includes a hull with five fittings, or with a window that a stretch repeats. While it's built, a `near_misses` can take hundreds of microseconds within 2 changes, and 10 ms within 8. It can add to every `near_misses`, even in open air, by the square of its greatest length. For a room of up to 32 blocks each way that's up to 0.1 ms within 2 changes, and for one of up to 200 it's 3 ms.
 
 bench/play.stet plays a busy game with 50 blueprints. It loads two million blocks and 400 machines in 12 ms. Then 200,000 edits, with an owner asked for before each and 106,000 calls of `near_misses`, take 0.31 s. The world comes to about 6 MB. bench/main.stet times each call in a similar world. These are from one core of a shared AMD EPYC with AVX-512, and with only AVX2 the game takes about a sixth longer:
 
@@ -90,8 +91,20 @@ bench/play.stet plays a busy game with 50 blueprints. It loads two million block
 | The same with 4 | 7 | 13 |
 | The same with 8 | 17 | 31 |
 
+test/hints.stet builds hulls with fittings from the bottom up, and asks for the near misses within 8 changes after each block. These are from one core of a shared Xeon:
+
+| Hull | Median, µs | 99th percentile, µs | Open air, µs |
+|-|-:|-:|-:|
+| A kiln with a door, or with a window too | 2 to 3 | 15 | under 1 |
+| A hut with a doorway and a window | 3 to 5 | 25 | under 1 |
+| The slowest closed box that it generates | 15 to 25 | 120 | 1 |
+| The slowest frame or open box | 30 to 55 | 120 | 1 |
+
+An edit of one of those kilns takes under 1 µs at the median, and 100 µs at the 99th percentile. With many fittings that slide, an edit can take tens of milliseconds. Registering a hull with fittings takes from 1 to 40 ms.
+
 Some things cost much more:
-- **A large `max_changes`.** The time rises steeply past 8, to milliseconds at 24. At a finished machine, no limit can take half a second for a quick blueprint, and 100 can take over 10 s for any other. So keep it small.
+- **A large `max_changes`.** The time rises steeply past 8, to milliseconds at 24. At a finished machine, no limit can take half a second for a quick blueprint, and 100 can take over 10 s for any other. No limit can also take 10 s where a hull of 24 blocks each way has only a few stray blocks in reach, on opposite sides. So keep it small.
+- **Fittings where the walls rule out few sizes.** Within 8 changes, the median for those kilns is up to 50 µs when they stand on ground of their walls' material. **Three kinds can miss 50 µs.** A few frames and open boxes take up to 80 µs. A filled box of one material takes up to 0.5 ms, and 10 ms at the 99th percentile. A cage, whose faces are drawn as spaces, often takes 0.5 ms, and up to 30 ms if a fitting or the chimney floats in such a face.
 - **A blueprint that matches inside itself.** Every match is kept, even one that loses, unless the blueprint is a solid within the limits above or the matches only differ in a chimney. With pads of up to 32 blocks each way, a 40x40 floor takes 230 MB, and half a second to edit.
 - **A large solid.** An edit inside one that's 24 blocks each way takes up to 10 ms, and pasting it into a large world by `set_all` takes a second.
 - **A `set_all` that goes through the world,** as one does that has four changes for each 8x8x8 chunk in use. It finds every machine again, however far off.
@@ -105,7 +118,7 @@ The proofs say that the package's books are right, whatever its searches find. *
 | **No block belongs to two machines,** after any edits. `machine_at` returns the one that has a block, and `machines()` lists just those that stand. This includes the index that finds machines by position. | Which symbols count as blocks, and how a drawing is turned and stretched, are only tested. So is `cells`. |
 | **A machine that has formed and is gone was reported broken exactly once,** by the edit that removed it, and one that stands never was. No number is given twice. | The order of an edit's events is only tested, and so is that no machine forms and breaks in one edit. |
 | **`set` reports as damaged just the machines that don't allow the changed block.** `set_all` only reports a machine as damaged if it doesn't allow one of the listed changes. In `set` and `set_all`, a machine is only displaced by one that forms in that edit, outranks it and needs one of its blocks. | It's only tested that `set_all` reports every machine that it damages, and that an overridden change damages none. |
-| **A near miss lists every block that's wrong for its placement, and no other,** each with just the materials that would be right. Once they have such materials, and the rest are as they were, every block in the placement's box is one that the blueprint allows there. | It's only tested that the placement is of the blueprint that was asked for, at an allowed size and with a box that covers the whole drawing, and that it has from 1 to `max_changes` changes, none listed twice. So is that `set` stores the material that it's given and leaves other blocks alone, that each change offers at least one material, and that the machine then forms. |
+| **A near miss lists every block that's wrong for its placement, and no other,** each with just the materials that would be right. Once they have such materials, and the rest are as they were, every block in the placement's box is one that the blueprint allows there. | It's only tested that the placement is of the blueprint that was asked for, at an allowed size and with a box that covers the whole drawing, that it already has one of its blocks, and that it has from 1 to `max_changes` changes, none listed twice. So is that `set` stores the material that it's given and leaves other blocks alone, that each change offers at least one material, and that the machine then forms. |
 | **The priority goes in the order given above,** settles every pair of different placements one way, and has no cycles. A match that gets its turn forms exactly when it outranks every machine that has one of its blocks. | It's only tested that a placement carries its blueprint's `priority` and the right `block_count`, and that orientations are numbered in the order that NOTES.md gives. |
 | **The quick searches' comparisons, on packed repeats, agree with that priority.** | This takes the repeats to fit their packing, which is checked at run time for each placement that a search returns, and a machine to have a count for each stretch. That a search packs the right repeats is only tested. |
 
@@ -113,9 +126,10 @@ The first four are claimed in multiblock.stet, and proved.stet adds them up over
 
 | Tests | What they do |
 |-|-|
-| tests/random_play.tests | Compares small random blueprints and edits with a plain model that tries every size and orientation everywhere. After each edit it checks the events and their order, and it compares the machines and the near misses. |
+| tests/random_play.tests | Compares small random blueprints and edits with a plain model that tries every size and orientation everywhere. After each edit it checks the events and their order, and it compares the machines and the near misses. It also builds part of a blueprint, and expects a hint that's no worse than finishing it. |
 | tests/limits.tests | Holds blueprints just inside and just outside each limit of the quick searches against the same model, and checks which search each gets. |
-| tests/plain_search.tests | Compares the quick searches with the one that takes any blueprint, on large blueprints and on a short run of the benchmark's game. |
-| tests/event_order.tests, tests/extremes.tests | Have examples of the events' order, the world's edges and other cases that random games seldom reach. |
+| tests/plain_search.tests | Compares the quick searches with the one that takes any blueprint, on large blueprints, on hulls with fittings and on a short run of the benchmark's game. |
+| tests/event_order.tests, tests/extremes.tests, tests/fittings.tests | Have examples of the events' order, the world's edges, a kiln that lacks its door and other cases that random games seldom reach. |
+| test/hints.stet | Holds hints for three kilns and 240 generated hulls with fittings to 50 µs at the median, 500 µs at the 99th percentile and 5 µs in open air. Open hulls and frames with a chimney get twice the first two, and filled boxes and cages aren't timed. It also compares the kilns' answers with the plain search's. |
 | test/large.stet | Runs the largest cases through the built package. |
 | test/speed.stet | Holds distant near misses, the spoiling of many matches, and batches to generous times. |
