@@ -91,7 +91,7 @@ bench/play.stet plays a busy game with 50 blueprints. It loads two million block
 | The same with 4 | 7 | 13 |
 | The same with 8 | 17 | 31 |
 
-test/hints.stet builds hulls with fittings from the bottom up, and asks for the near misses within 8 changes after each block. These are from one core of a shared Xeon:
+bench/hints.stet builds hulls with fittings from the bottom up, and asks for the near misses within 8 changes after each block. These are from one core of a shared Xeon:
 
 | Hull | Median, µs | 99th percentile, µs | Open air, µs |
 |-|-:|-:|-:|
@@ -130,6 +130,6 @@ The first four are claimed in multiblock.stet, and proved.stet adds them up over
 | tests/limits.tests | Holds blueprints just inside and just outside each limit of the quick searches against the same model, and checks which search each gets. |
 | tests/plain_search.tests | Compares the quick searches with the one that takes any blueprint, on large blueprints, on hulls with fittings and on a short run of the benchmark's game. |
 | tests/event_order.tests, tests/extremes.tests, tests/fittings.tests | Have examples of the events' order, the world's edges, a kiln that lacks its door and other cases that random games seldom reach. |
-| test/hints.stet | Holds hints for three kilns and 240 generated hulls with fittings to 50 µs at the median, 500 µs at the 99th percentile and 5 µs in open air. Open hulls and frames with a chimney get twice the first two, and filled boxes and cages aren't timed. It also compares the kilns' answers with the plain search's. |
+| test/hints.sh | Builds bench/hints.stet, which holds hints for three kilns and 240 generated hulls with fittings to 50 µs at the median, 500 µs at the 99th percentile and 5 µs in open air. Open hulls and frames with a chimney get twice the first two, and filled boxes and cages aren't timed. It also compares the kilns' answers with the plain search's. |
 | test/large.stet | Runs the largest cases through the built package. |
 | test/speed.stet | Holds distant near misses, the spoiling of many matches, and batches to generous times. |

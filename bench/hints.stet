@@ -1,8 +1,8 @@
-// Holds the hints for a machine with fittings to the times that README.md promises, and to
-// the plain search's answers.
+// Holds the hints for a machine with fittings to the times that README.md promises, and to the
+// plain search's answers. test/hints.sh runs it.
 import multiblock { Block, Blueprint, Catalog, Point, World }
 import random
-import ../bench/fitted { Style, blocks_of, door_kiln, hut, repeats_for, window_kiln }
+import ./fitted { Style, blocks_of, door_kiln, hut, repeats_for, window_kiln }
 import ../core/catalog
 
 fn world_of(blueprint: Blueprint) -> World {
