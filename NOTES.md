@@ -1,13 +1,16 @@
 # Notes
 
 ## Rules that must always hold
-1. My machine forms the moment that its last block is placed, in any orientation and at any allowed size, and nothing forms that doesn't match its blueprint.
-2. No block belongs to two machines.
-3. When matches compete, the fixed priority decides, whatever order I placed the blocks in. A match only goes without a machine if a better machine has one of its blocks.
-4. Every machine that formed is reported broken exactly once, by the edit that ends it, and never while it stands.
+1. My machine forms the moment that its last block is placed or its last cell is loaded, in any orientation and at any allowed size, and nothing forms that doesn't match its blueprint.
+2. No block belongs to two machines, and no number is given twice, even across loads, unloads and a resume.
+3. When matches compete, the fixed priority decides, whatever order I placed the blocks in. A match whose cells are all loaded only goes without a machine if a better machine, awake or asleep, has one of its blocks.
+4. Every machine that formed is reported broken exactly once, by the edit or the load that ends it, and never while it stands.
 5. If I make the changes listed for a near miss, its blueprint is complete.
-6. If a placement at my position has one of its blocks, is within my limit and isn't ruled out by a machine, I get a near miss that's at least as close.
+6. If a placement at my position has one of its blocks, has no unloaded cell, is within my limit and isn't ruled out by a machine, I get a near miss that's at least as close.
 7. A machine with fittings forms, breaks and is hinted at by the same rules as any other.
+8. Unloading sections, or saving and resuming, and then loading the same blocks back in any order, forms and breaks nothing.
+9. Once everything is loaded, the machines are, but for their numbers, those of a new world with the same blocks.
+10. No bytes that I resume from can crash my game, or give two machines one block or number.
 
 ## Other rules
 - A better match may displace a machine that still matches, even a neighbor's. That's how an oven that forms on the way to a kiln gives way to it.
@@ -25,5 +28,11 @@
 - A near miss never needs a block of a machine that outranks it or has the same blueprint.
 - A near miss may ask me to dig out any machine's block where it needs air, and nothing marks that change.
 - There's no near miss at a block or the required air of a machine that has the same blueprint or a higher `priority`.
-- While a hull with up to four fittings is built, `near_misses` within 8 changes has to take under 50 µs at the median and 500 µs at the 99th percentile, and a few microseconds in open air. README.md says which blueprints are quick, and where these times are missed. Any other may be slow, and is still accepted.
+- While a hull with up to four fittings is built, `near_misses` within 8 changes has to take under 50 µs at the median and 500 µs at the 99th percentile, and a few microseconds in open air. README.md says which blueprints are quick. The longer times that it gives for frames, open and filled boxes and cages are their limits. Any other may be slow, and is still accepted.
 - A blueprint is refused if it has no block at its smallest size.
+- A section that's listed twice in one load or unload counts once.
+- A load is refused for a block outside its sections even if that block is air.
+- A machine that a load forms isn't also reported as woken, and one that's broken isn't asleep.
+- A saved blueprint only counts as unchanged if all of it is the same, even its name and the order of its legend.
+- Loading or unloading one section of the benchmark's world has to take under a millisecond at the median, however much else is loaded or asleep.
+- In a world that starts unloaded, memory has to follow the loaded sections and the machines, and not the distance walked.
