@@ -16,8 +16,10 @@ import ./core/near_miss
 import ./core/placement
 import ./core/roster { Roster }
 import ./core/search { Search }
+import ./core/sections { bounds_of }
 import ./core/shortlist { Shortlist }
 import ./core/space { vector_of }
+import ./core/streaming
 
 pub type Block = batch.Block
 pub type Point = space.Point
@@ -25,6 +27,8 @@ pub type Coordinate = space.Coordinate
 pub type Axis = space.Axis
 pub type Direction = space.Direction
 pub type Orientation = space.Orientation
+pub type Section = sections.Section
+pub type SectionCoordinate = sections.SectionCoordinate
 
 pub type Material = blueprint.Material
 pub type Blueprint = blueprint.Blueprint
@@ -39,6 +43,7 @@ pub type Cell = placement.Cell
 pub type Machine = machines.Machine
 pub type Event = machines.Event
 pub type Cause = machines.Cause
+pub type SectionEvent = streaming.SectionEvent
 pub type NearMiss = near_miss.NearMiss
 pub type Change = changes.Change
 
@@ -63,13 +68,15 @@ pub fn World.new(take blueprints: Catalog) -> World {
   World { catalog: blueprints, shortlist, grid: blocks, roster: Roster.new(), search: Search.new() }
 }
 
+// A position that isn't loaded reads as air.
 pub fn World.get(self, at: Point) -> Material {
   claim result == @material_at(at)
 
   @grid.get(vector_of(at))
 }
 
-// Changes one block, and reports the machines that this breaks and then those that it forms.
+// Changes one block, and reports the machines that this breaks and then those that it forms. A
+// change to a position that isn't loaded is ignored.
 pub fn World.set(edit self, at: Point, material: Material) -> List<Event> {
   claim @is_told_since(old self, result)
   claim every event in result {
@@ -80,11 +87,13 @@ pub fn World.set(edit self, at: Point, material: Material) -> List<Event> {
   claim every machine: Machine {
     result.has(:broken(machine, :damaged))
       == ((old self).stands(machine)
+        and (old self).has_loaded(at)
         and material != (old self).material_at(at)
         and not machine.placement.accepts(@catalog, vector_of(at), material))
   }
 
   var events = List<Event>()
+  if not @is_loaded(at) { return events }
   @write(at, material, edit events)
   @roster.settle(@catalog, @grid, edit events)
   events
@@ -92,7 +101,7 @@ pub fn World.set(edit self, at: Point, material: Material) -> List<Event> {
 
 // Makes several changes as one edit, as for an explosion or for loading a saved world. It reports
 // only the difference between before and after. The last change to a position is the one that
-// counts.
+// counts, and those to positions that aren't loaded are ignored.
 pub fn World.set_all(edit self, blocks: [Block]) -> List<Event> {
   claim @is_told_since(old self, result)
   claim every event in result {
@@ -104,15 +113,25 @@ pub fn World.set_all(edit self, blocks: [Block]) -> List<Event> {
   }
 
   var events = List<Event>()
+  if @grid.loaded.is_everything() {
+    @write_all(blocks, edit events)
+  } else {
+    @write_all(blocks.filter(block => @is_loaded(block.at)), edit events)
+  }
+
+  @roster.settle(@catalog, @grid, edit events)
+  events
+}
+
+fn World.write_all(edit self, blocks: [Block], edit events: List<Event>) {
+  claim @has_only_damaged_since(old self, blocks, old events, events)
+
   outcome = Batch.new(@grid, blocks)
   if blocks.size >= blocks_worth_a_chunk * (@grid.chunk_count() + outcome.chunk_count()) {
     @write_wholesale(blocks, outcome, edit events)
   } else {
     @write_each(blocks, outcome, edit events)
   }
-
-  @roster.settle(@catalog, @grid, edit events)
-  events
 }
 
 // Going through a chunk for all its matches takes about as long as looking around this many blocks.
@@ -183,6 +202,42 @@ fn World.write(edit self, point: Point, material: Material, edit events: List<Ev
   })
 }
 
+// Forgets the blocks of these sections, and passes over those that aren't loaded. It reports the
+// machines that fall asleep, oldest first.
+pub fn World.unload(edit self, leaving: [Section]) -> List<SectionEvent> {
+  // Nothing forms or breaks.
+  claim @is_told_since(old self, []) and every event in result { event is :fell_asleep(_) }
+
+  awake = @machines_in(leaving).filter(machine => @has_cells_of(machine))
+  for section in leaving {
+    streaming.unload(@catalog, edit @grid, edit @roster, section)
+  }
+
+  awake
+    .filter(machine => not @has_cells_of(machine))
+    .map(machine => SectionEvent.fell_asleep(machine))
+}
+
+// Lists the machines whose boxes reach into any of these sections, oldest first.
+fn World.machines_in(self, area: [Section]) -> List<Machine> {
+  @roster.machines.meeting_any(area.map(bounds_of))
+}
+
+fn World.has_cells_of(self, machine: Machine) -> Bool {
+  placement.is_loaded(@catalog, @grid, machine.placement)
+}
+
+pub inline fn World.is_loaded(self, at: Point) -> Bool {
+  claim result == @has_loaded(at)
+
+  @grid.loaded.has(vector_of(at))
+}
+
+// Whether a machine stands, and has a cell that isn't loaded.
+pub fn World.is_asleep(self, machine: Machine) -> Bool {
+  @roster.machines.has(machine) and not @has_cells_of(machine)
+}
+
 // Returns the machine that owns a block. None owns its air.
 pub fn World.machine_at(self, at: Point) -> Machine? {
   // It's the one machine that has this block, if any does.
@@ -201,6 +256,8 @@ pub fn World.machines(self) -> List<Machine> {
 }
 
 pub spec fn World.material_at(self, at: Point) -> Material { @grid.material_at(vector_of(at)) }
+
+pub spec fn World.has_loaded(self, at: Point) -> Bool { @grid.loaded.includes(vector_of(at)) }
 
 // Whether a near miss has a change for every block that's wrong, and for no other.
 pub spec fn World.lacks_just(self, miss: NearMiss) -> Bool {

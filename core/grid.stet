@@ -7,6 +7,7 @@ import ./atlas { Address, Atlas, address_of, address_part, chunk_of, unlisted }
 import ./blueprint { Material, air }
 import ./cells { Cells, cell_index }
 import ./pages { PageId, Pages, Tiles, blank }
+import ./sections { Loaded }
 import ./space { AxisIndex, Bounds, Vector, by_axis, each_bit }
 import ./views { View }
 
@@ -87,6 +88,8 @@ inline fn Marking.planes_of(self, material: Material) -> [u32] {
 pub type ChunkId = u32
 
 pub type Grid {
+  // What isn't loaded has no chunks, so it reads as air.
+  pub loaded: Loaded,
   marking: Marking,
   plane_count: Int where 1 <= it < 1 << 31,
   atlas: Atlas,
@@ -103,6 +106,7 @@ pub type Grid {
 
 pub fn Grid.new(planes: Planes) -> Grid {
   Grid {
+    loaded: Loaded.new(true),
     marking: marking_for(planes),
     plane_count: planes.by_set.size,
     atlas: Atlas.new(),
@@ -306,6 +310,7 @@ pub fn Grid.cells_at(self, position: Vector) -> read Cells {
 // Sets all of a chunk's materials.
 pub simd fn Grid.replace_chunk(edit self, position: Vector, take cells: Cells) {
   var chunk = @chunk(position)
+  if chunk == unlisted and cells == :uniform(air) { return }
   if chunk == unlisted { chunk = @add_chunk(position) } else { @clear_pages(chunk) }
 
   var by_plane = List<(u32, Tiles)>(), only: Material? = none

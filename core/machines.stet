@@ -253,6 +253,20 @@ pub inline fn Machines.each_meeting(self, box: Bounds, visit: fn(Slot, Placement
   @shelf.each_meeting(box, slot => visit(slot, @shelf.item(slot).placement))
 }
 
+// Lists the machines whose boxes meet any of these, oldest first.
+pub fn Machines.meeting_any(self, boxes: [Bounds]) -> List<Machine> {
+  var slots = Set<Slot>()
+  for box in boxes { @shelf.each_meeting(box, slot => slots.add(slot)) }
+  slots.map(slot => copy @shelf.item(slot)).sorted_by(machine => machine.id)
+}
+
+// Whether a machine still stands.
+pub fn Machines.has(self, machine: Machine) -> Bool {
+  corner = machine.placement.bounds().low
+  @shelf.listings_near(corner)
+    .any(listing => listing.has(corner) and @shelf.item(listing.slot) == machine)
+}
+
 // Whether a machine that passes the test has one of a placement's blocks.
 pub fn Machines.has_rival(
   self,

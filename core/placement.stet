@@ -116,6 +116,10 @@ pub fn Fit.placement(self, catalog: Catalog) -> Placement {
   }
 }
 
+pub inline fn Fit.is_loaded(self, catalog: Catalog, grid: Grid) -> Bool {
+  not grid.loaded.lacks_any(@bounds, _ => true) or is_loaded(catalog, grid, @placement(catalog))
+}
+
 internal inline fn Placement.bounds(self) -> Bounds {
   Bounds { low: vector_of(@low), high: vector_of(@high) }
 }
@@ -171,6 +175,19 @@ internal fn Placement.allows(self, catalog: Catalog, at: Vector, material: Mater
 
 internal fn Placement.has_cell_at(self, catalog: Catalog, at: Vector) -> Bool {
   @bounds().has(at) and @symbol_at(catalog, at) != blueprint.ignored_symbol
+}
+
+// Whether all of its cells are loaded. Its spaces needn't be.
+pub fn is_loaded(catalog: Catalog, grid: Grid, placement: Placement) -> Bool {
+  not grid.loaded.lacks_any(
+    placement.bounds(),
+    part => part.any(at => placement.has_cell_at(catalog, at)),
+  )
+}
+
+// Whether a box has a material that the placement doesn't allow there.
+internal fn Placement.is_spoiled_in(self, catalog: Catalog, grid: Grid, box: Bounds) -> Bool {
+  @bounds().common_with(box).any(at => not @allows(catalog, at, grid.get(at)))
 }
 
 internal fn Placement.has_block_at(self, catalog: Catalog, at: Vector) -> Bool {

@@ -1,8 +1,9 @@
 // Decides which of the world's matches are machines.
 //
-// A match is a machine unless a machine that outranks it has one of its blocks. The matches that
-// lose are kept too, so that nothing has to be searched for when their blocks come free. A solid
-// blueprint has too many for that, so it's hunted for wherever its blocks change or come free.
+// A match whose cells are loaded is a machine unless a machine that outranks it has one of its
+// blocks. The matches that lose are kept too, so that nothing has to be searched for when their
+// blocks come free. A solid blueprint has too many for that, so it's hunted for wherever its blocks
+// change or come free.
 import ./blueprint { Material }
 import ./catalog { Catalog }
 import ./grid { Grid }
@@ -12,7 +13,7 @@ import ./placement { Placement, Rank }
 import ./shelf { Shelf, Slot }
 import ./shell { Shell }
 import ./solid { Window }
-import ./space { Vector }
+import ./space { Bounds, Vector }
 
 type Kept = single(Placement) | shell(Shell)
 
@@ -110,6 +111,24 @@ pub fn Roster.drop_spoiled(
     }
   })
 
+  @drop_slots()
+}
+
+// Drops the matches that the new materials in a box spoil, but no machine.
+pub fn Roster.drop_spoiled_matches_in(edit self, catalog: Catalog, grid: Grid, box: Bounds) {
+  @kept.each_meeting(box, slot => {
+    is_spoiled = match @kept.item(slot) {
+      :single(placement) => placement.is_spoiled_in(catalog, grid, box)
+      :shell(shell) => shell.is_spoiled_in(catalog, grid, box)
+    }
+
+    if is_spoiled { @slots.push(slot) }
+  })
+
+  @drop_slots()
+}
+
+inline fn Roster.drop_slots(edit self) {
   if not @slots.is_empty() { @kept.remove_all(@slots) }
   @slots.clear()
 }
@@ -200,10 +219,11 @@ fn Roster.go_on(edit self, catalog: Catalog, grid: Grid, hunt: Hunt, ceiling: Ra
 // Bids with a match that's kept, or with the best that a shell has left.
 fn Roster.bid_with(edit self, catalog: Catalog, grid: Grid, slot: Slot) {
   match @kept.item(slot) {
-    :single(placement) => {
+    :single(found) => {
       @is_bidding.grow_to(Int(slot) + 1, false)
-      if replace(edit @is_bidding[slot], true) { return }
-      @bids.push(Bid { placement, source: :single(slot) })
+      if @is_bidding[slot] or not placement.is_loaded(catalog, grid, found) { return }
+      @is_bidding[slot] = true
+      @bids.push(Bid { placement: found, source: :single(slot) })
     }
     :shell(shell) => if shell.best_match(catalog, grid, @machines) is some(best) {
       @bids.push(Bid { placement: best.placement(catalog), source: :shell(slot) })

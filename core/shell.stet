@@ -53,7 +53,8 @@ pub fn Shell.reach(self, catalog: Catalog) -> Bounds? {
   if is_allowed { reach } else { none }
 }
 
-// Returns the best placement that matches, and outranks every machine that has one of its blocks.
+// Returns the best placement that's loaded, matches, and outranks every machine that has one of its
+// blocks.
 pub fn Shell.best_match(self, catalog: Catalog, grid: Grid, machines: Machines) -> Fit? {
   // They all have the hull's blocks, so a machine that has one of those has to be beaten first.
   holder = machines.owner_of(catalog, @some_block(@gauge(catalog)))
@@ -61,7 +62,7 @@ pub fn Shell.best_match(self, catalog: Catalog, grid: Grid, machines: Machines) 
   _ = @each_fit(catalog, grid, 0, none, 0, (fit, _) => {
     if best is some(other) and not fit.beats(other) { return 0 }
     if holder is some(machine) and not fit.outranks(machine.placement) { return 0 }
-    if not space.whole_world.contains(fit.bounds) { return 0 }
+    if not space.whole_world.contains(fit.bounds) or not fit.is_loaded(catalog, grid) { return 0 }
     if not machines.has_rival_of(catalog, fit, machine => not fit.outranks(machine)) { best = fit }
     0
   })
@@ -132,6 +133,13 @@ pub fn Shell.effect_of(self, catalog: Catalog, at: Vector, material: Material) -
   } else {
     :unchanged
   }
+}
+
+// Whether a box has a material that the hull doesn't allow there.
+pub fn Shell.is_spoiled_in(self, catalog: Catalog, grid: Grid, box: Bounds) -> Bool {
+  @body(@gauge(catalog))
+    .common_with(box)
+    .any(at => @effect_of(catalog, at, grid.get(at)) == :spoiled)
 }
 
 pub fn Shell.block_count(self, gauge: Gauge) -> Int {

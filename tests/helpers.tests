@@ -1,4 +1,6 @@
-import multiblock { Blueprint, Catalog, Event, Machine, Material, Point, World }
+import multiblock {
+  Blueprint, Catalog, Event, Machine, Material, Point, Section, SectionEvent, World,
+}
 
 pub fn world_of(blueprints: [Blueprint]) -> World {
   var catalog = Catalog.new()
@@ -37,6 +39,17 @@ pub fn describe(catalog: Catalog, events: [Event]) -> List<Text> {
   events.map(event => match event {
     :formed(machine) => "{name_of(catalog, machine)} formed"
     :broken(machine, cause) => "{name_of(catalog, machine)} {cause.name}"
+  })
+}
+
+pub fn unload(edit world: World, sections: [Section]) -> List<Text> {
+  events = world.unload(sections)
+  describe_all(world.catalog, events)
+}
+
+fn describe_all(catalog: Catalog, events: [SectionEvent]) -> List<Text> {
+  events.map(event => match event {
+    :fell_asleep(machine) => "{name_of(catalog, machine)} fell asleep"
   })
 }
 

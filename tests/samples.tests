@@ -34,3 +34,29 @@ pub fn flat(name: Str, take rows: List<Text>, priority: Int = 0) -> Blueprint {
   legend: List<Key> = [Key { symbol: 'B', any_of: [brick] }, Key { symbol: 'I', any_of: [iron] }]
   Blueprint { name, layers: [rows], legend, priority }
 }
+
+// A kiln whose chimney has to be of firebrick.
+pub fn flue_kiln() -> Blueprint {
+  var drawing = kiln()
+  drawing.layers[3][2] = "  F  "
+  drawing.legend.push(Key { symbol: 'F', any_of: [firebrick] })
+  drawing
+}
+
+// An upright blueprint, where B is either brick, F is firebrick and D is iron.
+pub fn upright(name: Str, take layers: List<List<Text>>) -> Blueprint {
+  legend: List<Key> = [
+    Key { symbol: 'B', any_of: [brick, firebrick] },
+    Key { symbol: 'F', any_of: [firebrick] },
+    Key { symbol: 'D', any_of: [iron] },
+  ]
+
+  Blueprint { name, layers, legend, upright: true }
+}
+
+pub fn rail(longest: u16 = 6) -> Blueprint {
+  Blueprint {
+    ..upright("rail", [["B"]]),
+    stretches: [Stretch { axis: :x, at: 0, least: 2, most: longest }],
+  }
+}

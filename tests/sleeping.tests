@@ -1,0 +1,79 @@
+// Examples of loading and unloading sections, and of the machines that sleep meanwhile.
+import multiblock { Block, Point, Section, World, air }
+import ./helpers { box_with_chimney, build, describe, set, unload, world_of }
+import ./samples { brick, dirt, firebrick, flue_kiln, iron, upright }
+
+const here = Section(0, 0, 0)
+const east = Section(1, 0, 0)
+
+// A hollow box from (14, 0, 0) to (18, 3, 4), and its chimney.
+fn kiln_blocks() -> List<Block> {
+  box_with_chimney(5, 4, 5).map(at => {
+    Block { at: Point(at.x + 14, at.y, at.z), material: if at.y == 4 { firebrick } else { brick } }
+  })
+}
+
+fn world_with_kiln() -> World {
+  var world = world_of([flue_kiln()])
+  _ = world.set_all(kiln_blocks())
+  expect world.machines().map(kiln => (kiln.id, kiln.placement.block_count)) == [(1, 83)]
+  world
+}
+
+test "a kiln falls asleep once, and keeps its blocks" {
+  var world = world_with_kiln()
+  kiln = world.machines()[0]
+  expect not world.is_asleep(kiln)
+  expect unload(edit world, [east]) == ["kiln 1 fell asleep"]
+  expect world.is_asleep(kiln) and world.is_loaded(Point(15, 0, 0))
+  expect unload(edit world, [here]) == []
+  expect unload(edit world, [here]) == []
+  for at in [Point(14, 0, 0), Point(18, 0, 0)] {
+    expect world.machine_at(at) == kiln and not world.is_loaded(at) and world.get(at) == air
+  }
+
+  expect world.machines() == [kiln]
+}
+
+test "a section is 16 blocks each way" {
+  var world = world_of([])
+  _ = world.unload([Section(1, 0, -1)])
+  at = Point(each(15, 16, 31, 32), each(-1, 0, 15, 16), each(-17, -16, -1, 0))
+  is_inside = 16 <= at.x <= 31 and 0 <= at.y <= 15 and -16 <= at.z <= -1
+  expect world.is_loaded(at) != is_inside
+  expect (Section.containing(at) == Section(1, 0, -1)) == is_inside
+}
+
+test "a sleeper is only damaged by edits of its loaded cells" {
+  var world = world_with_kiln()
+  kiln = world.machines()[0]
+  _ = world.unload([east])
+  expect set(edit world, Point(18, 0, 0), 9) == [] and world.get(Point(18, 0, 0)) == air
+  expect set(edit world, Point(14, 0, 0), firebrick) == []
+  expect set(edit world, Point(14, 0, 0), air) == ["kiln 1 damaged"]
+  expect not world.is_asleep(kiln)
+  expect world.near_misses(Point(14, 0, 0), 1) == []
+  expect set(edit world, Point(14, 0, 0), brick) == []
+}
+
+test "a batch only changes what's loaded, however large it is" {
+  var world = world_with_kiln()
+  _ = world.unload([east])
+  blocks = [Point(18, 0, 0), Point(0, 0, 0)].flat_map(at => List.filled(each(1, 100), Block {
+    at,
+    material: dirt,
+  }))
+
+  expect world.set_all(blocks) == []
+  expect world.get(Point(18, 0, 0)) == air and world.get(Point(0, 0, 0)) == dirt
+}
+
+test "a space isn't a cell" {
+  var world = world_of([upright("step", [["BB"], ["B "]])])
+  blocks = [Point(15, 15, 0), Point(16, 15, 0), Point(15, 16, 0)]
+  expect build(edit world, blocks, brick) == ["step 1 formed"]
+  expect unload(edit world, [Section(1, 1, 0)]) == []
+  expect not world.is_asleep(world.machines()[0])
+  expect set(edit world, blocks[0], air) == ["step 1 damaged"]
+  expect set(edit world, blocks[0], brick) == ["step 2 formed"]
+}
