@@ -271,8 +271,8 @@ pub fn World.cells(self, of: Placement) -> List<Cell> { placement.cells_of(@cata
 
 // Of a blueprint's placements that ask something of `at` and already have one of their blocks,
 // finds the one that takes the fewest changes to complete, from 1 to `max_changes`. The fixed
-// priority settles a tie. It passes over those that need a block of a machine that outranks them or
-// has the same blueprint.
+// priority settles a tie. It passes over those that have an unloaded cell, and those that need a
+// block of a machine that outranks them or has the same blueprint.
 //
 // It returns none if `at` is part of a machine that has this blueprint or a higher `priority`. The
 // cost rises steeply with the number of changes that it has to consider.

@@ -42,6 +42,7 @@ fn is_begun(scene: Scene, fit: Fit, misfits: Int) -> Bool {
 
 fn is_available(scene: Scene, fit: Fit) -> Bool {
   space.whole_world.contains(fit.bounds)
+    and fit.is_loaded(scene.catalog, scene.grid)
     and not scene.machines.has_rival_of(scene.catalog, fit, machine => {
       machine.blueprint == fit.rank.blueprint or not fit.outranks(machine)
     })

@@ -148,12 +148,14 @@ inline fn Site.room_of(self, fitting: Fitting, x: Spacing, y: Spacing, z: Spacin
 // The least that a fitting adds to the misfits anywhere in a room, and whether it's right anywhere.
 data Best { change: Int, may_be_right: Bool }
 
-// If there's a `rank`, this passes over the blocks that a placement of that rank can't have.
+// This passes over what isn't loaded, and if there's a `rank`, over the blocks that a placement of
+// that rank can't have.
 inline fn Site.best_in(self, room: Bounds, fitting: Fitting, rank: Rank?) -> Best {
   grid = @scene.grid
   axis: AxisIndex = if room.length(1) == 1 { 1 } else if room.length(0) == 1 { 0 } else { 2 }
   var open: u64 = 0, right: u64 = 0, better: u64 = 0, no_worse: u64 = 0
   atlas.each_chunk(room, position => {
+    if not grid.loaded.has(by_axis(n => position[n] * 8)) { return }
     chunk = grid.chunk_in(@view, address_of(position))
     face = tile_of(room, position, axis)
     for slice in max(room.low[axis], position[axis] * 8)..=min(

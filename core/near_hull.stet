@@ -146,6 +146,7 @@ fn Query.offer_all(
 ) -> Int {
   found = Shell { blueprint: @id, hull_index: @hull_index, middle }
   is_worth_it = closest.may_want(max(misfits - @slack + in_spur, 1), found.most_blocks(@gauge))
+    and found.is_loaded(@gauge, @scene.grid)
     and not found.is_blocked(@scene.catalog, @gauge, @scene.machines)
   if is_worth_it and @fitted is some(fitted) {
     near_fitted.offer_all(@scene, @survey, fitted, found, misfits, edit closest)

@@ -81,6 +81,7 @@ fn is_taken(scene: Scene, id: BlueprintId, at: Vector) -> Bool {
 fn search_for(scene: Scene, survey: Survey, id: BlueprintId, max_changes: Size) -> NearMiss? {
   claim if result is some(miss) { is_exact(miss, scene.catalog, scene.grid) }
 
+  if not scene.grid.loaded.has(survey.at) { return none }
   if not foothold.may_reach(scene, survey, id, scene.catalog.entries[id].presence) { return none }
 
   // A frame with openings has so few blocks that many empty placements are within a small budget.
@@ -170,6 +171,7 @@ fn closest_by_growing(
         is_better = if best is some(other) { is_closer(misfits, found, limit, other) } else { true }
         if misfits > 0
             and is_better
+            and placement.is_loaded(scene.catalog, scene.grid, found)
             and found.is_begun(scene.catalog, scene.grid)
             and not closest.is_blocked(scene, found) {
           best = found

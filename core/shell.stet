@@ -5,7 +5,7 @@
 import ./atlas { address_of, chunk_of }
 import ./blueprint { Material }
 import ./catalog { BlueprintId, Catalog }
-import ./gauge { Gauge }
+import ./gauge { Gauge, no_ink }
 import ./grid { Grid, Plane, tile_of }
 import ./hull { Layout, Spur, part_index }
 import ./machines { Machines }
@@ -30,6 +30,15 @@ pub fn Shell.body(self, gauge: Gauge) -> Bounds {
 
 // Returns the parts that a position in the body is in.
 pub fn Shell.parts_at(self, at: Vector) -> Vector { hull.parts_around(@middle, at) }
+
+// Whether the hull's cells are all loaded. Every placement has those, even with fittings.
+pub inline fn Shell.is_loaded(self, gauge: Gauge, grid: Grid) -> Bool {
+  not grid.loaded.lacks_any(@body(gauge), missing => {
+    Bounds { low: @parts_at(missing.low), high: @parts_at(missing.high) }.any(
+      parts => gauge.inks[part_index(parts)] != no_ink
+    )
+  })
+}
 
 fn Shell.some_block(self, gauge: Gauge) -> Vector {
   by_axis(

@@ -1,10 +1,11 @@
 // Examples of loading and unloading sections, and of the machines that sleep meanwhile.
 import multiblock { Block, Point, Section, World, air }
 import ./helpers { box_with_chimney, build, describe, set, unload, world_of }
-import ./samples { brick, dirt, firebrick, flue_kiln, iron, upright }
+import ./samples { brick, dirt, firebrick, flue_kiln, iron, rail, upright }
 
 const here = Section(0, 0, 0)
 const east = Section(1, 0, 0)
+const west = Section(-1, 0, 0)
 
 // A hollow box from (14, 0, 0) to (18, 3, 4), and its chimney.
 fn kiln_blocks() -> List<Block> {
@@ -76,4 +77,29 @@ test "a space isn't a cell" {
   expect not world.is_asleep(world.machines()[0])
   expect set(edit world, blocks[0], air) == ["step 1 damaged"]
   expect set(edit world, blocks[0], brick) == ["step 2 formed"]
+}
+
+// Lists the positions that the closest near miss would change.
+fn hint(world: World, at: Point, max_changes: Size) -> List<Point> {
+  world.near_misses(at, max_changes)
+    .first_items(1)
+    .flat_map(miss => miss.changes.map(change => change.at))
+}
+
+test "a placement with an unloaded cell isn't a near miss, and hides none" {
+  var world = world_of([rail(each(6, 30))])
+  _ = world.set(Point(0, 0, 0), brick)
+  expect hint(world, Point(0, 0, 0), 1) == [Point(-1, 0, 0)]
+  _ = world.unload([west, Section(0, 0, -1)])
+  expect hint(world, Point(0, 0, 0), 1) == [Point(1, 0, 0)]
+  expect hint(world, Point(-1, 0, 0), 8) == []
+}
+
+test "a chimney is hinted at where its cell is loaded" {
+  var world = world_of([flue_kiln()])
+  box = box_with_chimney(3, 3, 3).filter(at => at.y < 3)
+  _ = build(edit world, box.map(at => Point(at.x, at.y + 13, at.z)), brick)
+  expect hint(world, Point(0, 13, 0), 1) == [Point(-1, 14, 1)]
+  _ = world.unload([west])
+  expect hint(world, Point(0, 13, 0), 1) == [Point(1, 12, 1)]
 }
