@@ -52,8 +52,9 @@ pub data Entry {
   key_indexes: [u8; 256],
   // By the key's index, with air's after the legend's.
   planes: List<Plane>,
-  // The presence bits of the planes of blocks.
+  // The presence bits of the planes of blocks, and of those that no size can do without.
   presence: u64,
+  essentials: u64,
   // The largest size of each pattern. Those that are alike are listed once.
   largest_sizes: List<Vector>,
   // No placement has more blocks than this.
@@ -61,6 +62,14 @@ pub data Entry {
 }
 
 pub inline fn Entry.plane_of(self, symbol: u8) -> Plane { @planes[@key_indexes[symbol]] }
+
+// No placement is longer than this on any axis.
+pub inline fn Entry.longest(self) -> Int {
+  @largest_sizes[0].max() else panic("there are three axes")
+}
+
+// Whether there can be a match among chunks that have these presence bits.
+pub fn Entry.may_match_in(self, presence: u64) -> Bool { @essentials & ~presence == 0 }
 
 pub inline fn Entry.is_solid(self) -> Bool { @method is :solid(_, _) }
 
@@ -147,6 +156,14 @@ fn Catalog.entry_for(edit self, take drawing: Blueprint, may_be_quick: Bool) -> 
     if not plane.allows_air { presence |= plane.presence_bit() }
   }
 
+  var essentials: u64 = 0
+  patterns[0].each_cell(cell => {
+    symbol = patterns[0].symbol_at(cell)
+    if is_block[symbol] and patterns[0].is_always_built(cell) {
+      essentials |= planes[key_indexes[symbol]].presence_bit()
+    }
+  })
+
   most_blocks = patterns[0].most_copies_of(symbol => is_block[symbol])
   for turned in patterns.value { largest_sizes.push_unique(turned.largest_size()) }
   Entry {
@@ -159,6 +176,7 @@ fn Catalog.entry_for(edit self, take drawing: Blueprint, may_be_quick: Bool) -> 
     key_indexes,
     planes,
     presence,
+    essentials,
     largest_sizes,
     most_blocks,
   }

@@ -1,7 +1,7 @@
-// Goes through the whole world for matches. After a great many changes, as when a saved world is
-// loaded, that's much quicker than looking around each of them.
+// Goes through the whole world, or a part of it, for matches. After a great many changes, as when a
+// saved world or a section is loaded, that's much quicker than looking around each of them.
 import ./blueprint
-import ./catalog { BlueprintId, Catalog }
+import ./catalog { BlueprintId, Catalog, Entry }
 import ./finder
 import ./gauge { Gauge, no_ink }
 import ./grid { ChunkId, Grid, Plane }
@@ -17,33 +17,62 @@ import ./survey
 // A chunk's lowest block, and its number.
 type Stored = (Vector, ChunkId)
 
+// A census of the matches that meet `goal`. A plane's blueprints only have to look where it has
+// marks, so the chunks to go through are listed by presence bit. `presence` has all their bits.
+data Area { goal: Bounds, by_bit: List<List<Stored>>, presence: u64 = 0 }
+
+fn Area.new(goal: Bounds) -> Area { Area { goal, by_bit: List.filled(64, List<Stored>()) } }
+
+inline fn Area.add(edit self, grid: Grid, position: Vector, chunk: ChunkId) {
+  @presence |= grid.presence_in(chunk)
+  each_bit(
+    grid.presence_in(chunk),
+    bit => @by_bit[bit].push((by_axis(axis => position[axis] * 8), chunk)),
+  )
+}
+
+inline fn Area.chunks_with(self, plane: Plane) -> [Stored] { @by_bit[plane.index & 63] }
+
 // Tells the roster of every match, apart from those of the blueprints that are found by growing.
 pub fn report_all(catalog: Catalog, grid: Grid, edit roster: Roster) {
   roster.start_census(catalog)
+  var area = Area.new(space.whole_world)
+  grid.each_chunk((position, chunk) => area.add(grid, position, chunk))
+  for id in catalog.ids() { report(catalog, grid, area, id, edit roster) }
+}
 
-  // Each plane's blueprints only have to look where it has marks.
-  var by_bit = List.filled(64, List<Stored>())
-  grid.each_chunk((position, chunk) => {
-    each_bit(
-      grid.presence_in(chunk),
-      bit => by_bit[bit].push((by_axis(axis => position[axis] * 8), chunk)),
-    )
-  })
+// The same for just the matches that meet a box of whole chunks, or could with another spur.
+pub fn report_meeting(catalog: Catalog, grid: Grid, box: Bounds, edit roster: Roster) {
+  roster.start_census_of(catalog, box)
+  for margin, ids in catalog.ids().group_by(id => margin_for(catalog.entries[id])) {
+    var area = Area.new(box)
+    grid.each_chunk_in(box.widened(margin), (position, chunk) => area.add(grid, position, chunk))
+    for id in ids { report(catalog, grid, area, id, edit roster) }
+  }
+}
 
-  for id in catalog.ids() {
-    match catalog.entries[id].method {
-      :solid(shape, _) => for (low, _) in by_bit[shape.plane.index & 63] {
-        roster.add_hunt(Hunt {
-          blueprint: id,
-          focus: Bounds { low, high: by_axis(axis => low[axis] + 7) },
-        })
-      }
-      :small(shape, inks) => report_small(catalog, grid, by_bit, id, shape.value, inks, edit roster)
-      :hulls(shape, inks) => for hull_index, gauge in shape.value.gauges {
-        report_hulls(catalog, grid, by_bit, id, hull_index, gauge, inks, edit roster)
-      }
-      :growing(_) => {}
+// How far outside a box the anchor of a match that meets it can be, in blocks of whole chunks.
+fn margin_for(entry: Entry) -> Int {
+  match entry.method {
+    :small(_, _) | :hulls(_, _) => (entry.longest() - 1).round_up(8)
+    :solid(_, _) | :growing(_) => 0
+  }
+}
+
+fn report(catalog: Catalog, grid: Grid, area: Area, id: BlueprintId, edit roster: Roster) {
+  if not catalog.entries[id].may_match_in(area.presence) { return }
+  match catalog.entries[id].method {
+    :solid(shape, _) => for (low, _) in area.chunks_with(shape.plane) {
+      roster.add_hunt(Hunt {
+        blueprint: id,
+        focus: Bounds { low, high: by_axis(axis => low[axis] + 7) },
+      })
     }
+    :small(shape, _) => report_small(catalog, grid, area, id, shape.value, edit roster)
+    :hulls(shape, inks) => for hull_index, gauge in shape.value.gauges {
+      report_hulls(catalog, grid, area, id, hull_index, gauge, inks, edit roster)
+    }
+    :growing(_) => {}
   }
 }
 
@@ -80,16 +109,11 @@ inline fn each_anchor(
 simd fn report_small(
   catalog: Catalog,
   grid: Grid,
-  by_bit: [List<Stored>],
+  area: Area,
   id: BlueprintId,
   shape: Small,
-  inks: Inks,
   edit roster: Roster,
 ) {
-  if inks.planes.any(plane => not plane.allows_air and by_bit[plane.index & 63].is_empty()) {
-    return
-  }
-
   entry = catalog.entries[id]
   for pattern_index, pattern in entry.patterns.value {
     var cells = List<Demand>()
@@ -101,18 +125,20 @@ simd fn report_small(
     })
 
     // Air goes first, since it rules out the ground.
-    cells.sort_by(cell => (not cell.plane.allows_air, by_bit[cell.plane.index & 63].size))
+    cells.sort_by(cell => (not cell.plane.allows_air, area.chunks_with(cell.plane).size))
     anchor =
       cells.first_where(cell => not cell.plane.allows_air) else panic("a blueprint has a block")
     demands = cells.map(cell => {
       Demand { ..cell, offset: by_axis(axis => cell.offset[axis] - anchor.offset[axis]) }
     })
 
-    for stored in by_bit[anchor.plane.index & 63] {
+    for stored in area.chunks_with(anchor.plane) {
       each_anchor(grid, stored, anchor.plane, demands, at => {
         low = by_axis(axis => at[axis] - anchor.offset[axis])
         fit = shape.fit(catalog.base_rank(id), pattern_index, low)
-        if space.whole_world.contains(fit.bounds) { roster.add(fit.placement(catalog)) }
+        if space.whole_world.contains(fit.bounds) and fit.bounds.meets(area.goal) {
+          roster.add(fit.placement(catalog))
+        }
       })
     }
   }
@@ -123,7 +149,7 @@ simd fn report_small(
 simd fn report_hulls(
   catalog: Catalog,
   grid: Grid,
-  by_bit: [List<Stored>],
+  area: Area,
   id: BlueprintId,
   hull_index: Size,
   gauge: Gauge,
@@ -148,7 +174,7 @@ simd fn report_hulls(
     })
 
   plane = inks.planes[gauge.inks[part_index(anchor)]]
-  for stored in by_bit[plane.index & 63] {
+  for stored in area.chunks_with(plane) {
     each_anchor(grid, stored, plane, others, at => {
       block = by_axis(axis => at[axis] + corner[axis] - anchor[axis])
       finder.report_shells(
@@ -156,6 +182,7 @@ simd fn report_hulls(
         hull_search.probe_for(grid, gauge, inks, grid.view(block), block, corner),
         id,
         hull_index,
+        area.goal,
         edit roster,
       )
     })

@@ -82,7 +82,7 @@ simd fn report(
         if was_allowed or not gauge.has_likely_nest(survey, seed, 0) { return }
         probe =
           hull_search.probe_for(grid, gauge, inks, survey.view, change.at, hull.parts_of(seed))
-        report_shells(catalog, probe, id, hull_index, edit roster)
+        report_shells(catalog, probe, id, hull_index, space.whole_world, edit roster)
       })
     }
     :growing(growing) =>
@@ -107,15 +107,17 @@ fn report_small(
   })
 }
 
+// Reports a probe's hulls, if they reach `goal`.
 pub fn report_shells(
   catalog: Catalog,
   probe: Probe,
   id: BlueprintId,
   hull_index: Size,
+  goal: Bounds,
   edit roster: Roster,
 ) {
-  _ = probe.each_hull(space.whole_world, 0, (middle, _) => {
-    roster.add_shell(catalog, Shell { blueprint: id, hull_index, middle })
+  _ = probe.each_hull(goal, 0, (middle, _) => {
+    roster.add_shell(catalog, Shell { blueprint: id, hull_index, middle }, goal)
     0
   })
 }

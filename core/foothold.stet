@@ -21,7 +21,7 @@ pub fn reach_from(at: Vector, size: Vector) -> Bounds {
 // one of the planes that have these presence bits.
 pub fn may_reach(scene: Scene, survey: Survey, id: BlueprintId, presence: u64) -> Bool {
   if survey.presence & presence != 0 { return true }
-  longest = scene.catalog.entries[id].largest_sizes[0].max() else panic("there are three axes")
+  longest = scene.catalog.entries[id].longest()
   longest > view_reach
     or scene.grid.presence_within(reach_from(survey.at, [longest; 3])) & presence != 0
 }

@@ -299,6 +299,11 @@ pub fn Grid.chunk_count(self) -> Int { @cells.size - 1 - @vacant_chunks.size }
 // Visits each stored chunk's position and number.
 pub inline fn Grid.each_chunk(self, visit: fn(Vector, ChunkId)) { @atlas.each(visit) }
 
+// The same for those that a box reaches.
+pub inline fn Grid.each_chunk_in(self, box: Bounds, visit: fn(Vector, ChunkId)) {
+  @atlas.each_listed(box, visit)
+}
+
 pub fn Grid.cells_at(self, position: Vector) -> read Cells {
   claim every at: Vector {
     if chunk_of(at) == position { result.get(cell_index(at)) == @material_at(at) }

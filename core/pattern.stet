@@ -107,6 +107,11 @@ pub fn Pattern.most_copies_of(self, passes: fn(u8) -> Bool) -> Int {
   count
 }
 
+// Whether no stretch can leave a cell out.
+pub fn Pattern.is_always_built(self, cell: Vector) -> Bool {
+  [0, 1, 2].all(axis => @tracks[axis].section_of(cell[axis])?.least != 0)
+}
+
 pub fn Pattern.all_slices(self) -> Bounds {
   Bounds { low: [0; 3], high: by_axis(axis => @tracks[axis].slice_count - 1) }
 }

@@ -62,9 +62,11 @@ pub fn Roster.add(edit self, take placement: Placement) {
   @added.push(@kept.add(placement.bounds(), :single(placement)))
 }
 
-// Adds a hull that has come to match.
-pub fn Roster.add_shell(edit self, catalog: Catalog, shell: Shell) {
-  if shell.reach(catalog) is some(reach) { @added.push(@kept.add(reach, :shell(shell))) }
+// Adds a hull that has come to match, if it reaches `goal`.
+pub fn Roster.add_shell(edit self, catalog: Catalog, shell: Shell, goal: Bounds) {
+  if shell.reach(catalog) is some(reach) and reach.meets(goal) {
+    @added.push(@kept.add(reach, :shell(shell)))
+  }
 }
 
 // Forgets the matches that a census will report again. The machines stay.
@@ -76,6 +78,17 @@ pub fn Roster.start_census(edit self, catalog: Catalog) {
       @add(placement)
     }
   })
+}
+
+// The same for a census of the matches that meet a box. The others there get another turn.
+pub fn Roster.start_census_of(edit self, catalog: Catalog, box: Bounds) {
+  @kept.each_meeting(box, slot => {
+    is_grown =
+      @kept.item(slot) is :single(found) and catalog.entries[found.blueprint].method is :growing(_)
+    if is_grown { @added.push(slot) } else { @slots.push(slot) }
+  })
+
+  @drop_slots()
 }
 
 // Whether there's any match for an edit to spoil.

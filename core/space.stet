@@ -145,6 +145,11 @@ pub inline fn Bounds.grown(self, side: Side, by: Int) -> Bounds {
   }
 }
 
+// Moves every side outward.
+pub inline fn Bounds.widened(self, by: Int) -> Bounds {
+  Bounds { low: by_axis(axis => @low[axis] - by), high: by_axis(axis => @high[axis] + by) }
+}
+
 // Moves the whole box toward one side.
 pub inline fn Bounds.shifted(self, side: Side, by: Int) -> Bounds {
   @grown(side, by).grown(side ^ 1, -by)
