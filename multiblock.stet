@@ -16,7 +16,7 @@ import ./core/near_miss
 import ./core/placement
 import ./core/roster { Roster }
 import ./core/search { Search }
-import ./core/sections { bounds_of }
+import ./core/sections { Loaded, bounds_of }
 import ./core/shortlist { Shortlist }
 import ./core/space { vector_of }
 import ./core/streaming
@@ -44,12 +44,13 @@ pub type Machine = machines.Machine
 pub type Event = machines.Event
 pub type Cause = machines.Cause
 pub type SectionEvent = streaming.SectionEvent
+pub type BadLoad = streaming.BadLoad
 pub type NearMiss = near_miss.NearMiss
 pub type Change = changes.Change
 
 pub const air: Material = blueprint.air
 
-// The blocks of a world that starts as air, and the machines that they form.
+// The blocks of a world's loaded sections, and the machines that stand in it.
 pub type World {
   pub readonly catalog: Catalog,
   shortlist: Shortlist,
@@ -60,12 +61,23 @@ pub type World {
   // No block belongs to two machines.
   claim @roster.machines.are_apart(@catalog)
 
+// Makes a world of air that's all loaded.
 pub fn World.new(take blueprints: Catalog) -> World {
   claim every machine: Machine { not result.stands(machine) }
 
   blocks = catalog.empty_grid(blueprints)
   shortlist = Shortlist.new(blueprints)
   World { catalog: blueprints, shortlist, grid: blocks, roster: Roster.new(), search: Search.new() }
+}
+
+// Makes a world that has nothing loaded.
+pub fn World.unloaded(take blueprints: Catalog) -> World {
+  claim every machine: Machine { not result.stands(machine) }
+  claim every at: Point { not result.has_loaded(at) }
+
+  var world = World.new(blueprints)
+  world.grid.loaded = Loaded.new(false)
+  world
 }
 
 // A position that isn't loaded reads as air.
@@ -200,6 +212,30 @@ fn World.write(edit self, point: Point, material: Material, edit events: List<Ev
     previous,
     material,
   })
+}
+
+// Loads sections as one edit. They get these blocks, as from `set_all`, and air elsewhere. It
+// reports the machines that are damaged, then the displaced ones, then those that wake, oldest
+// first, and then those that form.
+pub fn World.load(edit self, arriving: [Section], blocks: [Block]) -> List<SectionEvent>
+    fails BadLoad {
+  claim if fails { identical(self, old self) }
+
+  streaming.check_load(@grid, arriving, blocks)
+  sleepers = @machines_in(arriving).filter(machine => not @has_cells_of(machine))
+  contents = Batch.new(@grid, blocks)
+  for section in arriving {
+    streaming.load(@catalog, edit @grid, edit @roster, section, contents)
+  }
+
+  var events = List<Event>()
+  for section in arriving {
+    @roster.drop_spoiled_machines_in(@catalog, @grid, bounds_of(section), edit events)
+  }
+
+  @roster.settle(@catalog, @grid, edit events)
+  woken = sleepers.filter(machine => @roster.machines.has(machine) and @has_cells_of(machine))
+  streaming.with_woken(events, woken)
 }
 
 // Forgets the blocks of these sections, and passes over those that aren't loaded. It reports the

@@ -52,6 +52,12 @@ fn Batch.number_for(edit self, grid: Grid, position: Vector) -> u32 {
 
 pub fn Batch.chunk_count(self) -> Size { @chunks.size }
 
+// Returns none for a chunk that no change is in.
+pub fn Batch.cells_at(self, position: Vector) -> Cells? {
+  number = @atlas.get(position)
+  if number == unlisted { none } else { @chunks[number - 1].1 }
+}
+
 // Visits the changes that count, in order. Those are the last to each position. `blocks` has to be
 // what the batch was made from.
 pub inline fn Batch.each_last_change(self, blocks: [Block], visit: fn(Block)) {

@@ -51,6 +51,22 @@ pub simd fn report_new_matches(
   }
 }
 
+// The same for just the blueprints that are found by growing.
+pub fn report_grown_matches(
+  catalog: Catalog,
+  grid: Grid,
+  edit search: Search,
+  edit roster: Roster,
+  change: Edit,
+) {
+  var around: Around? = none
+  for id in catalog.users[change.material] {
+    if catalog.entries[id].method is :growing(growing) {
+      report_by_growing(catalog, grid, edit search, edit around, edit roster, id, growing, change)
+    }
+  }
+}
+
 simd fn report(
   catalog: Catalog,
   grid: Grid,

@@ -1,6 +1,7 @@
 // The machines that stand, and which blocks they own.
 import ./blueprint { Material }
 import ./catalog { Catalog }
+import ./grid { Grid }
 import ./placement { Fit, Placement }
 import ./shelf { Shelf, Slot }
 import ./space { Bounds, Vector }
@@ -186,6 +187,22 @@ pub fn Machines.drop_spoiled(
     @nearby.has(slot) == @is_spoiled(slot, catalog, at, material)
   }
 
+  @break_nearby(:damaged, edit events)
+}
+
+// Breaks up the machines that the new materials in a box spoil.
+pub fn Machines.drop_spoiled_in(
+  edit self,
+  catalog: Catalog,
+  grid: Grid,
+  box: Bounds,
+  edit events: List<Event>,
+) {
+  claim if (old self).are_apart(catalog) { @are_apart(catalog) }
+  claim @is_told_since(old self, old events, events)
+
+  @shelf.list_meeting(box, edit @nearby)
+  @nearby.retain(slot => @shelf.item(slot).placement.is_spoiled_in(catalog, grid, box))
   @break_nearby(:damaged, edit events)
 }
 

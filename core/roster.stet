@@ -94,6 +94,9 @@ pub fn Roster.start_census_of(edit self, catalog: Catalog, box: Bounds) {
 // Whether there's any match for an edit to spoil.
 pub fn Roster.is_empty(self) -> Bool { @kept.is_empty() and @machines.is_empty() }
 
+// Keeps the matches that are new, but gives them no turn.
+pub fn Roster.skip_new_matches(edit self) { @added.clear() }
+
 // Has the next `settle` look for a solid's new matches.
 pub fn Roster.add_hunt(edit self, hunt: Hunt) { @hunts.push(hunt) }
 
@@ -113,6 +116,16 @@ pub fn Roster.drop_spoiled(
   }
 
   @machines.drop_spoiled(catalog, at, material, edit events)
+  @drop_spoiled_matches(catalog, at, material)
+}
+
+// Drops just the matches.
+pub inline fn Roster.drop_spoiled_matches(
+  edit self,
+  catalog: Catalog,
+  at: Vector,
+  material: Material,
+) {
   @kept.each_at(at, slot => {
     match @kept.item(slot) {
       :single(placement) => if not placement.allows(catalog, at, material) { @slots.push(slot) }
@@ -125,6 +138,17 @@ pub fn Roster.drop_spoiled(
   })
 
   @drop_slots()
+}
+
+// Drops the machines that the new materials in a box spoil, and reports them.
+pub fn Roster.drop_spoiled_machines_in(
+  edit self,
+  catalog: Catalog,
+  grid: Grid,
+  box: Bounds,
+  edit events: List<Event>,
+) {
+  @machines.drop_spoiled_in(catalog, grid, box, edit events)
 }
 
 // Drops the matches that the new materials in a box spoil, but no machine.

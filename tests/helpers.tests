@@ -1,12 +1,14 @@
 import multiblock {
-  Blueprint, Catalog, Event, Machine, Material, Point, Section, SectionEvent, World,
+  Block, Blueprint, Catalog, Event, Machine, Material, Point, Section, SectionEvent, World,
 }
 
-pub fn world_of(blueprints: [Blueprint]) -> World {
+pub fn catalog_of(blueprints: [Blueprint]) -> Catalog {
   var catalog = Catalog.new()
   for blueprint in blueprints { _ = catalog.register(blueprint) }
-  World.new(catalog)
+  catalog
 }
+
+pub fn world_of(blueprints: [Blueprint]) -> World { World.new(catalog_of(blueprints)) }
 
 // The shell of a box at the origin, and then one block on the middle of its roof.
 pub fn box_with_chimney(width: Int, height: Int, depth: Int) -> List<Point> {
@@ -42,6 +44,26 @@ pub fn describe(catalog: Catalog, events: [Event]) -> List<Text> {
   })
 }
 
+pub const here = Section(0, 0, 0)
+pub const east = Section(1, 0, 0)
+pub const west = Section(-1, 0, 0)
+
+// Blocks on the x axis.
+pub fn row(xs: [Int], material: Material) -> List<Block> {
+  xs.map(x => Block { at: Point(x, 0, 0), material })
+}
+
+// Lists each machine's number, and its least and greatest x.
+pub fn spans(world: World) -> List<(Int, Int, Int)> {
+  world.machines()
+    .map(machine => (machine.id, Int(machine.placement.low.x), Int(machine.placement.high.x)))
+}
+
+pub fn load(edit world: World, sections: [Section], blocks: [Block]) -> List<Text> {
+  events = world.load(sections, blocks)
+  describe_all(world.catalog, events)
+}
+
 pub fn unload(edit world: World, sections: [Section]) -> List<Text> {
   events = world.unload(sections)
   describe_all(world.catalog, events)
@@ -49,7 +71,9 @@ pub fn unload(edit world: World, sections: [Section]) -> List<Text> {
 
 fn describe_all(catalog: Catalog, events: [SectionEvent]) -> List<Text> {
   events.map(event => match event {
+    :changed(change) => describe(catalog, [change])[0]
     :fell_asleep(machine) => "{name_of(catalog, machine)} fell asleep"
+    :woke(machine) => "{name_of(catalog, machine)} woke"
   })
 }
 

@@ -1,17 +1,19 @@
 // Examples of loading and unloading sections, and of the machines that sleep meanwhile.
 import multiblock { Block, Point, Section, World, air }
-import ./helpers { box_with_chimney, build, describe, set, unload, world_of }
+import ./helpers {
+  box_with_chimney, build, catalog_of, east, here, load, row, set, spans, unload, west, world_of,
+}
 import ./samples { brick, dirt, firebrick, flue_kiln, iron, rail, upright }
-
-const here = Section(0, 0, 0)
-const east = Section(1, 0, 0)
-const west = Section(-1, 0, 0)
 
 // A hollow box from (14, 0, 0) to (18, 3, 4), and its chimney.
 fn kiln_blocks() -> List<Block> {
   box_with_chimney(5, 4, 5).map(at => {
     Block { at: Point(at.x + 14, at.y, at.z), material: if at.y == 4 { firebrick } else { brick } }
   })
+}
+
+fn kiln_blocks_in(section: Section) -> List<Block> {
+  kiln_blocks().filter(block => Section.containing(block.at) == section)
 }
 
 fn world_with_kiln() -> World {
@@ -21,7 +23,7 @@ fn world_with_kiln() -> World {
   world
 }
 
-test "a kiln falls asleep once, and keeps its blocks" {
+test "a kiln sleeps and wakes once, keeps its blocks, and is damaged by a load that lacks one" {
   var world = world_with_kiln()
   kiln = world.machines()[0]
   expect not world.is_asleep(kiln)
@@ -34,6 +36,12 @@ test "a kiln falls asleep once, and keeps its blocks" {
   }
 
   expect world.machines() == [kiln]
+  expect load(edit world, [east], kiln_blocks_in(east)) == []
+  expect load(edit world, [here], kiln_blocks_in(here)) == ["kiln 1 woke"]
+  expect unload(edit world, [here, east, here]) == ["kiln 1 fell asleep"]
+  robbed = kiln_blocks_in(east).filter(block => block.at != Point(18, 0, 0))
+  expect load(edit world, [east], robbed) == ["kiln 1 damaged"]
+  expect load(edit world, [here], kiln_blocks_in(here)) == []
 }
 
 test "a section is 16 blocks each way" {
@@ -55,6 +63,7 @@ test "a sleeper is only damaged by edits of its loaded cells" {
   expect not world.is_asleep(kiln)
   expect world.near_misses(Point(14, 0, 0), 1) == []
   expect set(edit world, Point(14, 0, 0), brick) == []
+  expect load(edit world, [east], kiln_blocks_in(east)) == ["kiln 2 formed"]
 }
 
 test "a batch only changes what's loaded, however large it is" {
@@ -102,4 +111,71 @@ test "a chimney is hinted at where its cell is loaded" {
   expect hint(world, Point(0, 13, 0), 1) == [Point(-1, 14, 1)]
   _ = world.unload([west])
   expect hint(world, Point(0, 13, 0), 1) == [Point(1, 12, 1)]
+}
+
+test "a sleeper keeps out worse matches, and gives way to better ones" {
+  var world = World.unloaded(catalog_of([rail()]))
+  expect load(edit world, [west], row([-2, -1], brick)) == ["rail 1 formed"]
+  expect load(edit world, [here], row([0, 1, 2], brick)) == ["rail 1 displaced", "rail 2 formed"]
+  expect spans(world) == [(2, -2, 2)]
+  expect unload(edit world, [west]) == ["rail 2 fell asleep"]
+  expect set(edit world, Point(3, 0, 0), brick) == []
+  expect set(edit world, Point(4, 0, 0), brick) == ["rail 3 formed"]
+  expect spans(world) == [(2, -2, 2), (3, 3, 4)]
+  expect set(edit world, Point(5, 0, 0), brick).sorted()
+    == ["rail 2 displaced", "rail 3 displaced", "rail 4 formed"]
+  expect spans(world) == [(4, 0, 5)]
+  expect load(edit world, [west], row([-2, -1], brick))
+    == ["rail 4 displaced", "rail 5 formed", "rail 6 formed"]
+  expect spans(world) == [(5, -2, 3), (6, 4, 5)]
+}
+
+test "an unloaded position isn't required air" {
+  var world = World.unloaded(catalog_of([upright("vent", [["D."]])]))
+  walls = [Point(14, 0, 5), Point(15, 0, 4), Point(15, 0, 6)].map(at => Block { at, material: 9 })
+  expect load(edit world, [here], walls + [Block { at: Point(15, 0, 5), material: iron }]) == []
+  expect hint(world, Point(15, 0, 5), 1) == [Point(14, 0, 5)]
+  expect hint(world, Point(16, 0, 5), 8) == []
+  expect load(edit world, [east], []) == ["vent 1 formed"]
+  vent = world.machines()[0].placement
+  expect (vent.low, vent.high) == (Point(15, 0, 5), Point(16, 0, 5))
+  expect unload(edit world, [east]) == ["vent 1 fell asleep"]
+}
+
+test "a machine forms when its distant air was cleared while that was unloaded" {
+  var world = World.unloaded(catalog_of([upright("beacon", [["D{" ".repeat(39)}."]])]))
+  far = Section(2, 0, 0)
+  expect load(edit world, [here, far], row([0], iron) + row([40], dirt)) == []
+  expect unload(edit world, [far]) == []
+  expect load(edit world, [far], []) == ["beacon 1 formed"]
+}
+
+test "a load that's refused changes nothing" {
+  var world = World.unloaded(catalog_of([rail()]))
+  _ = world.load([here], [])
+  expect world.load([east, here], []) fails :already_loaded(Section { x: 0, y: 0, z: 0 })
+  expect world.load([east], row([16, 15], each(brick, air))) fails :block_outside(Point {
+    x: 15,
+    y: 0,
+    z: 0,
+  })
+
+  expect not world.is_loaded(Point(16, 0, 0)) and world.get(Point(15, 0, 0)) == air
+}
+
+test "a section may be listed twice, and the last block at a position counts" {
+  var world = World.unloaded(catalog_of([rail()]))
+  expect load(edit world, [here, here], row([0, 1, 2], brick) + row([0], air)) == ["rail 1 formed"]
+  expect spans(world) == [(1, 1, 2)]
+}
+
+test "the sections at the world's corners are like any other" {
+  var world = world_of([rail(each(6, 30)), flue_kiln()])
+  (end, step) = each((-2_147_483_648, 1), (2_147_483_647, -1))
+  blocks = [end, end + step].map(x => Block { at: Point(x, end, end), material: firebrick })
+  corner = Section.containing(blocks[0].at)
+  _ = world.set_all(blocks)
+  expect unload(edit world, [corner]) == ["rail 1 fell asleep"]
+  expect not world.is_loaded(blocks[0].at)
+  expect load(edit world, [corner], blocks) == ["rail 1 woke"]
 }
