@@ -1,6 +1,7 @@
 // A world and the model side by side. Each edit goes to both, and is held to the package's rules.
 import multiblock {
-  Block, Blueprint, Cell, Change, Event, Machine, Material, NearMiss, Placement, Point, World,
+  Block, Blueprint, Cell, Change, Event, Machine, Material, NearMiss, Placement, Point, Section,
+  SectionEvent, World,
 }
 import random { Rng }
 import ./helpers { world_of }
@@ -41,8 +42,10 @@ fn Game.expect_the_models_cells(self, placement: Placement) {
   })
 }
 
+// Whether its loaded cells are all right.
 fn Game.matches(self, placement: Placement) -> Bool {
-  @shape_of(placement).needs.all(need => need.any_of.has(@model.get(need.at)))
+  @shape_of(placement).needs
+    .all(need => need.any_of.has(@model.get(need.at)) or not @model.is_loaded(need.at))
 }
 
 // Follows the events as a game would, with no other knowledge of the machines.
@@ -59,6 +62,7 @@ fn Game.follow(edit self, events: [Event]) {
       }
       :formed(machine) => {
         expect machine.id == @last_id + 1 and not ended.has(machine.placement)
+        expect not @world.is_asleep(machine)
         @last_id = machine.id
         @standing[machine.id] = machine
       }
@@ -95,6 +99,7 @@ fn Game.expect_the_promised_order(self, edits: [(Point, Material)], events: [Eve
 
 pub fn Game.set(edit self, at: Point, material: Material) {
   @model.set(at, material)
+  @model.finish_edit()
   events = @world.set(at, material)
   @follow(events)
   @expect_the_promised_order([(at, material)], events)
@@ -102,14 +107,57 @@ pub fn Game.set(edit self, at: Point, material: Material) {
 
 pub fn Game.set_all(edit self, edits: [(Point, Material)]) {
   for (at, material) in edits { @model.set(at, material) }
+  @model.finish_edit()
   events = @world.set_all(edits.map(((at, material)) => Block { at, material }))
   @follow(events)
   @expect_the_promised_order(edits, events)
 }
 
+// Lists the machines that the model has asleep, oldest first.
+fn Game.sleepers(self) -> List<Machine> {
+  @world.machines().filter(machine => not @model.has_loaded(@shape_of(machine.placement)))
+}
+
+pub fn Game.unload(edit self, sections: [Point]) {
+  before = @sleepers()
+  @model.unload(sections)
+  events = @world.unload(sections.map(at => Section(at.x, at.y, at.z)))
+  @follow([])
+  expect events == @sleepers()
+    .filter(machine => not before.has(machine))
+    .map(machine => SectionEvent.fell_asleep(machine))
+}
+
+pub fn Game.load(edit self, sections: [Point], blocks: [Block]) {
+  before = @sleepers()
+  @model.unloaded.retain(section => not sections.has(section))
+  for block in blocks { @model.set(block.at, block.material) }
+  @model.finish_edit()
+
+  var changes = List<Event>(), woken = List<Machine>(), formed = List<Rank>(), stages = List<Int>()
+  for event in @world.load(sections.map(at => Section(at.x, at.y, at.z)), blocks) {
+    if event is :changed(change) { changes.push(change) }
+    if event is :changed(:formed(machine)) { formed.push(@shape_of(machine.placement).rank()) }
+    if event is :woke(machine) { woken.push(machine) }
+    stages.push(match event {
+      :changed(:broken(_, :damaged)) => 0
+      :changed(:broken(_, :displaced)) => 1
+      :woke(_) => 2
+      :changed(:formed(_)) => 3
+      :fell_asleep(_) => panic("a load puts nothing to sleep")
+    })
+  }
+
+  @follow(changes)
+  expect stages.is_sorted() and formed == formed.sorted()
+  after = @sleepers()
+  expect woken == before.filter(machine => @standing.has(machine.id) and not after.has(machine))
+}
+
 pub fn Game.expect_the_models_machines(self) {
   expected = @model.machines()
   expect @standing.size == expected.size
+  expect @world.machines().filter(machine => @world.is_asleep(machine)) == @sleepers()
 
   var owners = Map<Point, Int>()
   for id, machine in @standing {

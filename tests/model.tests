@@ -137,22 +137,52 @@ pub fn Shape.rank(self) -> Rank {
   (-@priority, -@blocks().size, @blueprint, (@low.x, @low.y, @low.z), @turn, @repeats)
 }
 
-pub data Model { shapes: List<Shape>, blocks: Map<Point, Material> = Map() }
+// A section is named by a Point too.
+pub fn section_of(at: Point) -> Point {
+  Point { x: at.x.floor_div(16), y: at.y.floor_div(16), z: at.z.floor_div(16) }
+}
+
+// The sleepers are all that the blocks don't say.
+pub data Model {
+  shapes: List<Shape>,
+  blocks: Map<Point, Material> = Map(),
+  unloaded: List<Point> = [],
+  sleepers: List<Shape> = [],
+}
+
+pub fn Model.is_loaded(self, at: Point) -> Bool { not @unloaded.has(section_of(at)) }
+
+pub fn Model.has_loaded(self, shape: Shape) -> Bool { shape.needs.all(need => @is_loaded(need.at)) }
+
+pub fn Model.unload(edit self, sections: [Point]) {
+  machines = @machines()
+  for section in sections { @unloaded.push_unique(section) }
+  @blocks.retain((at, _) => not sections.has(section_of(at)))
+  @sleepers = machines.filter(machine => not @has_loaded(machine))
+}
+
+// Ends an edit or a load, by forgetting the sleepers that it broke or woke.
+pub fn Model.finish_edit(edit self) {
+  if @sleepers.is_empty() { return }
+  @sleepers = @machines().filter(machine => not @has_loaded(machine))
+}
 
 pub fn Model.get(self, at: Point) -> Material { @blocks.get(at) else 0 }
 
 pub fn Model.set(edit self, at: Point, material: Material) {
+  if not @is_loaded(at) { return }
   if material == 0 { _ = @blocks.swap_remove(at) } else { @blocks[at] = material }
 }
 
-// Works out the machines from nothing, best first.
+// Works out the machines from the blocks and the sleepers, best first.
 pub fn Model.machines(self) -> List<Shape> {
-  var matches = List<Shape>()
+  var matches = @sleepers.filter(sleeper => @unmet(sleeper).all(need => not @is_loaded(need.at)))
   for shape in @shapes {
     first = shape.blocks()[0]
     for at, _ in @blocks {
       by = minus(at, first)
-      if shape.needs.all(need => need.any_of.has(@get(plus(need.at, by)))) {
+      if shape.needs.all(need => need.any_of.has(@get(plus(need.at, by))))
+          and @has_loaded(shape.moved(by)) {
         matches.push(shape.moved(by))
       }
     }
@@ -186,6 +216,7 @@ pub fn Model.near_misses(self, at: Point, max_changes: Int) -> List<Shape> {
       changes = @unmet(shape).size
       if 1 <= changes <= max_changes
           and @has_a_block_of(shape)
+          and @has_loaded(shape)
           and not machines.any(machine => rules_out(machine, shape, at)) {
         candidates.push(((changes, shape.rank()), shape))
       }

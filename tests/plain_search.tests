@@ -1,7 +1,7 @@
 // Plays the same game in two worlds. One has the quick searches, and the other finds every
 // blueprint by growing. That reaches sizes and budgets that the model in random_play.tests is too
 // slow for.
-import multiblock { Axis, Block, Blueprint, Catalog, Key, Material, Point, Stretch, World }
+import multiblock { Axis, Block, Blueprint, Catalog, Key, Material, Point, Section, Stretch, World }
 import random { Rng }
 import ../bench/blueprints { all_blueprints }
 import ../bench/fitted { Style }
@@ -27,6 +27,16 @@ fn Twins.set(edit self, at: Point, material: Material) {
 fn Twins.set_all(edit self, blocks: [Block]) {
   expect @quick.set_all(blocks) == @plain.set_all(blocks)
   expect blocks.all(block => @quick.get(block.at) == @plain.get(block.at))
+}
+
+fn Twins.unload(edit self, section: Section) {
+  expect @quick.unload([section]) == @plain.unload([section])
+}
+
+// Loads a section with those of the blocks that are in it.
+fn Twins.load(edit self, section: Section, blocks: [Block]) {
+  own = blocks.filter(block => Section.containing(block.at) == section)
+  expect @quick.load([section], own) == @plain.load([section], own)
 }
 
 fn Twins.ask(self, at: Point, max_changes: Size) {
@@ -203,6 +213,32 @@ test "hulls with fittings get the same answers" (seed: u32) {
   expect search_for(blueprints[0]) != :growing
   var twins = twins_of(blueprints)
   play(edit twins, blueprints, edit rng)
+}
+
+test "so do machines that arrive a section at a time" (seed: u32) {
+  set_time_limit(120s)
+  var rng = random.new(seed)
+  blueprints = [
+    if rng.below(2) == 0 { random_blueprint(edit rng) } else { random_fitted_hull(edit rng) },
+  ]
+  low = Point(-rng.below(8), 32 - rng.below(8), 64 - rng.below(8))
+  blocks = random_shape(edit rng, blueprints).moved(low).needs.map(need => {
+    Block { at: need.at, material: need.any_of[rng.below(need.any_of.size)] }
+  })
+
+  var twins = twins_of(blueprints), whole = world_of(blueprints)
+  var sections = Set.of(blocks.map(block => Section.containing(block.at))).keys()
+  rng.shuffle(edit sections)
+  for section in sections { twins.unload(section) }
+  for section in sections {
+    twins.ask(blocks[rng.below(blocks.size)].at, 1 + rng.below(6))
+    twins.load(section, blocks)
+  }
+
+  _ = whole.set_all(blocks)
+  for block in blocks {
+    expect twins.quick.machine_at(block.at)?.placement == whole.machine_at(block.at)?.placement
+  }
 }
 
 // Its symbols may share materials or allow air, and one of its fixed slices may become optional.

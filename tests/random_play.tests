@@ -1,5 +1,5 @@
 // Plays random edits with random blueprints, and holds the package to its rules after each one.
-import multiblock { Axis, Blueprint, Catalog, Key, Material, Point, Stretch }
+import multiblock { Axis, Block, Blueprint, Catalog, Key, Material, Point, Stretch, World }
 import random { Rng }
 import ./game { Game }
 import ./model { Model }
@@ -129,7 +129,7 @@ fn random_blueprint(edit rng: Rng) -> Blueprint {
   }
 }
 
-// Eight chunks meet at the origin.
+// Eight chunks meet at the origin, and so do eight sections.
 fn random_point(edit rng: Rng) -> Point {
   Point(rng.below(5) - 3, rng.below(5) - 3, rng.below(5) - 3)
 }
@@ -247,4 +247,79 @@ test "blueprints that are nearly alike each keep their own rules" (seed: u32) {
   }
 
   _ = game.checked_near_misses(random_point(edit rng), rng.below(5))
+}
+
+fn random_sections(edit rng: Rng) -> List<Point> {
+  List.filled_by(1 + rng.below(3), _ => Point(-rng.below(2), -rng.below(2), -rng.below(2)))
+}
+
+// The blocks that a game has put away for its unloaded sections.
+type Archive = List<Block>
+
+fn unload(edit game: Game, edit archive: Archive, sections: [Point]) {
+  for at, material in game.model.blocks {
+    if sections.has(model.section_of(at)) { archive.push(Block { at, material }) }
+  }
+
+  game.unload(sections)
+}
+
+fn load(edit game: Game, edit archive: Archive, sections: [Point]) {
+  game.load(sections, archive.filter(block => sections.has(model.section_of(block.at))))
+  archive.retain(block => not sections.has(model.section_of(block.at)))
+}
+
+// Unloads, loads, edits, or changes what's been put away.
+fn stream(edit game: Game, edit archive: Archive, edit rng: Rng) {
+  match rng.below(7) {
+    0 => unload(edit game, edit archive, random_sections(edit rng))
+    1 | 2 => {
+      sections = random_sections(edit rng).filter(section => game.model.unloaded.has(section))
+      load(edit game, edit archive, sections)
+    }
+    3 => for (at, material) in random_edits(edit rng, game.model) {
+      if not game.model.is_loaded(at) { archive.push(Block { at, material }) }
+    }
+    else => play(edit game, edit rng)
+  }
+}
+
+test "loads and unloads agree with the model, and end with the machines of a new world" (
+  seed: u32,
+) {
+  set_time_limit(120s)
+  var rng = random.new(seed), game = random_game(edit rng), archive = Archive()
+  for step in 0..24 {
+    stream(edit game, edit archive, edit rng)
+    game.expect_the_models_machines()
+    if step % 8 == 7 {
+      _ = game.checked_near_misses(random_point(edit rng), rng.below(7))
+    }
+  }
+
+  while rng.choice(game.model.unloaded) is some(section) {
+    load(edit game, edit archive, [section])
+  }
+
+  var fresh = World.new(game.world.catalog)
+  _ = fresh.set_all(game.model.blocks.map((at, material) => Block { at, material }))
+  expect fresh.machines().size == game.standing.size
+  for _, machine in game.standing {
+    expect fresh.machines().any(other => other.placement == machine.placement)
+  }
+}
+
+test "getting the same blocks back, in any order, forms and breaks nothing" (seed: u32) {
+  set_time_limit(120s)
+  var rng = random.new(seed), game = random_game(edit rng), archive = Archive()
+  for _ in 0..10 { stream(edit game, edit archive, edit rng) }
+
+  (machines, last_id) = (game.world.machines(), game.last_id)
+  var away = (random_sections(edit rng) + random_sections(edit rng)).filter(
+    section => not game.model.unloaded.has(section)
+  )
+  unload(edit game, edit archive, away)
+  rng.shuffle(edit away)
+  for section in Set.of(away) { load(edit game, edit archive, [section]) }
+  expect game.world.machines() == machines and game.last_id == last_id
 }
