@@ -15,6 +15,7 @@ import ./core/machines
 import ./core/near_miss
 import ./core/placement
 import ./core/roster { Roster }
+import ./core/saving
 import ./core/search { Search }
 import ./core/sections { Loaded, bounds_of }
 import ./core/shortlist { Shortlist }
@@ -45,6 +46,7 @@ pub type Event = machines.Event
 pub type Cause = machines.Cause
 pub type SectionEvent = streaming.SectionEvent
 pub type BadLoad = streaming.BadLoad
+pub type BadSave = saving.BadSave
 pub type NearMiss = near_miss.NearMiss
 pub type Change = changes.Change
 
@@ -78,6 +80,20 @@ pub fn World.unloaded(take blueprints: Catalog) -> World {
   var world = World.new(blueprints)
   world.grid.loaded = Loaded.new(false)
   world
+}
+
+// Returns the machines as bytes for `resume`. The game has to save the blocks itself.
+pub fn World.save(self) -> List<u8> { saving.save(@catalog, @roster.machines) }
+
+// Makes a world that has nothing loaded, and the saved machines asleep. The catalog has to begin
+// with the saved world's blueprints.
+pub fn World.resume(take blueprints: Catalog, saved: [u8]) -> World fails BadSave {
+  claim if succeeds {
+    every at: Point { not result.has_loaded(at) }
+  }
+
+  sleepers = saving.resume(blueprints, saved)
+  World { ..World.unloaded(blueprints), roster: Roster.of(sleepers) }
 }
 
 // A position that isn't loaded reads as air.

@@ -32,7 +32,7 @@ pub spec fn is_outdone(catalog: Catalog, machine: Machine, events: [Event]) -> B
 }
 
 // `nearby` is only kept for its memory.
-pub type Machines { shelf: Shelf<Machine>, last_id: Int = 0, nearby: List<Slot> = [] }
+pub type Machines { shelf: Shelf<Machine>, pub readonly last_id: Int = 0, nearby: List<Slot> = [] }
   claim every slot: Slot {
     if @shelf.item_in(slot) is some(machine) {
       @shelf.box_in(slot) == machine.placement.bounds() and machine.id <= @last_id
@@ -90,6 +90,42 @@ pub fn Machines.new() -> Machines {
   Machines { shelf: Shelf.new() }
 }
 
+// Stands a saved world's machines up again. Returns none if two of them share a block, or unless
+// their numbers rise from 1 or more to at most `last_id`.
+pub fn Machines.restored(catalog: Catalog, saved: [Machine], last_id: Int) -> Machines? {
+  claim if result is some(all) { all.are_apart(catalog) and all.last_id == last_id }
+
+  var all = Machines.new()
+  for machine in saved {
+    invariant all.are_apart(catalog)
+
+    if not all.try_to_restore(catalog, machine) { return none }
+  }
+
+  if last_id < all.last_id { return none }
+  all.last_id = last_id
+  all
+}
+
+fn Machines.try_to_restore(edit self, catalog: Catalog, machine: Machine) -> Bool {
+  claim if (old self).are_apart(catalog) { @are_apart(catalog) }
+
+  @list_rivals(catalog, machine.placement)
+  if machine.id <= @last_id or not @nearby.is_empty() { return false }
+
+  spec before = self
+  @last_id = machine.id
+  _ = @shelf.add(machine.placement.bounds(), machine)
+  prove every other: Machine { @stands(other) == (before.stands(other) or other == machine) }
+  true
+}
+
+// Has `nearby` list the machines that have one of a placement's blocks.
+inline fn Machines.list_rivals(edit self, catalog: Catalog, placement: Placement) {
+  @shelf.list_meeting(placement.bounds(), edit @nearby)
+  @nearby.retain(slot => @shelf.item(slot).placement.competes_with(catalog, placement))
+}
+
 pub fn Machines.is_empty(self) -> Bool { @shelf.is_empty() }
 
 // Forms a machine if a match outranks all those that have one of its blocks, and displaces them.
@@ -116,8 +152,7 @@ pub fn Machines.try_to_form(
   claim every event in formed { (old formed).has(event) or event is :formed(_) }
   claim (old broken).is_prefix_of(broken) and (old formed).is_prefix_of(formed)
 
-  @shelf.list_meeting(placement.bounds(), edit @nearby)
-  @nearby.retain(slot => @shelf.item(slot).placement.competes_with(catalog, placement))
+  @list_rivals(catalog, placement)
   if not @nearby.all(slot => placement.outranks(@shelf.item(slot).placement)) { return false }
   @break_nearby(:displaced, edit broken)
 

@@ -55,7 +55,10 @@ pub type Roster {
   window: Window = Window.new(),
 }
 
-pub fn Roster.new() -> Roster { Roster { machines: Machines.new(), kept: Shelf.new() } }
+pub fn Roster.new() -> Roster { Roster.of(Machines.new()) }
+
+// Makes the roster of a world that has no blocks, so the machines have to be asleep.
+pub fn Roster.of(take machines: Machines) -> Roster { Roster { machines, kept: Shelf.new() } }
 
 // Adds a new match, which the next `settle` may form.
 pub fn Roster.add(edit self, take placement: Placement) {

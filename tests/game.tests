@@ -154,6 +154,13 @@ pub fn Game.load(edit self, sections: [Point], blocks: [Block]) {
   expect woken == before.filter(machine => @standing.has(machine.id) and not after.has(machine))
 }
 
+// Saves the world, and goes on with one that's resumed from that. The model has to have unloaded
+// every section that will be used.
+pub fn Game.restart(edit self) {
+  @world = World.resume(@world.catalog, @world.save())
+  @follow([])
+}
+
 pub fn Game.expect_the_models_machines(self) {
   expected = @model.machines()
   expect @standing.size == expected.size

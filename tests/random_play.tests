@@ -323,3 +323,21 @@ test "getting the same blocks back, in any order, forms and breaks nothing" (see
   for section in Set.of(away) { load(edit game, edit archive, [section]) }
   expect game.world.machines() == machines and game.last_id == last_id
 }
+
+test "so does a restart, after which the game goes on as it would have" (seed: u32) {
+  set_time_limit(120s)
+  var rng = random.new(seed), game = random_game(edit rng), archive = Archive()
+  for _ in 0..8 { play(edit game, edit rng) }
+
+  (machines, saved) = (game.world.machines(), game.world.save())
+  var all = List.filled_by(8, n => Point(-(n % 2), -(n / 2 % 2), -(n / 4)))
+  unload(edit game, edit archive, all)
+  expect game.world.save() == saved
+  game.restart()
+  rng.shuffle(edit all)
+  for section in all { load(edit game, edit archive, [section]) }
+  expect game.world.machines() == machines
+
+  for _ in 0..6 { stream(edit game, edit archive, edit rng) }
+  game.expect_the_models_machines()
+}
