@@ -1,6 +1,6 @@
 // Runs the largest machines, and the most tangled competitions, through the built package.
 import multiblock {
-  Axis, Block, Blueprint, Catalog, Event, Key, Material, Point, Stretch, World, air,
+  Axis, Block, Blueprint, Catalog, Event, Key, Material, Point, Section, Stretch, World, air,
 }
 
 const brick: Material = 1
@@ -36,12 +36,29 @@ fn check(name: Str, broken: Int, formed: Int, make_edit: fn() -> List<Event>) {
   }
 }
 
+// Unloads every section from (-1, 0, 0) to `last`, restarts, and loads them back as one edit.
+// Every machine has to be within them.
+fn check_restart(take world: World, last: Section, blocks: [Block]) {
+  sections = bricks(last.x + 2, last.y + 1, last.z + 1, _ => true)
+    .map(cube => Section(cube.at.x - 1, cube.at.y, cube.at.z))
+  (machines, start) = (world.machines(), Clock.monotonic())
+  asleep = world.unload(sections)
+  world = World.resume(world.catalog, world.save())
+  woken = world.load(sections, blocks)
+  Console.print("unload, save, resume and load that: {Clock.monotonic() - start}")
+  if asleep.size != machines.size or woken.size != machines.size or world.machines() != machines {
+    panic("each machine sleeps and wakes, and that's all")
+  }
+}
+
 fn longest_rail() {
   most = u16.max_value()
   var world = world_of([["IBI"]], [Stretch { axis: :x, at: 1, most }])
   _ = world.set(Point(-1, 0, 0), iron)
   check("lay the longest rail", 0, 0, () => world.set_all(bricks(most, 1, 1, _ => true)))
   check("cap it", 0, 1, () => world.set(Point(most, 0, 0), iron))
+  caps = [-1, Int(most)].map(x => Block { at: Point(x, 0, 0), material: iron })
+  check_restart(world, Section(4095, 0, 0), bricks(most, 1, 1, _ => true) + caps)
   check("lengthen it", 1, 0, () => world.set(Point(most, 0, 0), brick))
   check("cap it one block too far", 0, 0, () => world.set(Point(Int(most) + 1, 0, 0), iron))
   check("follow its near miss", 0, 1, () => {
@@ -57,6 +74,7 @@ fn great_hall() {
   var world = world_of([slab, ["BBB", "B.B", "BBB"], slab], stretches)
   shell = bricks(200, 200, 200, at => [at.x, at.y, at.z].any(n => n % 199 == 0))
   check("build a hall of 200 blocks each way", 0, 1, () => world.set_all(shell))
+  check_restart(world, Section(12, 12, 12), shell)
   check("drop a brick in it", 1, 0, () => world.set(Point(99, 99, 99), brick))
   check("follow its near miss", 0, 1, () => {
     change = world.near_misses(Point(0, 0, 0), 1)[0].changes[0]
@@ -69,6 +87,7 @@ fn chain_of_pairs() {
   var world = world_of([["BB"]], [])
   row = bricks(200_000, 1, 1, _ => true)
   check("lay 100,000 pairs in a row", 0, 100_000, () => world.set_all(row))
+  check_restart(world, Section(12_499, 0, 0), row)
   check("add a brick at its start", 100_000, 100_000, () => world.set(Point(-1, 0, 0), brick))
 }
 
@@ -93,6 +112,7 @@ fn wide_floor() {
     729,
     () => world.set_all(bricks(243, 1, 243, _ => true)),
   )
+  check_restart(world, Section(15, 0, 15), bricks(243, 1, 243, _ => true))
   check("take out its last corner", 1, 1, () => world.set(Point(242, 0, 242), air))
   check("put that back", 1, 1, () => world.set(Point(242, 0, 242), brick))
 }
@@ -105,6 +125,7 @@ fn rooms_in_rock() {
   rock = bricks(192, 96, 192, at => [at.x, at.y, at.z].any(n => n % 48 == 0 or n % 48 >= 23))
   check("load three million blocks with 32 rooms", 0, 32, () => world.set_all(rock))
   check("load them again", 0, 0, () => world.set_all(rock))
+  check_restart(world, Section(11, 5, 11), rock)
   check("drop a brick in a room", 1, 0, () => world.set(Point(22, 22, 22), brick))
   check("follow its near miss", 0, 1, () => {
     change = world.near_misses(Point(0, 0, 0), 8)[0].changes[0]
