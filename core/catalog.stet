@@ -276,5 +276,14 @@ internal inline fn Catalog.base_rank(self, id: BlueprintId) -> Rank {
 
 pub fn grown_from(catalog: Catalog) -> read Materials { catalog.grown_from }
 
+// Returns some other material, if there is one.
+pub fn never_grown_from(catalog: Catalog) -> Material? {
+  for material in 0..=Int(u16.max_value()) {
+    if not catalog.grown_from.has(Material(material)) { return Material(material) }
+  }
+
+  none
+}
+
 // Returns a world of air that keeps the planes that these blueprints need.
 pub fn empty_grid(catalog: Catalog) -> Grid { Grid.new(catalog.planes) }

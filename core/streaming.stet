@@ -128,7 +128,14 @@ fn edits_since(grid: Grid, before: [(Vector, Cells)]) -> List<Edit> {
 // Takes back the edits that growing has a use for, and makes them again one by one.
 fn grow(blueprints: Catalog, edit grid: Grid, edit roster: Roster, take edits: List<Edit>) {
   edits.retain(change => catalog.grown_from(blueprints).has(change.material))
-  for change in edits { _ = grid.replace(change.at, change.previous) }
+
+  // Half-made ground looks like the start of many machines, unless the rest is of no use to any.
+  filler = catalog.never_grown_from(blueprints)
+  for edit change in edits {
+    change.previous = filler else change.previous
+    _ = grid.replace(change.at, change.previous)
+    roster.drop_spoiled_matches(blueprints, change.at, change.previous)
+  }
 
   var search = Search.new()
   for change in edits {

@@ -1,5 +1,7 @@
 // Holds the built package to times that only a call that does far too much work could miss.
-import multiblock { Axis, Block, Blueprint, Catalog, Key, Material, Point, Stretch, World, air }
+import multiblock {
+  Axis, Block, Blueprint, Catalog, Key, Material, Point, Section, Stretch, World, air,
+}
 import ../bench/blueprints { all_blueprints, blueprints_of, dirt, stone, wall_of }
 import ../bench/fitted { blocks_of, door_kiln, hut, repeats_for }
 
@@ -189,6 +191,21 @@ fn batches_in_usable_ground() {
   }
 }
 
+// These are found a block at a time, and the ground is all of their walls' material.
+fn sections_in_usable_ground() {
+  var world = world_of([door_kiln(), hut()])
+  fittings = [2, 3, 4].map(n => Block { at: Point(n, 16, 8), material: Material(n) })
+  _ = world.set_all(filled(32, 16, 32, stone) + fittings)
+  check("unload the rock under some fittings", world, 100ms, (edit trial) => {
+    _ = trial.unload([Section(0, 0, 0)])
+  })
+
+  _ = world.unload([Section(0, 0, 0)])
+  check("load it", world, 100ms, (edit trial) => {
+    _ = trial.load([Section(0, 0, 0)], filled(16, 16, 16, stone)) catch e { panic("{e}") }
+  })
+}
+
 fn main() {
   distant_misses_of_each_quick_search()
   distant_misses_at_a_kiln()
@@ -196,4 +213,5 @@ fn main() {
   distant_misses_with_fittings()
   spoiling_many_matches()
   batches_in_usable_ground()
+  sections_in_usable_ground()
 }

@@ -1,5 +1,5 @@
 // Examples of loading and unloading sections, and of the machines that sleep meanwhile.
-import multiblock { Block, Point, Section, World, air }
+import multiblock { Block, Blueprint, Key, Material, Point, Section, World, air }
 import ./helpers {
   box_with_chimney, build, catalog_of, east, here, load, row, set, spans, unload, west, world_of,
 }
@@ -143,7 +143,15 @@ test "an unloaded position isn't required air" {
 }
 
 test "a machine forms when its distant air was cleared while that was unloaded" {
-  var world = World.unloaded(catalog_of([upright("beacon", [["D{" ".repeat(39)}."]])]))
+  var blueprints: List<Blueprint> = [upright("beacon", [["D{" ".repeat(39)}."]])]
+
+  // With this one, the plain search has a use for every material.
+  any_block = Key { symbol: 'A', any_of: List.filled_by(65535, n => Material(n + 1)) }
+  if each(false, true) {
+    blueprints.push(Blueprint { name: "dike", layers: [["A".repeat(30)]], legend: [any_block] })
+  }
+
+  var world = World.unloaded(catalog_of(blueprints))
   far = Section(2, 0, 0)
   expect load(edit world, [here, far], row([0], iron) + row([40], dirt)) == []
   expect unload(edit world, [far]) == []
