@@ -155,7 +155,7 @@ inline fn Site.best_in(self, room: Bounds, fitting: Fitting, rank: Rank?) -> Bes
   axis: AxisIndex = if room.length(1) == 1 { 1 } else if room.length(0) == 1 { 0 } else { 2 }
   var open: u64 = 0, right: u64 = 0, better: u64 = 0, no_worse: u64 = 0
   atlas.each_chunk(room, position => {
-    if not grid.loaded.has(by_axis(n => position[n] * 8)) { return }
+    if not grid.loaded.has_chunk(position) { return }
     chunk = grid.chunk_in(@view, address_of(position))
     face = tile_of(room, position, axis)
     for slice in max(room.low[axis], position[axis] * 8)..=min(

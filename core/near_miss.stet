@@ -154,7 +154,8 @@ fn closest_by_growing(
   footholds: Bounds,
 ) -> Placement? {
   patterns = scene.catalog.entries[id].patterns.value
-  var best: Placement? = none, limit = budget, search = Search.new(footholds)
+  var best: Placement? = none, limit = budget
+  var search = Search.new(footholds, keeps_to_loaded: not scene.grid.loaded.is_everything())
   growing.sieve.each_near_fit(scene.grid.around(at), budget, anchor => {
     size = patterns[growing.routes[anchor.route_index].pattern_index].largest_size()
     if not foothold.reach_from(at, size).meets(footholds) { return }

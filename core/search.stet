@@ -23,6 +23,8 @@ data Move {
 pub type Search {
   // It passes over the placements that stop short of this box.
   goal: Bounds,
+  // Whether it also passes over those that have an unloaded cell.
+  keeps_to_loaded: Bool,
   start: Vector = [0; 3],
   view: View = views.empty_view,
   axes: [AxisIndex; 3] = [0, 1, 2],
@@ -39,7 +41,9 @@ pub type Search {
   misfits: Int = 0,
 }
 
-pub fn Search.new(goal: Bounds = space.whole_world) -> Search { Search { goal } }
+pub fn Search.new(goal: Bounds = space.whole_world, keeps_to_loaded: Bool = false) -> Search {
+  Search { goal, keeps_to_loaded }
+}
 
 // A placement that a search has reached, and how many of its cells hold the wrong material.
 pub data Found { low: Vector, repeats: List<Int>, misfits: Int }
@@ -223,11 +227,16 @@ inline fn Search.face_misfits(self, grid: Grid, plan: Plan, side: Side, limit: I
         grid.chunk(chunk_at)
       }
 
-      var wrong: u64 = 0
+      var asked: u64 = 0, wrong: u64 = 0
       for patch in patches {
         in_patch = in_columns(columns[patch.end_column] ^ columns[patch.first_column])
           & in_rows(rows[patch.end_row] ^ rows[patch.first_row])
+        asked |= in_patch
         wrong |= in_patch & grid.misfits(chunk, patch.plane, axis, @edges[side])
+      }
+
+      if @keeps_to_loaded and asked != 0 and not grid.loaded.has_chunk(chunk_at) {
+        return limit + 1
       }
 
       count += wrong.count_ones()

@@ -50,6 +50,10 @@ pub spec fn Loaded.includes(self, at: Vector) -> Bool {
   (@changed.number_of(position_of(at)) == unlisted) == @at_first
 }
 
+pub inline fn Loaded.has_chunk(self, chunk: Vector) -> Bool {
+  @has(by_axis(axis => chunk[axis] * 8))
+}
+
 // Whether a box has a part in an unloaded section that passes a test.
 pub inline fn Loaded.lacks_any(self, box: Bounds, matters: fn(Bounds) -> Bool) -> Bool {
   if @is_everything() { return false }

@@ -117,6 +117,18 @@ fn distant_misses_of_lone_blocks() {
   }
 }
 
+// No placement reaches the block, so a search has to stop at the gap, and not at its greatest size.
+fn distant_misses_across_a_gap() {
+  wall = wall_of(1)
+  for blueprint in blueprints_of(1)
+      + [drawn("rail", wall, [["WW"]], stretched([:x], 0, u16.max_value()))] {
+    var world = world_of([blueprint])
+    _ = world.set(Point(32, 0, 0), wall)
+    _ = world.unload([Section(1, 0, 0)])
+    check_distant_misses("a {blueprint.name} across an unloaded section", world, Point(15, 0, 0))
+  }
+}
+
 // Each shell that a search finds has many ways to place its fittings.
 fn distant_misses_with_fittings() {
   slab: List<Text> = ["WWW", "WWW", "WWW"]
@@ -210,6 +222,7 @@ fn main() {
   distant_misses_of_each_quick_search()
   distant_misses_at_a_kiln()
   distant_misses_of_lone_blocks()
+  distant_misses_across_a_gap()
   distant_misses_with_fittings()
   spoiling_many_matches()
   batches_in_usable_ground()
