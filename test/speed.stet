@@ -212,8 +212,10 @@ fn sections_in_usable_ground() {
     _ = trial.unload([Section(0, 0, 0)])
   })
 
+  _ = world.set_all(filled(16, 16, 16, air))
+  as_a_batch = time_of(world, (edit trial) => { _ = trial.set_all(filled(16, 16, 16, stone)) })
   _ = world.unload([Section(0, 0, 0)])
-  check("load it", world, 100ms, (edit trial) => {
+  check("load it", world, as_a_batch * 5 + 20ms, (edit trial) => {
     _ = trial.load([Section(0, 0, 0)], filled(16, 16, 16, stone)) catch e { panic("{e}") }
   })
 }
