@@ -20,7 +20,7 @@ import ./core/search { Search }
 import ./core/sections { Loaded, bounds_of }
 import ./core/shortlist { Shortlist }
 import ./core/space { vector_of }
-import ./core/streaming
+import ./core/streaming { changes_in }
 
 pub type Block = batch.Block
 pub type Point = space.Point
@@ -235,7 +235,18 @@ fn World.write(edit self, point: Point, material: Material, edit events: List<Ev
 // first, and then those that form.
 pub fn World.load(edit self, arriving: [Section], blocks: [Block]) -> List<SectionEvent>
     fails BadLoad {
+  claim fails
+    == ((any section in arriving { (old self).has_loaded_section(section) })
+      or any block in blocks { not arriving.has(Section.containing(block.at)) })
   claim if fails { identical(self, old self) }
+  claim if succeeds { @is_told_since(old self, changes_in(result)) }
+  claim if succeeds {
+    every event in changes_in(result) {
+      if event is :broken(machine, :displaced) {
+        machines.is_outdone(@catalog, machine, changes_in(result))
+      }
+    }
+  }
 
   streaming.check_load(@grid, arriving, blocks)
   sleepers = @machines_in(arriving).filter(machine => not @has_cells_of(machine))
@@ -246,6 +257,9 @@ pub fn World.load(edit self, arriving: [Section], blocks: [Block]) -> List<Secti
 
   var events = List<Event>()
   for section in arriving {
+    invariant @is_told_since(old self, events)
+      and every event in events { event is :broken(_, :damaged) }
+
     @roster.drop_spoiled_machines_in(@catalog, @grid, bounds_of(section), edit events)
   }
 
@@ -310,6 +324,10 @@ pub fn World.machines(self) -> List<Machine> {
 pub spec fn World.material_at(self, at: Point) -> Material { @grid.material_at(vector_of(at)) }
 
 pub spec fn World.has_loaded(self, at: Point) -> Bool { @grid.loaded.includes(vector_of(at)) }
+
+pub spec fn World.has_loaded_section(self, section: Section) -> Bool {
+  @grid.loaded.includes([section.x * 16, section.y * 16, section.z * 16])
+}
 
 // Whether a near miss has a change for every block that's wrong, and for no other.
 pub spec fn World.lacks_just(self, miss: NearMiss) -> Bool {

@@ -3,7 +3,8 @@ import ./core/machines { times_broken, times_numbered }
 import ./core/space { vector_of }
 import ./multiblock { Event, Machine, NearMiss, Point, World }
 
-// Every edit claims `is_told_since` of its own events. So it holds of a whole game's, too.
+// Every edit, load and unload claims `is_told_since` of its own events. So it holds of a whole
+// game's, too.
 pub proof fn edits_add_up(
   start: World,
   middle: World,
@@ -24,6 +25,14 @@ pub proof fn broken_exactly_once(new: World, now: World, events: [Event], machin
   claim events.count_of(:formed(machine)) <= times_numbered(events, machine.id) <= 1
   claim if now.stands(machine) { has_formed }
   claim times_broken(events, machine) == Int(has_formed and not now.stands(machine))
+}
+
+// No world has two machines with one number or one block, whatever bytes it was resumed from.
+pub proof fn machines_are_apart(world: World, one: Machine, other: Machine, at: Point) {
+  require world.stands(one) and world.stands(other) and one != other
+  claim one.id != other.id
+  claim not (one.placement.owns(world.catalog, vector_of(at))
+    and other.placement.owns(world.catalog, vector_of(at)))
 }
 
 // Once each listed block has a listed material, and the rest are as they were, every block is one

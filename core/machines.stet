@@ -235,6 +235,7 @@ pub fn Machines.drop_spoiled_in(
 ) {
   claim if (old self).are_apart(catalog) { @are_apart(catalog) }
   claim @is_told_since(old self, old events, events)
+  claim every event in events { (old events).has(event) or event is :broken(_, :damaged) }
 
   @shelf.list_meeting(box, edit @nearby)
   @nearby.retain(slot => @shelf.item(slot).placement.is_spoiled_in(catalog, grid, box))

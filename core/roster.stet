@@ -151,6 +151,10 @@ pub fn Roster.drop_spoiled_machines_in(
   box: Bounds,
   edit events: List<Event>,
 ) {
+  claim if (old @machines).are_apart(catalog) { @machines.are_apart(catalog) }
+  claim @machines.is_told_since(old @machines, old events, events)
+  claim every event in events { (old events).has(event) or event is :broken(_, :damaged) }
+
   @machines.drop_spoiled_in(catalog, grid, box, edit events)
 }
 

@@ -24,8 +24,15 @@ import ./space { Bounds, Point, Vector, by_axis }
 // neither has no more cases to match.
 pub type SectionEvent = changed(Event) | fell_asleep(Machine) | woke(Machine)
 
+// The machines that formed and broke.
+pub spec fn changes_in(events: [SectionEvent]) -> [Event] {
+  events.filter_map(event => if event is :changed(change) { some(change) } else { none })
+}
+
 // Puts the machines that wake between an edit's broken ones and those that it forms.
 pub fn with_woken(events: [Event], woken: [Machine]) -> List<SectionEvent> {
+  claim changes_in(result) == events
+
   first_formed = events.find_where(event => event is :formed(_)) else events.size
   events[..first_formed].map(event => SectionEvent.changed(event))
     + woken.map(machine => SectionEvent.woke(machine))
@@ -52,7 +59,10 @@ pub fn check_load(grid: Grid, arriving: [Section], blocks: [Block]) fails BadLoa
   // Several blocks in a row are usually in one section.
   listed = Set.of(arriving)
   var checked: Section? = none
-  for block in blocks {
+  for done, block in blocks {
+    invariant if checked is some(last) { arriving.has(last) }
+    invariant every earlier in blocks[..done] { arriving.has(Section.containing(earlier.at)) }
+
     section = Section.containing(block.at)
     if checked != section and not listed.has(section) { fail :block_outside(block.at) }
     checked = section
