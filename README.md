@@ -1,5 +1,5 @@
 # multiblock
-A Stet package for voxel games, which notices when the blocks that a player places complete a kiln, a gate or any other blueprint, in any orientation and at any allowed size. Each edit reports the machines that it formed and broke, and you can ask what a near miss lacks.
+A Stet package for voxel games, which notices when the blocks that a player places complete a kiln, a gate or any other blueprint, in any orientation and at any allowed size. Each edit reports the machines that it formed and broke, and you can ask what a near miss lacks. Machines last while their ground is unloaded, and can be saved.
 
 Add it with `stet add DIR game/multiblock`, where DIR is this folder.
 
@@ -48,21 +48,91 @@ demo/main.stet is a longer example, with a kiln. Build it with `stet build demo/
 `register` fails with a `Flaw` that says what's wrong with a blueprint. Register them all before you make the World.
 
 ## The World
-It starts as air, and its coordinates are those of an `i32`. Use a `BlueprintId` or a `Placement` only with the catalog that it came from.
+`World.new` makes one that's all loaded air, and its coordinates are those of an `i32`. Use a `BlueprintId` or a `Placement` only with the catalog that it came from.
 
 | Call | What it does |
 |-|-|
 | `set(at, material)` | Changes a block. It returns the events, with every `:broken` before any `:formed`. NOTES.md says what else is promised of their order. |
-| `set_all(blocks)` | Changes many blocks as one edit, and reports only the outcome. Use it to load a world. |
+| `set_all(blocks)` | Changes many blocks as one edit, and reports only the outcome. Use it for a blast, or to fill a world that's all loaded. |
 | `get(at)` | Returns a block's material. |
 | `machine_at(at)`, `machines()` | Returns the machine that owns a block, or all of them. |
 | `cells(placement)` | Lists a machine's or a near miss's positions, each with its symbol. |
-| `near_miss(blueprint, at, max_changes)` | Of the placements that include `at` and already have one of their blocks, finds the one that takes the fewest changes to complete, and lists them. |
+| `near_miss(blueprint, at, max_changes)` | Of the placements that include `at`, have no unloaded cell and already have one of their blocks, finds the one that takes the fewest changes to complete, and lists them. |
 | `near_misses(at, max_changes)` | Does that for every blueprint, closest first. |
 
-**A block belongs to at most one machine.** Of two matches that need it, the winner has the higher `priority`, or else more blocks, or else the blueprint that was registered first, or else the lower corner by x, y and z. The orientation and the repeats settle what's left. A machine is broken as `:damaged` if it stops matching, and as `:displaced` if a better match takes one of its blocks. So the machines depend only on the blocks, and a saved world gets the same ones back, with new ids.
+**A block belongs to at most one machine.** Of two matches that need it, the winner has the higher `priority`, or else more blocks, or else the blueprint that was registered first, or else the lower corner by x, y and z. The orientation and the repeats settle what's left. A machine is broken as `:damaged` if it stops matching, and as `:displaced` if a better match takes one of its blocks. So once everything is loaded, the machines depend only on the blocks, apart from their ids.
 
 **Making a near miss's changes completes its blueprint.** It's then a machine, unless a better match takes one of its blocks. Where it needs air, a change may be to dig out another machine's block. A game can ask `machine_at` about each change, to warn the player.
+
+## Streaming and saving
+A `Section` is a cube of 16 blocks each way. `Section(1, 0, -1)` runs from (16, 0, -16) to (31, 15, -1), and `Section.containing(at)` is the one that has a position. This example is demo/streaming.stet, which `stet run demo/streaming.stet` runs.
+
+```stet
+import game/multiblock {
+  Block, Blueprint, Catalog, Key, Point, Section, SectionEvent, Stretch, World,
+}
+
+const iron = 1
+
+fn blueprints() -> Catalog {
+  var catalog = Catalog.new()
+  _ = catalog.register(Blueprint {
+    name: "rail",
+    layers: [["I"]],
+    legend: [Key { symbol: 'I', any_of: [iron] }],
+    stretches: [Stretch { axis: :x, at: 0, least: 2, most: 6 }],
+  })
+
+  catalog
+}
+
+// A game would read these from its own files. The rail runs from 14 to 17, so it's in two sections.
+fn blocks_in(sections: [Section]) -> List<Block> {
+  rail = [14, 15, 16, 17].map(x => Block { at: Point(x, 0, 0), material: iron })
+  rail.filter(block => sections.has(Section.containing(block.at)))
+}
+
+fn show(events: [SectionEvent]) {
+  for event in events {
+    Console.print(match event {
+      :changed(:formed(machine)) => "rail {machine.id} forms"
+      :changed(:broken(machine, _)) => "rail {machine.id} breaks"
+      :fell_asleep(machine) => "rail {machine.id} falls asleep"
+      :woke(machine) => "rail {machine.id} wakes"
+    })
+  }
+}
+
+fn main() {
+  (here, east) = (Section(0, 0, 0), Section(1, 0, 0))
+  var world = World.unloaded(blueprints())
+  show(world.load([here, east], blocks_in([here, east])))  // rail 1 forms
+  show(world.unload([east]))  // rail 1 falls asleep
+  saved = world.save()
+
+  // This could be another process.
+  var resumed = World.resume(blueprints(), saved)
+  show(resumed.load([east], blocks_in([east])))
+  show(resumed.load([here], blocks_in([here])))  // rail 1 wakes
+}
+```
+
+| Call | What it does |
+|-|-|
+| `World.unloaded(catalog)` | Makes a world with nothing loaded. Use it to stream, since a world from `World.new` has to remember each section that's unloaded. |
+| `unload(sections)` | Forgets their blocks, and passes over those that aren't loaded. It reports the machines that fall asleep, oldest first, and forms and breaks nothing. |
+| `load(sections, blocks)` | Loads them as one edit, with air wherever no block is listed. It reports the damaged machines, then the displaced, then the woken, oldest first, and then the formed. If a section is already loaded, or a block is outside them all, it fails with a `BadLoad` and changes nothing. |
+| `is_loaded(at)`, `is_asleep(machine)` | Says whether a position is loaded, or whether a machine stands and has a cell that isn't. |
+| `save()` | Returns the machines as bytes, along with the blueprints. You save the blocks yourself. |
+| `World.resume(catalog, bytes)` | Makes a world with nothing loaded, where each saved machine is asleep with its old number and placement. Numbering goes on where it stopped. |
+
+`load` and `unload` report `SectionEvent`s. One that's `:changed` holds an `Event`, which you can handle as you do those of `set`.
+
+**An unloaded position** reads as air, but satisfies no cell, not even required air. Changes to it are ignored. A placement with an unloaded cell doesn't form and isn't a near miss. A drawing's spaces aren't cells.
+
+**A sleeper still stands.** It's listed, keeps its number, owns all its blocks and keeps out worse matches. It's damaged as soon as an edit or a load leaves a wrong material in one of its loaded cells, and a better match displaces it as usual.
+
+**To resume,** the catalog has to begin with the saved world's blueprints, in order and unchanged, even in their names. It may have more, whose machines form as sections load. Any other catalog fails with a `BadSave` that names the blueprint, and bytes that are cut short or corrupted fail with `:corrupted`.
 
 ## Speed
 Blocks are kept in sparse chunks, with a bit plane for each set of materials. A call first cuts the 8x8x8 blocks around its position out of the planes, which rules out nearly every blueprint, rotation and offset. What's left is searched in a way that suits the blueprint's shape, so only placements that include the block are ever tried. A large `set_all` writes whole chunks, and then goes through the world once.
@@ -102,12 +172,15 @@ bench/hints.stet builds hulls with fittings from the bottom up, and asks for the
 
 An edit of one of those kilns takes under 1 µs at the median, and 100 µs at the 99th percentile. With many fittings that slide, an edit can take tens of milliseconds. Registering a hull with fittings takes from 1 to 40 ms.
 
+bench/streaming.stet streams the 774 sections of bench/play.stet's world in a shuffled order. Loading one takes about 80 µs at the median and 400 µs at the 99th percentile, and unloading one takes 3 and 20. Its 394 machines and 50 blueprints save as 21 KB. On a walk that keeps the last 500 sections loaded, the process has under 4 MB after 2,000 sections and after 100,000. The room that unloaded sections had is kept for later ones.
+
 Some things cost much more:
-- **A large `max_changes`.** The time rises steeply past 8, to milliseconds at 24. At a finished machine, no limit can take half a second for a quick blueprint, and 100 can take over 10 s for any other. No limit can also take 10 s where a hull of 24 blocks each way has only a few stray blocks in reach, on opposite sides. So keep it small.
+- **A large `max_changes`.** The time rises steeply past 8, to milliseconds at 24. At a finished machine, no limit can take half a second for a quick blueprint, and 100 can take over 10 s for any other. No limit can also take 10 s where a hull of 24 blocks each way has only a few stray blocks in reach, on opposite sides, and seconds where its only blocks are beyond an unloaded section. So keep it small.
 - **Fittings where the walls rule out few sizes.** Within 8 changes, the median for those kilns is up to 50 µs when they stand on ground of their walls' material. **Three kinds can miss 50 µs.** A few frames and open boxes take up to 80 µs. A filled box of one material takes up to 0.5 ms, and 10 ms at the 99th percentile. A cage, whose faces are drawn as spaces, often takes 0.5 ms, and up to 30 ms if a fitting or the chimney floats in such a face.
 - **A blueprint that matches inside itself.** Every match is kept, even one that loses, unless the blueprint is a solid within the limits above or the matches only differ in a chimney. With pads of up to 32 blocks each way, a 40x40 floor takes 230 MB, and half a second to edit.
 - **A large solid.** An edit inside one that's 24 blocks each way takes up to 10 ms, and pasting it into a large world by `set_all` takes a second.
 - **A `set_all` that goes through the world,** as one does that has four changes for each 8x8x8 chunk in use. It finds every machine again, however far off.
+- **A section near a blueprint whose edits use core/search.stet.** If each material that the blueprint needs is in reach, or it can be over 32 blocks long, the section goes a block at a time. For those kilns in ground of their own materials, a load takes up to 30 ms, and an unload 3 ms.
 - **A lone block** that's far from all others takes about 5 KB.
 
 ## What's proved, and what's tested
@@ -115,21 +188,25 @@ The proofs say that the package's books are right, whatever its searches find. *
 
 | Proved | Where the proof stops |
 |-|-|
-| **No block belongs to two machines,** after any edits. `machine_at` returns the one that has a block, and `machines()` lists just those that stand. This includes the index that finds machines by position. | Which symbols count as blocks, and how a drawing is turned and stretched, are only tested. So is `cells`. |
-| **A machine that has formed and is gone was reported broken exactly once,** by the edit that removed it, and one that stands never was. No number is given twice. | The order of an edit's events is only tested, and so is that no machine forms and breaks in one edit. |
-| **`set` reports as damaged just the machines that don't allow the changed block.** `set_all` only reports a machine as damaged if it doesn't allow one of the listed changes. In `set` and `set_all`, a machine is only displaced by one that forms in that edit, outranks it and needs one of its blocks. | It's only tested that `set_all` reports every machine that it damages, and that an overridden change damages none. |
-| **A near miss lists every block that's wrong for its placement, and no other,** each with just the materials that would be right. Once they have such materials, and the rest are as they were, every block in the placement's box is one that the blueprint allows there. | It's only tested that the placement is of the blueprint that was asked for, at an allowed size and with a box that covers the whole drawing, that it already has one of its blocks, and that it has from 1 to `max_changes` changes, none listed twice. So is that `set` stores the material that it's given and leaves other blocks alone, that each change offers at least one material, and that the machine then forms. |
+| **No block belongs to two machines,** after any edits, loads and unloads, and whatever bytes the world was resumed from. Nor do two that stand have one number. `machine_at` returns the one that has a block, and `machines()` lists just those that stand. This includes the index that finds machines by position. | Which symbols count as blocks, and how a drawing is turned and stretched, are only tested. So is `cells`. |
+| **A machine that has formed and is gone was reported broken exactly once,** by the edit or the load that removed it, and one that stands never was. A world gives no number twice. Unloading forms and breaks nothing. | The order of the events is only tested, and so is that no machine forms and breaks in one edit. So are which machines sleep and wake, that a resumed world has the saved machines and numbers on from where they stopped, and that bad bytes are refused and never crash. |
+| **`set` reports as damaged just the machines that don't allow the changed block,** and none if that isn't loaded. `set_all` only reports a machine as damaged if it doesn't allow one of the listed changes. In `set`, `set_all` and `load`, a machine is only displaced by one that forms in that edit, outranks it and needs one of its blocks. | It's only tested that `set_all` reports every machine that it damages, that an overridden change damages none, and which machines a load damages. |
+| **A near miss lists every block that's wrong for its placement, and no other,** each with just the materials that would be right. Once they have such materials, and the rest are as they were, every block in the placement's box is one that the blueprint allows there. | It's only tested that the placement is of the blueprint that was asked for, at an allowed size and with a box that covers the whole drawing, that it already has one of its blocks and no unloaded cell, and that it has from 1 to `max_changes` changes, none listed twice. So is that `set` stores the material that it's given and leaves other blocks alone, that each change offers at least one material, and that the machine then forms. |
+| **A load is refused exactly when** one of its sections is loaded or one of its blocks is in none of them, and then it changes nothing. | Which section has a block is only tested, and so is what an accepted load stores. |
 | **The priority goes in the order given above,** settles every pair of different placements one way, and has no cycles. A match that gets its turn forms exactly when it outranks every machine that has one of its blocks. | It's only tested that a placement carries its blueprint's `priority` and the right `block_count`, and that orientations are numbered in the order that NOTES.md gives. |
 | **The quick searches' comparisons, on packed repeats, agree with that priority.** | This takes the repeats to fit their packing, which is checked at run time for each placement that a search returns, and a machine to have a count for each stretch. That a search packs the right repeats is only tested. |
 
-The first four are claimed in multiblock.stet, and proved.stet adds them up over a game. The lemmas on the priority are in core/placement.stet.
+The first five are claimed in multiblock.stet, and proved.stet adds them up over a game. The lemmas on the priority are in core/placement.stet.
 
 | Tests | What they do |
 |-|-|
-| tests/random_play.tests | Compares small random blueprints and edits with a plain model that tries every size and orientation everywhere. After each edit it checks the events and their order, and it compares the machines and the near misses. It also builds part of a blueprint, and expects a hint that's no worse than finishing it. |
+| tests/random_play.tests | Compares small random blueprints and edits with a plain model that tries every size and orientation everywhere. After each edit it checks the events and their order, and it compares the machines and the near misses. It also builds part of a blueprint, and expects a hint that's no worse than finishing it. Other games unload, load and restart among their edits. |
 | tests/limits.tests | Holds blueprints just inside and just outside each limit of the quick searches against the same model, and checks which search each gets. |
-| tests/plain_search.tests | Compares the quick searches with the one that takes any blueprint, on large blueprints, on hulls with fittings and on a short run of the benchmark's game. |
+| tests/plain_search.tests | Compares the quick searches with the one that takes any blueprint, on large blueprints, on hulls with fittings, on machines that arrive a section at a time and on a short run of the benchmark's game. |
 | tests/event_order.tests, tests/extremes.tests, tests/fittings.tests | Have examples of the events' order, the world's edges, a kiln that lacks its door and other cases that random games seldom reach. |
+| tests/sleeping.tests, tests/saving.tests, core/saving.tests | Have examples of streaming and saving. They cut a save to every length, change each of its bytes to every other value, and forge saves whose checksums are right. |
+| test/streaming.sh | Builds bench/streaming.stet, which holds a load and an unload to 1 ms at the median, and checks their events and the memory on the walk. |
+| test/demo.sh | Runs the example of streaming and saving. |
 | test/hints.sh | Builds bench/hints.stet, which holds hints for three kilns and 240 generated hulls with fittings to 50 µs at the median, 500 µs at the 99th percentile and 5 µs in open air. Open hulls and frames with a chimney get twice the first two, and filled boxes and cages aren't timed. It also compares the kilns' answers with the plain search's. |
-| test/large.stet | Runs the largest cases through the built package. |
-| test/speed.stet | Holds distant near misses, the spoiling of many matches, and batches to generous times. |
+| test/large.stet | Runs the largest cases through the built package, and unloads, saves and loads them. |
+| test/speed.stet | Holds distant near misses, the spoiling of many matches, batches and sections that go a block at a time to generous times. |
