@@ -1,5 +1,6 @@
 // The order of an edit's events, as far as NOTES.md promises one.
 import multiblock { Block, Material, Point, World, air }
+import ./game { Game }
 import ./helpers { build, describe, set, world_of }
 import ./samples { brick, dirt, firebrick, flat, iron }
 
@@ -30,6 +31,16 @@ test "a change that a later one overrides has no say in that order" {
   overridden = each(brick, firebrick, air)
   expect set_all(edit world, [(0, overridden), (10, air), (0, air)], each(false, true))
     == ["pair 2 damaged", "pair 1 damaged"]
+}
+
+test "nor has a change to a sleeper's unloaded block" {
+  var game = Game.new([flat("pair", ["BB"])])
+  game.set_all([0, 1, 15, 16].map(x => (along_x(x), brick)))
+  game.unload([Point(1, 0, 0)])
+  changes = [(16, air), (0, air), (15, air)]
+  var world = copy game.world
+  expect set_all(edit world, changes, each(false, true)) == ["pair 1 damaged", "pair 2 damaged"]
+  game.set_all(changes.map(((x, material)) => (along_x(x), material)))
 }
 
 test "the damaged come before the displaced, and then the best new machine is first" {

@@ -80,7 +80,7 @@ fn Game.expect_the_promised_order(self, edits: [(Point, Material)], events: [Eve
     match event {
       :broken(machine, :damaged) => {
         stages.push(0)
-        unmet = @model.unmet(@shape_of(machine.placement))
+        unmet = @model.unmet(@shape_of(machine.placement)).filter(need => @model.is_loaded(need.at))
         causes = unmet.filter_map(need => edits.find_last_where(((at, _)) => at == need.at))
         damaged_by.push(causes.min() else panic("one of the changes damaged it"))
       }
