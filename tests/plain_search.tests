@@ -8,6 +8,7 @@ import ../bench/fitted { Style }
 import ../bench/script { Scale }
 import ../core/catalog
 import ../core/helpers as core_helpers { SearchKind, search_for }
+import ./building_site { check_finishing, with_a_rare_cell }
 import ./helpers { world_of }
 import ./model { Shape }
 
@@ -238,6 +239,16 @@ test "so do machines that arrive a section at a time" (seed: u32) {
   _ = whole.set_all(blocks)
   for block in blocks {
     expect twins.quick.machine_at(block.at)?.placement == whole.machine_at(block.at)?.placement
+  }
+}
+
+test "a large machine forms with its last block, whatever came in between" (seed: u32) {
+  set_time_limit(120s)
+  var rng = random.new(seed)
+  hulls = List.filled_by(4, _ => with_a_rare_cell(random_hull(edit rng), edit rng))
+  for blueprint in hulls + [random_blueprint(edit rng), random_fitted_hull(edit rng)] {
+    low = Point(-rng.below(8), 32 - rng.below(8), 64 - rng.below(8))
+    check_finishing([blueprint], random_shape(edit rng, [blueprint]).moved(low), edit rng)
   }
 }
 

@@ -1,6 +1,7 @@
 // Plays random edits with random blueprints, and holds the package to its rules after each one.
 import multiblock { Axis, Block, Blueprint, Catalog, Key, Material, Point, Stretch, World }
 import random { Rng }
+import ./building_site { check_finishing, with_a_rare_cell }
 import ./game { Game }
 import ./model { Model }
 
@@ -111,8 +112,8 @@ fn random_hull_drawing(edit rng: Rng) -> Blueprint {
   Blueprint { ..drawn, stretches }
 }
 
-fn random_blueprint(edit rng: Rng) -> Blueprint {
-  style = rng.below(8)
+fn random_blueprint(edit rng: Rng, is_hull: Bool = false) -> Blueprint {
+  style = if is_hull { 3 } else { rng.below(8) }
   loop {
     drawn = match style {
       0 => random_sliding_drawing(edit rng)
@@ -340,4 +341,17 @@ test "so does a restart, after which the game goes on as it would have" (seed: u
 
   for _ in 0..6 { stream(edit game, edit archive, edit rng) }
   game.expect_the_models_machines()
+}
+
+test "an unfinished machine forms with its last block, whatever came in between" (seed: u32) {
+  set_time_limit(120s)
+  var rng = random.new(seed)
+  for round in 0..24 {
+    var blueprints: List<Blueprint> = [random_blueprint(edit rng, is_hull: round % 2 == 0)]
+    if rng.below(4) == 0 { blueprints.push(random_blueprint(edit rng)) }
+    if rng.below(3) > 0 { blueprints[0] = with_a_rare_cell(blueprints[0], edit rng) }
+    shapes = model.shapes_of(blueprints)
+    shape = shapes[rng.below(shapes.size)].moved(random_point(edit rng))
+    check_finishing(blueprints, shape, edit rng)
+  }
 }
