@@ -1,7 +1,7 @@
 # Notes
 
 ## Rules that must always hold
-1. My machine forms the moment that its last block is placed or its last cell is loaded, in any orientation and at any allowed size, and nothing forms that doesn't match its blueprint.
+1. My machine forms the moment that its last block is placed or its last cell is loaded, in any orientation and at any allowed size, however its other blocks got there and whatever else the world does or doesn't hold. Nothing forms that doesn't match its blueprint.
 2. No block belongs to two machines, and no number is given twice, even across loads, unloads and a resume.
 3. When matches compete, the fixed priority decides, whatever order I placed the blocks in. A match whose cells are all loaded only goes without a machine if a better machine, awake or asleep, has one of its blocks.
 4. Every machine that formed is reported broken exactly once, by the edit or the load that ends it, and never while it stands.

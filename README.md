@@ -177,7 +177,7 @@ bench/streaming.stet streams the 774 sections of bench/play.stet's world in a sh
 Some things cost much more:
 - **A large `max_changes`.** The time rises steeply past 8, to milliseconds at 24. At a finished machine, no limit can take half a second for a quick blueprint, and 100 can take over 10 s for any other. No limit can also take 10 s where a hull of 24 blocks each way has only a few stray blocks in reach, on opposite sides, and seconds where its only blocks are beyond an unloaded section. So keep it small.
 - **Fittings where the walls rule out few sizes.** Within 8 changes, the median for those kilns is up to 50 µs when they stand on ground of their walls' material. **Three kinds can miss 50 µs.** A few frames and open boxes take up to 80 µs. A filled box of one material takes up to 0.5 ms, and 10 ms at the 99th percentile. A cage, whose faces are drawn as spaces, often takes 0.5 ms, and up to 30 ms if a fitting or the chimney floats in such a face.
-- **A blueprint that matches inside itself.** Every match is kept, even one that loses, unless the blueprint is a solid within the limits above or the matches only differ in a chimney. With pads of up to 32 blocks each way, a 40x40 floor takes 230 MB, and half a second to edit.
+- **A blueprint that matches inside itself.** Every match is kept, even one that loses, unless the blueprint is a solid within the limits above or the matches only differ in a chimney. With pads of up to 32 blocks each way, a 40x40 floor takes 230 MB, and half a second to edit. A hull is kept even while it lacks its chimney. So if one of up to 7 blocks each way requires no air, a solid section of its walls' material takes 5 to 9 MB, and half a second or more to load. A hollow kiln costs next to nothing there.
 - **A large solid.** An edit inside one that's 24 blocks each way takes up to 10 ms, and pasting it into a large world by `set_all` takes a second.
 - **A `set_all` that goes through the world,** as one does that has four changes for each 8x8x8 chunk in use. It finds every machine again, however far off.
 - **A section near a blueprint whose edits use core/search.stet.** If each material that the blueprint needs is in reach, or it can be over 32 blocks long, the section goes a block at a time. For those kilns in ground of their own materials, a load takes up to 30 ms, and an unload 3 ms.
@@ -203,6 +203,7 @@ The first five are claimed in multiblock.stet, and proved.stet adds them up over
 | tests/random_play.tests | Compares small random blueprints and edits with a plain model that tries every size and orientation everywhere. After each edit it checks the events and their order, and it compares the machines and the near misses. It also builds part of a blueprint, and expects a hint that's no worse than finishing it. Other games unload, load and restart among their edits. |
 | tests/limits.tests | Holds blueprints just inside and just outside each limit of the quick searches against the same model, and checks which search each gets. |
 | tests/plain_search.tests | Compares the quick searches with the one that takes any blueprint, on large blueprints, on hulls with fittings, on machines that arrive a section at a time and on a short run of the benchmark's game. |
+| tests/building_site.tests, tests/unfinished.tests | Finish a machine in an empty world after batches, loads, unloads and restarts, often with a material that wasn't there before. The first does that for the generated blueprints of tests/random_play.tests and tests/plain_search.tests, and the second has examples. |
 | tests/event_order.tests, tests/extremes.tests, tests/fittings.tests | Have examples of the events' order, the world's edges, a kiln that lacks its door and other cases that random games seldom reach. |
 | tests/sleeping.tests, tests/saving.tests, core/saving.tests | Have examples of streaming and saving. They cut a save to every length, change each of its bytes to every other value, and forge saves whose checksums are right. |
 | test/streaming.sh | Builds bench/streaming.stet, which holds a load and an unload to 1 ms at the median, and checks their events and the memory on the walk. |

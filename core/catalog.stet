@@ -52,7 +52,7 @@ pub data Entry {
   key_indexes: [u8; 256],
   // By the key's index, with air's after the legend's.
   planes: List<Plane>,
-  // The presence bits of the planes of blocks, and of those that no size can do without.
+  // The presence bits of the planes of blocks, and of those that its method can't do without.
   presence: u64,
   essentials: u64,
   // The largest size of each pattern. Those that are alike are listed once.
@@ -68,8 +68,8 @@ pub inline fn Entry.longest(self) -> Int {
   @largest_sizes[0].max() else panic("there are three axes")
 }
 
-// Whether there can be a match among chunks that have these presence bits.
-pub fn Entry.may_match_in(self, presence: u64) -> Bool { @essentials & ~presence == 0 }
+// Whether its method can find anything to keep among chunks that have these presence bits.
+pub fn Entry.may_be_found_in(self, presence: u64) -> Bool { @essentials & ~presence == 0 }
 
 pub inline fn Entry.is_solid(self) -> Bool { @method is :solid(_, _) }
 
@@ -157,12 +157,9 @@ fn Catalog.entry_for(edit self, take drawing: Blueprint, may_be_quick: Bool) -> 
   }
 
   var essentials: u64 = 0
-  patterns[0].each_cell(cell => {
-    symbol = patterns[0].symbol_at(cell)
-    if is_block[symbol] and patterns[0].is_always_built(cell) {
-      essentials |= planes[key_indexes[symbol]].presence_bit()
-    }
-  })
+  for symbol in essential_symbols(method, patterns[0]) {
+    if is_block[symbol] { essentials |= planes[key_indexes[symbol]].presence_bit() }
+  }
 
   most_blocks = patterns[0].most_copies_of(symbol => is_block[symbol])
   for turned in patterns.value { largest_sizes.push_unique(turned.largest_size()) }
@@ -180,6 +177,22 @@ fn Catalog.entry_for(edit self, take drawing: Blueprint, may_be_quick: Bool) -> 
     largest_sizes,
     most_blocks,
   }
+}
+
+// The symbols that are in all that a method finds. For a hull that's a shell, which has to be kept
+// before it has a spur, since placing a spur starts no search.
+fn essential_symbols(method: Method, drawn: Pattern) -> Set<u8> {
+  var symbols = Set<u8>()
+  drawn.each_cell(cell => {
+    if drawn.is_always_built(cell) { symbols.add(drawn.symbol_at(cell)) }
+  })
+
+  // Which part is the spur may differ from one orientation to another.
+  if method is :hulls(shape, _) {
+    symbols.retain(symbol => shape.value.gauges.all(each => each.hull.symbols.has(symbol)))
+  }
+
+  symbols
 }
 
 pub fn Entry.is_twin_of(self, other: Blueprint, inking: Inking?) -> Bool {

@@ -33,7 +33,8 @@ inline fn Area.add(edit self, grid: Grid, position: Vector, chunk: ChunkId) {
 
 inline fn Area.chunks_with(self, plane: Plane) -> [Stored] { @by_bit[plane.index & 63] }
 
-// Tells the roster of every match, apart from those of the blueprints that are found by growing.
+// Tells the roster of every match, apart from those of the blueprints that are found by growing,
+// and of every shell, even one that has no spur yet.
 pub fn report_all(catalog: Catalog, grid: Grid, edit roster: Roster) {
   roster.start_census(catalog)
   var area = Area.new(space.whole_world)
@@ -60,7 +61,7 @@ fn margin_for(entry: Entry) -> Int {
 }
 
 fn report(catalog: Catalog, grid: Grid, area: Area, id: BlueprintId, edit roster: Roster) {
-  if not catalog.entries[id].may_match_in(area.presence) { return }
+  if not catalog.entries[id].may_be_found_in(area.presence) { return }
   match catalog.entries[id].method {
     :solid(shape, _) => for (low, _) in area.chunks_with(shape.plane) {
       roster.add_hunt(Hunt {

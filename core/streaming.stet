@@ -117,7 +117,7 @@ fn swap_blocks(
 fn may_grow_into(grid: Grid, entry: Entry, box: Bounds) -> Bool {
   entry.method is :growing(_)
     and (entry.longest() > atlas.view_reach
-      or entry.may_match_in(grid.presence_within(box.widened(entry.longest() - 1))))
+      or entry.may_be_found_in(grid.presence_within(box.widened(entry.longest() - 1))))
 }
 
 // Lists the blocks that have changed since their chunks had these cells.

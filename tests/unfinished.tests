@@ -1,8 +1,9 @@
 // Examples of machines that get their last block after a batch, a load or a restart.
-import multiblock { Block, Material, Point, Section, World, air }
+import multiblock { Block, Blueprint, Material, Point, Section, Stretch, World, air }
+import ../core/helpers as core_helpers { search_for }
 import ./helpers { box_with_chimney, build, catalog_of, east, here, load, set, unload, world_of }
 import ./model { plus }
-import ./samples { brick, firebrick, flue_kiln }
+import ./samples { brick, firebrick, flue_kiln, iron, upright }
 
 fn hollow_box(low: Point, width: Int, height: Int, depth: Int) -> List<Point> {
   box_with_chimney(width, height, depth).filter(at => at.y < height).map(at => plus(low, at))
@@ -88,4 +89,21 @@ test "a kiln is mended after a load that lacked its chimney" {
   expect load(edit world, [above], []) == ["kiln 1 damaged"]
   expect set(edit world, top, firebrick) == ["kiln 2 formed"]
   expect extents(world) == [(Point(2, 12, 2), Point(6, 16, 6), 83)]
+}
+
+// The search takes one tip for the spur when this faces east, and the other when it faces west.
+test "a blueprint with two tips is finished by either, whichever way it faces" {
+  spindle = Blueprint {
+    ..upright("spindle", [[" B. ", "FBBD", " B. "]]),
+    stretches: [Stretch { axis: :x, at: 1, most: 1 }],
+  }
+
+  expect search_for(spindle) == :hull
+  var world = World.unloaded(catalog_of([spindle]))
+  shapes = model.shapes_of([spindle])
+  blocks = shapes[each(0..4)].needs.map(need => Block { at: need.at, material: need.any_of[0] })
+  material = each(firebrick, iron)
+  tip = blocks.first_where(block => block.material == material) else panic("it has both tips")
+  expect load(edit world, [here], blocks.filter(block => block != tip)) == []
+  expect set(edit world, tip.at, material) == ["spindle 1 formed"]
 }
