@@ -3,7 +3,7 @@ import ./blueprint { Material }
 import ./catalog { BlueprintId, Catalog }
 import ./grid { Grid }
 import ./run { PackedRepeats }
-import ./space { Bounds, Orientation, Point, Vector, point_of, vector_of }
+import ./space { AxisIndex, Bounds, Orientation, Point, Vector, by_axis, point_of, vector_of }
 
 pub type Placement {
   pub readonly blueprint: BlueprintId,
@@ -250,6 +250,65 @@ internal fn Placement.competes_with(self, catalog: Catalog, other: Placement) ->
   }
 
   false
+}
+
+internal spec fn Placement.has_no_block_outside(self, catalog: Catalog, other: Placement) -> Bool {
+  every at: Vector {
+    if @owns(catalog, at) { other.owns(catalog, at) }
+  }
+}
+
+// Whether two placements have the same blueprint, and one has all the other's blocks and more.
+pub spec fn Placement.is_another_size_of(self, catalog: Catalog, other: Placement) -> Bool {
+  @blueprint == other.blueprint
+    and ((@block_count < other.block_count and @has_no_block_outside(catalog, other))
+      or (other.block_count < @block_count and other.has_no_block_outside(catalog, self)))
+}
+
+// Whether a machine here stays the same machine if the other placement replaces it.
+internal fn Placement.can_resize_to(self, catalog: Catalog, other: Placement) -> Bool {
+  claim result == other.is_another_size_of(catalog, self)
+
+  if @blueprint != other.blueprint or @block_count == other.block_count { return false }
+  if @block_count < other.block_count {
+    @is_part_of(catalog, other)
+  } else {
+    other.is_part_of(catalog, self)
+  }
+}
+
+// Whether another placement has all of this one's blocks. The time goes by the box's lengths, and
+// not by its volume.
+fn Placement.is_part_of(self, catalog: Catalog, whole: Placement) -> Bool {
+  claim result == @has_no_block_outside(catalog, whole)
+
+  [xs, ys, zs] = by_axis(axis => @samples_along(catalog, whole, axis))
+  ys.all(y => zs.all(z => xs.all(x => {
+    not @has_block_at(catalog, [x, y, z]) or whole.has_block_at(catalog, [x, y, z])
+  })))
+}
+
+// Lists one of the box's coordinates for each pair of slices that the two placements build
+// together.
+fn Placement.samples_along(self, catalog: Catalog, other: Placement, axis: AxisIndex) -> List<Int> {
+  var samples = List<Int>(), seen = List<(Int?, Int?)>()
+  for n in @bounds().low[axis]..@bounds().high[axis] + 1 {
+    slices = (@slice_at(catalog, axis, n), other.slice_at(catalog, axis, n))
+    if not seen.has(slices) {
+      seen.push(slices)
+      samples.push(n)
+    }
+  }
+
+  samples
+}
+
+// Returns the drawn slice that's built at a coordinate, if the box reaches that far.
+inline fn Placement.slice_at(self, catalog: Catalog, axis: AxisIndex, n: Int) -> Int? {
+  box = @bounds()
+  if not box.low[axis] <= n <= box.high[axis] { return none }
+  track = catalog.entries[@blueprint].patterns[@pattern_index].tracks[axis]
+  track.slice_at(@repeats, n - box.low[axis])
 }
 
 // A position that a placement asks something of. A machine owns it if `is_block` is true.

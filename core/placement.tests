@@ -1,5 +1,6 @@
+import random { Rng }
 import ../tests/samples { brick, dirt, firebrick, flat, kiln }
-import ./blueprint { air }
+import ./blueprint { Blueprint, Stretch, air }
 
 test "a stretched kiln has its size, its blocks and its chimney" {
   var catalog = Catalog.new()
@@ -26,6 +27,50 @@ test "placements compete for blocks, but not for air" {
   expect nook.competes_with(catalog, place(catalog, id, 0, [1, 0, 1], []))
   expect not nook.competes_with(catalog, place(catalog, id, 0, [1, 0, -1], []))
   expect not nook.competes_with(catalog, place(catalog, id, 0, [0, 1, 0], []))
+}
+
+test "a taller chimney is a resize, but not one that's moved, or another blueprint's" {
+  var catalog = Catalog.new()
+  (id, twin) = (catalog.register(kiln()), catalog.register(kiln()))
+  short = place(catalog, id, 0, [0, 0, 0], [1, 1, 2, 1, 1, 1])
+  tall = place(catalog, id, 0, [0, 0, 0], [1, 1, 2, 2, 1, 1])
+  expect short.can_resize_to(catalog, tall) and tall.can_resize_to(catalog, short)
+  expect not short.can_resize_to(catalog, short)
+  expect not short.can_resize_to(catalog, place(catalog, id, 0, [0, 0, 0], [0, 2, 2, 2, 1, 1]))
+  expect not short.can_resize_to(catalog, place(catalog, twin, 0, [0, 0, 0], tall.repeats))
+}
+
+fn random_placement(catalog: Catalog, id: BlueprintId, edit rng: Rng) -> Placement {
+  low = [rng.below(3), 0, rng.below(2)]
+  repeats = catalog.blueprint(id).stretches.map(stretch => rng.below(Int(stretch.most) + 1))
+  place(catalog, id, rng.below(catalog.entries[id].patterns.size), low, repeats)
+}
+
+fn blocks_of(catalog: Catalog, built: Placement) -> Set<Point> {
+  Set.of(cells_of(catalog, built).filter(cell => cell.is_block).map(cell => cell.at))
+}
+
+test "sampling tells a resize just as comparing every block does" (seed: u32) {
+  var rng = random.new(seed), catalog = Catalog.new()
+  rows = List.filled_by(2, _ => List.filled_by(4, _ => "{Char("BBI. "[rng.below(5)])}").join(""))
+  id = catalog.register(Blueprint {
+    ..flat("random", ["B{rows[0]}", " {rows[1]}"]),
+    upright: rng.below(4) > 0,
+    stretches: [
+      Stretch { axis: :x, at: 1, width: 1 + rng.below(3), least: 0, most: 4 },
+      Stretch { axis: :x, at: 4, least: 0, most: 2 },
+      Stretch { axis: :z, at: 1, least: 0, most: 2 },
+    ],
+  })
+
+  placements = List.filled_by(20, _ => random_placement(catalog, id, edit rng))
+  blocks = placements.map(built => blocks_of(catalog, built))
+  for i, a in placements {
+    for j, b in placements {
+      expect a.can_resize_to(catalog, b)
+        == (blocks[i].has_all(blocks[j]) != blocks[j].has_all(blocks[i]))
+    }
+  }
 }
 
 test "priority counts first, then size, then the order of registering, and then position" {
