@@ -30,6 +30,7 @@ fn main() {
     for event in world.set(change.at, basalt) {
       match event {
         :formed(machine) => Console.print("gate {machine.id} opens")
+        :resized(_, now) => Console.print("gate {now.id} stays open, up to {now.placement.high}")
         :broken(machine, _) => Console.print("gate {machine.id} closes")
       }
     }
@@ -96,6 +97,7 @@ fn show(events: [SectionEvent]) {
   for event in events {
     Console.print(match event {
       :changed(:formed(machine)) => "rail {machine.id} forms"
+      :changed(:resized(_, machine)) => "rail {machine.id} is resized"
       :changed(:broken(machine, _)) => "rail {machine.id} breaks"
       :fell_asleep(machine) => "rail {machine.id} falls asleep"
       :woke(machine) => "rail {machine.id} wakes"

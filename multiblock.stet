@@ -103,8 +103,8 @@ pub fn World.get(self, at: Point) -> Material {
   @grid.get(vector_of(at))
 }
 
-// Changes one block, and reports the machines that this breaks and then those that it forms. A
-// change to a position that isn't loaded is ignored.
+// Changes one block, and reports the machines that this breaks, then those that it resizes, oldest
+// first, and then those that it forms. A change to a position that isn't loaded is ignored.
 pub fn World.set(edit self, at: Point, material: Material) -> List<Event> {
   claim @is_told_since(old self, result)
   claim every event in result {
@@ -232,7 +232,7 @@ fn World.write(edit self, point: Point, material: Material, edit events: List<Ev
 
 // Loads sections as one edit. They get these blocks, as from `set_all`, and air elsewhere. It
 // reports the machines that are damaged, then the displaced ones, then those that wake, oldest
-// first, and then those that form.
+// first, then the resized, oldest first, and then those that form.
 pub fn World.load(edit self, arriving: [Section], blocks: [Block]) -> List<SectionEvent>
     fails BadLoad {
   claim fails
@@ -271,7 +271,7 @@ pub fn World.load(edit self, arriving: [Section], blocks: [Block]) -> List<Secti
 // Forgets the blocks of these sections, and passes over those that aren't loaded. It reports the
 // machines that fall asleep, oldest first.
 pub fn World.unload(edit self, leaving: [Section]) -> List<SectionEvent> {
-  // Nothing forms or breaks.
+  // Nothing forms, breaks or is resized.
   claim @is_told_since(old self, []) and every event in result { event is :fell_asleep(_) }
 
   awake = @machines_in(leaving).filter(machine => @has_cells_of(machine))

@@ -28,6 +28,10 @@ fn Digest.add_events(edit self, events: [Event]) {
   for event in events {
     match event {
       :formed(machine) => @add_placement(machine.placement)
+      :resized(_, machine) => {
+        @add(machine.id)
+        @add_placement(machine.placement)
+      }
       :broken(machine, cause) => @add(machine.id * 2 + Int(cause == :damaged))
     }
   }

@@ -3,16 +3,19 @@ import ./blueprint { Material }
 import ./catalog { Catalog }
 import ./grid { Grid }
 import ./placement { Fit, Placement }
+import ./ruins { Ruins }
 import ./shelf { Shelf, Slot }
 import ./space { Bounds, Vector }
 
-// A world numbers its machines from 1, and never uses a number again.
+// A world numbers its machines from 1, and never gives a number again. A machine keeps its number
+// when it's resized.
 pub data Machine { id: Int, placement: Placement }
 
 // A machine is damaged if it has stopped matching, and displaced if a better match took a block.
 pub type Cause = damaged | displaced
 
-pub type Event = formed(Machine) | broken(Machine, Cause)
+// A resize has the machine as it was, and then as it is now.
+pub type Event = formed(Machine) | broken(Machine, Cause) | resized(Machine, Machine)
 
 pub spec fn times_broken(events: [Event], machine: Machine) -> Int {
   events.count_of(:broken(machine, :damaged)) + events.count_of(:broken(machine, :displaced))
@@ -129,32 +132,35 @@ inline fn Machines.list_rivals(edit self, catalog: Catalog, placement: Placement
 pub fn Machines.is_empty(self) -> Bool { @shelf.is_empty() }
 
 // Forms a machine if a match outranks all those that have one of its blocks, and displaces them.
+// If the match is another size of a machine that this edit has broken, that one is resized instead:
+// its event in `ended` is replaced.
 pub fn Machines.try_to_form(
   edit self,
   catalog: Catalog,
   placement: Placement,
-  edit broken: List<Event>,
+  edit ruins: Ruins,
+  edit ended: List<Event>,
   edit formed: List<Event>,
 ) -> Bool {
   claim if (old self).are_apart(catalog) { @are_apart(catalog) }
-  claim @is_told_since(old self, old broken + old formed, broken + formed)
+  claim @is_told_since(old self, old ended + old formed, ended + formed)
   claim result == every rival: Machine {
     not (old self).stands(rival)
       or rival.placement.shares_no_block(catalog, placement)
       or placement.outranks(rival.placement)
   }
 
-  claim every event in broken {
-    (old broken).has(event)
+  claim every event in ended {
+    (old ended).has(event)
       or (event is :broken(loser, :displaced) and is_outdone(catalog, loser, formed))
   }
 
   claim every event in formed { (old formed).has(event) or event is :formed(_) }
-  claim (old broken).is_prefix_of(broken) and (old formed).is_prefix_of(formed)
+  claim (old ended).is_prefix_of(ended) and (old formed).is_prefix_of(formed)
 
   @list_rivals(catalog, placement)
   if not @nearby.all(slot => placement.outranks(@shelf.item(slot).placement)) { return false }
-  @break_nearby(:displaced, edit broken)
+  @break_nearby(:displaced, edit ended)
 
   // No machine that's left has one of the winner's blocks.
   prove every machine: Machine {
@@ -165,16 +171,21 @@ pub fn Machines.try_to_form(
     }
   }
 
-  spec before = self
-  @last_id += 1
-  winner = Machine { id: @last_id, placement }
-  _ = @shelf.add(placement.bounds(), winner)
-  prove every machine: Machine {
-    @stands(machine) == (before.stands(machine) or machine == winner)
+  if ruins.find_predecessor(catalog, ended, placement) is some(at) {
+    :broken(was, _) = ended[at] else panic("a predecessor is broken")
+    ended[at] = :resized(was, @stand_up(was.id, placement))
+  } else {
+    @last_id += 1
+    formed.push(:formed(@stand_up(@last_id, placement)))
   }
 
-  formed.push(:formed(winner))
   true
+}
+
+fn Machines.stand_up(edit self, id: Int, placement: Placement) -> Machine {
+  machine = Machine { id, placement }
+  _ = @shelf.add(placement.bounds(), machine)
+  machine
 }
 
 // Whether an event reports a standing machine that doesn't allow this material at this position.

@@ -10,6 +10,7 @@ import ./grid { Grid }
 import ./hunt { Hunt }
 import ./machines { Event, Machines, is_outdone }
 import ./placement { Placement, Rank }
+import ./ruins { Ruins }
 import ./shelf { Shelf, Slot }
 import ./shell { Shell }
 import ./solid { Window }
@@ -49,6 +50,7 @@ pub type Roster {
   hunts: List<Hunt> = [],
   // These hold nothing between calls, and are only kept for their memory.
   bids: Bids = Bids {},
+  ruins: Ruins = Ruins.new(),
   slots: List<Slot> = [],
   // By slot, whether a single match is among the bids.
   is_bidding: List<Bool> = [],
@@ -178,7 +180,8 @@ inline fn Roster.drop_slots(edit self) {
 }
 
 // Forms and displaces machines until the priority holds again. `events` has the machines that have
-// been damaged since the last call. This adds the displaced ones, and then those that formed.
+// been damaged since the last call. This adds the displaced ones, then the resized, which are no
+// longer listed as broken, and then those that formed.
 pub fn Roster.settle(edit self, catalog: Catalog, grid: Grid, edit events: List<Event>) {
   claim if (old @machines).are_apart(catalog) { @machines.are_apart(catalog) }
   claim @machines.is_told_since(old @machines, old events, events)
@@ -219,7 +222,7 @@ pub fn Roster.settle(edit self, catalog: Catalog, grid: Grid, edit events: List<
 
     (rank, first_displaced) = (bid.placement.rank(), events.size)
     (box, is_solid) = (bid.placement.bounds(), catalog.entries[rank.blueprint].is_solid())
-    wins = @machines.try_to_form(catalog, bid.placement, edit events, edit formed)
+    wins = @machines.try_to_form(catalog, bid.placement, edit @ruins, edit events, edit formed)
     match bid.source {
       :hunt(hunt) if not wins => @go_on(catalog, grid, hunt, none)
       :hunt(hunt) => if not box.contains(hunt.focus) { @go_on(catalog, grid, hunt, rank) }
@@ -227,7 +230,7 @@ pub fn Roster.settle(edit self, catalog: Catalog, grid: Grid, edit events: List<
       :single(slot) => @is_bidding[slot] = false
     }
 
-    // A machine that's swallowed whole by a solid one leaves no block free.
+    // A machine that grows, or is swallowed whole by a solid one, leaves no block free.
     for event in events[first_displaced..] {
       if event is :broken(machine, _)
           and not (is_solid and box.contains(machine.placement.bounds())) {
@@ -236,6 +239,10 @@ pub fn Roster.settle(edit self, catalog: Catalog, grid: Grid, edit events: List<
     }
   }
 
+  @ruins.clear()
+
+  // The sort is stable, so the broken keep their order.
+  events.sort_by_int(event => if event is :resized(was, _) { was.id } else { 0 })
   events.append(formed)
 }
 

@@ -23,6 +23,7 @@ fn Pairs.settle(edit self) -> List<Text> {
   @roster.settle(@catalog, catalog.empty_grid(@catalog), edit @events)
   @events.take().map(event => match event {
     :formed(machine) => "{machine.id} formed at {machine.placement.low.x}"
+    :resized(_, _) => panic("a pair has just one size")
     :broken(machine, cause) => "{machine.id} {cause.name}"
   })
 }

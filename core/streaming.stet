@@ -24,19 +24,19 @@ import ./space { Bounds, Point, Vector, by_axis }
 // neither has no more cases to match.
 pub type SectionEvent = changed(Event) | fell_asleep(Machine) | woke(Machine)
 
-// The machines that formed and broke.
+// The machines that formed, broke and were resized.
 pub spec fn changes_in(events: [SectionEvent]) -> [Event] {
   events.filter_map(event => if event is :changed(change) { some(change) } else { none })
 }
 
-// Puts the machines that wake between an edit's broken ones and those that it forms.
+// Puts the machines that wake between an edit's broken ones and those that it resizes or forms.
 pub fn with_woken(events: [Event], woken: [Machine]) -> List<SectionEvent> {
   claim changes_in(result) == events
 
-  first_formed = events.find_where(event => event is :formed(_)) else events.size
-  events[..first_formed].map(event => SectionEvent.changed(event))
+  broken_count = events.find_where(event => event is not :broken(_, _)) else events.size
+  events[..broken_count].map(event => SectionEvent.changed(event))
     + woken.map(machine => SectionEvent.woke(machine))
-    + events[first_formed..].map(event => SectionEvent.changed(event))
+    + events[broken_count..].map(event => SectionEvent.changed(event))
 }
 
 // Why a load was refused.

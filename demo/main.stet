@@ -43,6 +43,10 @@ fn place(edit world: World, at: Point, material: Material) {
         name = world.catalog.blueprint(built.blueprint).name
         Console.print("  Machine {machine.id} formed: a {name} of {built.block_count} blocks.")
       }
+      :resized(was, now) => {
+        (before, after) = (was.placement.block_count, now.placement.block_count)
+        Console.print("  Machine {now.id} was resized from {before} blocks to {after}.")
+      }
       :broken(machine, cause) => Console.print("  Machine {machine.id} broke: it was {cause.name}.")
     }
   }

@@ -25,6 +25,7 @@ fn show(events: [SectionEvent]) {
   for event in events {
     Console.print(match event {
       :changed(:formed(machine)) => "rail {machine.id} forms"
+      :changed(:resized(_, machine)) => "rail {machine.id} is resized"
       :changed(:broken(machine, _)) => "rail {machine.id} breaks"
       :fell_asleep(machine) => "rail {machine.id} falls asleep"
       :woke(machine) => "rail {machine.id} wakes"

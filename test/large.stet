@@ -26,12 +26,14 @@ fn bricks(width: Int, height: Int, depth: Int, keep: fn(Point) -> Bool) -> List<
   blocks
 }
 
-// Makes an edit, and panics unless it breaks and forms this many machines.
-fn check(name: Str, broken: Int, formed: Int, make_edit: fn() -> List<Event>) {
+// Makes an edit, and panics unless it breaks, resizes and forms this many machines.
+fn check(name: Str, broken: Int, resized: Int, formed: Int, make_edit: fn() -> List<Event>) {
   start = Clock.monotonic()
   events = make_edit()
   Console.print("{name}: {Clock.monotonic() - start}")
-  if events.size != broken + formed or events.count(event => event is :formed(_)) != formed {
+  if events.size != broken + resized + formed
+      or events.count(event => event is :resized(_, _)) != resized
+      or events.count(event => event is :formed(_)) != formed {
     panic("those weren't the expected events")
   }
 }
@@ -55,13 +57,13 @@ fn longest_rail() {
   most = u16.max_value()
   var world = world_of([["IBI"]], [Stretch { axis: :x, at: 1, most }])
   _ = world.set(Point(-1, 0, 0), iron)
-  check("lay the longest rail", 0, 0, () => world.set_all(bricks(most, 1, 1, _ => true)))
-  check("cap it", 0, 1, () => world.set(Point(most, 0, 0), iron))
+  check("lay the longest rail", 0, 0, 0, () => world.set_all(bricks(most, 1, 1, _ => true)))
+  check("cap it", 0, 0, 1, () => world.set(Point(most, 0, 0), iron))
   caps = [-1, Int(most)].map(x => Block { at: Point(x, 0, 0), material: iron })
   check_restart(world, Section(4095, 0, 0), bricks(most, 1, 1, _ => true) + caps)
-  check("lengthen it", 1, 0, () => world.set(Point(most, 0, 0), brick))
-  check("cap it one block too far", 0, 0, () => world.set(Point(Int(most) + 1, 0, 0), iron))
-  check("follow its near miss", 0, 1, () => {
+  check("lengthen it", 1, 0, 0, () => world.set(Point(most, 0, 0), brick))
+  check("cap it one block too far", 0, 0, 0, () => world.set(Point(Int(most) + 1, 0, 0), iron))
+  check("follow its near miss", 0, 0, 1, () => {
     change = world.near_misses(Point(-1, 0, 0), 1)[0].changes[0]
     if change.at.x != most { panic("the longest rail is the best") }
     world.set(change.at, change.any_of[0])
@@ -73,10 +75,10 @@ fn great_hall() {
   stretches = Axis.all.map(axis => Stretch { axis, at: 1, most: 198 })
   var world = world_of([slab, ["BBB", "B.B", "BBB"], slab], stretches)
   shell = bricks(200, 200, 200, at => [at.x, at.y, at.z].any(n => n % 199 == 0))
-  check("build a hall of 200 blocks each way", 0, 1, () => world.set_all(shell))
+  check("build a hall of 200 blocks each way", 0, 0, 1, () => world.set_all(shell))
   check_restart(world, Section(12, 12, 12), shell)
-  check("drop a brick in it", 1, 0, () => world.set(Point(99, 99, 99), brick))
-  check("follow its near miss", 0, 1, () => {
+  check("drop a brick in it", 1, 0, 0, () => world.set(Point(99, 99, 99), brick))
+  check("follow its near miss", 0, 0, 1, () => {
     change = world.near_misses(Point(0, 0, 0), 1)[0].changes[0]
     world.set(change.at, change.any_of[0])
   })
@@ -86,20 +88,23 @@ fn great_hall() {
 fn chain_of_pairs() {
   var world = world_of([["BB"]], [])
   row = bricks(200_000, 1, 1, _ => true)
-  check("lay 100,000 pairs in a row", 0, 100_000, () => world.set_all(row))
+  check("lay 100,000 pairs in a row", 0, 0, 100_000, () => world.set_all(row))
   check_restart(world, Section(12_499, 0, 0), row)
-  check("add a brick at its start", 100_000, 100_000, () => world.set(Point(-1, 0, 0), brick))
+  check("add a brick at its start", 100_000, 0, 100_000, () => world.set(Point(-1, 0, 0), brick))
 }
 
 // Every box inside the cube is a match, which makes 46,656 of them.
 fn solid_cube() {
   var world = world_of([["B"]], Axis.all.map(axis => Stretch { axis, at: 0, most: 8 }))
   cube = bricks(8, 8, 8, _ => true)
-  check("fill a solid cube", 0, 1, () => world.set_all(cube))
-  check("take out its corner", 1, 3, () => world.set(Point(0, 0, 0), air))
-  check("put that back", 3, 1, () => world.set(Point(0, 0, 0), brick))
-  check("take out a middle block", 1, 6, () => world.set(Point(4, 4, 4), air))
-  check("clear it", 6, 0, () => world.set_all(cube.map(block => Block { ..block, material: air })))
+  check("fill a solid cube", 0, 0, 1, () => world.set_all(cube))
+  check("take out its corner", 0, 1, 2, () => world.set(Point(0, 0, 0), air))
+  check("put that back", 2, 1, 0, () => world.set(Point(0, 0, 0), brick))
+  check("take out a middle block", 0, 1, 5, () => world.set(Point(4, 4, 4), air))
+  check("clear it", 6, 0, 0, () => world.set_all(cube.map(block => Block {
+    ..block,
+    material: air,
+  })))
 }
 
 // The floor comes to 27 pads each way.
@@ -109,12 +114,13 @@ fn wide_floor() {
   check(
     "lay a floor of 243 blocks each way",
     0,
+    0,
     729,
     () => world.set_all(bricks(243, 1, 243, _ => true)),
   )
   check_restart(world, Section(15, 0, 15), bricks(243, 1, 243, _ => true))
-  check("take out its last corner", 1, 1, () => world.set(Point(242, 0, 242), air))
-  check("put that back", 1, 1, () => world.set(Point(242, 0, 242), brick))
+  check("take out its last corner", 0, 1, 0, () => world.set(Point(242, 0, 242), air))
+  check("put that back", 0, 1, 0, () => world.set(Point(242, 0, 242), brick))
 }
 
 // Each room is a hull of the largest size that the quick searches take on.
@@ -123,11 +129,11 @@ fn rooms_in_rock() {
   stretches = Axis.all.map(axis => Stretch { axis, at: 1, most: 22 })
   var world = world_of([slab, ["BBB", "B.B", "BBB"], slab], stretches)
   rock = bricks(192, 96, 192, at => [at.x, at.y, at.z].any(n => n % 48 == 0 or n % 48 >= 23))
-  check("load three million blocks with 32 rooms", 0, 32, () => world.set_all(rock))
-  check("load them again", 0, 0, () => world.set_all(rock))
+  check("load three million blocks with 32 rooms", 0, 0, 32, () => world.set_all(rock))
+  check("load them again", 0, 0, 0, () => world.set_all(rock))
   check_restart(world, Section(11, 5, 11), rock)
-  check("drop a brick in a room", 1, 0, () => world.set(Point(22, 22, 22), brick))
-  check("follow its near miss", 0, 1, () => {
+  check("drop a brick in a room", 1, 0, 0, () => world.set(Point(22, 22, 22), brick))
+  check("follow its near miss", 0, 0, 1, () => {
     change = world.near_misses(Point(0, 0, 0), 8)[0].changes[0]
     world.set(change.at, change.any_of[0])
   })

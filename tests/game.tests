@@ -51,7 +51,7 @@ fn Game.matches(self, placement: Placement) -> Bool {
 // Follows the events as a game would, with no other knowledge of the machines.
 fn Game.follow(edit self, events: [Event]) {
   var ended = List<Placement>()
-  last_id_before = @last_id
+  (before, last_id_before) = (@standing.values(), @last_id)
   for event in events {
     match event {
       :broken(machine, cause) => {
@@ -59,6 +59,12 @@ fn Game.follow(edit self, events: [Event]) {
         expect @standing.swap_remove(machine.id) == machine
         expect (cause == :displaced) == @matches(machine.placement)
         ended.push(machine.placement)
+      }
+      :resized(was, now) => {
+        expect before.has(was) and @standing.get(now.id) == was
+        expect not @world.is_asleep(now)
+        ended.push(was.placement)
+        @standing[now.id] = now
       }
       :formed(machine) => {
         expect machine.id == @last_id + 1 and not ended.has(machine.placement)
@@ -70,10 +76,29 @@ fn Game.follow(edit self, events: [Event]) {
   }
 
   expect @standing.values().sorted_by(machine => machine.id) == @world.machines()
+  expect events.filter(event => event is :resized(_, _)) == @resizes_since(before)
+}
+
+// Works out an edit's resizes, oldest first, from the placements that stood before it and stand
+// now. Of machines that are joined the oldest goes on, and one that's cut up goes on as its best
+// part.
+fn Game.resizes_since(self, before: [Machine]) -> List<Event> {
+  after = @world.machines().map(machine => machine.placement)
+  gone = before.filter(machine => not after.has(machine.placement))
+  var new = after.filter(placement => not before.any(machine => machine.placement == placement))
+  var resizes = List<Event>()
+  for was in gone.sorted_by(machine => machine.id) {
+    sizes = new.filter(placement => @shape_of(placement).is_resize_of(@shape_of(was.placement)))
+    best = sizes.min_by(placement => @shape_of(placement).rank()) else continue
+    resizes.push(:resized(was, Machine { id: was.id, placement: best }))
+    new.retain(placement => placement != best)
+  }
+
+  resizes
 }
 
 // The damaged machines come in the order of the changes that damaged them, then the displaced ones
-// in any order, and then those that form, best first.
+// in any order, then the resized, and then those that form, best first.
 fn Game.expect_the_promised_order(self, edits: [(Point, Material)], events: [Event]) {
   var damaged_by = List<Int>(), formed = List<Rank>(), stages = List<Int>()
   for event in events {
@@ -85,8 +110,9 @@ fn Game.expect_the_promised_order(self, edits: [(Point, Material)], events: [Eve
         damaged_by.push(causes.min() else panic("one of the changes damaged it"))
       }
       :broken(_, :displaced) => stages.push(1)
+      :resized(_, _) => stages.push(2)
       :formed(machine) => {
-        stages.push(2)
+        stages.push(3)
         formed.push(@shape_of(machine.placement).rank())
       }
     }
@@ -143,7 +169,8 @@ pub fn Game.load(edit self, sections: [Point], blocks: [Block]) {
       :changed(:broken(_, :damaged)) => 0
       :changed(:broken(_, :displaced)) => 1
       :woke(_) => 2
-      :changed(:formed(_)) => 3
+      :changed(:resized(_, _)) => 3
+      :changed(:formed(_)) => 4
       :fell_asleep(_) => panic("a load puts nothing to sleep")
     })
   }
@@ -151,7 +178,8 @@ pub fn Game.load(edit self, sections: [Point], blocks: [Block]) {
   @follow(changes)
   expect stages.is_sorted() and formed == formed.sorted()
   after = @sleepers()
-  expect woken == before.filter(machine => @standing.has(machine.id) and not after.has(machine))
+  expect woken
+    == before.filter(machine => @standing.get(machine.id) == machine and not after.has(machine))
 }
 
 // Saves the world, and goes on with one that's resumed from that. The model has to have unloaded

@@ -40,6 +40,10 @@ pub fn set(edit world: World, at: Point, material: Material) -> List<Text> {
 pub fn describe(catalog: Catalog, events: [Event]) -> List<Text> {
   events.map(event => match event {
     :formed(machine) => "{name_of(catalog, machine)} formed"
+    :resized(was, now) => {
+      expect was.id == now.id
+      "{name_of(catalog, now)} resized from {was.placement.block_count} to {now.placement.block_count}"
+    }
     :broken(machine, cause) => "{name_of(catalog, machine)} {cause.name}"
   })
 }

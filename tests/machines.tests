@@ -45,11 +45,11 @@ test "required air has to stay clear, but isn't owned" {
   expect set(edit world, Point(1, 1, 1), air) == ["kiln 2 formed"]
 }
 
-test "a taller chimney makes a larger kiln, which displaces the first" {
+test "a taller chimney makes the same kiln larger" {
   var world = world_of([kiln()])
   _ = build(edit world, box_with_chimney(3, 3, 3), brick)
-  expect set(edit world, Point(1, 4, 1), brick) == ["kiln 1 displaced", "kiln 2 formed"]
-  expect set(edit world, Point(1, 4, 1), air) == ["kiln 2 damaged", "kiln 3 formed"]
+  expect set(edit world, Point(1, 4, 1), brick) == ["kiln 1 resized from 27 to 28"]
+  expect set(edit world, Point(1, 4, 1), air) == ["kiln 1 resized from 28 to 27"]
 }
 
 test "a higher priority beats a larger size" {

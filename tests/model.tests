@@ -55,6 +55,13 @@ pub fn Shape.blocks(self) -> List<Point> {
   @needs.filter(need => not need.any_of.has(0)).map(need => need.at)
 }
 
+// Whether it has the same blueprint as an earlier shape, and either all of its blocks and more, or
+// some of its blocks and no others.
+pub fn Shape.is_resize_of(self, earlier: Shape) -> Bool {
+  (now, was) = (Set.of(@blocks()), Set.of(earlier.blocks()))
+  @blueprint == earlier.blueprint and now != was and (now.has_all(was) or was.has_all(now))
+}
+
 pub fn plus(a: Point, b: Point) -> Point { Point { x: a.x + b.x, y: a.y + b.y, z: a.z + b.z } }
 
 pub fn minus(a: Point, b: Point) -> Point { Point { x: a.x - b.x, y: a.y - b.y, z: a.z - b.z } }

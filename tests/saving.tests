@@ -5,7 +5,7 @@ import ./samples { brick, firebrick, rail, upright }
 
 fn lamp() -> Blueprint { Blueprint { ..upright("lamp", [["F"]]), priority: 5 } }
 
-// Rail 5 runs from -2 to 3, and rail 6 from 4 to 5.
+// Rail 3 runs from -2 to 3, and rail 2 from 4 to 5.
 fn two_rails() -> World {
   var world = World.unloaded(catalog_of([rail()]))
   _ = world.load([west], row([-2, -1], brick))
@@ -19,24 +19,24 @@ fn two_rails() -> World {
 test "a resumed world has its machines asleep, and numbers on from them" {
   before = two_rails()
   var world = World.resume(catalog_of([rail()]), before.save())
-  expect world.machines() == before.machines() and spans(world) == [(5, -2, 3), (6, 4, 5)]
+  expect world.machines() == before.machines() and spans(world) == [(2, 4, 5), (3, -2, 3)]
   expect world.machines().all(machine => world.is_asleep(machine))
-  expect load(edit world, [here], row([0, 1, 2, 3, 4, 5], brick)) == ["rail 6 woke"]
-  expect load(edit world, [west], row([-2, -1], brick)) == ["rail 5 woke"]
-  expect build(edit world, [Point(9, 0, 0), Point(10, 0, 0)], brick) == ["rail 7 formed"]
+  expect load(edit world, [here], row([0, 1, 2, 3, 4, 5], brick)) == ["rail 2 woke"]
+  expect load(edit world, [west], row([-2, -1], brick)) == ["rail 3 woke"]
+  expect build(edit world, [Point(9, 0, 0), Point(10, 0, 0)], brick) == ["rail 4 formed"]
 }
 
 test "a new blueprint's machines form as sections load" {
   var world = World.resume(catalog_of([rail(), lamp()]), two_rails().save())
   expect load(edit world, [here, west], row([-2, -1, 0, 1, 2, 3, 4], brick) + row([5], firebrick))
-    == ["rail 6 displaced", "rail 5 woke", "lamp 7 formed"]
+    == ["rail 2 displaced", "rail 3 woke", "lamp 4 formed"]
 }
 
 test "the number of a machine that broke before the save isn't given again" {
   var before = two_rails()
-  _ = before.set_all(row([4, 5], air))
+  _ = before.set_all(row([-2, -1, 0, 1, 2, 3], air))
   var world = World.resume(catalog_of([rail()]), before.save())
-  expect load(edit world, [here], row([0, 1, 2, 3, 9, 10], brick)) == ["rail 7 formed"]
+  expect load(edit world, [here], row([4, 5, 9, 10], brick)) == ["rail 2 woke", "rail 4 formed"]
 }
 
 test "a catalog that doesn't begin with the saved blueprints is refused" {

@@ -116,18 +116,18 @@ test "a chimney is hinted at where its cell is loaded" {
 test "a sleeper keeps out worse matches, and gives way to better ones" {
   var world = World.unloaded(catalog_of([rail()]))
   expect load(edit world, [west], row([-2, -1], brick)) == ["rail 1 formed"]
-  expect load(edit world, [here], row([0, 1, 2], brick)) == ["rail 1 displaced", "rail 2 formed"]
-  expect spans(world) == [(2, -2, 2)]
-  expect unload(edit world, [west]) == ["rail 2 fell asleep"]
+  expect load(edit world, [here], row([0, 1, 2], brick)) == ["rail 1 resized from 2 to 5"]
+  expect spans(world) == [(1, -2, 2)]
+  expect unload(edit world, [west]) == ["rail 1 fell asleep"]
   expect set(edit world, Point(3, 0, 0), brick) == []
-  expect set(edit world, Point(4, 0, 0), brick) == ["rail 3 formed"]
-  expect spans(world) == [(2, -2, 2), (3, 3, 4)]
-  expect set(edit world, Point(5, 0, 0), brick).sorted()
-    == ["rail 2 displaced", "rail 3 displaced", "rail 4 formed"]
-  expect spans(world) == [(4, 0, 5)]
+  expect set(edit world, Point(4, 0, 0), brick) == ["rail 2 formed"]
+  expect spans(world) == [(1, -2, 2), (2, 3, 4)]
+  expect set(edit world, Point(5, 0, 0), brick)
+    == ["rail 1 displaced", "rail 2 resized from 2 to 6"]
+  expect spans(world) == [(2, 0, 5)]
   expect load(edit world, [west], row([-2, -1], brick))
-    == ["rail 4 displaced", "rail 5 formed", "rail 6 formed"]
-  expect spans(world) == [(5, -2, 3), (6, 4, 5)]
+    == ["rail 2 resized from 6 to 2", "rail 3 formed"]
+  expect spans(world) == [(2, 4, 5), (3, -2, 3)]
 }
 
 test "an unloaded position isn't required air" {
