@@ -3,7 +3,7 @@ import multiblock { Axis, Block, Blueprint, Catalog, Key, Material, Point, Stret
 import random { Rng }
 import ./building_site { check_finishing, with_a_rare_cell }
 import ./game { Game }
-import ./model { Model }
+import ./model { Model, Shape }
 
 // Material 4 is in no legend.
 const legend: List<Key> = [
@@ -353,5 +353,39 @@ test "an unfinished machine forms with its last block, whatever came in between"
     shapes = model.shapes_of(blueprints)
     shape = shapes[rng.below(shapes.size)].moved(random_point(edit rng))
     check_finishing(blueprints, shape, edit rng)
+  }
+}
+
+fn blocks_of(shape: Shape) -> List<Block> {
+  shape.needs
+    .filter(need => not need.any_of.has(0))
+    .map(need => Block { at: need.at, material: need.any_of[0] })
+}
+
+fn is_one_machine(world: World, blocks: [Block]) -> Bool {
+  world.machines().map(machine => machine.placement.block_count) == [blocks.size]
+}
+
+// This goes by what the player did, and doesn't ask the model what counts as a resize.
+test "my machine keeps its number when I only add blocks, or only take some away" (seed: u32) {
+  set_time_limit(120s)
+  var rng = random.new(seed)
+  for _ in 0..6 {
+    game = Game.new([random_blueprint(edit rng)])
+    small = blocks_of(game.model.shapes[rng.below(game.model.shapes.size)])
+    for shape in game.model.shapes {
+      large = blocks_of(shape.moved(Point(-rng.below(2), 0, 0)))
+      added = large.filter(block => not small.has(block))
+      if added.is_empty() or large.size != small.size + added.size { continue }
+
+      var world = copy game.world
+      _ = world.set_all(small)
+      if not is_one_machine(world, small) { break }
+      growing = world.set_all(added)
+      if not is_one_machine(world, large) { continue }
+      expect growing is [:resized(_, _)] and world.machines()[0].id == 1
+      shrinking = world.set_all(added.map(block => Block { ..block, material: 0 }))
+      expect shrinking is [:resized(_, _)] and world.machines()[0].id == 1
+    }
   }
 }
