@@ -96,6 +96,7 @@ fn build(edit world: World, edit timings: Timings, edit rng: Rng, x: Int, z: Int
   }
 
   if not stands(world, blocks) { panic("a machine forms with its last block") }
+  raise_chimney(edit world, edit timings, blocks)
 
   rng.shuffle(edit blocks)
   for taken in 1..=8 {
@@ -113,6 +114,18 @@ fn build(edit world: World, edit timings: Timings, edit rng: Rng, x: Int, z: Int
 
   _ = world.set_all(blocks)
   if not stands(world, blocks) { panic("a mended machine forms again") }
+}
+
+// Makes a kiln's chimney one block taller, and then shorter again. A tank has none.
+fn raise_chimney(edit world: World, edit timings: Timings, blocks: [Block]) {
+  top = blocks.max_by(block => block.at.y) else panic("a machine has blocks")
+  if blocks.count(block => block.at.y == top.at.y) > 1 { return }
+  above = Point { ..top.at, y: top.at.y + 1 }
+  for material in [top.material, air] {
+    resized =
+      timings.time("resize a kiln", () => Int(world.set(above, material) is [:resized(_, _)]))
+    if resized == 0 { panic("a kiln is resized with its chimney") }
+  }
 }
 
 fn stands(world: World, blocks: [Block]) -> Bool {

@@ -93,6 +93,38 @@ fn chain_of_pairs() {
   check("add a brick at its start", 100_000, 0, 100_000, () => world.set(Point(-1, 0, 0), brick))
 }
 
+// Each rail has to be found among all the others that the edit breaks.
+fn many_rails() {
+  var world = world_of([["B"]], [Stretch { axis: :x, at: 0, least: 2, most: 3 }])
+  rails = bricks(400_000, 1, 1, at => at.x % 4 < 2)
+  ends = bricks(400_000, 1, 1, at => at.x % 4 == 2)
+  check("lay 100,000 rails in a row", 0, 0, 100_000, () => world.set_all(rails))
+  check("lengthen them all", 0, 100_000, 0, () => world.set_all(ends))
+  gaps = ends.map(block => Block { ..block, material: air })
+  check("shorten them all", 0, 100_000, 0, () => world.set_all(gaps))
+}
+
+fn great_kiln() {
+  slab = List.filled<Text>(5, "BBBBB")
+  walls: List<Text> = ["BBBBB", "B...B", "B...B", "B...B", "BBBBB"]
+  chimney: List<Text> = ["     ", " I   ", "     ", "     ", "     "]
+  var world = world_of(
+    [slab, walls, slab, chimney],
+    [
+      Stretch { axis: :x, at: 3, most: 196 },
+      Stretch { axis: :z, at: 3, most: 196 },
+      Stretch { axis: :y, at: 1, most: 198 },
+      Stretch { axis: :y, at: 3, most: 3 },
+    ],
+  )
+
+  shell = bricks(200, 200, 200, at => [at.x, at.y, at.z].any(n => n % 199 == 0))
+  check("build a box of 200 blocks each way", 0, 0, 0, () => world.set_all(shell))
+  check("make it a kiln", 0, 0, 1, () => world.set(Point(1, 200, 1), iron))
+  check("raise its chimney", 0, 1, 0, () => world.set(Point(1, 201, 1), iron))
+  check("lower it", 0, 1, 0, () => world.set(Point(1, 201, 1), air))
+}
+
 // Every box inside the cube is a match, which makes 46,656 of them.
 fn solid_cube() {
   var world = world_of([["B"]], Axis.all.map(axis => Stretch { axis, at: 0, most: 8 }))
@@ -143,6 +175,8 @@ fn main() {
   longest_rail()
   great_hall()
   chain_of_pairs()
+  many_rails()
+  great_kiln()
   solid_cube()
   wide_floor()
   rooms_in_rock()
