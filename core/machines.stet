@@ -173,7 +173,7 @@ pub fn Machines.try_to_form(
 
   if ruins.find_predecessor(catalog, ended, placement) is some(at) {
     :broken(was, _) = ended[at] else panic("a predecessor is broken")
-    ended[at] = :resized(was, @stand_up(was.id, placement))
+    ended[at] = :resized(copy was, @stand_up(was.id, placement))
   } else {
     @last_id += 1
     formed.push(:formed(@stand_up(@last_id, placement)))

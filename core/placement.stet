@@ -1,7 +1,8 @@
 // A blueprint that's been laid over the world, and the fixed priority among such placements.
 import ./blueprint { Material }
-import ./catalog { BlueprintId, Catalog }
+import ./catalog { BlueprintId, Catalog, Entry }
 import ./grid { Grid }
+import ./pattern { Pattern }
 import ./run { PackedRepeats }
 import ./space { AxisIndex, Bounds, Orientation, Point, Vector, by_axis, point_of, vector_of }
 
@@ -280,27 +281,38 @@ internal fn Placement.can_resize_to(self, catalog: Catalog, other: Placement) ->
 // Whether another placement has all of this one's blocks. The time goes by the box's lengths, and
 // not by its volume.
 fn Placement.is_part_of(self, catalog: Catalog, whole: Placement) -> Bool {
+  require @blueprint == whole.blueprint
   claim result == @has_no_block_outside(catalog, whole)
 
-  [xs, ys, zs] = by_axis(axis => @samples_along(catalog, whole, axis))
+  entry = catalog.entries[@blueprint]
+  own = entry.patterns[@pattern_index]
+  theirs = entry.patterns[whole.pattern_index]
+  [xs, ys, zs] = by_axis(axis => @slice_pairs(catalog, whole, axis))
   ys.all(y => zs.all(z => xs.all(x => {
-    not @has_block_at(catalog, [x, y, z]) or whole.has_block_at(catalog, [x, y, z])
+    not is_block_in(entry, own, x.0, y.0, z.0) or is_block_in(entry, theirs, x.1, y.1, z.1)
   })))
 }
 
-// Lists one of the box's coordinates for each pair of slices that the two placements build
-// together.
-fn Placement.samples_along(self, catalog: Catalog, other: Placement, axis: AxisIndex) -> List<Int> {
-  var samples = List<Int>(), seen = List<(Int?, Int?)>()
+inline fn is_block_in(entry: Entry, pattern: Pattern, x: Int?, y: Int?, z: Int?) -> Bool {
+  x is some(column)
+    and y is some(layer)
+    and z is some(row)
+    and entry.is_block[pattern.symbol_at([column, layer, row])]
+}
+
+// Lists each pair of slices that the two placements build at one of this one's coordinates, once.
+fn Placement.slice_pairs(
+  self,
+  catalog: Catalog,
+  other: Placement,
+  axis: AxisIndex,
+) -> List<(Int?, Int?)> {
+  var pairs = List<(Int?, Int?)>()
   for n in @bounds().low[axis]..@bounds().high[axis] + 1 {
-    slices = (@slice_at(catalog, axis, n), other.slice_at(catalog, axis, n))
-    if not seen.has(slices) {
-      seen.push(slices)
-      samples.push(n)
-    }
+    pairs.push_unique((@slice_at(catalog, axis, n), other.slice_at(catalog, axis, n)))
   }
 
-  samples
+  pairs
 }
 
 // Returns the drawn slice that's built at a coordinate, if the box reaches that far.

@@ -50,7 +50,7 @@ fn blocks_of(catalog: Catalog, built: Placement) -> Set<Point> {
   Set.of(cells_of(catalog, built).filter(cell => cell.is_block).map(cell => cell.at))
 }
 
-test "sampling tells a resize just as comparing every block does" (seed: u32) {
+test "comparing slices tells a resize just as comparing every block does" (seed: u32) {
   var rng = random.new(seed), catalog = Catalog.new()
   rows = List.filled_by(2, _ => List.filled_by(4, _ => "{Char("BBI. "[rng.below(5)])}").join(""))
   id = catalog.register(Blueprint {
