@@ -111,13 +111,17 @@ pub fn World.set(edit self, at: Point, material: Material) -> List<Event> {
     if event is :broken(machine, :displaced) { machines.is_outdone(@catalog, machine, result) }
   }
 
-  // The damaged machines are just those that stood, and don't allow the new material there.
+  claim has_only_true_resizes(@catalog, result)
+
+  // The damaged machines are just those that stood, and don't allow the new material there, except
+  // that such a machine may be resized instead.
   claim every machine: Machine {
-    result.has(:broken(machine, :damaged))
-      == ((old self).stands(machine)
-        and (old self).has_loaded(at)
-        and material != (old self).material_at(at)
-        and not machine.placement.accepts(@catalog, vector_of(at), material))
+    is_spoiled = (old self).stands(machine)
+      and (old self).has_loaded(at)
+      and material != (old self).material_at(at)
+      and not machine.placement.accepts(@catalog, vector_of(at), material)
+    result.has(:broken(machine, :damaged)) == is_spoiled
+      or (is_spoiled and machines.is_resized(machine, result))
   }
 
   var events = List<Event>()
@@ -135,6 +139,8 @@ pub fn World.set_all(edit self, blocks: [Block]) -> List<Event> {
   claim every event in result {
     if event is :broken(machine, :displaced) { machines.is_outdone(@catalog, machine, result) }
   }
+
+  claim has_only_true_resizes(@catalog, result)
 
   claim every event in result {
     if event is :broken(machine, :damaged) { spoils(@catalog, blocks, machine) }
@@ -240,6 +246,7 @@ pub fn World.load(edit self, arriving: [Section], blocks: [Block]) -> List<Secti
       or any block in blocks { not arriving.has(Section.containing(block.at)) })
   claim if fails { identical(self, old self) }
   claim if succeeds { @is_told_since(old self, changes_in(result)) }
+  claim if succeeds { has_only_true_resizes(@catalog, changes_in(result)) }
   claim if succeeds {
     every event in changes_in(result) {
       if event is :broken(machine, :displaced) {
@@ -363,8 +370,16 @@ pub fn World.near_misses(self, at: Point, max_changes: Size) -> List<NearMiss> {
   near_miss.of_all(@scene(), @shortlist, vector_of(at), max_changes)
 }
 
-// Whether the events tell of every machine that has formed or broken since `before`, once, and of
-// nothing else.
+// Whether each machine that's resized keeps its number and its blueprint, and only gains blocks or
+// only loses some.
+pub spec fn has_only_true_resizes(blueprints: Catalog, events: [Event]) -> Bool {
+  every event in events {
+    if event is :resized(_, _) { machines.is_true_resize(blueprints, event) }
+  }
+}
+
+// Whether the events tell of every machine that has formed, broken or been resized since `before`,
+// once, and of nothing else.
 pub spec fn World.is_told_since(self, before: World, events: [Event]) -> Bool {
   @roster.machines.is_told_since(before.roster.machines, [], events)
 }

@@ -1,5 +1,5 @@
 // What the claims on single calls add up to over a whole game.
-import ./core/machines { times_broken, times_numbered }
+import ./core/machines { times_begun, times_broken, times_ended, times_numbered }
 import ./core/space { vector_of }
 import ./multiblock { Event, Machine, NearMiss, Point, World }
 
@@ -16,15 +16,35 @@ pub proof fn edits_add_up(
   claim end.is_told_since(start, first + second)
 }
 
-// Since the world was new, a machine has formed at most once. It's been reported broken exactly
-// once if it has formed and is gone, and otherwise never.
-pub proof fn broken_exactly_once(new: World, now: World, events: [Event], machine: Machine) {
-  require not new.stands(machine) and now.is_told_since(new, events)
+// Since the world was new, a number has been given at most once. However often its machine has been
+// resized, that's been reported broken exactly once if it has formed and is gone, and otherwise
+// never.
+pub proof fn broken_exactly_once(new: World, now: World, events: [Event], id: Int) {
+  require every machine: Machine { not (new.stands(machine) and machine.id == id) }
+  require now.is_told_since(new, events)
 
-  spec has_formed = events.has(:formed(machine))
-  claim events.count_of(:formed(machine)) <= times_numbered(events, machine.id) <= 1
-  claim if now.stands(machine) { has_formed }
-  claim times_broken(events, machine) == Int(has_formed and not now.stands(machine))
+  spec has_formed = times_numbered(events, id) > 0
+  spec stands = any machine: Machine { now.stands(machine) and machine.id == id }
+  claim times_numbered(events, id) <= 1
+  claim if stands { has_formed }
+  claim times_broken(events, id) == Int(has_formed and not stands)
+}
+
+// A machine still stands, at some size and under its number, unless it's been reported broken. That
+// goes for those that a world was resumed with, too.
+pub proof fn number_is_kept(start: World, now: World, events: [Event], was: Machine) {
+  require start.stands(was) and now.is_told_since(start, events)
+
+  spec stands = any machine: Machine { now.stands(machine) and machine.id == was.id }
+  claim times_numbered(events, was.id) == 0
+  claim times_broken(events, was.id) == Int(not stands)
+}
+
+// The events give each size that a machine has had: it has left that size, by a resize or by
+// breaking, as often as it has come to it, unless it stands at that size now.
+pub proof fn sizes_are_told(new: World, now: World, events: [Event], machine: Machine) {
+  require not new.stands(machine) and now.is_told_since(new, events)
+  claim times_begun(events, machine) == times_ended(events, machine) + Int(now.stands(machine))
 }
 
 // No world has two machines with one number or one block, whatever bytes it was resumed from.

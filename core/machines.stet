@@ -17,18 +17,45 @@ pub type Cause = damaged | displaced
 // A resize has the machine as it was, and then as it is now.
 pub type Event = formed(Machine) | broken(Machine, Cause) | resized(Machine, Machine)
 
-pub spec fn times_broken(events: [Event], machine: Machine) -> Int {
-  events.count_of(:broken(machine, :damaged)) + events.count_of(:broken(machine, :displaced))
+// How often a machine has come to stand at this size, and how often it has ceased to.
+pub spec fn times_begun(events: [Event], machine: Machine) -> Int {
+  events.count(event => event is :formed(now) | :resized(_, now) and now == machine)
+}
+
+pub spec fn times_ended(events: [Event], machine: Machine) -> Int {
+  events.count(event => event is :broken(was, _) | :resized(was, _) and was == machine)
+}
+
+pub spec fn times_broken(events: [Event], id: Int) -> Int {
+  events.count(event => event is :broken(machine, _) and machine.id == id)
 }
 
 pub spec fn times_numbered(events: [Event], id: Int) -> Int {
   events.count(event => event is :formed(machine) and machine.id == id)
 }
 
-// Whether a better match that needs one of this machine's blocks has formed.
+pub spec fn is_resized(machine: Machine, events: [Event]) -> Bool {
+  any event in events { event is :resized(was, _) and was == machine }
+}
+
+// Whether an event takes a machine to another size, and leaves it its number.
+pub spec fn is_true_resize(catalog: Catalog, event: Event) -> Bool {
+  event is :resized(was, now)
+    and now.id == was.id
+    and now.placement.is_another_size_of(catalog, was.placement)
+}
+
+// Whether each earlier event is still there, unless a resize of its broken machine has replaced it.
+pub spec fn keeps_or_resizes(earlier: [Event], events: [Event]) -> Bool {
+  every event in earlier {
+    events.has(event) or (event is :broken(machine, _) and is_resized(machine, events))
+  }
+}
+
+// Whether a better match that needs one of this machine's blocks has come to stand.
 pub spec fn is_outdone(catalog: Catalog, machine: Machine, events: [Event]) -> Bool {
   any event in events {
-    event is :formed(winner)
+    event is :formed(winner) | :resized(_, winner)
       and winner.placement.outranks(machine.placement)
       and not machine.placement.shares_no_block(catalog, winner.placement)
   }
@@ -57,11 +84,28 @@ pub spec fn Machines.stands(self, machine: Machine) -> Bool {
 
 // How far a caller who follows these events is from knowing whether a machine stands.
 pub spec fn Machines.untold(self, events: [Event], machine: Machine) -> Int {
-  Int(@stands(machine)) - events.count_of(:formed(machine)) + times_broken(events, machine)
+  Int(@stands(machine)) - times_begun(events, machine) + times_ended(events, machine)
+}
+
+pub spec fn Machines.has_number(self, id: Int) -> Bool {
+  claim result == any machine: Machine { @stands(machine) and machine.id == id }
+
+  any slot: Slot { @shelf.item_in(slot) is some(machine) and machine.id == id }
+}
+
+// How many machines with a number either stand or are reported broken.
+pub spec fn Machines.holders_of(self, events: [Event], id: Int) -> Int {
+  Int(@has_number(id)) + times_broken(events, id)
+}
+
+// Whether the number of each machine that's reported broken is free for it to take back.
+pub spec fn Machines.has_freed(self, events: [Event]) -> Bool {
+  every id: Int { @holders_of(events, id) <= Int(id <= @last_id) }
 }
 
 // Whether the events that follow `earlier` tell of every change since `before`, each of them once,
-// and of no other. Each number that's been given since then is on one machine that formed.
+// and of no other. Each number that's been given since then is on one machine that formed, and a
+// number is only lost by being reported broken.
 pub spec fn Machines.is_told_since(
   self,
   before: Machines,
@@ -72,7 +116,9 @@ pub spec fn Machines.is_told_since(
     and (every machine: Machine { @untold(events, machine) == before.untold(earlier, machine) })
     and every id: Int {
       times_numbered(events, id)
-        == times_numbered(earlier, id) + Int(before.last_id < id <= @last_id)
+          == times_numbered(earlier, id) + Int(before.last_id < id <= @last_id)
+        and @holders_of(events, id)
+          == before.holders_of(earlier, id) + Int(before.last_id < id <= @last_id)
     }
 }
 
@@ -142,6 +188,8 @@ pub fn Machines.try_to_form(
   edit ended: List<Event>,
   edit formed: List<Event>,
 ) -> Bool {
+  proved require @has_freed(ended)
+  claim @has_freed(ended)
   claim if (old self).are_apart(catalog) { @are_apart(catalog) }
   claim @is_told_since(old self, old ended + old formed, ended + formed)
   claim result == every rival: Machine {
@@ -152,15 +200,17 @@ pub fn Machines.try_to_form(
 
   claim every event in ended {
     (old ended).has(event)
-      or (event is :broken(loser, :displaced) and is_outdone(catalog, loser, formed))
+      or is_true_resize(catalog, event)
+      or (event is :broken(loser, :displaced) and is_outdone(catalog, loser, ended + formed))
   }
 
   claim every event in formed { (old formed).has(event) or event is :formed(_) }
-  claim (old ended).is_prefix_of(ended) and (old formed).is_prefix_of(formed)
+  claim keeps_or_resizes(old ended, ended) and (old formed).is_prefix_of(formed)
 
   @list_rivals(catalog, placement)
   if not @nearby.all(slot => placement.outranks(@shelf.item(slot).placement)) { return false }
   @break_nearby(:displaced, edit ended)
+  prove @has_freed(ended)
 
   // No machine that's left has one of the winner's blocks.
   prove every machine: Machine {
@@ -173,6 +223,10 @@ pub fn Machines.try_to_form(
 
   if ruins.find_predecessor(catalog, ended, placement) is some(at) {
     :broken(was, _) = ended[at] else panic("a predecessor is broken")
+
+    // It's reported broken, so no machine has its number.
+    prove times_broken(ended, was.id) >= 1
+    prove @holders_of(ended, was.id) <= Int(was.id <= @last_id)
     ended[at] = :resized(copy was, @stand_up(was.id, placement))
   } else {
     @last_id += 1
@@ -183,6 +237,16 @@ pub fn Machines.try_to_form(
 }
 
 fn Machines.stand_up(edit self, id: Int, placement: Placement) -> Machine {
+  proved require id <= @last_id and not @has_number(id)
+  claim result == Machine { id, placement } and @last_id == old @last_id
+  claim every other: Machine {
+    @stands(other) == ((old self).stands(other) or other == result)
+  }
+
+  claim every other: Int {
+    @has_number(other) == ((old self).has_number(other) or other == id)
+  }
+
   machine = Machine { id, placement }
   _ = @shelf.add(placement.bounds(), machine)
   machine

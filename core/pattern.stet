@@ -80,10 +80,14 @@ pub fn Pattern.symbol_at(self, cell: Vector) -> u8 {
 
 // The symbol that's built at an offset from the low corner.
 pub spec fn Pattern.symbol_built(self, repeats: [Int], x: Int, y: Int, z: Int) -> u8 {
-  if @symbols.size == 1 { return @symbols[0] }
   layer = slice_among(@tracks[1].sections, repeats, y)
   row = slice_among(@tracks[2].sections, repeats, z)
   column = slice_among(@tracks[0].sections, repeats, x)
+  @symbol_drawn(column, layer, row)
+}
+
+pub spec fn Pattern.symbol_drawn(self, column: Int, layer: Int, row: Int) -> u8 {
+  if @symbols.size == 1 { return @symbols[0] }
   @symbols.get((layer * @tracks[2].slice_count + row) * @tracks[0].slice_count + column)
     else blueprint.ignored_symbol
 }

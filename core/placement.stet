@@ -1,8 +1,8 @@
 // A blueprint that's been laid over the world, and the fixed priority among such placements.
 import ./blueprint { Material }
-import ./catalog { BlueprintId, Catalog, Entry }
+import ./catalog { BlueprintId, Catalog }
 import ./grid { Grid }
-import ./pattern { Pattern }
+import ./pattern { slice_among }
 import ./run { PackedRepeats }
 import ./space { AxisIndex, Bounds, Orientation, Point, Vector, by_axis, point_of, vector_of }
 
@@ -281,46 +281,124 @@ internal fn Placement.can_resize_to(self, catalog: Catalog, other: Placement) ->
 // Whether another placement has all of this one's blocks. The time goes by the box's lengths, and
 // not by its volume.
 fn Placement.is_part_of(self, catalog: Catalog, whole: Placement) -> Bool {
-  require @blueprint == whole.blueprint
   claim result == @has_no_block_outside(catalog, whole)
 
-  entry = catalog.entries[@blueprint]
-  own = entry.patterns[@pattern_index]
-  theirs = entry.patterns[whole.pattern_index]
-  [xs, ys, zs] = by_axis(axis => @slice_pairs(catalog, whole, axis))
+  xs = @slice_pairs(catalog, whole, 0)
+  ys = @slice_pairs(catalog, whole, 1)
+  zs = @slice_pairs(catalog, whole, 2)
+  proof slices_decide_blocks(catalog, self)
+  proof slices_decide_blocks(catalog, whole)
+  prove every y in ys {
+    every z in zs {
+      every x in xs {
+        at = [x.at, y.at, z.at]
+        @owns(catalog, at) == @owns_crossing(catalog, x.own, y.own, z.own)
+          and whole.owns(catalog, at) == whole.owns_crossing(catalog, x.other, y.other, z.other)
+      }
+    }
+  }
+
   ys.all(y => zs.all(z => xs.all(x => {
-    not is_block_in(entry, own, x.0, y.0, z.0) or is_block_in(entry, theirs, x.1, y.1, z.1)
+    not @has_block_in(catalog, x.own, y.own, z.own)
+      or whole.has_block_in(catalog, x.other, y.other, z.other)
   })))
 }
 
-inline fn is_block_in(entry: Entry, pattern: Pattern, x: Int?, y: Int?, z: Int?) -> Bool {
-  x is some(column)
-    and y is some(layer)
-    and z is some(row)
-    and entry.is_block[pattern.symbol_at([column, layer, row])]
-}
+// The drawn slices that two placements build at one coordinate.
+data SlicePair { at: Int, own: Int?, other: Int? }
 
-// Lists each pair of slices that the two placements build at one of this one's coordinates, once.
+// Lists the pairs along one axis of this placement's box, without those that repeat earlier ones.
 fn Placement.slice_pairs(
   self,
   catalog: Catalog,
   other: Placement,
   axis: AxisIndex,
-) -> List<(Int?, Int?)> {
-  var pairs = List<(Int?, Int?)>()
+) -> List<SlicePair> {
+  claim @lists_slice_pairs(catalog, other, axis, @bounds().high[axis] + 1, result)
+
+  var pairs = List<SlicePair>()
   for n in @bounds().low[axis]..@bounds().high[axis] + 1 {
-    pairs.push_unique((@slice_at(catalog, axis, n), other.slice_at(catalog, axis, n)))
+    invariant @lists_slice_pairs(catalog, other, axis, n, pairs)
+
+    pair = SlicePair {
+      at: n,
+      own: @slice_at(catalog, axis, n),
+      other: other.slice_at(catalog, axis, n),
+    }
+
+    if not pairs.any(seen => seen.own == pair.own and seen.other == pair.other) { pairs.push(pair) }
   }
 
   pairs
 }
 
+spec fn Placement.lists_slice_pairs(
+  self,
+  catalog: Catalog,
+  other: Placement,
+  axis: AxisIndex,
+  end: Int,
+  pairs: [SlicePair],
+) -> Bool {
+  (every n in @bounds().low[axis]..end {
+    any pair in pairs { @builds(catalog, other, axis, n, pair) }
+  }) and every pair in pairs { @builds(catalog, other, axis, pair.at, pair) }
+}
+
+spec fn Placement.builds(
+  self,
+  catalog: Catalog,
+  other: Placement,
+  axis: AxisIndex,
+  n: Int,
+  pair: SlicePair,
+) -> Bool {
+  pair.own == @slice_for(catalog, axis, n) and pair.other == other.slice_for(catalog, axis, n)
+}
+
 // Returns the drawn slice that's built at a coordinate, if the box reaches that far.
 inline fn Placement.slice_at(self, catalog: Catalog, axis: AxisIndex, n: Int) -> Int? {
+  claim result == @slice_for(catalog, axis, n)
+
   box = @bounds()
   if not box.low[axis] <= n <= box.high[axis] { return none }
   track = catalog.entries[@blueprint].patterns[@pattern_index].tracks[axis]
   track.slice_at(@repeats, n - box.low[axis])
+}
+
+// Whether there's a block where three slices cross.
+inline fn Placement.has_block_in(self, catalog: Catalog, x: Int?, y: Int?, z: Int?) -> Bool {
+  claim result == @owns_crossing(catalog, x, y, z)
+
+  (some(column), some(layer), some(row)) = (x, y, z) else return false
+  entry = catalog.entries[@blueprint]
+  entry.is_block[entry.patterns[@pattern_index].symbol_at([column, layer, row])]
+}
+
+// The same two, for claims.
+spec fn Placement.slice_for(self, catalog: Catalog, axis: AxisIndex, n: Int) -> Int? {
+  if not @bounds().low[axis] <= n <= @bounds().high[axis] { return none }
+  entry = catalog.entries.get(Int(@blueprint)) else return 0
+  pattern = entry.patterns.get(@pattern_index) else return 0
+  slice_among(pattern.tracks[axis].sections, @repeats, n - @bounds().low[axis])
+}
+
+spec fn Placement.owns_crossing(self, catalog: Catalog, x: Int?, y: Int?, z: Int?) -> Bool {
+  (some(column), some(layer), some(row)) = (x, y, z) else return false
+  entry = catalog.entries.get(Int(@blueprint)) else return false
+  pattern = entry.patterns.get(@pattern_index) else return entry.is_block[blueprint.ignored_symbol]
+  entry.is_block[pattern.symbol_drawn(column, layer, row)]
+}
+
+proof fn slices_decide_blocks(catalog: Catalog, built: Placement) {
+  claim every at: Vector {
+    built.owns(catalog, at) == built.owns_crossing(
+      catalog,
+      built.slice_for(catalog, 0, at[0]),
+      built.slice_for(catalog, 1, at[1]),
+      built.slice_for(catalog, 2, at[2]),
+    )
+  }
 }
 
 // A position that a placement asks something of. A machine owns it if `is_block` is true.

@@ -8,7 +8,7 @@ import ./blueprint { Material }
 import ./catalog { Catalog }
 import ./grid { Grid }
 import ./hunt { Hunt }
-import ./machines { Event, Machines, is_outdone }
+import ./machines { Event, Machines, is_outdone, is_true_resize, keeps_or_resizes }
 import ./placement { Placement, Rank }
 import ./ruins { Ruins }
 import ./shelf { Shelf, Slot }
@@ -183,12 +183,14 @@ inline fn Roster.drop_slots(edit self) {
 // been damaged since the last call. This adds the displaced ones, then the resized, which are no
 // longer listed as broken, and then those that formed.
 pub fn Roster.settle(edit self, catalog: Catalog, grid: Grid, edit events: List<Event>) {
+  proved require @machines.has_freed(events)
   claim if (old @machines).are_apart(catalog) { @machines.are_apart(catalog) }
   claim @machines.is_told_since(old @machines, old events, events)
-  claim (old events).is_prefix_of(events)
+  claim keeps_or_resizes(old events, events)
   claim every event in events {
     (old events).has(event)
       or event is :formed(_)
+      or is_true_resize(catalog, event)
       or (event is :broken(loser, :displaced) and is_outdone(catalog, loser, events))
   }
 
@@ -212,12 +214,14 @@ pub fn Roster.settle(edit self, catalog: Catalog, grid: Grid, edit events: List<
 
     // The two lists together tell of every change to them.
     invariant @machines.is_told_since(old @machines, old events, events + formed)
-    invariant (old events).is_prefix_of(events) and every event in formed { event is :formed(_) }
+    invariant @machines.has_freed(events)
+    invariant keeps_or_resizes(old events, events) and every event in formed { event is :formed(_) }
 
-    // Each machine that's been displaced has lost to one that formed.
+    // Each machine that's been displaced has lost to one that formed or was resized.
     invariant every event in events {
       (old events).has(event)
-        or (event is :broken(loser, :displaced) and is_outdone(catalog, loser, formed))
+        or is_true_resize(catalog, event)
+        or (event is :broken(loser, :displaced) and is_outdone(catalog, loser, events + formed))
     }
 
     (rank, first_displaced) = (bid.placement.rank(), events.size)
