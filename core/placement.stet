@@ -4,7 +4,7 @@ import ./catalog { BlueprintId, Catalog }
 import ./grid { Grid }
 import ./pattern { slice_among }
 import ./run { PackedRepeats }
-import ./space { AxisIndex, Bounds, Orientation, Point, Vector, by_axis, point_of, vector_of }
+import ./space { AxisIndex, Bounds, Orientation, Point, Vector, point_of, vector_of }
 
 pub type Placement {
   pub readonly blueprint: BlueprintId,
@@ -314,12 +314,13 @@ fn Placement.slice_pairs(
   other: Placement,
   axis: AxisIndex,
 ) -> List<SlicePair> {
-  claim @lists_slice_pairs(catalog, other, axis, @bounds().high[axis] + 1, result)
+  claim every pair in result { @builds(catalog, other, axis, pair.at, pair) }
+  claim every n in @bounds().low[axis]..@bounds().high[axis] + 1 {
+    any pair in result { @builds(catalog, other, axis, n, pair) }
+  }
 
   var pairs = List<SlicePair>()
   for n in @bounds().low[axis]..@bounds().high[axis] + 1 {
-    invariant @lists_slice_pairs(catalog, other, axis, n, pairs)
-
     pair = SlicePair {
       at: n,
       own: @slice_at(catalog, axis, n),
@@ -330,19 +331,6 @@ fn Placement.slice_pairs(
   }
 
   pairs
-}
-
-spec fn Placement.lists_slice_pairs(
-  self,
-  catalog: Catalog,
-  other: Placement,
-  axis: AxisIndex,
-  end: Int,
-  pairs: [SlicePair],
-) -> Bool {
-  (every n in @bounds().low[axis]..end {
-    any pair in pairs { @builds(catalog, other, axis, n, pair) }
-  }) and every pair in pairs { @builds(catalog, other, axis, pair.at, pair) }
 }
 
 spec fn Placement.builds(

@@ -8,7 +8,10 @@ import ./blueprint { Material }
 import ./catalog { Catalog }
 import ./grid { Grid }
 import ./hunt { Hunt }
-import ./machines { Event, Machines, is_outdone, is_true_resize, keeps_or_resizes }
+import ./machines {
+  Event, Machine, Machines, is_outdone, is_true_resize, keeps_or_resizes, times_begun, times_broken,
+  times_ended, times_numbered,
+}
 import ./placement { Placement, Rank }
 import ./ruins { Ruins }
 import ./shelf { Shelf, Slot }
@@ -244,10 +247,24 @@ pub fn Roster.settle(edit self, catalog: Catalog, grid: Grid, edit events: List<
   }
 
   @ruins.clear()
-
-  // The sort is stable, so the broken keep their order.
-  events.sort_by_int(event => if event is :resized(was, _) { was.id } else { 0 })
+  put_resizes_last(edit events)
   events.append(formed)
+}
+
+// The resizes go oldest first. The sort is stable, so the broken machines keep their order.
+fn put_resizes_last(edit events: List<Event>) {
+  claim every event: Event { events.has(event) == (old events).has(event) }
+  claim every machine: Machine {
+    times_begun(events, machine) == times_begun(old events, machine)
+      and times_ended(events, machine) == times_ended(old events, machine)
+  }
+
+  claim every id: Int {
+    times_numbered(events, id) == times_numbered(old events, id)
+      and times_broken(events, id) == times_broken(old events, id)
+  }
+
+  events.sort_by_int(event => if event is :resized(was, _) { was.id } else { 0 })
 }
 
 // Gives the matches that a broken machine may have kept out a turn.
