@@ -1,5 +1,5 @@
 # multiblock
-A Stet package for voxel games, which notices when the blocks that a player places complete a kiln, a gate or any other blueprint, in any orientation and at any allowed size. Each edit reports the machines that it formed and broke, and you can ask what a near miss lacks. Machines last while their ground is unloaded, and can be saved.
+A Stet package for voxel games, which notices when the blocks that a player places complete a kiln, a gate or any other blueprint, in any orientation and at any allowed size. Each edit reports the machines that it formed, resized and broke, and you can ask what a near miss lacks. Machines last while their ground is unloaded, and can be saved.
 
 Add it with `stet add DIR game/multiblock`, where DIR is this folder.
 
@@ -53,7 +53,7 @@ demo/main.stet is a longer example, with a kiln. Build it with `stet build demo/
 
 | Call | What it does |
 |-|-|
-| `set(at, material)` | Changes a block. It returns the events, with every `:broken` before any `:formed`. NOTES.md says what else is promised of their order. |
+| `set(at, material)` | Changes a block. It returns the events, with the `:broken` first, then the `:resized`, oldest first, and then the `:formed`. NOTES.md says what else is promised of their order. |
 | `set_all(blocks)` | Changes many blocks as one edit, and reports only the outcome. Use it for a blast, or to fill a world that's all loaded. |
 | `get(at)` | Returns a block's material. |
 | `machine_at(at)`, `machines()` | Returns the machine that owns a block, or all of them. |
@@ -61,9 +61,35 @@ demo/main.stet is a longer example, with a kiln. Build it with `stet build demo/
 | `near_miss(blueprint, at, max_changes)` | Of the placements that include `at`, have no unloaded cell and already have one of their blocks, finds the one that takes the fewest changes to complete, and lists them. |
 | `near_misses(at, max_changes)` | Does that for every blueprint, closest first. |
 
-**A block belongs to at most one machine.** Of two matches that need it, the winner has the higher `priority`, or else more blocks, or else the blueprint that was registered first, or else the lower corner by x, y and z. The orientation and the repeats settle what's left. A machine is broken as `:damaged` if it stops matching, and as `:displaced` if a better match takes one of its blocks. So once everything is loaded, the machines depend only on the blocks, apart from their ids.
+**A block belongs to at most one machine.** Of two matches that need it, the winner has the higher `priority`, or else more blocks, or else the blueprint that was registered first, or else the lower corner by x, y and z. The orientation and the repeats settle what's left. A machine is broken as `:damaged` if it stops matching, and as `:displaced` if a better match takes one of its blocks, unless it's resized. So once everything is loaded, the machines depend only on the blocks, apart from their ids.
 
 **Making a near miss's changes completes its blueprint.** It's then a machine, unless a better match takes one of its blocks. Where it needs air, a change may be to dig out another machine's block. A game can ask `machine_at` about each change, to warn the player.
+
+## Resizing
+**A machine keeps its number when it changes size.** It's resized when one edit or load replaces it with a match of the same blueprint, in any orientation, that has all of its blocks and more, or only some of its blocks and no others. That's reported as `:resized(was, now)`, in place of a `:broken` and a `:formed`. This game, from demo/resizing.stet, files each kiln's fuel under its number:
+
+```stet
+fn handle(events: [Event], edit fuel: Map<Int, Int>) {
+  for event in events {
+    match event {
+      :formed(kiln) => fuel[kiln.id] = 10
+      // The fuel stays where it is. Only what depends on the placement has to change.
+      :resized(was, now) => {
+        (before, after) = (was.placement.block_count, now.placement.block_count)
+        Console.print("kiln {now.id} goes from {before} blocks to {after}")
+      }
+      :broken(kiln, _) => {
+        spilled = fuel.swap_remove(kiln.id) else panic("a kiln forms before it breaks")
+        Console.print("kiln {kiln.id} spills {spilled} coal")
+      }
+    }
+  }
+}
+```
+
+- Any other replacement breaks one machine and forms another, as when a chimney is moved, or an oven becomes a kiln. So does breaking a machine in one edit and mending it in a later one.
+- If several machines are joined into one, the oldest is resized and the rest are broken. If one is cut into several, it's resized to the best of them by the priority, and the rest form.
+- A `Machine` holds its placement. If you keep one, replace `was` with `now`, since `is_asleep` only knows a machine as it stands.
 
 ## Streaming and saving
 A `Section` is a cube of 16 blocks each way. `Section(1, 0, -1)` runs from (16, 0, -16) to (31, 15, -1), and `Section.containing(at)` is the one that has a position. This example is demo/streaming.stet, which `stet run demo/streaming.stet` runs.
@@ -122,8 +148,8 @@ fn main() {
 | Call | What it does |
 |-|-|
 | `World.unloaded(catalog)` | Makes a world with nothing loaded. Use it to stream, since a world from `World.new` has to remember each section that's unloaded. |
-| `unload(sections)` | Forgets their blocks, and passes over those that aren't loaded. It reports the machines that fall asleep, oldest first, and forms and breaks nothing. |
-| `load(sections, blocks)` | Loads them as one edit, with air wherever no block is listed. It reports the damaged machines, then the displaced, then the woken, oldest first, and then the formed. If a section is already loaded, or a block is outside them all, it fails with a `BadLoad` and changes nothing. |
+| `unload(sections)` | Forgets their blocks, and passes over those that aren't loaded. It reports the machines that fall asleep, oldest first, and forms, resizes and breaks nothing. |
+| `load(sections, blocks)` | Loads them as one edit, with air wherever no block is listed. It reports the damaged machines, then the displaced, then the woken, oldest first, then the resized, oldest first, and then the formed. If a section is already loaded, or a block is outside them all, it fails with a `BadLoad` and changes nothing. |
 | `is_loaded(at)`, `is_asleep(machine)` | Says whether a position is loaded, or whether a machine stands and has a cell that isn't. |
 | `save()` | Returns the machines as bytes, along with the blueprints. You save the blocks yourself. |
 | `World.resume(catalog, bytes)` | Makes a world with nothing loaded, where each saved machine is asleep with its old number and placement. Numbering goes on where it stopped. |
@@ -132,7 +158,7 @@ fn main() {
 
 **An unloaded position** reads as air, but satisfies no cell, not even required air. Changes to it are ignored. A placement with an unloaded cell doesn't form and isn't a near miss. A drawing's spaces aren't cells.
 
-**A sleeper still stands.** It's listed, keeps its number, owns all its blocks and keeps out worse matches. It's damaged as soon as an edit or a load leaves a wrong material in one of its loaded cells, and a better match displaces it as usual.
+**A sleeper still stands.** It's listed, keeps its number, owns all its blocks and keeps out worse matches. It's damaged as soon as an edit or a load leaves a wrong material in one of its loaded cells, and a better match displaces it as usual. It can be resized too, and is then awake without being reported as woken.
 
 **To resume,** the catalog has to begin with the saved world's blueprints, in order and unchanged, even in their names. It may have more, whose machines form as sections load. Any other catalog fails with a `BadSave` that names the blueprint, and bytes that are cut short or corrupted fail with `:corrupted`.
 
@@ -156,6 +182,7 @@ bench/play.stet plays a busy game with 50 blueprints. It loads two million block
 | Placing a material that's in no blueprint | 0.06 | 0.07 |
 | Placing a block of an unfinished machine | 0.3 | 2 |
 | Placing a machine's last block | 3 | 10 |
+| Resizing a kiln by its chimney | 3 | 6 |
 | Breaking a machine | 1.5 | 12 |
 | Digging through ground that a blueprint can use | 0.5 | 4 |
 | `near_misses` within 2 changes, while building | 0.7 | 3 |
@@ -191,25 +218,27 @@ The proofs say that the package's books are right, whatever its searches find. *
 | Proved | Where the proof stops |
 |-|-|
 | **No block belongs to two machines,** after any edits, loads and unloads, and whatever bytes the world was resumed from. Nor do two that stand have one number. `machine_at` returns the one that has a block, and `machines()` lists just those that stand. This includes the index that finds machines by position. | Which symbols count as blocks, and how a drawing is turned and stretched, are only tested. So is `cells`. |
-| **A machine that has formed and is gone was reported broken exactly once,** by the edit or the load that removed it, and one that stands never was. A world gives no number twice. Unloading forms and breaks nothing. | The order of the events is only tested, and so is that no machine forms and breaks in one edit. So are which machines sleep and wake, that a resumed world has the saved machines and numbers on from where they stopped, and that bad bytes are refused and never crash. |
-| **`set` reports as damaged just the machines that don't allow the changed block,** and none if that isn't loaded. `set_all` only reports a machine as damaged if it doesn't allow one of the listed changes. In `set`, `set_all` and `load`, a machine is only displaced by one that forms in that edit, outranks it and needs one of its blocks. | It's only tested that `set_all` reports every machine that it damages, that an overridden change damages none, and which machines a load damages. |
+| **A machine that has formed and is gone was reported broken exactly once,** by the edit or the load that removed it, and one that stands never was, however often it's been resized. A world gives no number twice. Unloading forms, resizes and breaks nothing. | The order of the events is only tested, and so is that no machine forms and breaks in one edit. So are which machines sleep and wake, that a resumed world has the saved machines and numbers on from where they stopped, and that bad bytes are refused and never crash. |
+| **A resized machine keeps its number and its blueprint, and either only gains blocks or only loses some.** It uses up no number, and no machine's placement changes without a resize being reported. | It's only tested that every replacement that should be a resize is reported as one, and which machine goes on after a join or a cut. That the two sizes differ goes by their `block_count`, which is only tested. |
+| **`set` reports as damaged just the machines that don't allow the changed block,** apart from those that it resizes, and none if the block isn't loaded. `set_all` only reports a machine as damaged if it doesn't allow one of the listed changes. In `set`, `set_all` and `load`, a machine is only displaced by one that forms or is resized in that edit, outranks it and needs one of its blocks. | It's only tested that `set_all` reports every machine that it damages, that an overridden change damages none, and which machines a load damages. |
 | **A near miss lists every block that's wrong for its placement, and no other,** each with just the materials that would be right. Once they have such materials, and the rest are as they were, every block in the placement's box is one that the blueprint allows there. | It's only tested that the placement is of the blueprint that was asked for, at an allowed size and with a box that covers the whole drawing, that it already has one of its blocks and no unloaded cell, and that it has from 1 to `max_changes` changes, none listed twice. So is that `set` stores the material that it's given and leaves other blocks alone, that each change offers at least one material, and that the machine then forms. |
 | **A load is refused exactly when** one of its sections is loaded or one of its blocks is in none of them, and then it changes nothing. | Which section has a block is only tested, and so is what an accepted load stores. |
-| **The priority goes in the order given above,** settles every pair of different placements one way, and has no cycles. A match that gets its turn forms exactly when it outranks every machine that has one of its blocks. | It's only tested that a placement carries its blueprint's `priority` and the right `block_count`, and that orientations are numbered in the order that NOTES.md gives. |
+| **The priority goes in the order given above,** settles every pair of different placements one way, and has no cycles. A match that gets its turn comes to stand, as a new machine or a resized one, exactly when it outranks every machine that has one of its blocks. | It's only tested that a placement carries its blueprint's `priority` and the right `block_count`, and that orientations are numbered in the order that NOTES.md gives. |
 | **The quick searches' comparisons, on packed repeats, agree with that priority.** | This takes the repeats to fit their packing, which is checked at run time for each placement that a search returns, and a machine to have a count for each stretch. That a search packs the right repeats is only tested. |
 
-The first five are claimed in multiblock.stet, and proved.stet adds them up over a game. The lemmas on the priority are in core/placement.stet.
+The first six are claimed in multiblock.stet, and proved.stet adds them up over a game. The lemmas on the priority are in core/placement.stet.
 
 | Tests | What they do |
 |-|-|
-| tests/random_play.tests | Compares small random blueprints and edits with a plain model that tries every size and orientation everywhere. After each edit it checks the events and their order, and it compares the machines and the near misses. It also builds part of a blueprint, and expects a hint that's no worse than finishing it. Other games unload, load and restart among their edits. |
+| tests/random_play.tests | Compares small random blueprints and edits with a plain model that tries every size and orientation everywhere. After each edit it checks the events, their order and which of them are resizes, and it compares the machines and the near misses. It also builds part of a blueprint, and expects a hint that's no worse than finishing it. It only adds blocks to a machine, or only takes some away, and expects the same number. Other games unload, load and restart among their edits. |
 | tests/limits.tests | Holds blueprints just inside and just outside each limit of the quick searches against the same model, and checks which search each gets. |
 | tests/plain_search.tests | Compares the quick searches with the one that takes any blueprint, on large blueprints, on hulls with fittings, on machines that arrive a section at a time and on a short run of the benchmark's game. |
 | tests/building_site.tests, tests/unfinished.tests | Finish a machine in an empty world after batches, loads, unloads and restarts, often with a material that wasn't there before. The first does that for the generated blueprints of tests/random_play.tests and tests/plain_search.tests, and the second has examples. |
 | tests/event_order.tests, tests/extremes.tests, tests/fittings.tests | Have examples of the events' order, the world's edges, a kiln that lacks its door and other cases that random games seldom reach. |
+| tests/resizing.tests | Has examples of resizes, joins, cuts and other replacements, and resumes a save from before there were resizes. |
 | tests/sleeping.tests, tests/saving.tests, core/saving.tests | Have examples of streaming and saving. They cut a save to every length, change each of its bytes to every other value, and forge saves whose checksums are right. |
 | test/streaming.sh | Builds bench/streaming.stet, which holds a load and an unload to 1 ms at the median, and checks their events and the memory on the walk. |
-| test/demo.sh | Runs the example of streaming and saving. |
+| test/demo.sh | Runs the examples of streaming, saving and resizing. |
 | test/hints.sh | Builds bench/hints.stet, which holds hints for three kilns and 240 generated hulls with fittings to 50 µs at the median, 500 µs at the 99th percentile and 5 µs in open air. Open hulls and frames with a chimney get twice the first two, and filled boxes and cages aren't timed. It also compares the kilns' answers with the plain search's. |
-| test/large.stet | Runs the largest cases through the built package, and unloads, saves and loads them. |
+| test/large.stet | Runs the largest cases through the built package, and unloads, saves and loads them. It resizes a kiln of 200 blocks each way, and 100,000 rails in one edit. |
 | test/speed.stet | Holds distant near misses, the spoiling of many matches, batches and sections that go a block at a time to generous times. |
