@@ -213,20 +213,24 @@ Some things cost much more:
 - **A lone block** that's far from all others takes about 5 KB.
 
 ## What's proved, and what's tested
-The proofs say that the package's books are right, whatever its searches find. **The searches themselves are only tested:** that a machine forms with its last block, that what forms matches its blueprint, that every match gets its turn, and that a near miss is found and is the closest. A package that never found anything would pass the proofs. They also only cover calls that return, and indexes and arithmetic that the compiler can't prove safe are checked at run time.
+The proofs cover how machines are recorded and reported, and what a near miss lists. **Finding them is only tested:** that a machine forms with its last block, that what forms or is resized matches its blueprint, and that a near miss is found and is the closest. A package that never formed a machine would pass the proofs.
 
-| Proved | Where the proof stops |
+Two more gaps apply to every rule below:
+- **Reading a blueprint is only tested.** That's how its drawing is turned and stretched, which symbols count as blocks, a placement's `block_count` and `priority`, and `cells`.
+- **It isn't proved that a call returns, or never panics.** Indexes and arithmetic that the compiler can't prove safe are checked at run time.
+
+| Proved | Only tested |
 |-|-|
-| **No block belongs to two machines,** after any edits, loads and unloads, and whatever bytes the world was resumed from. Nor do two that stand have one number. `machine_at` returns the one that has a block, and `machines()` lists just those that stand. This includes the index that finds machines by position. | Which symbols count as blocks, and how a drawing is turned and stretched, are only tested. So is `cells`. |
-| **A machine that has formed and is gone was reported broken exactly once,** by the edit or the load that removed it, and one that stands never was, however often it's been resized. A world gives no number twice. Unloading forms, resizes and breaks nothing. | The order of the events is only tested, and so is that no machine forms and breaks in one edit. So are which machines sleep and wake, that a resumed world has the saved machines and numbers on from where they stopped, and that bad bytes are refused and never crash. |
-| **A resized machine keeps its number and its blueprint, and either only gains blocks or only loses some.** It uses up no number, and no machine's placement changes without a resize being reported. | It's only tested that every replacement that should be a resize is reported as one, and which machine goes on after a join or a cut. That the two sizes differ goes by their `block_count`, which is only tested. |
-| **`set` reports as damaged just the machines that don't allow the changed block,** apart from those that it resizes, and none if the block isn't loaded. `set_all` only reports a machine as damaged if it doesn't allow one of the listed changes. In `set`, `set_all` and `load`, a machine is only displaced by one that forms or is resized in that edit, outranks it and needs one of its blocks. | It's only tested that `set_all` reports every machine that it damages, that an overridden change damages none, and which machines a load damages. |
-| **A near miss lists every block that's wrong for its placement, and no other,** each with just the materials that would be right. Once they have such materials, and the rest are as they were, every block in the placement's box is one that the blueprint allows there. | It's only tested that the placement is of the blueprint that was asked for, at an allowed size and with a box that covers the whole drawing, that it already has one of its blocks and no unloaded cell, and that it has from 1 to `max_changes` changes, none listed twice. So is that `set` stores the material that it's given and leaves other blocks alone, that each change offers at least one material, and that the machine then forms. |
-| **A load is refused exactly when** one of its sections is loaded or one of its blocks is in none of them, and then it changes nothing. | Which section has a block is only tested, and so is what an accepted load stores. |
-| **The priority goes in the order given above,** settles every pair of different placements one way, and has no cycles. A match that gets its turn comes to stand, as a new machine or a resized one, exactly when it outranks every machine that has one of its blocks. | It's only tested that a placement carries its blueprint's `priority` and the right `block_count`, and that orientations are numbered in the order that NOTES.md gives. |
-| **The quick searches' comparisons, on packed repeats, agree with that priority.** | This takes the repeats to fit their packing, which is checked at run time for each placement that a search returns, and a machine to have a count for each stretch. That a search packs the right repeats is only tested. |
+| **No block belongs to two machines, and no two machines have one number.** That holds after any edits, loads and unloads, and whatever bytes the world was resumed from. `machine_at` returns the machine that has a block, and `machines()` lists just those that stand. | That bad bytes are refused, and never crash. |
+| **A machine that's gone was reported broken exactly once,** by the edit or the load that removed it. One that still stands, at any size, was never reported broken. A world gives no number twice. Unloading forms, resizes and breaks nothing. | The order of the events, and that no machine forms and breaks in one edit. Which machines sleep and wake. That a resumed world has the saved machines, and doesn't reuse a number from before the save. |
+| **A resized machine keeps its number and its blueprint, and either only gains blocks or only loses some.** It uses up no number, and no machine's placement changes without a resize being reported. | When a resize happens: that a machine is resized, and not broken, whenever the rule under Resizing says so, and at no other time. Which machine goes on after a join or a cut. |
+| **`set` damages or resizes every machine that doesn't allow the new block, and damages no other.** It damages none if the position isn't loaded. `set_all` only damages a machine that doesn't allow one of the listed changes. | That `set_all` reports every machine that it damages, and that an overridden change damages none. Which machines a load damages. |
+| **A machine is only displaced by a better one that needs one of its blocks,** and that forms or is resized in the same edit or load. | That the better match always does take over. |
+| **A near miss lists every block that's wrong for its placement, and no other,** each with just the materials that would be right. Once those blocks have such materials, and the rest are as they were, the blueprint allows every block in the placement's box. | That the placement is a whole one of the blueprint that was asked for, at an allowed size, with a block already built and no unloaded cell. That it has from 1 to `max_changes` changes, none listed twice and each with a material to choose. That `set` stores the material and leaves other blocks alone, and that the machine then forms. |
+| **A load is refused exactly when** one of its sections is loaded or one of its blocks is in none of them, and then it changes nothing. | Which section has a block, and what an accepted load stores. |
+| **The priority goes in the order given above.** Of any two different placements exactly one wins, and there are no cycles. The quick searches compare two placements in the same way. | That the machines that stand are the ones that the priority picks, and that the quick searches skip no winner and get its repeats right. That orientations are in the order that NOTES.md gives. |
 
-The first six are claimed in multiblock.stet, and proved.stet adds them up over a game. The lemmas on the priority are in core/placement.stet.
+The claims on the priority are in core/placement.stet. The rest are in multiblock.stet, and proved.stet extends them from one call to a whole game.
 
 | Tests | What they do |
 |-|-|
