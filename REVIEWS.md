@@ -41,3 +41,46 @@ The first five spill a machine's contents. Each follows the ticket's definition 
 
 ### What's called proved
 README.md said that a match that wins is proved to come to stand. It isn't: in a scratch copy, I had `Machines.try_to_form` return true and form nothing whenever a match has no rival, and `stet prove` still passed. Nor does any claim on `World` say that a machine is only resized when its blocks call for it. README.md now lists both as only tested.
+
+## 2027-01-08, a second look, where the first didn't go (2d61dc0)
+Three bugs, all of speed, and all in ground that's made of a blueprint's own material. I saw no wrong answer, no panic and no lost save.
+
+### What I tried
+- About 46,000 random games that held the quick searches against the plain one, with nearly a million near misses and limits of up to 100 changes. The hulls were up to 24 blocks each way and had missing ends, chimneys of blocks or air on any side, fittings, optional slices, mirrors and overlapping legends. Nothing differed. I cut off 23 slow games, and one of them ran out of memory when I ran it again (question 3).
+- About 8,700 games of up to four competing solids, frames and rails on dense ground, with edits between loads and restarts. The events always added up to `machines()`, and rules 8 and 9 of NOTES.md held.
+- 660,000 forged saves of eight kinds of machine, with right checksums. I loaded and played the 10,000 that resumed. None panicked, or gave two machines one block or number.
+- A million machines saved and resumed, 1,000 blueprints, keys of 26,000 materials, empty and non-ASCII drawings, and stretches at the ends of an `Int`. All were fine.
+- Times for 25 everyday blueprints in stone ground, from an optimized build on a shared machine.
+
+### Bugs
+B allows material 1 and D allows 2. "The ground" is material 1 from (0,0,0) to (47,31,47).
+
+**1. With a house that has one sliding door and may hold anything, placing a stone takes seconds, and loading a section takes over a minute.**
+- **Input.** Register an `upright` blueprint with the layers `["BBBBB", "BBBBB", "BBBBB"]`, `["BBDBB", "B   B", "BBBBB"]`, `["BBBBB", "B   B", "BBBBB"]` and `["BBBBB", "BBBBB", "BBBBB"]`. It stretches on x at 1 and at 3 (0 to 6 times each), on y at 2 (0 to 12) and on z at 1 (1 to 13), so it's at most 15 blocks each way. In a `World.unloaded`, load sections (0,0,0) to (2,2,2) with the ground. For the reload, build a hollow box of 1 from (20,32,20) to (26,36,26) with a 2 at (23,33,20), which forms a house. Then unload section (1,1,1), and load the same blocks back.
+- **Right answer.** No events, in microseconds for an edit, as SPEC.md promises. README.md counts this among the quick shapes, as a hull with one fitting. Its worst cases are tens of milliseconds for an edit "with many fittings that slide", and 30 ms for a load in ground of a kiln's own material. Nothing matches in the ground, and until the house is built the world has no door at all.
+- **What it did.** It reported no events, but took these times:
+
+| Call | This house | With `...` for its spaces |
+|-|-:|-:|
+| Putting a 1 back at (24,31,24), on the surface, after digging it out | 0.8 s | 1 ms |
+| The same at (24,16,24) | 4 s | under 0.1 ms |
+| Reloading the section under the house | 77 s | 13 ms |
+| `set_all` of a cube of 1, 16 blocks each way, in an empty `World.new` | 4 s | 1 ms |
+
+At up to 9 blocks each way (0 to 3, 0 to 6 and 1 to 7 times), the reload still takes 8 s. At up to 23 (0 to 10, 0 to 20 and 1 to 21), the two edits take 15 s and 45 s.
+
+**2. With a box that has a controller on its corner and may hold anything, a hint on bare ground takes 0.4 s.**
+- **Input.** Register the layers `["DBB", "BBB", "BBB"]`, `["BBB", "B B", "BBB"]` and `["BBB", "BBB", "BBB"]`, with a stretch at 1 on each axis, 1 to 22 times. In a `World.new`, paste the ground, and call `near_misses(Point(24, 31, 24), 1)`.
+- **Right answer.** A near miss of one change, in microseconds. It's a quick shape with the smallest limit. README.md names three kinds that can miss 50 µs, and the worst of those takes 30 ms. This closed box is none of them.
+- **What it did.** It found a near miss of one change in 430 ms, or 220 ms if it's `upright`. With `B.B` in the middle, it takes 0.1 ms within 2 changes.
+
+**3. With a pad that isn't `upright`, one edit in thick ground takes up to 4 s, and filling a world takes half a minute.**
+- **Input.** Register one B, stretched on x and z from 3 to 24 times. In a `World.new`, paste a cube of 1 from (0,0,0) to (47,47,47), dig out (3,3,3) and put it back. Then, with the benchmark's pad of 3 to 9, paste 128x64x128 blocks of its material.
+- **Right answer.** Milliseconds for the edit. README.md exempts solids within 24 blocks from the cost of matching inside themselves, and gives 10 ms for an edit inside a large one.
+- **What it did.** The dig took 1 s and putting it back 4.4 s, with 192 events each. With `upright`, each takes under 0.2 ms and has 4 events. The paste took 26 s to form 12,936 pads.
+
+### For the owner to decide
+1. **A game that doesn't stream can't resume its world as it was.** Paste a rail into a `World.new`, save and resume. A `set_all` of its blocks then reports nothing and stores nothing, and the rail stays asleep, though that call's comment offers it "for loading a saved world". If the game loads just the sections that have blocks, a rail that's later built in an empty one is ignored without any sign. README.md does say that nothing is loaded. Should there be a way to resume with the rest of the world as loaded air?
+2. **Any change to a blueprint makes the whole save unusable.** With just a name changed, `resume` fails, as README.md says. So an update that mends a typo or allows one more material has to start a new world, where every machine gets a new number, even those of the other blueprints. Should there be a way to keep the machines that still fit?
+3. **A quick hull that matches inside itself can fill the memory.** README.md warns of this with 5 to 9 MB a section, and the first review's question 6 has blueprints beyond the quick limits. This is within them: take bug 2's box with a B for its D. Loading one section of its material takes 7 s and 480 MB. In one random game, pasting a single filled hull of 5,433 blocks passed 14 GB, and the process was killed. Should `register` refuse a hull like that?
+4. **One block can spill machines that are far away.** Paste a line from 0 to 599 with the ticket's rail, which makes 100 rails. Adding a block at -1 breaks all 100 and forms 100 others. Digging out 2 breaks 98. That follows the priority. Is it what a player should get?
