@@ -1,0 +1,95 @@
+// Worlds for the scripts that time single calls, and the checks that they share.
+import multiblock { Block, Blueprint, Catalog, Event, Material, Point, Section, World, air }
+
+pub const stone: Material = 1
+
+pub fn catalog_of(blueprint: Blueprint) -> Catalog {
+  var catalog = Catalog.new()
+  _ = catalog.register(blueprint) catch e { panic("{e}") }
+  catalog
+}
+
+// Both corners are in the box.
+pub fn filled(low: Point, high: Point, material: Material = stone) -> List<Block> {
+  var blocks = List<Block>()
+  for y in low.y..=high.y {
+    for z in low.z..=high.z {
+      for x in low.x..=high.x { blocks.push(Block { at: Point(x, y, z), material }) }
+    }
+  }
+
+  blocks
+}
+
+pub fn hollow(low: Point, high: Point) -> List<Block> {
+  filled(low, high).filter(block => {
+    at = block.at
+    not (low.x < at.x < high.x and low.y < at.y < high.y and low.z < at.z < high.z)
+  })
+}
+
+pub fn ground() -> List<Block> { filled(Point(0, 0, 0), Point(47, 31, 47)) }
+
+// Returns a world that has the ground's sections loaded, and those on top of them.
+pub fn streamed_ground(blueprint: Blueprint) -> World {
+  var world = World.unloaded(catalog_of(blueprint))
+  sections =
+    filled(Point(0, 0, 0), Point(2, 2, 2)).map(cube => Section(cube.at.x, cube.at.y, cube.at.z))
+  _ = world.load(sections, ground()) catch e { panic("{e}") }
+  world
+}
+
+pub fn check(what: Str, holds: Bool) {
+  if not holds { panic("it's not so that {what}") }
+}
+
+// Makes a call, and panics unless it takes less than the limit. It gets five tries, each on its own
+// copy of the world, so that a busy machine matters less. Returns how many events it reports.
+pub fn timed(name: Str, edit world: World, limit: Duration, call: fn(edit World) -> Int) -> Int {
+  var best = 24h
+  for _ in 0..5 {
+    var trial = copy world
+    start = FineClock.nanos()
+    _ = call(edit trial)
+    best = min(best, 1us * ((FineClock.nanos() - start) / 1000))
+    if best > limit * 20 + 100ms { break }
+  }
+
+  Console.print("{name}: {best}, of {limit}")
+  if best >= limit { panic("that took too long") }
+  call(edit world)
+}
+
+// The same for an edit that has nothing to report.
+pub fn set_quietly(name: Str, edit world: World, at: Point, material: Material, limit: Duration) {
+  count = timed(
+    "{name}, a {material} at {(at.x, at.y, at.z)}",
+    edit world,
+    limit,
+    (edit trial) => trial.set(at, material).size,
+  )
+  check("the edit reports nothing", count == 0)
+}
+
+pub fn dig_and_refill(name: Str, edit world: World, at: Point, limit: Duration) {
+  for material in [air, stone] { set_quietly(name, edit world, at, material, limit) }
+}
+
+// Unloads a section of solid stone, and loads it back.
+pub fn reload(name: Str, edit world: World, section: Section, limit: Duration) {
+  low = Point(section.x * 16, section.y * 16, section.z * 16)
+  (blocks, machines) = (filled(low, Point(low.x + 15, low.y + 15, low.z + 15)), world.machines())
+  _ = timed("{name}, an unload", edit world, limit, (edit trial) => trial.unload([section]).size)
+  _ = timed("{name}, a load", edit world, limit, (edit trial) => {
+    (trial.load([section], blocks) catch e { panic("{e}") }).size
+  })
+
+  check("the same machines stand", world.machines() == machines)
+}
+
+// Whether all that's reported is that machine 1 forms, with this box and this many blocks.
+pub fn forms_first(events: [Event], low: Point, high: Point, block_count: Int) -> Bool {
+  [:formed(machine)] = events else return false
+  built = machine.placement
+  (machine.id, built.low, built.high, built.block_count) == (1, low, high, block_count)
+}
