@@ -1,0 +1,49 @@
+// Holds generated blueprints, of any quick size, to the times that bench/everyday.stet has for one
+// of each kind. test/everyday.sh runs it.
+import multiblock { Block, Blueprint, Point, Section }
+import random { Rng }
+import ./fitted { Style, blocks_of, random_repeats }
+import ./sites { check, reload, set_quietly, stone, streamed_ground }
+
+// This is in no legend. Digging could make a doorway.
+const rubble = 9
+
+fn moved(blocks: [Block], by: Point) -> List<Block> {
+  blocks.map(block => {
+    Block { ..block, at: Point(block.at.x + by.x, block.at.y + by.y, block.at.z + by.z) }
+  })
+}
+
+// The blueprint has to need something that the ground lacks. Then the ground can't hold up an edit
+// or a load, however many of its walls are there, and even with a finished machine overhead.
+fn check_in_the_ground(name: Str, blueprint: Blueprint, edit rng: Rng) {
+  var world = streamed_ground(blueprint)
+  for scene in ["{name}, in bare ground", "{name}, under a machine"] {
+    for y in [31, 16] {
+      for material in [rubble, stone] {
+        set_quietly(scene, edit world, Point(24, y, 24), material, 1ms)
+      }
+    }
+
+    reload(scene, edit world, Section(1, 1, 1), 30ms)
+    if not world.machines().is_empty() { break }
+    _ = world.load([1, 2].flat_map(x => [1, 2].map(z => Section(x, 3, z))), []) catch e {
+      panic("{e}")
+    }
+
+    built = blocks_of(blueprint, random_repeats(edit rng, blueprint))
+    _ = world.set_all(moved(built, Point(20, 36, 20)))
+    check("it forms", not world.machines().is_empty())
+  }
+}
+
+fn hulls_with_fittings() {
+  for seed in 0..96 {
+    var rng = random.new(seed)
+    style = Style.all[(seed + 5) % Style.all.size]
+    hull = fitted.random_hull(edit rng, style, [20, 8, 14][seed % 3])
+    check_in_the_ground("{style.name} hull {seed}", hull, edit rng)
+  }
+}
+
+fn main() { hulls_with_fittings() }
