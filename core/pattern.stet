@@ -124,6 +124,21 @@ pub fn Pattern.each_cell(self, visit: fn(Vector)) {
   space.each_between([0, 0, 0], @all_slices().high, visit)
 }
 
+pub fn Pattern.symbols_across(self, axis: AxisIndex, slice: Int) -> List<u8> {
+  var box = @all_slices(), symbols = List<u8>()
+  (box.low[axis], box.high[axis]) = (slice, slice)
+  space.each_between(box.low, box.high, cell => symbols.push(@symbol_at(cell)))
+  symbols
+}
+
+// Lists the slices that don't look like the one before, and then the end of the track.
+pub fn Pattern.starts_of_runs(self, axis: AxisIndex) -> List<Int> {
+  slices = List.filled_by(@tracks[axis].slice_count, slice => @symbols_across(axis, slice))
+  List
+    .filled_by(slices.size + 1, n => n)
+    .filter(n => n == 0 or n == slices.size or slices[n] != slices[n - 1])
+}
+
 // Returns the same pattern with other symbols.
 pub fn Pattern.redrawn(self, symbol_for: fn(Vector) -> u8) -> Pattern {
   var symbols = List<u8>()
