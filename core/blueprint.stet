@@ -129,6 +129,15 @@ pub fn drawn_size(blueprint: Blueprint) -> Vector {
 
 pub fn symbol_at(blueprint: Blueprint, at: Vector) -> u8 { blueprint.layers[at[1]][at[2]][at[0]] }
 
+pub fn symbols_in(blueprint: Blueprint) -> Set<u8> {
+  var symbols = Set<u8>()
+  for layer in blueprint.layers {
+    for row in layer { symbols.extend(row.bytes) }
+  }
+
+  symbols
+}
+
 const only_air: [Material; 1] = [air]
 
 // Returns the materials that a symbol allows, or none if the blueprint asks nothing of it.

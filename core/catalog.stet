@@ -1,4 +1,5 @@
 // The registered blueprints, with what's been worked out from each of them ahead of time.
+import ./atlas
 import ./blueprint { Blueprint, Flaw, Material }
 import ./fitout
 import ./gauge { Gauge }
@@ -7,13 +8,14 @@ import ./horizon { Floors }
 import ./hull { Hull }
 import ./inks { Inking, Inks }
 import ./looks { Looks }
+import ./mold { Mold }
 import ./pattern { Pattern }
 import ./placement { Rank }
 import ./route { Route }
 import ./sieve { Sieve }
 import ./small { Small }
 import ./solid { Solid }
-import ./space { Vector }
+import ./space { Bounds, Vector }
 
 pub type BlueprintId = index of Catalog.entries
 
@@ -29,8 +31,7 @@ pub data Hulls { gauges: List<Gauge>, looks: List<Looks>, floors: Floors, tip_fl
 
 pub data Growing { routes: List<Route>, sieve: Sieve }
 
-// A hull with fittings has a search of its own for near misses. Its matches are found by its
-// method.
+// A hull with fittings has a search of its own for near misses.
 pub data Fitted {
   shape: Hulls,
   inks: Inks,
@@ -47,6 +48,8 @@ pub data Entry {
   inking: Inking?,
   method: Method,
   fitted: Fitted?,
+  // If it has a mold for each pattern, its matches are hunted for, and not found by its method.
+  molds: List<Mold>?,
   // By symbol.
   is_block: [Bool; 256],
   key_indexes: [u8; 256],
@@ -71,7 +74,15 @@ pub inline fn Entry.longest(self) -> Int {
 // Whether its method can find anything to keep among chunks that have these presence bits.
 pub fn Entry.may_be_found_in(self, presence: u64) -> Bool { @essentials & ~presence == 0 }
 
+// The same for what meets a box. This is a quick test, by whole chunks.
+pub fn Entry.may_reach(self, grid: Grid, box: Bounds) -> Bool {
+  @longest() > atlas.view_reach
+    or @may_be_found_in(grid.presence_within(box.widened(@longest() - 1)))
+}
+
 pub inline fn Entry.is_solid(self) -> Bool { @method is :solid(_, _) }
+
+pub inline fn Entry.is_grown(self) -> Bool { @method is :growing(_) and @molds is none }
 
 pub inline fn Entry.inks(self) -> Inks? {
   if @method is :solid(_, inks) | :small(_, inks) | :hulls(_, inks) { inks } else { none }
@@ -89,7 +100,8 @@ pub type Catalog {
   internal planes: Planes,
   // The materials of the blueprints that are found by growing.
   grown_from: Materials = Set(),
-  internal solids: List<BlueprintId> = [],
+  // The solids, and the blueprints that have molds.
+  internal hunted: List<BlueprintId> = [],
   // For each material up to the highest that has any, the blueprints that it can be part of.
   internal users: List<List<BlueprintId>> = [],
 }
@@ -114,11 +126,11 @@ fn Catalog.add(edit self, take drawing: Blueprint, may_be_quick: Bool) -> Bluepr
   @entries.push(entry)
 
   id = BlueprintId.at(@entries, @entries.size - 1)
-  if @entries[id].method is :solid(_, _) { @solids.push(id) }
+  if @entries[id].is_solid() or @entries[id].molds is not none { @hunted.push(id) }
   for material in materials_in(@entries[id].drawing) {
     @users.grow_to(Int(material) + 1, [])
     @users[material].push(id)
-    if @entries[id].method is :growing(_) { @grown_from.add(material) }
+    if @entries[id].is_grown() { @grown_from.add(material) }
   }
 
   id
@@ -151,6 +163,13 @@ fn Catalog.entry_for(edit self, take drawing: Blueprint, may_be_quick: Bool) -> 
     none
   }
 
+  var molds: List<Mold>? = none
+  if method is :growing(_)
+      and fitted is some(found)
+      and found.shape.gauges.any(each => each.is_misled_by_ground(drawing)) {
+    molds = patterns.value.map(turned => mold.mold_of(drawing, turned, edit @planes))
+  }
+
   var presence: u64 = 0, largest_sizes = List<Vector>()
   for plane in planes {
     if not plane.allows_air { presence |= plane.presence_bit() }
@@ -169,6 +188,7 @@ fn Catalog.entry_for(edit self, take drawing: Blueprint, may_be_quick: Bool) -> 
     inking,
     method,
     fitted,
+    molds,
     is_block,
     key_indexes,
     planes,
@@ -262,12 +282,8 @@ fn fitted_for(
 
 // The materials that some cell of a drawing allows.
 fn materials_in(drawing: Blueprint) -> Materials {
-  var symbols = Set<u8>(), materials = Set<Material>()
-  for layer in drawing.layers {
-    for row in layer { symbols.extend(row.bytes) }
-  }
-
-  for symbol in symbols {
+  var materials = Set<Material>()
+  for symbol in blueprint.symbols_in(drawing) {
     if blueprint.materials_for(drawing, symbol) is some(allowed) { materials.extend(allowed) }
   }
 

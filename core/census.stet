@@ -9,6 +9,7 @@ import ./hull { part_index, parts_of }
 import ./hull_search
 import ./hunt { Hunt }
 import ./inks { Inks }
+import ./mold { Mold }
 import ./roster { Roster }
 import ./small { Small }
 import ./space { Bounds, Vector, by_axis, each_bit }
@@ -54,27 +55,42 @@ pub fn report_meeting(catalog: Catalog, grid: Grid, box: Bounds, edit roster: Ro
 
 // How far outside a box the anchor of a match that meets it can be, in blocks of whole chunks.
 fn margin_for(entry: Entry) -> Int {
-  match entry.method {
-    :small(_, _) | :hulls(_, _) => (entry.longest() - 1).round_up(8)
-    :solid(_, _) | :growing(_) => 0
-  }
+  if entry.is_solid() or entry.is_grown() { 0 } else { (entry.longest() - 1).round_up(8) }
 }
 
 fn report(catalog: Catalog, grid: Grid, area: Area, id: BlueprintId, edit roster: Roster) {
   if not catalog.entries[id].may_be_found_in(area.presence) { return }
+  if catalog.entries[id].molds is some(molds) {
+    return report_molded(area, id, molds[0], edit roster)
+  }
+
   match catalog.entries[id].method {
-    :solid(shape, _) => for (low, _) in area.chunks_with(shape.plane) {
-      roster.add_hunt(Hunt {
-        blueprint: id,
-        focus: Bounds { low, high: by_axis(axis => low[axis] + 7) },
-      })
-    }
+    :solid(shape, _) => hunt_in(area.chunks_with(shape.plane), id, edit roster)
     :small(shape, _) => report_small(catalog, grid, area, id, shape.value, edit roster)
     :hulls(shape, inks) => for hull_index, gauge in shape.value.gauges {
       report_hulls(catalog, grid, area, id, hull_index, gauge, inks, edit roster)
     }
     :growing(_) => {}
   }
+}
+
+fn hunt_in(chunks: [Stored], id: BlueprintId, edit roster: Roster) {
+  for (low, _) in chunks {
+    focus = Bounds { low, high: by_axis(axis => low[axis] + 7) }
+    roster.add_hunt(Hunt { blueprint: id, focus })
+  }
+}
+
+// In the whole world, it's enough to hunt where the rarest of its blocks are.
+fn report_molded(area: Area, id: BlueprintId, mold: Mold, edit roster: Roster) {
+  if area.goal != space.whole_world {
+    return roster.add_hunt(Hunt { blueprint: id, focus: area.goal })
+  }
+
+  needed = mold.pieces.filter(piece => not piece.plane.allows_air and not piece.least.has(0))
+  rarest =
+    needed.min_by(piece => area.chunks_with(piece.plane).size) else panic("a blueprint has a block")
+  hunt_in(area.chunks_with(rarest.plane), id, edit roster)
 }
 
 // What a cell asks of the block at an offset from an anchor.

@@ -1,6 +1,6 @@
 // Finds the matches that an edit makes, each blueprint's by its own method.
 import ./blueprint { Material }
-import ./catalog { BlueprintId, Catalog, Growing }
+import ./catalog { BlueprintId, Catalog, Entry, Growing }
 import ./grid { Around, Grid }
 import ./hull
 import ./hull_search { Probe }
@@ -12,6 +12,7 @@ import ./shell { Shell }
 import ./shortlist { Shortlist }
 import ./sieve { Anchor }
 import ./small { Small }
+import ./sounding
 import ./space { Bounds, Vector, each_bit }
 import ./survey { Survey }
 
@@ -61,7 +62,7 @@ pub fn report_grown_matches(
 ) {
   var around: Around? = none
   for id in catalog.users[change.material] {
-    if catalog.entries[id].method is :growing(growing) {
+    if catalog.entries[id].is_grown() and catalog.entries[id].method is :growing(growing) {
       report_by_growing(catalog, grid, edit search, edit around, edit roster, id, growing, change)
     }
   }
@@ -77,6 +78,14 @@ simd fn report(
   id: BlueprintId,
   change: Edit,
 ) {
+  if catalog.entries[id].molds is not none {
+    if sounding.may_match(catalog.entries[id], grid, change.at) {
+      roster.add_hunt(Hunt { blueprint: id, focus: Bounds { low: change.at, high: change.at } })
+    }
+
+    return
+  }
+
   match catalog.entries[id].method {
     :solid(shape, _) => {
       patterns = shape.likely_matches(survey)
@@ -151,7 +160,13 @@ fn report_by_growing(
   // The first blueprint that needs these looks them up for the rest.
   materials = around else grid.around(change.at)
   around = materials
+  var is_worth_it: Bool? = none
   growing.sieve.each_new_fit(materials, change.previous, anchor => {
+    if is_worth_it is none {
+      is_worth_it = is_worth_growing(catalog.entries[id], grid, change.at)
+    }
+
+    if is_worth_it == false { return }
     each_placement(
       catalog,
       grid,
@@ -167,6 +182,13 @@ fn report_by_growing(
       },
     )
   })
+}
+
+// Growing goes a long way before it finds that a door is missing, or that air has no walls around
+// it.
+fn is_worth_growing(entry: Entry, grid: Grid, at: Vector) -> Bool {
+  entry.fitted is none
+    or (sounding.may_match(entry, grid, at) and entry.may_reach(grid, Bounds { low: at, high: at }))
 }
 
 // Visits each placement that has an anchor's cell at `at` and at most `budget` misfits, and says

@@ -3,6 +3,7 @@
 // A search starts from a seed, which is the cell of the hull's middle that's nearest to the block
 // in question. So a seed is named by the part that the block is in, and there are 27 of them.
 import ./bare
+import ./blueprint { Blueprint, Material }
 import ./grid { column_axis, row_axis }
 import ./hull { Hull, Part, part_index }
 import ./inks { Inking, max_inks }
@@ -30,6 +31,15 @@ data Nest { by_ink: [Cube; max_inks] = [[0; 8]; max_inks], any_block: Cube = [0;
 // sure to be asked of the spur's blocks and of the wall under it.
 pub data Tip { side: Side, depth: Int, ink: Int, column: Cube, wall: Cube }
 
+// Returns the block that the spur stands on, if the tip is at a position, and the parts that it's
+// in.
+pub inline fn Tip.foot(self, at: Vector) -> (Vector, Vector) {
+  var wall = at, parts = [1; 3]
+  wall[@side / 2] -= @depth * outward(@side)
+  parts[@side / 2] = (@side & 1) * 2
+  (wall, parts)
+}
+
 pub data Gauge {
   hull: Hull,
   // By part index.
@@ -52,6 +62,7 @@ pub data Gauge {
   slack: Int,
   // The parts that a placement may ask something of.
   asked: Seeds,
+  has_fitting_inside: Bool,
   // An axis on which the hull is only one block thick.
   flat_axis: AxisIndex? = none,
   // By axis, by the seed's parts on the columns' axis and then on the rows'.
@@ -83,6 +94,39 @@ pub fn Gauge.is_enclosed(self) -> Bool {
   })
 }
 
+// Whether ground can have a great many of these hulls, of which few or none are matches. That takes
+// a size that the blocks don't settle, and a material that the beams can't tell is missing.
+pub fn Gauge.is_misled_by_ground(self, drawing: Blueprint) -> Bool {
+  var all = Set<List<Material>>(), in_beams = Set<List<Material>>()
+  for symbol in blueprint.symbols_in(drawing) {
+    if blueprint.materials_for(drawing, symbol) is some(any_of) { all.add(any_of.sorted()) }
+  }
+
+  for index in 0..27 {
+    parts = hull.parts_of(index)
+    if parts.count(part => part == 1) >= 2 and @materials_in(drawing, parts) is some(any_of) {
+      in_beams.add(any_of.sorted())
+    }
+  }
+
+  all.size > max(in_beams.size, 1) and not @is_snug(drawing)
+}
+
+// Whether each face has to be just where the middle's materials end.
+fn Gauge.is_snug(self, drawing: Blueprint) -> Bool {
+  inside = @materials_in(drawing, [1; 3]) else return false
+  [0, 1, 2].all(
+    axis => @is_flat(axis) or [0, 2].all(end => {
+      @materials_in(drawing, by_axis(n => if n == axis { end } else { 1 })) is some(face)
+        and not face.any(material => inside.has(material))
+    })
+  )
+}
+
+fn Gauge.materials_in(self, drawing: Blueprint, parts: Vector) -> List<Material>? {
+  copy try blueprint.materials_for(drawing, @hull.symbols[part_index(parts)])
+}
+
 pub inline fn Gauge.may_ask_of(self, parts: Vector) -> Bool {
   (@asked >> part_index(parts)) & 1 == 1
 }
@@ -99,15 +143,17 @@ pub fn gauge_for(take shape: Hull, inking: Inking) -> Gauge {
     }
   }
 
-  var swaps = 0, slack = 0, most_added = -bare.max_fittings, asked: Seeds = 0
-  for index, ink in inks { asked |= u32(ink != no_ink) << index }
+  var swaps = 0, slack = 0, most_added = -bare.max_fittings, fitted: Seeds = 0
   for layout in shape.layouts {
     most_added = max(most_added, layout.fitout?.value.extra_blocks else 0)
     fittings = (layout.fitout else continue).value.fittings
     swaps = max(swaps, fittings.count(fitting => fitting.is_swap()))
     slack = max(slack, fittings.count(fitting => not fitting.is_swap()))
-    for fitting in fittings { asked |= u32(1) << part_index(fitting.parts) }
+    for fitting in fittings { fitted |= u32(1) << part_index(fitting.parts) }
   }
+
+  var asked = fitted
+  for index, ink in inks { asked |= u32(ink != no_ink) << index }
 
   var gauge = Gauge {
     hull: shape,
@@ -120,6 +166,7 @@ pub fn gauge_for(take shape: Hull, inking: Inking) -> Gauge {
     swaps,
     slack,
     asked,
+    has_fitting_inside: (fitted >> part_index([1; 3])) & 1 == 1,
     stencils: [],
     tips: [],
   }

@@ -78,6 +78,14 @@ pub fn Probe.each_hull(self, goal: Bounds, budget: Int, visit: fn(Bounds, Int) -
   limit
 }
 
+// Returns how many hulls the beams leave, which is far quicker than trying them.
+pub fn Probe.count_candidates(self, budget: Int) -> Int {
+  var stops = [no_stops; 6], count = 1
+  if @find_stops(space.whole_world, budget, edit stops) is none { return 0 }
+  for side in stops { count *= side.open.count_ones() }
+  count
+}
+
 // Counts the misfits of the hull that has this middle, wherever the seed is.
 pub simd fn Probe.misfits_of(self, middle: Bounds) -> Int {
   var count: u64 = 0

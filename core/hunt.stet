@@ -1,15 +1,23 @@
-// Looks for the best match of a solid blueprint that could form in a part of the world.
-import ./catalog { BlueprintId, Catalog }
+// Looks for the best match that could form in a part of the world, of a solid or of a blueprint
+// that has molds.
+import ./catalog { BlueprintId, Catalog, Entry }
+import ./closest { Closest, Scene }
 import ./grid { Grid }
 import ./machines { Machines }
+import ./narrowing
 import ./placement { Fit, Placement, Rank }
 import ./run { Runs }
 import ./solid { Solid, Window, max_focus }
 import ./space { Bounds, by_axis }
 
-// The matches of a solid blueprint that meet a focus of up to `max_focus` blocks each way. There's
-// a bit in `patterns` for each that may have any.
+// The matches of a blueprint that meet a focus, which for a solid is up to `max_focus` blocks each
+// way. A solid has a bit in `patterns` for each that may have any.
 pub data Hunt { blueprint: BlueprintId, focus: Bounds, patterns: u64 = u64.max_value() }
+
+// Whether a box has a block that a blueprint could use.
+pub fn has_use_for(entry: Entry, grid: Grid, box: Bounds) -> Bool {
+  entry.planes.any(plane => not plane.allows_air and grid.count_marks(box, plane) > 0)
+}
 
 // Covers a box with hunts.
 pub fn each_hunt(blueprint: BlueprintId, box: Bounds, visit: fn(Hunt)) {
@@ -33,7 +41,19 @@ pub fn Hunt.best_match(
   edit window: Window,
   ceiling: Rank?,
 ) -> Fit? {
-  :solid(shape, _) = catalog.entries[@blueprint].method else panic("only solids are hunted")
+  if catalog.entries[@blueprint].molds is some(molds) {
+    var found = Closest.of_matches()
+    narrowing.offer_meeting(
+      Scene { catalog, grid, machines },
+      @blueprint,
+      molds,
+      @focus,
+      edit found,
+    )
+    return found.best
+  }
+
+  :solid(shape, _) = catalog.entries[@blueprint].method else panic("the others aren't hunted")
   var best: Fit? = none
   for pattern_index, runs in shape.patterns {
     if (@patterns >> pattern_index) & 1 == 0 or not @has_room(grid, shape, runs) { continue }

@@ -106,9 +106,7 @@ inline fn Query.run(self, shape: Hulls, edit closest: Closest) {
   })
 
   @gauge.each_likely_tip(@survey, @budget(closest), (tip, in_spur) => {
-    var wall = @survey.at, parts = [1; 3]
-    wall[tip.side / 2] -= tip.depth * outward(tip.side)
-    parts[tip.side / 2] = (tip.side & 1) * 2
+    (wall, parts) = tip.foot(@survey.at)
 
     // A block beside a finished machine would often be a spur of it, but that's no near miss.
     is_owned = @gauge.has_block_in(parts)

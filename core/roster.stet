@@ -2,8 +2,8 @@
 //
 // A match whose cells are loaded is a machine unless a machine that outranks it has one of its
 // blocks. The matches that lose are kept too, so that nothing has to be searched for when their
-// blocks come free. A solid blueprint has too many for that, so it's hunted for wherever its blocks
-// change or come free.
+// blocks come free. A solid has too many for that, and so may a blueprint that has molds. Those are
+// hunted for wherever their blocks change or come free.
 import ./blueprint { Material }
 import ./catalog { Catalog }
 import ./grid { Grid }
@@ -105,7 +105,7 @@ pub fn Roster.is_empty(self) -> Bool { @kept.is_empty() and @machines.is_empty()
 // Keeps the matches that are new, but gives them no turn.
 pub fn Roster.skip_new_matches(edit self) { @added.clear() }
 
-// Has the next `settle` look for a solid's new matches.
+// Has the next `settle` look for a hunted blueprint's new matches.
 pub fn Roster.add_hunt(edit self, hunt: Hunt) { @hunts.push(hunt) }
 
 // Drops the machines and the matches that a block's new material spoils, and reports the machines.
@@ -232,7 +232,9 @@ pub fn Roster.settle(edit self, catalog: Catalog, grid: Grid, edit events: List<
     wins = @machines.try_to_form(catalog, bid.placement, edit @ruins, edit events, edit formed)
     match bid.source {
       :hunt(hunt) if not wins => @go_on(catalog, grid, hunt, none)
-      :hunt(hunt) => if not box.contains(hunt.focus) { @go_on(catalog, grid, hunt, rank) }
+      :hunt(hunt) => if not (is_solid and box.contains(hunt.focus)) {
+        @go_on(catalog, grid, hunt, rank)
+      }
       :shell(slot) => if not wins { @bid_with(catalog, grid, slot) }
       :single(slot) => @is_bidding[slot] = false
     }
@@ -275,9 +277,8 @@ fn Roster.reopen(edit self, catalog: Catalog, grid: Grid, broken: Placement) {
   })
 
   while @slots.pop() is some(slot) { @bid_with(catalog, grid, slot) }
-  for id in catalog.solids {
-    :solid(shape, _) = catalog.entries[id].method else panic("these are the solids")
-    if grid.count_marks(broken.bounds(), shape.plane) == 0 { continue }
+  for id in catalog.hunted {
+    if not hunt.has_use_for(catalog.entries[id], grid, broken.bounds()) { continue }
     hunt.each_hunt(id, broken.bounds(), part => @go_on(catalog, grid, part, broken.rank()))
   }
 }

@@ -108,16 +108,9 @@ fn swap_blocks(
   })
 
   roster.drop_spoiled_matches_in(catalog, grid, box)
-  if catalog.entries.any(entry => may_grow_into(grid, entry, box)) {
+  if catalog.entries.any(entry => entry.is_grown() and entry.may_reach(grid, box)) {
     grow(catalog, edit grid, edit roster, edits_since(grid, before))
   }
-}
-
-// A quick test of whether growing may find a match that meets a box.
-fn may_grow_into(grid: Grid, entry: Entry, box: Bounds) -> Bool {
-  entry.method is :growing(_)
-    and (entry.longest() > atlas.view_reach
-      or entry.may_be_found_in(grid.presence_within(box.widened(entry.longest() - 1))))
 }
 
 // Lists the blocks that have changed since their chunks had these cells.
