@@ -1,4 +1,4 @@
-// Hulls with fittings, for the tests of their answers and of their speed.
+// Hulls, most of them with fittings, for the tests of their answers and of their speed.
 import multiblock { Axis, Block, Blueprint, Key, Point, Stretch, air }
 import random { Rng }
 
@@ -80,6 +80,14 @@ pub table Style | inside: u8 | floor: u8 | walls: u8 | edges: u8 {
   cage          | ' '        | ' '       | ' '       | 'B'
 }
 
+fn Style.symbol_at(self, at: [Int; 3], size: [Int; 3]) -> u8 {
+  match faces_at(at, size) {
+    0 => @inside
+    1 => if at[1] == 0 { @floor } else { @walls }
+    else => @edges
+  }
+}
+
 // A box or a frame with one to four fittings anywhere on it, which most often can slide. It may
 // have a chimney. Its middle is at most `longest` blocks each way.
 pub fn random_hull(edit rng: Rng, style: Style, longest: Int) -> Blueprint {
@@ -110,11 +118,7 @@ pub fn random_hull(edit rng: Rng, style: Style, longest: Int) -> Blueprint {
     symbols = List.filled_by(width, x => {
       if odd.get([x, y, z]) is some(symbol) { return symbol }
       if y == height { return ' ' }
-      match faces_at([x, y, z], [width, height, depth]) {
-        0 => style.inside
-        1 => if y == 0 { style.floor } else { style.walls }
-        else => style.edges
-      }
+      style.symbol_at([x, y, z], [width, height, depth])
     })
 
     symbols.into_text() else panic("the symbols are ASCII")
@@ -158,4 +162,43 @@ fn built_slices(blueprint: Blueprint, repeats: [Int], axis: Axis, drawn: Int) ->
       blueprint.stretches.find_where(stretch => stretch.axis == axis and stretch.at == slice)
     List.filled(if stretch is some(index) { repeats[index] } else { 1 }, slice)
   })
+}
+
+// A box or a frame with no fittings, which has `rare` for its chimney, or else for one of its
+// corners, edges or faces. Its middle is at most `longest` blocks each way.
+pub fn random_plain_hull(edit rng: Rng, style: Style, longest: Int, rare: u8) -> Blueprint {
+  (has_chimney, is_flat) = (rare == '.' or rng.below(2) == 0, rng.below(4) == 0)
+  var stretches: List<Stretch> = [
+    Stretch { axis: :y, at: 1, most: u16(rng.between(longest / 2, longest - 2)) },
+  ]
+  for axis in [Axis.x, :z].first_items(if is_flat { 1 } else { 2 }) {
+    for at in [1, 3] {
+      stretches.push(Stretch {
+        axis,
+        at,
+        least: 0,
+        most: u16(rng.between(longest / 4, (longest - 1) / 2)),
+      })
+    }
+  }
+
+  if has_chimney { stretches.push(Stretch { axis: :y, at: 3, most: 2 }) }
+  rng.shuffle(edit stretches)
+
+  (depth, odd_part) = (if is_flat { 1 } else { 5 }, [2 * rng.below(2), rng.below(3), rng.below(3)])
+  layers = List.filled_by(3 + Int(has_chimney), y => List.filled_by(depth, z => {
+    symbols = List.filled_by(5, x => {
+      if y == 3 {
+        return if x == 2 and z == depth / 2 { rare } else { ' ' }
+      }
+
+      part = [(x + 2) / 3, y, if is_flat { odd_part[2] } else { (z + 2) / 3 }]
+      if part == odd_part and not has_chimney { return rare }
+      style.symbol_at([x, y, z], [5, 3, depth])
+    })
+
+    symbols.into_text() else panic("the symbols are ASCII")
+  }))
+
+  Blueprint { name: style.name, layers, legend, stretches, upright: rng.below(4) == 0 }
 }

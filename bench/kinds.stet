@@ -1,9 +1,11 @@
 // Holds generated blueprints, of any quick size, to the times that bench/everyday.stet has for one
 // of each kind. test/everyday.sh runs it.
-import multiblock { Block, Blueprint, Point, Section }
+import multiblock { Block, Blueprint, Point, Section, World }
 import random { Rng }
 import ./fitted { Style, blocks_of, random_repeats }
-import ./sites { check, reload, set_quietly, stone, streamed_ground }
+import ./sites {
+  catalog_of, check, filled, reload, sections_up_to, set_quietly, stone, streamed_ground,
+}
 
 // This is in no legend. Digging could make a doorway.
 const rubble = 9
@@ -27,10 +29,7 @@ fn check_in_the_ground(name: Str, blueprint: Blueprint, edit rng: Rng) {
 
     reload(scene, edit world, Section(1, 1, 1), 30ms)
     if not world.machines().is_empty() { break }
-    _ = world.load([1, 2].flat_map(x => [1, 2].map(z => Section(x, 3, z))), []) catch e {
-      panic("{e}")
-    }
-
+    _ = world.load([1, 2].flat_map(x => [1, 2].map(z => Section(x, 3, z))), [])
     built = blocks_of(blueprint, random_repeats(edit rng, blueprint))
     _ = world.set_all(moved(built, Point(20, 36, 20)))
     check("it forms", not world.machines().is_empty())
@@ -46,4 +45,33 @@ fn hulls_with_fittings() {
   }
 }
 
-fn main() { hulls_with_fittings() }
+fn plain_hulls() {
+  for seed in 0..96 {
+    var rng = random.new(seed)
+    style = Style.all[(seed + 5) % Style.all.size]
+    hull = fitted.random_plain_hull(edit rng, style, [22, 8, 14][seed % 3], 'F')
+    check_in_the_ground("{style.name} hull {seed}, with no fitting", hull, edit rng)
+  }
+}
+
+// Air is a material too, and deep down there's none.
+fn hulls_with_flues() {
+  for seed in 0..12 {
+    var rng = random.new(seed)
+    style = [Style.furnished, :solid, :cage][seed % 3]
+    var world = World.unloaded(catalog_of(fitted.random_plain_hull(edit rng, style, 22, '.')))
+    _ = world.load(sections_up_to(2), filled(Point(0, 0, 0), Point(47, 47, 47)))
+    name = "{style.name} hull {seed}, with a flue"
+    for material in [rubble, stone] {
+      set_quietly(name, edit world, Point(24, 24, 24), material, 1ms)
+    }
+
+    reload(name, edit world, Section(1, 1, 1), 30ms)
+  }
+}
+
+fn main() {
+  plain_hulls()
+  hulls_with_flues()
+  hulls_with_fittings()
+}

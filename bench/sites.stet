@@ -30,12 +30,16 @@ pub fn hollow(low: Point, high: Point) -> List<Block> {
 
 pub fn ground() -> List<Block> { filled(Point(0, 0, 0), Point(47, 31, 47)) }
 
+// Lists a cube of sections, from (0, 0, 0).
+pub fn sections_up_to(last: Int) -> List<Section> {
+  filled(Point(0, 0, 0), Point(last, last, last))
+    .map(cube => Section(cube.at.x, cube.at.y, cube.at.z))
+}
+
 // Returns a world that has the ground's sections loaded, and those on top of them.
 pub fn streamed_ground(blueprint: Blueprint) -> World {
   var world = World.unloaded(catalog_of(blueprint))
-  sections =
-    filled(Point(0, 0, 0), Point(2, 2, 2)).map(cube => Section(cube.at.x, cube.at.y, cube.at.z))
-  _ = world.load(sections, ground()) catch e { panic("{e}") }
+  _ = world.load(sections_up_to(2), ground()) catch e { panic("{e}") }
   world
 }
 
