@@ -164,9 +164,7 @@ fn Catalog.entry_for(edit self, take drawing: Blueprint, may_be_quick: Bool) -> 
   }
 
   var molds: List<Mold>? = none
-  if method is :growing(_)
-      and fitted is some(found)
-      and found.shape.gauges.any(each => each.is_misled_by_ground(drawing)) {
+  if needs_molds(drawing, method, fitted) {
     molds = patterns.value.map(turned => mold.mold_of(drawing, turned, edit @planes))
   }
 
@@ -197,6 +195,14 @@ fn Catalog.entry_for(edit self, take drawing: Blueprint, may_be_quick: Bool) -> 
     largest_sizes,
     most_blocks,
   }
+}
+
+fn needs_molds(drawing: Blueprint, method: Method, fitted: Fitted?) -> Bool {
+  if method is :hulls(shape, _) {
+    return shape.value.gauges.any(each => each.is_misled_by_ground(drawing))
+  }
+
+  fitted is some(found) and found.shape.gauges.any(each => each.is_misled_by_ground(drawing))
 }
 
 // The symbols that are in all that a method finds. For a hull that's a shell, which has to be kept

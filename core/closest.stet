@@ -1,4 +1,4 @@
-// Keeps the closest near miss that a quick search has offered so far, or the best match.
+// Keeps the closest near miss that a quick search has offered so far.
 import ./catalog { Catalog }
 import ./grid { Grid }
 import ./machines { Machines }
@@ -11,30 +11,18 @@ pub data Scene { catalog: read Catalog, grid: read Grid, machines: read Machines
 // Nothing with more misfits than `limit` is of interest. Once there's a best, it has that many.
 // A search may also pass over what doesn't meet `footholds`, since that has no block.
 pub type Closest {
-  // The misfits that a placement has to have: 1 for a near miss, and 0 for a match.
-  pub readonly fewest: Int,
   pub readonly limit: Int,
   pub readonly footholds: Bounds,
   pub readonly best: Fit? = none,
 }
 
 pub fn Closest.new(budget: Int, footholds: Bounds) -> Closest {
-  Closest { fewest: 1, limit: budget, footholds }
-}
-
-pub fn Closest.of_matches() -> Closest {
-  Closest { fewest: 0, limit: 0, footholds: space.whole_world }
-}
-
-// Whether a placement has to do without a machine's blocks.
-pub inline fn Closest.must_yield(self, fit: Fit, machine: Placement) -> Bool {
-  (@fewest > 0 and machine.blueprint == fit.rank.blueprint) or not fit.outranks(machine)
+  Closest { limit: budget, footholds }
 }
 
 // A quick test of whether a placement is worth offering.
 pub inline fn Closest.may_want(self, misfits: Int, block_count: Int) -> Bool {
-  @fewest <= misfits <= @limit
-    and (misfits < @limit or block_count >= (@best?.rank.block_count else 0))
+  0 < misfits <= @limit and (misfits < @limit or block_count >= (@best?.rank.block_count else 0))
 }
 
 // Whether a fit with this many misfits is within the limit, and closer than the best so far.
@@ -43,8 +31,8 @@ pub inline fn Closest.would_take(self, fit: Fit, misfits: Int) -> Bool {
 }
 
 pub fn Closest.offer(edit self, scene: Scene, fit: Fit, misfits: Int) {
-  if misfits < @fewest or not @would_take(fit, misfits) { return }
-  if @may_have(scene, fit) and is_begun(scene, fit, misfits) { (@best, @limit) = (fit, misfits) }
+  if misfits == 0 or not @would_take(fit, misfits) { return }
+  if is_available(scene, fit) and is_begun(scene, fit, misfits) { (@best, @limit) = (fit, misfits) }
 }
 
 // A placement that has more blocks than misfits can't lack them all.
@@ -52,10 +40,12 @@ fn is_begun(scene: Scene, fit: Fit, misfits: Int) -> Bool {
   misfits < fit.rank.block_count or fit.placement(scene.catalog).is_begun(scene.catalog, scene.grid)
 }
 
-fn Closest.may_have(self, scene: Scene, fit: Fit) -> Bool {
+fn is_available(scene: Scene, fit: Fit) -> Bool {
   space.whole_world.contains(fit.bounds)
     and fit.is_loaded(scene.catalog, scene.grid)
-    and not scene.machines.has_rival_of(scene.catalog, fit, machine => @must_yield(fit, machine))
+    and not scene.machines.has_rival_of(scene.catalog, fit, machine => {
+      machine.blueprint == fit.rank.blueprint or not fit.outranks(machine)
+    })
 }
 
 // Whether a machine has one of these blocks, and either would keep it or is of the same kind.

@@ -94,22 +94,16 @@ pub fn Gauge.is_enclosed(self) -> Bool {
   })
 }
 
-// Whether ground can have a great many of these hulls, of which few or none are matches. That takes
-// a size that the blocks don't settle, and a material that the beams can't tell is missing.
+// Whether ground of one material can look like a great many of these hulls, when another material
+// is what they lack. It can't if they need air inside, and one material for all the rest.
 pub fn Gauge.is_misled_by_ground(self, drawing: Blueprint) -> Bool {
-  var all = Set<List<Material>>(), in_beams = Set<List<Material>>()
+  var sets = Set<List<Material>>()
   for symbol in blueprint.symbols_in(drawing) {
-    if blueprint.materials_for(drawing, symbol) is some(any_of) { all.add(any_of.sorted()) }
+    if blueprint.materials_for(drawing, symbol) is some(any_of) { sets.add(any_of.sorted()) }
   }
 
-  for index in 0..27 {
-    parts = hull.parts_of(index)
-    if parts.count(part => part == 1) >= 2 and @materials_in(drawing, parts) is some(any_of) {
-      in_beams.add(any_of.sorted())
-    }
-  }
-
-  all.size > max(in_beams.size, 1) and not @is_snug(drawing)
+  is_hollow = @inks[part_index([1; 3])] == 0
+  sets.size > 1 + Int(is_hollow) and not @is_snug(drawing)
 }
 
 // Whether each face has to be just where the middle's materials end.

@@ -216,53 +216,6 @@ pub simd fn Grid.count_marks(self, box: Bounds, plane: Plane) -> Int {
   count
 }
 
-// How many of a box's blocks a plane's set allows, and the smallest box that has those.
-pub data Fits { count: Int, bounds: Bounds }
-
-// The box has to be in the view.
-pub simd fn Grid.fits_in(self, view: View, box: Bounds, plane: Plane) -> Fits {
-  // `found` has a bit for each coordinate that has one, by axis and modulo 64.
-  var count = 0, found = [u64(0); 3]
-  atlas.each_chunk(box, position => {
-    chunk = @chunk_in(view, address_of(position))
-    if not plane.allows_air and not @has_marks(chunk, plane) { return }
-    (face, tiles) = (tile_of(box, position, 2), @marks(chunk, plane, 2))
-    var outline: u64 = 0, slices: u64 = 0
-    for z in max(box.low[2], position[2] * 8)..=min(box.high[2], position[2] * 8 + 7) {
-      fits = face & ~(tiles[z & 7] ^ plane.inversion())
-      count += fits.count_ones()
-      outline |= fits
-      slices |= u64(fits != 0) << (z & 7)
-    }
-
-    for axis, bits in [columns_in(outline), rows_in(outline), slices] {
-      found[axis] |= bits <<% ((position[axis] & 7) * 8)
-    }
-  })
-
-  offsets = by_axis(axis => found[axis].rotate_right(box.low[axis] & 63))
-  Fits {
-    count,
-    bounds: Bounds {
-      low: by_axis(axis => box.low[axis] + offsets[axis].trailing_zeros()),
-      high: by_axis(axis => box.low[axis] + offsets[axis].bit_width() - 1),
-    },
-  }
-}
-
-// Returns a bit for each of a tile's columns that has one set.
-inline fn columns_in(tile: u64) -> u64 {
-  halves = tile | (tile >> 32)
-  quarters = halves | (halves >> 16)
-  (quarters | (quarters >> 8)) & 0xff
-}
-
-// The same for its rows.
-inline fn rows_in(tile: u64) -> u64 {
-  tops = (((tile & in_columns(0x7f)) +% in_columns(0x7f)) | tile) & in_columns(0x80)
-  (tops *% 0x0002_0408_1020_4081) >> 56
-}
-
 // Returns the OR of the presence bits of the chunks that a box reaches.
 pub fn Grid.presence_within(self, box: Bounds) -> u64 {
   var presence: u64 = 0

@@ -100,30 +100,3 @@ test "planes that share a presence bit keep it while either has marks" {
 
   expect grid.presence_in(grid.chunk([0, 0, 0])) & handles[0].presence_bit() == 0
 }
-
-test "the blocks that a set allows are counted and boxed" (
-  edits: List<(Near, Near, Near, Few)>,
-  corners: [[Near; 2]; 3],
-) {
-  var planes = Planes.new()
-  handles = sets.map(set => planes.plane_for(set))
-  var grid = Grid.new(planes)
-  for (x, y, z, material) in edits { _ = grid.replace([x, y, z], material) }
-
-  box = Bounds {
-    low: by_axis(axis => min(corners[axis][0], corners[axis][1])),
-    high: by_axis(axis => max(corners[axis][0], corners[axis][1])),
-  }
-
-  for index, set in sets {
-    var count = 0, bounds: Bounds? = none
-    space.each_between(box.low, box.high, at => {
-      if not set.has(grid.get(at)) { return }
-      alone = Bounds { low: at, high: at }
-      (count, bounds) = (count + 1, (bounds else alone).joined_with(alone))
-    })
-
-    fits = grid.fits_in(grid.view(box.low), box, handles[index])
-    expect fits.count == count and (count == 0 or fits.bounds == bounds)
-  }
-}

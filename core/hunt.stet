@@ -1,34 +1,59 @@
-// Looks for the best match that could form in a part of the world, of a solid or of a blueprint
-// that has molds.
+// Looks for the best match of a solid blueprint that could form in a part of the world. A hunt for
+// a blueprint that has molds goes to core/narrowing.stet.
 import ./catalog { BlueprintId, Catalog, Entry }
-import ./closest { Closest, Scene }
 import ./grid { Grid }
 import ./machines { Machines }
-import ./narrowing
 import ./placement { Fit, Placement, Rank }
-import ./run { Runs }
+import ./run { Runs, max_length }
 import ./solid { Solid, Window, max_focus }
-import ./space { Bounds, by_axis }
+import ./space { Bounds, Vector, by_axis }
 
-// The matches of a blueprint that meet a focus, which for a solid is up to `max_focus` blocks each
-// way. A solid has a bit in `patterns` for each that may have any.
+// The matches of a blueprint that meet a focus, which may be as long as `longest_focus` says. A
+// solid has a bit in `patterns` for each that may have any.
 pub data Hunt { blueprint: BlueprintId, focus: Bounds, patterns: u64 = u64.max_value() }
 
-// Whether a box has a block that a blueprint could use.
-pub fn has_use_for(entry: Entry, grid: Grid, box: Bounds) -> Bool {
-  entry.planes.any(plane => not plane.allows_air and grid.count_marks(box, plane) > 0)
+fn longest_focus(entry: Entry) -> Int {
+  if entry.is_solid() { max_focus } else { max_length }
 }
 
-// Covers a box with hunts.
-pub fn each_hunt(blueprint: BlueprintId, box: Bounds, visit: fn(Hunt)) {
-  for x in box.low[0]..box.high[0] + 1 by max_focus {
-    for y in box.low[1]..box.high[1] + 1 by max_focus {
-      for z in box.low[2]..box.high[2] + 1 by max_focus {
-        high = by_axis(axis => min([x, y, z][axis] + max_focus - 1, box.high[axis]))
+// Covers a box with hunts, unless it has no block that the blueprint could use.
+pub fn each_hunt(
+  catalog: Catalog,
+  grid: Grid,
+  blueprint: BlueprintId,
+  box: Bounds,
+  visit: fn(Hunt),
+) {
+  entry = catalog.entries[blueprint]
+  if not entry.planes.any(plane => not plane.allows_air and grid.count_marks(box, plane) > 0) {
+    return
+  }
+
+  step = longest_focus(entry)
+  for x in box.low[0]..box.high[0] + 1 by step {
+    for y in box.low[1]..box.high[1] + 1 by step {
+      for z in box.low[2]..box.high[2] + 1 by step {
+        high = by_axis(axis => min([x, y, z][axis] + step - 1, box.high[axis]))
         visit(Hunt { blueprint, focus: Bounds { low: [x, y, z], high } })
       }
     }
   }
+}
+
+// Joins the hunts for each blueprint with molds that are in one section, since they'd all go
+// through much the same placements.
+pub fn join_nearby(catalog: Catalog, edit hunts: List<Hunt>) {
+  if hunts.size < 2 { return }
+  var joined = Map<(BlueprintId, Vector), Hunt>()
+  hunts.retain(hunt => {
+    if catalog.entries[hunt.blueprint].is_solid() { return true }
+    section = by_axis(axis => hunt.focus.low[axis] >> 4)
+    edit first = joined.get_or_insert((hunt.blueprint, section), hunt)
+    first.focus = first.focus.joined_with(hunt.focus)
+    false
+  })
+
+  hunts.append(joined.values())
 }
 
 // Returns the best match that outranks every machine that has one of its blocks. If only those
@@ -41,19 +66,7 @@ pub fn Hunt.best_match(
   edit window: Window,
   ceiling: Rank?,
 ) -> Fit? {
-  if catalog.entries[@blueprint].molds is some(molds) {
-    var found = Closest.of_matches()
-    narrowing.offer_meeting(
-      Scene { catalog, grid, machines },
-      @blueprint,
-      molds,
-      @focus,
-      edit found,
-    )
-    return found.best
-  }
-
-  :solid(shape, _) = catalog.entries[@blueprint].method else panic("the others aren't hunted")
+  :solid(shape, _) = catalog.entries[@blueprint].method else panic("only solids are hunted")
   var best: Fit? = none
   for pattern_index, runs in shape.patterns {
     if (@patterns >> pattern_index) & 1 == 0 or not @has_room(grid, shape, runs) { continue }

@@ -11,12 +11,13 @@ test "it finds the placement that's built, or a better one that matches too" (se
   id = blueprints.register(hull)
   patterns = copy blueprints.entries[id].patterns.value
   molds = patterns.map(pattern => mold.mold_of(hull, pattern, edit blueprints.planes))
+  blueprints.entries[id].molds = molds
 
   low = by_axis(_ => [-12, 50, min_coordinate, max_coordinate - 31][rng.below(4)] + rng.below(9))
   repeats = fitted.random_repeats(edit rng, hull)
   built = placement.place(blueprints, id, rng.below(patterns.size), low, repeats)
   cells = placement.cells_of(blueprints, built)
-  var grid = catalog.empty_grid(blueprints), closest = Closest.of_matches()
+  var grid = catalog.empty_grid(blueprints)
   for cell in cells {
     allowed = blueprint.materials_for(hull, cell.symbol) else []
     _ = grid.replace(space.vector_of(cell.at), allowed[0])
@@ -25,9 +26,9 @@ test "it finds the placement that's built, or a better one that matches too" (se
   at = space.vector_of(cells[rng.below(cells.size)].at)
   machines = Machines.new()
   scene = Scene { catalog: blueprints, grid, machines }
-  offer_meeting(scene, id, molds, Bounds { low: at, high: at }, edit closest)
+  var search = Narrowing.of_matches(scene, id, Bounds { low: at, high: at })
 
-  best = (closest.best else panic("there's a match")).placement(blueprints)
+  best = (search.next(scene) else panic("there's a match")).placement(blueprints)
   expect not built.outranks(best) and not best.is_spoiled_in(blueprints, grid, best.bounds())
   expect best
     == placement.place(blueprints, id, best.rank().pattern_index, best.bounds().low, best.repeats)

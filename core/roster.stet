@@ -6,12 +6,14 @@
 // hunted for wherever their blocks change or come free.
 import ./blueprint { Material }
 import ./catalog { Catalog }
+import ./closest { Scene }
 import ./grid { Grid }
 import ./hunt { Hunt }
 import ./machines {
   Event, Machine, Machines, is_outdone, is_true_resize, keeps_or_resizes, times_begun, times_broken,
   times_ended, times_numbered,
 }
+import ./narrowing { Narrowing }
 import ./placement { Placement, Rank }
 import ./ruins { Ruins }
 import ./shelf { Shelf, Slot }
@@ -21,8 +23,8 @@ import ./space { Bounds, Vector }
 
 type Kept = single(Placement) | shell(Shell)
 
-// Where a bid came from. A shell or a hunt may have a next best.
-type Source = single(Slot) | shell(Slot) | hunt(Hunt)
+// Where a bid came from. All but a single may have a next best.
+type Source = single(Slot) | shell(Slot) | hunt(Hunt) | narrowing(Narrowing)
 
 // A match that may be able to form.
 data Bid { placement: Placement, source: Source }
@@ -203,6 +205,7 @@ pub fn Roster.settle(edit self, catalog: Catalog, grid: Grid, edit events: List<
     if @kept.has(slot) { @bid_with(catalog, grid, slot) }
   }
 
+  hunt.join_nearby(catalog, edit @hunts)
   while @hunts.pop() is some(hunt) { @go_on(catalog, grid, hunt, none) }
   for event in events {
     if event is :broken(machine, _) { @reopen(catalog, grid, machine.placement) }
@@ -230,11 +233,10 @@ pub fn Roster.settle(edit self, catalog: Catalog, grid: Grid, edit events: List<
     (rank, first_displaced) = (bid.placement.rank(), events.size)
     (box, is_solid) = (bid.placement.bounds(), catalog.entries[rank.blueprint].is_solid())
     wins = @machines.try_to_form(catalog, bid.placement, edit @ruins, edit events, edit formed)
-    match bid.source {
+    match take bid.source {
       :hunt(hunt) if not wins => @go_on(catalog, grid, hunt, none)
-      :hunt(hunt) => if not (is_solid and box.contains(hunt.focus)) {
-        @go_on(catalog, grid, hunt, rank)
-      }
+      :hunt(hunt) => if not box.contains(hunt.focus) { @go_on(catalog, grid, hunt, rank) }
+      :narrowing(search) => @narrow_on(catalog, grid, search)
       :shell(slot) => if not wins { @bid_with(catalog, grid, slot) }
       :single(slot) => @is_bidding[slot] = false
     }
@@ -278,15 +280,30 @@ fn Roster.reopen(edit self, catalog: Catalog, grid: Grid, broken: Placement) {
 
   while @slots.pop() is some(slot) { @bid_with(catalog, grid, slot) }
   for id in catalog.hunted {
-    if not hunt.has_use_for(catalog.entries[id], grid, broken.bounds()) { continue }
-    hunt.each_hunt(id, broken.bounds(), part => @go_on(catalog, grid, part, broken.rank()))
+    hunt.each_hunt(
+      catalog,
+      grid,
+      id,
+      broken.bounds(),
+      part => @go_on(catalog, grid, part, broken.rank()),
+    )
   }
 }
 
 // Bids with the best match that a hunt has left.
 fn Roster.go_on(edit self, catalog: Catalog, grid: Grid, hunt: Hunt, ceiling: Rank?) {
+  if catalog.entries[hunt.blueprint].molds is not none {
+    scene = Scene { catalog, grid, machines: @machines }
+    return @narrow_on(catalog, grid, Narrowing.of_matches(scene, hunt.blueprint, hunt.focus))
+  }
+
   best = hunt.best_match(catalog, grid, @machines, edit @window, ceiling) else return
   @bids.push(Bid { placement: best.placement(catalog), source: :hunt(hunt) })
+}
+
+fn Roster.narrow_on(edit self, catalog: Catalog, grid: Grid, take search: Narrowing) {
+  best = search.next(Scene { catalog, grid, machines: @machines }) else return
+  @bids.push(Bid { placement: best.placement(catalog), source: :narrowing(search) })
 }
 
 // Bids with a match that's kept, or with the best that a shell has left.
