@@ -1,9 +1,10 @@
 // Holds some everyday blueprints to the times that README.md gives, in ground of their own
 // material. test/everyday.sh runs it.
-import multiblock { Axis, Block, Blueprint, Key, Point, Section, Stretch, World }
+import multiblock { Axis, Block, Blueprint, Key, Point, Section, Stretch, World, air }
+import ./fitted
 import ./sites {
-  catalog_of, check, dig_and_refill, filled, forms_first, hollow, reload, stone, streamed_ground,
-  timed,
+  blast, catalog_of, check, set_quietly, dig_and_refill, filled, forms_first, hollow, reload, stone,
+  streamed_ground, timed,
 }
 
 const door = 2
@@ -53,6 +54,29 @@ fn house_in_the_ground() {
   check("it's damaged", world.set(Point(24, 1, 0), stone) is [:broken(_, :damaged)])
 }
 
+// It's drawn at its full size.
+fn room() -> Blueprint {
+  fitted.full_size_room([24, 24, 24], [([12, 1, 0], 'D')], legend)
+}
+
+fn digging_with_a_room() {
+  var world = World.new(catalog_of(room()))
+  _ = world.set(Point(0, 0, 0), 7)
+  set_quietly("a lone block", edit world, Point(0, 0, 0), air, 100us)
+  blast("lone blocks", edit world, 10ms)
+  _ = world.set_all(filled(Point(0, 0, 0), Point(47, 0, 47)))
+  _ = world.set(Point(24, 1, 24), stone)
+  set_quietly("a brick on a floor", edit world, Point(24, 1, 24), air, 1ms)
+}
+
+fn clearing_a_room() {
+  var world = World.new(catalog_of(room()))
+  (low, high, inside) = (Point(0, 0, 0), Point(23, 23, 23), Point(12, 12, 12))
+  others = [Block { at: Point(12, 1, 0), material: door }, Block { at: inside, material: 7 }]
+  check("nothing forms yet", world.set_all(hollow(low, high) + others) == [])
+  check("the room forms", forms_first(world.set(inside, air), low, high, 3176))
+}
+
 // Its inside is drawn as spaces, and its chimney has to be of the second material.
 fn kiln() -> Blueprint {
   slab = List.filled<Text>(5, "BBBBB")
@@ -88,5 +112,7 @@ fn kiln_in_solid_brick() {
 fn main() {
   house_on_the_ground()
   house_in_the_ground()
+  digging_with_a_room()
+  clearing_a_room()
   kiln_in_solid_brick()
 }

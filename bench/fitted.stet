@@ -129,6 +129,23 @@ pub fn random_hull(edit rng: Rng, style: Style, longest: Int) -> Blueprint {
   Blueprint { name: style.name, layers, legend, stretches, upright, mirrors }
 }
 
+// A hollow box of B with no stretches, and other symbols in a few of its cells.
+pub fn full_size_room(
+  size: [Int; 3],
+  odd: [([Int; 3], u8)],
+  take keys: List<Key> = legend,
+) -> Blueprint {
+  layers = List.filled_by(size[1], y => List.filled_by(size[2], z => {
+    symbols = List.filled_by(size[0], x => {
+      odd.first_where(cell => cell.0 == [x, y, z])?.1 else Style.plain.symbol_at([x, y, z], size)
+    })
+
+    symbols.into_text() else panic("the symbols are ASCII")
+  }))
+
+  Blueprint { name: "room", layers, legend: keys }
+}
+
 // Counts the faces of a box that a cell is on. A frame has none across its thin axis.
 fn faces_at(at: [Int; 3], size: [Int; 3]) -> Int {
   [0, 1, 2].count(axis => size[axis] > 1 and (at[axis] == 0 or at[axis] == size[axis] - 1))

@@ -79,6 +79,15 @@ pub fn dig_and_refill(name: Str, edit world: World, at: Point, limit: Duration) 
   for material in [air, stone] { set_quietly(name, edit world, at, material, limit) }
 }
 
+// Pastes 200 lone blocks of a material that's in no legend, and clears them with one batch.
+pub fn blast(name: Str, edit world: World, limit: Duration) {
+  blocks = List.filled_by(200, n => Block { at: Point(n % 20 * 3, 0, n / 20 * 3), material: 7 })
+  gaps = blocks.map(block => Block { ..block, material: air })
+  pasted = world.set_all(blocks).size
+  cleared = timed("{name}, a blast", edit world, limit, (edit trial) => trial.set_all(gaps).size)
+  check("the blast reports nothing", pasted + cleared == 0)
+}
+
 // Unloads a section of solid stone, and loads it back.
 pub fn reload(name: Str, edit world: World, section: Section, limit: Duration) {
   low = Point(section.x * 16, section.y * 16, section.z * 16)
