@@ -146,6 +146,19 @@ pub fn full_size_room(
   Blueprint { name: "room", layers, legend: keys }
 }
 
+// One of those with this many fittings, anywhere on it. It's up to `longest` blocks each way.
+pub fn random_room(edit rng: Rng, longest: Int, count: Int) -> Blueprint {
+  size = [0; 3].map(_ => longest - rng.below(4))
+  odd = List.filled_by(count, _ => {
+    var at = [rng.below(size[0]), rng.below(size[1]), rng.below(size[2])]
+    axis = rng.below(3)
+    at[axis] = rng.below(2) * (size[axis] - 1)
+    (at, "DG."[rng.below(3)])
+  })
+
+  Blueprint { ..full_size_room([size[0], size[1], size[2]], odd), mirrors: rng.below(2) == 0 }
+}
+
 // Counts the faces of a box that a cell is on. A frame has none across its thin axis.
 fn faces_at(at: [Int; 3], size: [Int; 3]) -> Int {
   [0, 1, 2].count(axis => size[axis] > 1 and (at[axis] == 0 or at[axis] == size[axis] - 1))

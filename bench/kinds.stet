@@ -1,10 +1,11 @@
 // Holds generated blueprints, of any quick size, to the times that bench/everyday.stet has for one
 // of each kind. test/everyday.sh runs it.
-import multiblock { Block, Blueprint, Point, Section, World }
+import multiblock { Block, Blueprint, Point, Section, World, air }
 import random { Rng }
 import ./fitted { Style, blocks_of, random_repeats }
 import ./sites {
-  catalog_of, check, filled, reload, sections_up_to, set_quietly, stone, streamed_ground,
+  blast, catalog_of, check, timed, filled, reload, sections_up_to, set_quietly, stone,
+  streamed_ground,
 }
 
 // This is in no legend. Digging could make a doorway.
@@ -70,7 +71,37 @@ fn hulls_with_flues() {
   }
 }
 
+fn full_size_rooms() {
+  for seed in 0..12 {
+    var rng = random.new(seed)
+    room = fitted.random_room(edit rng, [24, 16, 9][seed % 3], seed % 4 + 1)
+    var world = World.new(catalog_of(room))
+    name = "room {seed}"
+    _ = world.set(Point(0, 0, 0), rubble)
+    set_quietly("{name}, a lone block", edit world, Point(0, 0, 0), air, 100us)
+    blast(name, edit world, 10ms)
+
+    // With a finished one on the floor, all its materials are in reach.
+    _ = world.set_all(filled(Point(0, 0, 0), Point(47, 0, 47)))
+    _ = world.set_all(moved(blocks_of(room, []), Point(0, 1, 0)))
+    for at in [Point(26, 1, 26), Point(26, 9, 26)] {
+      for material in [stone, air] {
+        set_quietly("{name}, outside", edit world, at, material, 1ms)
+      }
+    }
+
+    for material in [rubble, air] {
+      count = timed("{name}, inside", edit world, 10ms, (edit trial) => {
+        trial.set(Point(2, 3, 2), material).size
+      })
+
+      check("it breaks, and forms again", count == 1)
+    }
+  }
+}
+
 fn main() {
+  full_size_rooms()
   plain_hulls()
   hulls_with_flues()
   hulls_with_fittings()
