@@ -24,6 +24,8 @@ pub type Method =
   | solid(Solid, Inks)
   | small(Frozen<Small>, Inks)
   | hulls(Frozen<Hulls>, Inks)
+  // A hull with fittings that has molds, and so needs no tables here.
+  | fitted
   | growing(Growing)
 
 // There are looks for each gauge.
@@ -48,7 +50,8 @@ pub data Entry {
   inking: Inking?,
   method: Method,
   fitted: Fitted?,
-  // If it has a mold for each pattern, its matches are hunted for, and not found by its method.
+  // If it has a mold for each pattern, its matches are hunted for, and its method only serves near
+  // misses.
   molds: List<Mold>?,
   // By symbol.
   is_block: [Bool; 256],
@@ -81,8 +84,6 @@ pub fn Entry.may_reach(self, grid: Grid, box: Bounds) -> Bool {
 }
 
 pub inline fn Entry.is_solid(self) -> Bool { @method is :solid(_, _) }
-
-pub inline fn Entry.is_grown(self) -> Bool { @method is :growing(_) and @molds is none }
 
 pub inline fn Entry.inks(self) -> Inks? {
   if @method is :solid(_, inks) | :small(_, inks) | :hulls(_, inks) { inks } else { none }
@@ -130,7 +131,7 @@ fn Catalog.add(edit self, take drawing: Blueprint, may_be_quick: Bool) -> Bluepr
   for material in materials_in(@entries[id].drawing) {
     @users.grow_to(Int(material) + 1, [])
     @users[material].push(id)
-    if @entries[id].is_grown() { @grown_from.add(material) }
+    if @entries[id].method is :growing(_) { @grown_from.add(material) }
   }
 
   id
@@ -149,24 +150,27 @@ fn Catalog.entry_for(edit self, take drawing: Blueprint, may_be_quick: Bool) -> 
   inking = inked?.1
   twin = @entries.first_where(other => other.is_twin_of(drawing, inking))
   patterns = twin?.patterns else Frozen.of(pattern.patterns_of(drawing))
-  method = if twin?.method is some(:small(shape, _)) and inked is some((inks, _)) {
-    Method.small(shape, inks)
+  quick = if twin?.method is some(:small(shape, _)) and inked is some((inks, _)) {
+    some(Method.small(shape, inks))
   } else if twin?.method is some(:hulls(shape, _)) and inked is some((inks, _)) {
-    Method.hulls(shape, inks)
+    some(Method.hulls(shape, inks))
   } else {
-    method_for(drawing, patterns.value, inked, edit @planes)
+    quick_method_for(drawing, patterns.value, inked, edit @planes)
   }
 
   fitted = if may_be_quick {
-    fitted_for(drawing, patterns.value, method, edit @planes)
+    fitted_for(drawing, patterns.value, quick, edit @planes)
   } else {
     none
   }
 
   var molds: List<Mold>? = none
-  if needs_molds(drawing, method, fitted) {
+  if needs_molds(drawing, patterns.value, quick, fitted) {
     molds = patterns.value.map(turned => mold.mold_of(drawing, turned, edit @planes))
   }
+
+  method = quick
+    else (if molds is none { growing_for(drawing, patterns.value, edit @planes) } else { :fitted })
 
   var presence: u64 = 0, largest_sizes = List<Vector>()
   for plane in planes {
@@ -197,12 +201,18 @@ fn Catalog.entry_for(edit self, take drawing: Blueprint, may_be_quick: Bool) -> 
   }
 }
 
-fn needs_molds(drawing: Blueprint, method: Method, fitted: Fitted?) -> Bool {
-  if method is :hulls(shape, _) {
+// Growing starts from each cell of each pattern, so it's slow for more than this, as a room that's
+// drawn at full size has.
+const most_cells_to_grow_from = 8192
+
+fn needs_molds(drawing: Blueprint, patterns: [Pattern], quick: Method?, fitted: Fitted?) -> Bool {
+  if quick is some(:hulls(shape, _)) {
     return shape.value.gauges.any(each => each.is_misled_by_ground(drawing))
   }
 
-  fitted is some(found) and found.shape.gauges.any(each => each.is_misled_by_ground(drawing))
+  fitted is some(found)
+    and (patterns.size * patterns[0].symbols.size > most_cells_to_grow_from
+      or found.shape.gauges.any(each => each.is_misled_by_ground(drawing)))
 }
 
 // The symbols that are in all that a method finds. For a hull that's a shell, which has to be kept
@@ -228,20 +238,20 @@ pub fn Entry.is_twin_of(self, other: Blueprint, inking: Inking?) -> Bool {
     and @inking == inking
 }
 
-fn method_for(
+fn quick_method_for(
   drawing: Blueprint,
   patterns: [Pattern],
   inked: (Inks, Inking)?,
   edit planes: Planes,
-) -> Method {
-  if inked is some((inks, inking)) {
-    if small.small_of(patterns, inking) is some(shape) { return :small(Frozen.of(shape), inks) }
-    if solid.solid_of(drawing, patterns, edit planes) is some(shape) { return :solid(shape, inks) }
-    if hull.hulls_of(patterns, inking) is some(hulls) {
-      return :hulls(Frozen.of(tables_for(hulls, inking)), inks)
-    }
-  }
+) -> Method? {
+  (inks, inking) = try inked
+  if small.small_of(patterns, inking) is some(shape) { return :small(Frozen.of(shape), inks) }
+  if solid.solid_of(drawing, patterns, edit planes) is some(shape) { return :solid(shape, inks) }
+  hulls = try hull.hulls_of(patterns, inking)
+  :hulls(Frozen.of(tables_for(hulls, inking)), inks)
+}
 
+fn growing_for(drawing: Blueprint, patterns: [Pattern], edit planes: Planes) -> Method {
   routes = route.routes_for(drawing, patterns, edit planes)
   :growing(Growing { sieve: Sieve.new(drawing, routes), routes })
 }
@@ -258,13 +268,13 @@ const most_plain_hulls = 8
 fn fitted_for(
   drawing: Blueprint,
   patterns: [Pattern],
-  method: Method,
+  quick: Method?,
   edit planes: Planes,
 ) -> Fitted? {
-  plain_hulls: Int? = match method {
-    :growing(_) => none
-    :hulls(shape, _) if shape.value.gauges.size > most_plain_hulls => shape.value.gauges.size
-    :hulls(_, _) | :solid(_, _) | :small(_, _) => return none
+  plain_hulls: Int? = match quick {
+    none => none
+    some(:hulls(shape, _)) if shape.value.gauges.size > most_plain_hulls => shape.value.gauges.size
+    some(_) => return none
   }
 
   found = try fitout.hulls_of(drawing, patterns, edit planes)

@@ -55,7 +55,10 @@ pub fn report_meeting(catalog: Catalog, grid: Grid, box: Bounds, edit roster: Ro
 
 // How far outside a box the anchor of a match that meets it can be, in blocks of whole chunks.
 fn margin_for(entry: Entry) -> Int {
-  if entry.is_solid() or entry.is_grown() { 0 } else { (entry.longest() - 1).round_up(8) }
+  match entry.method {
+    :small(_, _) | :hulls(_, _) | :fitted => (entry.longest() - 1).round_up(8)
+    :solid(_, _) | :growing(_) => 0
+  }
 }
 
 fn report(catalog: Catalog, grid: Grid, area: Area, id: BlueprintId, edit roster: Roster) {
@@ -70,6 +73,7 @@ fn report(catalog: Catalog, grid: Grid, area: Area, id: BlueprintId, edit roster
     :hulls(shape, inks) => for hull_index, gauge in shape.value.gauges {
       report_hulls(catalog, grid, area, id, hull_index, gauge, inks, edit roster)
     }
+    :fitted => panic("it has molds")
     :growing(_) => {}
   }
 }

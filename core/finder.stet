@@ -62,7 +62,7 @@ pub fn report_grown_matches(
 ) {
   var around: Around? = none
   for id in catalog.users[change.material] {
-    if catalog.entries[id].is_grown() and catalog.entries[id].method is :growing(growing) {
+    if catalog.entries[id].method is :growing(growing) {
       report_by_growing(catalog, grid, edit search, edit around, edit roster, id, growing, change)
     }
   }
@@ -110,6 +110,7 @@ simd fn report(
         report_shells(catalog, probe, id, hull_index, space.whole_world, edit roster)
       })
     }
+    :fitted => panic("it has molds")
     :growing(growing) =>
       report_by_growing(catalog, grid, edit search, edit around, edit roster, id, growing, change)
   }

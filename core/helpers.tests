@@ -12,6 +12,7 @@ pub fn search_for(drawing: Blueprint) -> SearchKind {
     :small(_, _) => :small
     :solid(_, _) => :solid
     :hulls(_, _) => :hull
+    :fitted => :fitted
     :growing(_) => :growing
   }
 }

@@ -139,6 +139,7 @@ fn closest_within(
       },
     )
     :hulls(shape, inks) => near_hull.search(scene, survey, id, shape.value, inks, edit found)
+    :fitted => panic("it has fittings")
     :growing(growing) => return closest_by_growing(scene, id, growing, survey.at, budget, footholds)
   }
 

@@ -80,7 +80,7 @@ pub inline fn Shortlist.each_candidate(
             from_afar |= u64(shape.value.floors[seen.sides_with(group.presences[n])] <= budget) << n
           })
         }
-        :growing(_) => from_afar |= family.members
+        :fitted | :growing(_) => from_afar |= family.members
       }
     }
 

@@ -216,6 +216,14 @@ test "hulls with fittings get the same answers" (seed: u32) {
   play(edit twins, blueprints, edit rng)
 }
 
+test "so do rooms that are drawn at full size" {
+  set_time_limit(120s)
+  var rng = random.new(each(0..12))
+  blueprints = [fitted.random_room(edit rng, 10, 1 + rng.below(4))]
+  var twins = twins_of(blueprints)
+  play(edit twins, blueprints, edit rng)
+}
+
 test "so do machines that arrive a section at a time" (seed: u32) {
   set_time_limit(120s)
   var rng = random.new(seed)
