@@ -3,8 +3,8 @@
 import multiblock { Axis, Block, Blueprint, Key, Point, Section, Stretch, World, air }
 import ./fitted
 import ./sites {
-  blast, catalog_of, check, set_quietly, dig_and_refill, filled, forms_first, hollow, reload, stone,
-  streamed_ground, timed,
+  blast, catalog_of, ground, hints, check, set_quietly, dig_and_refill, filled, forms_first, hollow,
+  reload, stone, streamed_ground, timed,
 }
 
 const door = 2
@@ -109,10 +109,36 @@ fn kiln_in_solid_brick() {
   )
 }
 
+// It has a controller on one corner, and may hold anything.
+fn box() -> Blueprint {
+  Blueprint {
+    name: "box",
+    layers: [["DBB", "BBB", "BBB"], ["BBB", "B B", "BBB"], ["BBB", "BBB", "BBB"]],
+    legend,
+    stretches: Axis.all.map(axis => Stretch { axis, at: 1, most: 22 }),
+  }
+}
+
+fn hints_for_a_box() {
+  var world = World.new(catalog_of(box()))
+  check("nothing forms", world.set_all(ground()) == [])
+  (low, high) = (Point(1, 8, 1), Point(24, 31, 24))
+  for max_changes in [1, 2, 8] {
+    [miss] = hints("bare ground", edit world, high, max_changes, 10ms) else panic("there's one")
+    built = miss.placement
+    check("it's the largest", (built.low, built.high, built.block_count) == (low, high, 3176))
+    check(
+      "it lacks its controller",
+      miss.changes is [only] and only.at == low and only.any_of == [door],
+    )
+  }
+}
+
 fn main() {
   house_on_the_ground()
   house_in_the_ground()
   digging_with_a_room()
   clearing_a_room()
   kiln_in_solid_brick()
+  hints_for_a_box()
 }

@@ -1,5 +1,7 @@
 // Worlds for the scripts that time single calls, and the checks that they share.
-import multiblock { Block, Blueprint, Catalog, Event, Material, Point, Section, World, air }
+import multiblock {
+  Block, Blueprint, Catalog, Event, Material, NearMiss, Point, Section, World, air,
+}
 
 pub const stone: Material = 1
 
@@ -77,6 +79,23 @@ pub fn set_quietly(name: Str, edit world: World, at: Point, material: Material, 
 
 pub fn dig_and_refill(name: Str, edit world: World, at: Point, limit: Duration) {
   for material in [air, stone] { set_quietly(name, edit world, at, material, limit) }
+}
+
+pub fn hints(
+  name: Str,
+  edit world: World,
+  at: Point,
+  max_changes: Size,
+  limit: Duration,
+) -> List<NearMiss> {
+  _ = timed(
+    "{name}, hints within {max_changes} at {(at.x, at.y, at.z)}",
+    edit world,
+    limit,
+    (edit trial) => { trial.near_misses(at, max_changes).size },
+  )
+
+  world.near_misses(at, max_changes)
 }
 
 // Pastes 200 lone blocks of a material that's in no legend, and clears them with one batch.
