@@ -4,7 +4,7 @@ import multiblock { Block, Blueprint, Point, Section, World, air }
 import random { Rng }
 import ./fitted { Style, blocks_of, random_repeats }
 import ./sites {
-  blast, catalog_of, check, timed, filled, reload, sections_up_to, set_quietly, stone,
+  blast, catalog_of, hints, check, timed, filled, reload, sections_up_to, set_quietly, stone,
   streamed_ground,
 }
 
@@ -100,7 +100,28 @@ fn full_size_rooms() {
   }
 }
 
+// Every box in the ground is as close as any other, since they all lack the same few blocks.
+fn hints_in_the_ground() {
+  for seed in 0..48 {
+    var rng = random.new(seed)
+    (style, longest) = ([Style.furnished, :solid][seed / 2 % 2], [20, 8, 14][seed % 3])
+    hull = if seed % 2 == 0 {
+      fitted.random_plain_hull(edit rng, style, longest + 2, 'F')
+    } else {
+      fitted.random_hull(edit rng, style, longest)
+    }
+
+    var world = streamed_ground(hull)
+    for y in [32, 31, 16] {
+      for max_changes in [1, 2, 8] {
+        _ = hints("{style.name} hull {seed}", edit world, Point(24, y, 24), max_changes, 10ms)
+      }
+    }
+  }
+}
+
 fn main() {
+  hints_in_the_ground()
   full_size_rooms()
   plain_hulls()
   hulls_with_flues()
