@@ -111,11 +111,11 @@ fn hints_in_the_ground() {
       fitted.random_hull(edit rng, style, longest)
     }
 
+    // Several missing fittings can each be anywhere, which takes longer.
+    (name, limit) = ("{style.name} hull {seed}", if seed % 2 == 0 { 10ms } else { 30ms })
     var world = streamed_ground(hull)
     for y in [32, 31, 16] {
-      for max_changes in [1, 2, 8] {
-        _ = hints("{style.name} hull {seed}", edit world, Point(24, y, 24), max_changes, 10ms)
-      }
+      for most in [1, 2, 8] { _ = hints(name, edit world, Point(24, y, 24), most, limit) }
     }
   }
 }

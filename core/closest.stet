@@ -36,7 +36,7 @@ pub fn Closest.offer(edit self, scene: Scene, fit: Fit, misfits: Int) {
 }
 
 // A placement that has more blocks than misfits can't lack them all.
-fn is_begun(scene: Scene, fit: Fit, misfits: Int) -> Bool {
+pub fn is_begun(scene: Scene, fit: Fit, misfits: Int) -> Bool {
   misfits < fit.rank.block_count or fit.placement(scene.catalog).is_begun(scene.catalog, scene.grid)
 }
 

@@ -6,14 +6,29 @@
 // one of the ranges. The set that may have the best placement always goes next.
 import ./catalog { BlueprintId }
 import ./closest { Scene }
+import ./grid { column_axis, row_axis }
 import ./mold { Lane, Mold, Piece, max_cuts }
 import ./placement { Fit, Rank }
 import ./run { PackedRepeats, max_length }
 import ./space { AxisIndex, Bounds, Vector, by_axis, max_coordinate, min_coordinate }
-import ./stock { Stock }
+import ./stock { Stock, Supply }
 
-// The first and the last place that each cut of one axis may have, counted from `origin`.
-data Cuts { origin: Int, first: [i8; max_cuts], last: [i8; max_cuts] }
+// The first and the last place that each cut of one axis may have, counted from `origin`, and the
+// greatest length that each run may have.
+data Cuts {
+  origin: Int,
+  first: [i8; max_cuts] = [-max_length; max_cuts],
+  last: [i8; max_cuts] = [2 * max_length; max_cuts],
+  most: [i8; max_cuts] = [0; max_cuts],
+}
+
+fn Cuts.new(lane: Lane, origin: Int) -> Cuts {
+  var cuts = Cuts { origin }
+  for n, run in lane.runs { cuts.most[n] = i8(run.most) }
+  cuts.limit(0, min_coordinate, max_coordinate)
+  cuts.limit(lane.runs.size, min_coordinate, max_coordinate + 1)
+  cuts
+}
 
 inline fn Cuts.lowest(self, cut: Int) -> Int { @origin + Int(@first[cut]) }
 
@@ -28,12 +43,12 @@ inline fn Cuts.limit(edit self, cut: Int, low: Int, high: Int) {
 // Keeps just the places that the runs between the cuts allow. Returns false if none is left.
 fn Cuts.settle(edit self, lane: Lane) -> Bool {
   for n, run in lane.runs {
-    @limit(n + 1, @lowest(n) + run.least, @highest(n) + run.most)
+    @limit(n + 1, @lowest(n) + run.least, @highest(n) + Int(@most[n]))
     if @first[n + 1] > @last[n + 1] { return false }
   }
 
   for n, run in reverse lane.runs {
-    @limit(n, @lowest(n + 1) - run.most, @highest(n + 1) - run.least)
+    @limit(n, @lowest(n + 1) - Int(@most[n]), @highest(n + 1) - run.least)
   }
 
   @first[0] <= @last[0]
@@ -52,7 +67,7 @@ fn Cuts.at_best(self, lane: Lane) -> ([Int; max_cuts], PackedRepeats) {
 
     // The runs on the two sides of a door can't both be at their longest.
     lengths[look] = min(
-      lengths[look] + min(run.most, @highest(n + 1) - @lowest(n)),
+      lengths[look] + min(Int(@most[n]), @highest(n + 1) - @lowest(n)),
       @highest(n + 1) - @lowest(look) - between[look],
     )
   }
@@ -112,16 +127,69 @@ fn Choices.widest_cut(self, mold: Mold, piece: Piece?) -> (AxisIndex, Int)? {
   widest
 }
 
+// Keeps the placements in which the box between some cuts meets a focus.
+fn meeting(take cuts: [Cuts; 3], from: Vector, to: Vector, focus: Bounds) -> [Cuts; 3] {
+  for axis, edit own in cuts {
+    own.limit(from[axis], min_coordinate, focus.high[axis])
+    own.limit(to[axis], focus.low[axis] + 1, max_coordinate + 1)
+  }
+
+  cuts
+}
+
+// Drops some of those in which a piece is larger than its supply, or reaches beyond that, by more
+// than `spare` blocks. It's at least `size` in all of them.
+fn trimmed(
+  take cuts: [Cuts; 3],
+  mold: Mold,
+  piece: Piece,
+  size: Vector,
+  supply: Supply,
+  spare: Int,
+) -> [Cuts; 3] {
+  for axis, edit own in cuts {
+    area = size[column_axis(axis)] * size[row_axis(axis)]
+    extra = (supply.count + spare) / area - piece.least[axis]
+    for n in piece.from[axis]..piece.to[axis] {
+      own.most[n] = i8(min(Int(own.most[n]), mold.lanes[axis].runs[n].least + extra))
+    }
+
+    if area * size[axis] <= spare { continue }
+    own.limit(piece.from[axis], supply.bounds.low[axis] - spare / area, max_coordinate + 1)
+    own.limit(piece.to[axis], min_coordinate, supply.bounds.high[axis] + 1 + spare / area)
+  }
+
+  cuts
+}
+
 // A search that's under way, with the sets that it has yet to look at. The blocks mustn't change
 // while it lasts.
-pub type Narrowing { blueprint: BlueprintId, stock: Stock, open: Heap<Choices> = Heap() }
+pub type Narrowing {
+  blueprint: BlueprintId,
+  focus: Bounds,
+  // How many wrong blocks its placements have. With any, they're near misses.
+  misfits: Int,
+  stock: Stock,
+  open: Heap<Choices> = Heap(),
+}
 
 // Starts a search for the matches whose boxes meet a focus of up to `max_length` blocks each way.
-pub fn Narrowing.of_matches(scene: Scene, id: BlueprintId, focus: Bounds) -> Narrowing {
-  var search = Narrowing { blueprint: id, stock: Stock.new(focus.widened(max_length)) }
+// With any misfits the focus is one block, and it has to be one of their cells.
+pub fn Narrowing.new(scene: Scene, id: BlueprintId, focus: Bounds, misfits: Int = 0) -> Narrowing {
+  var search = Narrowing {
+    blueprint: id,
+    focus,
+    misfits,
+    stock: Stock.new(focus.widened(max_length)),
+  }
+
   for pattern_index, mold in molds_in(scene, id) {
+    cuts = by_axis(axis => Cuts.new(mold.lanes[axis], focus.low[axis]))
     ends = by_axis(axis => mold.lanes[axis].runs.size)
-    search.add_meeting(scene, pattern_index, [0; 3], ends, focus)
+    search.add(meeting(cuts, [0; 3], ends, focus), mold, Rank {
+      ..scene.catalog.base_rank(id),
+      pattern_index,
+    })
   }
 
   search
@@ -129,37 +197,6 @@ pub fn Narrowing.of_matches(scene: Scene, id: BlueprintId, focus: Bounds) -> Nar
 
 fn molds_in(scene: Scene, id: BlueprintId) -> [Mold] {
   (scene.catalog.entries[id].molds else panic("only molds are narrowed"))[..]
-}
-
-// Adds the placements in which the box between these cuts meets the focus.
-fn Narrowing.add_meeting(
-  edit self,
-  scene: Scene,
-  pattern_index: Size,
-  from: Vector,
-  to: Vector,
-  focus: Bounds,
-) {
-  cuts = by_axis(axis => {
-    var own = Cuts {
-      origin: focus.low[axis],
-      first: [-max_length; max_cuts],
-      last: [2 * max_length; max_cuts],
-    }
-
-    own.limit(from[axis], min_coordinate, focus.high[axis])
-    own.limit(to[axis], focus.low[axis] + 1, max_coordinate + 1)
-    own.limit(0, min_coordinate, max_coordinate)
-    own.limit(
-      molds_in(scene, @blueprint)[pattern_index].lanes[axis].runs.size,
-      min_coordinate,
-      max_coordinate + 1,
-    )
-    own
-  })
-
-  rank = Rank { ..scene.catalog.base_rank(@blueprint), pattern_index }
-  @add(cuts, molds_in(scene, @blueprint)[pattern_index], rank)
 }
 
 fn Narrowing.add(edit self, take cuts: [Cuts; 3], mold: Mold, rank: Rank) {
@@ -171,12 +208,21 @@ fn Narrowing.add(edit self, take cuts: [Cuts; 3], mold: Mold, rank: Rank) {
 }
 
 // Returns the best that's left, of those that are loaded and outrank every machine that has one of
-// their blocks.
+// their blocks. A near miss can't have a block of its own blueprint's machines either.
 pub fn Narrowing.next(edit self, scene: Scene) -> Fit? {
-  loop {
-    choices = try @open.pop(is_better)
-    if @narrow(scene, choices) { return choices.best }
+  while not @is_over() {
+    if @step(scene) is some(found) { return found }
   }
+
+  none
+}
+
+pub fn Narrowing.is_over(self) -> Bool { @open.is_empty() }
+
+// Looks at one set, which may turn out to be the next placement.
+pub fn Narrowing.step(edit self, scene: Scene) -> Fit? {
+  choices = try @open.pop(is_better)
+  if @narrow(scene, choices) { choices.best } else { none }
 }
 
 // Returns true if a set is just one placement, and that will do. Otherwise this adds the parts of
@@ -184,36 +230,45 @@ pub fn Narrowing.next(edit self, scene: Scene) -> Fit? {
 fn Narrowing.narrow(edit self, scene: Scene, choices: Choices) -> Bool {
   rank = choices.best.rank
   mold = molds_in(scene, @blueprint)[rank.pattern_index]
-  var scarcest: Piece? = none, lowest_share = 1.0
+  var spare = @misfits, scarcest: Piece? = none, lowest_share = 1.0
   for piece in mold.pieces {
     (core, room) = (choices.core_of(piece), choices.room_of(piece))
+    var wrong = 0
     if not core.is_empty() {
-      if @stock.supply_in(scene.grid, core, piece.plane).count < core.volume() { return false }
-      if not piece.plane.allows_air and @finds_keeper(scene, choices.best, core) { return false }
+      wrong = core.volume() - @stock.supply_in(scene.grid, core, piece.plane).count
+      if wrong > spare or @is_barred(scene, choices.best, piece, core) { return false }
     }
 
-    [x, y, z] = by_axis(axis => max(piece.least[axis], core.length(axis)))
-    if core == room or x * y * z == 0 { continue }
-    supply = @stock.supply_in(scene.grid, room, piece.plane)
-    if supply.count < x * y * z { return false }
+    size = by_axis(axis => max(piece.least[axis], core.length(axis)))
+    if core != room and not size.has(0) {
+      supply = @stock.supply_in(scene.grid, room, piece.plane)
+      wrong = max(wrong, size[0] * size[1] * size[2] - supply.count)
+      if wrong > spare { return false }
 
-    // The piece can only be where its material is.
-    if supply.bounds != room {
-      var cuts = choices.cuts
-      for axis, edit own in cuts {
-        own.limit(piece.from[axis], supply.bounds.low[axis], max_coordinate + 1)
-        own.limit(piece.to[axis], min_coordinate, supply.bounds.high[axis] + 1)
+      if supply.count + spare < room.volume() {
+        cuts = trimmed(choices.cuts, mold, piece, size, supply, spare)
+        if cuts != choices.cuts {
+          @add(cuts, mold, rank)
+          return false
+        }
       }
 
-      @add(cuts, mold, rank)
-      return false
+      share = F64(supply.count) / F64(room.volume())
+      if 0.0 < share < lowest_share { (scarcest, lowest_share) = (piece, share) }
     }
 
-    share = F64(supply.count) / F64(room.volume())
-    if share < lowest_share { (scarcest, lowest_share) = (piece, share) }
+    spare -= wrong
   }
 
-  (axis, cut) = choices.widest_cut(mold, scarcest) else return true
+  if @misfits > 0 and not mold.pieces.any(piece => choices.core_of(piece).contains(@focus)) {
+    for piece in mold.pieces {
+      @add(meeting(choices.cuts, piece.from, piece.to, @focus), mold, rank)
+    }
+
+    return false
+  }
+
+  (axis, cut) = choices.widest_cut(mold, scarcest) else return spare == 0
   (low, high) = (choices.cuts[axis].lowest(cut), choices.cuts[axis].highest(cut))
   middle = (low + high) >> 1
   for (first, last) in [(low, middle), (middle + 1, high)] {
@@ -225,14 +280,17 @@ fn Narrowing.narrow(edit self, scene: Scene, choices: Choices) -> Bool {
   false
 }
 
-// Looks for a machine that has a block in a box, and would keep it even from the best placement. It
-// would keep its blocks from all the later sets too, so those nearby are taken out of the stock.
-fn Narrowing.finds_keeper(edit self, scene: Scene, best: Fit, box: Bounds) -> Bool {
-  var found = false
-  scene.machines.each_meeting(box, (_, machine) => {
-    if found or best.outranks(machine) { return }
-    found = box.common_with(machine.bounds()).any(at => machine.has_block_at(scene.catalog, at))
-    if found { @stock.leave_out(scene.catalog, machine, box.widened(6)) }
+// Whether a part of a piece isn't loaded, or has a block that a machine would keep even from the
+// best placement. That machine would keep its blocks from all the later sets too, so those nearby
+// are taken out of the stock.
+fn Narrowing.is_barred(edit self, scene: Scene, best: Fit, piece: Piece, part: Bounds) -> Bool {
+  var found = scene.grid.loaded.lacks_any(part, _ => true)
+  if piece.plane.allows_air { return found }
+  scene.machines.each_meeting(part, (_, machine) => {
+    is_of_a_kind = @misfits > 0 and machine.blueprint == @blueprint
+    if found or (best.outranks(machine) and not is_of_a_kind) { return }
+    found = part.common_with(machine.bounds()).any(at => machine.has_block_at(scene.catalog, at))
+    if found { @stock.leave_out(scene.catalog, machine, part.widened(6)) }
   })
 
   found

@@ -26,7 +26,7 @@ test "it finds the placement that's built, or a better one that matches too" (se
   at = space.vector_of(cells[rng.below(cells.size)].at)
   machines = Machines.new()
   scene = Scene { catalog: blueprints, grid, machines }
-  var search = Narrowing.of_matches(scene, id, Bounds { low: at, high: at })
+  var search = Narrowing.new(scene, id, Bounds { low: at, high: at })
 
   best = (search.next(scene) else panic("there's a match")).placement(blueprints)
   expect not built.outranks(best) and not best.is_spoiled_in(blueprints, grid, best.bounds())

@@ -5,11 +5,13 @@ import ./closest { Closest, Scene }
 import ./finder
 import ./foothold
 import ./grid { Grid }
+import ./narrowing { Narrowing }
 import ./near_hull
 import ./near_solid
 import ./placement { Placement }
 import ./search { Search }
 import ./shortlist { Shortlist }
+import ./sounding
 import ./space { AxisIndex, Bounds, Point, Vector, by_axis, each_bit, point_of }
 import ./survey { Survey }
 
@@ -121,6 +123,13 @@ fn closest_within(
   budget: Int,
   footholds: Bounds,
 ) -> Placement? {
+  steps = steps_for_narrowing(scene, id, survey.at, budget)
+  if steps > 0 {
+    {
+      return closest_by_narrowing(scene, id, survey.at, budget, steps)
+    } catch _ {}
+  }
+
   var found = Closest.new(budget, footholds)
   if scene.catalog.entries[id].fitted is some(fitted) {
     near_hull.search_fitted(scene, survey, id, fitted, edit found)
@@ -144,6 +153,45 @@ fn closest_within(
   }
 
   (try found.best).placement(scene.catalog)
+}
+
+// Narrowing is far quicker than going through a great many hulls that are about as close, as bare
+// ground has, and can be far slower where stray blocks tell them apart. So it only gets a share of
+// the time that those would take. The answer is the same either way.
+fn steps_for_narrowing(scene: Scene, id: BlueprintId, at: Vector, budget: Int) -> Int {
+  entry = scene.catalog.entries[id]
+  if entry.molds is none or budget > cheap_budget { return 0 }
+  reach = foothold.reach_from(at, [entry.longest(); 3])
+  has_ground = entry.planes.any(plane => {
+    not plane.allows_air and scene.grid.count_marks(reach, plane) > entry.most_blocks
+  })
+
+  hulls = if has_ground { sounding.count_hulls(entry, scene.grid, at, min(budget, 2)) } else { 0 }
+  if hulls < 4000 { 0 } else { hulls.isqrt() }
+}
+
+type OutOfSteps {}
+
+fn closest_by_narrowing(
+  scene: Scene,
+  id: BlueprintId,
+  at: Vector,
+  budget: Int,
+  steps: Int,
+) -> Placement? fails OutOfSteps {
+  var steps_left = steps
+  for misfits in 1..=budget {
+    var search = Narrowing.new(scene, id, Bounds { low: at, high: at }, misfits)
+    while not search.is_over() {
+      if steps_left == 0 { fail OutOfSteps {} }
+      steps_left -= 1
+      if search.step(scene) is some(fit) and closest.is_begun(scene, fit, misfits) {
+        return fit.placement(scene.catalog)
+      }
+    }
+  }
+
+  none
 }
 
 fn closest_by_growing(

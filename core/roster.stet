@@ -294,7 +294,7 @@ fn Roster.reopen(edit self, catalog: Catalog, grid: Grid, broken: Placement) {
 fn Roster.go_on(edit self, catalog: Catalog, grid: Grid, hunt: Hunt, ceiling: Rank?) {
   if catalog.entries[hunt.blueprint].molds is not none {
     scene = Scene { catalog, grid, machines: @machines }
-    return @narrow_on(catalog, grid, Narrowing.of_matches(scene, hunt.blueprint, hunt.focus))
+    return @narrow_on(catalog, grid, Narrowing.new(scene, hunt.blueprint, hunt.focus))
   }
 
   best = hunt.best_match(catalog, grid, @machines, edit @window, ceiling) else return

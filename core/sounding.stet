@@ -18,6 +18,17 @@ pub fn may_match(entry: Entry, grid: Grid, at: Vector) -> Bool {
   })
 }
 
+// Returns about how many bare hulls the beams leave, with a cell here and at most `budget` misfits.
+pub fn count_hulls(entry: Entry, grid: Grid, at: Vector, budget: Int) -> Int {
+  var count = 0
+  _ = any_probe(entry, grid, at, budget, probe => {
+    count += probe.count_candidates(budget)
+    false
+  })
+
+  count
+}
+
 // Tests the probes that may find a placement with a cell here and at most `budget` misfits.
 fn any_probe(entry: Entry, grid: Grid, at: Vector, budget: Int, passes: fn(Probe) -> Bool) -> Bool {
   if entry.fitted is some(fitted) {

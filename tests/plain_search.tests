@@ -8,6 +8,7 @@ import ../bench/fitted { Style }
 import ../bench/script { Scale }
 import ../core/catalog
 import ../core/helpers as core_helpers { SearchKind, search_for }
+import ../core/space
 import ./building_site { check_finishing, with_a_rare_cell }
 import ./helpers { world_of }
 import ./model { Shape }
@@ -309,6 +310,40 @@ test "they do among other machines and stray blocks, with any limit" (seed: u32)
       twins.ask(model.plus(needs[rng.below(needs.size)].at, beside), 1 + rng.below(most))
     }
   }
+}
+
+// Each stray block can make hundreds of matches, which compete with each other and with a lamp.
+test "they do in ground of their walls' material" (seed: u32) {
+  set_time_limit(120s)
+  var rng = random.new(seed)
+  style = [Style.furnished, :solid, :cage, :open][rng.below(4)]
+  hull = if rng.below(2) == 0 {
+    fitted.random_hull(edit rng, style, 6)
+  } else {
+    fitted.random_plain_hull(edit rng, style, 5, "FFD."[rng.below(4)])
+  }
+
+  legend: List<Key> = [Key { symbol: 'L', any_of: [u16(1 + rng.below(4))] }]
+  lamp = Blueprint { name: "lamp", layers: [["LL"]], legend, priority: rng.below(2) - 1 }
+  var twins = twins_of([Blueprint { ..hull, upright: true }, lamp]), ground = Map<Point, Material>()
+  space.each_between([-3; 3], [2; 3], at => ground[space.point_of(at)] = 1)
+  twins.set_all(ground.map((at, material) => Block { at, material }))
+
+  var unloaded: Section? = none
+  for _ in 0..10 {
+    at = Point(rng.between(-3, 3), rng.between(-3, 3), rng.between(-3, 3))
+    if rng.below(4) > 0 {
+      ground[at] = u16(rng.below(6))
+      twins.set(at, ground.get(at) else 0)
+    } else if unloaded.take() is some(section) {
+      twins.load(section, ground.map((own, material) => Block { at: own, material }))
+    } else {
+      unloaded = Section.containing(at)
+      twins.unload(Section.containing(at))
+    }
+  }
+
+  twins.ask(Point(rng.between(-3, 3), 2, 0), 1 + rng.below(2))
 }
 
 test "more than 64 blueprints, and planes, get the same answers" {
