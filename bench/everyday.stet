@@ -1,6 +1,6 @@
 // Holds some everyday blueprints to the times that README.md gives, in ground of their own
 // material. test/everyday.sh runs it.
-import multiblock { Axis, Block, Blueprint, Key, Point, Section, Stretch, World, air }
+import multiblock { Axis, Block, Blueprint, Event, Key, Point, Section, Stretch, World, air }
 import ./fitted
 import ./sites {
   blast, catalog_of, ground, hints, check, set_quietly, dig_and_refill, filled, forms_first, hollow,
@@ -134,6 +134,36 @@ fn hints_for_a_box() {
   }
 }
 
+fn pad() -> Blueprint {
+  stretches = [Axis.x, :z].map(axis => Stretch { axis, at: 0, least: 3, most: 24 })
+  Blueprint { name: "pad", layers: [["B"]], legend, stretches }
+}
+
+// Counts the machines that are damaged, displaced and formed, and all the events.
+fn tally(events: [Event]) -> [Int; 4] {
+  [
+    events.count(event => event is :broken(_, :damaged)),
+    events.count(event => event is :broken(_, :displaced)),
+    events.count(event => event is :formed(_)),
+    events.size,
+  ]
+}
+
+fn pads_in_thick_ground() {
+  var world = World.new(catalog_of(pad()))
+  pasted = world.set_all(filled(Point(0, 0, 0), Point(47, 47, 47)))
+  check("192 pads form", tally(pasted) == [0, 0, 192, 192])
+  for (material, expected) in [(air, [1, 95, 96, 192]), (stone, [0, 96, 96, 192])] {
+    var events = List<Event>()
+    _ = timed("pads, a {material} at (3, 3, 3)", edit world, 100ms, (edit trial) => {
+      events = trial.set(Point(3, 3, 3), material)
+      events.size
+    })
+
+    check("half of them give way to others", tally(events) == expected)
+  }
+}
+
 fn main() {
   house_on_the_ground()
   house_in_the_ground()
@@ -141,4 +171,5 @@ fn main() {
   clearing_a_room()
   kiln_in_solid_brick()
   hints_for_a_box()
+  pads_in_thick_ground()
 }
