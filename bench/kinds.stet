@@ -1,6 +1,6 @@
 // Holds generated blueprints, of any quick size, to the times that bench/everyday.stet has for one
 // of each kind. test/everyday.sh runs it.
-import multiblock { Block, Blueprint, Point, Section, World, air }
+import multiblock { Axis, Block, Blueprint, Key, Point, Section, Stretch, World, air }
 import random { Rng }
 import ./fitted { Style, blocks_of, random_repeats }
 import ./sites {
@@ -120,7 +120,35 @@ fn hints_in_the_ground() {
   }
 }
 
+// One block can move every machine in thick ground, whichever ways they may lie.
+fn solids_in_thick_ground() {
+  for seed in 0..16 {
+    var rng = random.new(seed)
+    mosts = [rng.between(6, 24), [1, 1, 3, 24][seed % 4], [24, rng.between(1, 24)][seed / 4 % 2]]
+    stretches = Axis.all.map(axis => {
+      most = u16(mosts[Int(axis)])
+      Stretch { axis, at: 0, least: min(u16(1 + rng.below(4)), most), most }
+    })
+
+    legend: List<Key> = [Key { symbol: 'B', any_of: [stone] }]
+    var world =
+      World.new(catalog_of(Blueprint { name: "solid", layers: [["B"]], legend, stretches }))
+    _ = world.set_all(filled(Point(0, 0, 0), Point(47, 47, 47)))
+    for n in [3, 24] {
+      for material in [air, stone] {
+        _ = timed(
+          "a solid of up to {mosts}, a {material} at {n}",
+          edit world,
+          100ms,
+          (edit trial) => { trial.set(Point(n, n, n), material).size },
+        )
+      }
+    }
+  }
+}
+
 fn main() {
+  solids_in_thick_ground()
   hints_in_the_ground()
   full_size_rooms()
   plain_hulls()
