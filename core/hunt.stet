@@ -1,6 +1,7 @@
 // Looks for the best match of a solid blueprint that could form in a part of the world. A hunt for
 // a blueprint that has molds goes to core/narrowing.stet.
 import ./catalog { BlueprintId, Catalog, Entry }
+import ./closest { Scene }
 import ./grid { Grid }
 import ./machines { Machines }
 import ./placement { Fit, Placement, Rank }
@@ -8,12 +9,13 @@ import ./run { Runs, max_length }
 import ./solid { Solid, Window, max_focus }
 import ./space { Bounds, Vector, by_axis }
 
-// The matches of a blueprint that meet a focus, which may be as long as `longest_focus` says. A
-// solid has a bit in `patterns` for each that may have any.
-pub data Hunt { blueprint: BlueprintId, focus: Bounds, patterns: u64 = u64.max_value() }
-
-fn longest_focus(entry: Entry) -> Int {
-  if entry.is_solid() { max_focus } else { max_length }
+// The matches of a blueprint that meet a focus. A solid's may be limited to the patterns that have
+// a bit in `patterns`, and to those with their low corners in a box.
+pub data Hunt {
+  blueprint: BlueprintId,
+  focus: Bounds,
+  patterns: u64 = u64.max_value(),
+  corners: Bounds = space.whole_world,
 }
 
 // Covers a box with hunts, unless it has no block that the blueprint could use.
@@ -29,11 +31,11 @@ pub fn each_hunt(
     return
   }
 
-  step = longest_focus(entry)
-  for x in box.low[0]..box.high[0] + 1 by step {
-    for y in box.low[1]..box.high[1] + 1 by step {
-      for z in box.low[2]..box.high[2] + 1 by step {
-        high = by_axis(axis => min([x, y, z][axis] + step - 1, box.high[axis]))
+  if entry.is_solid() { return visit(Hunt { blueprint, focus: box }) }
+  for x in box.low[0]..box.high[0] + 1 by max_length {
+    for y in box.low[1]..box.high[1] + 1 by max_length {
+      for z in box.low[2]..box.high[2] + 1 by max_length {
+        high = by_axis(axis => min([x, y, z][axis] + max_length - 1, box.high[axis]))
         visit(Hunt { blueprint, focus: Bounds { low: [x, y, z], high } })
       }
     }
@@ -56,35 +58,44 @@ pub fn join_nearby(catalog: Catalog, edit hunts: List<Hunt>) {
   hunts.append(joined.values())
 }
 
+// Whether a window has room for a solid's hunt, wherever its corners may be.
+pub fn Hunt.is_small(self) -> Bool { [0, 1, 2].all(axis => @focus.length(axis) <= max_focus) }
+
+// Visits each of a solid's patterns that may have a match, with the box of its low corners.
+pub inline fn Hunt.each_pattern(self, catalog: Catalog, grid: Grid, visit: fn(Size, Bounds)) {
+  shape = @shape(catalog)
+  for index, runs in shape.patterns {
+    if (@patterns >> index) & 1 == 0 or not @has_room(grid, shape, runs) { continue }
+    low = solid.surroundings(runs, @focus).low
+    visit(index, Bounds { low, high: @focus.high }.common_with(@corners))
+  }
+}
+
+fn Hunt.shape(self, catalog: Catalog) -> read Solid {
+  :solid(shape, _) = catalog.entries[@blueprint].method else panic("it's a hunt for a solid")
+  shape
+}
+
 // Returns the best match that outranks every machine that has one of its blocks. If only those
-// below a machine that has just formed or broken are of interest, its rank as `ceiling` saves time.
-pub fn Hunt.best_match(
-  self,
-  catalog: Catalog,
-  grid: Grid,
-  machines: Machines,
-  edit window: Window,
-  ceiling: Rank?,
-) -> Fit? {
-  :solid(shape, _) = catalog.entries[@blueprint].method else panic("only solids are hunted")
+// that don't outrank some `ceiling` are of interest, that saves time. The hunt has to be small, or
+// have its corners in one section.
+pub fn Hunt.best_match(self, scene: Scene, edit window: Window, ceiling: Rank?) -> Fit? {
+  Scene { catalog, grid, machines } = scene
+  shape = @shape(catalog)
   var best: Fit? = none
-  for pattern_index, runs in shape.patterns {
-    if (@patterns >> pattern_index) & 1 == 0 or not @has_room(grid, shape, runs) { continue }
-    around = solid.surroundings(runs, @focus)
+  @each_pattern(catalog, grid, (pattern_index, corners) => {
+    runs = shape.patterns[pattern_index]
+    around = Bounds { low: corners.low, high: solid.surroundings(runs, corners).high }
+    if not @is_small() and grid.count_marks(corners, shape.plane) == 0 { return }
     window.cover(around, solid.thinnest_axis(runs))
     window.load(grid, shape.plane)
-    if ceiling is some(rank) {
-      leave_out(
-        catalog,
-        machines,
-        edit window,
-        around,
-        machine => not rank.outranks(machine.rank()),
-      )
+    if ceiling is some(limit) {
+      leave_out(catalog, machines, edit window, around, machine => machine.rank().outranks(limit))
     }
 
     // A machine that keeps one match out would keep all the worse ones out too.
-    while @largest(catalog, window, pattern_index, runs, best) is some(found) {
+    part = Hunt { ..self, focus: @focus.common_with(around), corners }
+    while part.largest(catalog, window, pattern_index, runs, best) is some(found) {
       if not machines.has_rival_of(catalog, found, machine => not found.outranks(machine)) {
         best = found
         break
@@ -92,9 +103,43 @@ pub fn Hunt.best_match(
 
       leave_out(catalog, machines, edit window, around, machine => not found.outranks(machine))
     }
-  }
+  })
 
   best
+}
+
+// Returns the best rank that a pattern's match could have without outranking the ceiling.
+pub fn Hunt.best_rank(self, catalog: Catalog, pattern_index: Size, ceiling: Rank?) -> Rank {
+  runs = @shape(catalog).patterns[pattern_index]
+  top = Rank {
+    ..catalog.base_rank(@blueprint),
+    block_count: runs[0].most * runs[1].most * runs[2].most,
+    low: @corners.low,
+    pattern_index,
+  }
+
+  limit = ceiling else return top
+  if limit.outranks(top) { return top }
+  if limit.blueprint != @blueprint { return limit }
+  low = first_from(@corners, limit.low)
+    else return Rank { ..top, block_count: limit.block_count - 1 }
+  if low == limit.low { limit } else { Rank { ..top, block_count: limit.block_count, low } }
+}
+
+// Returns the first position of a box that isn't before `at`, in the order that breaks ties.
+fn first_from(box: Bounds, at: Vector) -> Vector? {
+  var first: Vector? = none
+  for axis in 0..3 {
+    if at[axis] < box.high[axis] {
+      var next = by_axis(n => if n < axis { at[n] } else { box.low[n] })
+      next[axis] = max(at[axis] + 1, box.low[axis])
+      first = next
+    }
+
+    if not (box.low[axis] <= at[axis] <= box.high[axis]) { return first }
+  }
+
+  at
 }
 
 // A quick test that rules out a pattern that would have to stand up from a flat floor.
@@ -144,7 +189,7 @@ simd fn Hunt.largest(
 ) -> Fit? {
   priority = catalog.blueprint(@blueprint).priority
   var best = to_beat, has_improved = false
-  window.each_large_box(runs, @focus, best?.rank.block_count else 1, bounds => {
+  window.each_large_box(runs, @focus, @corners, best?.rank.block_count else 1, bounds => {
     rank = Rank {
       priority,
       block_count: bounds.volume(),

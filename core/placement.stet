@@ -74,6 +74,12 @@ pub inline fn Rank.outranks(self, other: Rank) -> Bool {
   @pattern_index < other.pattern_index
 }
 
+// The best rank that's left once a solid of this rank has had its turn. Others may have the same
+// rank, but they all need its low corner.
+pub fn Rank.left_after(self, has_won: Bool) -> Rank {
+  Rank { ..self, pattern_index: @pattern_index + Int(has_won) }
+}
+
 internal inline fn Placement.rank(self) -> Rank {
   Rank {
     priority: @priority,

@@ -15,6 +15,7 @@ import ./machines {
 }
 import ./narrowing { Narrowing }
 import ./placement { Placement, Rank }
+import ./plots { Plot, Plots }
 import ./ruins { Ruins }
 import ./shelf { Shelf, Slot }
 import ./shell { Shell }
@@ -24,7 +25,7 @@ import ./space { Bounds, Vector }
 type Kept = single(Placement) | shell(Shell)
 
 // Where a bid came from. All but a single may have a next best.
-type Source = single(Slot) | shell(Slot) | hunt(Hunt) | narrowing(Narrowing)
+type Source = single(Slot) | shell(Slot) | hunt(Hunt) | plot(Plot) | narrowing(Narrowing)
 
 // A match that may be able to form.
 data Bid { placement: Placement, source: Source }
@@ -36,6 +37,8 @@ fn Bids.push(edit self, take bid: Bid) {
   @all.push(bid)
   @order.push(u32(@all.size - 1), (a, b) => is_better(@all[a], @all[b]))
 }
+
+fn Bids.best_rank(self) -> Rank? { @all[try @order.peek()]?.placement.rank() }
 
 fn Bids.pop(edit self) -> Bid? {
   best = @all[try @order.pop((a, b) => is_better(@all[a], @all[b]))].take()
@@ -55,6 +58,7 @@ pub type Roster {
   hunts: List<Hunt> = [],
   // These hold nothing between calls, and are only kept for their memory.
   bids: Bids = Bids {},
+  plots: Plots = Plots.new(),
   ruins: Ruins = Ruins.new(),
   slots: List<Slot> = [],
   // By slot, whether a single match is among the bids.
@@ -214,7 +218,7 @@ pub fn Roster.settle(edit self, catalog: Catalog, grid: Grid, edit events: List<
   // The best match goes first, and can only affect worse ones. So each decision is final, and no
   // machine forms only to be displaced in the same call.
   var formed = List<Event>()
-  while @bids.pop() is some(bid) {
+  while @next_bid(catalog, grid) is some(bid) {
     // Between bids, the machines are apart.
     invariant if (old @machines).are_apart(catalog) { @machines.are_apart(catalog) }
 
@@ -234,8 +238,10 @@ pub fn Roster.settle(edit self, catalog: Catalog, grid: Grid, edit events: List<
     (box, is_solid) = (bid.placement.bounds(), catalog.entries[rank.blueprint].is_solid())
     wins = @machines.try_to_form(catalog, bid.placement, edit @ruins, edit events, edit formed)
     match take bid.source {
-      :hunt(hunt) if not wins => @go_on(catalog, grid, hunt, none)
-      :hunt(hunt) => if not box.contains(hunt.focus) { @go_on(catalog, grid, hunt, rank) }
+      :hunt(hunt) => if not (wins and box.contains(hunt.focus)) {
+        @go_on(catalog, grid, hunt, rank.left_after(wins))
+      }
+      :plot(plot) => @plots.go_on(plot, bid.placement, wins)
       :narrowing(search) => @narrow_on(catalog, grid, search)
       :shell(slot) => if not wins { @bid_with(catalog, grid, slot) }
       :single(slot) => @is_bidding[slot] = false
@@ -290,15 +296,29 @@ fn Roster.reopen(edit self, catalog: Catalog, grid: Grid, broken: Placement) {
   }
 }
 
-// Bids with the best match that a hunt has left.
+// Until this many bids wait, a hunt is unlikely to repeat another's work, and is quicker alone.
+const few_bids = 4
+
+// Bids with the best match that a hunt has left, or leaves that to its plots.
 fn Roster.go_on(edit self, catalog: Catalog, grid: Grid, hunt: Hunt, ceiling: Rank?) {
+  scene = Scene { catalog, grid, machines: @machines }
   if catalog.entries[hunt.blueprint].molds is not none {
-    scene = Scene { catalog, grid, machines: @machines }
     return @narrow_on(catalog, grid, Narrowing.new(scene, hunt.blueprint, hunt.focus))
   }
 
-  best = hunt.best_match(catalog, grid, @machines, edit @window, ceiling) else return
+  if @bids.order.size >= few_bids or not hunt.is_small() { return @plots.add(scene, hunt, ceiling) }
+  best = hunt.best_match(scene, edit @window, ceiling) else return
   @bids.push(Bid { placement: best.placement(catalog), source: :hunt(hunt) })
+}
+
+// Takes the best bid, once the plots that might beat it have made theirs.
+fn Roster.next_bid(edit self, catalog: Catalog, grid: Grid) -> Bid? {
+  scene = Scene { catalog, grid, machines: @machines }
+  while @plots.next_bid(scene, edit @window, @bids.best_rank()) is some((plot, best)) {
+    @bids.push(Bid { placement: best.placement(catalog), source: :plot(plot) })
+  }
+
+  @bids.pop()
 }
 
 fn Roster.narrow_on(edit self, catalog: Catalog, grid: Grid, take search: Narrowing) {

@@ -202,23 +202,26 @@ pub fn Window.clear_where(edit self, box: Bounds, passes: fn(Vector) -> Bool) {
   @rows = rows
 }
 
-// Visits boxes of set bits that meet the focus and have lengths that the runs allow. Those include
-// the lowest of each size that has `least_volume` or more. `visit` returns the new least volume.
+// Visits boxes of set bits that meet the focus, have their low corners in `corners` and have
+// lengths that the runs allow. Those include the lowest of each size that has `least_volume` or
+// more. `visit` returns the new least volume. The window has to start where the corners do.
 pub inline fn Window.each_large_box(
   self,
   runs: Runs,
   focus: Bounds,
+  corners: Bounds,
   least_volume: Int,
   visit: fn(Bounds) -> Int,
 ) {
   (across, down, deep) = (runs[column_axis(@axis)], runs[row_axis(@axis)], runs[@axis])
   (low, high) = (@local(focus.low), @local(focus.high))
-  in_focus = span(low[0], high[0])
-  first_row = low[1] - down.most + 1
-  end_row = high[1] + down.most
+  (first_corner, last_corner) = (@local(corners.low), @local(corners.high))
+  (in_focus, columns) =
+    (span(low[0], high[0]), span(first_corner[0], last_corner[0] + across.most - 1))
+  (first_row, end_row) = (first_corner[1], last_corner[1] + down.most)
 
   var needed = least_volume, common = [u64(0); 64]
-  for front in 0..=high[2] {
+  for front in 0..=last_corner[2] {
     for back in front..front + deep.most {
       // `common` has the bits that are set in every layer from the front to the back.
       layer = @rows[back * @rows_per_layer..]
@@ -231,11 +234,13 @@ pub inline fn Window.each_large_box(
       if left & in_focus == 0 { break }
       depth = back - front + 1
       if back < low[2] or depth < deep.least { continue }
-      for top in first_row..=high[1] {
-        var bits = u64.max_value()
+      for top in first_row..=last_corner[1] {
+        // A box that could move up a row isn't the lowest of its size.
+        gaps_above = if top == first_row { columns } else { ~common[top - 1] }
+        var bits = columns
         for bottom in top..top + down.most {
           bits &= common[bottom]
-          if bits & in_focus == 0 { break }
+          if bits & in_focus == 0 or (bottom > low[1] and bits & gaps_above == 0) { break }
           height = bottom - top + 1
           if bottom < low[1] or height < down.least or across.most * height * depth < needed {
             continue
@@ -245,6 +250,7 @@ pub inline fn Window.each_large_box(
             width = min(end - first, across.most)
             if width < across.least or width * height * depth < needed { return }
             start = max(first, low[0] - width + 1)
+            if start > last_corner[0] { return }
             needed = visit(Bounds {
               low: @world([start, top, front]),
               high: @world([start + width - 1, bottom, back]),

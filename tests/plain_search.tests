@@ -346,6 +346,37 @@ test "they do in ground of their walls' material" (seed: u32) {
   twins.ask(Point(rng.between(-3, 3), 2, 0), 1 + rng.below(2))
 }
 
+// The ground lies in eight sections, and one block can move every machine in it.
+test "solids get the same answers in thick ground" (seed: u32) {
+  set_time_limit(120s)
+  var rng = random.new(seed)
+  blueprints = List.filled_by(1 + rng.below(2), n => {
+    stretches = Axis.all.map(axis => {
+      most = 1 + rng.below([3, 2, 12][Int(axis)])
+      Stretch { axis, at: 0, least: u16(max(most - rng.below(3), 1)), most: u16(most) }
+    })
+
+    legend: List<Key> = [Key { symbol: 'B', any_of: [1, u16(2 + n)] }]
+    Blueprint { name: "solid {n}", layers: [["B"]], legend, stretches, priority: rng.below(3) / 2 }
+  })
+
+  var twins = twins_of(blueprints), ground = List<Block>()
+  space.each_between([-2, -2, -7], [2, 1, 6], at => ground.push(Block {
+    at: space.point_of(at),
+    material: 1,
+  }))
+
+  twins.set_all(ground)
+  for _ in 0..8 {
+    picked = List.filled_by([1, 1, 6][rng.below(3)], _ => {
+      Block { at: ground[rng.below(ground.size)].at, material: u16(rng.below(4)) }
+    })
+
+    twins.set_all(picked)
+    twins.set(picked[0].at, 1)
+  }
+}
+
 test "more than 64 blueprints, and planes, get the same answers" {
   set_time_limit(120s)
   var rng = random.new(1)
