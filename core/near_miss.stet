@@ -1,5 +1,5 @@
 // Finds the placement of a blueprint that's closest to complete, and lists what it lacks.
-import ./catalog { BlueprintId, Catalog, Growing }
+import ./catalog { Entry, BlueprintId, Catalog, Growing }
 import ./changes { Change, Goal }
 import ./closest { Closest, Scene }
 import ./finder
@@ -13,7 +13,7 @@ import ./search { Search }
 import ./shortlist { Shortlist }
 import ./sounding
 import ./space { AxisIndex, Bounds, Point, Vector, by_axis, each_bit, point_of }
-import ./survey { Survey }
+import ./survey { Survey, within_reach }
 
 // The changes are listed from the bottom layer up.
 pub data NearMiss { placement: Placement, changes: List<Change> }
@@ -123,7 +123,7 @@ fn closest_within(
   budget: Int,
   footholds: Bounds,
 ) -> Placement? {
-  steps = steps_for_narrowing(scene, id, survey.at, budget)
+  steps = steps_for_narrowing(scene, survey, id, budget)
   if steps > 0 {
     {
       return closest_by_narrowing(scene, id, survey.at, budget, steps)
@@ -158,16 +158,29 @@ fn closest_within(
 // Narrowing is far quicker than going through a great many hulls that are about as close, as bare
 // ground has, and can be far slower where stray blocks tell them apart. So it only gets a share of
 // the time that those would take. The answer is the same either way.
-fn steps_for_narrowing(scene: Scene, id: BlueprintId, at: Vector, budget: Int) -> Int {
+fn steps_for_narrowing(scene: Scene, survey: Survey, id: BlueprintId, budget: Int) -> Int {
   entry = scene.catalog.entries[id]
-  if entry.molds is none or budget > cheap_budget { return 0 }
-  reach = foothold.reach_from(at, [entry.longest(); 3])
-  has_ground = entry.planes.any(plane => {
-    not plane.allows_air and scene.grid.count_marks(reach, plane) > entry.most_blocks
-  })
+  if entry.molds is none or budget > cheap_budget or not is_by_ground(scene, survey, entry) {
+    return 0
+  }
 
-  hulls = if has_ground { sounding.count_hulls(entry, scene.grid, at, min(budget, 2)) } else { 0 }
-  if hulls < 4000 { 0 } else { hulls.isqrt() }
+  hulls = sounding.count_hulls(entry, scene.grid, survey.at, min(budget, 2))
+  if hulls < many_hulls { 0 } else { hulls.isqrt() }
+}
+
+const many_hulls = 4000
+
+// Whether a hull's material fills two layers of the survey, and there's more than one hull needs.
+fn is_by_ground(scene: Scene, survey: Survey, entry: Entry) -> Bool {
+  inks = entry.inks_within(1) else panic("a hull has inks")
+  for ink in 1..inks.count {
+    plane = inks.planes[ink]
+    if plane.allows_air or survey.count_fits(ink, within_reach) < 2 * 7 * 7 { continue }
+    reach = foothold.reach_from(survey.at, [entry.longest(); 3])
+    if scene.grid.count_marks(reach, plane) > entry.most_blocks { return true }
+  }
+
+  false
 }
 
 type OutOfSteps {}

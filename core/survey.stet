@@ -143,7 +143,7 @@ pub inline fn Survey.has_block_of(self, inks: Inks) -> Bool {
   found != 0
 }
 
-const within_reach = middle_of_cube([cube_reach; 3])
+pub const within_reach = middle_of_cube([cube_reach; 3])
 
 simd fn Survey.load_ink(edit self, grid: Grid, ink: Ink, plane: Plane) {
   cube = @source.misfits(grid, plane)
