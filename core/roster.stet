@@ -24,8 +24,9 @@ import ./space { Bounds, Vector }
 
 type Kept = single(Placement) | shell(Shell)
 
-// Where a bid came from. All but a single may have a next best.
-type Source = single(Slot) | shell(Slot) | hunt(Hunt) | plot(Plot) | narrowing(Narrowing)
+// Where a bid came from. All but a single may have a next best. Shells can make millions of bids,
+// so the large ones are boxed.
+type Source = single(Slot) | shell(Slot) | hunt(Box<Hunt>) | plot(Plot) | narrowing(Box<Narrowing>)
 
 // A match that may be able to form.
 data Bid { placement: Placement, source: Source }
@@ -238,8 +239,8 @@ pub fn Roster.settle(edit self, catalog: Catalog, grid: Grid, edit events: List<
     (box, is_solid) = (bid.placement.bounds(), catalog.entries[rank.blueprint].is_solid())
     wins = @machines.try_to_form(catalog, bid.placement, edit @ruins, edit events, edit formed)
     match take bid.source {
-      :hunt(hunt) => if not (wins and box.contains(hunt.focus)) {
-        @go_on(catalog, grid, hunt, rank.left_after(wins))
+      :hunt(hunt) => if not (wins and box.contains(hunt.value.focus)) {
+        @go_on(catalog, grid, hunt.value, rank.left_after(wins))
       }
       :plot(plot) => @plots.go_on(plot, bid.placement, wins)
       :narrowing(search) => @narrow_on(catalog, grid, search)
@@ -303,12 +304,12 @@ const few_bids = 4
 fn Roster.go_on(edit self, catalog: Catalog, grid: Grid, hunt: Hunt, ceiling: Rank?) {
   scene = Scene { catalog, grid, machines: @machines }
   if catalog.entries[hunt.blueprint].molds is not none {
-    return @narrow_on(catalog, grid, Narrowing.new(scene, hunt.blueprint, hunt.focus))
+    return @narrow_on(catalog, grid, Box.of(Narrowing.new(scene, hunt.blueprint, hunt.focus)))
   }
 
   if @bids.order.size >= few_bids or not hunt.is_small() { return @plots.add(scene, hunt, ceiling) }
   best = hunt.best_match(scene, edit @window, ceiling) else return
-  @bids.push(Bid { placement: best.placement(catalog), source: :hunt(hunt) })
+  @bids.push(Bid { placement: best.placement(catalog), source: :hunt(Box.of(hunt)) })
 }
 
 // Takes the best bid, once the plots that might beat it have made theirs.
@@ -321,8 +322,8 @@ fn Roster.next_bid(edit self, catalog: Catalog, grid: Grid) -> Bid? {
   @bids.pop()
 }
 
-fn Roster.narrow_on(edit self, catalog: Catalog, grid: Grid, take search: Narrowing) {
-  best = search.next(Scene { catalog, grid, machines: @machines }) else return
+fn Roster.narrow_on(edit self, catalog: Catalog, grid: Grid, take search: Box<Narrowing>) {
+  best = search.value.next(Scene { catalog, grid, machines: @machines }) else return
   @bids.push(Bid { placement: best.placement(catalog), source: :narrowing(search) })
 }
 
