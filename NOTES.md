@@ -1,10 +1,7 @@
 # Notes
 
 ## Open questions
-- **Which machine goes on when an edit joins several into one?** Each fits the rule for a resize, but a machine has one number. For now the oldest is resized, even if it's the smallest, and the others are reported broken.
-- **Which part goes on when an edit cuts a machine into several?** For now it's the best by the fixed priority, which is the one with the most blocks. The others form with new numbers.
-- **Is a match with exactly the same blocks a resize,** as when a vent turns because its air is blocked? For now it isn't, since "some of its blocks" is read as fewer than all. One machine breaks and another forms.
-- **Should a machine keep its number when blocks are only added, but the best match then leaves out some of its old ones?** A rail of 5 that may be 6 long does that if one batch adds two blocks at its low end, and so does a kiln that gets a second, taller chimney. For now those count as "any other replacement", so one machine breaks and another forms.
+None.
 
 ## Rules that must always hold
 1. My machine forms the moment that its last block is placed or its last cell is loaded, in any orientation and at any allowed size, however its other blocks got there and whatever else the world does or doesn't hold. Nothing forms that doesn't match its blueprint.
@@ -17,8 +14,10 @@
 8. Unloading sections, or saving and resuming, and then loading the same blocks back in any order, forms, resizes and breaks nothing.
 9. Once everything is loaded, the machines are, but for their numbers, those of a new world with the same blocks.
 10. No bytes that I resume from can crash my game, or give two machines one block or number.
-11. When I only add blocks to my machine, or only take some away, and it then stands at another size, it keeps its number and isn't reported broken. The open questions say where that stops.
+11. If the match that replaces my machine, in that same edit or load, has all of its blocks and more, or some of them and no others, it keeps its number and isn't reported broken. In a join only the oldest machine does, and in a cut only the best part.
 12. Numbers and resizes have no say in which placements stand, or in the near misses.
+13. If a material that a quick blueprint needs is nowhere near, that blueprint doesn't hold up my edits or my loads. It still forms the moment that its last block arrives, whichever that is.
+14. A save from an earlier version of this package still resumes.
 
 ## Other rules
 - A better match may displace a machine that still matches, even a neighbor's. That's how an oven that forms on the way to a kiln gives way to it.
@@ -26,6 +25,9 @@
 - A mirror image only counts if the blueprint says so.
 - Machines are numbered from 1 in the order that they form. One that's broken in one edit and mended in a later one gets a new number.
 - A machine is resized when one edit or load replaces it with a match of the same blueprint, in any orientation, that has all of its blocks and more, or some of its blocks and no others. That's one event, in place of a broken and a formed. Any other replacement breaks one machine and forms another.
+- In a join the oldest machine goes on, even if it's the smallest. In a cut the best part does. A match with exactly the same blocks is no resize.
+- Only the match that wins can keep my machine's number. So a second chimney that outranks the first gives a new number, as can a block at the end of a rail near its greatest length, or of a long line of rails.
+- A sleeper's fate doesn't wait for its other sections. So changing one can cost its number, and the order of the loads can matter.
 - A resize goes by the positions of the blocks. Their materials and the required air don't count.
 - A resized machine keeps its number and its place among the oldest, uses up no number, and has its new placement everywhere, in saves too.
 - An edit reports its damaged machines first, in the order of the changes that damaged them, then the displaced ones, then the resized, oldest first, and then those that form, best first. A load's woken machines come just before the resized.
@@ -40,10 +42,17 @@
 - A near miss may ask me to dig out any machine's block where it needs air, and nothing marks that change.
 - There's no near miss at a block or the required air of a machine that has the same blueprint or a higher `priority`.
 - While a hull with up to four fittings is built, `near_misses` within 8 changes has to take under 50 µs at the median and 500 µs at the 99th percentile, and a few microseconds in open air. README.md says which blueprints are quick. The longer times that it gives for frames, open and filled boxes and cages are their limits. Any other may be slow, and is still accepted.
-- A blueprint is refused if it has no block at its smallest size.
+- For a quick blueprint of any size, these times have to hold. README.md gives the longer ones that remain.
+  - In ground of its walls' material, with no fitting in it, an edit takes under 1 ms and a load under 30 ms, even under a finished machine.
+  - With a room that's drawn at full size, digging out a lone block that no blueprint uses takes under 0.1 ms, and a blast of 200 under 10 ms. Digging a brick off a brick floor takes under 1 ms.
+  - With a kiln whose inside is drawn as spaces, and no chimney material near, a section of solid brick loads in under 2 ms, and an edit there takes under 0.1 ms.
+  - A hint on bare ground for a box that may hold anything takes under 10 ms.
+  - An edit in thick ground that's full of pads or other solids takes under 0.1 s.
+- A blueprint is refused if it has no block at its smallest size. None is refused for its cost, even if it can fill the memory.
 - A section that's listed twice in one load or unload counts once.
 - A load is refused for a block outside its sections even if that block is air.
 - A machine that a load forms or resizes isn't also reported as woken. A sleeper that an edit or a load resizes is then awake, and one that's broken isn't asleep.
-- A saved blueprint only counts as unchanged if all of it is the same, even its name and the order of its legend.
+- A resumed world has nothing loaded. A game that doesn't stream has to load every section where it can build, even the empty ones.
+- A save is refused if one of its blueprints has changed at all, even in its name or the order of its legend.
 - Loading or unloading one section of the benchmark's world has to take under a millisecond at the median, however much else is loaded or asleep.
 - In a world that starts unloaded, memory has to follow the loaded sections and the machines, and not the distance walked.

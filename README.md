@@ -48,13 +48,17 @@ demo/main.stet is a longer example, with a kiln. Build it with `stet build demo/
 
 `register` fails with a `Flaw` that says what's wrong with a blueprint. Register them all before you make the World.
 
+**No blueprint is refused for its cost, and two kinds can fill your memory.**
+- **One that matches inside itself,** even within the quick limits under Speed. A box of one material that may hold anything, and be up to 24 blocks each way, takes up to 470 MB and 10 s for one solid section of that material. To avoid that, require air inside it, or give it a block of another material, such as a controller.
+- **One with a very generous stretch.** With a pad of 2 to 64 blocks each way, a 64x64 floor takes 2.3 GB. With a tank whose stretches have `most: 65535`, a hint can take minutes. Set each `most` to what a player would build, and keep the whole blueprint within 24 blocks each way if you can.
+
 ## The World
 `World.new` makes one that's all loaded air, and its coordinates are those of an `i32`. Use a `BlueprintId` or a `Placement` only with the catalog that it came from.
 
 | Call | What it does |
 |-|-|
 | `set(at, material)` | Changes a block. It returns the events, with the `:broken` first, then the `:resized`, oldest first, and then the `:formed`. NOTES.md says what else is promised of their order. |
-| `set_all(blocks)` | Changes many blocks as one edit, and reports only the outcome. Use it for a blast, or to fill a world that's all loaded. |
+| `set_all(blocks)` | Changes many blocks as one edit, and reports only the outcome. Use it for a blast, or to paste a building. It loads nothing. |
 | `get(at)` | Returns a block's material. |
 | `machine_at(at)`, `machines()` | Returns the machine that owns a block, or all of them. |
 | `cells(placement)` | Lists a machine's or a near miss's positions, each with its symbol. |
@@ -88,7 +92,10 @@ fn handle(events: [Event], edit fuel: Map<Int, Int>) {
 ```
 
 - Any other replacement breaks one machine and forms another, as when a chimney is moved, or an oven becomes a kiln. So does breaking a machine in one edit and mending it in a later one.
-- If several machines are joined into one, the oldest is resized and the rest are broken. If one is cut into several, it's resized to the best of them by the priority, and the rest form.
+- A match with exactly the same blocks is no resize, as when a vent turns because its air is blocked.
+- If several machines are joined into one, the oldest is resized, even if it's the smallest, and the rest are broken. If one is cut into several, it's resized to the best of them by the priority, and the rest form.
+- **Only the match that wins counts, so adding a block can cost a machine its number.** A second chimney that outranks the first does that. So can a block at the end of a rail that's near its greatest length, and one at the end of a long line of rails can replace them all.
+- **A sleeper's fate doesn't wait for its other sections.** Changing one can cost its number, where the same edit would have resized it if it were awake. If its blocks changed while they were unloaded, the order of the loads can matter.
 - A `Machine` holds its placement. If you keep one, replace `was` with `now`, since `is_asleep` only knows a machine as it stands.
 
 ## Streaming and saving
@@ -160,7 +167,9 @@ fn main() {
 
 **A sleeper still stands.** It's listed, keeps its number, owns all its blocks and keeps out worse matches. It's damaged as soon as an edit or a load leaves a wrong material in one of its loaded cells, and a better match displaces it as usual. It can be resized too, and is then awake without being reported as woken.
 
-**To resume,** the catalog has to begin with the saved world's blueprints, in order and unchanged, even in their names. It may have more, whose machines form as sections load. Any other catalog fails with a `BadSave` that names the blueprint, and bytes that are cut short or corrupted fail with `:corrupted`.
+**To resume,** the catalog has to begin with the saved world's blueprints, in order and unchanged, even in their names. It may have more, whose machines form as sections load. Any other catalog fails with a `BadSave` that names the blueprint, so one changed blueprint makes the whole save unusable. Bytes that are cut short or corrupted fail with `:corrupted`.
+
+**A resumed world has nothing loaded,** even if the saved one came from `World.new`. A game that doesn't stream has to `load` every section where it can build, even the empty ones, since edits anywhere else are ignored.
 
 ## Speed
 Blocks are kept in sparse chunks, with a bit plane for each set of materials. A call first cuts the 8x8x8 blocks around its position out of the planes, which rules out nearly every blueprint, rotation and offset. What's left is searched in a way that suits the blueprint's shape, so only placements that include the block are ever tried. A large `set_all` writes whole chunks, and then goes through the world once.
@@ -172,6 +181,8 @@ Blocks are kept in sparse chunks, with a bit plane for each set of materials. A 
 | Hull | A box or a frame whose ends are at most one slice thick, and whose middle slices are alike and can't all be left out. It may have one column that sticks out of the middle of an end, like a chimney. | core/hull.stet |
 | Hull with fittings | A hull but for up to four cells of its walls, floor or roof, like a door, a window or a controller. Each has another symbol, a block or air, and no stretch repeats it. Stretches on both sides let it stand anywhere along its wall. | core/near_fitted.stet for near misses, core/search.stet for edits |
 | Any other | | core/search.stet |
+
+Ground of a hull's own walls can look like millions of them, if it may hold anything. Where such a hull has other materials too, its edits use core/narrowing.stet, which rules out whole sets of placements at once. So do those of a large room with fittings that's drawn at full size.
 
 The first four are the quick ones. They may use up to three sets of materials besides plain air and those of the fittings, and up to 12 stretches, each one slice wide, and may be up to 24 blocks each way. **Any other blueprint gets the same answers, but far more slowly.** That includes a hull with five fittings, or with a window that a stretch repeats. While it's built, a `near_misses` can take hundreds of microseconds within 2 changes, and 10 ms within 8. It can add to every `near_misses`, even in open air, by the square of its greatest length. For a room of up to 32 blocks each way that's up to 0.1 ms within 2 changes, and for one of up to 200 it's 3 ms.
 
@@ -203,11 +214,27 @@ An edit of one of those kilns takes under 1 µs at the median, and 100 µs at th
 
 bench/streaming.stet streams the 774 sections of bench/play.stet's world in a shuffled order. Loading one takes about 80 µs at the median and 400 µs at the 99th percentile, and unloading one takes 3 and 20. Its 394 machines and 50 blueprints save as 21 KB. On a walk that keeps the last 500 sections loaded, the process has under 4 MB after 2,000 sections and after 100,000. The room that unloaded sections had is kept for later ones.
 
+**A quick blueprint doesn't hold up edits or loads while a material that it needs is nowhere near.** bench/everyday.stet times five everyday blueprints, and bench/kinds.stet generates more of each kind, up to 24 blocks each way. These are from one core of a shared machine:
+
+| Blueprint | Call | The example | The slowest of its kind |
+|-|-|-:|-:|
+| A house with a sliding door, which may hold anything | An edit in stone ground | 10 µs | 0.4 ms |
+| | Loading the section under a house | 0.1 ms | 15 ms |
+| A room with a door, drawn at full size | Digging out a lone block | 10 µs | 30 µs |
+| | A blast of 200 lone blocks | 0.15 ms | 1 ms |
+| | Digging a brick off a brick floor | 10 µs | 20 µs |
+| A kiln whose inside is drawn as spaces | Loading a section of solid brick | 0.1 ms | 0.15 ms |
+| | An edit there | 10 µs | 0.12 ms |
+| A box with a controller, which may hold anything | A hint on bare ground | 0.4 ms | 10 ms |
+| A pad that isn't upright | An edit that moves half the pads in a cube of 48 | 7 ms | 70 ms |
+
 Some things cost much more:
+- **A fitting or a chimney that's buried in ground of its walls' material,** if the hull may hold anything. Each one there makes a machine, and they compete. With hulls of up to 15 blocks each way, an edit near one takes up to 5 ms, and among a dozen up to 30 ms. At 24 blocks each way those are 0.15 s and 1 s. A doorway of air counts, so for such a house every hole is a door. A solid section of a material that both the walls and the chimney allow takes 0.1 s to load, and up to 0.2 s to edit.
+- **A hint for such a hull in ground that isn't bare.** Among scattered ore it takes up to 0.1 s for a hull of 15 blocks each way, and near a buried machine up to 0.6 s. At 24 blocks each way it can take seconds. To avoid both of these, require air inside.
 - **A large `max_changes`.** The time rises steeply past 8, to milliseconds at 24. At a finished machine, no limit can take half a second for a quick blueprint, and 100 can take over 10 s for any other. No limit can also take 10 s where a hull of 24 blocks each way has only a few stray blocks in reach, on opposite sides, and seconds where its only blocks are beyond an unloaded section. So keep it small.
 - **Fittings where the walls rule out few sizes.** Within 8 changes, the median for those kilns is up to 50 µs when they stand on ground of their walls' material. **Three kinds can miss 50 µs.** A few frames and open boxes take up to 80 µs. A filled box of one material takes up to 0.5 ms, and 10 ms at the 99th percentile. A cage, whose faces are drawn as spaces, often takes 0.5 ms, and up to 30 ms if a fitting or the chimney floats in such a face.
-- **A blueprint that matches inside itself.** Every match is kept, even one that loses, unless the blueprint is a solid within the limits above or the matches only differ in a chimney. With pads of up to 32 blocks each way, a 40x40 floor takes 230 MB, and half a second to edit. A hull is kept even while it lacks its chimney. So if one of up to 7 blocks each way requires no air, a solid section of its walls' material takes 5 to 9 MB, and half a second or more to load. A hollow kiln costs next to nothing there.
-- **A large solid.** An edit inside one that's 24 blocks each way takes up to 10 ms, and pasting it into a large world by `set_all` takes a second.
+- **A blueprint that matches inside itself.** Every match is kept, even one that loses, unless the blueprint is a solid within the limits above or uses core/narrowing.stet, or the matches only differ in a chimney. With pads of up to 32 blocks each way, a 40x40 floor takes 230 MB, and half a second to edit. If a hull of one material and up to 7 blocks each way requires no air, a solid section of that material takes 5 to 9 MB, and half a second or more to load. Blueprints, above, has larger cases and says how to avoid them.
+- **A large solid.** An edit inside one that's 24 blocks each way takes about 0.3 ms, and pasting it into a large world by `set_all` takes 15 ms.
 - **A `set_all` that goes through the world,** as one does that has four changes for each 8x8x8 chunk in use. It finds every machine again, however far off.
 - **A section near a blueprint whose edits use core/search.stet.** If each material that the blueprint needs is in reach, or it can be over 32 blocks long, the section goes a block at a time. For those kilns in ground of their own materials, a load takes up to 30 ms, and an unload 3 ms.
 - **A lone block** that's far from all others takes about 5 KB.
@@ -236,7 +263,8 @@ The claims on the priority are in core/placement.stet. The rest are in multibloc
 |-|-|
 | tests/random_play.tests | Compares small random blueprints and edits with a plain model that tries every size and orientation everywhere. After each edit it checks the events, their order and which of them are resizes, and it compares the machines and the near misses. It also builds part of a blueprint, and expects a hint that's no worse than finishing it. It only adds blocks to a machine, or only takes some away, and expects the same number. Other games unload, load and restart among their edits. |
 | tests/limits.tests | Holds blueprints just inside and just outside each limit of the quick searches against the same model, and checks which search each gets. |
-| tests/plain_search.tests | Compares the quick searches with the one that takes any blueprint, on large blueprints, on hulls with fittings, on machines that arrive a section at a time and on a short run of the benchmark's game. |
+| tests/plain_search.tests | Compares the quick searches with the one that takes any blueprint, on large blueprints, on hulls with fittings, on rooms that are drawn at full size, on hulls and solids in thick ground, on machines that arrive a section at a time and on a short run of the benchmark's game. |
+| core/narrowing.tests, core/near_miss.tests | Check that narrowing finds a machine that's built, and the same near miss as a hull's own search. |
 | tests/building_site.tests, tests/unfinished.tests | Finish a machine in an empty world after batches, loads, unloads and restarts, often with a material that wasn't there before. The first does that for the generated blueprints of tests/random_play.tests and tests/plain_search.tests, and the second has examples. |
 | tests/event_order.tests, tests/extremes.tests, tests/fittings.tests | Have examples of the events' order, the world's edges, a kiln that lacks its door and other cases that random games seldom reach. |
 | tests/resizing.tests | Has examples of resizes, joins, cuts and other replacements, and resumes a save from before there were resizes. |
@@ -244,5 +272,6 @@ The claims on the priority are in core/placement.stet. The rest are in multibloc
 | test/streaming.sh | Builds bench/streaming.stet, which holds a load and an unload to 1 ms at the median, and checks their events and the memory on the walk. |
 | test/demo.sh | Runs the examples of streaming, saving and resizing. |
 | test/hints.sh | Builds bench/hints.stet, which holds hints for three kilns and 240 generated hulls with fittings to 50 µs at the median, 500 µs at the 99th percentile and 5 µs in open air. Open hulls and frames with a chimney get twice the first two, and filled boxes and cages aren't timed. It also compares the kilns' answers with the plain search's. |
+| test/everyday.sh | Builds bench/everyday.stet, which checks the five everyday blueprints' events and holds them to the times in NOTES.md, and bench/kinds.stet, which times generated ones. There a kiln gets the house's times, and a hint for a hull with fittings gets 30 ms. |
 | test/large.stet | Runs the largest cases through the built package, and unloads, saves and loads them. It resizes a kiln of 200 blocks each way, and 100,000 rails in one edit. |
 | test/speed.stet | Holds distant near misses, the spoiling of many matches, batches and sections that go a block at a time to generous times. |

@@ -86,7 +86,8 @@ pub fn World.unloaded(take blueprints: Catalog) -> World {
 pub fn World.save(self) -> List<u8> { saving.save(@catalog, @roster.machines) }
 
 // Makes a world that has nothing loaded, and the saved machines asleep. The catalog has to begin
-// with the saved world's blueprints.
+// with the saved world's blueprints. Even a game that doesn't stream has to `load` every section
+// where it can build, the empty ones too.
 pub fn World.resume(take blueprints: Catalog, saved: [u8]) -> World fails BadSave {
   claim if succeeds {
     every at: Point { not result.has_loaded(at) }
@@ -131,7 +132,7 @@ pub fn World.set(edit self, at: Point, material: Material) -> List<Event> {
   events
 }
 
-// Makes several changes as one edit, as for an explosion or for loading a saved world. It reports
+// Makes several changes as one edit, as for an explosion or a pasted building. It reports
 // only the difference between before and after. The last change to a position is the one that
 // counts, and those to positions that aren't loaded are ignored.
 pub fn World.set_all(edit self, blocks: [Block]) -> List<Event> {

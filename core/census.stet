@@ -1,5 +1,5 @@
 // Goes through the whole world, or a part of it, for matches. After a great many changes, as when a
-// saved world or a section is loaded, that's much quicker than looking around each of them.
+// building is pasted or a section is loaded, that's much quicker than looking around each of them.
 import ./blueprint
 import ./catalog { BlueprintId, Catalog, Entry }
 import ./finder

@@ -1,5 +1,5 @@
 // The bit planes' storage. A page is one plane of one chunk, and chunks that are alike, as most of
-// a saved world's ground is, share their pages until they're edited.
+// a world's ground is, share their pages until they're edited.
 import ./space { AxisIndex, Vector }
 
 // Eight tiles of 8x8 bits, which cover a chunk.

@@ -75,7 +75,7 @@ fn check_limit(blueprint: Blueprint, search: SearchKind, seed: u32) {
   largest = model.shape_of(0, blueprint, turn, repeats).moved(random_corner(edit rng))
   play_largest(edit game, largest, edit rng)
 
-  // One block too long is no match, though a part of it may be. This goes in as a saved world does.
+  // One block too long is no match, though a part of it may be. This goes in as one batch.
   if not repeats.is_empty() { repeats[0] += 1 }
   too_long = model.shape_of(0, blueprint, turn, repeats).moved(random_corner(edit rng))
   saved = blocks_for(too_long.needs, edit rng)

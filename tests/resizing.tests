@@ -175,6 +175,33 @@ test "a match that leaves out an old block is another rail, though blocks were o
   expect spans(world) == [(2, -2, 3)]
 }
 
+test "a second chimney that outranks the first makes another kiln" {
+  var world = world_with_kiln()
+  expect set(edit world, Point(15, 4, 1), firebrick) == ["kiln 1 displaced", "kiln 2 formed"]
+}
+
+test "a block at the end of a long line of rails replaces them all" {
+  var world = new_world()
+  expect world.set_all(row(List.filled_by(18, x => x), iron)).size == 3
+  _ = world.set(Point(-1, 0, 0), iron)
+  expect spans(world) == [(4, -1, 4), (5, 5, 10), (6, 11, 16)]
+}
+
+test "a sleeper's fate doesn't wait for its other sections" {
+  var world = world_with_rail([14, 15, 16])
+  _ = world.unload([east])
+  expect set(edit world, Point(13, 0, 0), iron) == ["rail 1 displaced", "rail 2 formed"]
+}
+
+test "so the order of the loads can matter" {
+  var one = restarted(world_with_rail([14, 15, 16])), other = copy one
+  (near, far) = (row([13, 14, 15], iron), row([16], iron))
+  expect load(edit one, [east], far) + load(edit one, [here], near)
+    == ["rail 1 resized from 3 to 4"]
+  expect load(edit other, [here], near) + load(edit other, [east], far)
+    == ["rail 1 displaced", "rail 2 formed", "rail 2 resized from 3 to 4"]
+}
+
 test "a match with the very same blocks isn't a resize" {
   var world = world_of([
     Blueprint { ..upright("vent", [["D."]]), stretches: [Stretch { axis: :x, at: 0, most: 3 }] },

@@ -26,6 +26,13 @@ test "a resumed world has its machines asleep, and numbers on from them" {
   expect build(edit world, [Point(9, 0, 0), Point(10, 0, 0)], brick) == ["rail 4 formed"]
 }
 
+test "a resumed world can only be built in where it's loaded, though the saved one didn't stream" {
+  var world = World.resume(catalog_of([rail()]), World.new(catalog_of([rail()])).save())
+  expect world.set_all(row([0, 1], brick)) == [] and world.get(Point(0, 0, 0)) == air
+  expect load(edit world, [here], []) == []
+  expect build(edit world, [Point(0, 0, 0), Point(1, 0, 0)], brick) == ["rail 1 formed"]
+}
+
 test "a new blueprint's machines form as sections load" {
   var world = World.resume(catalog_of([rail(), lamp()]), two_rails().save())
   expect load(edit world, [here, west], row([-2, -1, 0, 1, 2, 3, 4], brick) + row([5], firebrick))
@@ -42,6 +49,8 @@ test "the number of a machine that broke before the save isn't given again" {
 test "a catalog that doesn't begin with the saved blueprints is refused" {
   saved = two_rails().save()
   expect World.resume(catalog_of([rail(7)]), saved) fails :blueprint_differs(0)
+  renamed = Blueprint { ..rail(), name: "track" }
+  expect World.resume(catalog_of([renamed]), saved) fails :blueprint_differs(0)
   expect World.resume(catalog_of([lamp(), rail()]), saved) fails :blueprint_differs(0)
   expect World.resume(catalog_of([]), saved) fails :blueprint_missing(0)
 }
