@@ -167,7 +167,7 @@ fn main() {
 
 **A sleeper still stands.** It's listed, keeps its number, owns all its blocks and keeps out worse matches. It's damaged as soon as an edit or a load leaves a wrong material in one of its loaded cells, and a better match displaces it as usual. It can be resized too, and is then awake without being reported as woken.
 
-**To resume,** the catalog has to begin with the saved world's blueprints, in order and unchanged, even in their names. It may have more, whose machines form as sections load. Any other catalog fails with a `BadSave` that names the blueprint, so one changed blueprint makes the whole save unusable. Bytes that are cut short or corrupted fail with `:corrupted`.
+**To resume,** the catalog has to begin with the saved world's blueprints, in order and unchanged, even in their names and the order of their legends. It may have more, whose machines form as sections load. Any other catalog fails with a `BadSave` that names the blueprint, so one changed blueprint makes the whole save unusable. Bytes that are cut short or corrupted fail with `:corrupted`.
 
 **A resumed world has nothing loaded,** even if the saved one came from `World.new`. A game that doesn't stream has to `load` every section where it can build, even the empty ones, since edits anywhere else are ignored.
 
