@@ -39,14 +39,13 @@ fn times_of_hints(blueprint: Blueprint, blocks: [Block], max_changes: Size) -> L
 }
 
 // The limits are `leeway` times those that README.md gives. A shared machine can run at half speed
-// for seconds, so a building that misses them is tried again, and each hint has its best time.
+// for seconds, so a run that misses them is repeated. One run has to meet them all by itself.
 fn check_building(name: Str, blueprint: Blueprint, blocks: [Block], leeway: Int = 1) {
   for max_changes in [2, 4, 8] {
-    var best = List.filled(blocks.size + 1, Int.max_value())
     start = FineClock.nanos()
     while true {
-      for n, time in times_of_hints(blueprint, blocks, max_changes) { best[n] = min(best[n], time) }
-      (times, in_air) = (best[..blocks.size].sorted(), best[blocks.size])
+      run = times_of_hints(blueprint, blocks, max_changes)
+      (times, in_air) = (run[..blocks.size].sorted(), run[blocks.size])
       (median, slow) = (times[times.size / 2], times[times.size * 99 / 100])
       is_quick = median < 50_000 * leeway and slow < 500_000 * leeway and in_air < 5000
       if not is_quick and FineClock.nanos() - start < 20_000_000_000 { continue }
