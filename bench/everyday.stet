@@ -1,10 +1,11 @@
 // Holds some everyday blueprints to the times that README.md gives, in ground of their own
 // material. test/everyday.sh runs it.
 import multiblock { Axis, Block, Blueprint, Event, Key, Point, Section, Stretch, World, air }
+import ../fixtures/worlds { catalog_of, world_of }
 import ./fitted
 import ./sites {
-  blast, catalog_of, ground, hints, check, set_quietly, dig_and_refill, filled, forms_first, hollow,
-  reload, stone, streamed_ground, timed,
+  blast, ground, hints, check, set_quietly, dig_and_refill, filled, forms_first, hollow, reload,
+  stone, streamed_ground, timed,
 }
 
 const door = 2
@@ -60,7 +61,7 @@ fn room() -> Blueprint {
 }
 
 fn digging_with_a_room() {
-  var world = World.new(catalog_of(room()))
+  var world = world_of([room()])
   _ = world.set(Point(0, 0, 0), 7)
   set_quietly("a lone block", edit world, Point(0, 0, 0), air, 100us)
   blast("lone blocks", edit world, 10ms)
@@ -70,7 +71,7 @@ fn digging_with_a_room() {
 }
 
 fn clearing_a_room() {
-  var world = World.new(catalog_of(room()))
+  var world = world_of([room()])
   (low, high, inside) = (Point(0, 0, 0), Point(23, 23, 23), Point(12, 12, 12))
   others = [Block { at: Point(12, 1, 0), material: door }, Block { at: inside, material: 7 }]
   check("nothing forms yet", world.set_all(hollow(low, high) + others) == [])
@@ -93,7 +94,7 @@ fn kiln() -> Blueprint {
 }
 
 fn kiln_in_solid_brick() {
-  var world = World.unloaded(catalog_of(kiln()))
+  var world = World.unloaded(catalog_of([kiln()]))
   bricks = filled(Point(0, 0, 0), Point(15, 15, 15))
   count = timed("load solid brick", edit world, 2ms, (edit trial) => {
     (trial.load([Section(0, 0, 0), Section(0, 1, 0)], bricks) catch e { panic("{e}") }).size
@@ -120,7 +121,7 @@ fn box() -> Blueprint {
 }
 
 fn hints_for_a_box() {
-  var world = World.new(catalog_of(box()))
+  var world = world_of([box()])
   check("nothing forms", world.set_all(ground()) == [])
   (low, high) = (Point(1, 8, 1), Point(24, 31, 24))
   for max_changes in [1, 2, 8] {
@@ -150,7 +151,7 @@ fn tally(events: [Event]) -> [Int; 4] {
 }
 
 fn pads_in_thick_ground() {
-  var world = World.new(catalog_of(pad()))
+  var world = world_of([pad()])
   pasted = world.set_all(filled(Point(0, 0, 0), Point(47, 47, 47)))
   check("192 pads form", tally(pasted) == [0, 0, 192, 192])
   for (material, expected) in [(air, [1, 95, 96, 192]), (stone, [0, 96, 96, 192])] {

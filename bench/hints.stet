@@ -1,15 +1,9 @@
 // Holds the hints for a machine with fittings to the times that README.md promises, and to the
 // plain search's answers. test/hints.sh runs it.
-import multiblock { Block, Blueprint, Catalog, Point, World }
+import multiblock { Block, Blueprint, Point, World }
 import random
+import ../fixtures/worlds { growing_world_of, world_of }
 import ./fitted { Style, blocks_of, door_kiln, hut, repeats_for, window_kiln }
-import ../core/catalog
-
-fn world_of(blueprint: Blueprint) -> World {
-  var blueprints = Catalog.new()
-  _ = blueprints.register(blueprint) catch e { panic("{e}") }
-  World.new(blueprints)
-}
 
 // Takes the best of three tries, in nanoseconds, so that a busy machine matters less.
 fn time_of_hint(world: World, at: Point, max_changes: Size) -> Int {
@@ -28,7 +22,7 @@ fn micros(nanos: Int) -> Text { "{(F64(nanos) / 1000.0).to_fixed(1)} µs" }
 
 // Returns the time of a hint after each block, and then of one in open air.
 fn times_of_hints(blueprint: Blueprint, blocks: [Block], max_changes: Size) -> List<Int> {
-  var world = world_of(blueprint), times = List<Int>()
+  var world = world_of([blueprint]), times = List<Int>()
   for block in blocks {
     _ = world.set(block.at, block.material)
     times.push(time_of_hint(world, block.at, max_changes))
@@ -60,9 +54,7 @@ fn check_building(name: Str, blueprint: Blueprint, blocks: [Block], leeway: Int 
 
 // The plain search is too slow for this outside a build.
 fn check_answers(blueprint: Blueprint, blocks: [Block]) {
-  var quick = world_of(blueprint), for_growing = Catalog.new()
-  _ = catalog.register_for_growing(edit for_growing, blueprint) catch e { panic("{e}") }
-  var plain = World.new(for_growing)
+  var quick = world_of([blueprint]), plain = growing_world_of([blueprint])
   for n, block in blocks {
     events = quick.set(block.at, block.material)
     if events != plain.set(block.at, block.material) or events.size != Int(n == blocks.size - 1) {

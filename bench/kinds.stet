@@ -2,10 +2,10 @@
 // of each kind. test/everyday.sh runs it.
 import multiblock { Axis, Block, Blueprint, Key, Point, Section, Stretch, World, air }
 import random { Rng }
+import ../fixtures/worlds { catalog_of, world_of }
 import ./fitted { Style, blocks_of, random_repeats }
 import ./sites {
-  blast, catalog_of, hints, check, timed, filled, reload, sections_up_to, set_quietly, stone,
-  streamed_ground,
+  blast, hints, check, timed, filled, reload, sections_up_to, set_quietly, stone, streamed_ground,
 }
 
 // This is in no legend. Digging could make a doorway.
@@ -60,7 +60,7 @@ fn hulls_with_flues() {
   for seed in 0..12 {
     var rng = random.new(seed)
     style = [Style.furnished, :solid, :cage][seed % 3]
-    var world = World.unloaded(catalog_of(fitted.random_plain_hull(edit rng, style, 22, '.')))
+    var world = World.unloaded(catalog_of([fitted.random_plain_hull(edit rng, style, 22, '.')]))
     _ = world.load(sections_up_to(2), filled(Point(0, 0, 0), Point(47, 47, 47)))
     name = "{style.name} hull {seed}, with a flue"
     for material in [rubble, stone] {
@@ -75,7 +75,7 @@ fn full_size_rooms() {
   for seed in 0..12 {
     var rng = random.new(seed)
     room = fitted.random_room(edit rng, [24, 16, 9][seed % 3], seed % 4 + 1)
-    var world = World.new(catalog_of(room))
+    var world = world_of([room])
     name = "room {seed}"
     _ = world.set(Point(0, 0, 0), rubble)
     set_quietly("{name}, a lone block", edit world, Point(0, 0, 0), air, 100us)
@@ -131,8 +131,7 @@ fn solids_in_thick_ground() {
     })
 
     legend: List<Key> = [Key { symbol: 'B', any_of: [stone] }]
-    var world =
-      World.new(catalog_of(Blueprint { name: "solid", layers: [["B"]], legend, stretches }))
+    var world = world_of([Blueprint { name: "solid", layers: [["B"]], legend, stretches }])
     _ = world.set_all(filled(Point(0, 0, 0), Point(47, 47, 47)))
     for n in [3, 24] {
       for material in [air, stone] {

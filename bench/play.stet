@@ -2,7 +2,8 @@
 //
 // Its arguments are the number of rounds and the seed. Two versions of the package agree if their
 // digests do.
-import multiblock { Catalog, Event, NearMiss, Placement, Point, World }
+import multiblock { Event, NearMiss, Placement, Point, World }
+import ../fixtures/worlds { world_of }
 import ./blueprints { all_blueprints }
 import ./script { Scale, Script, edits_per_blast }
 
@@ -65,15 +66,6 @@ fn play(edit world: World, game: Script, edit digest: Digest) {
   }
 }
 
-fn new_world() -> World {
-  var catalog = Catalog.new()
-  for blueprint in all_blueprints() {
-    _ = catalog.register(blueprint) catch e { panic("{e}") }
-  }
-
-  World.new(catalog)
-}
-
 // Returns what a call does, and keeps its time if that's the best so far.
 fn timed<T>(edit best: Duration, call: fn() -> T) -> T {
   start = Clock.monotonic()
@@ -89,7 +81,7 @@ fn main() {
 
   var registering = 24h, loading = 24h, playing = 24h
   for round in 0..rounds {
-    var world = timed(edit registering, new_world)
+    var world = timed(edit registering, () => world_of(all_blueprints()))
     var digest = Digest {}
     digest.add_events(timed(edit loading, () => world.set_all(game.saved)))
     loaded = world.machines().size

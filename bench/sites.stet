@@ -1,15 +1,8 @@
 // Worlds for the scripts that time single calls, and the checks that they share.
-import multiblock {
-  Block, Blueprint, Catalog, Event, Material, NearMiss, Point, Section, World, air,
-}
+import multiblock { Block, Blueprint, Event, Material, NearMiss, Point, Section, World, air }
+import ../fixtures/worlds { catalog_of }
 
 pub const stone: Material = 1
-
-pub fn catalog_of(blueprint: Blueprint) -> Catalog {
-  var catalog = Catalog.new()
-  _ = catalog.register(blueprint) catch e { panic("{e}") }
-  catalog
-}
 
 // Both corners are in the box.
 pub fn filled(low: Point, high: Point, material: Material = stone) -> List<Block> {
@@ -40,7 +33,7 @@ pub fn sections_up_to(last: Int) -> List<Section> {
 
 // Returns a world that has the ground's sections loaded, and those on top of them.
 pub fn streamed_ground(blueprint: Blueprint) -> World {
-  var world = World.unloaded(catalog_of(blueprint))
+  var world = World.unloaded(catalog_of([blueprint]))
   _ = world.load(sections_up_to(2), ground()) catch e { panic("{e}") }
   world
 }

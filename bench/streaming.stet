@@ -3,16 +3,13 @@
 import io
 import multiblock { Block, Catalog, Placement, Point, Section, SectionEvent, World }
 import random { Rng }
+import ../fixtures/worlds { catalog_of }
 import ./blueprints { all_blueprints, dirt, stone }
 import ./script { Scale }
 
 const most_nanos_at_the_median = 1_000_000
 
-fn full_catalog() -> Catalog {
-  var catalog = Catalog.new()
-  for blueprint in all_blueprints() { _ = catalog.register(blueprint) }
-  catalog
-}
+fn full_catalog() -> Catalog { catalog_of(all_blueprints()) }
 
 type Ground = Map<Section, List<Block>>
 

@@ -1,16 +1,15 @@
 // Runs the largest machines, and the most tangled competitions, through the built package.
 import multiblock {
-  Axis, Block, Blueprint, Catalog, Event, Key, Material, Point, Section, Stretch, World, air,
+  Axis, Block, Blueprint, Event, Key, Material, Point, Section, Stretch, World, air,
 }
+import ../fixtures/worlds { world_of }
 
 const brick: Material = 1
 const iron: Material = 65535
 
-fn world_of(take layers: List<List<Text>>, take stretches: List<Stretch>) -> World {
+fn large(take layers: List<List<Text>>, take stretches: List<Stretch>) -> Blueprint {
   legend: List<Key> = [Key { symbol: 'B', any_of: [brick] }, Key { symbol: 'I', any_of: [iron] }]
-  var catalog = Catalog.new()
-  _ = catalog.register(Blueprint { name: "large", layers, legend, stretches })
-  World.new(catalog)
+  Blueprint { name: "large", layers, legend, stretches }
 }
 
 fn bricks(width: Int, height: Int, depth: Int, keep: fn(Point) -> Bool) -> List<Block> {
@@ -55,7 +54,7 @@ fn check_restart(take world: World, last: Section, blocks: [Block]) {
 
 fn longest_rail() {
   most = u16.max_value()
-  var world = world_of([["IBI"]], [Stretch { axis: :x, at: 1, most }])
+  var world = world_of([large([["IBI"]], [Stretch { axis: :x, at: 1, most }])])
   _ = world.set(Point(-1, 0, 0), iron)
   check("lay the longest rail", 0, 0, 0, () => world.set_all(bricks(most, 1, 1, _ => true)))
   check("cap it", 0, 0, 1, () => world.set(Point(most, 0, 0), iron))
@@ -73,7 +72,7 @@ fn longest_rail() {
 fn great_hall() {
   slab: List<Text> = ["BBB", "BBB", "BBB"]
   stretches = Axis.all.map(axis => Stretch { axis, at: 1, most: 198 })
-  var world = world_of([slab, ["BBB", "B.B", "BBB"], slab], stretches)
+  var world = world_of([large([slab, ["BBB", "B.B", "BBB"], slab], stretches)])
   shell = bricks(200, 200, 200, at => [at.x, at.y, at.z].any(n => n % 199 == 0))
   check("build a hall of 200 blocks each way", 0, 0, 1, () => world.set_all(shell))
   check_restart(world, Section(12, 12, 12), shell)
@@ -86,7 +85,7 @@ fn great_hall() {
 
 // Every pair in the row shifts along by one.
 fn chain_of_pairs() {
-  var world = world_of([["BB"]], [])
+  var world = world_of([large([["BB"]], [])])
   row = bricks(200_000, 1, 1, _ => true)
   check("lay 100,000 pairs in a row", 0, 0, 100_000, () => world.set_all(row))
   check_restart(world, Section(12_499, 0, 0), row)
@@ -95,7 +94,7 @@ fn chain_of_pairs() {
 
 // Each rail has to be found among all the others that the edit breaks.
 fn many_rails() {
-  var world = world_of([["B"]], [Stretch { axis: :x, at: 0, least: 2, most: 3 }])
+  var world = world_of([large([["B"]], [Stretch { axis: :x, at: 0, least: 2, most: 3 }])])
   rails = bricks(400_000, 1, 1, at => at.x % 4 < 2)
   ends = bricks(400_000, 1, 1, at => at.x % 4 == 2)
   check("lay 100,000 rails in a row", 0, 0, 100_000, () => world.set_all(rails))
@@ -108,15 +107,17 @@ fn great_kiln() {
   slab = List.filled<Text>(5, "BBBBB")
   walls: List<Text> = ["BBBBB", "B...B", "B...B", "B...B", "BBBBB"]
   chimney: List<Text> = ["     ", " I   ", "     ", "     ", "     "]
-  var world = world_of(
-    [slab, walls, slab, chimney],
-    [
-      Stretch { axis: :x, at: 3, most: 196 },
-      Stretch { axis: :z, at: 3, most: 196 },
-      Stretch { axis: :y, at: 1, most: 198 },
-      Stretch { axis: :y, at: 3, most: 3 },
-    ],
-  )
+  var world = world_of([
+    large(
+      [slab, walls, slab, chimney],
+      [
+        Stretch { axis: :x, at: 3, most: 196 },
+        Stretch { axis: :z, at: 3, most: 196 },
+        Stretch { axis: :y, at: 1, most: 198 },
+        Stretch { axis: :y, at: 3, most: 3 },
+      ],
+    ),
+  ])
 
   shell = bricks(200, 200, 200, at => [at.x, at.y, at.z].any(n => n % 199 == 0))
   check("build a box of 200 blocks each way", 0, 0, 0, () => world.set_all(shell))
@@ -127,7 +128,7 @@ fn great_kiln() {
 
 // Every box inside the cube is a match, which makes 46,656 of them.
 fn solid_cube() {
-  var world = world_of([["B"]], Axis.all.map(axis => Stretch { axis, at: 0, most: 8 }))
+  var world = world_of([large([["B"]], Axis.all.map(axis => Stretch { axis, at: 0, most: 8 }))])
   cube = bricks(8, 8, 8, _ => true)
   check("fill a solid cube", 0, 0, 1, () => world.set_all(cube))
   check("take out its corner", 0, 1, 2, () => world.set(Point(0, 0, 0), air))
@@ -142,7 +143,7 @@ fn solid_cube() {
 // The floor comes to 27 pads each way.
 fn wide_floor() {
   var world =
-    world_of([["B"]], [Axis.x, :z].map(axis => Stretch { axis, at: 0, least: 3, most: 9 }))
+    world_of([large([["B"]], [Axis.x, :z].map(axis => Stretch { axis, at: 0, least: 3, most: 9 }))])
   check(
     "lay a floor of 243 blocks each way",
     0,
@@ -159,7 +160,7 @@ fn wide_floor() {
 fn rooms_in_rock() {
   slab: List<Text> = ["BBB", "BBB", "BBB"]
   stretches = Axis.all.map(axis => Stretch { axis, at: 1, most: 22 })
-  var world = world_of([slab, ["BBB", "B.B", "BBB"], slab], stretches)
+  var world = world_of([large([slab, ["BBB", "B.B", "BBB"], slab], stretches)])
   rock = bricks(192, 96, 192, at => [at.x, at.y, at.z].any(n => n % 48 == 0 or n % 48 >= 23))
   check("load three million blocks with 32 rooms", 0, 0, 32, () => world.set_all(rock))
   check("load them again", 0, 0, 0, () => world.set_all(rock))

@@ -1,15 +1,8 @@
 // Holds the built package to times that only a call that does far too much work could miss.
-import multiblock {
-  Axis, Block, Blueprint, Catalog, Key, Material, Point, Section, Stretch, World, air,
-}
+import multiblock { Axis, Block, Blueprint, Key, Material, Point, Section, Stretch, World, air }
 import ../bench/blueprints { all_blueprints, blueprints_of, dirt, stone, wall_of }
 import ../bench/fitted { blocks_of, door_kiln, hut, repeats_for }
-
-fn world_of(blueprints: [Blueprint]) -> World {
-  var catalog = Catalog.new()
-  for blueprint in blueprints { _ = catalog.register(blueprint) }
-  World.new(catalog)
-}
+import ../fixtures/worlds { world_of }
 
 // W is the one material.
 fn drawn(

@@ -2,7 +2,7 @@
 // Unlike the crowded games, it often has none of some material until the very end.
 import multiblock { Block, Blueprint, Key, Material, Point, Section, World, air }
 import random { Rng }
-import ./helpers { catalog_of }
+import ../fixtures/worlds { catalog_of }
 import ./model { Need, Shape }
 
 // These are in no generated legend.

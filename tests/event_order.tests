@@ -1,7 +1,8 @@
 // The order of an edit's events, as far as NOTES.md promises one.
 import multiblock { Block, Material, Point, World, air }
+import ../fixtures/worlds { world_of }
 import ./game { Game }
-import ./helpers { build, describe, set, world_of }
+import ./helpers { build, describe, set }
 import ./samples { brick, dirt, firebrick, flat, iron }
 
 fn along_x(x: Int) -> Point { Point(x, 0, 0) }

@@ -1,7 +1,8 @@
 // Cases that the random games seldom or never reach.
 import multiblock { Axis, Block, Blueprint, Point, Stretch, air }
 import ../core/helpers as core_helpers { SearchKind, search_for }
-import ./helpers { box_with_chimney, build, describe, set, world_of }
+import ../fixtures/worlds { world_of }
+import ./helpers { box_with_chimney, build, describe, set }
 import ./samples { brick, flat, iron, kiln }
 
 fn stretched(row: Str, at: Int, most: u16) -> Blueprint {

@@ -2,7 +2,8 @@
 import multiblock { Blueprint, Change, Point, Stretch }
 import ../bench/fitted { door_kiln }
 import ../core/helpers as core_helpers { search_for }
-import ./helpers { box_with_chimney, build, set, world_of }
+import ../fixtures/worlds { world_of }
+import ./helpers { box_with_chimney, build, set }
 
 test "a box without its door lacks just that, and is a kiln once it has it" {
   var world = world_of([door_kiln()])

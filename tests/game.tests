@@ -4,7 +4,7 @@ import multiblock {
   SectionEvent, World,
 }
 import random { Rng }
-import ./helpers { world_of }
+import ../fixtures/worlds { world_of }
 import ./model { Model, Need, Rank, Shape }
 
 pub data Game { world: World, model: Model, standing: Map<Int, Machine> = Map(), last_id: Int = 0 }

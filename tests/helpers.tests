@@ -1,14 +1,4 @@
-import multiblock {
-  Block, Blueprint, Catalog, Event, Machine, Material, Point, Section, SectionEvent, World,
-}
-
-pub fn catalog_of(blueprints: [Blueprint]) -> Catalog {
-  var catalog = Catalog.new()
-  for blueprint in blueprints { _ = catalog.register(blueprint) }
-  catalog
-}
-
-pub fn world_of(blueprints: [Blueprint]) -> World { World.new(catalog_of(blueprints)) }
+import multiblock { Block, Catalog, Event, Machine, Material, Point, Section, SectionEvent, World }
 
 // The shell of a box at the origin, and then one block on the middle of its roof.
 pub fn box_with_chimney(width: Int, height: Int, depth: Int) -> List<Point> {

@@ -1,6 +1,7 @@
 // Machines, as a game sees them.
-import multiblock { Block, Blueprint, Catalog, Key, Point, Stretch, World, air }
-import ./helpers { box_with_chimney, build, describe, set, world_of }
+import multiblock { Block, Blueprint, Point, Stretch, air }
+import ../fixtures/worlds { world_of }
+import ./helpers { box_with_chimney, build, describe, set }
 import ./samples { brick, dirt, firebrick, flat, iron, kiln }
 
 test "a kiln forms with its last block, whichever that is, and breaks when it's taken out" {

@@ -1,6 +1,7 @@
 // Near misses, as a game sees them.
 import multiblock { Axis, Blueprint, Change, Key, Point, Stretch, World, air }
-import ./helpers { box_with_chimney, build, set, world_of }
+import ../fixtures/worlds { world_of }
+import ./helpers { box_with_chimney, build, set }
 import ./samples { brick, dirt, firebrick, flat, iron, kiln }
 
 const corner = Point { x: 0, y: 0, z: 0 }

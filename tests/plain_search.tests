@@ -6,19 +6,16 @@ import random { Rng }
 import ../bench/blueprints { all_blueprints }
 import ../bench/fitted { Style }
 import ../bench/script { Scale }
-import ../core/catalog
 import ../core/helpers as core_helpers { SearchKind, search_for }
 import ../core/space
+import ../fixtures/worlds { growing_world_of, world_of }
 import ./building_site { check_finishing, with_a_rare_cell }
-import ./helpers { world_of }
 import ./model { Shape }
 
 type Twins { quick: World, plain: World }
 
 fn twins_of(blueprints: [Blueprint]) -> Twins {
-  var plain = Catalog.new()
-  for blueprint in blueprints { _ = catalog.register_for_growing(edit plain, blueprint) }
-  Twins { quick: world_of(blueprints), plain: World.new(plain) }
+  Twins { quick: world_of(blueprints), plain: growing_world_of(blueprints) }
 }
 
 fn Twins.set(edit self, at: Point, material: Material) {

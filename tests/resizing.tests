@@ -1,9 +1,8 @@
 // Examples of machines that change size, and of replacements that aren't resizes.
 import codec
 import multiblock { Block, Blueprint, Key, Material, Point, Stretch, World, air }
-import ./helpers {
-  box_with_chimney, catalog_of, describe, east, here, load, row, set, spans, world_of,
-}
+import ../fixtures/worlds { catalog_of, world_of }
+import ./helpers { box_with_chimney, describe, east, here, load, row, set, spans }
 import ./samples { brick, firebrick, flue_kiln, iron, upright }
 
 const copper: Material = 4

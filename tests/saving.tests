@@ -1,6 +1,7 @@
 // Examples of saving a world's machines, and of resuming it.
 import multiblock { Blueprint, Point, World, air }
-import ./helpers { build, catalog_of, here, load, row, spans, west }
+import ../fixtures/worlds { catalog_of }
+import ./helpers { build, here, load, row, spans, west }
 import ./samples { brick, firebrick, rail, upright }
 
 fn lamp() -> Blueprint { Blueprint { ..upright("lamp", [["F"]]), priority: 5 } }

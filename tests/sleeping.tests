@@ -1,8 +1,7 @@
 // Examples of loading and unloading sections, and of the machines that sleep meanwhile.
 import multiblock { Block, Blueprint, Key, Material, Point, Section, World, air }
-import ./helpers {
-  box_with_chimney, build, catalog_of, east, here, load, row, set, spans, unload, west, world_of,
-}
+import ../fixtures/worlds { catalog_of, world_of }
+import ./helpers { box_with_chimney, build, east, here, load, row, set, spans, unload, west }
 import ./samples { brick, dirt, firebrick, flue_kiln, iron, rail, upright }
 
 // A hollow box from (14, 0, 0) to (18, 3, 4), and its chimney.

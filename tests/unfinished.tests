@@ -1,7 +1,8 @@
 // Examples of machines that get their last block after a batch, a load or a restart.
 import multiblock { Block, Blueprint, Material, Point, Section, Stretch, World, air }
 import ../core/helpers as core_helpers { search_for }
-import ./helpers { box_with_chimney, build, catalog_of, east, here, load, set, unload, world_of }
+import ../fixtures/worlds { catalog_of, world_of }
+import ./helpers { box_with_chimney, build, east, here, load, set, unload }
 import ./model { plus }
 import ./samples { brick, firebrick, flue_kiln, iron, upright }
 
