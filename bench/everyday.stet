@@ -1,11 +1,12 @@
 // Holds some everyday blueprints to the times that README.md gives, in ground of their own
 // material. test/everyday.sh runs it.
 import multiblock { Axis, Block, Blueprint, Event, Key, Point, Section, Stretch, World, air }
+import ../fixtures/blocks { filled, hollow }
 import ../fixtures/worlds { catalog_of, world_of }
 import ./fitted
 import ./sites {
-  blast, ground, hints, check, set_quietly, dig_and_refill, filled, forms_first, hollow, reload,
-  stone, streamed_ground, timed,
+  blast, ground, hints, check, set_quietly, dig_and_refill, forms_first, reload, stone,
+  streamed_ground, timed,
 }
 
 const door = 2
@@ -39,7 +40,8 @@ fn house_on_the_ground() {
   }
 
   (low, high) = (Point(20, 32, 20), Point(26, 36, 26))
-  events = world.set_all(hollow(low, high) + [Block { at: Point(23, 33, 20), material: door }])
+  events =
+    world.set_all(hollow([7, 5, 7], stone, low) + [Block { at: Point(23, 33, 20), material: door }])
   check("the house forms", forms_first(events, low, high, 170))
   for y in [31, 16] {
     dig_and_refill("under a house", edit world, Point(24, y, 24), 1ms)
@@ -65,7 +67,7 @@ fn digging_with_a_room() {
   _ = world.set(Point(0, 0, 0), 7)
   set_quietly("a lone block", edit world, Point(0, 0, 0), air, 100us)
   blast("lone blocks", edit world, 10ms)
-  _ = world.set_all(filled(Point(0, 0, 0), Point(47, 0, 47)))
+  _ = world.set_all(filled([48, 1, 48], stone))
   _ = world.set(Point(24, 1, 24), stone)
   set_quietly("a brick on a floor", edit world, Point(24, 1, 24), air, 1ms)
 }
@@ -74,7 +76,7 @@ fn clearing_a_room() {
   var world = world_of([room()])
   (low, high, inside) = (Point(0, 0, 0), Point(23, 23, 23), Point(12, 12, 12))
   others = [Block { at: Point(12, 1, 0), material: door }, Block { at: inside, material: 7 }]
-  check("nothing forms yet", world.set_all(hollow(low, high) + others) == [])
+  check("nothing forms yet", world.set_all(hollow([24; 3], stone) + others) == [])
   check("the room forms", forms_first(world.set(inside, air), low, high, 3176))
 }
 
@@ -95,7 +97,7 @@ fn kiln() -> Blueprint {
 
 fn kiln_in_solid_brick() {
   var world = World.unloaded(catalog_of([kiln()]))
-  bricks = filled(Point(0, 0, 0), Point(15, 15, 15))
+  bricks = filled([16; 3], stone)
   count = timed("load solid brick", edit world, 2ms, (edit trial) => {
     (trial.load([Section(0, 0, 0), Section(0, 1, 0)], bricks) catch e { panic("{e}") }).size
   })
@@ -152,7 +154,7 @@ fn tally(events: [Event]) -> [Int; 4] {
 
 fn pads_in_thick_ground() {
   var world = world_of([pad()])
-  pasted = world.set_all(filled(Point(0, 0, 0), Point(47, 47, 47)))
+  pasted = world.set_all(filled([48; 3], stone))
   check("192 pads form", tally(pasted) == [0, 0, 192, 192])
   for (material, expected) in [(air, [1, 95, 96, 192]), (stone, [0, 96, 96, 192])] {
     var events = List<Event>()

@@ -2,10 +2,11 @@
 // of each kind. test/everyday.sh runs it.
 import multiblock { Axis, Block, Blueprint, Key, Point, Section, Stretch, World, air }
 import random { Rng }
+import ../fixtures/blocks { filled, sections_between }
 import ../fixtures/worlds { catalog_of, world_of }
 import ./fitted { Style, blocks_of, random_repeats }
 import ./sites {
-  blast, hints, check, timed, filled, reload, sections_up_to, set_quietly, stone, streamed_ground,
+  blast, check, ground_sections, hints, reload, set_quietly, stone, streamed_ground, timed,
 }
 
 // This is in no legend. Digging could make a doorway.
@@ -30,7 +31,7 @@ fn check_in_the_ground(name: Str, blueprint: Blueprint, edit rng: Rng) {
 
     reload(scene, edit world, Section(1, 1, 1), 30ms)
     if not world.machines().is_empty() { break }
-    _ = world.load([1, 2].flat_map(x => [1, 2].map(z => Section(x, 3, z))), [])
+    _ = world.load(sections_between(Section(1, 3, 1), Section(2, 3, 2)), [])
     built = blocks_of(blueprint, random_repeats(edit rng, blueprint))
     _ = world.set_all(moved(built, Point(20, 36, 20)))
     check("it forms", not world.machines().is_empty())
@@ -61,7 +62,7 @@ fn hulls_with_flues() {
     var rng = random.new(seed)
     style = [Style.furnished, :solid, :cage][seed % 3]
     var world = World.unloaded(catalog_of([fitted.random_plain_hull(edit rng, style, 22, '.')]))
-    _ = world.load(sections_up_to(2), filled(Point(0, 0, 0), Point(47, 47, 47)))
+    _ = world.load(ground_sections(), filled([48; 3], stone))
     name = "{style.name} hull {seed}, with a flue"
     for material in [rubble, stone] {
       set_quietly(name, edit world, Point(24, 24, 24), material, 1ms)
@@ -82,7 +83,7 @@ fn full_size_rooms() {
     blast(name, edit world, 10ms)
 
     // With a finished one on the floor, all its materials are in reach.
-    _ = world.set_all(filled(Point(0, 0, 0), Point(47, 0, 47)))
+    _ = world.set_all(filled([48, 1, 48], stone))
     _ = world.set_all(moved(blocks_of(room, []), Point(0, 1, 0)))
     for at in [Point(26, 1, 26), Point(26, 9, 26)] {
       for material in [stone, air] {
@@ -132,7 +133,7 @@ fn solids_in_thick_ground() {
 
     legend: List<Key> = [Key { symbol: 'B', any_of: [stone] }]
     var world = world_of([Blueprint { name: "solid", layers: [["B"]], legend, stretches }])
-    _ = world.set_all(filled(Point(0, 0, 0), Point(47, 47, 47)))
+    _ = world.set_all(filled([48; 3], stone))
     for n in [3, 24] {
       for material in [air, stone] {
         _ = timed(

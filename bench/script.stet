@@ -1,6 +1,7 @@
 // Writes out a busy game ahead of time: a saved world, and then what its players do to it.
 import multiblock { Block, Material, Point, air }
 import random { Rng }
+import ../fixtures/blocks { filled, filled_where }
 import ./blueprints { cell, dirt, paving, stone, tiers, trim_of, wall_of }
 
 // The ground is a square. Players build on it in rows, from north to south.
@@ -138,13 +139,6 @@ fn Town.in_some_order(edit self, take blocks: List<Block>, is_on_machine: Bool) 
 
 fn dug(at: Point) -> Edit { Edit { at, material: air, is_on_machine: false } }
 
-fn slab(low: [Int; 3], size: [Int; 3], material: Material) -> List<Block> {
-  List.filled_by(size[0] * size[1] * size[2], n => {
-    (x, z, y) = (n % size[0], n / size[0] % size[2], n / size[0] / size[2])
-    Block { at: Point(low[0] + x, low[1] + y, low[2] + z), material }
-  })
-}
-
 fn Town.dig_tunnel(edit self) -> List<Edit> {
   (along, across) = (@rng.below(@scale.side - 30), @rng.below(@scale.side))
   (y, runs_east) = (@rng.below(@scale.depth - 3), @rng.below(2) == 0)
@@ -158,14 +152,15 @@ fn Town.put_up_wall(edit self) -> List<Edit> {
   (length, height) = (@rng.between(6, row_depth), @rng.between(3, 8))
   size = if @rng.below(2) == 0 { [length, height, 1] } else { [1, height, length] }
   material = [stone, dirt, wall_of(@rng.below(tiers))][@rng.below(3)]
-  @in_some_order(slab(@plot(size[0]), size, material), false)
+  [x, y, z] = @plot(size[0])
+  @in_some_order(filled(size, material, Point(x, y, z)), false)
 }
 
 // Floors are laid on the ground's north side, which leaves the rows to the machines.
 fn Town.lay_floor(edit self) -> List<Edit> {
   size = [@rng.between(4, 24), 1, @rng.between(4, 24)]
-  low = [@rng.below(@scale.side), @scale.depth - 1, -24 - @rng.below(@scale.side / 2)]
-  @in_some_order(slab(low, size, paving), false)
+  low = Point(@rng.below(@scale.side), @scale.depth - 1, -24 - @rng.below(@scale.side / 2))
+  @in_some_order(filled(size, paving, low), false)
 }
 
 // Makes a machine one block taller: takes out what's in the way, and then builds what's missing.
@@ -207,9 +202,8 @@ fn Town.next_job(edit self) -> List<Edit> {
 
 // Clears a ball of about 100 blocks.
 fn blast_at(center: Point) -> List<Block> {
-  slab([center.x - 3, center.y - 3, center.z - 3], [7; 3], air).filter(block => {
-    [block.at.x - center.x, block.at.y - center.y, block.at.z - center.z].sum(n => n * n) <= 8
-  })
+  low = Point(center.x - 3, center.y - 3, center.z - 3)
+  filled_where([7; 3], air, at => at.sum(n => (n - 3) * (n - 3)) <= 8, low)
 }
 
 // The stone lies under two layers of dirt, except in the west, where it's bare.

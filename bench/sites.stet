@@ -1,40 +1,19 @@
 // Worlds for the scripts that time single calls, and the checks that they share.
 import multiblock { Block, Blueprint, Event, Material, NearMiss, Point, Section, World, air }
+import ../fixtures/blocks { filled, sections_between }
 import ../fixtures/worlds { catalog_of }
 
 pub const stone: Material = 1
 
-// Both corners are in the box.
-pub fn filled(low: Point, high: Point, material: Material = stone) -> List<Block> {
-  var blocks = List<Block>()
-  for y in low.y..=high.y {
-    for z in low.z..=high.z {
-      for x in low.x..=high.x { blocks.push(Block { at: Point(x, y, z), material }) }
-    }
-  }
+pub fn ground() -> List<Block> { filled([48, 32, 48], stone) }
 
-  blocks
-}
+// The ground's sections, and those on top of them.
+pub fn ground_sections() -> List<Section> { sections_between(Section(0, 0, 0), Section(2, 2, 2)) }
 
-pub fn hollow(low: Point, high: Point) -> List<Block> {
-  filled(low, high).filter(block => {
-    at = block.at
-    not (low.x < at.x < high.x and low.y < at.y < high.y and low.z < at.z < high.z)
-  })
-}
-
-pub fn ground() -> List<Block> { filled(Point(0, 0, 0), Point(47, 31, 47)) }
-
-// Lists a cube of sections, from (0, 0, 0).
-pub fn sections_up_to(last: Int) -> List<Section> {
-  filled(Point(0, 0, 0), Point(last, last, last))
-    .map(cube => Section(cube.at.x, cube.at.y, cube.at.z))
-}
-
-// Returns a world that has the ground's sections loaded, and those on top of them.
+// Returns a world that has just those loaded.
 pub fn streamed_ground(blueprint: Blueprint) -> World {
   var world = World.unloaded(catalog_of([blueprint]))
-  _ = world.load(sections_up_to(2), ground()) catch e { panic("{e}") }
+  _ = world.load(ground_sections(), ground()) catch e { panic("{e}") }
   world
 }
 
@@ -106,7 +85,7 @@ pub fn blast(name: Str, edit world: World, limit: Duration) {
 // Unloads a section of solid stone, and loads it back.
 pub fn reload(name: Str, edit world: World, section: Section, limit: Duration) {
   low = Point(section.x * 16, section.y * 16, section.z * 16)
-  (blocks, machines) = (filled(low, Point(low.x + 15, low.y + 15, low.z + 15)), world.machines())
+  (blocks, machines) = (filled([16; 3], stone, low), world.machines())
   _ = timed("{name}, an unload", edit world, limit, (edit trial) => trial.unload([section]).size)
   _ = timed("{name}, a load", edit world, limit, (edit trial) => {
     (trial.load([section], blocks) catch e { panic("{e}") }).size

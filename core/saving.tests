@@ -1,7 +1,8 @@
 // Forged saves, whose checksums are right.
 import multiblock { Axis, Stretch, World }
+import ../fixtures/blocks { row }
 import ../fixtures/worlds { catalog_of, world_of }
-import ../tests/helpers { here, row, west }
+import ../tests/helpers { here, west }
 import ../tests/samples { brick, rail, upright }
 
 // Rail 1 runs from 0 to 2, and rail 2 from 5 to 6.

@@ -2,6 +2,7 @@
 import multiblock {
   Axis, Block, Blueprint, Event, Key, Material, Point, Section, Stretch, World, air,
 }
+import ../fixtures/blocks { filled, filled_where, hollow, row, sections_between }
 import ../fixtures/worlds { world_of }
 
 const brick: Material = 1
@@ -10,19 +11,6 @@ const iron: Material = 65535
 fn large(take layers: List<List<Text>>, take stretches: List<Stretch>) -> Blueprint {
   legend: List<Key> = [Key { symbol: 'B', any_of: [brick] }, Key { symbol: 'I', any_of: [iron] }]
   Blueprint { name: "large", layers, legend, stretches }
-}
-
-fn bricks(width: Int, height: Int, depth: Int, keep: fn(Point) -> Bool) -> List<Block> {
-  var blocks = List<Block>()
-  for y in 0..height {
-    for z in 0..depth {
-      for x in 0..width {
-        if keep(Point(x, y, z)) { blocks.push(Block { at: Point(x, y, z), material: brick }) }
-      }
-    }
-  }
-
-  blocks
 }
 
 // Makes an edit, and panics unless it breaks, resizes and forms this many machines.
@@ -40,8 +28,7 @@ fn check(name: Str, broken: Int, resized: Int, formed: Int, make_edit: fn() -> L
 // Unloads every section from (-1, 0, 0) to `last`, restarts, and loads them back as one edit.
 // Every machine has to be within them.
 fn check_restart(take world: World, last: Section, blocks: [Block]) {
-  sections = bricks(last.x + 2, last.y + 1, last.z + 1, _ => true)
-    .map(cube => Section(cube.at.x - 1, cube.at.y, cube.at.z))
+  sections = sections_between(Section(-1, 0, 0), last)
   (machines, start) = (world.machines(), Clock.monotonic())
   asleep = world.unload(sections)
   world = World.resume(world.catalog, world.save())
@@ -56,10 +43,10 @@ fn longest_rail() {
   most = u16.max_value()
   var world = world_of([large([["IBI"]], [Stretch { axis: :x, at: 1, most }])])
   _ = world.set(Point(-1, 0, 0), iron)
-  check("lay the longest rail", 0, 0, 0, () => world.set_all(bricks(most, 1, 1, _ => true)))
+  check("lay the longest rail", 0, 0, 0, () => world.set_all(filled([most, 1, 1], brick)))
   check("cap it", 0, 0, 1, () => world.set(Point(most, 0, 0), iron))
-  caps = [-1, Int(most)].map(x => Block { at: Point(x, 0, 0), material: iron })
-  check_restart(world, Section(4095, 0, 0), bricks(most, 1, 1, _ => true) + caps)
+  caps = row([-1, most], iron)
+  check_restart(world, Section(4095, 0, 0), filled([most, 1, 1], brick) + caps)
   check("lengthen it", 1, 0, 0, () => world.set(Point(most, 0, 0), brick))
   check("cap it one block too far", 0, 0, 0, () => world.set(Point(Int(most) + 1, 0, 0), iron))
   check("follow its near miss", 0, 0, 1, () => {
@@ -73,7 +60,7 @@ fn great_hall() {
   slab: List<Text> = ["BBB", "BBB", "BBB"]
   stretches = Axis.all.map(axis => Stretch { axis, at: 1, most: 198 })
   var world = world_of([large([slab, ["BBB", "B.B", "BBB"], slab], stretches)])
-  shell = bricks(200, 200, 200, at => [at.x, at.y, at.z].any(n => n % 199 == 0))
+  shell = hollow([200; 3], brick)
   check("build a hall of 200 blocks each way", 0, 0, 1, () => world.set_all(shell))
   check_restart(world, Section(12, 12, 12), shell)
   check("drop a brick in it", 1, 0, 0, () => world.set(Point(99, 99, 99), brick))
@@ -86,17 +73,17 @@ fn great_hall() {
 // Every pair in the row shifts along by one.
 fn chain_of_pairs() {
   var world = world_of([large([["BB"]], [])])
-  row = bricks(200_000, 1, 1, _ => true)
-  check("lay 100,000 pairs in a row", 0, 0, 100_000, () => world.set_all(row))
-  check_restart(world, Section(12_499, 0, 0), row)
+  bricks = filled([200_000, 1, 1], brick)
+  check("lay 100,000 pairs in a row", 0, 0, 100_000, () => world.set_all(bricks))
+  check_restart(world, Section(12_499, 0, 0), bricks)
   check("add a brick at its start", 100_000, 0, 100_000, () => world.set(Point(-1, 0, 0), brick))
 }
 
 // Each rail has to be found among all the others that the edit breaks.
 fn many_rails() {
   var world = world_of([large([["B"]], [Stretch { axis: :x, at: 0, least: 2, most: 3 }])])
-  rails = bricks(400_000, 1, 1, at => at.x % 4 < 2)
-  ends = bricks(400_000, 1, 1, at => at.x % 4 == 2)
+  rails = filled_where([400_000, 1, 1], brick, at => at[0] % 4 < 2)
+  ends = filled_where([400_000, 1, 1], brick, at => at[0] % 4 == 2)
   check("lay 100,000 rails in a row", 0, 0, 100_000, () => world.set_all(rails))
   check("lengthen them all", 0, 100_000, 0, () => world.set_all(ends))
   gaps = ends.map(block => Block { ..block, material: air })
@@ -119,7 +106,7 @@ fn great_kiln() {
     ),
   ])
 
-  shell = bricks(200, 200, 200, at => [at.x, at.y, at.z].any(n => n % 199 == 0))
+  shell = hollow([200; 3], brick)
   check("build a box of 200 blocks each way", 0, 0, 0, () => world.set_all(shell))
   check("make it a kiln", 0, 0, 1, () => world.set(Point(1, 200, 1), iron))
   check("raise its chimney", 0, 1, 0, () => world.set(Point(1, 201, 1), iron))
@@ -129,7 +116,7 @@ fn great_kiln() {
 // Every box inside the cube is a match, which makes 46,656 of them.
 fn solid_cube() {
   var world = world_of([large([["B"]], Axis.all.map(axis => Stretch { axis, at: 0, most: 8 }))])
-  cube = bricks(8, 8, 8, _ => true)
+  cube = filled([8, 8, 8], brick)
   check("fill a solid cube", 0, 0, 1, () => world.set_all(cube))
   check("take out its corner", 0, 1, 2, () => world.set(Point(0, 0, 0), air))
   check("put that back", 2, 1, 0, () => world.set(Point(0, 0, 0), brick))
@@ -149,9 +136,9 @@ fn wide_floor() {
     0,
     0,
     729,
-    () => world.set_all(bricks(243, 1, 243, _ => true)),
+    () => world.set_all(filled([243, 1, 243], brick)),
   )
-  check_restart(world, Section(15, 0, 15), bricks(243, 1, 243, _ => true))
+  check_restart(world, Section(15, 0, 15), filled([243, 1, 243], brick))
   check("take out its last corner", 0, 1, 0, () => world.set(Point(242, 0, 242), air))
   check("put that back", 0, 1, 0, () => world.set(Point(242, 0, 242), brick))
 }
@@ -161,7 +148,7 @@ fn rooms_in_rock() {
   slab: List<Text> = ["BBB", "BBB", "BBB"]
   stretches = Axis.all.map(axis => Stretch { axis, at: 1, most: 22 })
   var world = world_of([large([slab, ["BBB", "B.B", "BBB"], slab], stretches)])
-  rock = bricks(192, 96, 192, at => [at.x, at.y, at.z].any(n => n % 48 == 0 or n % 48 >= 23))
+  rock = filled_where([192, 96, 192], brick, at => at.any(n => n % 48 == 0 or n % 48 >= 23))
   check("load three million blocks with 32 rooms", 0, 0, 32, () => world.set_all(rock))
   check("load them again", 0, 0, 0, () => world.set_all(rock))
   check_restart(world, Section(11, 5, 11), rock)

@@ -2,6 +2,7 @@
 import multiblock { Axis, Block, Blueprint, Key, Material, Point, Section, Stretch, World, air }
 import ../bench/blueprints { all_blueprints, blueprints_of, dirt, stone, wall_of }
 import ../bench/fitted { blocks_of, door_kiln, hut, repeats_for }
+import ../fixtures/blocks { filled, hollow }
 import ../fixtures/worlds { world_of }
 
 // W is the one material.
@@ -16,17 +17,6 @@ fn drawn(
 
 fn stretched(axes: [Axis], at: Int, most: u16) -> List<Stretch> {
   axes.map(axis => Stretch { axis, at, most })
-}
-
-fn filled(width: Int, height: Int, depth: Int, material: Material) -> List<Block> {
-  List.filled_by(width * height * depth, n => {
-    Block { at: Point(n % width, n / width % height, n / width / height), material }
-  })
-}
-
-fn hollow_cube(side: Int, material: Material) -> List<Block> {
-  filled(side, side, side, material)
-    .filter(block => [block.at.x, block.at.y, block.at.z].any(n => n == 0 or n == side - 1))
 }
 
 // Takes the best of three tries, each on its own copy, so that a busy machine matters less.
@@ -61,7 +51,7 @@ fn check_distant_misses(name: Str, world: World, at: Point) {
 
 fn distant_misses_at_a_kiln() {
   var world = world_of(all_blueprints())
-  _ = world.set_all(hollow_cube(9, wall_of(1)))
+  _ = world.set_all(hollow([9; 3], wall_of(1)))
   _ = world.set(Point(4, 9, 4), wall_of(1))
   check_distant_misses("near misses at a finished kiln", world, Point(0, 4, 4))
 }
@@ -79,7 +69,7 @@ fn distant_misses_of_each_quick_search() {
 
   for rival in blueprints_of(1) + [heap, low_kiln] {
     var world = world_of([copy room, rival])
-    _ = world.set_all(hollow_cube(9, wall))
+    _ = world.set_all(hollow([9; 3], wall))
     for (place, x) in [("on", 0), ("in", 4), ("beside", -1), ("far from", 100)] {
       check_distant_misses("a {rival.name} {place} a room", world, Point(x, 4, 4))
     }
@@ -129,7 +119,7 @@ fn distant_misses_with_fittings() {
   for kiln in [door_kiln(), hut()] {
     scenes: List<(Str, List<Block>)> = [
       ("a finished one", blocks_of(kiln, repeats_for(kiln, 9, 8))),
-      ("a room", hollow_cube(9, 1)),
+      ("a room", hollow([9; 3], 1)),
       ("two blocks", [-8, 8].map(n => Block { at: Point(n, n, n), material: 1 })),
     ]
 
@@ -156,7 +146,7 @@ fn check_spoiling(blueprint: Blueprint, blocks: [Block], at: Point) {
 // Each of these matches inside itself, and all those matches are kept. That goes for a hull without
 // walls, and for whatever the plain search gets, such as a solid that's too wide.
 fn spoiling_many_matches() {
-  floor = filled(25, 1, 25, stone)
+  floor = filled([25, 1, 25], stone)
   yard = Blueprint {
     ..drawn("yard", stone, [["W"], ["."]], stretched([:x, :z], 0, 24)),
     upright: true,
@@ -180,13 +170,13 @@ fn check_batch(name: Str, world: World, blocks: [Block]) {
 // The sizes are on both sides of the one at which a batch starts to go through the whole world.
 fn batches_in_usable_ground() {
   hearth = drawn("hearth", stone, [["W.W", "WWW"]])
-  ground = filled(128, 32, 128, stone)
+  ground = filled([128, 32, 128], stone)
   for blueprint in [hearth] + blueprints_of(0) {
     var world = world_of([blueprint])
     _ = world.set_all(ground)
     for side in [12, 17, 24] {
       name = "{side * side * side} blocks where a {blueprint.name} could be"
-      check_batch("blast {name}", world, filled(side, side, side, air))
+      check_batch("blast {name}", world, filled([side; 3], air))
       scattered = List.filled_by(side * side * side, n => {
         Block { at: ground[n * 7919 % ground.size].at, material: dirt }
       })
@@ -200,16 +190,16 @@ fn batches_in_usable_ground() {
 fn sections_in_usable_ground() {
   var world = world_of([door_kiln(), hut()])
   fittings = [2, 3, 4].map(n => Block { at: Point(n, 16, 8), material: Material(n) })
-  _ = world.set_all(filled(32, 16, 32, stone) + fittings)
+  _ = world.set_all(filled([32, 16, 32], stone) + fittings)
   check("unload the rock under some fittings", world, 100ms, (edit trial) => {
     _ = trial.unload([Section(0, 0, 0)])
   })
 
-  _ = world.set_all(filled(16, 16, 16, air))
-  as_a_batch = time_of(world, (edit trial) => { _ = trial.set_all(filled(16, 16, 16, stone)) })
+  _ = world.set_all(filled([16; 3], air))
+  as_a_batch = time_of(world, (edit trial) => { _ = trial.set_all(filled([16; 3], stone)) })
   _ = world.unload([Section(0, 0, 0)])
   check("load it", world, as_a_batch * 5 + 20ms, (edit trial) => {
-    _ = trial.load([Section(0, 0, 0)], filled(16, 16, 16, stone)) catch e { panic("{e}") }
+    _ = trial.load([Section(0, 0, 0)], filled([16; 3], stone)) catch e { panic("{e}") }
   })
 }
 

@@ -2,6 +2,7 @@
 // Unlike the crowded games, it often has none of some material until the very end.
 import multiblock { Block, Blueprint, Key, Material, Point, Section, World, air }
 import random { Rng }
+import ../fixtures/blocks { sections_between }
 import ../fixtures/worlds { catalog_of }
 import ./model { Need, Shape }
 
@@ -40,14 +41,10 @@ fn sections_of(positions: [Point]) -> List<Section> {
 // These have every cell of a placement that meets the shape, if none is over 33 blocks long.
 fn sections_around(shape: Shape) -> List<Section> {
   (low, high) = (Section.containing(shape.low), Section.containing(shape.high))
-  var sections = List<Section>()
-  for x in low.x - 2..=high.x + 2 {
-    for y in low.y - 2..=high.y + 2 {
-      for z in low.z - 2..=high.z + 2 { sections.push(Section(x, y, z)) }
-    }
-  }
-
-  sections
+  sections_between(
+    Section(low.x - 2, low.y - 2, low.z - 2),
+    Section(high.x + 2, high.y + 2, high.z + 2),
+  )
 }
 
 fn Site.all_blocks(self) -> List<Block> { @blocks.map((at, material) => Block { at, material }) }

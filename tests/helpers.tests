@@ -1,18 +1,10 @@
 import multiblock { Block, Catalog, Event, Machine, Material, Point, Section, SectionEvent, World }
+import ../fixtures/blocks { hollow, positions_of }
+import ./samples { brick }
 
-// The shell of a box at the origin, and then one block on the middle of its roof.
+// A hollow box at the origin, and then one block on the middle of its roof.
 pub fn box_with_chimney(width: Int, height: Int, depth: Int) -> List<Point> {
-  var blocks = List<Point>()
-  for y in 0..height {
-    for z in 0..depth {
-      for x in 0..width {
-        is_inside = 0 < x < width - 1 and 0 < y < height - 1 and 0 < z < depth - 1
-        if not is_inside { blocks.push(Point(x, y, z)) }
-      }
-    }
-  }
-
-  blocks + [Point(width / 2, height, depth / 2)]
+  positions_of(hollow([width, height, depth], brick)) + [Point(width / 2, height, depth / 2)]
 }
 
 // Places blocks one at a time, and describes all that's reported.
@@ -41,11 +33,6 @@ pub fn describe(catalog: Catalog, events: [Event]) -> List<Text> {
 pub const here = Section(0, 0, 0)
 pub const east = Section(1, 0, 0)
 pub const west = Section(-1, 0, 0)
-
-// Blocks on the x axis.
-pub fn row(xs: [Int], material: Material) -> List<Block> {
-  xs.map(x => Block { at: Point(x, 0, 0), material })
-}
 
 // Lists each machine's number, and its least and greatest x.
 pub fn spans(world: World) -> List<(Int, Int, Int)> {

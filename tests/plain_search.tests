@@ -7,7 +7,7 @@ import ../bench/blueprints { all_blueprints }
 import ../bench/fitted { Style }
 import ../bench/script { Scale }
 import ../core/helpers as core_helpers { SearchKind, search_for }
-import ../core/space
+import ../fixtures/blocks { filled }
 import ../fixtures/worlds { growing_world_of, world_of }
 import ./building_site { check_finishing, with_a_rare_cell }
 import ./model { Shape }
@@ -323,7 +323,7 @@ test "they do in ground of their walls' material" (seed: u32) {
   legend: List<Key> = [Key { symbol: 'L', any_of: [u16(1 + rng.below(4))] }]
   lamp = Blueprint { name: "lamp", layers: [["LL"]], legend, priority: rng.below(2) - 1 }
   var twins = twins_of([Blueprint { ..hull, upright: true }, lamp]), ground = Map<Point, Material>()
-  space.each_between([-3; 3], [2; 3], at => ground[space.point_of(at)] = 1)
+  for block in filled([6; 3], 1, Point(-3, -3, -3)) { ground[block.at] = block.material }
   twins.set_all(ground.map((at, material) => Block { at, material }))
 
   var unloaded: Section? = none
@@ -357,12 +357,8 @@ test "solids get the same answers in thick ground" (seed: u32) {
     Blueprint { name: "solid {n}", layers: [["B"]], legend, stretches, priority: rng.below(3) / 2 }
   })
 
-  var twins = twins_of(blueprints), ground = List<Block>()
-  space.each_between([-2, -2, -7], [2, 1, 6], at => ground.push(Block {
-    at: space.point_of(at),
-    material: 1,
-  }))
-
+  var twins = twins_of(blueprints)
+  ground = filled([5, 4, 14], 1, Point(-2, -2, -7))
   twins.set_all(ground)
   for _ in 0..8 {
     picked = List.filled_by([1, 1, 6][rng.below(3)], _ => {

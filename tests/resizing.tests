@@ -1,8 +1,9 @@
 // Examples of machines that change size, and of replacements that aren't resizes.
 import codec
 import multiblock { Block, Blueprint, Key, Material, Point, Stretch, World, air }
+import ../fixtures/blocks { row }
 import ../fixtures/worlds { catalog_of, world_of }
-import ./helpers { box_with_chimney, describe, east, here, load, row, set, spans }
+import ./helpers { box_with_chimney, describe, east, here, load, set, spans }
 import ./samples { brick, firebrick, flue_kiln, iron, upright }
 
 const copper: Material = 4
@@ -27,10 +28,6 @@ fn restarted(world: World) -> World { World.resume(world.catalog, world.save()) 
 fn paste(edit world: World, blocks: [Block]) -> List<Text> {
   events = world.set_all(blocks)
   describe(world.catalog, events)
-}
-
-fn row_at(y: Int, z: Int, xs: [Int], material: Material) -> List<Block> {
-  xs.map(x => Block { at: Point(x, y, z), material })
 }
 
 fn world_with_kiln() -> World {
@@ -73,7 +70,7 @@ test "a resized kiln breaks at its new size, and gets a new number when it's men
 
 test "moving a chimney makes another kiln" {
   var world = world_with_kiln()
-  expect paste(edit world, row_at(4, 2, [16], air) + row_at(4, 2, [15], firebrick))
+  expect paste(edit world, row([16], air, y: 4, z: 2) + row([15], firebrick, y: 4, z: 2))
     == ["kiln 1 damaged", "kiln 2 formed"]
 }
 
@@ -92,13 +89,13 @@ test "a rail shrinks when a better match takes its end" {
 test "resizes come between the broken and the formed, oldest first" {
   var world = new_world()
   for n, z in [0, 2, 4] {
-    expect paste(edit world, row_at(0, z, [0, 1], iron)) == ["rail {n + 1} formed"]
+    expect paste(edit world, row([0, 1], iron, z: z)) == ["rail {n + 1} formed"]
   }
 
-  changes = row_at(0, 6, [0, 1, 2, 3, 4, 5], iron)
-    + row_at(0, 2, [2, 3, 4], iron)
+  changes = row([0, 1, 2, 3, 4, 5], iron, z: 6)
+    + row([2, 3, 4], iron, z: 2)
     + row([2], iron)
-    + row_at(0, 4, [0], air)
+    + row([0], air, z: 4)
 
   // A long list is written wholesale, even if it only says the same things over again.
   expect paste(edit world, List.filled(each(1, 20), changes).flat_map(part => part)) == [
@@ -124,14 +121,14 @@ test "a save has a resized machine at its new size" {
   world = restarted(world)
   expect load(edit world, [here], row([0, 1, 2], iron)) == ["rail 1 woke"]
   expect spans(world) == [(1, 0, 2)]
-  expect paste(edit world, row_at(0, 2, [0, 1], iron)) == ["rail 2 formed"]
+  expect paste(edit world, row([0, 1], iron, z: 2)) == ["rail 2 formed"]
 }
 
 test "a load reports the broken, the woken, the resized and then the formed" {
   var world = new_world()
-  for z in [0, 2, 4] { _ = world.set_all(row_at(0, z, [0, 1], iron)) }
+  for z in [0, 2, 4] { _ = world.set_all(row([0, 1], iron, z: z)) }
   _ = world.unload([here])
-  blocks = row([0, 1, 2], iron) + row_at(0, 2, [0, 1], iron) + row([9], copper)
+  blocks = row([0, 1, 2], iron) + row([0, 1], iron, z: 2) + row([9], copper)
   expect load(edit world, [here], blocks)
     == ["rail 3 damaged", "rail 2 woke", "rail 1 resized from 2 to 3", "lamp 4 formed"]
 }

@@ -1,7 +1,8 @@
 // Examples of saving a world's machines, and of resuming it.
 import multiblock { Blueprint, Point, World, air }
+import ../fixtures/blocks { row }
 import ../fixtures/worlds { catalog_of }
-import ./helpers { build, here, load, row, spans, west }
+import ./helpers { build, here, load, spans, west }
 import ./samples { brick, firebrick, rail, upright }
 
 fn lamp() -> Blueprint { Blueprint { ..upright("lamp", [["F"]]), priority: 5 } }

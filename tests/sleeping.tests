@@ -1,7 +1,8 @@
 // Examples of loading and unloading sections, and of the machines that sleep meanwhile.
 import multiblock { Block, Blueprint, Key, Material, Point, Section, World, air }
+import ../fixtures/blocks { row }
 import ../fixtures/worlds { catalog_of, world_of }
-import ./helpers { box_with_chimney, build, east, here, load, row, set, spans, unload, west }
+import ./helpers { box_with_chimney, build, east, here, load, set, spans, unload, west }
 import ./samples { brick, dirt, firebrick, flue_kiln, iron, rail, upright }
 
 // A hollow box from (14, 0, 0) to (18, 3, 4), and its chimney.

@@ -1,25 +1,18 @@
 // Examples of machines that get their last block after a batch, a load or a restart.
-import multiblock { Block, Blueprint, Material, Point, Section, Stretch, World, air }
+import multiblock { Block, Blueprint, Point, Section, Stretch, World, air }
 import ../core/helpers as core_helpers { search_for }
+import ../fixtures/blocks { hollow, positions_of }
 import ../fixtures/worlds { catalog_of, world_of }
-import ./helpers { box_with_chimney, build, east, here, load, set, unload }
-import ./model { plus }
+import ./helpers { build, east, here, load, set, unload }
+import ./model
 import ./samples { brick, firebrick, flue_kiln, iron, upright }
 
-fn hollow_box(low: Point, width: Int, height: Int, depth: Int) -> List<Point> {
-  box_with_chimney(width, height, depth).filter(at => at.y < height).map(at => plus(low, at))
-}
-
-fn made_of(material: Material, positions: [Point]) -> List<Block> {
-  positions.map(at => Block { at, material })
-}
-
-const box = hollow_box(Point(14, 0, 0), 5, 4, 5)
+const box = hollow([5, 4, 5], brick, Point(14, 0, 0))
 const chimney = Point(16, 4, 2)
 
 fn world_with_box_by_hand() -> World {
   var world = world_of([flue_kiln()])
-  expect build(edit world, box, brick) == []
+  expect build(edit world, positions_of(box), brick) == []
   world
 }
 
@@ -37,13 +30,13 @@ fn expect_the_chimney_to_form(edit world: World, id: Int) {
 
 test "a chimney finishes a box that was pasted" {
   var world = world_of([flue_kiln()])
-  expect world.set_all(made_of(brick, box)) == []
+  expect world.set_all(box) == []
   expect_the_chimney_to_form(edit world, 1)
 }
 
 test "the hint for a box that was pasted finishes it" {
   var world = world_of([flue_kiln()])
-  expect world.set_all(made_of(brick, box)) == []
+  expect world.set_all(box) == []
   [miss] = world.near_misses(Point(14, 0, 0), 1) else panic("there's a near miss")
   [change] = miss.changes else panic("it has one change")
   expect change.at == Point(13, 1, 1) and change.any_of == [firebrick]
@@ -53,22 +46,22 @@ test "the hint for a box that was pasted finishes it" {
 
 test "a chimney finishes a box that was loaded" {
   var world = World.unloaded(catalog_of([flue_kiln()]))
-  expect load(edit world, [here, east], made_of(brick, box)) == []
+  expect load(edit world, [here, east], box) == []
   expect_the_chimney_to_form(edit world, 1)
 }
 
 test "a chimney finishes a box after a section of it, or beside it, has come back" {
   var world = world_with_box_by_hand()
   section = each(east, Section(0, 0, -1))
-  own = box.filter(at => Section.containing(at) == section)
+  own = box.filter(block => Section.containing(block.at) == section)
   expect unload(edit world, [section]) == []
-  expect load(edit world, [section], made_of(brick, own)) == []
+  expect load(edit world, [section], own) == []
   expect_the_chimney_to_form(edit world, 1)
 }
 
 test "a chimney finishes a box after something else was pasted far away" {
   var world = world_with_box_by_hand()
-  expect world.set_all(made_of(9, hollow_box(Point(500, 0, 0), 6, 6, 6))) == []
+  expect world.set_all(hollow([6; 3], 9, Point(500, 0, 0))) == []
   expect_the_chimney_to_form(edit world, 1)
 }
 
@@ -77,14 +70,14 @@ test "a kiln that lost its chimney is mended after a restart" {
   expect_the_chimney_to_form(edit before, 1)
   expect set(edit before, chimney, air) == ["kiln 1 damaged"]
   var world = World.resume(catalog_of([flue_kiln()]), before.save())
-  expect load(edit world, [here, east], made_of(brick, box)) == []
+  expect load(edit world, [here, east], box) == []
   expect_the_chimney_to_form(edit world, 2)
 }
 
 test "a kiln is mended after a load that lacked its chimney" {
   var world = world_of([flue_kiln()])
   (top, above) = (Point(4, 16, 4), Section(0, 1, 0))
-  expect build(edit world, hollow_box(Point(2, 12, 2), 5, 4, 5), brick) == []
+  expect build(edit world, positions_of(hollow([5, 4, 5], brick, Point(2, 12, 2))), brick) == []
   expect set(edit world, top, firebrick) == ["kiln 1 formed"]
   expect unload(edit world, [above]) == ["kiln 1 fell asleep"]
   expect load(edit world, [above], []) == ["kiln 1 damaged"]
