@@ -2,8 +2,8 @@
 // material. test/everyday.sh runs it.
 import multiblock { Axis, Block, Blueprint, Event, Key, Point, Section, Stretch, World, air }
 import ../fixtures/blocks { filled, hollow }
+import ../fixtures/hulls
 import ../fixtures/worlds { catalog_of, world_of }
-import ./fitted
 import ./sites {
   blast, ground, hints, check, set_quietly, dig_and_refill, forms_first, reload, stone,
   streamed_ground, timed,
@@ -59,7 +59,7 @@ fn house_in_the_ground() {
 
 // It's drawn at its full size.
 fn room() -> Blueprint {
-  fitted.full_size_room([24, 24, 24], [([12, 1, 0], 'D')], legend)
+  hulls.full_size_room([24, 24, 24], [([12, 1, 0], 'D')], legend)
 }
 
 fn digging_with_a_room() {

@@ -2,8 +2,8 @@
 // plain search's answers. test/hints.sh runs it.
 import multiblock { Block, Blueprint, Point, World }
 import random
+import ../fixtures/hulls { Style, blocks_of, door_kiln, hut, repeats_for, window_kiln }
 import ../fixtures/worlds { growing_world_of, world_of }
-import ./fitted { Style, blocks_of, door_kiln, hut, repeats_for, window_kiln }
 
 // Takes the best of three tries, in nanoseconds, so that a busy machine matters less.
 fn time_of_hint(world: World, at: Point, max_changes: Size) -> Int {
@@ -81,8 +81,8 @@ fn kilns_with_doors() {
 
 fn check_random_hull(style: Style, seed: Int) {
   var rng = random.new(seed)
-  hull = fitted.random_hull(edit rng, style, [8, 20][seed % 2])
-  blocks = blocks_of(hull, fitted.random_repeats(edit rng, hull))
+  hull = hulls.random_hull(edit rng, style, [8, 20][seed % 2])
+  blocks = blocks_of(hull, hulls.random_repeats(edit rng, hull))
 
   // These can come so close to the limits that a busy machine would miss them.
   is_frame_with_chimney = hull.layers[0].size == 1 and hull.layers.any(rows => rows[0].has('F'))

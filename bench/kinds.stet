@@ -3,8 +3,8 @@
 import multiblock { Axis, Block, Blueprint, Key, Point, Section, Stretch, World, air }
 import random { Rng }
 import ../fixtures/blocks { filled, sections_between }
+import ../fixtures/hulls { Style, blocks_of, random_repeats }
 import ../fixtures/worlds { catalog_of, world_of }
-import ./fitted { Style, blocks_of, random_repeats }
 import ./sites {
   blast, check, ground_sections, hints, reload, set_quietly, stone, streamed_ground, timed,
 }
@@ -42,7 +42,7 @@ fn hulls_with_fittings() {
   for seed in 0..96 {
     var rng = random.new(seed)
     style = Style.all[(seed + 5) % Style.all.size]
-    hull = fitted.random_hull(edit rng, style, [20, 8, 14][seed % 3])
+    hull = hulls.random_hull(edit rng, style, [20, 8, 14][seed % 3])
     check_in_the_ground("{style.name} hull {seed}", hull, edit rng)
   }
 }
@@ -51,7 +51,7 @@ fn plain_hulls() {
   for seed in 0..96 {
     var rng = random.new(seed)
     style = Style.all[(seed + 5) % Style.all.size]
-    hull = fitted.random_plain_hull(edit rng, style, [22, 8, 14][seed % 3], 'F')
+    hull = hulls.random_plain_hull(edit rng, style, [22, 8, 14][seed % 3], 'F')
     check_in_the_ground("{style.name} hull {seed}, with no fitting", hull, edit rng)
   }
 }
@@ -61,7 +61,7 @@ fn hulls_with_flues() {
   for seed in 0..12 {
     var rng = random.new(seed)
     style = [Style.furnished, :solid, :cage][seed % 3]
-    var world = World.unloaded(catalog_of([fitted.random_plain_hull(edit rng, style, 22, '.')]))
+    var world = World.unloaded(catalog_of([hulls.random_plain_hull(edit rng, style, 22, '.')]))
     _ = world.load(ground_sections(), filled([48; 3], stone))
     name = "{style.name} hull {seed}, with a flue"
     for material in [rubble, stone] {
@@ -75,7 +75,7 @@ fn hulls_with_flues() {
 fn full_size_rooms() {
   for seed in 0..12 {
     var rng = random.new(seed)
-    room = fitted.random_room(edit rng, [24, 16, 9][seed % 3], seed % 4 + 1)
+    room = hulls.random_room(edit rng, [24, 16, 9][seed % 3], seed % 4 + 1)
     var world = world_of([room])
     name = "room {seed}"
     _ = world.set(Point(0, 0, 0), rubble)
@@ -107,9 +107,9 @@ fn hints_in_the_ground() {
     var rng = random.new(seed)
     (style, longest) = ([Style.furnished, :solid][seed / 2 % 2], [20, 8, 14][seed % 3])
     hull = if seed % 2 == 0 {
-      fitted.random_plain_hull(edit rng, style, longest + 2, 'F')
+      hulls.random_plain_hull(edit rng, style, longest + 2, 'F')
     } else {
-      fitted.random_hull(edit rng, style, longest)
+      hulls.random_hull(edit rng, style, longest)
     }
 
     // Several missing fittings can each be anywhere, which takes longer.

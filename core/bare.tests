@@ -1,4 +1,4 @@
-import ../bench/fitted { door_kiln, hut }
+import ../fixtures/hulls { door_kiln, hut }
 import ../tests/samples { flat, kiln }
 import ./blueprint { Blueprint, Stretch }
 

@@ -1,4 +1,4 @@
-import ../bench/fitted { door_kiln }
+import ../fixtures/hulls { door_kiln }
 import ../tests/samples { flat }
 import ./blueprint { Stretch }
 

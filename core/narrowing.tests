@@ -1,5 +1,5 @@
 import random { Rng }
-import ../bench/fitted { Style }
+import ../fixtures/hulls { Style }
 import ./blueprint { Blueprint }
 import ./catalog { Catalog }
 import ./machines { Machines }
@@ -7,14 +7,14 @@ import ./placement { Placement }
 
 test "it finds the placement that's built, or a better one that matches too" (seed: u32) {
   var rng = random.new(seed), blueprints = Catalog.new()
-  hull = fitted.random_hull(edit rng, Style.all[rng.below(Style.all.size)], 20)
+  hull = hulls.random_hull(edit rng, Style.all[rng.below(Style.all.size)], 20)
   id = blueprints.register(hull)
   patterns = copy blueprints.entries[id].patterns.value
   molds = patterns.map(pattern => mold.mold_of(hull, pattern, edit blueprints.planes))
   blueprints.entries[id].molds = molds
 
   low = by_axis(_ => [-12, 50, min_coordinate, max_coordinate - 31][rng.below(4)] + rng.below(9))
-  repeats = fitted.random_repeats(edit rng, hull)
+  repeats = hulls.random_repeats(edit rng, hull)
   built = placement.place(blueprints, id, rng.below(patterns.size), low, repeats)
   cells = placement.cells_of(blueprints, built)
   var grid = catalog.empty_grid(blueprints)

@@ -1,12 +1,12 @@
 // Holds the built package to times that only a call that does far too much work could miss.
 import multiblock { Axis, Block, Blueprint, Key, Material, Point, Section, Stretch, World, air }
 import ../bench/blueprints { all_blueprints, blueprints_of, dirt, stone, wall_of }
-import ../bench/fitted { blocks_of, door_kiln, hut, repeats_for }
 import ../fixtures/blocks { filled, hollow }
+import ../fixtures/hulls { blocks_of, door_kiln, hut, repeats_for }
 import ../fixtures/worlds { world_of }
 
-// W is the one material.
-fn drawn(
+// A blueprint of one material, which is drawn as W.
+fn made_of(
   name: Str,
   material: Material,
   take layers: List<List<Text>>,
@@ -60,8 +60,8 @@ fn distant_misses_at_a_kiln() {
 fn distant_misses_of_each_quick_search() {
   wall = wall_of(1)
   slab: List<Text> = ["WWW", "WWW", "WWW"]
-  room = drawn("room", wall, [slab, ["WWW", "W.W", "WWW"], slab], stretched(Axis.all, 1, 7))
-  heap = drawn("heap", wall, [["W"]], stretched(Axis.all, 0, 7))
+  room = made_of("room", wall, [slab, ["WWW", "W.W", "WWW"], slab], stretched(Axis.all, 1, 7))
+  heap = made_of("heap", wall, [["W"]], stretched(Axis.all, 0, 7))
 
   // This one can't be built large enough to outrank the room.
   var low_kiln = Blueprint { ..blueprints_of(1)[0], name: "low kiln" }
@@ -80,9 +80,9 @@ fn distant_misses_of_each_quick_search() {
 fn distant_misses_of_lone_blocks() {
   wall = wall_of(1)
   slab: List<Text> = ["WWW", "WWW", "WWW"]
-  hall = drawn("hall", wall, [slab, ["WWW", "W.W", "WWW"], slab], stretched(Axis.all, 1, 22))
-  heap = drawn("heap", wall, [["WW"]], stretched(Axis.all, 0, 22))
-  rail = drawn("rail", wall, [["W"]], stretched([:x], 0, u16.max_value()))
+  hall = made_of("hall", wall, [slab, ["WWW", "W.W", "WWW"], slab], stretched(Axis.all, 1, 22))
+  heap = made_of("heap", wall, [["WW"]], stretched(Axis.all, 0, 22))
+  rail = made_of("rail", wall, [["W"]], stretched([:x], 0, u16.max_value()))
   scenes: List<List<Point>> = [
     [],
     [Point(10, 0, 0)],
@@ -104,7 +104,7 @@ fn distant_misses_of_lone_blocks() {
 fn distant_misses_across_a_gap() {
   wall = wall_of(1)
   for blueprint in blueprints_of(1)
-      + [drawn("rail", wall, [["WW"]], stretched([:x], 0, u16.max_value()))] {
+      + [made_of("rail", wall, [["WW"]], stretched([:x], 0, u16.max_value()))] {
     var world = world_of([blueprint])
     _ = world.set(Point(32, 0, 0), wall)
     _ = world.unload([Section(1, 0, 0)])
@@ -115,7 +115,7 @@ fn distant_misses_across_a_gap() {
 // Each shell that a search finds has many ways to place its fittings.
 fn distant_misses_with_fittings() {
   slab: List<Text> = ["WWW", "WWW", "WWW"]
-  room = drawn("room", 1, [slab, ["WWW", "W.W", "WWW"], slab], stretched(Axis.all, 1, 7))
+  room = made_of("room", 1, [slab, ["WWW", "W.W", "WWW"], slab], stretched(Axis.all, 1, 7))
   for kiln in [door_kiln(), hut()] {
     scenes: List<(Str, List<Block>)> = [
       ("a finished one", blocks_of(kiln, repeats_for(kiln, 9, 8))),
@@ -148,13 +148,13 @@ fn check_spoiling(blueprint: Blueprint, blocks: [Block], at: Point) {
 fn spoiling_many_matches() {
   floor = filled([25, 1, 25], stone)
   yard = Blueprint {
-    ..drawn("yard", stone, [["W"], ["."]], stretched([:x, :z], 0, 24)),
+    ..made_of("yard", stone, [["W"], ["."]], stretched([:x, :z], 0, 24)),
     upright: true,
   }
 
   for y in [0, 1] { check_spoiling(yard, floor, Point(12, y, 12)) }
 
-  pad = drawn("wide pad", stone, [["W"]], stretched([:x, :z], 0, 25))
+  pad = made_of("wide pad", stone, [["W"]], stretched([:x, :z], 0, 25))
   check_spoiling(pad, floor, Point(12, 0, 12))
 }
 
@@ -169,7 +169,7 @@ fn check_batch(name: Str, world: World, blocks: [Block]) {
 
 // The sizes are on both sides of the one at which a batch starts to go through the whole world.
 fn batches_in_usable_ground() {
-  hearth = drawn("hearth", stone, [["W.W", "WWW"]])
+  hearth = made_of("hearth", stone, [["W.W", "WWW"]])
   ground = filled([128, 32, 128], stone)
   for blueprint in [hearth] + blueprints_of(0) {
     var world = world_of([blueprint])

@@ -1,7 +1,7 @@
 // Machines with a door, a window or a controller block.
 import multiblock { Blueprint, Change, Point, Stretch }
-import ../bench/fitted { door_kiln }
 import ../core/helpers as core_helpers { search_for }
+import ../fixtures/hulls { door_kiln }
 import ../fixtures/worlds { world_of }
 import ./helpers { box_with_chimney, build, set }
 

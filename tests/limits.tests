@@ -19,7 +19,7 @@ const legend: List<Key> = [
 
 const in_no_legend: Material = 5
 
-fn drawn(take layers: List<List<Text>>, take stretches: List<Stretch> = []) -> Blueprint {
+fn blueprint_of(take layers: List<List<Text>>, take stretches: List<Stretch> = []) -> Blueprint {
   Blueprint { name: "limit", layers, legend, stretches }
 }
 
@@ -102,7 +102,7 @@ test "4 blocks each way, and 5" (seed: u32) {
     ([["aaaa", "b..b", "aaaa"]], :small),
     ([["aaaaa", "b...b", "aaaaa"]], :hull),
   )
-  check_limit(Blueprint { ..drawn(layers), mirrors: seed % 2 == 0 }, search, seed)
+  check_limit(Blueprint { ..blueprint_of(layers), mirrors: seed % 2 == 0 }, search, seed)
 }
 
 fn blank(side: Int) -> List<Text> { List.filled(side, " ".repeat(side)) }
@@ -110,7 +110,7 @@ fn blank(side: Int) -> List<Text> { List.filled(side, " ".repeat(side)) }
 test "a solid of 24 blocks, and of 25" (seed: u32) {
   set_time_limit(120s)
   length = each(24, 25)
-  blueprint = each(drawn([["a"]], [up_to(length, 0)]), drawn([["a".repeat(length)]]))
+  blueprint = each(blueprint_of([["a"]], [up_to(length, 0)]), blueprint_of([["a".repeat(length)]]))
   check_limit(blueprint, if length == 24 { :solid } else { :growing }, seed)
 }
 
@@ -118,11 +118,11 @@ test "a hull of 24 blocks, and of 25" (seed: u32) {
   set_time_limit(120s)
   length = each(24, 25)
   blueprint = each(
-    drawn([["bac"]], [up_to(length - 2, 1)]),
-    drawn([["ba"]], [up_to(length - 1, 1)]),
-    drawn([["a", "b"]], [up_to(length, 0)]),
-    drawn([["b.c"]], [up_to(length - 2, 1)]),
-    drawn([["a.b", "c.c"], ["b.b", "b.b"]], [up_to(length - 2, 1)]),
+    blueprint_of([["bac"]], [up_to(length - 2, 1)]),
+    blueprint_of([["ba"]], [up_to(length - 1, 1)]),
+    blueprint_of([["a", "b"]], [up_to(length, 0)]),
+    blueprint_of([["b.c"]], [up_to(length - 2, 1)]),
+    blueprint_of([["a.b", "c.c"], ["b.b", "b.b"]], [up_to(length - 2, 1)]),
   )
   check_limit(blueprint, if length == 24 { :hull } else { :growing }, seed)
 }
@@ -131,9 +131,9 @@ test "a hull that comes to 24 blocks with its spur, and to 25" (seed: u32) {
   set_time_limit(120s)
   length = each(24, 25)
   blueprint = each(
-    drawn([["aaa"], ["b.b"], ["aaa"], [" c "]], [up_to(length - 3, 3, :y)]),
-    drawn([["aaa"], ["b.b"], ["aaa"], [" c "]], [up_to(length - 3, 1, :y)]),
-    drawn([["aaaa"], ["b..b"], ["aaaa"], ["  c "]], [up_to(length - 3, 1)]),
+    blueprint_of([["aaa"], ["b.b"], ["aaa"], [" c "]], [up_to(length - 3, 3, :y)]),
+    blueprint_of([["aaa"], ["b.b"], ["aaa"], [" c "]], [up_to(length - 3, 1, :y)]),
+    blueprint_of([["aaaa"], ["b..b"], ["aaaa"], ["  c "]], [up_to(length - 3, 1)]),
   )
   check_limit(blueprint, if length == 24 { :hull } else { :growing }, seed)
 }
@@ -147,15 +147,15 @@ test "a spur on a body of two slices, and of one" (seed: u32) {
     ([["aaaaa"], ["  c  "]], :fitted),
     ([["aaaaaaaaaaa"], ["     c     "]], :growing),
   )
-  check_limit(drawn(layers, [up_to(3, layers.size - 1, :y)]), search, seed)
+  check_limit(blueprint_of(layers, [up_to(3, layers.size - 1, :y)]), search, seed)
 }
 
 test "12 stretches, and 13" (seed: u32) {
   set_time_limit(120s)
   count = each(12, 13)
   (blueprint, quick) = each<(Blueprint, SearchKind)>(
-    (drawn([["a".repeat(count)]], many_stretches(count, 0)), :solid),
-    (drawn([["b{"a".repeat(count)}c"]], many_stretches(count, 1)), :hull),
+    (blueprint_of([["a".repeat(count)]], many_stretches(count, 0)), :solid),
+    (blueprint_of([["b{"a".repeat(count)}c"]], many_stretches(count, 1)), :hull),
   )
   check_limit(blueprint, if count == 12 { quick } else { :growing }, seed)
 }
@@ -164,7 +164,7 @@ test "a stretch of one slice, and of two" (seed: u32) {
   set_time_limit(120s)
   width = each(1, 2)
   (row, quick) = each<(Str, SearchKind)>(("aaaa", :solid), ("baac", :hull))
-  blueprint = drawn([[row]], [Stretch { axis: :x, at: 1, width, most: 3 }])
+  blueprint = blueprint_of([[row]], [Stretch { axis: :x, at: 1, width, most: 3 }])
   check_limit(blueprint, if width == 1 { quick } else { :growing }, seed)
 }
 
@@ -172,34 +172,34 @@ test "three sets of materials, and four" (seed: u32) {
   set_time_limit(120s)
   (last, is_quick) = each(("A", true), ("_", true), ("d", false), ("o", false))
   (stretches, quick): (List<Stretch>, SearchKind) = each(([], :small), ([up_to(3, 1)], :hull))
-  blueprint = drawn([["abc", "c.{last}"]], stretches)
+  blueprint = blueprint_of([["abc", "c.{last}"]], stretches)
   check_limit(blueprint, if is_quick { quick } else { :fitted }, seed)
 }
 
 test "three sets of materials beside the fittings', and four" (seed: u32) {
   set_time_limit(120s)
   (last, search) = each<(Str, SearchKind)>(("A", :fitted), ("d", :growing), ("o", :growing))
-  blueprint = drawn([["aada", "b..{last}", "ccoc"]], [up_to(2, 1), up_to(2, 1, :z)])
+  blueprint = blueprint_of([["aada", "b..{last}", "ccoc"]], [up_to(2, 1), up_to(2, 1, :z)])
   check_limit(blueprint, search, seed)
 }
 
 test "four fittings, and five" (seed: u32) {
   set_time_limit(120s)
   (fifth, search) = each<(Str, SearchKind)>(("a", :fitted), ("c", :growing))
-  blueprint = drawn([["aabcaa", "a....a", "aad.{fifth}a"]], [up_to(3, 1)])
+  blueprint = blueprint_of([["aabcaa", "a....a", "aad.{fifth}a"]], [up_to(3, 1)])
   check_limit(blueprint, search, seed)
 }
 
 test "a fitting that's built once or left out, and one that's repeated" (seed: u32) {
   set_time_limit(120s)
   most = each(1, 2)
-  blueprint = drawn([["aacaa", "a...a", "aaaaa"]], [up_to(most, 2), up_to(2, 1)])
+  blueprint = blueprint_of([["aacaa", "a...a", "aaaaa"]], [up_to(most, 2), up_to(2, 1)])
   check_limit(blueprint, if most == 1 { :fitted } else { :growing }, seed)
 }
 
 test "a hull with a fitting of 24 blocks, and of 25" (seed: u32) {
   set_time_limit(120s)
   length = each(24, 25)
-  blueprint = drawn([["aacaa", "a...a", "aa.aa"]], [up_to(length - 5, 1), up_to(2, 3)])
+  blueprint = blueprint_of([["aacaa", "a...a", "aa.aa"]], [up_to(length - 5, 1), up_to(2, 3)])
   check_limit(blueprint, if length == 24 { :fitted } else { :growing }, seed)
 }

@@ -4,10 +4,11 @@
 import multiblock { Axis, Block, Blueprint, Catalog, Key, Material, Point, Section, Stretch, World }
 import random { Rng }
 import ../bench/blueprints { all_blueprints }
-import ../bench/fitted { Style }
 import ../bench/script { Scale }
 import ../core/helpers as core_helpers { SearchKind, search_for }
 import ../fixtures/blocks { filled }
+import ../fixtures/drawings { layers_of }
+import ../fixtures/hulls { Style }
 import ../fixtures/worlds { growing_world_of, world_of }
 import ./building_site { check_finishing, with_a_rare_cell }
 import ./model { Shape }
@@ -72,15 +73,7 @@ fn legend_of(tier: Material) -> List<Key> {
   ]
 }
 
-fn drawn(
-  size: [Int; 3],
-  take stretches: List<Stretch>,
-  symbol_at: fn([Int; 3]) -> u8,
-) -> Blueprint {
-  layers = List.filled_by(size[1], y => List.filled_by(size[2], z => {
-    List.filled_by(size[0], x => "{Char(symbol_at([x, y, z]))}").join("")
-  }))
-
+fn blueprint_of(take layers: List<List<Text>>, take stretches: List<Stretch> = []) -> Blueprint {
   Blueprint { name: "random", layers, legend: legend_of(0), stretches }
 }
 
@@ -110,7 +103,10 @@ fn random_hull(edit rng: Rng) -> Blueprint {
     axis => random_stretch(edit rng, axis, 1, axis == long),
   )
   if rng.below(2) == 0 {
-    return drawn([3, 3, depth], stretches, at => parts[at[0] + 3 * at[1] + 9 * at[2]])
+    return blueprint_of(
+      layers_of([3, 3, depth], at => parts[at[0] + 3 * at[1] + 9 * at[2]]),
+      stretches,
+    )
   }
 
   stretches = stretches.filter(stretch => stretch.axis == :y)
@@ -121,10 +117,12 @@ fn random_hull(edit rng: Rng) -> Blueprint {
   stretches.push(Stretch { axis: :y, at: 3, least: u16(rng.below(2)), most: u16(1 + rng.below(6)) })
   rng.shuffle(edit stretches)
   spur = "abc"[rng.below(3)]
-  drawn([5, 4, depth], stretches, at => {
+  layers = layers_of([5, 4, depth], at => {
     if at[1] < 3 { return parts[[0, 1, 1, 1, 2][at[0]] + 3 * at[1] + 9 * at[2]] }
     if at == [2, 3, depth / 2] { spur } else { ' ' }
   })
+
+  blueprint_of(layers, stretches)
 }
 
 fn random_blueprint(edit rng: Rng) -> Blueprint {
@@ -133,13 +131,12 @@ fn random_blueprint(edit rng: Rng) -> Blueprint {
       0 => {
         stretches =
           List.filled_by(1 + rng.below(2), axis => random_stretch(edit rng, axis, 0, axis == 0))
-        drawn([1; 3], stretches, _ => 'c')
+        blueprint_of([["c"]], stretches)
       }
-      1 => drawn(
-        [2 + rng.below(3), 1 + rng.below(4), 1 + rng.below(3)],
-        [],
-        _ => "aabc. "[rng.below(6)],
-      )
+      1 => {
+        size = [2 + rng.below(3), 1 + rng.below(4), 1 + rng.below(3)]
+        blueprint_of(layers_of(size, _ => "aabc. "[rng.below(6)]))
+      }
       else => random_hull(edit rng)
     }
 
@@ -202,7 +199,7 @@ test "large blueprints get the same answers" (seed: u32) {
 }
 
 fn random_fitted_hull(edit rng: Rng) -> Blueprint {
-  fitted.random_hull(edit rng, Style.all[rng.below(Style.all.size)], [6, 6, 6, 12][rng.below(4)])
+  hulls.random_hull(edit rng, Style.all[rng.below(Style.all.size)], [6, 6, 6, 12][rng.below(4)])
 }
 
 test "hulls with fittings get the same answers" (seed: u32) {
@@ -217,7 +214,7 @@ test "hulls with fittings get the same answers" (seed: u32) {
 test "so do rooms that are drawn at full size" {
   set_time_limit(120s)
   var rng = random.new(each(0..12))
-  blueprints = [fitted.random_room(edit rng, 10, 1 + rng.below(4))]
+  blueprints = [hulls.random_room(edit rng, 10, 1 + rng.below(4))]
   var twins = twins_of(blueprints)
   play(edit twins, blueprints, edit rng)
 }
@@ -251,8 +248,8 @@ test "so do machines that arrive a section at a time" (seed: u32) {
 test "a large machine forms with its last block, whatever came in between" (seed: u32) {
   set_time_limit(120s)
   var rng = random.new(seed)
-  hulls = List.filled_by(4, _ => with_a_rare_cell(random_hull(edit rng), edit rng))
-  for blueprint in hulls + [random_blueprint(edit rng), random_fitted_hull(edit rng)] {
+  rare = List.filled_by(4, _ => with_a_rare_cell(random_hull(edit rng), edit rng))
+  for blueprint in rare + [random_blueprint(edit rng), random_fitted_hull(edit rng)] {
     low = Point(-rng.below(8), 32 - rng.below(8), 64 - rng.below(8))
     check_finishing([blueprint], random_shape(edit rng, [blueprint]).moved(low), edit rng)
   }
@@ -315,9 +312,9 @@ test "they do in ground of their walls' material" (seed: u32) {
   var rng = random.new(seed)
   style = [Style.furnished, :solid, :cage, :open][rng.below(4)]
   hull = if rng.below(2) == 0 {
-    fitted.random_hull(edit rng, style, 6)
+    hulls.random_hull(edit rng, style, 6)
   } else {
-    fitted.random_plain_hull(edit rng, style, 5, "FFD."[rng.below(4)])
+    hulls.random_plain_hull(edit rng, style, 5, "FFD."[rng.below(4)])
   }
 
   legend: List<Key> = [Key { symbol: 'L', any_of: [u16(1 + rng.below(4))] }]
@@ -373,11 +370,7 @@ test "solids get the same answers in thick ground" (seed: u32) {
 test "more than 64 blueprints, and planes, get the same answers" {
   set_time_limit(120s)
   var rng = random.new(1)
-  frame = drawn(
-    [3, 3, 1],
-    [Stretch { axis: :x, at: 1, most: 9 }],
-    at => ["cac", "a.a", "cac"][at[1]][at[0]],
-  )
+  frame = blueprint_of([["cac"], ["a.a"], ["cac"]], [Stretch { axis: :x, at: 1, most: 9 }])
   blueprints = List.filled_by(70, tier => Blueprint { ..frame, legend: legend_of(Material(tier)) })
   var twins = twins_of(blueprints)
   for _ in 0..3 { play(edit twins, blueprints, edit rng) }
@@ -397,10 +390,8 @@ test "blueprints of 24 blocks each way get the same answers" {
     most,
   })
 
-  blueprint = drawn(size, stretches, at => {
-    if is_hollow and at == [1, 1, size[2] / 2] { '.' } else { 'a' }
-  })
-
+  layers = layers_of(size, at => if is_hollow and at == [1, 1, size[2] / 2] { '.' } else { 'a' })
+  blueprint = blueprint_of(layers, stretches)
   expect search_for(blueprint) == search
   var rng = random.new(each(0..if size[2] == 1 { 8 } else { 2 })), twins = twins_of([blueprint])
   play(edit twins, [blueprint], edit rng)

@@ -1,6 +1,7 @@
 // Plays random edits with random blueprints, and holds the package to its rules after each one.
 import multiblock { Axis, Block, Blueprint, Catalog, Key, Material, Point, Stretch, World }
 import random { Rng }
+import ../fixtures/drawings { layers_of }
 import ./building_site { check_finishing, with_a_rare_cell }
 import ./game { Game }
 import ./model { Model, Shape }
@@ -20,12 +21,8 @@ fn random_stretch(edit rng: Rng, axis: Int, at: Int, width: Int) -> Stretch {
   Stretch { axis: Axis.all[axis], at, width, least, most: least + u16(1 + rng.below(2)) }
 }
 
-fn drawing(size: [Int; 3], symbol_at: fn([Int; 3]) -> u8) -> Blueprint {
-  layers = List.filled_by(size[1], y => List.filled_by(size[2], z => {
-    List.filled_by(size[0], x => "{Char(symbol_at([x, y, z]))}").join("")
-  }))
-
-  Blueprint { name: "random", layers, legend }
+fn blueprint_of(take layers: List<List<Text>>, take stretches: List<Stretch>) -> Blueprint {
+  Blueprint { name: "random", layers, legend, stretches }
 }
 
 fn random_drawing(edit rng: Rng) -> Blueprint {
@@ -36,7 +33,7 @@ fn random_drawing(edit rng: Rng) -> Blueprint {
     random_stretch(edit rng, axis, at, width)
   })
 
-  Blueprint { ..drawing(size, _ => random_symbol(edit rng)), stretches }
+  blueprint_of(layers_of(size, _ => random_symbol(edit rng)), stretches)
 }
 
 // Plain layers with one odd cell, which stretches let slide along one axis or two, as a chimney
@@ -55,7 +52,7 @@ fn random_sliding_drawing(edit rng: Rng) -> Blueprint {
 
   if rng.below(3) == 0 { stretches.push(random_stretch(edit rng, 1, odd_at[1], 1)) }
   rng.shuffle(edit stretches)
-  Blueprint { ..drawing(size, at => if at == odd_at { odd } else { layers[at[1]] }), stretches }
+  blueprint_of(layers_of(size, at => if at == odd_at { odd } else { layers[at[1]] }), stretches)
 }
 
 // A box of one symbol, where two stretches may share an axis.
@@ -68,7 +65,7 @@ fn random_solid_drawing(edit rng: Rng) -> Blueprint {
     random_stretch(edit rng, axis, at, 1)
   })
 
-  Blueprint { ..drawing(size, _ => symbol), stretches }
+  blueprint_of(layers_of(size, _ => symbol), stretches)
 }
 
 // A box with a symbol for each part, whose middle stretches. It may have a spur on top.
@@ -89,7 +86,7 @@ fn random_hull_drawing(edit rng: Rng) -> Blueprint {
 
   parts = List.filled_by(27, _ => random_symbol(edit rng))
   if not has_spur {
-    return Blueprint { ..drawing(size, at => parts[at[0] + 3 * at[1] + 9 * at[2]]), stretches }
+    return blueprint_of(layers_of(size, at => parts[at[0] + 3 * at[1] + 9 * at[2]]), stretches)
   }
 
   // The middle of x is drawn three times over, with the spur on the second.
@@ -98,7 +95,7 @@ fn random_hull_drawing(edit rng: Rng) -> Blueprint {
   for at in [middle, middle + 2] { stretches.push(Stretch { axis: :x, at, least: 0, most: 1 }) }
   if rng.below(2) == 0 { stretches.push(random_stretch(edit rng, 1, 2, 1)) }
   rng.shuffle(edit stretches)
-  drawn = drawing([size[0] + 2, 3, size[2]], at => {
+  layers = layers_of([size[0] + 2, 3, size[2]], at => {
     x = at[0] - (at[0] - middle).clamp(0, 2)
     if at[1] < 2 {
       parts[x + 3 * at[1] + 9 * at[2]]
@@ -109,7 +106,7 @@ fn random_hull_drawing(edit rng: Rng) -> Blueprint {
     }
   })
 
-  Blueprint { ..drawn, stretches }
+  blueprint_of(layers, stretches)
 }
 
 fn random_blueprint(edit rng: Rng, is_hull: Bool = false) -> Blueprint {
