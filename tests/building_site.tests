@@ -2,7 +2,7 @@
 // Unlike the crowded games, it often has none of some material until the very end.
 import multiblock { Block, Blueprint, Key, Material, Point, Section, World, air }
 import random { Rng }
-import ../fixtures/blocks { sections_between }
+import ../fixtures/blocks { sections_between, wholesale }
 import ../fixtures/worlds { catalog_of }
 import ./model { Need, Shape }
 
@@ -66,8 +66,7 @@ fn Site.put(edit self, blocks: [Block], edit rng: Rng) {
   match rng.below(5) {
     0 | 1 => for block in blocks { _ = @world.set(block.at, block.material) }
     2 => _ = @world.set_all(blocks)
-    // A long list is written wholesale, even if it only says the same things over again.
-    3 => _ = @world.set_all(blocks.flat_map(block => List.filled(500 / blocks.size + 1, block)))
+    3 => _ = @world.set_all(wholesale(blocks))
     else => {
       _ = @world.unload(sections)
       @load(sections, edit rng)

@@ -1,18 +1,17 @@
 // The order of an edit's events, as far as NOTES.md promises one.
 import multiblock { Block, Material, Point, World, air }
+import ../fixtures/blocks { wholesale }
 import ../fixtures/worlds { world_of }
 import ./game { Game }
-import ./helpers { build, describe, set }
+import ./helpers { build, paste, set }
 import ./samples { brick, dirt, firebrick, flat, iron }
 
 fn along_x(x: Int) -> Point { Point(x, 0, 0) }
 
-// Makes changes along the x axis as one edit. With enough others far away, it's written wholesale.
+// Makes changes along the x axis as one edit.
 fn set_all(edit world: World, changes: [(Int, Material)], is_large: Bool) -> List<Text> {
-  others = List.filled(if is_large { 200 } else { 0 }, Block { at: along_x(-99), material: dirt })
-  events =
-    world.set_all(changes.map(((x, material)) => Block { at: along_x(x), material }) + others)
-  describe(world.catalog, events)
+  blocks = changes.map(((x, material)) => Block { at: along_x(x), material })
+  paste(edit world, if is_large { wholesale(blocks) } else { blocks })
 }
 
 fn three_pairs() -> World {

@@ -1,6 +1,7 @@
 // Cases that the random games seldom or never reach.
 import multiblock { Axis, Block, Blueprint, Point, Stretch, air }
 import ../core/helpers as core_helpers { SearchKind, search_for }
+import ../fixtures/blocks { wholesale }
 import ../fixtures/worlds { world_of }
 import ./helpers { box_with_chimney, build, describe, set }
 import ./samples { brick, flat, iron, kiln }
@@ -28,14 +29,10 @@ test "no machine's air lies beyond the world's edge" {
   _ = world.set(inside(side, room), brick)
   expect world.set(inside(side, room + 1), iron).size == room
 
-  // A long enough list is loaded wholesale, which finds its matches in another way.
-  saved = List.filled_by(16, n => Block {
-    at: inside(side, n % 4),
-    material: world.get(inside(side, n % 4)),
-  })
-
+  // A batch that's written wholesale finds its matches in another way.
+  saved = [0, 1, 2, 3].map(n => Block { at: inside(side, n), material: world.get(inside(side, n)) })
   var loaded = world_of([blueprint])
-  expect loaded.set_all(saved).size == room
+  expect loaded.set_all(wholesale(saved)).size == room
 }
 
 test "no near miss needs a block beyond the world's edge" {

@@ -1,10 +1,23 @@
 import multiblock { Block, Catalog, Event, Machine, Material, Point, Section, SectionEvent, World }
 import ../fixtures/blocks { hollow, positions_of }
-import ./samples { brick }
+import ./samples { brick, firebrick }
 
 // A hollow box at the origin, and then one block on the middle of its roof.
 pub fn box_with_chimney(width: Int, height: Int, depth: Int) -> List<Point> {
   positions_of(hollow([width, height, depth], brick)) + [Point(width / 2, height, depth / 2)]
+}
+
+// A `flue_kiln` of 83 blocks, which lies across the border of two sections. Its box runs from
+// (14, 0, 0) to (18, 3, 4), and its chimney is last.
+pub fn kiln_blocks() -> List<Block> {
+  hollow([5, 4, 5], brick, Point(14, 0, 0)) + [Block { at: Point(16, 4, 2), material: firebrick }]
+}
+
+// Pastes that kiln, which has to be all that forms.
+pub fn with_kiln(take world: World) -> World {
+  expect paste(edit world, kiln_blocks()) == ["kiln 1 formed"]
+  expect world.machines().map(kiln => (kiln.id, kiln.placement.block_count)) == [(1, 83)]
+  world
 }
 
 // Places blocks one at a time, and describes all that's reported.
@@ -17,6 +30,12 @@ pub fn build(edit world: World, blocks: [Point], material: Material) -> List<Tex
 // Makes one edit, and describes what's reported.
 pub fn set(edit world: World, at: Point, material: Material) -> List<Text> {
   build(edit world, [at], material)
+}
+
+// The same for an edit of many blocks.
+pub fn paste(edit world: World, blocks: [Block]) -> List<Text> {
+  events = world.set_all(blocks)
+  describe(world.catalog, events)
 }
 
 pub fn describe(catalog: Catalog, events: [Event]) -> List<Text> {

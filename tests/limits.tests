@@ -3,6 +3,7 @@
 import multiblock { Axis, Blueprint, Key, Material, Point, Stretch, air }
 import random { Rng }
 import ../core/helpers { SearchKind, search_for }
+import ../fixtures/blocks { wholesale }
 import ./game { Game }
 import ./model { Need, Shape }
 
@@ -78,8 +79,7 @@ fn check_limit(blueprint: Blueprint, search: SearchKind, seed: u32) {
   // One block too long is no match, though a part of it may be. This goes in as one batch.
   if not repeats.is_empty() { repeats[0] += 1 }
   too_long = model.shape_of(0, blueprint, turn, repeats).moved(random_corner(edit rng))
-  saved = blocks_for(too_long.needs, edit rng)
-  game.set_all(List.filled(200 / saved.size + 1, saved).flat_map(part => part))
+  game.set_all(wholesale(blocks_for(too_long.needs, edit rng)))
   game.expect_the_models_machines()
 }
 

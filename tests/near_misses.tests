@@ -1,8 +1,8 @@
 // Near misses, as a game sees them.
-import multiblock { Axis, Blueprint, Change, Key, Point, Stretch, World, air }
+import multiblock { Axis, Blueprint, Change, Point, Stretch, World, air }
 import ../fixtures/worlds { world_of }
 import ./helpers { box_with_chimney, build, set }
-import ./samples { brick, dirt, firebrick, flat, iron, kiln }
+import ./samples { brick, dirt, firebrick, flat, iron, kiln, rail, upright }
 
 const corner = Point { x: 0, y: 0, z: 0 }
 
@@ -73,14 +73,9 @@ test "a near miss's only block may be at its far end" {
     == if gap == 0 { [17] } else { [] }
 }
 
-fn upright(name: Str, rows: [Str], take stretches: List<Stretch> = []) -> Blueprint {
-  legend: List<Key> = [Key { symbol: 'B', any_of: [brick, firebrick] }]
-  Blueprint { name, layers: rows.map(row => ["{row}"]), legend, stretches, upright: true }
-}
-
 test "a frame that lacks more than a new one would is a near miss, at its gap and in its middle" {
   stretches = [Axis.x, :y].map(axis => Stretch { axis, at: 1, most: 9 })
-  var world = world_of([upright("frame", ["BBB", "B.B", "BBB"], stretches)])
+  var world = world_of([Blueprint { ..upright("frame", [["BBB"], ["B.B"], ["BBB"]]), stretches }])
   for n in 0..=10 {
     _ = build(edit world, [Point(n, 0, 0), Point(0, n, 0), Point(10, n, 0)], brick)
   }
@@ -94,7 +89,7 @@ test "a frame that lacks more than a new one would is a near miss, at its gap an
 }
 
 test "a rail's near miss reaches back to its one block, if it can" {
-  var world = world_of([upright("rail", ["B"], [Stretch { axis: :x, at: 0, least: 2, most: 6 }])])
+  var world = world_of([rail()])
   _ = world.set(corner, brick)
   expect world.near_misses(Point(4, 0, 0), 3) == [] and world.near_misses(Point(6, 0, 0), 100) == []
   [miss] = world.near_misses(Point(4, 0, 0), 4) else panic("there's one near miss")
@@ -103,7 +98,7 @@ test "a rail's near miss reaches back to its one block, if it can" {
 }
 
 test "a near miss may ask for a better machine's block to be dug out" {
-  var world = world_of([upright("gate", ["B.B", "BBB"]), flat("lamp", ["I"], priority: 5)])
+  var world = world_of([upright("gate", [["B.B"], ["BBB"]]), flat("lamp", ["I"], priority: 5)])
   _ = build(edit world, [corner, Point(2, 0, 0)] + [0, 1, 2].map(x => Point(x, 1, 0)), brick)
   lamp = Point(1, 0, 0)
   expect set(edit world, lamp, iron) == ["gate 1 damaged", "lamp 2 formed"]

@@ -1,6 +1,7 @@
 // Plays random edits with random blueprints, and holds the package to its rules after each one.
 import multiblock { Axis, Block, Blueprint, Catalog, Key, Material, Point, Stretch, World }
 import random { Rng }
+import ../fixtures/blocks { wholesale }
 import ../fixtures/drawings { layers_of }
 import ./building_site { check_finishing, with_a_rare_cell }
 import ./game { Game }
@@ -152,12 +153,8 @@ fn random_game(edit rng: Rng) -> Game {
 fn play(edit game: Game, edit rng: Rng) {
   edits = random_edits(edit rng, game.model)
   if rng.below(3) == 0 {
-    // A long list is written wholesale, even if it only says the same things over again.
     all = edits + random_edits(edit rng, game.model)
-    game.set_all(
-      List.filled(if rng.below(2) == 0 { 1 } else { 200 / max(all.size, 1) + 1 }, all)
-        .flat_map(part => part)
-    )
+    game.set_all(if rng.below(2) == 0 { all } else { wholesale(all) })
   } else {
     for (at, material) in edits { game.set(at, material) }
   }

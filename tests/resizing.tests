@@ -1,14 +1,15 @@
 // Examples of machines that change size, and of replacements that aren't resizes.
 import codec
-import multiblock { Block, Blueprint, Key, Material, Point, Stretch, World, air }
-import ../fixtures/blocks { row }
+import multiblock { Blueprint, Key, Material, Point, Stretch, World, air }
+import ../fixtures/blocks { row, wholesale }
 import ../fixtures/worlds { catalog_of, world_of }
-import ./helpers { box_with_chimney, describe, east, here, load, set, spans }
+import ./helpers { east, here, load, paste, set, spans, with_kiln }
 import ./samples { brick, firebrick, flue_kiln, iron, upright }
 
 const copper: Material = 4
 
-fn rail() -> Blueprint {
+// A lamp can take its copper blocks.
+fn metal_rail() -> Blueprint {
   Blueprint {
     name: "rail",
     layers: [["I"]],
@@ -20,25 +21,14 @@ fn rail() -> Blueprint {
 
 fn new_world() -> World {
   legend: List<Key> = [Key { symbol: 'L', any_of: [copper] }]
-  world_of([flue_kiln(), rail(), Blueprint { name: "lamp", layers: [["L"]], legend, priority: 5 }])
+  world_of([
+    flue_kiln(),
+    metal_rail(),
+    Blueprint { name: "lamp", layers: [["L"]], legend, priority: 5 },
+  ])
 }
 
 fn restarted(world: World) -> World { World.resume(world.catalog, world.save()) }
-
-fn paste(edit world: World, blocks: [Block]) -> List<Text> {
-  events = world.set_all(blocks)
-  describe(world.catalog, events)
-}
-
-fn world_with_kiln() -> World {
-  var world = new_world()
-  blocks = box_with_chimney(5, 4, 5).map(at => {
-    Block { at: Point(at.x + 14, at.y, at.z), material: if at.y == 4 { firebrick } else { brick } }
-  })
-
-  expect paste(edit world, blocks) == ["kiln 1 formed"]
-  world
-}
 
 fn world_with_rail(xs: [Int]) -> World {
   var world = new_world()
@@ -47,7 +37,7 @@ fn world_with_rail(xs: [Int]) -> World {
 }
 
 test "a kiln keeps its number as its chimney grows and shrinks, and uses up no other" {
-  var world = world_with_kiln()
+  var world = with_kiln(new_world())
   (short, top) = (world.machines()[0], Point(16, 5, 2))
   [:resized(was, now)] = world.set(top, firebrick) else panic("it's resized, and that's all")
   expect was == short and was.placement.block_count == 83
@@ -61,7 +51,7 @@ test "a kiln keeps its number as its chimney grows and shrinks, and uses up no o
 }
 
 test "a resized kiln breaks at its new size, and gets a new number when it's mended" {
-  var world = world_with_kiln()
+  var world = with_kiln(new_world())
   expect set(edit world, Point(16, 5, 2), firebrick) == ["kiln 1 resized from 83 to 84"]
   expect world.set(Point(14, 0, 0), air) is [:broken(kiln, :damaged)]
     and (kiln.id, kiln.placement.block_count) == (1, 84)
@@ -69,7 +59,7 @@ test "a resized kiln breaks at its new size, and gets a new number when it's men
 }
 
 test "moving a chimney makes another kiln" {
-  var world = world_with_kiln()
+  var world = with_kiln(new_world())
   expect paste(edit world, row([16], air, y: 4, z: 2) + row([15], firebrick, y: 4, z: 2))
     == ["kiln 1 damaged", "kiln 2 formed"]
 }
@@ -97,8 +87,7 @@ test "resizes come between the broken and the formed, oldest first" {
     + row([2], iron)
     + row([0], air, z: 4)
 
-  // A long list is written wholesale, even if it only says the same things over again.
-  expect paste(edit world, List.filled(each(1, 20), changes).flat_map(part => part)) == [
+  expect paste(edit world, each(changes, wholesale(changes))) == [
     "rail 3 damaged",
     "rail 1 resized from 2 to 3",
     "rail 2 resized from 2 to 5",
@@ -172,7 +161,7 @@ test "a match that leaves out an old block is another rail, though blocks were o
 }
 
 test "a second chimney that outranks the first makes another kiln" {
-  var world = world_with_kiln()
+  var world = with_kiln(new_world())
   expect set(edit world, Point(15, 4, 1), firebrick) == ["kiln 1 displaced", "kiln 2 formed"]
 }
 
@@ -212,7 +201,7 @@ const earlier_save = "8393d7e7daf7f202a106d025e357d85d6479269911ed83a1ac8badf8b2
 
 test "a save from before there were resizes resumes, and its machines can be resized" {
   saved = codec.from_hex(earlier_save) else panic("that's hex")
-  var world = World.resume(catalog_of([rail()]), saved)
+  var world = World.resume(catalog_of([metal_rail()]), saved)
   expect spans(world) == [(2, 0, 2)]
   expect load(edit world, [here], row([0, 1, 2, 3, 8, 9], iron))
     == ["rail 2 resized from 3 to 4", "rail 3 formed"]

@@ -1,27 +1,17 @@
 // Examples of loading and unloading sections, and of the machines that sleep meanwhile.
 import multiblock { Block, Blueprint, Key, Material, Point, Section, World, air }
-import ../fixtures/blocks { row }
+import ../fixtures/blocks { row, wholesale }
 import ../fixtures/worlds { catalog_of, world_of }
-import ./helpers { box_with_chimney, build, east, here, load, set, spans, unload, west }
-import ./samples { brick, dirt, firebrick, flue_kiln, iron, rail, upright }
-
-// A hollow box from (14, 0, 0) to (18, 3, 4), and its chimney.
-fn kiln_blocks() -> List<Block> {
-  box_with_chimney(5, 4, 5).map(at => {
-    Block { at: Point(at.x + 14, at.y, at.z), material: if at.y == 4 { firebrick } else { brick } }
-  })
+import ./helpers {
+  box_with_chimney, build, east, here, kiln_blocks, load, set, spans, unload, west, with_kiln,
 }
+import ./samples { brick, dirt, firebrick, flue_kiln, iron, rail, upright }
 
 fn kiln_blocks_in(section: Section) -> List<Block> {
   kiln_blocks().filter(block => Section.containing(block.at) == section)
 }
 
-fn world_with_kiln() -> World {
-  var world = world_of([flue_kiln()])
-  _ = world.set_all(kiln_blocks())
-  expect world.machines().map(kiln => (kiln.id, kiln.placement.block_count)) == [(1, 83)]
-  world
-}
+fn world_with_kiln() -> World { with_kiln(world_of([flue_kiln()])) }
 
 test "a kiln sleeps and wakes once, keeps its blocks, and is damaged by a load that lacks one" {
   var world = world_with_kiln()
@@ -69,11 +59,7 @@ test "a sleeper is only damaged by edits of its loaded cells" {
 test "a batch only changes what's loaded, however large it is" {
   var world = world_with_kiln()
   _ = world.unload([east])
-  blocks = [Point(18, 0, 0), Point(0, 0, 0)].flat_map(at => List.filled(each(1, 100), Block {
-    at,
-    material: dirt,
-  }))
-
+  blocks = [18, 0].flat_map(x => each(row([x], dirt), wholesale(row([x], dirt))))
   expect world.set_all(blocks) == []
   expect world.get(Point(18, 0, 0)) == air and world.get(Point(0, 0, 0)) == dirt
 }
