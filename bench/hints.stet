@@ -1,54 +1,47 @@
-// Holds the hints for a machine with fittings to the times that README.md promises, and to the
+// Holds the hints for a machine with fittings to the times that NOTES.md promises, and to the
 // plain search's answers. test/hints.sh runs it.
 import multiblock { Block, Blueprint, Point, World }
 import random
 import ../fixtures/hulls { Style, blocks_of, door_kiln, hut, repeats_for, window_kiln }
+import ../fixtures/timing { Run, best_of, busy_spell, check_runs, micros, nanos_of }
 import ../fixtures/worlds { growing_world_of, world_of }
 
-// Takes the best of three tries, in nanoseconds, so that a busy machine matters less.
+// This is in nanoseconds. A hint changes nothing, so its tries can share the world.
 fn time_of_hint(world: World, at: Point, max_changes: Size) -> Int {
-  var best = Int.max_value()
-  for _ in 0..3 {
-    start = FineClock.nanos()
-    misses = world.near_misses(at, max_changes)
-    best = min(best, FineClock.nanos() - start)
-    if misses.size > 1 { panic("there's only one blueprint") }
-  }
-
-  best
+  best_of(3, () => nanos_of(() => {
+    if world.near_misses(at, max_changes).size > 1 { panic("there's only one blueprint") }
+  }))
 }
 
-fn micros(nanos: Int) -> Text { "{(F64(nanos) / 1000.0).to_fixed(1)} µs" }
-
-// Returns the time of a hint after each block, and then of one in open air.
-fn times_of_hints(blueprint: Blueprint, blocks: [Block], max_changes: Size) -> List<Int> {
+// Times a hint after each block, and then one in open air. The limits for the first are `leeway`
+// times those that NOTES.md gives.
+fn run_building(
+  name: Str,
+  blueprint: Blueprint,
+  blocks: [Block],
+  max_changes: Size,
+  leeway: Int,
+) -> Run {
   var world = world_of([blueprint]), times = List<Int>()
   for block in blocks {
     _ = world.set(block.at, block.material)
     times.push(time_of_hint(world, block.at, max_changes))
   }
 
-  times.push(time_of_hint(world, Point(60, 0, 0), max_changes))
-  times
+  times.sort()
+  (median, slow) = (times[times.size / 2], times[times.size * 99 / 100])
+  in_air = time_of_hint(world, Point(60, 0, 0), max_changes)
+  while_building = max(F64(median) / 50_000.0, F64(slow) / 500_000.0) / F64(leeway)
+  figures = "median {micros(median)} µs, 99% {micros(slow)} µs, open air {micros(in_air)} µs"
+  Run {
+    report: "{name}, within {max_changes}: {figures}",
+    share_of_limit: max(while_building, F64(in_air) / 5000.0),
+  }
 }
 
-// The limits are `leeway` times those that README.md gives. A shared machine can run at half speed
-// for seconds, so a run that misses them is repeated. One run has to meet them all by itself.
 fn check_building(name: Str, blueprint: Blueprint, blocks: [Block], leeway: Int = 1) {
   for max_changes in [2, 4, 8] {
-    start = FineClock.nanos()
-    while true {
-      run = times_of_hints(blueprint, blocks, max_changes)
-      (times, in_air) = (run[..blocks.size].sorted(), run[blocks.size])
-      (median, slow) = (times[times.size / 2], times[times.size * 99 / 100])
-      is_quick = median < 50_000 * leeway and slow < 500_000 * leeway and in_air < 5000
-      if not is_quick and FineClock.nanos() - start < 20_000_000_000 { continue }
-      Console.print(
-        "{name}, within {max_changes}: median {micros(median)}, 99% {micros(slow)}, open air {micros(in_air)}"
-      )
-      if not is_quick { panic("that took too long") }
-      break
-    }
+    check_runs(busy_spell, () => run_building(name, blueprint, blocks, max_changes, leeway))
   }
 }
 

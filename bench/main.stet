@@ -1,6 +1,7 @@
 // Times edits and near misses in a world of two million blocks, with 48 blueprints.
 import multiblock { Block, Catalog, Point, World, air }
 import random { Rng }
+import ../fixtures/timing { micros, nanos_of }
 import ./blueprints { blueprints_of, dirt, stone, tiers, trim_of, wall_of }
 
 const side = 256
@@ -32,21 +33,20 @@ fn random_machine(edit rng: Rng, x0: Int, z0: Int) -> List<Block> {
 type Timings { by_name: Map<Text, List<Int>> }
 
 fn Timings.time(edit self, name: Str, call: fn() -> Int) -> Int {
-  start = FineClock.nanos()
-  count = call()
-  took = FineClock.nanos() - start
+  var count = 0
+  took = nanos_of(() => count = call())
   @by_name.get_or_insert(name, []).push(took)
   count
 }
-
-fn micros(nanos: Int) -> Text { (F64(nanos) / 1000.0).to_fixed(2).pad_start(10) }
 
 fn Timings.print(self) {
   Console.print("{"microseconds".pad_end(36)}   calls    median      mean       99%")
   for name, times in @by_name {
     sorted = times.sorted()
     n = sorted.size
-    figures = [sorted[n / 2], sorted.sum() / n, sorted[n * 99 / 100]].map(micros).join("")
+    figures = [sorted[n / 2], sorted.sum() / n, sorted[n * 99 / 100]]
+      .map(nanos => micros(nanos, 2).pad_start(10))
+      .join("")
     Console.print("{name.pad_end(36)}{"{n}".pad_start(8)}{figures}")
   }
 }

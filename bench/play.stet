@@ -67,7 +67,7 @@ fn play(edit world: World, game: Script, edit digest: Digest) {
 }
 
 // Returns what a call does, and keeps its time if that's the best so far.
-fn timed<T>(edit best: Duration, call: fn() -> T) -> T {
+fn keeping_best_time<T>(edit best: Duration, call: fn() -> T) -> T {
   start = Clock.monotonic()
   answer = call()
   best = min(best, Clock.monotonic() - start)
@@ -81,11 +81,11 @@ fn main() {
 
   var registering = 24h, loading = 24h, playing = 24h
   for round in 0..rounds {
-    var world = timed(edit registering, () => world_of(all_blueprints()))
+    var world = keeping_best_time(edit registering, () => world_of(all_blueprints()))
     var digest = Digest {}
-    digest.add_events(timed(edit loading, () => world.set_all(game.saved)))
+    digest.add_events(keeping_best_time(edit loading, () => world.set_all(game.saved)))
     loaded = world.machines().size
-    timed(edit playing, () => play(edit world, game, edit digest))
+    keeping_best_time(edit playing, () => play(edit world, game, edit digest))
     if round > 0 { continue }
     Console.print("{game.saved.size} blocks and {loaded} machines were loaded")
     Console.print("{game.edits.count(next => next.is_on_machine)} blocks were placed on machines")

@@ -1,6 +1,7 @@
 // Worlds for the scripts that time single calls, and the checks that they share.
 import multiblock { Block, Blueprint, Event, Material, NearMiss, Point, Section, World, air }
 import ../fixtures/blocks { filled, sections_between }
+import ../fixtures/timing { busy_spell, check_runs, run_of, time_of }
 import ../fixtures/worlds { catalog_of }
 
 pub const stone: Material = 1
@@ -21,23 +22,12 @@ pub fn check(what: Str, holds: Bool) {
   if not holds { panic("it's not so that {what}") }
 }
 
-// Makes a call, and panics unless it takes less than the limit. It gets five tries, and more for a
-// while if it only just misses, so that a busy machine matters less. Each is on its own copy of the
-// world. Returns how many events it reports.
+// Makes a call, and panics unless it takes less than the limit. Returns how many events it reports.
 pub fn timed(name: Str, edit world: World, limit: Duration, call: fn(edit World) -> Int) -> Int {
-  var best = 24h, tries = 0
-  deadline = FineClock.nanos() + 20_000_000_000
-  while tries < 5 or (limit <= best < limit * 2 and FineClock.nanos() < deadline) {
-    tries += 1
-    var trial = copy world
-    start = FineClock.nanos()
-    _ = call(edit trial)
-    best = min(best, 1us * ((FineClock.nanos() - start) / 1000))
-    if best > limit * 20 + 100ms { break }
-  }
+  check_runs(busy_spell, () => {
+    run_of(name, time_of(world, 5, (edit trial) => { _ = call(edit trial) }), limit)
+  })
 
-  Console.print("{name}: {best}, of {limit}")
-  if best >= limit { panic("that took too long") }
   call(edit world)
 }
 

@@ -3,6 +3,7 @@
 import io
 import multiblock { Block, Catalog, Placement, Point, Section, SectionEvent, World }
 import random { Rng }
+import ../fixtures/timing { nanos_of }
 import ../fixtures/worlds { catalog_of }
 import ./blueprints { all_blueprints, dirt, stone }
 import ./script { Scale }
@@ -24,9 +25,7 @@ fn time_each(
   rng.shuffle(edit order)
   for section in order {
     blocks = ground.get(section) else panic("it's one of the keys")
-    start = FineClock.nanos()
-    events.append(call(section, blocks))
-    times.push(FineClock.nanos() - start)
+    times.push(nanos_of(() => events.append(call(section, blocks))))
   }
 
   times.sort()

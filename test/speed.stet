@@ -3,6 +3,7 @@ import multiblock { Axis, Block, Blueprint, Key, Material, Point, Section, Stret
 import ../bench/blueprints { all_blueprints, blueprints_of, dirt, stone, wall_of }
 import ../fixtures/blocks { filled, hollow }
 import ../fixtures/hulls { blocks_of, door_kiln, hut, repeats_for }
+import ../fixtures/timing { check_runs, run_of, time_of }
 import ../fixtures/worlds { world_of }
 
 // A blueprint of one material, which is drawn as W.
@@ -19,23 +20,11 @@ fn stretched(axes: [Axis], at: Int, most: u16) -> List<Stretch> {
   axes.map(axis => Stretch { axis, at, most })
 }
 
-// Takes the best of three tries, each on its own copy, so that a busy machine matters less.
-fn time_of(world: World, call: fn(edit World)) -> Duration {
-  var best = 24h
-  for _ in 0..3 {
-    var trial = copy world
-    start = Clock.monotonic()
-    call(edit trial)
-    best = min(best, Clock.monotonic() - start)
-  }
+const tries = 3
 
-  best
-}
-
+// These limits are so generous that a miss isn't repeated.
 fn check(name: Str, world: World, limit: Duration, call: fn(edit World)) {
-  time = time_of(world, call)
-  Console.print("{name}: {time}, of {limit}")
-  if time > limit { panic("that took too long") }
+  check_runs(0s, () => run_of(name, time_of(world, tries, call), limit))
 }
 
 const no_limit = 1 << 56
@@ -136,7 +125,7 @@ fn distant_misses_with_fittings() {
 // Dropping a match is no more work than finding it was.
 fn check_spoiling(blueprint: Blueprint, blocks: [Block], at: Point) {
   var world = world_of([blueprint])
-  building = time_of(world, (edit trial) => { _ = trial.set_all(blocks) })
+  building = time_of(world, tries, (edit trial) => { _ = trial.set_all(blocks) })
   _ = world.set_all(blocks)
   check("spoil a {blueprint.name}", world, building * 3, (edit trial) => {
     _ = trial.set(at, dirt)
@@ -160,7 +149,7 @@ fn spoiling_many_matches() {
 
 // Making changes as one edit shouldn't take much longer than making them one by one.
 fn check_batch(name: Str, world: World, blocks: [Block]) {
-  one_by_one = time_of(world, (edit trial) => {
+  one_by_one = time_of(world, tries, (edit trial) => {
     for block in blocks { _ = trial.set(block.at, block.material) }
   })
 
@@ -196,7 +185,7 @@ fn sections_in_usable_ground() {
   })
 
   _ = world.set_all(filled([16; 3], air))
-  as_a_batch = time_of(world, (edit trial) => { _ = trial.set_all(filled([16; 3], stone)) })
+  as_a_batch = time_of(world, tries, (edit trial) => { _ = trial.set_all(filled([16; 3], stone)) })
   _ = world.unload([Section(0, 0, 0)])
   check("load it", world, as_a_batch * 5 + 20ms, (edit trial) => {
     _ = trial.load([Section(0, 0, 0)], filled([16; 3], stone)) catch e { panic("{e}") }
