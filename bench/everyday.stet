@@ -2,36 +2,10 @@
 // material. test/everyday.sh runs it.
 import multiblock { Axis, Block, Blueprint, Event, Key, Point, Section, Stretch, World, air }
 import ../fixtures/blocks { filled, hollow }
+import ../fixtures/house { door, ground, house, legend, stone, streamed_ground }
 import ../fixtures/hulls
 import ../fixtures/worlds { catalog_of, world_of }
-import ./sites {
-  blast, ground, hints, check, set_quietly, dig_and_refill, forms_first, reload, stone,
-  streamed_ground, timed,
-}
-
-const door = 2
-
-const legend: List<Key> = [
-  Key { symbol: 'B', any_of: [stone] },
-  Key { symbol: 'D', any_of: [door] },
-]
-
-// Its door slides along one wall, and it may hold anything.
-fn house() -> Blueprint {
-  slab: List<Text> = ["BBBBB", "BBBBB", "BBBBB"]
-  Blueprint {
-    name: "house",
-    layers: [slab, ["BBDBB", "B   B", "BBBBB"], ["BBBBB", "B   B", "BBBBB"], slab],
-    legend,
-    stretches: [
-      Stretch { axis: :x, at: 1, least: 0, most: 6 },
-      Stretch { axis: :x, at: 3, least: 0, most: 6 },
-      Stretch { axis: :y, at: 2, least: 0, most: 12 },
-      Stretch { axis: :z, at: 1, most: 13 },
-    ],
-    upright: true,
-  }
-}
+import ./sites { blast, hints, check, set_quietly, dig_and_refill, forms_first, reload, timed }
 
 fn house_on_the_ground() {
   var world = streamed_ground(house())

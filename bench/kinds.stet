@@ -3,11 +3,10 @@
 import multiblock { Axis, Block, Blueprint, Key, Point, Section, Stretch, World, air }
 import random { Rng }
 import ../fixtures/blocks { filled, sections_between }
+import ../fixtures/house { ground_sections, stone, streamed_ground }
 import ../fixtures/hulls { Style, blocks_of, random_repeats }
 import ../fixtures/worlds { catalog_of, world_of }
-import ./sites {
-  blast, check, ground_sections, hints, reload, set_quietly, stone, streamed_ground, timed,
-}
+import ./sites { blast, check, hints, reload, set_quietly, timed }
 
 // This is in no legend. Digging could make a doorway.
 const rubble = 9

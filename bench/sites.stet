@@ -1,22 +1,8 @@
-// Worlds for the scripts that time single calls, and the checks that they share.
-import multiblock { Block, Blueprint, Event, Material, NearMiss, Point, Section, World, air }
-import ../fixtures/blocks { filled, sections_between }
+// The timed calls and the checks that bench/everyday.stet and bench/kinds.stet share.
+import multiblock { Block, Event, Material, NearMiss, Point, Section, World, air }
+import ../fixtures/blocks { filled }
+import ../fixtures/house { stone }
 import ../fixtures/timing { busy_spell, check_runs, run_of, time_of }
-import ../fixtures/worlds { catalog_of }
-
-pub const stone: Material = 1
-
-pub fn ground() -> List<Block> { filled([48, 32, 48], stone) }
-
-// The ground's sections, and those on top of them.
-pub fn ground_sections() -> List<Section> { sections_between(Section(0, 0, 0), Section(2, 2, 2)) }
-
-// Returns a world that has just those loaded.
-pub fn streamed_ground(blueprint: Blueprint) -> World {
-  var world = World.unloaded(catalog_of([blueprint]))
-  _ = world.load(ground_sections(), ground()) catch e { panic("{e}") }
-  world
-}
 
 pub fn check(what: Str, holds: Bool) {
   if not holds { panic("it's not so that {what}") }

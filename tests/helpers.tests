@@ -59,6 +59,12 @@ pub fn spans(world: World) -> List<(Int, Int, Int)> {
     .map(machine => (machine.id, Int(machine.placement.low.x), Int(machine.placement.high.x)))
 }
 
+// Lists each machine's corners and its count of blocks.
+pub fn extents(world: World) -> List<(Point, Point, Int)> {
+  world.machines()
+    .map(machine => (machine.placement.low, machine.placement.high, machine.placement.block_count))
+}
+
 pub fn load(edit world: World, sections: [Section], blocks: [Block]) -> List<Text> {
   events = world.load(sections, blocks)
   describe_all(world.catalog, events)

@@ -3,7 +3,7 @@ import multiblock { Block, Blueprint, Point, Section, Stretch, World, air }
 import ../core/helpers as core_helpers { search_for }
 import ../fixtures/blocks { hollow, positions_of }
 import ../fixtures/worlds { catalog_of, world_of }
-import ./helpers { build, east, here, load, set, unload }
+import ./helpers { build, east, extents, here, load, set, unload }
 import ./model
 import ./samples { brick, firebrick, flue_kiln, iron, upright }
 
@@ -14,12 +14,6 @@ fn world_with_box_by_hand() -> World {
   var world = world_of([flue_kiln()])
   expect build(edit world, positions_of(box), brick) == []
   world
-}
-
-// Lists each machine's corners and its count of blocks.
-fn extents(world: World) -> List<(Point, Point, Int)> {
-  world.machines()
-    .map(kiln => (kiln.placement.low, kiln.placement.high, kiln.placement.block_count))
 }
 
 fn expect_the_chimney_to_form(edit world: World, id: Int) {
