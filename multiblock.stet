@@ -8,7 +8,6 @@ import ./core/blueprint
 import ./core/catalog
 import ./core/census
 import ./core/changes
-import ./core/closest { Scene }
 import ./core/finder
 import ./core/grid { Grid }
 import ./core/machines
@@ -16,6 +15,7 @@ import ./core/near_miss
 import ./core/placement
 import ./core/roster { Roster }
 import ./core/saving
+import ./core/scene { Scene }
 import ./core/search { Search }
 import ./core/sections { Loaded, bounds_of }
 import ./core/shortlist { Shortlist }

@@ -58,7 +58,7 @@ fn middle_between(drawn: Pattern, body: Bounds, ends: Int) -> Bounds? {
 
 fn may_be_fitting(drawn: Pattern, cell: Vector) -> Bool {
   drawn.symbol_at(cell) != ignored_symbol
-    and [0, 1, 2].all(axis => (drawn.tracks[axis].section_of(cell[axis])?.most else 1) == 1)
+    and [0, 1, 2].all(axis => (drawn.tracks[axis].band_of(cell[axis])?.most else 1) == 1)
 }
 
 // The ways that a hull can be symmetric, from wholly to not at all. Each gives the same number to

@@ -144,7 +144,7 @@ data Slices { by_place: [Int; 8] = [0; 8], is_even: Bool = true }
 inline fn slices_of(track: Track, repeats: [Int], start: Int, first: Int, last: Int) -> Slices {
   proved require last - first < 8
   claim every at in first..last + 1 {
-    result.by_place[at & 7] == slice_among(track.sections, repeats, at - start)
+    result.by_place[at & 7] == slice_among(track.bands, repeats, at - start)
       and (not result.is_even or result.by_place[at & 7] == result.by_place[first & 7])
   }
 

@@ -1,12 +1,7 @@
 // Keeps the closest near miss that a quick search has offered so far.
-import ./catalog { Catalog }
-import ./grid { Grid }
-import ./machines { Machines }
 import ./placement { Fit, Placement }
+import ./scene { Scene }
 import ./space { Bounds }
-
-// All that a search may read.
-pub data Scene { catalog: read Catalog, grid: read Grid, machines: read Machines }
 
 // Nothing with more misfits than `limit` is of interest. Once there's a best, it has that many.
 // A search may also pass over what doesn't meet `footholds`, since that has no block.

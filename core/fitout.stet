@@ -7,7 +7,7 @@ import ./blueprint { Blueprint, ignored_symbol }
 import ./grid { Plane, Planes }
 import ./hull { Hull, Layout }
 import ./inks { Inking, Inks }
-import ./pattern { Pattern, Section, Track }
+import ./pattern { Band, Pattern, Track }
 import ./run { PackedRepeats, Run }
 import ./space { AxisIndex, Bounds, Vector, by_axis }
 
@@ -112,11 +112,11 @@ fn fitted_out(
 fn ways_to_build(take pattern: Pattern, cells: [Vector]) -> List<Pattern> {
   var ways: List<Pattern> = [pattern]
   for axis, track in pattern.tracks {
-    for n, section in track.sections {
-      if section.least > 0 or not cells.any(cell => section.has(cell[axis])) { continue }
+    for n, band in track.bands {
+      if band.least > 0 or not cells.any(cell => band.has(cell[axis])) { continue }
       var without = copy ways
-      for edit way in without { way.tracks[axis].sections[n].most = 0 }
-      for edit way in ways { way.tracks[axis].sections[n].least = 1 }
+      for edit way in without { way.tracks[axis].bands[n].most = 0 }
+      for edit way in ways { way.tracks[axis].bands[n].least = 1 }
       ways.append(without)
     }
   }

@@ -4,8 +4,8 @@
 // placement in the open air around a position.
 import ./atlas { view_reach }
 import ./catalog { BlueprintId }
-import ./closest { Scene }
 import ./placement { Rank }
+import ./scene { Scene }
 import ./space { Bounds, Vector, by_axis }
 import ./survey { Survey }
 

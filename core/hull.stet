@@ -137,10 +137,10 @@ fn middle_slices(
       continue
     }
 
-    looks = symbols_in(pattern, slice_of(body, axis, from))
+    first_symbols = symbols_in(pattern, slice_of(body, axis, from))
     var is_even = true
     for slice in from + 1..=to {
-      is_even = is_even and symbols_in(pattern, slice_of(body, axis, slice)) == looks
+      is_even = is_even and symbols_in(pattern, slice_of(body, axis, slice)) == first_symbols
     }
 
     if is_even { return (from, to) }
@@ -151,8 +151,8 @@ fn middle_slices(
 
 // Whether a slice is always built exactly once.
 pub fn is_single(pattern: Pattern, axis: AxisIndex, slice: Int) -> Bool {
-  section = pattern.tracks[axis].section_of(slice) else return true
-  (section.least, section.most) == (1, 1)
+  band = pattern.tracks[axis].band_of(slice) else return true
+  (band.least, band.most) == (1, 1)
 }
 
 // Returns the hull that the slices in `body` make, if they make one.

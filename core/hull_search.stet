@@ -91,7 +91,7 @@ pub simd fn Probe.misfits_of(self, middle: Bounds) -> Int {
   var count: u64 = 0
   for chunk in ((middle.low[1] - 1) >> 3)..=((middle.high[1] + 1) >> 3) {
     [floor, walls, roof] = parts_in(chunk, middle, 1)
-    (below, above) = (@section_costs(middle, 1, chunk, 0), @section_costs(middle, 1, chunk, 2))
+    (below, above) = (@costs_across(middle, 1, chunk, 0), @costs_across(middle, 1, chunk, 2))
     for k in 0..8 {
       count +%= (below.end[k] *% ((u64(floor) >> k) & 1))
         +% (below.middle[k] *% ((u64(walls) >> k) & 1))
@@ -159,9 +159,9 @@ simd fn Probe.send_beam(self, side: Side, wanted: u64, budget: Int, edit stops: 
   })
 }
 
-simd fn Probe.send_section(
+simd fn Probe.send_cross_section(
   self,
-  section: Bounds,
+  cross_section: Bounds,
   side: Side,
   wanted: u64,
   budget: Int,
@@ -172,7 +172,7 @@ simd fn Probe.send_section(
     wanted,
     budget,
     edit stops,
-    chunk => @section_costs(section, side / 2, chunk, (side & 1) * 2),
+    chunk => @costs_across(cross_section, side / 2, chunk, (side & 1) * 2),
   )
 }
 
@@ -200,7 +200,7 @@ inline fn Probe.each_pair(
 // Tries a cross-section with the stops that the beams left on the last axis.
 inline fn Probe.run_through(
   self,
-  section: Bounds,
+  cross_section: Bounds,
   axis: AxisIndex,
   rough: [Stops; 6],
   budget: Int,
@@ -209,12 +209,12 @@ inline fn Probe.run_through(
   var exact = [no_stops; 2], spent = rough[axis * 2 + 1].cheapest
   for is_high in 0..2 {
     side = axis * 2 + is_high
-    @send_section(section, side, rough[side].open, budget - spent, edit exact[is_high])
+    @send_cross_section(cross_section, side, rough[side].open, budget - spent, edit exact[is_high])
     if exact[is_high].open == 0 { return budget }
     spent = exact[is_high].cheapest
   }
 
-  var limit = budget, middle = section
+  var limit = budget, middle = cross_section
   @each_pair(axis, exact[0], exact[1], (low, high, misfits, _) => {
     if misfits > limit { return }
     (middle.low[axis], middle.high[axis]) = (low, high)
@@ -341,8 +341,8 @@ inline fn Probe.beam_costs(
 }
 
 // Returns a chunk's coordinates on one axis that are in each part of a hull.
-inline fn parts_in(chunk: Int, section: Bounds, axis: AxisIndex) -> [u8; 3] {
-  (low, high) = (section.low[axis], section.high[axis])
+inline fn parts_in(chunk: Int, cross_section: Bounds, axis: AxisIndex) -> [u8; 3] {
+  (low, high) = (cross_section.low[axis], cross_section.high[axis])
   [
     bits_between(chunk, low - 1, low - 1),
     bits_between(chunk, low, high),
@@ -350,9 +350,9 @@ inline fn parts_in(chunk: Int, section: Bounds, axis: AxisIndex) -> [u8; 3] {
   ]
 }
 
-inline fn Probe.section_costs(
+inline fn Probe.costs_across(
   self,
-  section: Bounds,
+  cross_section: Bounds,
   axis: AxisIndex,
   chunk: Int,
   end: Part,
@@ -360,12 +360,12 @@ inline fn Probe.section_costs(
   (across, down) = (column_axis(axis), row_axis(axis))
   (ends, strides) = (@gauge.hull.ends, [1, 3, 9])
   var costs = Costs { middle: [0; 8], end: [0; 8] }
-  for row_chunk in ((section.low[down] - ends[down * 2]) >> 3)
-      ..=((section.high[down] + ends[down * 2 + 1]) >> 3) {
-    rows = parts_in(row_chunk, section, down)
-    for column_chunk in ((section.low[across] - ends[across * 2]) >> 3)
-        ..=((section.high[across] + ends[across * 2 + 1]) >> 3) {
-      columns = parts_in(column_chunk, section, across)
+  for row_chunk in ((cross_section.low[down] - ends[down * 2]) >> 3)
+      ..=((cross_section.high[down] + ends[down * 2 + 1]) >> 3) {
+    rows = parts_in(row_chunk, cross_section, down)
+    for column_chunk in ((cross_section.low[across] - ends[across * 2]) >> 3)
+        ..=((cross_section.high[across] + ends[across * 2 + 1]) >> 3) {
+      columns = parts_in(column_chunk, cross_section, across)
       var middle_masks = [u64(0); no_ink + 1], end_masks = [u64(0); no_ink + 1]
       for row in 0..3 {
         for column in 0..3 {

@@ -1,11 +1,11 @@
 // Looks for the best match of a solid blueprint that could form in a part of the world. A hunt for
 // a blueprint that has molds goes to core/narrowing.stet.
 import ./catalog { BlueprintId, Catalog, Entry }
-import ./closest { Scene }
 import ./grid { Grid }
 import ./machines { Machines }
 import ./placement { Fit, Placement, Rank }
 import ./run { Runs, max_length }
+import ./scene { Scene }
 import ./solid { Solid, Window, max_focus }
 import ./space { Bounds, Vector, by_axis }
 

@@ -14,15 +14,15 @@ pub const max_cuts = 16
 // The box from one cut up to another on each axis. `least` is the size that it has at its smallest.
 pub data Piece { from: Vector, to: Vector, least: Vector, plane: Plane }
 
-// The runs along one axis. Each one's look is the number of the first that looks the same.
-pub data Lane { runs: List<Run>, looks: List<Int> }
+// The runs along one axis. Each one's kind is the number of the first that has the same symbols.
+pub data Lane { runs: List<Run>, kinds: List<Int> }
 
 pub data Mold {
   lanes: [Lane; 3],
   // These have each cell that asks something once. The smallest are first, like a door, since they
   // take the least time to look for and are the likeliest to be missing.
   pieces: List<Piece>,
-  // The looks that have a block where they cross.
+  // The kinds that have a block where they cross.
   blocks: List<Vector>,
 }
 
@@ -37,7 +37,7 @@ pub fn mold_of(drawing: Blueprint, pattern: Pattern, edit planes: Planes) -> Mol
     symbol = pattern.symbol_at(by_axis(axis => starts[axis][runs[axis]]))
     if symbol != ignored_symbol { symbols[runs] = symbol }
     if blueprint.is_block(drawing, symbol) {
-      blocks.add(by_axis(axis => lanes[axis].looks[runs[axis]]))
+      blocks.add(by_axis(axis => lanes[axis].kinds[runs[axis]]))
     }
   })
 
@@ -68,7 +68,7 @@ fn lane_of(pattern: Pattern, axis: AxisIndex, starts: [Int]) -> Lane {
     runs: List.filled_by(slices.size, n => {
       run.run_of(pattern.tracks[axis], starts[n], starts[n + 1]) else panic("a hull has runs")
     }),
-    looks: slices.map(own => slices.find(own) else panic("it's one of them")),
+    kinds: slices.map(own => slices.find(own) else panic("it's one of them")),
   }
 }
 

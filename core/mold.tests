@@ -19,7 +19,7 @@ test "slices that look alike make one run, and a wall is cut around its door" {
   mold = first_mold(gate)
   expect mold.lanes[0].runs.map(run => (run.least, run.most))
     == [(1, 1), (2, 5), (1, 1), (0, 2), (1, 1)]
-  expect mold.lanes[0].looks == [0, 1, 2, 1, 0]
+  expect mold.lanes[0].kinds == [0, 1, 2, 1, 0]
   expect mold.pieces[0].from == [2, 0, 0] and mold.pieces[0].to == [3, 1, 1]
 }
 

@@ -5,11 +5,11 @@
 // if the blocks that they all need are wrong, or if a piece has nowhere to go, and otherwise halves
 // one of the ranges. The set that may have the best placement always goes next.
 import ./catalog { BlueprintId }
-import ./closest { Scene }
 import ./grid { column_axis, row_axis }
 import ./mold { Lane, Mold, Piece, max_cuts }
 import ./placement { Fit, Rank }
 import ./run { PackedRepeats, max_length }
+import ./scene { Scene }
 import ./space { AxisIndex, Bounds, Vector, by_axis, max_coordinate, min_coordinate }
 import ./stock { Stock, Supply }
 
@@ -54,21 +54,21 @@ fn Cuts.settle(edit self, lane: Lane) -> Bool {
   @first[0] <= @last[0]
 }
 
-// Returns the most slices of each look that there can be, and the fewest repeats.
+// Returns the most slices of each kind that there can be, and the fewest repeats.
 fn Cuts.at_best(self, lane: Lane) -> ([Int; max_cuts], PackedRepeats) {
   var lengths = [0; max_cuts], repeats: PackedRepeats = 0
 
-  // By look, the fewest slices of other looks that have come since its first run.
+  // By kind, the fewest slices of other kinds that have come since its first run.
   var between = [0; max_cuts]
   for n, run in lane.runs {
-    (look, least) = (lane.looks[n], max(run.least, @lowest(n + 1) - @highest(n)))
+    (kind, least) = (lane.kinds[n], max(run.least, @lowest(n + 1) - @highest(n)))
     repeats |= run.repeats_for(least)
-    for other in 0..n { between[other] += least * Int(other != look) }
+    for other in 0..n { between[other] += least * Int(other != kind) }
 
     // The runs on the two sides of a door can't both be at their longest.
-    lengths[look] = min(
-      lengths[look] + min(Int(@most[n]), @highest(n + 1) - @lowest(n)),
-      @highest(n + 1) - @lowest(look) - between[look],
+    lengths[kind] = min(
+      lengths[kind] + min(Int(@most[n]), @highest(n + 1) - @lowest(n)),
+      @highest(n + 1) - @lowest(kind) - between[kind],
     )
   }
 
@@ -81,7 +81,7 @@ data Choices { cuts: [Cuts; 3], best: Fit }
 fn Choices.new(cuts: [Cuts; 3], mold: Mold, rank: Rank) -> Choices {
   [(xs, x_repeats), (ys, y_repeats), (zs, z_repeats)] =
     by_axis(axis => cuts[axis].at_best(mold.lanes[axis]))
-  block_count = mold.blocks.sum(looks => xs[looks[0]] * ys[looks[1]] * zs[looks[2]])
+  block_count = mold.blocks.sum(kinds => xs[kinds[0]] * ys[kinds[1]] * zs[kinds[2]])
   bounds = Bounds {
     low: by_axis(axis => cuts[axis].lowest(0)),
     high: by_axis(axis => cuts[axis].highest(mold.lanes[axis].runs.size) - 1),

@@ -4,7 +4,7 @@
 // soon as it would lose even with each of them in the best place that it has left.
 import ./atlas { address_of }
 import ./catalog { BlueprintId, Fitted }
-import ./closest { Closest, Scene }
+import ./closest { Closest }
 import ./fitout { Fitout, Fitting, Spacing }
 import ./foothold
 import ./gauge { Gauge, no_ink }
@@ -12,6 +12,7 @@ import ./grid { air_plane, column_axis, row_axis, tile_of }
 import ./hull { Layout, part_index }
 import ./hull_search
 import ./placement { Fit, Rank }
+import ./scene { Scene }
 import ./shell { Shell }
 import ./space { AxisIndex, Bounds, Side, Vector, by_axis, each_bit, outward }
 import ./survey { Survey }

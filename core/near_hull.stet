@@ -1,11 +1,12 @@
 // Finds the closest near miss of a blueprint that has hulls.
 import ./catalog { BlueprintId, Fitted, Hulls }
-import ./closest { Closest, Scene }
+import ./closest { Closest }
 import ./gauge { Gauge }
 import ./hull
 import ./hull_search
 import ./inks { Inks }
 import ./near_fitted
+import ./scene { Scene }
 import ./sheet
 import ./shell { Shell }
 import ./space { Bounds, Vector, each_bit, outward }

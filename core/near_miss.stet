@@ -1,7 +1,7 @@
 // Finds the placement of a blueprint that's closest to complete, and lists what it lacks.
 import ./catalog { Entry, BlueprintId, Catalog, Growing }
 import ./changes { Change, Goal }
-import ./closest { Closest, Scene }
+import ./closest { Closest }
 import ./finder
 import ./foothold
 import ./grid { Grid }
@@ -9,6 +9,7 @@ import ./narrowing { Narrowing }
 import ./near_hull
 import ./near_solid
 import ./placement { Placement }
+import ./scene { Scene }
 import ./search { Search }
 import ./shortlist { Shortlist }
 import ./sounding

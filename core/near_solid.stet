@@ -1,9 +1,10 @@
 // Finds a solid blueprint's closest near miss, by counting the gaps in the rows of a window.
 import ./catalog { BlueprintId }
-import ./closest { Closest, Scene }
+import ./closest { Closest }
 import ./grid { column_axis, row_axis }
 import ./placement { Fit, Rank }
 import ./run { Run, Runs }
+import ./scene { Scene }
 import ./solid { Solid, Window }
 import ./space { Bounds, Vector, by_axis, span }
 import ./survey { Survey }

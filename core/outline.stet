@@ -5,12 +5,12 @@
 // one stretch there and no chimney, and the places are only tried once the walls are found.
 import ./blueprint { Blueprint, ignored_symbol }
 import ./grid { Grid, column_axis, row_axis }
-import ./pattern { Pattern, Section, Track }
+import ./pattern { Band, Pattern, Track }
 import ./search { Found }
 import ./space { AxisIndex, Vector, by_axis }
 
-// Two sections of one slice each, with fixed slices between them that slide as they trade repeats.
-data Slide { axis: AxisIndex, before: Section, after: Section }
+// Two bands of one slice each, with fixed slices between them that slide as they trade repeats.
+data Slide { axis: AxisIndex, before: Band, after: Band }
 
 fn Slide.width(self) -> Int { @after.first - @before.first - 1 }
 
@@ -48,8 +48,8 @@ pub fn outline_of(full: Pattern) -> Outline {
 fn slides_in(full: Pattern) -> List<Slide> {
   var slides = List<Slide>()
   for axis, track in full.tracks {
-    for index in 1..track.sections.size {
-      slide = Slide { axis, before: track.sections[index - 1], after: track.sections[index] }
+    for index in 1..track.bands.size {
+      slide = Slide { axis, before: track.bands[index - 1], after: track.bands[index] }
       is_free = slides.last()?.after != slide.before
       if is_free and slide.before.width == 1 and slide.after.width == 1 and is_slight(full, slide) {
         slides.push(slide)
@@ -79,7 +79,7 @@ fn is_slight(full: Pattern, slide: Slide) -> Bool {
 
     different += 1
     across = [column_axis(slide.axis), row_axis(slide.axis)]
-    if across.all(axis => full.tracks[axis].section_of(cell[axis]) is not none) { has_wall = true }
+    if across.all(axis => full.tracks[axis].band_of(cell[axis]) is not none) { has_wall = true }
   })
 
   not has_wall and same >= 3 * different
@@ -95,22 +95,22 @@ fn merged_cell(cell: Vector, slides: [Slide]) -> Vector {
   by_axis(axis => merged_slice(cell[axis], axis, slides))
 }
 
-// A slide becomes one section, whose repeats are its whole length, under its first stretch's
+// A slide becomes one band, whose repeats are its whole length, under its first stretch's
 // number.
 fn merged_track(track: Track, axis: AxisIndex, slides: [Slide]) -> Track {
-  var sections = List<Section>()
-  for section in track.sections {
-    if slides.any(slide => slide.after == section) { continue }
-    var merged = Section { ..section, first: merged_slice(section.first, axis, slides) }
-    if slides.first_where(slide => slide.before == section) is some(slide) {
+  var bands = List<Band>()
+  for band in track.bands {
+    if slides.any(slide => slide.after == band) { continue }
+    var merged = Band { ..band, first: merged_slice(band.first, axis, slides) }
+    if slides.first_where(slide => slide.before == band) is some(slide) {
       merged.least += slide.width() + slide.after.least
       merged.most += slide.width() + slide.after.most
     }
 
-    sections.push(merged)
+    bands.push(merged)
   }
 
-  Track { slice_count: merged_slice(track.slice_count, axis, slides), sections }
+  Track { slice_count: merged_slice(track.slice_count, axis, slides), bands }
 }
 
 // Takes a placement of the outline, and visits each placement of the full pattern that has that

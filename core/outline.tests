@@ -8,8 +8,8 @@ test "a kiln's outline is a plain box, and its chimney is the only detail" {
   outline = outline_of(first_pattern(kiln()))
   expect outline.pattern.symbols
     == ["BBBBBBBBB", "BBBB.BBBB", "BBBBBBBBB", "         "].join("").bytes
-  expect outline.pattern.tracks[0].sections
-    == [Section { first: 1, width: 1, least: 1, most: 5, stretch: 0 }]
+  expect outline.pattern.tracks[0].bands
+    == [Band { first: 1, width: 1, least: 1, most: 5, stretch: 0 }]
   expect outline.details == [[2, 3, 2]]
 }
 

@@ -4,67 +4,62 @@ import ./space { Axis, AxisIndex, Bounds, Orientation, Vector, by_axis }
 
 // One of the blueprint's stretches, after turning. `stretch` is its position in the blueprint's
 // list, and so in a list of repeats.
-pub data Section { first: Int, width: Int, least: Int, most: Int, stretch: Size }
+pub data Band { first: Int, width: Int, least: Int, most: Int, stretch: Size }
 
-pub fn Section.has(self, slice: Int) -> Bool { @first <= slice < @first + @width }
+pub fn Band.has(self, slice: Int) -> Bool { @first <= slice < @first + @width }
 
-// The drawn slices along one axis. The sections are in order.
-pub data Track { slice_count: Int, sections: List<Section> }
+// The drawn slices along one axis. The bands are in order.
+pub data Track { slice_count: Int, bands: List<Band> }
 
 // How many blocks long the track is when it's built with these repeats.
 pub fn Track.length(self, repeats: [Int]) -> Int {
-  @slice_count + @sections.sum(section => section.width * (repeats[section.stretch] - 1))
+  @slice_count + @bands.sum(band => band.width * (repeats[band.stretch] - 1))
 }
 
 // Returns the drawn slice that's built at `offset` blocks from the track's start.
 pub fn Track.slice_at(self, repeats: [Int], offset: Int) -> Int {
-  claim result == slice_among(@sections, repeats, offset)
+  claim result == slice_among(@bands, repeats, offset)
 
   var slice = offset
-  for section in @sections {
-    if slice < section.first { break }
-    built = section.width * repeats[section.stretch]
-    if slice < section.first + built {
-      // Most sections are one slice wide, and don't need the division.
-      return section.first
-        + (if section.width == 1 { 0 } else { (slice - section.first) % section.width })
+  for band in @bands {
+    if slice < band.first { break }
+    built = band.width * repeats[band.stretch]
+    if slice < band.first + built {
+      // Most bands are one slice wide, and don't need the division.
+      return band.first + (if band.width == 1 { 0 } else { (slice - band.first) % band.width })
     }
 
-    slice -= built - section.width
+    slice -= built - band.width
   }
 
   slice
 }
 
 // The same, for claims. It has an answer whatever it's given.
-pub spec fn slice_among(sections: [Section], repeats: [Int], offset: Int) -> Int {
-  section = sections.first() else return offset
-  if offset < section.first { return offset }
-  built = section.width * (repeats.get(section.stretch) else 0)
-  if offset < section.first + built {
-    return section.first + (offset - section.first) % section.width
-  }
+pub spec fn slice_among(bands: [Band], repeats: [Int], offset: Int) -> Int {
+  band = bands.first() else return offset
+  if offset < band.first { return offset }
+  built = band.width * (repeats.get(band.stretch) else 0)
+  if offset < band.first + built { return band.first + (offset - band.first) % band.width }
 
-  slice_among(sections[1..], repeats, offset - built + section.width)
+  slice_among(bands[1..], repeats, offset - built + band.width)
 }
 
-pub fn Track.section_of(self, slice: Int) -> Section? {
-  @sections.first_where(section => section.has(slice))
-}
+pub fn Track.band_of(self, slice: Int) -> Band? { @bands.first_where(band => band.has(slice)) }
 
 // How many times a drawn slice is built.
 pub fn Track.copies_of(self, repeats: [Int], slice: Int) -> Int {
-  if @section_of(slice) is some(section) { repeats[section.stretch] } else { 1 }
+  if @band_of(slice) is some(band) { repeats[band.stretch] } else { 1 }
 }
 
 // Visits each offset from the track's start at which a drawn slice is built.
 pub fn Track.each_copy(self, repeats: [Int], slice: Int, visit: fn(Int)) {
   var offset = slice, copies = 1, step = 0
-  for section in @sections {
-    if section.has(slice) {
-      (copies, step) = (repeats[section.stretch], section.width)
-    } else if section.first < slice {
-      offset += section.width * (repeats[section.stretch] - 1)
+  for band in @bands {
+    if band.has(slice) {
+      (copies, step) = (repeats[band.stretch], band.width)
+    } else if band.first < slice {
+      offset += band.width * (repeats[band.stretch] - 1)
     }
   }
 
@@ -80,9 +75,9 @@ pub fn Pattern.symbol_at(self, cell: Vector) -> u8 {
 
 // The symbol that's built at an offset from the low corner.
 pub spec fn Pattern.symbol_built(self, repeats: [Int], x: Int, y: Int, z: Int) -> u8 {
-  layer = slice_among(@tracks[1].sections, repeats, y)
-  row = slice_among(@tracks[2].sections, repeats, z)
-  column = slice_among(@tracks[0].sections, repeats, x)
+  layer = slice_among(@tracks[1].bands, repeats, y)
+  row = slice_among(@tracks[2].bands, repeats, z)
+  column = slice_among(@tracks[0].bands, repeats, x)
   @symbol_drawn(column, layer, row)
 }
 
@@ -96,7 +91,7 @@ pub spec fn Pattern.symbol_drawn(self, column: Int, layer: Int, row: Int) -> u8 
 pub fn Pattern.largest_size(self) -> Vector {
   by_axis(axis => {
     track = @tracks[axis]
-    track.slice_count + track.sections.sum(section => section.width * (section.most - 1))
+    track.slice_count + track.bands.sum(band => band.width * (band.most - 1))
   })
 }
 
@@ -104,7 +99,7 @@ pub fn Pattern.largest_size(self) -> Vector {
 pub fn Pattern.most_copies_of(self, passes: fn(u8) -> Bool) -> Int {
   var count = 0
   @each_cell(cell => {
-    [x, y, z] = by_axis(axis => @tracks[axis].section_of(cell[axis])?.most else 1)
+    [x, y, z] = by_axis(axis => @tracks[axis].band_of(cell[axis])?.most else 1)
     if passes(@symbol_at(cell)) { count = count.saturating_add(x * y * z) }
   })
 
@@ -113,7 +108,7 @@ pub fn Pattern.most_copies_of(self, passes: fn(u8) -> Bool) -> Int {
 
 // Whether no stretch can leave a cell out.
 pub fn Pattern.is_always_built(self, cell: Vector) -> Bool {
-  [0, 1, 2].all(axis => @tracks[axis].section_of(cell[axis])?.least != 0)
+  [0, 1, 2].all(axis => @tracks[axis].band_of(cell[axis])?.least != 0)
 }
 
 pub fn Pattern.all_slices(self) -> Bounds {
@@ -181,10 +176,10 @@ fn track_along(drawing: Blueprint, orientation: Orientation, world_axis: AxisInd
   slice_count = blueprint.drawn_size(drawing)[Int(axis)]
   is_flipped = orientation.direction_of(axis).sign < 0
 
-  var sections = List<Section>()
+  var bands = List<Band>()
   for index, stretch in drawing.stretches {
     if stretch.axis != axis { continue }
-    sections.push(Section {
+    bands.push(Band {
       first: if is_flipped { slice_count - stretch.at - stretch.width } else { stretch.at },
       width: stretch.width,
       least: stretch.least,
@@ -193,7 +188,7 @@ fn track_along(drawing: Blueprint, orientation: Orientation, world_axis: AxisInd
     })
   }
 
-  Track { slice_count, sections: sections.sorted_by(section => section.first) }
+  Track { slice_count, bands: bands.sorted_by(band => band.first) }
 }
 
 fn look_alike(a: Pattern, b: Pattern) -> Bool {
@@ -201,5 +196,5 @@ fn look_alike(a: Pattern, b: Pattern) -> Bool {
 }
 
 fn unnumbered(track: Track) -> Track {
-  Track { ..track, sections: track.sections.map(section => Section { ..section, stretch: 0 }) }
+  Track { ..track, bands: track.bands.map(band => Band { ..band, stretch: 0 }) }
 }

@@ -25,15 +25,15 @@ test "a stretch turns with its slices" {
 
   pattern = turned(fence, Orientation { x: :down, y: :east, z: :south })
   expect pattern.symbols == "II.B".bytes
-  expect pattern.tracks[1].sections.map(section => section.first) == [2]
+  expect pattern.tracks[1].bands.map(band => band.first) == [2]
 }
 
-test "sections repeat in place, or vanish" {
+test "bands repeat in place, or vanish" {
   track = Track {
     slice_count: 5,
-    sections: [
-      Section { first: 1, width: 2, least: 0, most: 9, stretch: 1 },
-      Section { first: 3, width: 1, least: 0, most: 9, stretch: 0 },
+    bands: [
+      Band { first: 1, width: 2, least: 0, most: 9, stretch: 1 },
+      Band { first: 3, width: 1, least: 0, most: 9, stretch: 0 },
     ],
   }
 

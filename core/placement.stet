@@ -374,7 +374,7 @@ spec fn Placement.slice_for(self, catalog: Catalog, axis: AxisIndex, n: Int) -> 
   if not @bounds().low[axis] <= n <= @bounds().high[axis] { return none }
   entry = catalog.entries.get(Int(@blueprint)) else return 0
   pattern = entry.patterns.get(@pattern_index) else return 0
-  slice_among(pattern.tracks[axis].sections, @repeats, n - @bounds().low[axis])
+  slice_among(pattern.tracks[axis].bands, @repeats, n - @bounds().low[axis])
 }
 
 spec fn Placement.owns_crossing(self, catalog: Catalog, x: Int?, y: Int?, z: Int?) -> Bool {

@@ -2,14 +2,14 @@
 // asks of the bit planes.
 import ./blueprint { Blueprint }
 import ./grid { Plane, Planes, column_axis, row_axis }
-import ./pattern { Pattern, Section, Track }
+import ./pattern { Band, Pattern, Track }
 import ./space { AxisIndex }
 
 // A rectangle of a slice's cells that all have the same symbol. The ends aren't included.
 pub data Patch { plane: Plane, first_column: Int, end_column: Int, first_row: Int, end_row: Int }
 
 pub data Slice {
-  section: Section?,
+  band: Band?,
   // The slices that can be built next to this one, on its low side and then on its high side. A
   // number that's outside the track means that the machine can end there.
   neighbors: [List<Int>; 2],
@@ -29,11 +29,11 @@ pub fn plan_for(drawing: Blueprint, pattern: Pattern, edit planes: Planes) -> Pl
     })
 
     for slice in 0..track.slice_count {
-      section = track.section_of(slice)
-      below = patches[..if section is some(own) { own.first + own.width } else { slice }]
-      above = patches[(section?.first else slice + 1)..]
+      band = track.band_of(slice)
+      below = patches[..if band is some(own) { own.first + own.width } else { slice }]
+      above = patches[(band?.first else slice + 1)..]
       slices[axis].push(Slice {
-        section,
+        band,
         neighbors: [neighbors_of(track, slice, -1), neighbors_of(track, slice, 1)],
         patches: patches[slice],
         has_tests_beyond: [has_patches(below), has_patches(above)],
@@ -49,13 +49,13 @@ fn has_patches(slices: [List<Patch>]) -> Bool { slices.any(patches => not patche
 fn neighbors_of(track: Track, slice: Int, step: Int) -> List<Int> {
   var next = slice + step
   var found: List<Int> = [next]
-  if track.section_of(slice) is some(section) {
-    if track.section_of(next) == section { return found }
-    if section.most > 1 { found.push(next - step * section.width) }
+  if track.band_of(slice) is some(band) {
+    if track.band_of(next) == band { return found }
+    if band.most > 1 { found.push(next - step * band.width) }
   }
 
-  while track.section_of(next) is some(section) and section.least == 0 {
-    next += step * section.width
+  while track.band_of(next) is some(band) and band.least == 0 {
+    next += step * band.width
     found.push(next)
   }
 

@@ -4,9 +4,9 @@
 // find the same next best. So they're regrouped by where a match's low corner is, which leaves each
 // match to just one of them.
 import ./catalog { BlueprintId }
-import ./closest { Scene }
 import ./hunt { Hunt }
 import ./placement { Fit, Placement, Rank }
+import ./scene { Scene }
 import ./solid { Window }
 import ./space { Bounds, Vector, by_axis }
 

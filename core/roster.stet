@@ -6,7 +6,6 @@
 // hunted for wherever their blocks change or come free.
 import ./blueprint { Material }
 import ./catalog { Catalog }
-import ./closest { Scene }
 import ./grid { Grid }
 import ./hunt { Hunt }
 import ./machines {
@@ -17,6 +16,7 @@ import ./narrowing { Narrowing }
 import ./placement { Placement, Rank }
 import ./plots { Plot, Plots }
 import ./ruins { Ruins }
+import ./scene { Scene }
 import ./shelf { Shelf, Slot }
 import ./shell { Shell }
 import ./solid { Window }

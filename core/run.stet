@@ -1,5 +1,5 @@
 // The quick searches think in lengths. This turns lengths back into repeats.
-import ./pattern { Section, Track }
+import ./pattern { Band, Track }
 
 // The quick searches take on placements of up to this many blocks each way, which a view holds.
 pub const max_length = 24
@@ -77,30 +77,26 @@ pub fn Run.repeats_for(self, length: Int) -> PackedRepeats { @by_length[length -
 
 // Returns the run from slice `first` up to `end`, unless it may be too long or skips some lengths.
 pub fn run_of(track: Track, first: Int, end: Int) -> Run? {
-  if track.sections.any(section => section.width > 1 or section.stretch >= max_stretches) {
-    return none
-  }
+  if track.bands.any(band => band.width > 1 or band.stretch >= max_stretches) { return none }
 
-  sections = track.sections
-    .filter(section => first <= section.first < end)
-    .sorted_by(section => section.stretch)
-  fixed = end - first - sections.size
-  least = fixed + sections.sum(section => section.least)
-  most = fixed + sections.sum(section => section.most)
+  bands = track.bands.filter(band => first <= band.first < end).sorted_by(band => band.stretch)
+  fixed = end - first - bands.size
+  least = fixed + bands.sum(band => band.least)
+  most = fixed + bands.sum(band => band.most)
   if most > max_length { return none }
   Run {
     least,
     most,
-    by_length: List.filled_by(most - least + 1, n => shared_out(sections, least + n - fixed)),
+    by_length: List.filled_by(most - least + 1, n => shared_out(bands, least + n - fixed)),
   }
 }
 
-// Gives each section in turn as few of the repeats as it can.
-fn shared_out(sections: [Section], total: Int) -> PackedRepeats {
+// Gives each band in turn as few of the repeats as it can.
+fn shared_out(bands: [Band], total: Int) -> PackedRepeats {
   var left = total, repeats: PackedRepeats = 0
-  for index, section in sections {
-    count = max(section.least, left - sections[index + 1..].sum(later => later.most))
-    repeats |= packed(section.stretch, count)
+  for index, band in bands {
+    count = max(band.least, left - bands[index + 1..].sum(later => later.most))
+    repeats |= packed(band.stretch, count)
     left -= count
   }
 

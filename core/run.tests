@@ -1,7 +1,7 @@
-fn track_of(take sections: List<Section>) -> Track { Track { slice_count: 3, sections } }
+fn track_of(take bands: List<Band>) -> Track { Track { slice_count: 3, bands } }
 
-const short = Section { first: 0, width: 1, least: 0, most: 2, stretch: 1 }
-const long = Section { first: 2, width: 1, least: 1, most: 4, stretch: 0 }
+const short = Band { first: 0, width: 1, least: 0, most: 2, stretch: 1 }
+const long = Band { first: 2, width: 1, least: 1, most: 4, stretch: 0 }
 
 test "a length is built with as few repeats of the first stretch as it can be" {
   run = run_of(track_of([short, long]), 0, 3) else panic("this is a run")
@@ -11,6 +11,6 @@ test "a length is built with as few repeats of the first stretch as it can be" {
 }
 
 test "wide stretches and very long ones make no run" {
-  section = each(Section { ..short, width: 2 }, Section { ..short, most: max_length - 1 })
-  expect run_of(track_of([section]), 0, 3) is none
+  band = each(Band { ..short, width: 2 }, Band { ..short, most: max_length - 1 })
+  expect run_of(track_of([band]), 0, 3) is none
 }

@@ -170,14 +170,14 @@ fn Search.undo(edit self, plan: Plan, move: Move) {
 fn Search.may_add(self, plan: Plan, side: Side, next: Int) -> Bool {
   slices = plan.slices[side / 2]
 
-  // While the opposite side is in the same section, it can still add what the section lacks.
-  if slices[@slices[side]].section is some(left) and not left.has(next) {
+  // While the opposite side is in the same band, it can still add what the band lacks.
+  if slices[@slices[side]].band is some(left) and not left.has(next) {
     is_short = @covered[left.stretch] < left.least * left.width
     if is_short and not left.has(@slices[side ^ 1]) { return false }
   }
 
   slice = slices.get(next) else return @goal.distance_beyond(side, @edges[side]) <= 0
-  if slice.section is some(entered) and @covered[entered.stretch] == entered.most * entered.width {
+  if slice.band is some(entered) and @covered[entered.stretch] == entered.most * entered.width {
     return false
   }
 
@@ -188,7 +188,7 @@ fn Search.may_add(self, plan: Plan, side: Side, next: Int) -> Bool {
 inline fn Search.toggle(edit self, plan: Plan, side: Side, change: Int) {
   axis = side / 2
   slices = plan.slices[axis]
-  if slices[@slices[side]].section is some(section) { @covered[section.stretch] += change }
+  if slices[@slices[side]].band is some(band) { @covered[band.stretch] += change }
 
   first = @first_byte(plan, axis, @edges[side] >> 3)
   end = first + slices.size + 1
@@ -251,9 +251,7 @@ fn Search.found(self, plan: Plan) -> Found {
   var repeats = List.filled(plan.stretch_count, 0)
   for slices in plan.slices {
     for slice in slices {
-      if slice.section is some(section) {
-        repeats[section.stretch] = @covered[section.stretch] / section.width
-      }
+      if slice.band is some(band) { repeats[band.stretch] = @covered[band.stretch] / band.width }
     }
   }
 

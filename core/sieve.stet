@@ -97,7 +97,7 @@ fn axes_by_variety(pattern: Pattern, cell: Vector) -> [AxisIndex; 3] {
       if symbol != blueprint.ignored_symbol { symbols.push_unique(symbol) } else { ignored += 1 }
     }
 
-    (-symbols.size, ignored, pattern.tracks[axis].sections.size)
+    (-symbols.size, ignored, pattern.tracks[axis].bands.size)
   })
 
   axes

@@ -27,7 +27,7 @@ fn bit_of(cell: Vector) -> u64 {
 
 pub fn small_of(patterns: [Pattern], inking: Inking) -> Small? {
   longest = try patterns[0].tracks.map(track => track.slice_count).max()
-  if longest > 4 or patterns[0].tracks.any(track => not track.sections.is_empty()) { return none }
+  if longest > 4 or patterns[0].tracks.any(track => not track.bands.is_empty()) { return none }
 
   var masks = List.filled(patterns.size.ceil_div(8), Masks {}), room: u64 = 0
   for index, pattern in patterns {

@@ -1,4 +1,4 @@
-// A look at the 8x8x8 blocks around a position, which all the blueprints share. It's enough to rule
+// A copy of the 8x8x8 blocks around a position, which all the blueprints share. It's enough to rule
 // nearly all of them out.
 import ./atlas { address_part }
 import ./grid { ChunkId, Grid, Plane, air_plane, in_columns }

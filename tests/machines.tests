@@ -60,7 +60,7 @@ test "a higher priority beats a larger size" {
   expect set(edit world, Point(3, 0, 0), air) == ["anvil 2 damaged", "kiln 3 formed"]
 }
 
-test "a section of several slices repeats whole" {
+test "a stretch of several slices repeats whole" {
   stretch = Stretch { axis: :x, at: 1, width: 2, least: 2, most: 9 }
   var world = world_of([Blueprint { ..flat("fence", ["I.BI"]), stretches: [stretch] }])
   _ = build(edit world, [2, 4, 6].map(z => Point(0, 0, z)), brick)
