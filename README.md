@@ -263,15 +263,15 @@ The claims on the priority are in core/placement.stet. The rest are in multibloc
 |-|-|
 | tests/random_play.tests | Compares small random blueprints and edits with a plain model that tries every size and orientation everywhere. After each edit it checks the events, their order and which of them are resizes, and it compares the machines and the near misses. It also builds part of a blueprint, and expects a hint that's no worse than finishing it. It only adds blocks to a machine, or only takes some away, and expects the same number. Other games unload, load and restart among their edits. |
 | tests/limits.tests | Holds blueprints just inside and just outside each limit of the quick searches against the same model, and checks which search each gets. |
-| tests/plain_search.tests | Compares the quick searches with the one that takes any blueprint, on large blueprints, on hulls with fittings, on rooms that are drawn at full size, on hulls and solids in thick ground, on machines that arrive a section at a time and on a short run of the benchmark's game. |
+| tests/against_growing.tests | Compares the quick searches with the one that takes any blueprint, on large blueprints, on hulls with fittings, on rooms that are drawn at full size, on hulls and solids in thick ground, on machines that arrive a section at a time and on a short run of the benchmark's game. |
 | core/narrowing.tests, core/near_miss.tests | Check that narrowing finds a machine that's built, and the same near miss as a hull's own search. |
-| tests/building_site.tests, tests/unfinished.tests | Finish a machine in an empty world after batches, loads, unloads and restarts, often with a material that wasn't there before. The first does that for the generated blueprints of tests/random_play.tests and tests/plain_search.tests, and the second has examples. |
+| tests/building_site.tests, tests/unfinished.tests | Finish a machine in an empty world after batches, loads, unloads and restarts, often with a material that wasn't there before. The first does that for the generated blueprints of tests/random_play.tests and tests/against_growing.tests, and the second has examples. |
 | tests/event_order.tests, tests/extremes.tests, tests/fittings.tests | Have examples of the events' order, the world's edges, a kiln that lacks its door and other cases that random games seldom reach. |
 | tests/resizing.tests | Has examples of resizes, joins, cuts and other replacements, and resumes a save from before there were resizes. |
 | tests/sleeping.tests, tests/saving.tests, core/saving.tests | Have examples of streaming and saving. They cut a save to every length, change each of its bytes to every other value, and forge saves whose checksums are right. |
 | test/streaming.sh | Builds bench/streaming.stet, which holds a load and an unload to 1 ms at the median, and checks their events and the memory on the walk. |
 | test/demo.sh | Runs the examples of streaming, saving and resizing. |
-| test/hints.sh | Builds bench/hints.stet, which holds hints for three kilns and 240 generated hulls with fittings to 50 µs at the median, 500 µs at the 99th percentile and 5 µs in open air. Open hulls and frames with a chimney get twice the first two, and filled boxes and cages aren't timed. It also compares the kilns' answers with the plain search's. |
+| test/hints.sh | Builds bench/hints.stet, which holds hints for three kilns and 240 generated hulls with fittings to 50 µs at the median, 500 µs at the 99th percentile and 5 µs in open air. Open hulls and frames with a chimney get twice the first two, and filled boxes and cages aren't timed. It also compares the kilns' answers with the growing search's. |
 | test/everyday.sh | Builds bench/everyday.stet, which checks the five everyday blueprints' events and holds them to the times in NOTES.md, and bench/kinds.stet, which times generated ones. There a kiln gets the house's times, and a hint for a hull with fittings gets 30 ms. |
 | test/large.stet | Runs the largest cases through the built package, and unloads, saves and loads them. It resizes a kiln of 200 blocks each way, and 100,000 rails in one edit. |
 | test/speed.stet | Holds distant near misses, the spoiling of many matches, batches and sections that go a block at a time to generous times. |

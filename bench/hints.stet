@@ -1,5 +1,5 @@
 // Holds the hints for a machine with fittings to the times that NOTES.md promises, and to the
-// plain search's answers. test/hints.sh runs it.
+// growing search's answers. test/hints.sh runs it.
 import multiblock { Block, Blueprint, Point, World }
 import random
 import ../fixtures/hulls { Style, blocks_of, door_kiln, hut, repeats_for, window_kiln }
@@ -45,17 +45,17 @@ fn check_building(name: Str, blueprint: Blueprint, blocks: [Block], leeway: Int 
   }
 }
 
-// The plain search is too slow for this outside a build.
+// The growing search is too slow for this outside a build.
 fn check_answers(blueprint: Blueprint, blocks: [Block]) {
-  var quick = world_of([blueprint]), plain = growing_world_of([blueprint])
+  var quick = world_of([blueprint]), growing = growing_world_of([blueprint])
   for n, block in blocks {
     events = quick.set(block.at, block.material)
-    if events != plain.set(block.at, block.material) or events.size != Int(n == blocks.size - 1) {
+    if events != growing.set(block.at, block.material) or events.size != Int(n == blocks.size - 1) {
       panic("it forms with its last block")
     }
 
     if [2, 4, 8].any(
-      most => quick.near_misses(block.at, most) != plain.near_misses(block.at, most)
+      most => quick.near_misses(block.at, most) != growing.near_misses(block.at, most)
     ) {
       panic("speed changes no answer")
     }
@@ -86,7 +86,7 @@ fn check_random_hull(style: Style, seed: Int) {
 // Filled boxes and cages miss these times, as README.md says, so only their answers are tested.
 fn hulls_with_any_fittings() {
   for seed in 0..200 {
-    check_random_hull([Style.plain, :edged, :floored, :cored, :open][seed % 5], seed)
+    check_random_hull([Style.hollow, :edged, :floored, :cored, :open][seed % 5], seed)
   }
 
   for seed in 200..240 { check_random_hull(:furnished, seed) }

@@ -46,11 +46,11 @@ fn hulls_with_fittings() {
   }
 }
 
-fn plain_hulls() {
+fn hulls_without_fittings() {
   for seed in 0..96 {
     var rng = random.new(seed)
     style = Style.all[(seed + 5) % Style.all.size]
-    hull = hulls.random_plain_hull(edit rng, style, [22, 8, 14][seed % 3], 'F')
+    hull = hulls.random_unfitted_hull(edit rng, style, [22, 8, 14][seed % 3], 'F')
     check_in_the_ground("{style.name} hull {seed}, with no fitting", hull, edit rng)
   }
 }
@@ -60,7 +60,7 @@ fn hulls_with_flues() {
   for seed in 0..12 {
     var rng = random.new(seed)
     style = [Style.furnished, :solid, :cage][seed % 3]
-    var world = World.unloaded(catalog_of([hulls.random_plain_hull(edit rng, style, 22, '.')]))
+    var world = World.unloaded(catalog_of([hulls.random_unfitted_hull(edit rng, style, 22, '.')]))
     _ = world.load(ground_sections(), filled([48; 3], stone))
     name = "{style.name} hull {seed}, with a flue"
     for material in [rubble, stone] {
@@ -106,7 +106,7 @@ fn hints_in_the_ground() {
     var rng = random.new(seed)
     (style, longest) = ([Style.furnished, :solid][seed / 2 % 2], [20, 8, 14][seed % 3])
     hull = if seed % 2 == 0 {
-      hulls.random_plain_hull(edit rng, style, longest + 2, 'F')
+      hulls.random_unfitted_hull(edit rng, style, longest + 2, 'F')
     } else {
       hulls.random_hull(edit rng, style, longest)
     }
@@ -150,7 +150,7 @@ fn main() {
   solids_in_thick_ground()
   hints_in_the_ground()
   full_size_rooms()
-  plain_hulls()
+  hulls_without_fittings()
   hulls_with_flues()
   hulls_with_fittings()
 }

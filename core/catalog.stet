@@ -263,7 +263,7 @@ fn tables_for(hulls: [Hull], inking: Inking) -> Hulls {
 }
 
 // With more hulls than this to search for, a near miss may take too long.
-const most_plain_hulls = 8
+const most_unfitted_hulls = 8
 
 fn fitted_for(
   drawing: Blueprint,
@@ -271,18 +271,19 @@ fn fitted_for(
   quick: Method?,
   edit planes: Planes,
 ) -> Fitted? {
-  plain_hulls: Int? = match quick {
+  unfitted_hulls: Int? = match quick {
     none => none
-    some(:hulls(shape, _)) if shape.value.gauges.size > most_plain_hulls => shape.value.gauges.size
+    some(:hulls(shape, _)) if shape.value.gauges.size > most_unfitted_hulls =>
+      shape.value.gauges.size
     some(_) => return none
   }
 
   found = try fitout.hulls_of(drawing, patterns, edit planes)
   shape = tables_for(found.hulls, found.inking)
 
-  // A hull with fittings on its corners is a plain hull too, but one that few orientations share.
-  // It only gains from their sharing one if its walls rule out most sizes.
-  if plain_hulls is some(count)
+  // A hull with fittings on its corners can be seen as one without fittings too, but few
+  // orientations share that. It only gains from their sharing one if its walls rule out most sizes.
+  if unfitted_hulls is some(count)
       and not (4 * shape.gauges.size <= count and shape.gauges[0].is_enclosed()) {
     return none
   }

@@ -87,7 +87,7 @@ pub fn grouped(all: [Hull], inking: Inking) -> List<Hull>? {
 pub fn hull_of(pattern: Pattern, index: Size) -> Hull? {
   whole = pattern.all_slices()
   if middle_of(pattern, whole, (_, _, _) => true) is some(middle)
-      and plain_hull(pattern, index, whole, middle) is some(found) {
+      and hull_without_spur(pattern, index, whole, middle) is some(found) {
     return found
   }
 
@@ -156,7 +156,7 @@ pub fn is_single(pattern: Pattern, axis: AxisIndex, slice: Int) -> Bool {
 }
 
 // Returns the hull that the slices in `body` make, if they make one.
-fn plain_hull(pattern: Pattern, pattern_index: Size, body: Bounds, middle: Bounds) -> Hull? {
+fn hull_without_spur(pattern: Pattern, pattern_index: Size, body: Bounds, middle: Bounds) -> Hull? {
   var middles = List<Run>(), ends = [0; 6], end_repeats: PackedRepeats = 0
   for axis, track in pattern.tracks {
     (first, last) = (middle.low[axis], middle.high[axis])
@@ -222,7 +222,7 @@ fn hull_with_spur(pattern: Pattern, index: Size, side: Side) -> Hull? {
     if along == axis { not first <= base <= last } else { first <= cell[along] <= last }
   })
 
-  var found = try plain_hull(pattern, index, body, middle)
+  var found = try hull_without_spur(pattern, index, body, middle)
   var before = List<Run>(), after = List<Run>()
   for across in axes_across(axis) {
     if not is_single(pattern, across, cell[across]) { return none }

@@ -61,13 +61,13 @@ test "a box with any choice of ends is a hull when it has a spur on the middle o
     List.filled_by(last - first + 1, n => first + n)
   })
 
-  (symbols, is_plain) = ("abcdefghijklmnopqrstuvwxyzAS", each(false, true))
+  (symbols, has_one_symbol) = ("abcdefghijklmnopqrstuvwxyzAS", each(false, true))
   layers = (parts[1] + [3]).map(
     y => parts[2].map(
       z => parts[0]
         .map(x => {
           if y < 3 {
-            return "{Char(symbols[if is_plain { 0 } else { part_index([x, y, z]) }])}"
+            return "{Char(symbols[if has_one_symbol { 0 } else { part_index([x, y, z]) }])}"
           }
 
           if x == 1 and z == 1 { "S" } else { " " }

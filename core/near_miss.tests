@@ -9,7 +9,7 @@ import ./sections { Section }
 fn random_hull(edit rng: Rng) -> Blueprint {
   style = [Style.furnished, :solid, :cage, :open][rng.below(4)]
   if rng.below(2) == 0 { return hulls.random_hull(edit rng, style, 6) }
-  hulls.random_plain_hull(edit rng, style, 6, "FFD."[rng.below(4)])
+  hulls.random_unfitted_hull(edit rng, style, 6, "FFD."[rng.below(4)])
 }
 
 // A world only narrows where there are many hulls, and then not for long. This always does.

@@ -4,7 +4,7 @@ import ./grid { Planes }
 
 fn first_pattern(drawing: Blueprint) -> Pattern { pattern.patterns_of(drawing)[0] }
 
-test "a kiln's outline is a plain box, and its chimney is the only detail" {
+test "a kiln's outline is just a box, and its chimney is the only detail" {
   outline = outline_of(first_pattern(kiln()))
   expect outline.pattern.symbols
     == ["BBBBBBBBB", "BBBB.BBBB", "BBBBBBBBB", "         "].join("").bytes

@@ -4,8 +4,9 @@
 // The searches take what's unloaded for air, so the roster may keep a match that has an unloaded
 // cell. That one doesn't get a turn until the cell is loaded.
 //
-// A load's census finds the quick blueprints' matches, even those that have only air there. Growing
-// only finds a match as one of its cells changes, so it has to follow the unloads too.
+// A load's census finds the matches of each blueprint whose edits don't use the growing search,
+// even those that have only air there. Growing, which serves most hulls with fittings too, only
+// finds a match as one of its cells changes. So it has to follow the unloads as well.
 import ./atlas
 import ./batch { Batch, Block }
 import ./blueprint { air }

@@ -133,7 +133,7 @@ fn check_spoiling(blueprint: Blueprint, blocks: [Block], at: Point) {
 }
 
 // Each of these matches inside itself, and all those matches are kept. That goes for a hull without
-// walls, and for whatever the plain search gets, such as a solid that's too wide.
+// walls, and for whatever the growing search gets, such as a solid that's too wide.
 fn spoiling_many_matches() {
   floor = filled([25, 1, 25], stone)
   yard = Blueprint {

@@ -1,5 +1,5 @@
 // Blueprints just inside and just outside each limit of the quick searches. Those outside get the
-// plain search, so both sides are held against the model.
+// growing search, so both sides are held against the model.
 import multiblock { Axis, Blueprint, Key, Material, Point, Stretch, air }
 import random { Rng }
 import ../core/helpers { SearchKind, search_for }

@@ -37,8 +37,8 @@ fn random_drawing(edit rng: Rng) -> Blueprint {
   blueprint_of(layers_of(size, _ => random_symbol(edit rng)), stretches)
 }
 
-// Plain layers with one odd cell, which stretches let slide along one axis or two, as a chimney
-// can.
+// Layers of one symbol each, with one odd cell, which stretches let slide along one axis or two, as
+// a chimney can.
 fn random_sliding_drawing(edit rng: Rng) -> Blueprint {
   size = [3 + rng.below(2), 2, 3]
   layers = [random_symbol(edit rng), random_symbol(edit rng)]

@@ -131,7 +131,7 @@ test "an unloaded position isn't required air" {
 test "a machine forms when its distant air was cleared while that was unloaded" {
   var blueprints: List<Blueprint> = [upright("beacon", [["D{" ".repeat(39)}."]])]
 
-  // With this one, the plain search has a use for every material.
+  // With this one, the growing search has a use for every material.
   any_block = Key { symbol: 'A', any_of: List.filled_by(65535, n => Material(n + 1)) }
   if each(false, true) {
     blueprints.push(Blueprint { name: "dike", layers: [["A".repeat(30)]], legend: [any_block] })

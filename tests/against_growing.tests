@@ -13,35 +13,35 @@ import ../fixtures/worlds { growing_world_of, world_of }
 import ./building_site { check_finishing, with_a_rare_cell }
 import ./model { Shape }
 
-type Twins { quick: World, plain: World }
+type Twins { quick: World, growing: World }
 
 fn twins_of(blueprints: [Blueprint]) -> Twins {
-  Twins { quick: world_of(blueprints), plain: growing_world_of(blueprints) }
+  Twins { quick: world_of(blueprints), growing: growing_world_of(blueprints) }
 }
 
 fn Twins.set(edit self, at: Point, material: Material) {
-  expect @quick.machine_at(at) == @plain.machine_at(at)
-  expect @quick.set(at, material) == @plain.set(at, material)
+  expect @quick.machine_at(at) == @growing.machine_at(at)
+  expect @quick.set(at, material) == @growing.set(at, material)
 }
 
 fn Twins.set_all(edit self, blocks: [Block]) {
-  expect @quick.set_all(blocks) == @plain.set_all(blocks)
-  expect blocks.all(block => @quick.get(block.at) == @plain.get(block.at))
+  expect @quick.set_all(blocks) == @growing.set_all(blocks)
+  expect blocks.all(block => @quick.get(block.at) == @growing.get(block.at))
 }
 
 fn Twins.unload(edit self, section: Section) {
-  expect @quick.unload([section]) == @plain.unload([section])
+  expect @quick.unload([section]) == @growing.unload([section])
 }
 
 // Loads a section with those of the blocks that are in it.
 fn Twins.load(edit self, section: Section, blocks: [Block]) {
   own = blocks.filter(block => Section.containing(block.at) == section)
-  expect @quick.load([section], own) == @plain.load([section], own)
+  expect @quick.load([section], own) == @growing.load([section], own)
 }
 
 fn Twins.ask(self, at: Point, max_changes: Size) {
   misses = @quick.near_misses(at, max_changes)
-  expect misses == @plain.near_misses(at, max_changes)
+  expect misses == @growing.near_misses(at, max_changes)
   for miss in misses {
     expect @quick.near_miss(miss.placement.blueprint, at, max_changes) == miss
   }
@@ -314,7 +314,7 @@ test "they do in ground of their walls' material" (seed: u32) {
   hull = if rng.below(2) == 0 {
     hulls.random_hull(edit rng, style, 6)
   } else {
-    hulls.random_plain_hull(edit rng, style, 5, "FFD."[rng.below(4)])
+    hulls.random_unfitted_hull(edit rng, style, 5, "FFD."[rng.below(4)])
   }
 
   legend: List<Key> = [Key { symbol: 'L', any_of: [u16(1 + rng.below(4))] }]
