@@ -55,7 +55,8 @@ pub const air: Material = blueprint.air
 // The blocks of a world's loaded sections, and the machines that stand in it.
 pub type World {
   pub readonly catalog: Catalog,
-  shortlist: Shortlist,
+  edit_shortlist: Shortlist,
+  hint_shortlist: Shortlist,
   grid: Grid,
   roster: Roster,
   search: Search,
@@ -68,8 +69,16 @@ pub fn World.new(take blueprints: Catalog) -> World {
   claim every machine: Machine { not result.stands(machine) }
 
   blocks = catalog.empty_grid(blueprints)
-  shortlist = Shortlist.new(blueprints)
-  World { catalog: blueprints, shortlist, grid: blocks, roster: Roster.new(), search: Search.new() }
+  (edit_shortlist, hint_shortlist) =
+    (Shortlist.for_edits(blueprints), Shortlist.for_hints(blueprints))
+  World {
+    catalog: blueprints,
+    edit_shortlist,
+    hint_shortlist,
+    grid: blocks,
+    roster: Roster.new(),
+    search: Search.new(),
+  }
 }
 
 // Makes a world that has nothing loaded.
@@ -230,11 +239,14 @@ fn World.write(edit self, point: Point, material: Material, edit events: List<Ev
   if previous == material { return }
 
   @roster.drop_spoiled(@catalog, at, material, edit events)
-  finder.report_new_matches(@catalog, @shortlist, @grid, edit @search, edit @roster, finder.Edit {
-    at,
-    previous,
-    material,
-  })
+  finder.report_new_matches(
+    @catalog,
+    @edit_shortlist,
+    @grid,
+    edit @search,
+    edit @roster,
+    finder.Edit { at, previous, material },
+  )
 }
 
 // Loads sections as one edit. They get these blocks, as from `set_all`, and air elsewhere. It
@@ -368,7 +380,7 @@ fn World.scene(self) -> Scene {
 pub fn World.near_misses(self, at: Point, max_changes: Size) -> List<NearMiss> {
   claim every miss in result { @lacks_just(miss) }
 
-  near_miss.of_all(@scene(), @shortlist, vector_of(at), max_changes)
+  near_miss.of_all(@scene(), @hint_shortlist, vector_of(at), max_changes)
 }
 
 // Whether each machine that's resized keeps its number and its blueprint, and only gains blocks or

@@ -55,26 +55,22 @@ pub fn report_meeting(catalog: Catalog, grid: Grid, box: Bounds, edit roster: Ro
 
 // How far outside a box the anchor of a match that meets it can be, in blocks of whole chunks.
 fn margin_for(entry: Entry) -> Int {
-  match entry.method {
-    :small(_, _) | :hulls(_, _) | :fitted => (entry.longest() - 1).round_up(8)
-    :solid(_, _) | :growing(_) => 0
+  match entry.for_edits {
+    :small(_, _) | :hulls(_, _) | :narrowing(_, _) => (entry.longest() - 1).round_up(8)
+    :solid(_, _) | :growing(_, _) => 0
   }
 }
 
 fn report(catalog: Catalog, grid: Grid, area: Area, id: BlueprintId, edit roster: Roster) {
   if not catalog.entries[id].may_be_found_in(area.presence) { return }
-  if catalog.entries[id].molds is some(molds) {
-    return report_molded(area, id, molds[0], edit roster)
-  }
-
-  match catalog.entries[id].method {
+  match catalog.entries[id].for_edits {
     :solid(shape, _) => hunt_in(area.chunks_with(shape.plane), id, edit roster)
     :small(shape, _) => report_small(catalog, grid, area, id, shape.value, edit roster)
     :hulls(shape, inks) => for hull_index, gauge in shape.value.gauges {
       report_hulls(catalog, grid, area, id, hull_index, gauge, inks, edit roster)
     }
-    :fitted => panic("it has molds")
-    :growing(_) => {}
+    :narrowing(molded, _) => report_molded(area, id, molded.molds[0], edit roster)
+    :growing(_, _) => {}
   }
 }
 

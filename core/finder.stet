@@ -1,10 +1,11 @@
 // Finds the matches that an edit makes, each blueprint's by its own method.
 import ./blueprint { Material }
-import ./catalog { BlueprintId, Catalog, Entry, Growing }
+import ./catalog { BlueprintId, Catalog, Entry }
 import ./grid { Around, Grid }
 import ./hull
 import ./hull_search { Probe }
 import ./hunt { Hunt }
+import ./methods { Growing }
 import ./placement { Placement }
 import ./roster { Roster }
 import ./search { Search }
@@ -12,7 +13,7 @@ import ./shell { Shell }
 import ./shortlist { Shortlist }
 import ./sieve { Anchor }
 import ./small { Small }
-import ./sounding
+import ./sounding { Sounder }
 import ./space { Bounds, Vector, each_bit }
 import ./survey { Survey }
 
@@ -36,15 +37,15 @@ pub simd fn report_new_matches(
 
   // Nearly every blueprint has a use for air, but few are anywhere near.
   if change.material == blueprint.air {
-    return shortlist.each_candidate(catalog, grid, edit survey, 0, (id, loaded) => {
-      if catalog.entries[id].method is not :solid(_, _) {
+    return shortlist.each_candidate(grid, edit survey, 0, (id, loaded) => {
+      if not catalog.entries[id].is_solid() {
         report(catalog, grid, loaded, edit search, edit around, edit roster, id, change)
       }
     })
   }
 
   for id in users {
-    if catalog.entries[id].method is :solid(_, inks) | :small(_, inks) | :hulls(_, inks) {
+    if catalog.entries[id].for_edits is :solid(_, inks) | :small(_, inks) | :hulls(_, inks) {
       survey.load(grid, inks)
     }
 
@@ -52,7 +53,7 @@ pub simd fn report_new_matches(
   }
 }
 
-// The same for just the blueprints that are found by growing.
+// The same for just the blueprints whose edits use the growing search.
 pub fn report_grown_matches(
   catalog: Catalog,
   grid: Grid,
@@ -62,8 +63,18 @@ pub fn report_grown_matches(
 ) {
   var around: Around? = none
   for id in catalog.users[change.material] {
-    if catalog.entries[id].method is :growing(growing) {
-      report_by_growing(catalog, grid, edit search, edit around, edit roster, id, growing, change)
+    if catalog.entries[id].for_edits is :growing(growing, sounder) {
+      report_by_growing(
+        catalog,
+        grid,
+        edit search,
+        edit around,
+        edit roster,
+        id,
+        growing.value,
+        sounder,
+        change,
+      )
     }
   }
 }
@@ -78,17 +89,9 @@ simd fn report(
   id: BlueprintId,
   change: Edit,
 ) {
-  if catalog.entries[id].molds is not none {
-    if sounding.may_match(catalog.entries[id], grid, change.at) {
-      roster.add_hunt(Hunt { blueprint: id, focus: Bounds { low: change.at, high: change.at } })
-    }
-
-    return
-  }
-
-  match catalog.entries[id].method {
+  match catalog.entries[id].for_edits {
     :solid(shape, _) => {
-      patterns = shape.likely_matches(survey)
+      patterns = shape.value.likely_matches(survey)
       if patterns != 0 {
         roster.add_hunt(Hunt {
           blueprint: id,
@@ -110,9 +113,20 @@ simd fn report(
         report_shells(catalog, probe, id, hull_index, space.whole_world, edit roster)
       })
     }
-    :fitted => panic("it has molds")
-    :growing(growing) =>
-      report_by_growing(catalog, grid, edit search, edit around, edit roster, id, growing, change)
+    :narrowing(molded, _) => if molded.sounder.may_match(catalog.blueprint(id), grid, change.at) {
+      roster.add_hunt(Hunt { blueprint: id, focus: Bounds { low: change.at, high: change.at } })
+    }
+    :growing(growing, sounder) => report_by_growing(
+      catalog,
+      grid,
+      edit search,
+      edit around,
+      edit roster,
+      id,
+      growing.value,
+      sounder,
+      change,
+    )
   }
 }
 
@@ -156,6 +170,7 @@ fn report_by_growing(
   edit roster: Roster,
   id: BlueprintId,
   growing: Growing,
+  sounder: Sounder?,
   change: Edit,
 ) {
   // The first blueprint that needs these looks them up for the rest.
@@ -164,7 +179,7 @@ fn report_by_growing(
   var is_worth_it: Bool? = none
   growing.sieve.each_new_fit(materials, change.previous, anchor => {
     if is_worth_it is none {
-      is_worth_it = is_worth_growing(catalog.entries[id], grid, change.at)
+      is_worth_it = is_worth_growing(catalog.entries[id], sounder, grid, change.at)
     }
 
     if is_worth_it == false { return }
@@ -187,9 +202,9 @@ fn report_by_growing(
 
 // Growing goes a long way before it finds that a door is missing, or that air has no walls around
 // it.
-fn is_worth_growing(entry: Entry, grid: Grid, at: Vector) -> Bool {
-  entry.fitted is none
-    or (sounding.may_match(entry, grid, at) and entry.may_reach(grid, Bounds { low: at, high: at }))
+fn is_worth_growing(entry: Entry, sounder: Sounder?, grid: Grid, at: Vector) -> Bool {
+  own = sounder else return true
+  own.may_match(entry.drawing, grid, at) and entry.may_reach(grid, Bounds { low: at, high: at })
 }
 
 // Visits each placement that has an anchor's cell at `at` and at most `budget` misfits, and says

@@ -3,16 +3,15 @@ import ./catalog { Catalog }
 
 pub type SearchKind = small | solid | hull | fitted | growing
 
-// Returns the search that a blueprint gets.
+// Returns the search that a blueprint's hints get.
 pub fn search_for(drawing: Blueprint) -> SearchKind {
   var catalog = Catalog.new()
   id = catalog.register(drawing)
-  if catalog.entries[id].fitted is not none { return :fitted }
-  match catalog.entries[id].method {
+  match catalog.entries[id].for_hints {
     :small(_, _) => :small
     :solid(_, _) => :solid
-    :hulls(_, _) => :hull
-    :fitted => :fitted
+    :hulls(_, _, _) => :hull
+    :fitted(_, _) => :fitted
     :growing(_) => :growing
   }
 }

@@ -5,7 +5,7 @@ import ./catalog { Catalog }
 fn floors_of(take drawing: Blueprint) -> Floors {
   var catalog = Catalog.new()
   id = catalog.register(drawing)
-  :hulls(shape, _) = catalog.entries[id].method else panic("it has hulls")
+  :hulls(shape, _, _) = catalog.entries[id].for_hints else panic("it has hulls")
   shape.value.floors
 }
 
@@ -30,7 +30,7 @@ test "a beam finds a block as far off as a hull can reach" {
   (side, start, distance) = (each(0..6), each(0..8), each(4, max_length))
   var rings = Catalog.new()
   id = rings.register(ring())
-  :hulls(_, inks) = rings.entries[id].method else panic("it has hulls")
+  :hulls(_, inks, _) = rings.entries[id].for_hints else panic("it has hulls")
   var grid = catalog.empty_grid(rings), at = [start + 2; 3]
   at[side / 2] = start + distance * outward(side)
   _ = grid.replace(at, brick)

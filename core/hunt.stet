@@ -72,8 +72,8 @@ pub inline fn Hunt.each_pattern(self, catalog: Catalog, grid: Grid, visit: fn(Si
 }
 
 fn Hunt.shape(self, catalog: Catalog) -> read Solid {
-  :solid(shape, _) = catalog.entries[@blueprint].method else panic("it's a hunt for a solid")
-  shape
+  :solid(shape, _) = catalog.entries[@blueprint].for_edits else panic("it's a hunt for a solid")
+  shape.value
 }
 
 // Returns the best match that outranks every machine that has one of its blocks. If only those
@@ -170,7 +170,7 @@ fn leave_out(
 ) {
   machines.each_meeting(around, (_, machine) => {
     if not counts(machine) { return }
-    if catalog.entries[machine.blueprint].method is :solid(_, _) {
+    if catalog.entries[machine.blueprint].is_solid() {
       window.set_box(machine.bounds(), false)
     } else {
       window.clear_where(machine.bounds(), at => machine.has_block_at(catalog, at))

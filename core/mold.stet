@@ -26,8 +26,15 @@ pub data Mold {
   blocks: List<Vector>,
 }
 
-// The pattern has to be a hull, with or without fittings.
-pub fn mold_of(drawing: Blueprint, pattern: Pattern, edit planes: Planes) -> Mold {
+// There's one for each of a blueprint's patterns.
+pub type Molds = Frozen<List<Mold>>
+
+// The blueprint has to be a hull, with or without fittings.
+pub fn molds_of(drawing: Blueprint, patterns: [Pattern], edit planes: Planes) -> Molds {
+  Frozen.of(patterns.map(turned => mold_of(drawing, turned, edit planes)))
+}
+
+fn mold_of(drawing: Blueprint, pattern: Pattern, edit planes: Planes) -> Mold {
   starts = by_axis(axis => pattern.starts_of_runs(axis))
   lanes = by_axis(axis => lane_of(pattern, axis, starts[axis]))
   all_runs = Bounds { low: [0; 3], high: by_axis(axis => lanes[axis].runs.size - 1) }

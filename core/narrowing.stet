@@ -6,7 +6,7 @@
 // one of the ranges. The set that may have the best placement always goes next.
 import ./catalog { BlueprintId }
 import ./grid { column_axis, row_axis }
-import ./mold { Lane, Mold, Piece, max_cuts }
+import ./mold { Lane, Mold, Molds, Piece, max_cuts }
 import ./placement { Fit, Rank }
 import ./run { PackedRepeats, max_length }
 import ./scene { Scene }
@@ -166,6 +166,7 @@ fn trimmed(
 // while it lasts.
 pub type Narrowing {
   blueprint: BlueprintId,
+  molds: Molds,
   focus: Bounds,
   // How many wrong blocks its placements have. With any, they're near misses.
   misfits: Int,
@@ -175,15 +176,22 @@ pub type Narrowing {
 
 // Starts a search for the matches whose boxes meet a focus of up to `max_length` blocks each way.
 // With any misfits the focus is one block, and it has to be one of their cells.
-pub fn Narrowing.new(scene: Scene, id: BlueprintId, focus: Bounds, misfits: Int = 0) -> Narrowing {
+pub fn Narrowing.new(
+  scene: Scene,
+  id: BlueprintId,
+  molds: Molds,
+  focus: Bounds,
+  misfits: Int = 0,
+) -> Narrowing {
   var search = Narrowing {
     blueprint: id,
+    molds,
     focus,
     misfits,
     stock: Stock.new(focus.widened(max_length)),
   }
 
-  for pattern_index, mold in molds_in(scene, id) {
+  for pattern_index, mold in molds {
     cuts = by_axis(axis => Cuts.new(mold.lanes[axis], focus.low[axis]))
     ends = by_axis(axis => mold.lanes[axis].runs.size)
     search.add(meeting(cuts, [0; 3], ends, focus), mold, Rank {
@@ -193,10 +201,6 @@ pub fn Narrowing.new(scene: Scene, id: BlueprintId, focus: Bounds, misfits: Int 
   }
 
   search
-}
-
-fn molds_in(scene: Scene, id: BlueprintId) -> [Mold] {
-  (scene.catalog.entries[id].molds else panic("only molds are narrowed"))[..]
 }
 
 fn Narrowing.add(edit self, take cuts: [Cuts; 3], mold: Mold, rank: Rank) {
@@ -222,14 +226,14 @@ pub fn Narrowing.is_over(self) -> Bool { @open.is_empty() }
 // Looks at one set, which may turn out to be the next placement.
 pub fn Narrowing.step(edit self, scene: Scene) -> Fit? {
   choices = try @open.pop(is_better)
-  if @narrow(scene, choices) { choices.best } else { none }
+  molds = copy @molds
+  if @narrow(scene, choices, molds[choices.best.rank.pattern_index]) { choices.best } else { none }
 }
 
 // Returns true if a set is just one placement, and that will do. Otherwise this adds the parts of
 // it that may have one.
-fn Narrowing.narrow(edit self, scene: Scene, choices: Choices) -> Bool {
+fn Narrowing.narrow(edit self, scene: Scene, choices: Choices, mold: Mold) -> Bool {
   rank = choices.best.rank
-  mold = molds_in(scene, @blueprint)[rank.pattern_index]
   var spare = @misfits, scarcest: Piece? = none, lowest_share = 1.0
   for piece in mold.pieces {
     (core, room) = (choices.core_of(piece), choices.room_of(piece))

@@ -10,8 +10,7 @@ test "it finds the placement that's built, or a better one that matches too" (se
   hull = hulls.random_hull(edit rng, Style.all[rng.below(Style.all.size)], 20)
   id = blueprints.register(hull)
   patterns = copy blueprints.entries[id].patterns.value
-  molds = patterns.map(pattern => mold.mold_of(hull, pattern, edit blueprints.planes))
-  blueprints.entries[id].molds = molds
+  molds = mold.molds_of(hull, patterns, edit blueprints.planes)
 
   low = by_axis(_ => [-12, 50, min_coordinate, max_coordinate - 31][rng.below(4)] + rng.below(9))
   repeats = hulls.random_repeats(edit rng, hull)
@@ -26,7 +25,7 @@ test "it finds the placement that's built, or a better one that matches too" (se
   at = space.vector_of(cells[rng.below(cells.size)].at)
   machines = Machines.new()
   scene = Scene { catalog: blueprints, grid, machines }
-  var search = Narrowing.new(scene, id, Bounds { low: at, high: at })
+  var search = Narrowing.new(scene, id, molds, Bounds { low: at, high: at })
 
   best = (search.next(scene) else panic("there's a match")).placement(blueprints)
   expect not built.outranks(best) and not best.is_spoiled_in(blueprints, grid, best.bounds())

@@ -3,7 +3,7 @@
 // There can be millions of ways to place them. So this settles one gap at a time, and gives up as
 // soon as it would lose even with each of them in the best place that it has left.
 import ./atlas { address_of }
-import ./catalog { BlueprintId, Fitted }
+import ./catalog { BlueprintId }
 import ./closest { Closest }
 import ./fitout { Fitout, Fitting, Spacing }
 import ./foothold
@@ -11,6 +11,7 @@ import ./gauge { Gauge, no_ink }
 import ./grid { air_plane, column_axis, row_axis, tile_of }
 import ./hull { Layout, part_index }
 import ./hull_search
+import ./methods { Fitted }
 import ./placement { Fit, Rank }
 import ./scene { Scene }
 import ./shell { Shell }

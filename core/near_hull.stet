@@ -1,16 +1,18 @@
 // Finds the closest near miss of a blueprint that has hulls.
-import ./catalog { BlueprintId, Fitted, Hulls }
+import ./catalog { BlueprintId }
 import ./closest { Closest }
 import ./gauge { Gauge }
 import ./hull
 import ./hull_search
 import ./inks { Inks }
+import ./methods { Fitted }
 import ./near_fitted
 import ./scene { Scene }
 import ./sheet
 import ./shell { Shell }
 import ./space { Bounds, Vector, each_bit, outward }
 import ./survey { Survey }
+import ./template { Hulls }
 
 // With a larger budget, a flat hull could lack all that it has in a beam.
 const most_for_flat_beams = 2
@@ -75,7 +77,7 @@ pub simd fn search_fitted(
       fitted,
     }
 
-    query.run(fitted.shape, edit closest)
+    query.run(fitted.shape.value, edit closest)
   }
 }
 
@@ -152,6 +154,7 @@ fn Query.offer_all(
   } else if is_worth_it {
     _ = found.each_fit(
       @scene.catalog,
+      @gauge,
       @scene.grid,
       misfits,
       spur_cell,

@@ -1,10 +1,13 @@
 // Finds the placement of a blueprint that's closest to complete, and lists what it lacks.
-import ./catalog { Entry, BlueprintId, Catalog, Growing }
+import ./catalog { Entry, BlueprintId, Catalog }
 import ./changes { Change, Goal }
 import ./closest { Closest }
 import ./finder
 import ./foothold
 import ./grid { Grid }
+import ./inks { Inks }
+import ./methods { Growing }
+import ./mold { Molds }
 import ./narrowing { Narrowing }
 import ./near_hull
 import ./near_solid
@@ -12,7 +15,7 @@ import ./placement { Placement }
 import ./scene { Scene }
 import ./search { Search }
 import ./shortlist { Shortlist }
-import ./sounding
+import ./sounding { Sounder }
 import ./space { AxisIndex, Bounds, Point, Vector, by_axis, each_bit, point_of }
 import ./survey { Survey, within_reach }
 
@@ -38,7 +41,7 @@ pub fn of_blueprint(scene: Scene, id: BlueprintId, at: Vector, max_changes: Size
 
   if is_taken(scene, id, at) { return none }
   var survey = Survey.new(scene.grid, scene.grid.view(at), at)
-  if scene.catalog.entries[id].inks_within(max_changes) is some(inks) {
+  if scene.catalog.entries[id].for_hints.screen().inks() is some(inks) {
     survey.load(scene.grid, inks)
   }
 
@@ -57,7 +60,7 @@ pub simd fn of_all(
   var survey = Survey.new(scene.grid, scene.grid.view(at), at), misses = List<NearMiss>()
   var is_in_machine = false
   scene.machines.each_at(at, (_, _) => is_in_machine = true)
-  shortlist.each_candidate(scene.catalog, scene.grid, edit survey, max_changes, (id, loaded) => {
+  shortlist.each_candidate(scene.grid, edit survey, max_changes, (id, loaded) => {
     invariant every miss in misses { is_exact(miss, scene.catalog, scene.grid) }
 
     if is_in_machine and is_taken(scene, id, at) { return }
@@ -88,7 +91,7 @@ fn search_for(scene: Scene, survey: Survey, id: BlueprintId, max_changes: Size) 
   if not foothold.may_reach(scene, survey, id, scene.catalog.entries[id].presence) { return none }
 
   // A frame with openings has so few blocks that many empty placements are within a small budget.
-  is_in_the_open = scene.catalog.entries[id].fitted is some(fitted)
+  is_in_the_open = scene.catalog.entries[id].for_hints is :fitted(fitted, _)
     and fitted.shape.gauges[0].flat_axis is not none
     and not survey.has_block_of(fitted.lenient_inks)
   counts_from = if is_in_the_open { 0 } else { cheap_budget }
@@ -124,21 +127,19 @@ fn closest_within(
   budget: Int,
   footholds: Bounds,
 ) -> Placement? {
-  steps = steps_for_narrowing(scene, survey, id, budget)
-  if steps > 0 {
-    {
-      return closest_by_narrowing(scene, id, survey.at, budget, steps)
-    } catch _ {}
+  method = scene.catalog.entries[id].for_hints
+  if method is :hulls(_, _, some(molded)) | :fitted(_, some(molded)) {
+    steps = steps_for_narrowing(scene, survey, id, molded.sounder, budget)
+    if steps > 0 {
+      {
+        return closest_by_narrowing(scene, id, molded.molds, survey.at, budget, steps)
+      } catch _ {}
+    }
   }
 
   var found = Closest.new(budget, footholds)
-  if scene.catalog.entries[id].fitted is some(fitted) {
-    near_hull.search_fitted(scene, survey, id, fitted, edit found)
-    return (try found.best).placement(scene.catalog)
-  }
-
-  match scene.catalog.entries[id].method {
-    :solid(shape, _) => near_solid.search(scene, survey, id, shape, edit found)
+  match method {
+    :solid(shape, _) => near_solid.search(scene, survey, id, shape.value, edit found)
     :small(shape, _) => shape.value.each_fit(
       survey,
       scene.catalog.base_rank(id),
@@ -148,9 +149,10 @@ fn closest_within(
         found.limit
       },
     )
-    :hulls(shape, inks) => near_hull.search(scene, survey, id, shape.value, inks, edit found)
-    :fitted => panic("it has fittings")
-    :growing(growing) => return closest_by_growing(scene, id, growing, survey.at, budget, footholds)
+    :hulls(shape, inks, _) => near_hull.search(scene, survey, id, shape.value, inks, edit found)
+    :fitted(fitted, _) => near_hull.search_fitted(scene, survey, id, fitted, edit found)
+    :growing(growing) =>
+      return closest_by_growing(scene, id, growing.value, survey.at, budget, footholds)
   }
 
   (try found.best).placement(scene.catalog)
@@ -159,21 +161,24 @@ fn closest_within(
 // Narrowing is far quicker than going through a great many hulls that are about as close, as bare
 // ground has, and can be far slower where stray blocks tell them apart. So it only gets a share of
 // the time that those would take. The answer is the same either way.
-fn steps_for_narrowing(scene: Scene, survey: Survey, id: BlueprintId, budget: Int) -> Int {
+fn steps_for_narrowing(
+  scene: Scene,
+  survey: Survey,
+  id: BlueprintId,
+  sounder: Sounder,
+  budget: Int,
+) -> Int {
   entry = scene.catalog.entries[id]
-  if entry.molds is none or budget > cheap_budget or not is_by_ground(scene, survey, entry) {
-    return 0
-  }
+  if budget > cheap_budget or not is_by_ground(scene, survey, entry, sounder.inks) { return 0 }
 
-  hulls = sounding.count_hulls(entry, scene.grid, survey.at, min(budget, 2))
+  hulls = sounder.count_hulls(scene.grid, survey.at, min(budget, 2))
   if hulls < many_hulls { 0 } else { hulls.isqrt() }
 }
 
 const many_hulls = 4000
 
 // Whether a hull's material fills two layers of the survey, and there's more than one hull needs.
-fn is_by_ground(scene: Scene, survey: Survey, entry: Entry) -> Bool {
-  inks = entry.inks_within(1) else panic("a hull has inks")
+fn is_by_ground(scene: Scene, survey: Survey, entry: Entry, inks: Inks) -> Bool {
   for ink in 1..inks.count {
     plane = inks.planes[ink]
     if plane.allows_air or survey.count_fits(ink, within_reach) < 2 * 7 * 7 { continue }
@@ -189,13 +194,14 @@ type OutOfSteps {}
 fn closest_by_narrowing(
   scene: Scene,
   id: BlueprintId,
+  molds: Molds,
   at: Vector,
   budget: Int,
   steps: Int,
 ) -> Placement? fails OutOfSteps {
   var steps_left = steps
   for misfits in 1..=budget {
-    var search = Narrowing.new(scene, id, Bounds { low: at, high: at }, misfits)
+    var search = Narrowing.new(scene, id, molds, Bounds { low: at, high: at }, misfits)
     while not search.is_over() {
       if steps_left == 0 { fail OutOfSteps {} }
       steps_left -= 1

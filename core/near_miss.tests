@@ -17,7 +17,7 @@ test "narrowing finds the same near miss as the hull's own search" (seed: u32) {
   set_time_limit(120s)
   var rng = random.new(seed), blueprints = Catalog.new()
   id = blueprints.register(random_hull(edit rng))
-  if blueprints.entries[id].molds is none { return }
+  :narrowing(molded, _) = copy blueprints.entries[id].for_edits else return
   legend: List<Key> = [Key { symbol: 'L', any_of: [u16(2 + rng.below(3))] }]
   _ = blueprints.register(Blueprint {
     name: "lamp",
@@ -37,17 +37,18 @@ test "narrowing finds the same near miss as the hull's own search" (seed: u32) {
   census.report_all(blueprints, grid, edit roster)
   roster.settle(blueprints, grid, edit events)
   var without_molds = copy blueprints
-  without_molds.entries[id].molds = none
+  if edit without_molds.entries[id].for_hints is :hulls(_, _, own) | :fitted(_, own) { own = none }
 
   (at, budget) = (by_axis(_ => rng.between(-5, 4)), 1 + rng.below(4))
   var survey = Survey.new(grid, grid.view(at), at)
-  survey.load(grid, blueprints.entries[id].inks_within(budget) else panic("it's a hull"))
+  survey.load(grid, molded.sounder.inks)
   scene = Scene { catalog: blueprints, grid, machines: roster.machines }
-  expect closest_by_narrowing(scene, id, at, budget, Int.max_value()) == closest_within(
-    Scene { ..scene, catalog: without_molds },
-    survey,
-    id,
-    budget,
-    space.whole_world,
-  )
+  expect closest_by_narrowing(scene, id, molded.molds, at, budget, Int.max_value())
+    == closest_within(
+      Scene { ..scene, catalog: without_molds },
+      survey,
+      id,
+      budget,
+      space.whole_world,
+    )
 }

@@ -89,7 +89,7 @@ pub fn Roster.start_census(edit self, catalog: Catalog) {
   before = replace(edit @kept, Shelf.new())
   @added.clear()
   before.each(kept => {
-    if kept is :single(placement) and catalog.entries[placement.blueprint].method is :growing(_) {
+    if kept is :single(placement) and catalog.entries[placement.blueprint].is_grown() {
       @add(placement)
     }
   })
@@ -98,8 +98,7 @@ pub fn Roster.start_census(edit self, catalog: Catalog) {
 // The same for a census of the matches that meet a box. The others there get another turn.
 pub fn Roster.start_census_of(edit self, catalog: Catalog, box: Bounds) {
   @kept.each_meeting(box, slot => {
-    is_grown =
-      @kept.item(slot) is :single(found) and catalog.entries[found.blueprint].method is :growing(_)
+    is_grown = @kept.item(slot) is :single(found) and catalog.entries[found.blueprint].is_grown()
     if is_grown { @added.push(slot) } else { @slots.push(slot) }
   })
 
@@ -303,8 +302,12 @@ const few_bids = 4
 // Bids with the best match that a hunt has left, or leaves that to its plots.
 fn Roster.go_on(edit self, catalog: Catalog, grid: Grid, hunt: Hunt, ceiling: Rank?) {
   scene = Scene { catalog, grid, machines: @machines }
-  if catalog.entries[hunt.blueprint].molds is not none {
-    return @narrow_on(catalog, grid, Box.of(Narrowing.new(scene, hunt.blueprint, hunt.focus)))
+  if catalog.entries[hunt.blueprint].for_edits is :narrowing(molded, _) {
+    return @narrow_on(
+      catalog,
+      grid,
+      Box.of(Narrowing.new(scene, hunt.blueprint, molded.molds, hunt.focus)),
+    )
   }
 
   if @bids.order.size >= few_bids or not hunt.is_small() { return @plots.add(scene, hunt, ceiling) }

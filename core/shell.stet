@@ -15,8 +15,9 @@ import ./space { Bounds, Vector, by_axis, each_bit, outward }
 
 pub data Shell { blueprint: BlueprintId, hull_index: Size, middle: Bounds }
 
+// Only a blueprint whose edits keep shells has this. A hint's shell comes with its gauge.
 fn Shell.gauge(self, catalog: Catalog) -> read Gauge {
-  :hulls(shape, _) = catalog.entries[@blueprint].method else panic("only hulls have shells")
+  :hulls(shape, _) = catalog.entries[@blueprint].for_edits else panic("only hulls have shells")
   shape.value.gauges[@hull_index]
 }
 
@@ -66,9 +67,10 @@ pub fn Shell.reach(self, catalog: Catalog) -> Bounds? {
 // blocks.
 pub fn Shell.best_match(self, catalog: Catalog, grid: Grid, machines: Machines) -> Fit? {
   // They all have the hull's blocks, so a machine that has one of those has to be beaten first.
-  holder = machines.owner_of(catalog, @some_block(@gauge(catalog)))
+  gauge = @gauge(catalog)
+  holder = machines.owner_of(catalog, @some_block(gauge))
   var best: Fit? = none
-  _ = @each_fit(catalog, grid, 0, none, 0, (fit, _) => {
+  _ = @each_fit(catalog, gauge, grid, 0, none, 0, (fit, _) => {
     if best is some(other) and not fit.beats(other) { return 0 }
     if holder is some(machine) and not fit.outranks(machine.placement) { return 0 }
     if not space.whole_world.contains(fit.bounds) or not fit.is_loaded(catalog, grid) { return 0 }
@@ -182,13 +184,13 @@ pub fn Shell.is_begun(self, catalog: Catalog, gauge: Gauge, grid: Grid, misfits:
 pub fn Shell.each_fit(
   self,
   catalog: Catalog,
+  gauge: Gauge,
   grid: Grid,
   misfits: Int,
   spur_cell: Vector?,
   budget: Int,
   visit: fn(Fit, Int) -> Int,
 ) -> Int {
-  gauge = @gauge(catalog)
   entry = catalog.entries[@blueprint]
   body = @body(gauge)
   rank = Rank { ..catalog.base_rank(@blueprint), block_count: @block_count(gauge), low: body.low }

@@ -1,38 +1,64 @@
 // Picks out the few blueprints that are worth a search around a position.
-import ./catalog { BlueprintId, Catalog, Hulls }
+import ./catalog { BlueprintId, Catalog }
 import ./grid { Grid }
 import ./horizon { Horizon }
+import ./methods { Screen }
 import ./space { each_bit }
 import ./survey { Survey }
+import ./template { Hulls }
 
-// The blueprints of a group that have one shape, and one of them that stands for the rest.
-data Family { sample: BlueprintId, members: u64 }
+// What's asked of a blueprint that has no block in the survey's cube.
+type Unseen =
+  // It has at least this many misfits then.
+  | lacks(Int)
+  // These hulls may lie all around the cube.
+  | surrounds(Frozen<Hulls>)
+
+// Returns none if every placement has a block in the cube.
+fn unseen_of(screen: Screen) -> Unseen? {
+  match screen {
+    :small(_, _) => none
+    :solid(shape, _) => :lacks(shape.value.least_if_unseen())
+    :hulls(shape, _) => :surrounds(shape)
+    :open => :lacks(0)
+  }
+}
+
+// The blueprints of a group that one such test serves.
+data Family { unseen: Unseen, members: u64 }
+
+data Member { id: BlueprintId, screen: Screen }
 
 // Up to 64 blueprints, each with a bit in a word, and the presence bits of each one's blocks.
-// `fitted` has those whose near misses have a search of their own.
-data Group { ids: List<BlueprintId>, presences: [u64; 64], families: List<Family>, fitted: u64 = 0 }
+data Group { members: List<Member>, presences: [u64; 64], families: List<Family> }
 
 pub type Shortlist { groups: List<Group> }
 
-pub fn Shortlist.new(catalog: Catalog) -> Shortlist {
-  // Those with the same materials go together, so that they can share a survey's cubes.
-  ids = catalog.ids().sorted_by(id => catalog.entries[id].inks()?.planes[1].index else 0)
-  Shortlist { groups: ids.chunks(64).map(part => group_of(catalog, part)) }
+pub fn Shortlist.for_edits(catalog: Catalog) -> Shortlist {
+  shortlist_of(catalog.ids()
+    .map(id => Member { id, screen: catalog.entries[id].for_edits.screen() }))
 }
 
-fn group_of(catalog: Catalog, ids: [BlueprintId]) -> Group {
-  var group = Group { ids: copy ids, presences: [0; 64], families: [] }
-  for n, id in ids {
-    entry = catalog.entries[id]
-    group.presences[n] =
-      (entry.inks()?.presence else 0) | (entry.fitted?.lenient_inks.presence else 0)
-    group.fitted |= u64(entry.fitted is not none) << n
-    if edit group.families.first_where(
-      family => catalog.entries[family.sample].is_twin_of(entry.drawing, entry.inking)
-    ) is some(family) {
+pub fn Shortlist.for_hints(catalog: Catalog) -> Shortlist {
+  shortlist_of(catalog.ids()
+    .map(id => Member { id, screen: catalog.entries[id].for_hints.screen() }))
+}
+
+fn shortlist_of(take members: List<Member>) -> Shortlist {
+  // Those with the same materials go together, so that they can share a survey's cubes.
+  members.sort_by(member => member.screen.inks()?.planes[1].index else 0)
+  Shortlist { groups: members.chunks(64).map(group_of) }
+}
+
+fn group_of(members: [Member]) -> Group {
+  var group = Group { members: copy members, presences: [0; 64], families: [] }
+  for n, member in members {
+    group.presences[n] = member.screen.inks()?.presence else 0
+    unseen = unseen_of(member.screen) else continue
+    if edit group.families.first_where(family => family.unseen == unseen) is some(family) {
       family.members |= u64(1) << n
     } else {
-      group.families.push(Family { sample: id, members: u64(1) << n })
+      group.families.push(Family { unseen, members: u64(1) << n })
     }
   }
 
@@ -58,7 +84,6 @@ inline fn Group.members_in(self, presence: u64) -> u64 {
 // `budget` misfits and some block that's there. The survey then has that blueprint's inks loaded.
 pub inline fn Shortlist.each_candidate(
   self,
-  catalog: Catalog,
   grid: Grid,
   edit survey: Survey,
   budget: Int,
@@ -70,39 +95,28 @@ pub inline fn Shortlist.each_candidate(
     // Most have no block anywhere near, and what's left of the test is much the same for a family.
     var from_afar: u64 = 0
     for family in group.families {
-      match catalog.entries[family.sample].method {
-        :solid(shape, _) => if shape.may_be_unseen(budget) { from_afar |= family.members }
-        :small(_, _) => {}
-        :hulls(shape, _) => if may_surround(shape.value, survey, budget) {
+      match family.unseen {
+        :lacks(least) => if least <= budget { from_afar |= family.members }
+        :surrounds(shape) => {
+          limit = budget + shape.slack
+          if not may_surround(shape.value, survey, limit) { continue }
           seen = horizon else Horizon.new(grid, survey.view, survey.at)
           horizon = seen
           each_bit(family.members, n => {
-            from_afar |= u64(shape.value.floors[seen.sides_with(group.presences[n])] <= budget) << n
+            from_afar |= u64(shape.floors[seen.sides_with(group.presences[n])] <= limit) << n
           })
         }
-        :fitted | :growing(_) => from_afar |= family.members
       }
     }
 
-    each_bit(if budget > 0 { group.fitted } else { 0 }, n => {
-      fitted = catalog.entries[group.ids[n]].fitted else panic("these are the fitted ones")
-      from_afar &= ~(u64(1) << n)
-      if not may_surround(fitted.shape, survey, budget + fitted.slack) { return }
-      seen = horizon else Horizon.new(grid, survey.view, survey.at)
-      horizon = seen
-      floor = fitted.shape.floors[seen.sides_with(group.presences[n])]
-      from_afar |= u64(floor <= budget + fitted.slack) << n
-    })
-
     each_bit(from_afar | group.members_in(survey.presence), n => {
-      id = group.ids[n]
-      method = catalog.entries[id].method
-      if catalog.entries[id].inks_within(budget) is some(inks) {
+      Member { id, screen } = group.members[n]
+      if screen.inks() is some(inks) {
         survey.load(grid, inks)
         if (from_afar >> n) & 1 == 0 and not survey.has_block_of(inks) { return }
       }
 
-      if method is :small(shape, _) and not shape.value.may_fit(survey, budget) { return }
+      if screen is :small(shape, _) and not shape.value.may_fit(survey, budget) { return }
       visit(id, survey)
     })
   }

@@ -3,8 +3,8 @@
 // Every smaller box inside a match is a match too, so there are far too many to keep. The best one
 // that's free is looked for when it's needed, in a window of one bit for each block.
 import ./atlas { address_of }
-import ./blueprint { Blueprint }
-import ./grid { Grid, Plane, Planes, column_axis, row_axis }
+import ./grid { Grid, Plane, column_axis, row_axis }
+import ./inks { Inks }
 import ./pattern { Pattern }
 import ./run { PackedRepeats, Runs }
 import ./space { AxisIndex, Bounds, Vector, by_axis, span }
@@ -62,7 +62,8 @@ pub inline fn Solid.likely_matches(self, survey: Survey) -> u64 {
   likely
 }
 
-pub fn solid_of(drawing: Blueprint, patterns: [Pattern], edit planes: Planes) -> Solid? {
+// Returns the lengths that each pattern allows, or none unless the drawing is a solid.
+pub fn runs_of(patterns: [Pattern]) -> List<Runs>? {
   symbol = patterns[0].symbols[0]
   if patterns[0].symbols.any(other => other != symbol) { return none }
 
@@ -73,16 +74,15 @@ pub fn solid_of(drawing: Blueprint, patterns: [Pattern], edit planes: Planes) ->
     runs.push([try x, try y, try z])
   }
 
-  Solid {
-    plane: planes.plane_for(try blueprint.materials_for(drawing, symbol)),
-    kernels: runs.map(kernel_of),
-    patterns: runs,
-  }
+  runs
 }
 
-// Whether a placement can be within budget and have some block that's there, when a survey's cube
-// has none.
-pub fn Solid.may_be_unseen(self, budget: Int) -> Bool { @kernels[0].volume() <= budget }
+pub fn Solid.new(take runs: List<Runs>, inks: Inks) -> Solid {
+  Solid { plane: inks.planes[solid_ink], kernels: runs.map(kernel_of), patterns: runs }
+}
+
+// The fewest misfits that a placement can have, if a survey's cube has none of its blocks.
+pub fn Solid.least_if_unseen(self) -> Int { @kernels[0].volume() }
 
 pub fn repeats_for(runs: Runs, box: Bounds) -> PackedRepeats {
   runs[0].repeats_for(box.length(0))

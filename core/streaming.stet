@@ -109,7 +109,7 @@ fn swap_blocks(
   })
 
   roster.drop_spoiled_matches_in(catalog, grid, box)
-  if catalog.entries.any(entry => entry.method is :growing(_) and entry.may_reach(grid, box)) {
+  if catalog.entries.any(entry => entry.is_grown() and entry.may_reach(grid, box)) {
     grow(catalog, edit grid, edit roster, edits_since(grid, before))
   }
 }
