@@ -4,6 +4,7 @@ import ./blueprint { Blueprint, Flaw, Material }
 import ./grid { Grid, Plane, Planes, air_plane }
 import ./inks
 import ./methods { EditMethod, HintMethod, Methods }
+import ./mold { Molds }
 import ./pattern { Pattern }
 import ./placement { Rank }
 import ./space { Bounds, Vector }
@@ -114,8 +115,9 @@ pub type Catalog {
   templates: Templates,
   // The materials of the blueprints whose edits use the growing search.
   grown_from: Materials = Set(),
-  // The solids, and the blueprints whose edits use narrowing.
-  internal hunted: List<BlueprintId> = [],
+  // The blueprints whose matches aren't kept: those that are hunted, and those that are narrowed.
+  internal solids: List<BlueprintId> = [],
+  internal molded: List<(BlueprintId, Molds)> = [],
   // For each material up to the highest that has any, the blueprints that it can be part of.
   internal users: List<List<BlueprintId>> = [],
 }
@@ -144,7 +146,8 @@ pub fn register_for_growing(edit catalog: Catalog, take drawing: Blueprint) -> B
 fn Catalog.add(edit self, take entry: Entry) -> BlueprintId {
   @entries.push(entry)
   id = BlueprintId.at(@entries, @entries.size - 1)
-  if @entries[id].for_edits is :solid(_, _) | :narrowing(_, _) { @hunted.push(id) }
+  if @entries[id].is_solid() { @solids.push(id) }
+  if @entries[id].for_edits is :narrowing(own, _) { @molded.push((id, own.molds)) }
   for material in materials_in(@entries[id].drawing) {
     @users.grow_to(Int(material) + 1, [])
     @users[material].push(id)

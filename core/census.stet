@@ -9,8 +9,9 @@ import ./hull { part_index, parts_of }
 import ./hull_search
 import ./hunt { Hunt }
 import ./inks { Inks }
-import ./mold { Mold }
+import ./mold { Molds }
 import ./roster { Roster }
+import ./scouts { Request }
 import ./small { Small }
 import ./space { Bounds, Vector, by_axis, each_bit }
 import ./survey
@@ -64,33 +65,34 @@ fn margin_for(entry: Entry) -> Int {
 fn report(catalog: Catalog, grid: Grid, area: Area, id: BlueprintId, edit roster: Roster) {
   if not catalog.entries[id].may_be_found_in(area.presence) { return }
   match catalog.entries[id].for_edits {
-    :solid(shape, _) => hunt_in(area.chunks_with(shape.plane), id, edit roster)
+    :solid(shape, _) => for stored in area.chunks_with(shape.plane) {
+      roster.scouts.add_hunt(Hunt { blueprint: id, focus: box_of(stored) })
+    }
     :small(shape, _) => report_small(catalog, grid, area, id, shape.value, edit roster)
     :hulls(shape, inks) => for hull_index, gauge in shape.value.gauges {
       report_hulls(catalog, grid, area, id, hull_index, gauge, inks, edit roster)
     }
-    :narrowing(molded, _) => report_molded(area, id, molded.molds[0], edit roster)
+    :narrowing(molded, _) => report_molded(area, id, molded.molds, edit roster)
     :growing(_, _) => {}
   }
 }
 
-fn hunt_in(chunks: [Stored], id: BlueprintId, edit roster: Roster) {
-  for (low, _) in chunks {
-    focus = Bounds { low, high: by_axis(axis => low[axis] + 7) }
-    roster.add_hunt(Hunt { blueprint: id, focus })
-  }
+fn box_of(stored: Stored) -> Bounds {
+  Bounds { low: stored.0, high: by_axis(axis => stored.0[axis] + 7) }
 }
 
-// In the whole world, it's enough to hunt where the rarest of its blocks are.
-fn report_molded(area: Area, id: BlueprintId, mold: Mold, edit roster: Roster) {
+// In the whole world, it's enough to look where the rarest of its blocks are.
+fn report_molded(area: Area, id: BlueprintId, molds: Molds, edit roster: Roster) {
   if area.goal != space.whole_world {
-    return roster.add_hunt(Hunt { blueprint: id, focus: area.goal })
+    return roster.scouts.add_request(Request { blueprint: id, molds, focus: area.goal })
   }
 
-  needed = mold.pieces.filter(piece => not piece.plane.allows_air and not piece.least.has(0))
+  needed = molds[0].pieces.filter(piece => not piece.plane.allows_air and not piece.least.has(0))
   rarest =
     needed.min_by(piece => area.chunks_with(piece.plane).size) else panic("a blueprint has a block")
-  hunt_in(area.chunks_with(rarest.plane), id, edit roster)
+  for stored in area.chunks_with(rarest.plane) {
+    roster.scouts.add_request(Request { blueprint: id, molds, focus: box_of(stored) })
+  }
 }
 
 // What a cell asks of the block at an offset from an anchor.

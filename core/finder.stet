@@ -8,6 +8,7 @@ import ./hunt { Hunt }
 import ./methods { Growing }
 import ./placement { Placement }
 import ./roster { Roster }
+import ./scouts { Request }
 import ./search { Search }
 import ./shell { Shell }
 import ./shortlist { Shortlist }
@@ -89,15 +90,12 @@ simd fn report(
   id: BlueprintId,
   change: Edit,
 ) {
+  focus = Bounds { low: change.at, high: change.at }
   match catalog.entries[id].for_edits {
     :solid(shape, _) => {
       patterns = shape.value.likely_matches(survey)
       if patterns != 0 {
-        roster.add_hunt(Hunt {
-          blueprint: id,
-          focus: Bounds { low: change.at, high: change.at },
-          patterns,
-        })
+        roster.scouts.add_hunt(Hunt { blueprint: id, focus, patterns })
       }
     }
     :small(shape, _) => if shape.value.may_fit(survey, 0) {
@@ -114,7 +112,7 @@ simd fn report(
       })
     }
     :narrowing(molded, _) => if molded.sounder.may_match(catalog.blueprint(id), grid, change.at) {
-      roster.add_hunt(Hunt { blueprint: id, focus: Bounds { low: change.at, high: change.at } })
+      roster.scouts.add_request(Request { blueprint: id, molds: molded.molds, focus })
     }
     :growing(growing, sounder) => report_by_growing(
       catalog,

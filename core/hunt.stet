@@ -1,16 +1,15 @@
-// Looks for the best match of a solid blueprint that could form in a part of the world. A hunt for
-// a blueprint that has molds goes to core/narrowing.stet.
-import ./catalog { BlueprintId, Catalog, Entry }
-import ./grid { Grid }
+// Looks for the best match of a solid blueprint that could form in a part of the world.
+import ./catalog { BlueprintId, Catalog }
+import ./grid { Grid, Plane }
 import ./machines { Machines }
 import ./placement { Fit, Placement, Rank }
-import ./run { Runs, max_length }
+import ./run { Runs }
 import ./scene { Scene }
 import ./solid { Solid, Window, max_focus }
 import ./space { Bounds, Vector, by_axis }
 
-// The matches of a blueprint that meet a focus. A solid's may be limited to the patterns that have
-// a bit in `patterns`, and to those with their low corners in a box.
+// The matches of a solid that meet a focus, have a pattern with a bit in `patterns`, and have their
+// low corners in a box.
 pub data Hunt {
   blueprint: BlueprintId,
   focus: Bounds,
@@ -18,61 +17,42 @@ pub data Hunt {
   corners: Bounds = space.whole_world,
 }
 
-// Covers a box with hunts, unless it has no block that the blueprint could use.
-pub fn each_hunt(
-  catalog: Catalog,
-  grid: Grid,
-  blueprint: BlueprintId,
-  box: Bounds,
-  visit: fn(Hunt),
-) {
-  entry = catalog.entries[blueprint]
-  if not entry.planes.any(plane => not plane.allows_air and grid.count_marks(box, plane) > 0) {
-    return
+// Returns a hunt for the patterns that have room at a focus, as the blocks are now.
+pub fn around(scene: Scene, blueprint: BlueprintId, focus: Bounds) -> Hunt {
+  shape = shape_of(scene.catalog, blueprint)
+  var patterns: u64 = 0
+  for index, runs in shape.patterns {
+    patterns |= u64(has_room(scene.grid, shape.plane, runs, focus)) << index
   }
 
-  if entry.is_solid() { return visit(Hunt { blueprint, focus: box }) }
-  for x in box.low[0]..box.high[0] + 1 by max_length {
-    for y in box.low[1]..box.high[1] + 1 by max_length {
-      for z in box.low[2]..box.high[2] + 1 by max_length {
-        high = by_axis(axis => min([x, y, z][axis] + max_length - 1, box.high[axis]))
-        visit(Hunt { blueprint, focus: Bounds { low: [x, y, z], high } })
-      }
-    }
+  Hunt { blueprint, focus, patterns }
+}
+
+// A quick test that rules out a pattern that would have to stand up from a flat floor.
+fn has_room(grid: Grid, plane: Plane, runs: Runs, focus: Bounds) -> Bool {
+  for axis in 0..3 {
+    if runs[axis].least < 2 or focus.length(axis) > 1 { continue }
+    (before, after) = (focus.shifted(axis * 2, 1), focus.shifted(axis * 2 + 1, 1))
+    if grid.count_marks(before, plane) == 0 and grid.count_marks(after, plane) == 0 { return false }
   }
+
+  true
 }
 
-// Joins the hunts for each blueprint with molds that are in one section, since they'd all go
-// through much the same placements.
-pub fn join_nearby(catalog: Catalog, edit hunts: List<Hunt>) {
-  if hunts.size < 2 { return }
-  var joined = Map<(BlueprintId, Vector), Hunt>()
-  hunts.retain(hunt => {
-    if catalog.entries[hunt.blueprint].is_solid() { return true }
-    section = by_axis(axis => hunt.focus.low[axis] >> 4)
-    edit first = joined.get_or_insert((hunt.blueprint, section), hunt)
-    first.focus = first.focus.joined_with(hunt.focus)
-    false
-  })
-
-  hunts.append(joined.values())
-}
-
-// Whether a window has room for a solid's hunt, wherever its corners may be.
+// Whether a window has room for it, wherever its corners may be.
 pub fn Hunt.is_small(self) -> Bool { [0, 1, 2].all(axis => @focus.length(axis) <= max_focus) }
 
-// Visits each of a solid's patterns that may have a match, with the box of its low corners.
-pub inline fn Hunt.each_pattern(self, catalog: Catalog, grid: Grid, visit: fn(Size, Bounds)) {
-  shape = @shape(catalog)
-  for index, runs in shape.patterns {
-    if (@patterns >> index) & 1 == 0 or not @has_room(grid, shape, runs) { continue }
+// Visits each of its patterns, with the box of its low corners.
+pub inline fn Hunt.each_pattern(self, catalog: Catalog, visit: fn(Size, Bounds)) {
+  for index, runs in shape_of(catalog, @blueprint).patterns {
+    if (@patterns >> index) & 1 == 0 { continue }
     low = solid.surroundings(runs, @focus).low
     visit(index, Bounds { low, high: @focus.high }.common_with(@corners))
   }
 }
 
-fn Hunt.shape(self, catalog: Catalog) -> read Solid {
-  :solid(shape, _) = catalog.entries[@blueprint].for_edits else panic("it's a hunt for a solid")
+fn shape_of(catalog: Catalog, blueprint: BlueprintId) -> read Solid {
+  :solid(shape, _) = catalog.entries[blueprint].for_edits else panic("only solids are hunted")
   shape.value
 }
 
@@ -81,9 +61,9 @@ fn Hunt.shape(self, catalog: Catalog) -> read Solid {
 // have its corners in one section.
 pub fn Hunt.best_match(self, scene: Scene, edit window: Window, ceiling: Rank?) -> Fit? {
   Scene { catalog, grid, machines } = scene
-  shape = @shape(catalog)
+  shape = shape_of(catalog, @blueprint)
   var best: Fit? = none
-  @each_pattern(catalog, grid, (pattern_index, corners) => {
+  @each_pattern(catalog, (pattern_index, corners) => {
     runs = shape.patterns[pattern_index]
     around = Bounds { low: corners.low, high: solid.surroundings(runs, corners).high }
     if not @is_small() and grid.count_marks(corners, shape.plane) == 0 { return }
@@ -110,7 +90,7 @@ pub fn Hunt.best_match(self, scene: Scene, edit window: Window, ceiling: Rank?) 
 
 // Returns the best rank that a pattern's match could have without outranking the ceiling.
 pub fn Hunt.best_rank(self, catalog: Catalog, pattern_index: Size, ceiling: Rank?) -> Rank {
-  runs = @shape(catalog).patterns[pattern_index]
+  runs = shape_of(catalog, @blueprint).patterns[pattern_index]
   top = Rank {
     ..catalog.base_rank(@blueprint),
     block_count: runs[0].most * runs[1].most * runs[2].most,
@@ -140,24 +120,6 @@ fn first_from(box: Bounds, at: Vector) -> Vector? {
   }
 
   at
-}
-
-// A quick test that rules out a pattern that would have to stand up from a flat floor.
-fn Hunt.has_room(self, grid: Grid, shape: Solid, runs: Runs) -> Bool {
-  if @patterns != u64.max_value() { return true }
-  for axis in 0..3 {
-    if runs[axis].least < 2 or @focus.length(axis) > 1 { continue }
-    var before = @focus, after = @focus
-    before.low[axis] -= 1
-    before.high[axis] -= 1
-    after.low[axis] += 1
-    after.high[axis] += 1
-    if grid.count_marks(before, shape.plane) == 0 and grid.count_marks(after, shape.plane) == 0 {
-      return false
-    }
-  }
-
-  true
 }
 
 // Clears the blocks of the machines that pass a test.

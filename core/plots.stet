@@ -3,7 +3,7 @@
 // Hunts that are near each other find the same best match. All but one then lose, look again, and
 // find the same next best. So they're regrouped by where a match's low corner is, which leaves each
 // match to just one of them.
-import ./catalog { BlueprintId }
+import ./catalog { BlueprintId, Catalog }
 import ./hunt { Hunt }
 import ./placement { Fit, Placement, Rank }
 import ./scene { Scene }
@@ -32,8 +32,8 @@ pub type Plots { tasks: Map<Plot, Task> = Map(), reminders: Heap<(Plot, Rank)> =
 pub fn Plots.new() -> Plots { Plots {} }
 
 // Adds a hunt, whose focus may be of any size, to those of its plots.
-pub fn Plots.add(edit self, scene: Scene, whole: Hunt, ceiling: Rank?) {
-  whole.each_pattern(scene.catalog, scene.grid, (pattern_index, corners) => {
+pub fn Plots.add(edit self, catalog: Catalog, whole: Hunt, ceiling: Rank?) {
+  whole.each_pattern(catalog, (pattern_index, corners) => {
     for x in corners.low[0] >> 4..=corners.high[0] >> 4 {
       for y in corners.low[1] >> 4..=corners.high[1] >> 4 {
         for z in corners.low[2] >> 4..=corners.high[2] >> 4 {
@@ -44,7 +44,7 @@ pub fn Plots.add(edit self, scene: Scene, whole: Hunt, ceiling: Rank?) {
             corners: corners.common_with(plot.corners()),
           }
 
-          @add_part(plot, part, part.best_rank(scene.catalog, pattern_index, ceiling))
+          @add_part(plot, part, part.best_rank(catalog, pattern_index, ceiling))
         }
       }
     }

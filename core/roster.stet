@@ -2,69 +2,38 @@
 //
 // A match whose cells are loaded is a machine unless a machine that outranks it has one of its
 // blocks. The matches that lose are kept too, so that nothing has to be searched for when their
-// blocks come free. A solid has too many for that, and so may a blueprint that has molds. Those are
-// hunted for wherever their blocks change or come free.
+// blocks come free. A solid has too many for that, and so may a hull in the ground. Scouts look
+// for those wherever their blocks change or come free.
+import ./bids { Bid, Bids, Source }
 import ./blueprint { Material }
 import ./catalog { Catalog }
 import ./grid { Grid }
-import ./hunt { Hunt }
 import ./machines {
   Event, Machine, Machines, is_outdone, is_true_resize, keeps_or_resizes, times_begun, times_broken,
   times_ended, times_numbered,
 }
-import ./narrowing { Narrowing }
-import ./placement { Placement, Rank }
-import ./plots { Plot, Plots }
+import ./placement { Placement }
 import ./ruins { Ruins }
 import ./scene { Scene }
+import ./scouts { Scouts }
 import ./shelf { Shelf, Slot }
 import ./shell { Shell }
-import ./solid { Window }
 import ./space { Bounds, Vector }
 
 type Kept = single(Placement) | shell(Shell)
 
-// Where a bid came from. All but a single may have a next best. Shells can make millions of bids,
-// so the large ones are boxed.
-type Source = single(Slot) | shell(Slot) | hunt(Box<Hunt>) | plot(Plot) | narrowing(Box<Narrowing>)
-
-// A match that may be able to form.
-data Bid { placement: Placement, source: Source }
-
-// Bids, best first. The heap only has their positions, since they're large.
-type Bids { all: List<Bid?> = [], order: Heap<u32> = Heap() }
-
-fn Bids.push(edit self, take bid: Bid) {
-  @all.push(bid)
-  @order.push(u32(@all.size - 1), (a, b) => is_better(@all[a], @all[b]))
-}
-
-fn Bids.best_rank(self) -> Rank? { @all[try @order.peek()]?.placement.rank() }
-
-fn Bids.pop(edit self) -> Bid? {
-  best = @all[try @order.pop((a, b) => is_better(@all[a], @all[b]))].take()
-  if @order.is_empty() { @all.clear() }
-  best
-}
-
-inline fn is_better(a: Bid?, b: Bid?) -> Bool {
-  a is some(first) and b is some(second) and first.placement.outranks(second.placement)
-}
-
 pub type Roster {
   pub readonly machines: Machines,
   kept: Shelf<Kept>,
-  // What's left for `settle`: the matches that are new.
+  // What's left for `settle`: the kept matches that are new, and the places to look for others.
   added: List<Slot> = [],
-  hunts: List<Hunt> = [],
+  pub scouts: Scouts = Scouts.new(),
   // These hold nothing between calls, and are only kept for their memory.
-  bids: Bids = Bids {},
-  plots: Plots = Plots.new(),
+  bids: Bids = Bids.new(),
   ruins: Ruins = Ruins.new(),
   slots: List<Slot> = [],
   // By slot, whether a single match is among the bids.
   is_bidding: List<Bool> = [],
-  window: Window = Window.new(),
 }
 
 pub fn Roster.new() -> Roster { Roster.of(Machines.new()) }
@@ -110,9 +79,6 @@ pub fn Roster.is_empty(self) -> Bool { @kept.is_empty() and @machines.is_empty()
 
 // Keeps the matches that are new, but gives them no turn.
 pub fn Roster.skip_new_matches(edit self) { @added.clear() }
-
-// Has the next `settle` look for a hunted blueprint's new matches.
-pub fn Roster.add_hunt(edit self, hunt: Hunt) { @hunts.push(hunt) }
 
 // Drops the machines and the matches that a block's new material spoils, and reports the machines.
 pub fn Roster.drop_spoiled(
@@ -203,14 +169,9 @@ pub fn Roster.settle(edit self, catalog: Catalog, grid: Grid, edit events: List<
       or (event is :broken(loser, :displaced) and is_outdone(catalog, loser, events))
   }
 
-  if @added.is_empty() and @hunts.is_empty() and events.is_empty() { return }
+  if @added.is_empty() and @scouts.are_idle() and events.is_empty() { return }
 
-  while @added.pop() is some(slot) {
-    if @kept.has(slot) { @bid_with(catalog, grid, slot) }
-  }
-
-  hunt.join_nearby(catalog, edit @hunts)
-  while @hunts.pop() is some(hunt) { @go_on(catalog, grid, hunt, none) }
+  @bid_with_new_matches(catalog, grid)
   for event in events {
     if event is :broken(machine, _) { @reopen(catalog, grid, machine.placement) }
   }
@@ -234,24 +195,12 @@ pub fn Roster.settle(edit self, catalog: Catalog, grid: Grid, edit events: List<
         or (event is :broken(loser, :displaced) and is_outdone(catalog, loser, events + formed))
     }
 
-    (rank, first_displaced) = (bid.placement.rank(), events.size)
-    (box, is_solid) = (bid.placement.bounds(), catalog.entries[rank.blueprint].is_solid())
-    wins = @machines.try_to_form(catalog, bid.placement, edit @ruins, edit events, edit formed)
-    match take bid.source {
-      :hunt(hunt) => if not (wins and box.contains(hunt.value.focus)) {
-        @go_on(catalog, grid, hunt.value, rank.left_after(wins))
-      }
-      :plot(plot) => @plots.go_on(plot, bid.placement, wins)
-      :narrowing(search) => @narrow_on(catalog, grid, search)
-      :shell(slot) => if not wins { @bid_with(catalog, grid, slot) }
-      :single(slot) => @is_bidding[slot] = false
-    }
-
-    // A machine that grows, or is swallowed whole by a solid one, leaves no block free.
+    first_displaced = events.size
+    has_won = @machines.try_to_form(catalog, bid.placement, edit @ruins, edit events, edit formed)
+    @bid_again(catalog, grid, take bid.source, bid.placement, has_won)
     for event in events[first_displaced..] {
-      if event is :broken(machine, _)
-          and not (is_solid and box.contains(machine.placement.bounds())) {
-        @reopen(catalog, grid, machine.placement)
+      if event is :broken(loser, _) and not swallows(catalog, bid.placement, loser.placement) {
+        @reopen(catalog, grid, loser.placement)
       }
     }
   }
@@ -259,6 +208,11 @@ pub fn Roster.settle(edit self, catalog: Catalog, grid: Grid, edit events: List<
   @ruins.clear()
   put_resizes_last(edit events)
   events.append(formed)
+}
+
+// A machine that's wholly inside a solid one leaves no block free.
+fn swallows(catalog: Catalog, winner: Placement, loser: Placement) -> Bool {
+  catalog.entries[winner.blueprint].is_solid() and winner.bounds().contains(loser.bounds())
 }
 
 // The resizes go oldest first. The sort is stable, so the broken machines keep their order.
@@ -277,6 +231,14 @@ fn put_resizes_last(edit events: List<Event>) {
   events.sort_by_int(event => if event is :resized(was, _) { was.id } else { 0 })
 }
 
+fn Roster.bid_with_new_matches(edit self, catalog: Catalog, grid: Grid) {
+  while @added.pop() is some(slot) {
+    if @kept.has(slot) { @bid_with(catalog, grid, slot) }
+  }
+
+  @scouts.set_out(Scene { catalog, grid, machines: @machines }, edit @bids)
+}
+
 // Gives the matches that a broken machine may have kept out a turn.
 fn Roster.reopen(edit self, catalog: Catalog, grid: Grid, broken: Placement) {
   @kept.each_meeting(broken.bounds(), slot => {
@@ -285,49 +247,29 @@ fn Roster.reopen(edit self, catalog: Catalog, grid: Grid, broken: Placement) {
   })
 
   while @slots.pop() is some(slot) { @bid_with(catalog, grid, slot) }
-  for id in catalog.hunted {
-    hunt.each_hunt(
-      catalog,
-      grid,
-      id,
-      broken.bounds(),
-      part => @go_on(catalog, grid, part, broken.rank()),
-    )
-  }
+  @scouts.reopen(Scene { catalog, grid, machines: @machines }, broken, edit @bids)
 }
 
-// Until this many bids wait, a hunt is unlikely to repeat another's work, and is quicker alone.
-const few_bids = 4
-
-// Bids with the best match that a hunt has left, or leaves that to its plots.
-fn Roster.go_on(edit self, catalog: Catalog, grid: Grid, hunt: Hunt, ceiling: Rank?) {
-  scene = Scene { catalog, grid, machines: @machines }
-  if catalog.entries[hunt.blueprint].for_edits is :narrowing(molded, _) {
-    return @narrow_on(
-      catalog,
-      grid,
-      Box.of(Narrowing.new(scene, hunt.blueprint, molded.molds, hunt.focus)),
-    )
-  }
-
-  if @bids.order.size >= few_bids or not hunt.is_small() { return @plots.add(scene, hunt, ceiling) }
-  best = hunt.best_match(scene, edit @window, ceiling) else return
-  @bids.push(Bid { placement: best.placement(catalog), source: :hunt(Box.of(hunt)) })
-}
-
-// Takes the best bid, once the plots that might beat it have made theirs.
 fn Roster.next_bid(edit self, catalog: Catalog, grid: Grid) -> Bid? {
-  scene = Scene { catalog, grid, machines: @machines }
-  while @plots.next_bid(scene, edit @window, @bids.best_rank()) is some((plot, best)) {
-    @bids.push(Bid { placement: best.placement(catalog), source: :plot(plot) })
-  }
-
+  @scouts.catch_up(Scene { catalog, grid, machines: @machines }, edit @bids)
   @bids.pop()
 }
 
-fn Roster.narrow_on(edit self, catalog: Catalog, grid: Grid, take search: Box<Narrowing>) {
-  best = search.value.next(Scene { catalog, grid, machines: @machines }) else return
-  @bids.push(Bid { placement: best.placement(catalog), source: :narrowing(search) })
+// Has the source of a bid that's had its turn offer its next best.
+fn Roster.bid_again(
+  edit self,
+  catalog: Catalog,
+  grid: Grid,
+  take source: Source,
+  last: Placement,
+  has_won: Bool,
+) {
+  match take source {
+    :single(slot) => @is_bidding[slot] = false
+    :shell(slot) => if not has_won { @bid_with(catalog, grid, slot) }
+    :scouted(lead) =>
+      @scouts.follow(Scene { catalog, grid, machines: @machines }, lead, last, has_won, edit @bids)
+  }
 }
 
 // Bids with a match that's kept, or with the best that a shell has left.
