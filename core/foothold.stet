@@ -38,7 +38,7 @@ pub fn box_of_all(scene: Scene, id: BlueprintId, at: Vector) -> Bounds? {
       scene.grid.each_mark(reach_from(at, size), plane, block => {
         if found is some(box) and box.has(block) { return }
         owner = scene.machines.owner_of(scene.catalog, block)
-        if owner is some(machine) and machine.placement.keeps_blocks_from(best) { return }
+        if owner is some(machine) and machine.placement.keeps_blocks_from_hint(best) { return }
         alone = Bounds { low: block, high: block }
         found = (found else alone).joined_with(alone)
       })

@@ -7,7 +7,7 @@
 import ./catalog { BlueprintId }
 import ./grid { column_axis, row_axis }
 import ./mold { Lane, Mold, Molds, Piece, max_cuts }
-import ./placement { Fit, Rank }
+import ./placement { Fit, Placement, Rank }
 import ./run { PackedRepeats, max_length }
 import ./scene { Scene }
 import ./space { AxisIndex, Bounds, Vector, by_axis, max_coordinate, min_coordinate }
@@ -165,7 +165,6 @@ fn trimmed(
 // A search that's under way, with the sets that it has yet to look at. The blocks mustn't change
 // while it lasts.
 pub type Narrowing {
-  blueprint: BlueprintId,
   molds: Molds,
   focus: Bounds,
   // How many wrong blocks its placements have. With any, they're near misses.
@@ -183,13 +182,7 @@ pub fn Narrowing.new(
   focus: Bounds,
   misfits: Int = 0,
 ) -> Narrowing {
-  var search = Narrowing {
-    blueprint: id,
-    molds,
-    focus,
-    misfits,
-    stock: Stock.new(focus.widened(max_length)),
-  }
+  var search = Narrowing { molds, focus, misfits, stock: Stock.new(focus.widened(max_length)) }
 
   for pattern_index, mold in molds {
     cuts = by_axis(axis => Cuts.new(mold.lanes[axis], focus.low[axis]))
@@ -211,8 +204,7 @@ fn Narrowing.add(edit self, take cuts: [Cuts; 3], mold: Mold, rank: Rank) {
   @open.push(Choices(cuts, mold, rank), is_better)
 }
 
-// Returns the best that's left, of those that are loaded and outrank every machine that has one of
-// their blocks. A near miss can't have a block of its own blueprint's machines either.
+// Returns the best that's left, of those that are loaded and need no block that a machine keeps.
 pub fn Narrowing.next(edit self, scene: Scene) -> Fit? {
   while not @is_over() {
     if @step(scene) is some(found) { return found }
@@ -284,6 +276,11 @@ fn Narrowing.narrow(edit self, scene: Scene, choices: Choices, mold: Mold) -> Bo
   false
 }
 
+// Whether a placement has to do without a machine's blocks.
+fn Narrowing.gives_way_to(self, machine: Placement, fit: Fit) -> Bool {
+  if @misfits > 0 { machine.keeps_blocks_from_hint(fit.rank) } else { not fit.outranks(machine) }
+}
+
 // Whether a part of a piece isn't loaded, or has a block that a machine would keep even from the
 // best placement. That machine would keep its blocks from all the later sets too, so those nearby
 // are taken out of the stock.
@@ -291,8 +288,7 @@ fn Narrowing.is_barred(edit self, scene: Scene, best: Fit, piece: Piece, part: B
   var found = scene.grid.loaded.lacks_any(part, _ => true)
   if piece.plane.allows_air { return found }
   scene.machines.each_meeting(part, (_, machine) => {
-    is_of_a_kind = @misfits > 0 and machine.blueprint == @blueprint
-    if found or (best.outranks(machine) and not is_of_a_kind) { return }
+    if found or not @gives_way_to(machine, best) { return }
     found = part.common_with(machine.bounds()).any(at => machine.has_block_at(scene.catalog, at))
     if found { @stock.leave_out(scene.catalog, machine, part.widened(6)) }
   })

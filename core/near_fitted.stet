@@ -52,7 +52,7 @@ pub simd fn offer_all(
   fitted: Fitted,
   shell: Shell,
   misfits: Int,
-  edit closest: Closest,
+  edit closest: Closest<Fit>,
 ) {
   gauge = fitted.shape.gauges[shell.hull_index]
   body = shell.body(gauge)
@@ -87,7 +87,7 @@ inline fn Site.offer_layout(
   layout: Layout,
   body: Bounds,
   rank: Rank,
-  edit closest: Closest,
+  edit closest: Closest<Fit>,
 ) {
   fitout = (layout.fitout else panic("each layout of this hull has one")).value
   lengths = by_axis(axis => @shell.middle.length(axis) - layout.middles[axis].least)
@@ -171,7 +171,7 @@ inline fn Site.best_in(self, room: Bounds, fitting: Fitting, rank: Rank?) -> Bes
           at[column_axis(axis)] = position[column_axis(axis)] * 8 + (bit & 7)
           at[row_axis(axis)] = position[row_axis(axis)] * 8 + (bit >> 3)
           owner = @scene.machines.owner_of(@scene.catalog, at)
-          if owner is some(machine) and machine.placement.keeps_blocks_from(own) {
+          if owner is some(machine) and machine.placement.keeps_blocks_from_hint(own) {
             places ^= u64(1) << bit
           }
         })
@@ -217,11 +217,11 @@ fn Site.try_out(
   side: Side,
   height: Int,
   take spacings: [Spacing; 3],
-  edit closest: Closest,
+  edit closest: Closest<Fit>,
 ) {
   var is_crowded = false, taken = List<Vector>()
   @scene.machines.each_meeting(fit.bounds, (_, machine) => {
-    if not machine.keeps_blocks_from(fit.rank) { return }
+    if not machine.keeps_blocks_from_hint(fit.rank) { return }
     is_crowded = true
     @shell.each_block_of(@scene.catalog, @gauge(), machine, at => {
       taken.push(at)
@@ -238,7 +238,7 @@ fn Site.try_out(
 
 // Offers the best placement that these spacings allow. The choices before `step` have been made.
 // allow(deep-input): each call settles a gap, and a hull has at most 12 stretches.
-simd fn Trial.narrow(self, edit spacings: [Spacing; 3], step: Int, edit closest: Closest) {
+simd fn Trial.narrow(self, edit spacings: [Spacing; 3], step: Int, edit closest: Closest<Fit>) {
   decreases @fitout.choices.size - step
 
   misfits = @least_misfits(spacings[0], spacings[1], spacings[2]) else return

@@ -7,6 +7,7 @@ import ./hull_search
 import ./inks { Inks }
 import ./methods { Fitted }
 import ./near_fitted
+import ./placement { Fit }
 import ./scene { Scene }
 import ./sheet
 import ./shell { Shell }
@@ -39,7 +40,7 @@ pub simd fn search(
   id: BlueprintId,
   shape: Hulls,
   inks: Inks,
-  edit closest: Closest,
+  edit closest: Closest<Fit>,
 ) {
   for hull_index, gauge in shape.gauges {
     Query { scene, survey, id, hull_index, gauge, inks }.run(shape, edit closest)
@@ -56,7 +57,7 @@ pub simd fn search_fitted(
   survey: Survey,
   id: BlueprintId,
   fitted: Fitted,
-  edit closest: Closest,
+  edit closest: Closest<Fit>,
 ) {
   var strict = copy survey, strays = 0
   strict.load(scene.grid, fitted.inks)
@@ -82,9 +83,9 @@ pub simd fn search_fitted(
 }
 
 // The most misfits that the search may count in a bare hull and its spur.
-inline fn Query.budget(self, closest: Closest) -> Int { closest.limit + @slack }
+inline fn Query.budget(self, closest: Closest<Fit>) -> Int { closest.limit + @slack }
 
-inline fn Query.run(self, shape: Hulls, edit closest: Closest) {
+inline fn Query.run(self, shape: Hulls, edit closest: Closest<Fit>) {
   budget = @budget(closest) - @in_spur
   if budget < 0 { return }
   var seeds = shape.looks[@hull_index].likely_seeds(@survey.glimpse, budget)
@@ -128,7 +129,7 @@ fn Query.follow(
   parts: Vector,
   spur_cell: Vector?,
   in_spur: Int,
-  edit closest: Closest,
+  edit closest: Closest<Fit>,
 ) {
   probe = hull_search.probe_for(@scene.grid, @gauge, @inks, @survey.view, block, parts)
   _ = probe.each_hull(copy closest.footholds, @budget(closest) - in_spur, (middle, misfits) => {
@@ -143,7 +144,7 @@ fn Query.offer_all(
   misfits: Int,
   spur_cell: Vector?,
   in_spur: Int,
-  edit closest: Closest,
+  edit closest: Closest<Fit>,
 ) -> Int {
   found = Shell { blueprint: @id, hull_index: @hull_index, middle }
   is_worth_it = closest.may_want(max(misfits - @slack + in_spur, 1), found.most_blocks(@gauge))

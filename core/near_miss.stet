@@ -2,21 +2,19 @@
 import ./catalog { Entry, BlueprintId, Catalog }
 import ./changes { Change, Goal }
 import ./closest { Closest }
-import ./finder
 import ./foothold
 import ./grid { Grid }
 import ./inks { Inks }
-import ./methods { Growing }
 import ./mold { Molds }
 import ./narrowing { Narrowing }
+import ./near_growing
 import ./near_hull
 import ./near_solid
-import ./placement { Placement }
+import ./placement { Fit, Placement }
 import ./scene { Scene }
-import ./search { Search }
 import ./shortlist { Shortlist }
 import ./sounding { Sounder }
-import ./space { AxisIndex, Bounds, Point, Vector, by_axis, each_bit, point_of }
+import ./space { Bounds, Vector, by_axis }
 import ./survey { Survey, within_reach }
 
 // The changes are listed from the bottom layer up.
@@ -29,11 +27,8 @@ pub spec fn is_exact(miss: NearMiss, catalog: Catalog, grid: Grid) -> Bool {
 }
 
 pub fn NearMiss.is_closer_than(self, other: NearMiss) -> Bool {
-  is_closer(@changes.size, @placement, other.changes.size, other.placement)
-}
-
-fn is_closer(misfits: Int, placement: Placement, other_misfits: Int, other: Placement) -> Bool {
-  if misfits == other_misfits { placement.outranks(other) } else { misfits < other_misfits }
+  if @changes.size != other.changes.size { return @changes.size < other.changes.size }
+  @placement.outranks(other.placement)
 }
 
 pub fn of_blueprint(scene: Scene, id: BlueprintId, at: Vector, max_changes: Size) -> NearMiss? {
@@ -137,7 +132,7 @@ fn closest_within(
     }
   }
 
-  var found = Closest.new(budget, footholds)
+  var found = Closest<Fit>.new(budget, footholds)
   match method {
     :solid(shape, _) => near_solid.search(scene, survey, id, shape.value, edit found)
     :small(shape, _) => shape.value.each_fit(
@@ -151,8 +146,11 @@ fn closest_within(
     )
     :hulls(shape, inks, _) => near_hull.search(scene, survey, id, shape.value, inks, edit found)
     :fitted(fitted, _) => near_hull.search_fitted(scene, survey, id, fitted, edit found)
-    :growing(growing) =>
-      return closest_by_growing(scene, id, growing.value, survey.at, budget, footholds)
+    :growing(growing) => {
+      var grown = Closest<Placement>.new(budget, footholds)
+      near_growing.search(scene, survey.at, id, growing.value, edit grown)
+      return grown.best
+    }
   }
 
   (try found.best).placement(scene.catalog)
@@ -199,59 +197,16 @@ fn closest_by_narrowing(
   budget: Int,
   steps: Int,
 ) -> Placement? fails OutOfSteps {
-  var steps_left = steps
+  var steps_left = steps, found = Closest<Fit>.new(budget, space.whole_world)
   for misfits in 1..=budget {
     var search = Narrowing.new(scene, id, molds, Bounds { low: at, high: at }, misfits)
     while not search.is_over() {
       if steps_left == 0 { fail OutOfSteps {} }
       steps_left -= 1
-      if search.step(scene) is some(fit) and closest.is_begun(scene, fit, misfits) {
-        return fit.placement(scene.catalog)
-      }
+      found.offer(scene, search.step(scene) else continue, misfits)
+      if found.best is some(fit) { return fit.placement(scene.catalog) }
     }
   }
 
   none
-}
-
-fn closest_by_growing(
-  scene: Scene,
-  id: BlueprintId,
-  growing: Growing,
-  at: Vector,
-  budget: Int,
-  footholds: Bounds,
-) -> Placement? {
-  patterns = scene.catalog.entries[id].patterns.value
-  var best: Placement? = none, limit = budget
-  var search = Search.new(footholds, keeps_to_loaded: not scene.grid.loaded.is_everything())
-  growing.sieve.each_near_fit(scene.grid.around(at), budget, anchor => {
-    size = patterns[growing.routes[anchor.route_index].pattern_index].largest_size()
-    if not foothold.reach_from(at, size).meets(footholds) { return }
-    finder.each_placement(
-      scene.catalog,
-      scene.grid,
-      edit search,
-      id,
-      growing,
-      anchor,
-      at,
-      limit,
-      (take found, misfits) => {
-        is_better = if best is some(other) { is_closer(misfits, found, limit, other) } else { true }
-        if misfits > 0
-            and is_better
-            and placement.is_loaded(scene.catalog, scene.grid, found)
-            and found.is_begun(scene.catalog, scene.grid)
-            and not closest.is_blocked(scene, found) {
-          best = found
-          limit = misfits
-        }
-
-        limit
-      },
-    )
-  })
-
-  best
 }

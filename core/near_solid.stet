@@ -18,7 +18,7 @@ pub simd fn search(
   survey: Survey,
   id: BlueprintId,
   shape: Solid,
-  edit closest: Closest,
+  edit closest: Closest<Fit>,
 ) {
   at = survey.at
   focus = Bounds { low: at, high: at }
@@ -64,7 +64,7 @@ inline fn each_range(run: Run, latest: Int, earliest: Int, visit: fn(Int, Int) -
   }
 }
 
-simd fn Boxes.offer_all(self, edit closest: Closest) {
+simd fn Boxes.offer_all(self, edit closest: Closest<Fit>) {
   (across, down, deep) =
     (@runs[column_axis(@present.axis)], @runs[row_axis(@present.axis)], @runs[@present.axis])
   middle = @center[1]
@@ -126,7 +126,7 @@ inline fn Boxes.misfits_in(self, row: Int, columns: u64, front: Int, back: Int) 
   if overlap == 0 { count } else { out_of_the_question }
 }
 
-fn Boxes.offer(self, low: Vector, high: Vector, misfits: Int, edit closest: Closest) {
+fn Boxes.offer(self, low: Vector, high: Vector, misfits: Int, edit closest: Closest<Fit>) {
   bounds = Bounds { low: @present.world(low), high: @present.world(high) }
   rank = Rank { ..@rank, block_count: bounds.volume(), low: bounds.low }
   closest.offer(@scene, Fit { rank, bounds, repeats: solid.repeats_for(@runs, bounds) }, misfits)

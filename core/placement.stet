@@ -217,8 +217,9 @@ internal fn Placement.is_begun(self, catalog: Catalog, grid: Grid) -> Bool {
   found
 }
 
-// Whether a near miss of this rank has to do without the blocks of a machine here.
-internal fn Placement.keeps_blocks_from(self, rank: Rank) -> Bool {
+// Whether a near miss of this rank has to do without the blocks of a machine here. The machine then
+// keeps them from every worse rank too, so a search may ask with the best that it could still find.
+internal fn Placement.keeps_blocks_from_hint(self, rank: Rank) -> Bool {
   @blueprint == rank.blueprint or @rank().outranks(rank)
 }
 

@@ -81,16 +81,13 @@ pub fn Shell.best_match(self, catalog: Catalog, grid: Grid, machines: Machines) 
   best
 }
 
-// Whether machines that have the same blueprint, or are sure to outrank all the placements, have
-// more of the hull's blocks than fittings could replace. None of them is a near miss then.
+// Whether machines keep more of the hull's blocks than fittings could replace, even from the
+// largest placement. None of them is a near miss then.
 pub fn Shell.is_blocked(self, catalog: Catalog, gauge: Gauge, machines: Machines) -> Bool {
   var spare = gauge.slack
   machines.each_meeting(@body(gauge), (_, machine) => {
-    if spare < 0
-        or (machine.blueprint != @blueprint and @may_outrank(catalog, gauge, machine.rank())) {
-      return
-    }
-
+    best = Rank { ..catalog.base_rank(@blueprint), block_count: @most_blocks(gauge) }
+    if spare < 0 or not machine.keeps_blocks_from_hint(best) { return }
     @each_block_of(catalog, gauge, machine, _ => {
       spare -= 1
       spare >= 0
@@ -111,11 +108,6 @@ pub inline fn Shell.each_block_of(
   _ = @body(gauge).common_with(machine.bounds()).any(at => {
     gauge.has_block_in(@parts_at(at)) and machine.has_block_at(catalog, at) and not visit(at)
   })
-}
-
-fn Shell.may_outrank(self, catalog: Catalog, gauge: Gauge, other: Rank) -> Bool {
-  (catalog.blueprint(@blueprint).priority, @most_blocks(gauge))
-    >= (other.priority, other.block_count)
 }
 
 // No placement has more blocks than this.
