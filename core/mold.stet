@@ -6,7 +6,7 @@ import ./blueprint { Blueprint, ignored_symbol }
 import ./grid { Plane, Planes }
 import ./pattern { Pattern }
 import ./run { Run }
-import ./space { AxisIndex, Bounds, Vector, by_axis }
+import ./space { AxisIndex, Bounds, Side, Vector, by_axis }
 
 // A hull has no more than this on an axis, even with a spur and all the fittings that it may have.
 pub const max_cuts = 16
@@ -79,10 +79,15 @@ fn lane_of(pattern: Pattern, axis: AxisIndex, starts: [Int]) -> Lane {
   }
 }
 
+// East, south and then up. The corners come in the order of `space.each_between`, which goes those
+// ways too, so all that's on the low sides has been cut out. Going up last keeps a floor in one
+// piece.
+const sides_to_grow: [Side; 3] = [1, 5, 3]
+
 // Takes the largest box of one symbol that grows from a corner out of the map, and returns it.
 fn cut_out(edit symbols: Map<Vector, u8>, corner: Vector) -> Bounds {
   var box = Bounds { low: corner, high: corner }
-  for side in [1, 5, 3] {
+  for side in sides_to_grow {
     while not box.grown(side, 1).any(runs => symbols.get(runs) != symbols.get(corner)) {
       box = box.grown(side, 1)
     }

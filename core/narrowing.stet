@@ -215,38 +215,54 @@ pub fn Narrowing.next(edit self, scene: Scene) -> Fit? {
 
 pub fn Narrowing.is_over(self) -> Bool { @open.is_empty() }
 
-// Looks at one set, which may turn out to be the next placement.
+// Looks at the most promising set. If that's just one placement, and it will do, this returns it.
+// Otherwise it puts back the parts of the set that may have one.
 pub fn Narrowing.step(edit self, scene: Scene) -> Fit? {
   choices = try @open.pop(is_better)
   molds = copy @molds
-  if @narrow(scene, choices, molds[choices.best.rank.pattern_index]) { choices.best } else { none }
+  mold = molds[choices.best.rank.pattern_index]
+  match @weigh(scene, choices, mold) {
+    :hopeless => {}
+    :too_wide(cuts) => @add(cuts, mold, choices.best.rank)
+    :possible(_, _) if @may_miss_focus(choices, mold) => @split_by_piece(choices, mold)
+    :possible(spare, scarcest) => match choices.widest_cut(mold, scarcest) {
+      some((axis, cut)) => @halve(choices, mold, axis, cut)
+      none => if spare == 0 { return choices.best }
+    }
+  }
+
+  none
 }
 
-// Returns true if a set is just one placement, and that will do. Otherwise this adds the parts of
-// it that may have one.
-fn Narrowing.narrow(edit self, scene: Scene, choices: Choices, mold: Mold) -> Bool {
-  rank = choices.best.rank
+// What the blocks say about a set of placements.
+type Verdict =
+  | hopeless
+  // Only those within these cuts can do.
+  | too_wide([Cuts; 3])
+  // This has how many of the misfits aren't accounted for, and the piece that has the least to be
+  // made of, since settling its place rules out the most.
+  | possible(Int, Piece?)
+
+// Holds each piece against the stock: the blocks that it's sure to need, and then its whole room.
+fn Narrowing.weigh(edit self, scene: Scene, choices: Choices, mold: Mold) -> Verdict {
   var spare = @misfits, scarcest: Piece? = none, lowest_share = 1.0
   for piece in mold.pieces {
     (core, room) = (choices.core_of(piece), choices.room_of(piece))
     var wrong = 0
     if not core.is_empty() {
       wrong = core.volume() - @stock.supply_in(scene.grid, core, piece.plane).count
-      if wrong > spare or @is_barred(scene, choices.best, piece, core) { return false }
+      if wrong > spare or @is_barred(scene, choices.best, piece, core) { return :hopeless }
     }
 
     size = by_axis(axis => max(piece.least[axis], core.length(axis)))
     if core != room and not size.has(0) {
       supply = @stock.supply_in(scene.grid, room, piece.plane)
       wrong = max(wrong, size[0] * size[1] * size[2] - supply.count)
-      if wrong > spare { return false }
+      if wrong > spare { return :hopeless }
 
       if supply.count + spare < room.volume() {
         cuts = trimmed(choices.cuts, mold, piece, size, supply, spare)
-        if cuts != choices.cuts {
-          @add(cuts, mold, rank)
-          return false
-        }
+        if cuts != choices.cuts { return :too_wide(cuts) }
       }
 
       share = F64(supply.count) / F64(room.volume())
@@ -256,30 +272,41 @@ fn Narrowing.narrow(edit self, scene: Scene, choices: Choices, mold: Mold) -> Bo
     spare -= wrong
   }
 
-  if @misfits > 0 and not mold.pieces.any(piece => choices.core_of(piece).contains(@focus)) {
-    for piece in mold.pieces {
-      @add(meeting(choices.cuts, piece.from, piece.to, @focus), mold, rank)
-    }
+  :possible(spare, scarcest)
+}
 
-    return false
+// A near miss has to have a cell at the focus, and not just a space.
+fn Narrowing.may_miss_focus(self, choices: Choices, mold: Mold) -> Bool {
+  @misfits > 0 and not mold.pieces.any(piece => choices.core_of(piece).contains(@focus))
+}
+
+// Adds, for each piece, the placements in which that one is at the focus.
+fn Narrowing.split_by_piece(edit self, choices: Choices, mold: Mold) {
+  for piece in mold.pieces {
+    @add(meeting(choices.cuts, piece.from, piece.to, @focus), mold, choices.best.rank)
   }
+}
 
-  (axis, cut) = choices.widest_cut(mold, scarcest) else return spare == 0
+// Adds the placements that have a cut in the first half of its range, and then the others.
+fn Narrowing.halve(edit self, choices: Choices, mold: Mold, axis: AxisIndex, cut: Int) {
   (low, high) = (choices.cuts[axis].lowest(cut), choices.cuts[axis].highest(cut))
   middle = (low + high) >> 1
   for (first, last) in [(low, middle), (middle + 1, high)] {
     var cuts = choices.cuts
     cuts[axis].limit(cut, first, last)
-    @add(cuts, mold, rank)
+    @add(cuts, mold, choices.best.rank)
   }
-
-  false
 }
 
 // Whether a placement has to do without a machine's blocks.
 fn Narrowing.gives_way_to(self, machine: Placement, fit: Fit) -> Bool {
   if @misfits > 0 { machine.keeps_blocks_from_hint(fit.rank) } else { not fit.outranks(machine) }
 }
+
+// How far around a part a machine's blocks are taken out of the stock. That goes a block at a time,
+// so the whole of a large machine would be slow. But with no margin the next sets run into the same
+// machine, which made crowded ground three times as slow. Any margin gives the same answers.
+const nearby = 6
 
 // Whether a part of a piece isn't loaded, or has a block that a machine would keep even from the
 // best placement. That machine would keep its blocks from all the later sets too, so those nearby
@@ -290,7 +317,9 @@ fn Narrowing.is_barred(edit self, scene: Scene, best: Fit, piece: Piece, part: B
   scene.machines.each_meeting(part, (_, machine) => {
     if found or not @gives_way_to(machine, best) { return }
     found = part.common_with(machine.bounds()).any(at => machine.has_block_at(scene.catalog, at))
-    if found { @stock.leave_out(scene.catalog, machine, part.widened(6)) }
+    if found {
+      @stock.leave_out(scene.catalog, machine, part.widened(nearby))
+    }
   })
 
   found

@@ -1,21 +1,18 @@
 // Finds the placement of a blueprint that's closest to complete, and lists what it lacks.
-import ./catalog { Entry, BlueprintId, Catalog }
+import ./catalog { BlueprintId, Catalog }
 import ./changes { Change, Goal }
 import ./closest { Closest }
 import ./foothold
 import ./grid { Grid }
-import ./inks { Inks }
-import ./mold { Molds }
-import ./narrowing { Narrowing }
 import ./near_growing
 import ./near_hull
+import ./near_molded
 import ./near_solid
 import ./placement { Fit, Placement }
 import ./scene { Scene }
 import ./shortlist { Shortlist }
-import ./sounding { Sounder }
 import ./space { Bounds, Vector, by_axis }
-import ./survey { Survey, within_reach }
+import ./survey { Survey }
 
 // The changes are listed from the bottom layer up.
 pub data NearMiss { placement: Placement, changes: List<Change> }
@@ -106,7 +103,7 @@ fn search_for(scene: Scene, survey: Survey, id: BlueprintId, max_changes: Size) 
 }
 
 // Up to this many changes, a search takes less time than it would to rule one out.
-const cheap_budget = 8
+pub const cheap_budget = 8
 
 // Whether no placement can need more than `budget` changes.
 fn covers_every_cell(scene: Scene, id: BlueprintId, budget: Int) -> Bool {
@@ -122,18 +119,8 @@ fn closest_within(
   budget: Int,
   footholds: Bounds,
 ) -> Placement? {
-  method = scene.catalog.entries[id].for_hints
-  if method is :hulls(_, _, some(molded)) | :fitted(_, some(molded)) {
-    steps = steps_for_narrowing(scene, survey, id, molded.sounder, budget)
-    if steps > 0 {
-      {
-        return closest_by_narrowing(scene, id, molded.molds, survey.at, budget, steps)
-      } catch _ {}
-    }
-  }
-
   var found = Closest<Fit>.new(budget, footholds)
-  match method {
+  match scene.catalog.entries[id].for_hints {
     :solid(shape, _) => near_solid.search(scene, survey, id, shape.value, edit found)
     :small(shape, _) => shape.value.each_fit(
       survey,
@@ -144,8 +131,18 @@ fn closest_within(
         found.limit
       },
     )
-    :hulls(shape, inks, _) => near_hull.search(scene, survey, id, shape.value, inks, edit found)
-    :fitted(fitted, _) => near_hull.search_fitted(scene, survey, id, fitted, edit found)
+    :hulls(shape, inks, molded) => {
+      outcome = near_molded.search(scene, survey, id, molded, edit found)
+      if outcome == :gave_up {
+        near_hull.search(scene, survey, id, shape.value, inks, edit found)
+      }
+    }
+    :fitted(fitted, molded) => {
+      outcome = near_molded.search(scene, survey, id, molded, edit found)
+      if outcome == :gave_up {
+        near_hull.search_fitted(scene, survey, id, fitted, edit found)
+      }
+    }
     :growing(growing) => {
       var grown = Closest<Placement>.new(budget, footholds)
       near_growing.search(scene, survey.at, id, growing.value, edit grown)
@@ -154,59 +151,4 @@ fn closest_within(
   }
 
   (try found.best).placement(scene.catalog)
-}
-
-// Narrowing is far quicker than going through a great many hulls that are about as close, as bare
-// ground has, and can be far slower where stray blocks tell them apart. So it only gets a share of
-// the time that those would take. The answer is the same either way.
-fn steps_for_narrowing(
-  scene: Scene,
-  survey: Survey,
-  id: BlueprintId,
-  sounder: Sounder,
-  budget: Int,
-) -> Int {
-  entry = scene.catalog.entries[id]
-  if budget > cheap_budget or not is_by_ground(scene, survey, entry, sounder.inks) { return 0 }
-
-  hulls = sounder.count_hulls(scene.grid, survey.at, min(budget, 2))
-  if hulls < many_hulls { 0 } else { hulls.isqrt() }
-}
-
-const many_hulls = 4000
-
-// Whether a hull's material fills two layers of the survey, and there's more than one hull needs.
-fn is_by_ground(scene: Scene, survey: Survey, entry: Entry, inks: Inks) -> Bool {
-  for ink in 1..inks.count {
-    plane = inks.planes[ink]
-    if plane.allows_air or survey.count_fits(ink, within_reach) < 2 * 7 * 7 { continue }
-    reach = foothold.reach_from(survey.at, [entry.longest(); 3])
-    if scene.grid.count_marks(reach, plane) > entry.most_blocks { return true }
-  }
-
-  false
-}
-
-type OutOfSteps {}
-
-fn closest_by_narrowing(
-  scene: Scene,
-  id: BlueprintId,
-  molds: Molds,
-  at: Vector,
-  budget: Int,
-  steps: Int,
-) -> Placement? fails OutOfSteps {
-  var steps_left = steps, found = Closest<Fit>.new(budget, space.whole_world)
-  for misfits in 1..=budget {
-    var search = Narrowing.new(scene, id, molds, Bounds { low: at, high: at }, misfits)
-    while not search.is_over() {
-      if steps_left == 0 { fail OutOfSteps {} }
-      steps_left -= 1
-      found.offer(scene, search.step(scene) else continue, misfits)
-      if found.best is some(fit) { return fit.placement(scene.catalog) }
-    }
-  }
-
-  none
 }

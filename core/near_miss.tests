@@ -43,12 +43,14 @@ test "narrowing finds the same near miss as the hull's own search" (seed: u32) {
   var survey = Survey.new(grid, grid.view(at), at)
   survey.load(grid, molded.sounder.inks)
   scene = Scene { catalog: blueprints, grid, machines: roster.machines }
-  expect closest_by_narrowing(scene, id, molded.molds, at, budget, Int.max_value())
-    == closest_within(
-      Scene { ..scene, catalog: without_molds },
-      survey,
-      id,
-      budget,
-      space.whole_world,
-    )
+  var found = Closest<Fit>.new(budget, space.whole_world)
+  expect near_molded.search_within(scene, at, id, molded.molds, Int.max_value(), edit found)
+    == :finished
+  expect found.best?.placement(blueprints) == closest_within(
+    Scene { ..scene, catalog: without_molds },
+    survey,
+    id,
+    budget,
+    space.whole_world,
+  )
 }
