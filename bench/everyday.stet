@@ -1,4 +1,4 @@
-// Holds some everyday blueprints to the times that README.md gives, in ground of their own
+// Holds some everyday blueprints to the times that NOTES.md gives, in ground of their own
 // material. test/everyday.sh runs it.
 import multiblock { Axis, Block, Blueprint, Event, Key, Point, Section, Stretch, World, air }
 import ../fixtures/blocks { filled, hollow }
