@@ -244,7 +244,7 @@ type Verdict =
   | possible(Int, Piece?)
 
 // Holds each piece against the stock: the blocks that it's sure to need, and then its whole room.
-fn Narrowing.weigh(edit self, scene: Scene, choices: Choices, mold: Mold) -> Verdict {
+inline fn Narrowing.weigh(edit self, scene: Scene, choices: Choices, mold: Mold) -> Verdict {
   var spare = @misfits, scarcest: Piece? = none, lowest_share = 1.0
   for piece in mold.pieces {
     (core, room) = (choices.core_of(piece), choices.room_of(piece))
@@ -276,7 +276,7 @@ fn Narrowing.weigh(edit self, scene: Scene, choices: Choices, mold: Mold) -> Ver
 }
 
 // A near miss has to have a cell at the focus, and not just a space.
-fn Narrowing.may_miss_focus(self, choices: Choices, mold: Mold) -> Bool {
+inline fn Narrowing.may_miss_focus(self, choices: Choices, mold: Mold) -> Bool {
   @misfits > 0 and not mold.pieces.any(piece => choices.core_of(piece).contains(@focus))
 }
 
@@ -288,7 +288,7 @@ fn Narrowing.split_by_piece(edit self, choices: Choices, mold: Mold) {
 }
 
 // Adds the placements that have a cut in the first half of its range, and then the others.
-fn Narrowing.halve(edit self, choices: Choices, mold: Mold, axis: AxisIndex, cut: Int) {
+inline fn Narrowing.halve(edit self, choices: Choices, mold: Mold, axis: AxisIndex, cut: Int) {
   (low, high) = (choices.cuts[axis].lowest(cut), choices.cuts[axis].highest(cut))
   middle = (low + high) >> 1
   for (first, last) in [(low, middle), (middle + 1, high)] {
